@@ -1,0 +1,28 @@
+# Notes
+
+## Open questions about the spec
+- **Is the log in order?** The spec gives a change only its earliest and latest times. So the order
+  of the lines means nothing, and every order that the times allow counts. `--in-order` is for a lab
+  that knows more.
+- **Is it a repeat when a path that was changing is reported twice?** The spec promises "exactly
+  once" only for a path that was untouched. So it's a note, and the walker passes.
+- **What if a path is reported before it could have existed, but it might have existed later in the
+  walk?** The spec says that it's never a phantom. So it's a note, and the walker passes.
+- **What about a walker that holds a folder open while it's renamed?** If it reports a new entry
+  under the folder's old name, that path never existed, so it's a phantom.
+- **What touches a path?** Creating, deleting, replacing or renaming it, or a folder above it. A
+  write, a change of mode or a new entry in a folder doesn't.
+
+## Rules that must always hold
+1. A path that certainly existed, untouched, throughout the walk has to be reported exactly once, or
+   the walker fails.
+2. A path that might have existed during the walk is never called a phantom, and a reported path
+   that can't have existed then always is.
+3. A walker is never blamed for leaving out or repeating a path that might have been absent or
+   changing.
+4. If the log doesn't explain the final tree, the walker gets no verdict.
+5. A renamed folder takes everything below it along.
+6. Each finding names the changes that prove it.
+7. The checker changes no file, and a survey follows no link out of the tree.
+
+## Other rules
