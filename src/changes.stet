@@ -1,0 +1,61 @@
+// The log of what was done to the tree.
+import ./lines { BadRecord }
+import ./paths { PathId, Paths }
+import ./survey { Kind, parse_entry_path, parse_kind }
+
+// Each is one system call that succeeded. An exchange is a rename with RENAME_EXCHANGE.
+pub type Action =
+  | create(Kind, PathId)
+  | delete(PathId)
+  | rename(from: PathId, to: PathId)
+  | exchange(PathId, PathId)
+
+// The change took effect at one instant from `earliest` to `latest`, both included.
+pub data Change { line: Int, earliest: Int, latest: Int, action: Action } where earliest <= latest
+
+pub fn parse_time(field: [u8]) -> Int {
+  field.to_int() else fail BadRecord { problem: "a time is a whole number that fits in 64 bits" }
+}
+
+const usage = "expected EARLIEST LATEST and then create KIND PATH, delete PATH, rename FROM TO or "
+  + "exchange PATH PATH"
+
+// Reads lines of `EARLIEST LATEST ACTION`.
+pub fn parse(edit paths: Paths, input: [u8]) -> List<Change> {
+  var log = List<Change>()
+  lines.each_record(input, (line, fields) => {
+    [first, second, verb, ..] = fields else fail BadRecord { problem: usage }
+    (earliest, latest) = (parse_time(first), parse_time(second))
+    if earliest > latest {
+      fail BadRecord { problem: "the earliest time is after the latest" }
+    }
+
+    log.push(Change { line, earliest, latest, action: parse_action(edit paths, verb, fields[3..]) })
+  })
+
+  log
+}
+
+fn parse_action(edit paths: Paths, verb: [u8], operands: [[u8]]) -> Action {
+  match (verb.utf8() else "", operands) {
+    ("create", [kind, path]) => :create(parse_kind(kind), parse_entry_path(edit paths, path))
+    ("delete", [path]) => :delete(parse_entry_path(edit paths, path))
+    ("rename", [from, to]) =>
+      :rename(parse_entry_path(edit paths, from), parse_entry_path(edit paths, to))
+    ("exchange", [one, other]) =>
+      :exchange(parse_entry_path(edit paths, one), parse_entry_path(edit paths, other))
+    else => fail BadRecord { problem: usage }
+  }
+}
+
+// Returns the change as the log has it.
+pub fn Change.text(self, paths: Paths) -> Text {
+  action = match @action {
+    :create(kind, path) => "create {kind.name} {paths.text(path)}"
+    :delete(path) => "delete {paths.text(path)}"
+    :rename(from, to) => "rename {paths.text(from)} {paths.text(to)}"
+    :exchange(one, other) => "exchange {paths.text(one)} {paths.text(other)}"
+  }
+
+  "{@earliest} {@latest} {action}"
+}
