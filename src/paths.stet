@@ -60,6 +60,11 @@ pub fn Paths.add(edit self, bytes: [u8]) -> PathId {
   path
 }
 
+// Returns the path that has this one's last name, in another folder.
+pub fn Paths.moved_to(edit self, path: PathId, folder: PathId) -> PathId {
+  @add_node(Node { parent: folder, name: @nodes[path].name })
+}
+
 fn Paths.add_name(edit self, name: [u8]) -> NameId {
   if @name_ids.get(name) is some(known) { return known }
   id = NameId(@names.size)
@@ -85,6 +90,13 @@ pub fn Paths.lineage(self, path: PathId) -> List<PathId> {
   }
 
   lineage
+}
+
+// Whether the path is somewhere inside the folder. A folder isn't below itself.
+pub fn Paths.is_below(self, path: PathId, folder: PathId) -> Bool {
+  var at = path
+  while at > folder { at = @parent(at) }
+  at == folder and path != folder
 }
 
 // Returns the percent-encoded path, which `parse` reads back.

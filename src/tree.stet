@@ -1,0 +1,191 @@
+// A tree in memory, which takes or refuses each action as Linux would, and can undo it.
+import ./changes { Action }
+import ./paths { PathId, Paths, top }
+import ./survey { Entry, Survey }
+
+// An entry came to a path, or left it. An action has an effect on every path that it touches.
+pub data Effect { path: PathId, entry: Entry, arrives: Bool }
+
+// Why an action is impossible.
+pub data Obstacle { path: PathId, reason: Reason }
+
+pub table Reason | message: Str {
+  missing        | "doesn't exist"
+  exists         | "already exists"
+  not_folder     | "isn't a folder"
+  is_folder      | "is a folder"
+  not_empty      | "isn't empty"
+  into_itself    | "can't be moved into itself"
+}
+
+// `position` is where the path is among its parent's children.
+type Slot { entry: Entry? = none, children: List<PathId> = [], position: Size = 0 }
+
+pub type Tree {
+  slots: SideTable<PathId, Slot>,  // A path that's past the end doesn't exist.
+}
+
+pub fn Tree.new(paths: Paths, survey: Survey) -> Tree {
+  var tree = Tree { slots: SideTable.new() }
+  tree.slots.push(Slot { entry: Entry { kind: :folder } })
+  for path, entry in survey { tree.make(paths, Effect { path, entry, arrives: true }) }
+  tree
+}
+
+pub fn Tree.entry(self, path: PathId) -> Entry? { (try @slots.get(path)).entry }
+
+pub fn Tree.obstacle(self, paths: Paths, action: Action) -> Obstacle? {
+  match action {
+    :create(_, path) => @needs_folder(paths.parent(path)) else @needs_free(path)
+    :delete(path) => @needs_entry(path) else @needs_empty(path)
+    :rename(from, to) => @needs_entry(from) else @obstacle_to_rename(paths, from, to)
+    :exchange(one, other) => @needs_entry(one)
+      else @needs_entry(other)
+      else needs_outside(paths, one, other)
+      else needs_outside(paths, other, one)
+  }
+}
+
+fn Tree.obstacle_to_rename(self, paths: Paths, from: PathId, to: PathId) -> Obstacle? {
+  if from == to { return none }
+  @needs_folder(paths.parent(to))
+    else needs_outside(paths, from, to)
+    else @needs_replaceable(from, to)
+}
+
+fn Tree.needs_replaceable(self, from: PathId, to: PathId) -> Obstacle? {
+  if @entry(to) is none { return none }
+  if @is_folder(from) { return @needs_folder(to) else @needs_empty(to) }
+  unless(not @is_folder(to), to, :is_folder)
+}
+
+fn Tree.needs_entry(self, path: PathId) -> Obstacle? {
+  unless(@entry(path) is not none, path, :missing)
+}
+
+fn Tree.needs_free(self, path: PathId) -> Obstacle? { unless(@entry(path) is none, path, :exists) }
+
+fn Tree.needs_folder(self, path: PathId) -> Obstacle? {
+  @needs_entry(path) else unless(@is_folder(path), path, :not_folder)
+}
+
+fn Tree.needs_empty(self, path: PathId) -> Obstacle? {
+  unless(@slots[path].children.is_empty(), path, :not_empty)
+}
+
+fn needs_outside(paths: Paths, from: PathId, to: PathId) -> Obstacle? {
+  unless(not paths.is_below(to, from), from, :into_itself)
+}
+
+fn unless(holds: Bool, path: PathId, reason: Reason) -> Obstacle? {
+  if holds { none } else { Obstacle { path, reason } }
+}
+
+fn Tree.is_folder(self, path: PathId) -> Bool { @entry(path)?.kind == some(:folder) }
+
+// Takes an action that has no obstacle, and adds what it did to `effects`.
+pub fn Tree.apply(edit self, edit paths: Paths, action: Action, edit effects: List<Effect>) {
+  first = effects.size
+  match action {
+    :create(kind, path) => effects.push(Effect { path, entry: Entry { kind }, arrives: true })
+    :delete(path) => @plan_leaving(path, edit effects)
+    :rename(from, to) => if not @is_same_file(from, to) {
+      @plan_leaving(from, edit effects)
+      if @entry(to) is not none { @plan_leaving(to, edit effects) }
+      @plan_arriving(edit paths, from, to, edit effects)
+    }
+    :exchange(one, other) => if not @is_same_file(one, other) {
+      @plan_leaving(one, edit effects)
+      @plan_leaving(other, edit effects)
+      @plan_arriving(edit paths, one, other, edit effects)
+      @plan_arriving(edit paths, other, one, edit effects)
+    }
+  }
+
+  for effect in effects[first..] { @make(paths, effect) }
+}
+
+// Takes back the most recent effects.
+pub fn Tree.undo(edit self, paths: Paths, effects: [Effect]) {
+  for effect in reverse effects {
+    @make(paths, Effect { ..effect, arrives: not effect.arrives })
+  }
+}
+
+// A rename between two hard links to one file succeeds, and does nothing.
+fn Tree.is_same_file(self, one: PathId, other: PathId) -> Bool {
+  one == other
+    or (not @is_folder(one) and @present(one).inode is not none and @entry(one) == @entry(other))
+}
+
+fn Tree.present(self, path: PathId) -> Entry {
+  @entry(path) else panic("the action has no obstacle")
+}
+
+// The path and all that's below it leave. The effects that have been added serve as the queue.
+fn Tree.plan_leaving(self, path: PathId, edit effects: List<Effect>) {
+  var next = effects.size
+  effects.push(Effect { path, entry: @present(path), arrives: false })
+  while next < effects.size {
+    for child in @slots[effects[next].path].children {
+      effects.push(Effect { path: child, entry: @present(child), arrives: false })
+    }
+
+    next += 1
+  }
+}
+
+// What's at `from` and below it arrives at `to` and below it.
+fn Tree.plan_arriving(
+  self,
+  edit paths: Paths,
+  from: PathId,
+  to: PathId,
+  edit effects: List<Effect>,
+) {
+  var waiting: List<(PathId, PathId)> = [(from, to)]
+  while waiting.pop() is some((source, path)) {
+    effects.push(Effect { path, entry: @present(source), arrives: true })
+    for child in @slots[source].children { waiting.push((child, paths.moved_to(child, path))) }
+  }
+}
+
+fn Tree.make(edit self, paths: Paths, effect: Effect) {
+  @slots.items.grow_to(paths.count(), Slot {})
+  (path, parent) = (effect.path, paths.parent(effect.path))
+  if effect.arrives {
+    @slots[path].entry = effect.entry
+    @slots[path].position = @slots[parent].children.size
+    @slots[parent].children.push(path)
+  } else {
+    @slots[path].entry = none
+    position = @slots[path].position
+    _ = @slots[parent].children.swap_remove(position)
+    if @slots[parent].children.get(position) is some(moved) { @slots[moved].position = position }
+  }
+}
+
+// Whether the tree has just what the survey found at this path.
+pub fn Tree.agrees_at(self, survey: Survey, path: PathId) -> Bool {
+  match (@entry(path), survey.get(path)) {
+    (some(held), some(found)) => held.kind == found.kind
+      and (held.inode is none or found.inode is none or held.inode == found.inode)
+    (none, none) => true
+    else => path == top
+  }
+}
+
+// Returns each path at which the tree and the survey disagree.
+pub fn Tree.differences(self, survey: Survey) -> List<PathId> {
+  var differing = List<PathId>()
+  for index, slot in @slots.items {
+    path = PathId(index)
+    if slot.entry is not none and not survey.has(path) and path != top { differing.push(path) }
+  }
+
+  for path, _ in survey {
+    if not @agrees_at(survey, path) { differing.push(path) }
+  }
+
+  differing
+}
