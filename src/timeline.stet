@@ -1,0 +1,96 @@
+// When one path certainly existed, and when it possibly did.
+import ./window { Step, Window, later }
+
+// A stretch of time. Both ends are included.
+pub data Period { begin: Int, end: Int } where begin <= end
+
+// `possible` means that the path is there in some histories but not in others, or may be changing.
+// `certain` means that in every history it's there, and nothing touches it.
+pub type Existence = impossible | possible | certain
+
+// A step that brings the path or takes it away. `gain` is how many histories take that step, and is
+// negative if the path goes.
+pub data Touch { step: Step, gain: Int }
+
+// A stretch of time at each instant of which some change may touch the path. `after` holds from its
+// end until the next one.
+pub data Disturbance { window: Window, changes: List<Size>, after: Existence }
+
+// The disturbances are in order of time.
+pub type Timeline { pub readonly at_start: Existence, pub readonly disturbances: List<Disturbance> }
+
+// Between disturbances, each history either has the path or doesn't, so adding up the gains counts
+// those that have it.
+pub fn Timeline.new(is_there_at_start: Bool, histories: Int, touches: [Touch]) -> Timeline {
+  var disturbances = List<Disturbance>(), having = if is_there_at_start { histories } else { 0 }
+  at_start = existence_of(having, histories)
+  for touch in touches.sorted_by(each => each.step.window.earliest.time) {
+    Step { change, window } = touch.step
+    having += touch.gain
+    after = existence_of(having, histories)
+    if edit disturbances.last() is some(last) and window.earliest.time <= last.window.latest.time {
+      last.window.latest = later(last.window.latest, window.latest)
+      last.changes.push(change)
+      last.after = after
+    } else {
+      disturbances.push(Disturbance { window, changes: [change], after })
+    }
+  }
+
+  Timeline { at_start, disturbances }
+}
+
+fn existence_of(having: Int, histories: Int) -> Existence {
+  if having == 0 { :impossible } else if having == histories { :certain } else { :possible }
+}
+
+pub spec fn Timeline.at(self, time: Int) -> Existence {
+  if any each in @disturbances { each.window.earliest.time <= time <= each.window.latest.time } {
+    return :possible
+  }
+
+  settled(@at_start, @disturbances, time)
+}
+
+// What the last of the disturbances that are over by this time has left.
+spec fn settled(at_start: Existence, disturbances: [Disturbance], time: Int) -> Existence {
+  last = disturbances.last() else return at_start
+  if last.window.latest.time < time { return last.after }
+  settled(at_start, disturbances[..disturbances.size - 1], time)
+}
+
+pub spec fn Timeline.is_certain_throughout(self, period: Period) -> Bool {
+  every time: Int {
+    if period.begin <= time <= period.end { @at(time) == :certain }
+  }
+}
+
+pub spec fn Timeline.is_impossible_throughout(self, period: Period) -> Bool {
+  every time: Int {
+    if period.begin <= time <= period.end { @at(time) == :impossible }
+  }
+}
+
+pub fn Timeline.during(self, period: Period) -> Existence {
+  claim (result == :certain) == @is_certain_throughout(period)
+  claim (result == :impossible) == @is_impossible_throughout(period)
+
+  var existence = @at_start
+  for index, each in @disturbances {
+    invariant every time: Int {
+      if period.begin <= time <= period.end {
+        settled(@at_start, @disturbances[..index], time) == existence
+      }
+    }
+
+    if each.window.latest.time < period.begin {
+      existence = each.after
+    } else if each.window.earliest.time <= period.end {
+      prove @at(max(period.begin, each.window.earliest.time)) == :possible
+      return :possible
+    }
+  }
+
+  prove @at(period.begin) == existence
+  existence
+}
