@@ -1,4 +1,5 @@
 // A tree in memory, which takes or refuses each action as Linux would, and can undo it.
+import splitmix
 import ./changes { Action }
 import ./paths { PathId, Paths, top }
 import ./survey { Entry, Survey }
@@ -21,8 +22,12 @@ pub table Reason | message: Str {
 // `position` is where the path is among its parent's children.
 type Slot { entry: Entry? = none, children: List<PathId> = [], position: Size = 0 }
 
+// A 128-bit hash of what a tree holds, whatever the actions that led to it.
+pub type Fingerprint = (u64, u64)
+
 pub type Tree {
   slots: SideTable<PathId, Slot>,  // A path that's past the end doesn't exist.
+  pub readonly fingerprint: Fingerprint = (0, 0),
 }
 
 pub fn Tree.new(paths: Paths, survey: Survey) -> Tree {
@@ -152,6 +157,7 @@ fn Tree.plan_arriving(
 
 fn Tree.make(edit self, paths: Paths, effect: Effect) {
   @slots.items.grow_to(paths.count(), Slot {})
+  @fingerprint = (@fingerprint.0 ^ hash(1, effect), @fingerprint.1 ^ hash(2, effect))
   (path, parent) = (effect.path, paths.parent(effect.path))
   if effect.arrives {
     @slots[path].entry = effect.entry
@@ -163,6 +169,21 @@ fn Tree.make(edit self, paths: Paths, effect: Effect) {
     _ = @slots[parent].children.swap_remove(position)
     if @slots[parent].children.get(position) is some(moved) { @slots[moved].position = position }
   }
+}
+
+fn hash(seed: u64, effect: Effect) -> u64 {
+  Entry { kind, inode } = effect.entry
+  var state = splitmix.mix(seed)
+  for word in [
+    u64(Int(effect.path)),
+    u64(Int(kind)),
+    if inode is none { 0 } else { 1 },
+    inode else 0,
+  ] {
+    state = splitmix.mix(state ^ word)
+  }
+
+  state
 }
 
 // Whether the tree has just what the survey found at this path.

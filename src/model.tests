@@ -1,0 +1,211 @@
+// A slow, plain account of what a log means, and random cases to try it on. It tries every order
+// and every time, holds paths as text, and calls none of the program's code.
+import random
+
+// Times run from 0 to one less than this.
+pub const instants = 6
+
+// An inode of 0 isn't known.
+data Thing { is_folder: Bool, inode: Int }
+type World = Map<Text, Thing>
+type Verb = make_file | make_folder | delete | rename | exchange
+data Line { earliest: Int, latest: Int, verb: Verb, path: Text, other: Text }
+pub data Case { first: World, log: List<Line>, last: World }
+
+fn is_within(path: Str, folder: Str) -> Bool { path == folder or path.starts_with("{folder}/") }
+
+fn has_folder_for(world: World, path: Str) -> Bool {
+  (parent, name) = path.cut_last('/')
+  name is none or world.get(parent)?.is_folder == some(true)
+}
+
+fn has_children(world: World, path: Str) -> Bool {
+  world.any((each, _) => each.starts_with("{path}/"))
+}
+
+fn does_nothing(world: World, line: Line) -> Bool {
+  thing = world.get(line.path) else return false
+  is_hard_link = not thing.is_folder and thing.inode != 0 and world.get(line.other) == some(thing)
+  line.verb is :rename | :exchange and (line.path == line.other or is_hard_link)
+}
+
+fn is_allowed(world: World, line: Line) -> Bool {
+  Line { verb, path, other, .. } = line
+  if verb is :make_file | :make_folder {
+    return has_folder_for(world, path) and not world.has(path)
+  }
+
+  thing = world.get(path) else return false
+  if verb == :delete { return not has_children(world, path) }
+  if does_nothing(world, line) { return true }
+  if is_within(path, other) or is_within(other, path) { return false }
+  replaced = world.get(other) else return verb == :rename and has_folder_for(world, other)
+  verb == :exchange or (replaced.is_folder == thing.is_folder and not has_children(world, other))
+}
+
+fn changed(world: World, line: Line) -> World {
+  if does_nothing(world, line) { return world }
+  Line { verb, path, other, .. } = line
+  var next = Map<Text, Thing>()
+  for each, thing in world {
+    if is_within(each, path) {
+      if verb != :delete { next[other + each[path.size..]] = thing }
+    } else if verb is :rename | :exchange and is_within(each, other) {
+      if verb == :exchange { next[path + each[other.size..]] = thing }
+    } else {
+      next[each] = thing
+    }
+  }
+
+  if verb is :make_file | :make_folder {
+    next[path] = Thing { is_folder: verb == :make_folder, inode: 0 }
+  }
+
+  next
+}
+
+// A history so far: the tree at first and after each change, and when each change was made.
+data Past { worlds: List<World>, made: List<(Int, Line)> }
+
+// For each path and instant, how many histories possibly have the path, and how many have it
+// untouched.
+pub data Tally {
+  histories: Int = 0,
+  possible: Map<(Text, Int), Int> = Map(),
+  untouched: Map<(Text, Int), Int> = Map(),
+}
+
+fn Tally.add(edit self, past: Past) {
+  @histories += 1
+  for time in 0..instants {
+    before = past.made.count(((at, _)) => at < time)
+    after = past.made.count(((at, _)) => at <= time)
+    for path in Set.of(past.worlds[before..=after].flat_map(world => world.keys())) {
+      @possible.increment((path, time))
+      var is_touched = false
+      for index in before..after {
+        line = past.made[index].1
+        is_named = is_within(path, line.path)
+          or (line.verb is :rename | :exchange and is_within(path, line.other))
+        if is_named and not does_nothing(past.worlds[index], line) { is_touched = true }
+      }
+
+      if not is_touched { @untouched.increment((path, time)) }
+    }
+  }
+}
+
+fn is_match(world: World, found: World) -> Bool {
+  world.size == found.size and world.all((path, thing) => {
+    other = found.get(path) else return false
+    thing.is_folder == other.is_folder
+      and (thing.inode == other.inode or min(thing.inode, other.inode) == 0)
+  })
+}
+
+fn Tally.try_all(edit self, edit past: Past, left: [Line], last: World, in_order: Bool) {
+  world = past.worlds[past.made.size]
+  if left.is_empty() and is_match(world, last) { @add(past) }
+  now = past.made.last()?.0 else 0
+  for index, line in left {
+    if (in_order and index > 0) or not is_allowed(world, line) { continue }
+    past.worlds.push(changed(world, line))
+    for time in max(now, line.earliest)..=line.latest {
+      past.made.push((time, line))
+      @try_all(edit past, left[..index] + left[index + 1..], last, in_order)
+      _ = past.made.pop()
+    }
+
+    _ = past.worlds.pop()
+  }
+}
+
+pub fn Case.tally(self, in_order: Bool) -> Tally {
+  var tally = Tally {}, past = Past { worlds: [@first], made: [] }
+  tally.try_all(edit past, @log, @last, in_order)
+  tally
+}
+
+// Returns # if the path is certainly there and untouched, ? if it's possibly there, or else a dot.
+pub fn Tally.mark(self, path: Str, time: Int) -> Text {
+  if @untouched.get((path, time)) == some(@histories) { return "#" }
+  if @possible.has((path, time)) { "?" } else { "." }
+}
+
+// With so few names, changes often get in each other's way.
+pub const names: List<Text> = ["a", "b", "c", "a/a", "a/b", "b/a", "b/b", "c/a", "a/a/a", "b/a/a"]
+
+fn random_line(edit rng: random.Rng, world: World, time: Int, blur: Int) -> Line {
+  verb = Verb.all[rng.below(Verb.all.size)]
+  for tries in 0..100 {
+    line = Line {
+      earliest: max(time - rng.below(blur), 0),
+      latest: min(time + rng.below(blur), instants - 1),
+      verb,
+      path: names[rng.below(names.size)],
+      other: names[rng.below(names.size)],
+    }
+
+    if is_allowed(world, line) and (tries > 20 or not does_nothing(world, line)) { return line }
+  }
+
+  random_line(edit rng, world, time, blur)
+}
+
+// Makes real changes, and blurs their times. Some cases are then spoiled, and some are shuffled.
+pub fn random_case(edit rng: random.Rng) -> Case {
+  var first = Map<Text, Thing>()
+  for name in names {
+    if has_folder_for(first, name) and rng.below(3) > 0 {
+      first[name] = Thing { is_folder: rng.below(3) > 0, inode: rng.below(8) }
+    }
+  }
+
+  var world = first, log = List<Line>()
+  blur = 1 + rng.below(3)
+  for time in List.filled_by(rng.below(7), _ => 1 + rng.below(instants - 2)).sorted() {
+    line = random_line(edit rng, world, time, blur)
+    world = changed(world, line)
+    log.push(line)
+  }
+
+  if rng.below(3) == 0 {
+    for name in world.keys() {
+      world[name] = Thing { ..world.get(name) else panic("it's a key"), inode: 0 }
+    }
+  }
+
+  if log.size > 0 and rng.below(5) == 0 {
+    (spoiled, time) = (rng.below(log.size), rng.below(instants))
+    if rng.below(2) == 0 {
+      _ = log.remove(spoiled)
+    } else {
+      log[spoiled] = Line { ..log[spoiled], earliest: time, latest: time }
+    }
+  }
+
+  if rng.below(3) == 0 { rng.shuffle(edit log) }
+  Case { first, log, last: world }
+}
+
+pub fn survey_text(world: World) -> Text {
+  world
+    .map((path, thing) => {
+      inode = if thing.inode == 0 { "-" } else { "{thing.inode}" }
+      "{if thing.is_folder { "folder" } else { "file" }} {inode} {path}\n"
+    })
+    .join("")
+}
+
+pub fn Case.log_text(self) -> Text {
+  @log
+    .map(
+      line => "{line.earliest} {line.latest} " + match line.verb {
+        :make_file => "create file {line.path}\n"
+        :make_folder => "create folder {line.path}\n"
+        :delete => "delete {line.path}\n"
+        :rename | :exchange => "{line.verb.name} {line.path} {line.other}\n"
+      }
+    )
+    .join("")
+}

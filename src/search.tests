@@ -1,0 +1,73 @@
+import random
+import ./model
+import ./survey
+import ./timeline { Period }
+
+// Draws each path at the instants from 0 to 5: # if it's certain, ? if it's possible, or else a
+// dot.
+fn drawn(first: Str, log_text: Str, last: Str, names: [Text]) -> List<Text> {
+  var paths = Paths.new()
+  first_survey = survey.parse(edit paths, first)
+  log = changes.parse(edit paths, log_text)
+  last_survey = survey.parse(edit paths, last)
+  histories = explain(edit paths, first_survey, log, last_survey)
+  names.map(name => {
+    timeline = histories.timeline(paths.parse(name))
+    List
+      .filled_by(model.instants, time => match timeline.during(Period { begin: time, end: time }) {
+        :impossible => "."
+        :possible => "?"
+        :certain => "#"
+      })
+      .join("")
+  })
+}
+
+test "a rename carries descendants along" {
+  expect drawn("folder 1 d\nfile 2 d/x", "2 3 rename d e", "folder 1 e\nfile 2 e/x", ["d/x", "e/x"])
+    == ["##??..", "..??##"]
+}
+
+test "a change narrows the times of one that it depends on, whichever is listed first" {
+  log = each("0 5 create folder d\n1 2 create file d/x", "1 2 create file d/x\n0 5 create folder d")
+  expect drawn("", log, "folder 1 d\nfile 2 d/x", ["d", "d/x"]) == ["???###", ".??###"]
+}
+
+test "a path that only another order would make is possible" {
+  log = "1 2 rename a b\n1 2 rename b a\n1 2 create file a/x"
+  expect drawn("folder 1 a", log, "folder 1 a\nfile 2 a/x", ["b/x"]) == [".??..."]
+}
+
+test "the last survey can settle the order" {
+  (first, log) = ("file 1 new\nfile 2 f", "1 1 rename new f\n1 1 delete f")
+  expect drawn(first, log, "file 1 f", ["f"]) == ["#?####"]
+  expect drawn(first, log, "", ["f"]) == ["#?...."]
+}
+
+test "a log that can't have happened, or that leaves another tree, has no history" {
+  expect drawn(
+    "",
+    "0 1 create file d/x\n2 3 create folder d",
+    "folder 1 d\nfile 2 d/x",
+    [],
+  ) fails :impossible(0, Obstacle { reason: :missing, .. })
+  expect drawn("file 1 a", "", each("", "file 2 a", "file 1 a\nfile 2 b"), []) fails :differs(_)
+}
+
+test "every path's timeline is the model's" (seed: u64) {
+  set_time_limit(120s)
+  var rng = random.new(seed)
+  for _ in 0..20 {
+    case = model.random_case(edit rng)
+    tally = case.tally(false)
+    (first, last) = (model.survey_text(case.first), model.survey_text(case.last))
+    names = Set.of(model.names + tally.possible.map((key, _) => key.0)).keys()
+    if tally.histories == 0 {
+      expect drawn(first, case.log_text(), last, []) fails :impossible(_, _) | :differs(_)
+    } else {
+      expect drawn(first, case.log_text(), last, names) == names.map(
+        name => List.filled_by(model.instants, time => tally.mark(name, time)).join("")
+      )
+    }
+  }
+}
