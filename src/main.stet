@@ -1,9 +1,17 @@
 // The commands. This module opens the files and prints, and the others decide.
 import cli
 import io
+import system
+import ./changes { Change }
 import ./disk
+import ./history { Histories }
+import ./lines { BadInput }
 import ./paths { Paths }
-import ./survey
+import ./report { Report }
+import ./search
+import ./survey { Survey }
+import ./verdict
+import ./wording
 
 // The checker never changes what it's checking, or any other file.
 claim never uses files except [files.read]
@@ -11,11 +19,43 @@ claim never uses files except [files.read]
 // Decides whether a directory walker's report is a legitimate view of a tree that was changing.
 type Command =
   | survey(tree: cli.File)  // list all that's in a tree that isn't changing
+  // judge a report, given the starting survey, the log, and the final tree or a survey of it
+  | check(start: cli.File, log: cli.File, report: cli.File, final: cli.File)
 
 Command is cli.Cli
 
 const exit_ok: u8 = 0
+const exit_not_legitimate: u8 = 1
 const exit_error: u8 = 2
+const exit_no_verdict: u8 = 3
+
+data BadFile { name: Text, cause: BadInput }
+
+BadFile is Shown {
+  fn text(self) -> LogLine {
+    problem = system.unquoted_line(@cause.problem)
+    if @cause.line is some(line) { "{@name}, line {line}: {problem}" } else { "{@name}: {problem}" }
+  }
+}
+
+fn read_file<T: Owned>(file: Path, parse: fn([u8]) -> T fails BadInput) -> T {
+  parse(io.reader(file).read_all()) catch BadInput(cause) { fail BadFile { name: "{file}", cause } }
+}
+
+fn read_final(edit paths: Paths, final: Path) -> Survey {
+  if io.stat(final)?.kind == some(:folder) { return disk.take_survey(edit paths, final) }
+  read_file(final, input => survey.parse(edit paths, input))
+}
+
+// Returns none, and prints why, if the log doesn't explain the final tree.
+fn explain(edit paths: Paths, start: Path, log: [Change], final: Path) -> Histories? {
+  first = read_file(start, input => survey.parse(edit paths, input))
+  last = read_final(edit paths, final)
+  search.explain(edit paths, first, log, last) catch why {
+    io.with_stdout(print => print(wording.no_verdict(paths, log, why)))
+    none
+  }
+}
 
 fn print_survey(tree: Path) -> u8 {
   var paths = Paths.new()
@@ -27,9 +67,32 @@ fn print_survey(tree: Path) -> u8 {
   exit_ok
 }
 
+fn check(start: Path, log_file: Path, report_file: Path, final: Path) -> u8 {
+  var paths = Paths.new()
+  log = read_file(log_file, input => changes.parse(edit paths, input))
+  reported = read_file(report_file, input => report.parse(edit paths, input))
+  histories = explain(edit paths, start, log, final) else return exit_no_verdict
+  print_verdict(paths, histories, reported)
+}
+
+fn print_verdict(paths: Paths, histories: Histories, reported: Report) -> u8 {
+  findings = verdict.findings(paths, histories, reported)
+  io.with_stdout(print => {
+    for finding in findings.sorted_by(each => paths.text(each.path)) {
+      print(wording.accusation(paths, reported, finding))
+    }
+
+    print(wording.conclusion(findings))
+  })
+
+  if findings.is_empty() { exit_ok } else { exit_not_legitimate }
+}
+
 fn run(command: Command) -> u8 {
   match command {
     :survey(tree) => print_survey(tree.path())
+    :check(start, log, reported, final) =>
+      check(start.path(), log.path(), reported.path(), final.path())
   }
 }
 

@@ -1,5 +1,5 @@
 // These tests run the real main on a simulated machine.
-import server/scenarios { CommandResult, main_host, run_command }
+import server/scenarios { CommandResult, main_host, remove_file, run_command, write_file }
 
 fn with_tree(scene: fn()) {
   scenarios.run(main, autostart: false, files: [("tree/d/x", ""), ("tree/a b", "")], scene)
@@ -24,5 +24,106 @@ test "a tree that can't be read in full gets no survey" with scenarios {
       exit_code: 2,
       stderr: "walkcheck: can't survey tree: \"d\": access is denied\n",
     }
+  })
+}
+
+fn checked(start: Str, log: Str, reported: Str, final: Str, options: Str = "") -> CommandResult {
+  for (name, text) in [("start", start), ("log", log), ("report", reported), ("final", final)] {
+    write_file(name, text)
+  }
+
+  run_command("check {options} start log report final")
+}
+
+// The lines that aren't indented.
+fn headlines(result: CommandResult) -> List<Text> {
+  result.stdout.lines().filter(line => not line.starts_with(" ")).map(line => Text(line))
+}
+
+const legitimate = CommandResult { stdout: "legitimate\n" }
+
+test "an untouched path has to be reported exactly once" with scenarios {
+  with_tree(() => {
+    files = "file 1 a\nfile 2 b"
+    expect checked(files, "", "begin 1\n1 b\n2 a\nend 2", files) == legitimate
+    result = checked(files, "", "begin 1\n1 b\n2 b\n2 c\nend 2", files)
+    expect result.exit_code == 1
+    expect headlines(result) == [
+      "omission a: it was there, untouched, for the whole walk, but it isn't in the report",
+      "repeat b: it was there, untouched, for the whole walk, but it's on report lines 2, 3",
+      "phantom c: it didn't exist at any time in the walk, but it's on report line 4",
+      "not legitimate: 1 omission, 1 phantom, 1 repeat",
+    ]
+  })
+}
+
+test "a folder that may have moved in the walk may be seen under either name, both or neither"
+    with scenarios {
+  with_tree(() => {
+    seen = each("", "15 d/x\n", "15 e/x\n", "15 d/x\n15 e/x\n")
+    log = each("0 10", "12 13", "20 30", "0 30") + " rename d e"
+    expect checked(
+      "folder 1 d\nfile 2 d/x",
+      log,
+      "begin 10\n{seen}end 20",
+      "folder 1 e\nfile 2 e/x",
+    ) == legitimate
+  })
+}
+
+test "a log that doesn't explain the final tree means no verdict, even on a bad report"
+    with scenarios {
+  with_tree(() => {
+    reported = "begin 5\n5 ghost\nend 6"
+    expect checked(
+      "file 1 a\nfile 2 b",
+      "1 2 create link c",
+      reported,
+      "file 7 b\nfile 8 c\npipe - d",
+    )
+      == CommandResult {
+        exit_code: 3,
+        stdout: """
+          no verdict: the log doesn't explain the final tree
+            a: the log leaves a file with inode 1, but the final tree has nothing
+            b: the log leaves a file with inode 2, but the final tree has a file with inode 7
+            c: the log leaves a link, but the final tree has a file with inode 8
+            d: the log leaves nothing, but the final tree has a pipe
+
+          """,
+      }
+
+    expect checked("", "\n1 2 delete a", reported, "") == CommandResult {
+      exit_code: 3,
+      stdout: "no verdict: the log can't have happened\n  log line 2 (1 2 delete a): a doesn't exist\n",
+    }
+  })
+}
+
+test "the final tree is surveyed if it's a folder" with scenarios {
+  with_tree(() => {
+    write_file("start", run_command("survey tree").stdout)
+    write_file("log", "1 2 delete d/x")
+    write_file("report", "begin 3\n3 a%20b\n3 d\nend 4")
+    expect run_command("check start log report tree").exit_code == 3
+    remove_file("tree/d/x")
+    expect run_command("check start log report tree") == legitimate
+  })
+}
+
+test "bad input is named by its file and line" with scenarios {
+  with_tree(() => {
+    expect checked("", "\n2 1 delete a", "begin 1\nend 1", "") == CommandResult {
+      exit_code: 2,
+      stderr: "walkcheck: \"log\", line 2: the earliest time is after the latest\n",
+    }
+
+    expect checked("", "", "begin 1", "") == CommandResult {
+      exit_code: 2,
+      stderr: "walkcheck: \"report\": the report has no `end TIME` line\n",
+    }
+
+    expect run_command("check start gone report final")
+      == CommandResult { exit_code: 2, stderr: "walkcheck: \"gone\": no such file or folder\n" }
   })
 }

@@ -1,0 +1,59 @@
+// Puts the checker's conclusions into words. Each function returns whole lines.
+import ./changes { Change }
+import ./paths { Paths }
+import ./report { Report, Sighting }
+import ./search { Unexplained }
+import ./survey { Entry }
+import ./verdict { Fault, Finding }
+
+pub fn cited(paths: Paths, change: Change) -> Text {
+  "log line {change.line} ({change.text(paths)})"
+}
+
+pub fn no_verdict(paths: Paths, log: [Change], why: Unexplained) -> Text {
+  match why {
+    :impossible(change, obstacle) => "no verdict: the log can't have happened\n"
+      + "  {cited(paths, log[change])}: {paths.text(obstacle.path)} {obstacle.reason.message}\n"
+    :differs(differences) => "no verdict: the log doesn't explain the final tree\n"
+      + differences
+        .sorted_by(each => paths.text(each.path))
+        .map(each => {
+          "  {paths.text(each.path)}: the log leaves {described(each.expected)}, but the final tree has {described(each.found)}\n"
+        })
+        .join("")
+  }
+}
+
+fn described(entry: Entry?) -> Text {
+  Entry { kind, inode } = entry else return "nothing"
+  if inode is some(number) { "a {kind.name} with inode {number}" } else { "a {kind.name}" }
+}
+
+pub fn accusation(paths: Paths, report: Report, finding: Finding) -> Text {
+  grounds = match finding.fault {
+    :omission | :repeat => "it was there, untouched, for the whole walk"
+    :phantom => "it didn't exist at any time in the walk"
+  }
+
+  reported = if report.sightings.get(finding.path) is some(seen) {
+    "it's on {report_lines(seen)}"
+  } else {
+    "it isn't in the report"
+  }
+
+  "{finding.fault.name} {paths.text(finding.path)}: {grounds}, but {reported}\n"
+}
+
+fn report_lines(sightings: [Sighting]) -> Text {
+  numbers = sightings.map(sighting => "{sighting.line}").join(", ")
+  "report {if sightings.size == 1 { "line" } else { "lines" }} {numbers}"
+}
+
+pub fn conclusion(findings: [Finding]) -> Text {
+  if findings.is_empty() { return "legitimate\n" }
+  counts = Fault.all.map(fault => {
+    findings.count(finding => finding.fault == fault).with_noun(fault.name, "{fault.name}s")
+  })
+
+  "not legitimate: {counts.join(", ")}\n"
+}
