@@ -10,6 +10,13 @@ pub type Action =
   | rename(from: PathId, to: PathId)
   | exchange(PathId, PathId)
 
+pub fn Action.paths(self) -> List<PathId> {
+  match self {
+    :create(_, path) | :delete(path) => [path]
+    :rename(one, other) | :exchange(one, other) => [one, other]
+  }
+}
+
 // The change took effect at one instant from `earliest` to `latest`, both included.
 pub data Change { line: Int, earliest: Int, latest: Int, action: Action } where earliest <= latest
 

@@ -1,12 +1,14 @@
 // Finds every history that leads from the first survey to the last one.
 //
-// The search is depth first, on a single tree that it changes and restores. Orders that have made
-// the same changes and left the same tree meet in one state, which is explored once.
+// The search takes one tangle after another. It's depth first, on a single tree that it changes and
+// restores. Orders that have made the same changes and left the same tree meet in one state, which
+// is explored once.
 import ./changes { Change }
 import ./history { Explored, Histories, Taken }
 import ./paths { PathId, Paths }
 import ./progress { Progress }
 import ./survey { Entry, Survey }
+import ./tangles { Tangle }
 import ./tree { Fingerprint, Obstacle, Tree }
 import ./window { Step }
 
@@ -16,27 +18,35 @@ pub data Difference { path: PathId, expected: Entry?, found: Entry? }
 // Why there's no history. If several orders were tried, this is about the one that got furthest.
 pub type Unexplained = impossible(change: Size, obstacle: Obstacle) | differs(List<Difference>)
 
+// Which changes have been made: all the tangles before this one, and perhaps part of it.
+data Position { tangle: Size, partway: Progress? = none }
+
 // A way to go on from a state.
-data Choice { steps: List<Step>, next: Progress }
+data Choice { steps: List<Step>, next: Position }
 
 // A state on the route that's being explored. The effects are those of the move that led to it.
 data Frame { state: Size, untried: List<Choice>, first_effect: Size, effects_end: Size }
 
 type Search {
   log: [Change],
-  steps: List<Step>,
+  tangles: List<Tangle>,
   last_survey: read Survey,
   tree: Tree,
   explored: Explored = Explored {},
-  states: Map<(Progress, Fingerprint), Size> = Map(),
+  states: Map<(Position, Fingerprint), Size> = Map(),
   is_explained: Bool = false,
   dead_end: Unexplained? = none,
-  dead_end_depth: Int = -1,
+  dead_end_depth: (Int, Int) = (0, 0),
 }
 
 pub fn explain(edit paths: Paths, take first: Survey, log: [Change], last: Survey) -> Histories {
-  steps = window.as_logged(log).sorted_by(step => step.window.earliest.time)
-  var search = Search { log, steps, last_survey: last, tree: Tree.new(paths, first) }
+  var search = Search {
+    log,
+    tangles: tangles.split(paths, log),
+    last_survey: last,
+    tree: Tree.new(paths, first),
+  }
+
   search.explore(edit paths)
   if not search.is_explained {
     fail search.dead_end else panic("a route that misses the goal has a dead end")
@@ -46,7 +56,7 @@ pub fn explain(edit paths: Paths, take first: Survey, log: [Change], last: Surve
 }
 
 fn Search.explore(edit self, edit paths: Paths) {
-  untried = @choices(paths, history.start, Progress.new(@steps))
+  untried = @choices(paths, history.start, Position { tangle: 0 })
   var route: List<Frame> = [
     Frame { state: history.start, untried, first_effect: 0, effects_end: 0 },
   ]
@@ -83,16 +93,31 @@ fn Search.move(edit self, edit paths: Paths, from: Size, choice: Choice) -> Fram
 }
 
 // The last choice is tried first.
-fn Search.choices(edit self, paths: Paths, state: Size, at: Progress) -> List<Choice> {
+fn Search.choices(edit self, paths: Paths, state: Size, at: Position) -> List<Choice> {
+  if at.tangle < @tangles.size { return @single_steps(paths, at) }
+  @finish(state, at)
+  []
+}
+
+// Returns a choice for each change that the clock and the tree allow to come next.
+fn Search.single_steps(edit self, paths: Paths, at: Position) -> List<Choice> {
+  so_far = at.partway else Progress.new(@tangles[at.tangle])
   var choices = List<Choice>()
-  if at.is_finished() { @finish(state) }
-  for chosen in reverse at.ready {
-    change = @steps[chosen].change
-    if @tree.obstacle(paths, @log[change].action) is some(obstacle) {
-      @note_dead_end(at.taken_count(), :impossible(change, obstacle))
-    } else {
-      choices.push(Choice { steps: [at.as_next(@steps, chosen)], next: at.after(@steps, chosen) })
+  for chosen in reverse so_far.ready {
+    step = so_far.as_next(@tangles[at.tangle], chosen)
+    if @tree.obstacle(paths, @log[step.change].action) is some(obstacle) {
+      @note_dead_end(at, :impossible(step.change, obstacle))
+      continue
     }
+
+    partway = so_far.after(@tangles[at.tangle], chosen)
+    next = if partway.is_finished() {
+      Position { tangle: at.tangle + 1 }
+    } else {
+      Position { tangle: at.tangle, partway }
+    }
+
+    choices.push(Choice { steps: [step], next })
   }
 
   choices
@@ -100,13 +125,13 @@ fn Search.choices(edit self, paths: Paths, state: Size, at: Progress) -> List<Ch
 
 // Every change has been made, so this state leads to the goal if the tree is the one that was
 // found.
-fn Search.finish(edit self, state: Size) {
+fn Search.finish(edit self, state: Size, at: Position) {
   differing = @tree.differences(@last_survey)
   if differing.is_empty() {
     @explored.moves.push((state, history.goal))
     @is_explained = true
   } else {
-    @note_dead_end(@log.size, @describe(differing))
+    @note_dead_end(at, @describe(differing))
   }
 }
 
@@ -118,7 +143,7 @@ fn Search.describe(self, differing: [PathId]) -> Unexplained {
   }))
 }
 
-// `depth` is how many changes had been made.
-fn Search.note_dead_end(edit self, depth: Int, take why: Unexplained) {
+fn Search.note_dead_end(edit self, at: Position, take why: Unexplained) {
+  depth: (Int, Int) = (at.tangle, at.partway?.taken_count() else 0)
   if depth >= @dead_end_depth { (@dead_end, @dead_end_depth) = (why, depth) }
 }

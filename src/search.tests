@@ -44,6 +44,15 @@ test "the last survey can settle the order" {
   expect drawn(first, log, "", ["f"]) == ["#?...."]
 }
 
+// Returns a line for each number from 0 to 199, with that number in place of N.
+fn many(line: Str) -> Text {
+  List.filled_by(200, n => line.replace("N", "{n}") + "\n").join("")
+}
+
+test "changes that aren't related may all overlap" {
+  expect drawn("", many("1 3 create file N"), many("file - N"), ["7"]) == [".???##"]
+}
+
 test "a log that can't have happened, or that leaves another tree, has no history" {
   expect drawn(
     "",
