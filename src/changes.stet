@@ -17,6 +17,15 @@ pub fn Action.paths(self) -> List<PathId> {
   }
 }
 
+// The paths at which the action puts something.
+pub fn Action.destinations(self) -> List<PathId> {
+  match self {
+    :create(_, path) | :rename(_, path) => [path]
+    :delete(_) => []
+    :exchange(one, other) => [one, other]
+  }
+}
+
 // The change took effect at one instant from `earliest` to `latest`, both included.
 pub data Change { line: Int, earliest: Int, latest: Int, action: Action } where earliest <= latest
 

@@ -4,19 +4,15 @@
 // restores. Orders that have made the same changes and left the same tree meet in one state, which
 // is explored once.
 import ./changes { Change }
+import ./forced
 import ./history { Explored, Histories, Taken }
 import ./paths { PathId, Paths }
 import ./progress { Progress }
-import ./survey { Entry, Survey }
+import ./survey { Survey }
 import ./tangles { Tangle }
-import ./tree { Fingerprint, Obstacle, Tree }
+import ./tree { Fingerprint, Tree }
+import ./unexplained { Difference, Unexplained }
 import ./window { Step }
-
-// What the log leaves at a path, and what the last survey found there.
-pub data Difference { path: PathId, expected: Entry?, found: Entry? }
-
-// Why there's no history. If several orders were tried, this is about the one that got furthest.
-pub type Unexplained = impossible(change: Size, obstacle: Obstacle) | differs(List<Difference>)
 
 // Which changes have been made: all the tangles before this one, and perhaps part of it.
 data Position { tangle: Size, partway: Progress? = none }
@@ -39,6 +35,7 @@ type Search {
   dead_end_depth: (Int, Int) = (0, 0),
 }
 
+// If there's no history, this fails with what stopped the order that got furthest.
 pub fn explain(edit paths: Paths, take first: Survey, log: [Change], last: Survey) -> Histories {
   var search = Search {
     log,
@@ -56,7 +53,7 @@ pub fn explain(edit paths: Paths, take first: Survey, log: [Change], last: Surve
 }
 
 fn Search.explore(edit self, edit paths: Paths) {
-  untried = @choices(paths, history.start, Position { tangle: 0 })
+  untried = @choices(edit paths, history.start, Position { tangle: 0 })
   var route: List<Frame> = [
     Frame { state: history.start, untried, first_effect: 0, effects_end: 0 },
   ]
@@ -86,17 +83,31 @@ fn Search.move(edit self, edit paths: Paths, from: Size, choice: Choice) -> Fram
   var frame = Frame { state, untried: [], first_effect, effects_end: @explored.effects.size }
   if state == @explored.state_count {
     @explored.state_count += 1
-    frame.untried = @choices(paths, state, choice.next)
+    frame.untried = @choices(edit paths, state, choice.next)
   }
 
   frame
 }
 
 // The last choice is tried first.
-fn Search.choices(edit self, paths: Paths, state: Size, at: Position) -> List<Choice> {
-  if at.tangle < @tangles.size { return @single_steps(paths, at) }
-  @finish(state, at)
-  []
+fn Search.choices(edit self, edit paths: Paths, state: Size, at: Position) -> List<Choice> {
+  if at.tangle == @tangles.size {
+    @finish(state, at)
+    return []
+  }
+
+  if at.partway is none and @tangles[at.tangle].size > 1 {
+    order = forced.only_order(edit @tree, edit paths, @log, @tangles[at.tangle]) catch why {
+      @note_dead_end(at, why)
+      return []
+    }
+
+    if order is some(steps) {
+      return [Choice { steps, next: Position { tangle: at.tangle + 1 } }]
+    }
+  }
+
+  @single_steps(paths, at)
 }
 
 // Returns a choice for each change that the clock and the tree allow to come next.

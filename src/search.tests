@@ -2,6 +2,7 @@ import random
 import ./model
 import ./survey
 import ./timeline { Period }
+import ./tree { Obstacle }
 
 // Draws each path at the instants from 0 to 5: # if it's certain, ? if it's possible, or else a
 // dot.
@@ -53,6 +54,21 @@ test "changes that aren't related may all overlap" {
   expect drawn("", many("1 3 create file N"), many("file - N"), ["7"]) == [".???##"]
 }
 
+test "a folder's whole life may be in one window, and listed backward" {
+  log = "1 4 delete e\n"
+    + many("1 3 delete e/N")
+    + "1 4 rename d e\n"
+    + many("2 4 create file d/N")
+    + "0 5 create folder d"
+  expect drawn("", log, "", ["d", "d/7", "e", "e/7"]) == ["????..", "..??..", "..???.", "..??.."]
+  expect drawn("", log + "\n1 4 delete e/never", "", []) fails :impossible(403, _)
+}
+
+test "the only order that works has to fit the times" {
+  log = "3 4 create folder d\n0 5 rename d e\n1 2 create file e/x"
+  expect drawn("", log, "folder 1 e\nfile 2 e/x", []) fails :times_clash(0, 2)
+}
+
 test "a log that can't have happened, or that leaves another tree, has no history" {
   expect drawn(
     "",
@@ -72,7 +88,9 @@ test "every path's timeline is the model's" (seed: u64) {
     (first, last) = (model.survey_text(case.first), model.survey_text(case.last))
     names = Set.of(model.names + tally.possible.map((key, _) => key.0)).keys()
     if tally.histories == 0 {
-      expect drawn(first, case.log_text(), last, []) fails :impossible(_, _) | :differs(_)
+      expect drawn(first, case.log_text(), last, []) fails :impossible(_, _)
+        | :times_clash(_, _)
+        | :differs(_)
     } else {
       expect drawn(first, case.log_text(), last, names) == names.map(
         name => List.filled_by(model.instants, time => tally.mark(name, time)).join("")

@@ -1,5 +1,6 @@
 // When a change can have taken effect, once the changes around it are taken into account.
 import ./changes { Change }
+import ./unexplained { Unexplained }
 
 // A limit on a time, and the position in the log of the change whose own time it is.
 pub data Bound { time: Int, set_by: Size }
@@ -16,6 +17,11 @@ pub fn later(one: Bound, other: Bound) -> Bound {
 
 pub fn sooner(one: Bound, other: Bound) -> Bound {
   if other.time < one.time { other } else { one }
+}
+
+pub fn between(change: Size, earliest: Bound, latest: Bound) -> Step {
+  if earliest.time > latest.time { fail Unexplained.times_clash(earliest.set_by, latest.set_by) }
+  Step { change, window: Window { earliest, latest } }
 }
 
 // Returns the log's changes with the times that it gives them.

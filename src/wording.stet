@@ -2,8 +2,8 @@
 import ./changes { Change }
 import ./paths { Paths }
 import ./report { Report, Sighting }
-import ./search { Unexplained }
 import ./survey { Entry }
+import ./unexplained { Unexplained }
 import ./verdict { Fault, Finding }
 
 pub fn cited(paths: Paths, change: Change) -> Text {
@@ -14,6 +14,8 @@ pub fn no_verdict(paths: Paths, log: [Change], why: Unexplained) -> Text {
   match why {
     :impossible(change, obstacle) => "no verdict: the log can't have happened\n"
       + "  {cited(paths, log[change])}: {paths.text(obstacle.path)} {obstacle.reason.message}\n"
+    :times_clash(first, second) => "no verdict: the log can't have happened\n"
+      + "  {cited(paths, log[first])} has to come before {cited(paths, log[second])}, but its times are later\n"
     :differs(differences) => "no verdict: the log doesn't explain the final tree\n"
       + differences
         .sorted_by(each => paths.text(each.path))

@@ -1,0 +1,113 @@
+// Most tangles can have happened in only one way, however much their windows overlap: a folder is
+// made before its files, and emptied before it's deleted. This finds that order with no search.
+import ./changes { Action, Change }
+import ./paths { PathId, Paths }
+import ./tangles { Tangle }
+import ./tree { Effect, Tree }
+import ./unexplained { Unexplained }
+import ./window { Bound, Step, later, sooner }
+
+// Returns an order of the tangle from which any other differs only in changes that aren't related,
+// or none if there may be a real choice. Fails if no order works. The tree ends as it began.
+pub fn only_order(
+  edit tree: Tree,
+  edit paths: Paths,
+  log: [Change],
+  tangle: Tangle,
+) -> List<Step>? {
+  var effects = List<Effect>(), order = List<Step>(), left = tangle, waiting = Waiting {}
+  for step in left { waiting.count(paths, log[step.change].action, 1) }
+  loop {
+    made = order.size
+    for step in replace(edit left, []) {
+      action = log[step.change].action
+      waiting.count(paths, action, -1)
+      if tree.obstacle(paths, action) is none and not waiting.may_precede(tree, paths, action) {
+        tree.apply(edit paths, action, edit effects)
+        order.push(step)
+      } else {
+        waiting.count(paths, action, 1)
+        left.push(step)
+      }
+    }
+
+    if order.size == made { break }
+  }
+
+  blocked =
+    left.filter_map(step => (step.change, try tree.obstacle(paths, log[step.change].action)))
+  tree.undo(paths, effects)
+  if left.is_empty() { return with_narrowed_windows(paths, log, order) }
+  for (change, obstacle) in blocked {
+    is_gone_for_good = obstacle.reason == :missing and not waiting.may_bring(paths, obstacle.path)
+    if is_gone_for_good or blocked.size == left.size {
+      fail Unexplained.impossible(change, obstacle)
+    }
+  }
+
+  none
+}
+
+// Counts of what the changes that are left do to each path.
+type Waiting {
+  creates: Map<PathId, Int> = Map(),
+  arrivals: Map<PathId, Int> = Map(),  // creates, and renames or exchanges to the path
+  mentions: Map<PathId, Int> = Map(),  // of the path or of one below it
+}
+
+fn Waiting.count(edit self, paths: Paths, action: Action, by: Int) {
+  if action is :create(_, path) { @creates.get_or_insert(path, 0) += by }
+  for path in action.destinations() { @arrivals.get_or_insert(path, 0) += by }
+  for path in action.paths() {
+    for each in paths.lineage(path) { @mentions.get_or_insert(each, 0) += by }
+  }
+}
+
+fn Waiting.may_bring(self, paths: Paths, path: PathId) -> Bool {
+  paths.lineage(path).any(each => (@arrivals.get(each) else 0) > 0)
+}
+
+// Whether a related change might come before this action, which the tree now allows. One that takes
+// away a folder above it can't, unless another puts one back. Where a path is empty, nothing can
+// happen at or below it until something arrives. Where it isn't, it can't be created.
+fn Waiting.may_precede(self, tree: Tree, paths: Paths, action: Action) -> Bool {
+  action.paths().any(path => {
+    if tree.entry(path) is none { return @may_bring(paths, path) }
+    if @may_bring(paths, paths.parent(path)) { return true }
+    (@mentions.get(path) else 0) > (@creates.get(path) else 0)
+  })
+}
+
+// A change is no earlier than a related one before it, and no later than a related one after it.
+fn with_narrowed_windows(paths: Paths, log: [Change], order: [Step]) -> List<Step> {
+  earliest = carried(paths, log, order, step => step.window.earliest, later)
+  latest = carried(paths, log, order.reversed(), step => step.window.latest, sooner).reversed()
+  List.filled_by(order.size, at => window.between(order[at].change, earliest[at], latest[at]))
+}
+
+// Returns each step's bound, made as tight as that of each related step before it.
+fn carried(
+  paths: Paths,
+  log: [Change],
+  order: [Step],
+  bound_of: fn(Step) -> Bound,
+  tighter: fn(Bound, Bound) -> Bound,
+) -> List<Bound> {
+  var at = Map<PathId, Bound>(), at_or_below = Map<PathId, Bound>(), bounds = List<Bound>()
+  for step in order {
+    named = log[step.change].action.paths()
+    lineages = named.flat_map(path => paths.lineage(path))
+    var bound = bound_of(step)
+    for path in named { bound = tighter(bound, at_or_below.get(path) else continue) }
+    for path in lineages { bound = tighter(bound, at.get(path) else continue) }
+
+    for path in named { at[path] = bound }
+    for path in lineages {
+      at_or_below[path] = tighter(bound, at_or_below.get(path) else bound)
+    }
+
+    bounds.push(bound)
+  }
+
+  bounds
+}

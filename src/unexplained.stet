@@ -1,0 +1,13 @@
+// Why a log has no history, and so the walker gets no verdict.
+import ./paths { PathId }
+import ./survey { Entry }
+import ./tree { Obstacle }
+
+// What the log leaves at a path, and what the last survey found there.
+pub data Difference { path: PathId, expected: Entry?, found: Entry? }
+
+// Changes are named by their position in the log.
+pub type Unexplained =
+  | impossible(change: Size, obstacle: Obstacle)
+  | times_clash(first: Size, second: Size)  // The first has to come first, but its times are later.
+  | differs(List<Difference>)
