@@ -3,7 +3,7 @@
 // The search takes one tangle after another. It's depth first, on a single tree that it changes and
 // restores. Orders that have made the same changes and left the same tree meet in one state, which
 // is explored once.
-import ./changes { Change }
+import ./changes { Action, Change }
 import ./forced
 import ./history { Explored, Histories, Taken }
 import ./paths { PathId, Paths }
@@ -20,14 +20,23 @@ data Position { tangle: Size, partway: Progress? = none }
 // A way to go on from a state.
 data Choice { steps: List<Step>, next: Position }
 
-// A state on the route that's being explored. The effects are those of the move that led to it.
-data Frame { state: Size, untried: List<Choice>, first_effect: Size, effects_end: Size }
+// A state on the route that's being explored, and the tangle and the effects of the move to it.
+data Frame {
+  state: Size,
+  untried: List<Choice> = [],
+  tangle: Size = 0,
+  first_effect: Size = 0,
+  effects_end: Size = 0,
+}
 
 type Search {
   log: [Change],
   tangles: List<Tangle>,
+  last_tangle: Map<PathId, Size>,  // the last tangle that names each path
   last_survey: read Survey,
   tree: Tree,
+  route: List<Frame> = [],
+  has_branched: Bool = false,
   explored: Explored = Explored {},
   states: Map<(Position, Fingerprint), Size> = Map(),
   is_explained: Bool = false,
@@ -37,9 +46,18 @@ type Search {
 
 // If there's no history, this fails with what stopped the order that got furthest.
 pub fn explain(edit paths: Paths, take first: Survey, log: [Change], last: Survey) -> Histories {
+  all = tangles.split(paths, log)
+  var last_tangle = Map<PathId, Size>()
+  for index, tangle in all {
+    for step in tangle {
+      for path in log[step.change].action.paths() { last_tangle[path] = index }
+    }
+  }
+
   var search = Search {
     log,
-    tangles: tangles.split(paths, log),
+    tangles: all,
+    last_tangle,
     last_survey: last,
     tree: Tree.new(paths, first),
   }
@@ -53,25 +71,19 @@ pub fn explain(edit paths: Paths, take first: Survey, log: [Change], last: Surve
 }
 
 fn Search.explore(edit self, edit paths: Paths) {
-  untried = @choices(edit paths, history.start, Position { tangle: 0 })
-  var route: List<Frame> = [
-    Frame { state: history.start, untried, first_effect: 0, effects_end: 0 },
-  ]
-  while route.pop() is some(top) {
-    var frame = top
-    choice = frame.untried.pop() else {
+  @route.push(Frame { state: history.start })
+  @expand(edit paths, Position { tangle: 0 })
+  while @route.size > 0 {
+    if @route[@route.size - 1].untried.pop() is some(choice) {
+      if @move(edit paths, choice) { @expand(edit paths, choice.next) }
+    } else if @route.pop() is some(frame) {
       @tree.undo(paths, @explored.effects[frame.first_effect..frame.effects_end])
-      continue
     }
-
-    from = frame.state
-    route.push(frame)
-    route.push(@move(edit paths, from, choice))
   }
 }
 
-// Takes the choice's steps. The frame has nothing to try if its state was reached before.
-fn Search.move(edit self, edit paths: Paths, from: Size, choice: Choice) -> Frame {
+// Extends the route by the choice's steps, and returns whether that leads to a new state.
+fn Search.move(edit self, edit paths: Paths, choice: Choice) -> Bool {
   (move, first_effect) = (@explored.moves.size, @explored.effects.size)
   for step in choice.steps {
     @tree.apply(edit paths, @log[step.change].action, edit @explored.effects)
@@ -79,30 +91,38 @@ fn Search.move(edit self, edit paths: Paths, from: Size, choice: Choice) -> Fram
   }
 
   state = @states.get_or_insert((choice.next, @tree.fingerprint), @explored.state_count)
-  @explored.moves.push((from, state))
-  var frame = Frame { state, untried: [], first_effect, effects_end: @explored.effects.size }
-  if state == @explored.state_count {
-    @explored.state_count += 1
-    frame.untried = @choices(edit paths, state, choice.next)
+  is_new = state == @explored.state_count
+  if is_new { @explored.state_count += 1 }
+  @explored.moves.push((@route[@route.size - 1].state, state))
+  tangle = if choice.next.partway is none { choice.next.tangle - 1 } else { choice.next.tangle }
+  @route.push(Frame { state, tangle, first_effect, effects_end: @explored.effects.size })
+  is_new
+}
+
+// Finds the ways on from the state at the end of the route.
+fn Search.expand(edit self, edit paths: Paths, at: Position) {
+  choices = @choices(edit paths, at) catch why {
+    @note_dead_end(at, why)
+    return
   }
 
-  frame
+  if choices.size > 1 { @has_branched = true }
+  @route[@route.size - 1].untried = choices
 }
 
 // The last choice is tried first.
-fn Search.choices(edit self, edit paths: Paths, state: Size, at: Position) -> List<Choice> {
+fn Search.choices(edit self, edit paths: Paths, at: Position) -> List<Choice> {
   if at.tangle == @tangles.size {
-    @finish(state, at)
+    @require_none(@tree.differences(@last_survey))
+    @explored.moves.push((@route[@route.size - 1].state, history.goal))
+    @is_explained = true
     return []
   }
 
-  if at.partway is none and @tangles[at.tangle].size > 1 {
-    order = forced.only_order(edit @tree, edit paths, @log, @tangles[at.tangle]) catch why {
-      @note_dead_end(at, why)
-      return []
-    }
-
-    if order is some(steps) {
+  if at.partway is none {
+    if @has_branched { @require_none(@lasting_differences(paths, at.tangle - 1)) }
+    if @tangles[at.tangle].size > 1
+        and forced.only_order(edit @tree, edit paths, @log, @tangles[at.tangle]) is some(steps) {
       return [Choice { steps, next: Position { tangle: at.tangle + 1 } }]
     }
   }
@@ -111,43 +131,53 @@ fn Search.choices(edit self, edit paths: Paths, state: Size, at: Position) -> Li
 }
 
 // Returns a choice for each change that the clock and the tree allow to come next.
-fn Search.single_steps(edit self, paths: Paths, at: Position) -> List<Choice> {
-  so_far = at.partway else Progress.new(@tangles[at.tangle])
-  var choices = List<Choice>()
-  for chosen in reverse so_far.ready {
-    step = so_far.as_next(@tangles[at.tangle], chosen)
-    if @tree.obstacle(paths, @log[step.change].action) is some(obstacle) {
-      @note_dead_end(at, :impossible(step.change, obstacle))
+fn Search.single_steps(self, paths: Paths, at: Position) -> List<Choice> {
+  steps = @tangles[at.tangle]
+  so_far = at.partway else Progress.new(steps)
+  var choices = List<Choice>(), seen = Set<(Int, Int, Action)>(), blocked: Unexplained? = none
+  for chosen in so_far.ready {
+    // Of several lines that say the same, it makes no difference which comes first.
+    Change { earliest, latest, action, .. } = @log[steps[chosen].change]
+    if not seen.add((earliest, latest, action)) { continue }
+    if @tree.obstacle(paths, action) is some(obstacle) {
+      if blocked is none { blocked = :impossible(steps[chosen].change, obstacle) }
       continue
     }
 
-    partway = so_far.after(@tangles[at.tangle], chosen)
+    partway = so_far.after(steps, chosen)
     next = if partway.is_finished() {
       Position { tangle: at.tangle + 1 }
     } else {
       Position { tangle: at.tangle, partway }
     }
 
-    choices.push(Choice { steps: [step], next })
+    choices.push(Choice { steps: [so_far.as_next(steps, chosen)], next })
   }
 
-  choices
+  if choices.is_empty() and blocked is some(why) { fail why }
+  choices.reversed()
 }
 
-// Every change has been made, so this state leads to the goal if the tree is the one that was
-// found.
-fn Search.finish(edit self, state: Size, at: Position) {
-  differing = @tree.differences(@last_survey)
-  if differing.is_empty() {
-    @explored.moves.push((state, history.goal))
-    @is_explained = true
-  } else {
-    @note_dead_end(at, @describe(differing))
+// Returns the paths that the tangle has just left wrong, and that no later one can put right.
+// Without this, each wrong order would be followed to the end of the log, and they'd multiply.
+fn Search.lasting_differences(self, paths: Paths, tangle: Int) -> List<PathId> {
+  var differing = Set<PathId>()
+  for frame in reverse @route {
+    if frame.tangle != tangle { break }
+    for effect in @explored.effects[frame.first_effect..frame.effects_end] {
+      if @tree.agrees_at(@last_survey, effect.path) { continue }
+      if paths.lineage(effect.path).all(path => (@last_tangle.get(path) else 0) <= tangle) {
+        differing.add(effect.path)
+      }
+    }
   }
+
+  differing.keys()
 }
 
-fn Search.describe(self, differing: [PathId]) -> Unexplained {
-  :differs(differing.map(path => Difference {
+fn Search.require_none(self, differing: [PathId]) {
+  if differing.is_empty() { return }
+  fail Unexplained.differs(differing.map(path => Difference {
     path,
     expected: @tree.entry(path),
     found: @last_survey.get(path),

@@ -69,6 +69,16 @@ test "the only order that works has to fit the times" {
   expect drawn("", log, "folder 1 e\nfile 2 e/x", []) fails :times_clash(0, 2)
 }
 
+test "many races, each of which the last survey settles, don't multiply" {
+  (first, log) = (many("file 1 aN\nfile 2 bN"), many("1 2 rename aN zN\n1 2 rename bN zN"))
+  expect drawn(first, log, many(each("file 1 zN", "file 2 zN")), ["z7"]) == [".??###"]
+}
+
+test "a file may be saved many times in one tick of the clock" {
+  log = many("1 2 create file draft\n1 2 rename draft saved")
+  expect drawn("", log, "file 1 saved", ["draft", "saved"]) == [".??...", ".??###"]
+}
+
 test "a log that can't have happened, or that leaves another tree, has no history" {
   expect drawn(
     "",
