@@ -4,6 +4,7 @@ import io
 import system
 import ./changes { Change }
 import ./disk
+import ./effort { Effort }
 import ./history { Histories }
 import ./lines { BadInput }
 import ./paths { Paths }
@@ -20,7 +21,11 @@ claim never uses files except [files.read]
 type Command =
   | survey(tree: cli.File)  // list all that's in a tree that isn't changing
   // judge a report, given the starting survey, the log, and the final tree or a survey of it
-  | check(start: cli.File, log: cli.File, report: cli.File, final: cli.File)
+  | check(start: cli.File, log: cli.File, report: cli.File, final: cli.File, Options)
+
+data Options {
+  effort: Size = effort.default_units,  // how much work to spend on orders of changes that overlap
+}
 
 Command is cli.Cli
 
@@ -48,10 +53,16 @@ fn read_final(edit paths: Paths, final: Path) -> Survey {
 }
 
 // Returns none, and prints why, if the log doesn't explain the final tree.
-fn explain(edit paths: Paths, start: Path, log: [Change], final: Path) -> Histories? {
+fn explain(
+  edit paths: Paths,
+  start: Path,
+  log: [Change],
+  final: Path,
+  options: Options,
+) -> Histories? {
   first = read_file(start, input => survey.parse(edit paths, input))
   last = read_final(edit paths, final)
-  search.explain(edit paths, first, log, last) catch why {
+  search.explain(edit paths, first, log, last, Effort { units_left: options.effort }) catch why {
     io.with_stdout(print => print(wording.no_verdict(paths, log, why)))
     none
   }
@@ -67,11 +78,11 @@ fn print_survey(tree: Path) -> u8 {
   exit_ok
 }
 
-fn check(start: Path, log_file: Path, report_file: Path, final: Path) -> u8 {
+fn check(start: Path, log_file: Path, report_file: Path, final: Path, options: Options) -> u8 {
   var paths = Paths.new()
   log = read_file(log_file, input => changes.parse(edit paths, input))
   reported = read_file(report_file, input => report.parse(edit paths, input))
-  histories = explain(edit paths, start, log, final) else return exit_no_verdict
+  histories = explain(edit paths, start, log, final, options) else return exit_no_verdict
   print_verdict(paths, histories, reported)
 }
 
@@ -91,8 +102,8 @@ fn print_verdict(paths: Paths, histories: Histories, reported: Report) -> u8 {
 fn run(command: Command) -> u8 {
   match command {
     :survey(tree) => print_survey(tree.path())
-    :check(start, log, reported, final) =>
-      check(start.path(), log.path(), reported.path(), final.path())
+    :check(start, log, reported, final, options) =>
+      check(start.path(), log.path(), reported.path(), final.path(), options)
   }
 }
 

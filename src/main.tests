@@ -127,3 +127,23 @@ test "bad input is named by its file and line" with scenarios {
       == CommandResult { exit_code: 2, stderr: "walkcheck: \"gone\": no such file or folder\n" }
   })
 }
+
+test "a search that runs out of effort gives no verdict, and one with no choice needs none"
+    with scenarios {
+  with_tree(() => {
+    (first, reported) = ("file 1 a\nfile 2 b", "begin 3\n3 z\nend 3")
+    race = "1 2 rename a z\n1 2 rename b z"
+    expect checked(first, race, reported, "file 1 z") == legitimate
+    result = checked(first, race, reported, "file 1 z", "--effort 5")
+    expect result.exit_code == 3
+    expect headlines(result)
+      == ["no verdict: the log's changes overlap in too many ways to try them all"]
+    expect checked(
+      first,
+      "1 2 delete y\n1 2 rename a y\n2 2 rename b z",
+      reported,
+      "file 2 z",
+      "--effort 0",
+    ) == legitimate
+  })
+}

@@ -4,6 +4,7 @@
 // restores. Orders that have made the same changes and left the same tree meet in one state, which
 // is explored once.
 import ./changes { Action, Change }
+import ./effort { Effort, Exhausted }
 import ./forced
 import ./history { Explored, Histories, Taken }
 import ./paths { PathId, Paths }
@@ -24,6 +25,7 @@ data Choice { steps: List<Step>, next: Position }
 data Frame {
   state: Size,
   untried: List<Choice> = [],
+  is_free: Bool = false,  // The first time that a tangle is begun costs no effort.
   tangle: Size = 0,
   first_effect: Size = 0,
   effects_end: Size = 0,
@@ -36,7 +38,9 @@ type Search {
   last_survey: read Survey,
   tree: Tree,
   route: List<Frame> = [],
-  has_branched: Bool = false,
+  effort: Effort,
+  tangles_begun: Size = 0,
+  last_searched: Size? = none,  // a change of the last tangle whose order had to be searched for
   explored: Explored = Explored {},
   states: Map<(Position, Fingerprint), Size> = Map(),
   is_explained: Bool = false,
@@ -45,24 +49,27 @@ type Search {
 }
 
 // If there's no history, this fails with what stopped the order that got furthest.
-pub fn explain(edit paths: Paths, take first: Survey, log: [Change], last: Survey) -> Histories {
+pub fn explain(
+  edit paths: Paths,
+  take first: Survey,
+  log: [Change],
+  last: Survey,
+  effort: Effort,
+) -> Histories {
   all = tangles.split(paths, log)
-  var last_tangle = Map<PathId, Size>()
-  for index, tangle in all {
-    for step in tangle {
-      for path in log[step.change].action.paths() { last_tangle[path] = index }
-    }
-  }
-
   var search = Search {
     log,
+    last_tangle: last_tangles(log, all),
     tangles: all,
-    last_tangle,
     last_survey: last,
     tree: Tree.new(paths, first),
+    effort,
   }
 
-  search.explore(edit paths)
+  search.explore(edit paths) catch Exhausted {} {
+    fail Unexplained.too_many_orders(search.last_searched else panic("one pass is free"))
+  }
+
   if not search.is_explained {
     fail search.dead_end else panic("a route that misses the goal has a dead end")
   }
@@ -70,11 +77,24 @@ pub fn explain(edit paths: Paths, take first: Survey, log: [Change], last: Surve
   Histories.new(paths, first, take search.explored)
 }
 
+fn last_tangles(log: [Change], all: [Tangle]) -> Map<PathId, Size> {
+  var last = Map<PathId, Size>()
+  for index, tangle in all {
+    for step in tangle {
+      for path in log[step.change].action.paths() { last[path] = index }
+    }
+  }
+
+  last
+}
+
+fn Search.current(self) -> edit Frame { @route[@route.size - 1] }
+
 fn Search.explore(edit self, edit paths: Paths) {
   @route.push(Frame { state: history.start })
   @expand(edit paths, Position { tangle: 0 })
   while @route.size > 0 {
-    if @route[@route.size - 1].untried.pop() is some(choice) {
+    if @current().untried.pop() is some(choice) {
       if @move(edit paths, choice) { @expand(edit paths, choice.next) }
     } else if @route.pop() is some(frame) {
       @tree.undo(paths, @explored.effects[frame.first_effect..frame.effects_end])
@@ -90,10 +110,16 @@ fn Search.move(edit self, edit paths: Paths, choice: Choice) -> Bool {
     @explored.taken.push(Taken { move, step, effects_end: @explored.effects.size })
   }
 
+  if not @current().is_free {
+    @effort.spend(
+      effort.units_per_move + effort.units_per_effect * (@explored.effects.size - first_effect)
+    )
+  }
+
   state = @states.get_or_insert((choice.next, @tree.fingerprint), @explored.state_count)
   is_new = state == @explored.state_count
   if is_new { @explored.state_count += 1 }
-  @explored.moves.push((@route[@route.size - 1].state, state))
+  @explored.moves.push((@current().state, state))
   tangle = if choice.next.partway is none { choice.next.tangle - 1 } else { choice.next.tangle }
   @route.push(Frame { state, tangle, first_effect, effects_end: @explored.effects.size })
   is_new
@@ -101,26 +127,32 @@ fn Search.move(edit self, edit paths: Paths, choice: Choice) -> Bool {
 
 // Finds the ways on from the state at the end of the route.
 fn Search.expand(edit self, edit paths: Paths, at: Position) {
-  choices = @choices(edit paths, at) catch why {
+  if at.tangle == @tangles_begun {
+    @tangles_begun += 1
+    @current().is_free = true
+  } else if at.partway is none {
+    @effort.spend(@tangles.get(at.tangle)?.size else paths.count())
+  }
+
+  choices = @choices(edit paths, at) catch Unexplained(why) {
     @note_dead_end(at, why)
     return
   }
 
-  if choices.size > 1 { @has_branched = true }
-  @route[@route.size - 1].untried = choices
+  @current().untried = choices
 }
 
 // The last choice is tried first.
 fn Search.choices(edit self, edit paths: Paths, at: Position) -> List<Choice> {
   if at.tangle == @tangles.size {
     @require_none(@tree.differences(@last_survey))
-    @explored.moves.push((@route[@route.size - 1].state, history.goal))
+    @explored.moves.push((@current().state, history.goal))
     @is_explained = true
     return []
   }
 
   if at.partway is none {
-    if @has_branched { @require_none(@lasting_differences(paths, at.tangle - 1)) }
+    if @last_searched is not none { @require_none(@lasting_differences(paths, at.tangle - 1)) }
     if @tangles[at.tangle].size > 1
         and forced.only_order(edit @tree, edit paths, @log, @tangles[at.tangle]) is some(steps) {
       return [Choice { steps, next: Position { tangle: at.tangle + 1 } }]
@@ -131,19 +163,16 @@ fn Search.choices(edit self, edit paths: Paths, at: Position) -> List<Choice> {
 }
 
 // Returns a choice for each change that the clock and the tree allow to come next.
-fn Search.single_steps(self, paths: Paths, at: Position) -> List<Choice> {
+fn Search.single_steps(edit self, paths: Paths, at: Position) -> List<Choice> {
   steps = @tangles[at.tangle]
   so_far = at.partway else Progress.new(steps)
-  var choices = List<Choice>(), seen = Set<(Int, Int, Action)>(), blocked: Unexplained? = none
-  for chosen in so_far.ready {
-    // Of several lines that say the same, it makes no difference which comes first.
-    Change { earliest, latest, action, .. } = @log[steps[chosen].change]
-    if not seen.add((earliest, latest, action)) { continue }
-    if @tree.obstacle(paths, action) is some(obstacle) {
-      if blocked is none { blocked = :impossible(steps[chosen].change, obstacle) }
-      continue
-    }
+  allowed = @allowed(paths, steps, so_far.ready)
+  if steps.size > 1 {
+    @last_searched = steps[allowed[0]].change
+    @effort.spend(so_far.ready.size * (allowed.size + 1))
+  }
 
+  allowed.reversed().map(chosen => {
     partway = so_far.after(steps, chosen)
     next = if partway.is_finished() {
       Position { tangle: at.tangle + 1 }
@@ -151,11 +180,25 @@ fn Search.single_steps(self, paths: Paths, at: Position) -> List<Choice> {
       Position { tangle: at.tangle, partway }
     }
 
-    choices.push(Choice { steps: [so_far.as_next(steps, chosen)], next })
+    Choice { steps: [so_far.as_next(steps, chosen)], next }
+  })
+}
+
+// Returns the ready steps that have no obstacle, and fails if there's none. Of several lines that
+// say the same, it makes no difference which comes first, so it returns only one.
+fn Search.allowed(self, paths: Paths, steps: Tangle, ready: [Size]) -> List<Size> {
+  var allowed = List<Size>(), seen = Set<(Int, Int, Action)>(), blocked: Unexplained? = none
+  for chosen in ready {
+    Change { earliest, latest, action, .. } = @log[steps[chosen].change]
+    if not seen.add((earliest, latest, action)) { continue }
+    match @tree.obstacle(paths, action) {
+      none => allowed.push(chosen)
+      some(obstacle) => if blocked is none { blocked = :impossible(steps[chosen].change, obstacle) }
+    }
   }
 
-  if choices.is_empty() and blocked is some(why) { fail why }
-  choices.reversed()
+  if allowed.is_empty() and blocked is some(why) { fail why }
+  allowed
 }
 
 // Returns the paths that the tangle has just left wrong, and that no later one can put right.

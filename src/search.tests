@@ -11,7 +11,7 @@ fn drawn(first: Str, log_text: Str, last: Str, names: [Text]) -> List<Text> {
   first_survey = survey.parse(edit paths, first)
   log = changes.parse(edit paths, log_text)
   last_survey = survey.parse(edit paths, last)
-  histories = explain(edit paths, first_survey, log, last_survey)
+  histories = explain(edit paths, first_survey, log, last_survey, Effort { units_left: 2_000_000 })
   names.map(name => {
     timeline = histories.timeline(paths.parse(name))
     List

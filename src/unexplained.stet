@@ -11,3 +11,4 @@ pub type Unexplained =
   | impossible(change: Size, obstacle: Obstacle)
   | times_clash(first: Size, second: Size)  // The first has to come first, but its times are later.
   | differs(List<Difference>)
+  | too_many_orders(change: Size)  // The search gave up. It was last working near this change.
