@@ -24,6 +24,7 @@ type Command =
   | check(start: cli.File, log: cli.File, report: cli.File, final: cli.File, Options)
 
 data Options {
+  in_order: Bool,  // trust that the log's lines are in the order in which the changes took effect
   effort: Size = effort.default_units,  // how much work to spend on orders of changes that overlap
 }
 
@@ -62,7 +63,12 @@ fn explain(
 ) -> Histories? {
   first = read_file(start, input => survey.parse(edit paths, input))
   last = read_final(edit paths, final)
-  search.explain(edit paths, first, log, last, Effort { units_left: options.effort }) catch why {
+  settings = search.Settings {
+    is_in_order: options.in_order,
+    effort: Effort { units_left: options.effort },
+  }
+
+  search.explain(edit paths, first, log, last, settings) catch why {
     io.with_stdout(print => print(wording.no_verdict(paths, log, why)))
     none
   }

@@ -147,3 +147,22 @@ test "a search that runs out of effort gives no verdict, and one with no choice 
     ) == legitimate
   })
 }
+
+test "--in-order narrows a change's times by the lines around it" with scenarios {
+  with_tree(() => {
+    (log, last) = ("0 100 create file a\n1 2 create file b", "file 1 a\nfile 2 b")
+    expect checked("", log, "begin 5\n5 b\nend 6", last) == legitimate
+    expect checked("", log, "begin 5\n5 b\nend 6", last, "--in-order").stdout
+      .starts_with("omission a:")
+    expect checked("", "3 4 create file a\n1 2 create file b", "begin 5\nend 6", last, "--in-order")
+      == CommandResult {
+        exit_code: 3,
+        stdout: """
+          no verdict: the log can't have happened
+            log line 1 (3 4 create file a)
+            has to come before log line 2 (1 2 create file b), but its times are later
+
+          """,
+      }
+  })
+}

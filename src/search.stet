@@ -7,6 +7,7 @@ import ./changes { Action, Change }
 import ./effort { Effort, Exhausted }
 import ./forced
 import ./history { Explored, Histories, Taken }
+import ./in_order
 import ./paths { PathId, Paths }
 import ./progress { Progress }
 import ./survey { Survey }
@@ -14,6 +15,8 @@ import ./tangles { Tangle }
 import ./tree { Fingerprint, Tree }
 import ./unexplained { Difference, Unexplained }
 import ./window { Step }
+
+pub data Settings { is_in_order: Bool, effort: Effort }
 
 // Which changes have been made: all the tangles before this one, and perhaps part of it.
 data Position { tangle: Size, partway: Progress? = none }
@@ -54,16 +57,21 @@ pub fn explain(
   take first: Survey,
   log: [Change],
   last: Survey,
-  effort: Effort,
+  settings: Settings,
 ) -> Histories {
-  all = tangles.split(paths, log)
+  all: List<Tangle> = if settings.is_in_order {
+    in_order.steps(log).map(step => [step])
+  } else {
+    tangles.split(paths, log)
+  }
+
   var search = Search {
     log,
     last_tangle: last_tangles(log, all),
     tangles: all,
     last_survey: last,
     tree: Tree.new(paths, first),
-    effort,
+    effort: settings.effort,
   }
 
   search.explore(edit paths) catch Exhausted {} {

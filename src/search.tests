@@ -6,12 +6,19 @@ import ./tree { Obstacle }
 
 // Draws each path at the instants from 0 to 5: # if it's certain, ? if it's possible, or else a
 // dot.
-fn drawn(first: Str, log_text: Str, last: Str, names: [Text]) -> List<Text> {
+fn drawn(
+  first: Str,
+  log_text: Str,
+  last: Str,
+  names: [Text],
+  is_in_order: Bool = false,
+) -> List<Text> {
   var paths = Paths.new()
   first_survey = survey.parse(edit paths, first)
   log = changes.parse(edit paths, log_text)
   last_survey = survey.parse(edit paths, last)
-  histories = explain(edit paths, first_survey, log, last_survey, Effort { units_left: 2_000_000 })
+  settings = Settings { is_in_order, effort: Effort { units_left: 2_000_000 } }
+  histories = explain(edit paths, first_survey, log, last_survey, settings)
   names.map(name => {
     timeline = histories.timeline(paths.parse(name))
     List
@@ -37,6 +44,8 @@ test "a change narrows the times of one that it depends on, whichever is listed 
 test "a path that only another order would make is possible" {
   log = "1 2 rename a b\n1 2 rename b a\n1 2 create file a/x"
   expect drawn("folder 1 a", log, "folder 1 a\nfile 2 a/x", ["b/x"]) == [".??..."]
+  expect drawn("folder 1 a", log, "folder 1 a\nfile 2 a/x", ["b/x"], is_in_order: true)
+    == ["......"]
 }
 
 test "the last survey can settle the order" {
@@ -89,20 +98,20 @@ test "a log that can't have happened, or that leaves another tree, has no histor
   expect drawn("file 1 a", "", each("", "file 2 a", "file 1 a\nfile 2 b"), []) fails :differs(_)
 }
 
-test "every path's timeline is the model's" (seed: u64) {
+test "every path's timeline is the model's" (seed: u64, is_in_order: Bool) {
   set_time_limit(120s)
   var rng = random.new(seed)
   for _ in 0..20 {
     case = model.random_case(edit rng)
-    tally = case.tally(false)
+    tally = case.tally(is_in_order)
     (first, last) = (model.survey_text(case.first), model.survey_text(case.last))
     names = Set.of(model.names + tally.possible.map((key, _) => key.0)).keys()
     if tally.histories == 0 {
-      expect drawn(first, case.log_text(), last, []) fails :impossible(_, _)
+      expect drawn(first, case.log_text(), last, [], is_in_order) fails :impossible(_, _)
         | :times_clash(_, _)
         | :differs(_)
     } else {
-      expect drawn(first, case.log_text(), last, names) == names.map(
+      expect drawn(first, case.log_text(), last, names, is_in_order) == names.map(
         name => List.filled_by(model.instants, time => tally.mark(name, time)).join("")
       )
     }

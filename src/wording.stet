@@ -15,11 +15,12 @@ pub fn no_verdict(paths: Paths, log: [Change], why: Unexplained) -> Text {
     :impossible(change, obstacle) => "no verdict: the log can't have happened\n"
       + "  {cited(paths, log[change])}: {paths.text(obstacle.path)} {obstacle.reason.message}\n"
     :times_clash(first, second) => "no verdict: the log can't have happened\n"
-      + "  {cited(paths, log[first])} has to come before {cited(paths, log[second])}, but its times are later\n"
+      + "  {cited(paths, log[first])}\n"
+      + "  has to come before {cited(paths, log[second])}, but its times are later\n"
     :too_many_orders(change) =>
       "no verdict: the log's changes overlap in too many ways to try them all\n"
         + "  the search gave up near {cited(paths, log[change])}\n"
-        + "  pass a larger --effort\n"
+        + "  pass --in-order if its lines are in the true order, or else a larger --effort\n"
     :differs(differences) => "no verdict: the log doesn't explain the final tree\n"
       + differences
         .sorted_by(each => paths.text(each.path))
