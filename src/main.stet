@@ -7,7 +7,7 @@ import ./disk
 import ./effort { Effort }
 import ./history { Histories }
 import ./lines { BadInput }
-import ./paths { Paths }
+import ./paths { PathId, Paths }
 import ./report { Report }
 import ./search
 import ./survey { Survey }
@@ -22,6 +22,8 @@ type Command =
   | survey(tree: cli.File)  // list all that's in a tree that isn't changing
   // judge a report, given the starting survey, the log, and the final tree or a survey of it
   | check(start: cli.File, log: cli.File, report: cli.File, final: cli.File, Options)
+  // print when each path certainly existed, and when it possibly did
+  | timeline(start: cli.File, log: cli.File, final: cli.File, Options)
 
 data Options {
   in_order: Bool,  // trust that the log's lines are in the order in which the changes took effect
@@ -105,9 +107,27 @@ fn print_verdict(paths: Paths, histories: Histories, reported: Report) -> u8 {
   if findings.is_empty() { exit_ok } else { exit_not_legitimate }
 }
 
+fn print_timelines(start: Path, log_file: Path, final: Path, options: Options) -> u8 {
+  var paths = Paths.new()
+  log = read_file(log_file, input => changes.parse(edit paths, input))
+  histories = explain(edit paths, start, log, final, options) else return exit_no_verdict
+  all = List.filled_by(paths.count(), index => PathId(index))
+  io.with_stdout(
+    print => for path in all.sorted_by(each => paths.text(each)) {
+      for span in histories.timeline(path).spans() {
+        if span.existence != :impossible { print(wording.span_line(paths, log, path, span)) }
+      }
+    }
+  )
+
+  exit_ok
+}
+
 fn run(command: Command) -> u8 {
   match command {
     :survey(tree) => print_survey(tree.path())
+    :timeline(start, log, final, options) =>
+      print_timelines(start.path(), log.path(), final.path(), options)
     :check(start, log, reported, final, options) =>
       check(start.path(), log.path(), reported.path(), final.path(), options)
   }

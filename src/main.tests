@@ -166,3 +166,27 @@ test "--in-order narrows a change's times by the lines around it" with scenarios
       }
   })
 }
+
+test "the timeline says when each path certainly and possibly existed" with scenarios {
+  with_tree(() => {
+    write_file("start", "folder 1 d\nfile 2 still")
+    write_file("log", "10 50 create file d/x\n20 30 rename d e\n60 60 delete e/x")
+    write_file("final", "folder 1 e\nfile 2 still")
+    expect run_command("timeline start log final") == CommandResult {
+      stdout: """
+        d certain ..19
+        d possible 20..30 (log line 2)
+        d/x possible 10..30 (log lines 1, 2)
+        e possible 20..30 (log line 2)
+        e certain 31..
+        e/x possible 20..30 (log line 2)
+        e/x certain 31..59
+        e/x possible 60..60 (log line 3)
+        still certain ..
+
+        """,
+    }
+
+    expect run_command("timeline start log start").exit_code == 3
+  })
+}

@@ -37,6 +37,11 @@ pub fn Timeline.new(is_there_at_start: Bool, histories: Int, touches: [Touch]) -
     }
   }
 
+  for edit each in disturbances {
+    each.changes.sort()
+    each.changes.dedup()
+  }
+
   Timeline { at_start, disturbances }
 }
 
@@ -93,4 +98,25 @@ pub fn Timeline.during(self, period: Period) -> Existence {
 
   prove @at(period.begin) == existence
   existence
+}
+
+// The changes are those that may touch the path in this period.
+pub data Span { period: Period, existence: Existence, changes: List<Size> = [] }
+
+// Divides all of time into spans, in order.
+pub fn Timeline.spans(self) -> List<Span> {
+  var spans = List<Span>(), begin = Int.min_value(), existence = @at_start
+  for each in @disturbances {
+    period = Period { begin: each.window.earliest.time, end: each.window.latest.time }
+    if begin < period.begin {
+      spans.push(Span { period: Period { begin, end: period.begin - 1 }, existence })
+    }
+
+    spans.push(Span { period, existence: :possible, changes: each.changes })
+    if period.end == Int.max_value() { return spans }
+    (begin, existence) = (period.end + 1, each.after)
+  }
+
+  spans.push(Span { period: Period { begin, end: Int.max_value() }, existence })
+  spans
 }

@@ -42,3 +42,20 @@ test "a period is certain or impossible only if all of it is" {
   expect timeline.during(Period { begin: each(0, 3), end: each(3, 6, 9) }) == :possible
   expect timeline.during(Period { begin: 4, end: 7 }) == :possible
 }
+
+test "the spans cover each instant once, and say what holds at it" (
+  times: List<(Int, Int)>,
+  time: Int,
+) {
+  var touches = List<Touch>()
+  for at, (one, other) in times {
+    touches.push(touch(min(one, other), max(one, other), if at % 2 == 0 { 1 } else { -1 }))
+  }
+
+  timeline = Timeline.new(false, 1, touches)
+  for instant in [time] + times.flat_map(((one, other)) => [one, other]) {
+    covering = timeline.spans().filter(span => span.period.begin <= instant <= span.period.end)
+    expect covering.map(span => span.existence)
+      == [timeline.during(Period { begin: instant, end: instant })]
+  }
+}

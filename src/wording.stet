@@ -1,8 +1,9 @@
 // Puts the checker's conclusions into words. Each function returns whole lines.
 import ./changes { Change }
-import ./paths { Paths }
+import ./paths { PathId, Paths }
 import ./report { Report, Sighting }
 import ./survey { Entry }
+import ./timeline { Span }
 import ./unexplained { Unexplained }
 import ./verdict { Fault, Finding }
 
@@ -52,8 +53,12 @@ pub fn accusation(paths: Paths, report: Report, finding: Finding) -> Text {
 }
 
 fn report_lines(sightings: [Sighting]) -> Text {
-  numbers = sightings.map(sighting => "{sighting.line}").join(", ")
-  "report {if sightings.size == 1 { "line" } else { "lines" }} {numbers}"
+  lines_of("report", sightings.map(each => each.line))
+}
+
+fn lines_of(file: Str, numbers: [Int]) -> Text {
+  listed = numbers.map(number => "{number}").join(", ")
+  "{file} {if numbers.size == 1 { "line" } else { "lines" }} {listed}"
 }
 
 pub fn conclusion(findings: [Finding]) -> Text {
@@ -63,4 +68,13 @@ pub fn conclusion(findings: [Finding]) -> Text {
   })
 
   "not legitimate: {counts.join(", ")}\n"
+}
+
+// An end that's left out is the beginning or the end of time.
+pub fn span_line(paths: Paths, log: [Change], path: PathId, span: Span) -> Text {
+  begin = if span.period.begin == Int.min_value() { "" } else { "{span.period.begin}" }
+  end = if span.period.end == Int.max_value() { "" } else { "{span.period.end}" }
+  numbers = span.changes.map(change => log[change].line)
+  causes = if numbers.is_empty() { "" } else { " ({lines_of("log", numbers)})" }
+  "{paths.text(path)} {span.existence.name} {begin}..{end}{causes}\n"
 }
