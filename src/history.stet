@@ -98,6 +98,8 @@ fn sample(state_count: Size, moves: [(Int, Int)]) -> List<Int> {
   weights
 }
 
+pub fn Histories.is_there_at_start(self, path: PathId) -> Bool { @first_survey.has(path) }
+
 pub fn Histories.timeline(self, path: PathId) -> Timeline {
   var touches = List<Touch>()
   if @marks.get(path) is some(marks) {
@@ -110,5 +112,5 @@ pub fn Histories.timeline(self, path: PathId) -> Timeline {
     }
   }
 
-  Timeline.new(@first_survey.has(path), @sample_size, touches)
+  Timeline.new(@is_there_at_start(path), @sample_size, touches)
 }

@@ -5,6 +5,7 @@ import system
 import ./changes { Change }
 import ./disk
 import ./effort { Effort }
+import ./evidence { Witness }
 import ./history { Histories }
 import ./lines { BadInput }
 import ./paths { PathId, Paths }
@@ -91,14 +92,18 @@ fn check(start: Path, log_file: Path, report_file: Path, final: Path, options: O
   log = read_file(log_file, input => changes.parse(edit paths, input))
   reported = read_file(report_file, input => report.parse(edit paths, input))
   histories = explain(edit paths, start, log, final, options) else return exit_no_verdict
-  print_verdict(paths, histories, reported)
+  print_verdict(edit paths, log, histories, reported)
 }
 
-fn print_verdict(paths: Paths, histories: Histories, reported: Report) -> u8 {
+fn print_verdict(edit paths: Paths, log: [Change], histories: Histories, reported: Report) -> u8 {
   findings = verdict.findings(paths, histories, reported)
+  witness = Witness.new(log, histories)
   io.with_stdout(print => {
     for finding in findings.sorted_by(each => paths.text(each.path)) {
       print(wording.accusation(paths, reported, finding))
+      for fact in witness.facts(edit paths, finding.path, reported.walk) {
+        print(wording.fact_line(edit paths, log, fact))
+      }
     }
 
     print(wording.conclusion(findings))

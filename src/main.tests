@@ -1,5 +1,7 @@
 // These tests run the real main on a simulated machine.
+import random
 import server/scenarios { CommandResult, main_host, remove_file, run_command, write_file }
+import ./model
 
 fn with_tree(scene: fn()) {
   scenarios.run(main, autostart: false, files: [("tree/d/x", ""), ("tree/a b", "")], scene)
@@ -188,5 +190,55 @@ test "the timeline says when each path certainly and possibly existed" with scen
     }
 
     expect run_command("timeline start log start").exit_code == 3
+  })
+}
+
+test "the findings are the model's, and those that differ from the start cite the log" (
+  seed: u64,
+  is_in_order: Bool,
+) with scenarios {
+  set_time_limit(120s)
+  var rng = random.new(seed)
+  case = model.random_case(edit rng)
+  tally = case.tally(is_in_order)
+  begin = rng.below(model.instants)
+  end = begin + rng.below(model.instants - begin)
+  var reported = "begin {begin}\n", expected = List<Text>()
+  for name in Set.of(model.names + tally.possible.map((key, _) => key.0)).keys().sorted() {
+    count = rng.below(3)
+    reported += "{end} {name}\n".repeat(count)
+    marks = List.filled_by(end - begin + 1, offset => tally.mark(name, begin + offset))
+    if marks.all(mark => mark == "#") and count == 0 { expected.push("omission {name}") }
+    if marks.all(mark => mark == "#") and count == 2 { expected.push("repeat {name}") }
+    if marks.all(mark => mark == ".") and count > 0 { expected.push("phantom {name}") }
+  }
+
+  with_tree(() => {
+    (first, last) = (model.survey_text(case.first), model.survey_text(case.last))
+    result = checked(
+      first,
+      case.log_text(),
+      "{reported}end {end}",
+      last,
+      if is_in_order { "--in-order" } else { "" },
+    )
+    heads = headlines(result).map(line => Text(line.cut(':').0))
+    if tally.histories == 0 {
+      expect (result.exit_code, heads) == (3, ["no verdict"])
+      return
+    }
+
+    if expected.is_empty() {
+      expect (result.exit_code, heads) == (0, ["legitimate"])
+    } else {
+      expect (result.exit_code, heads) == (1, expected + ["not legitimate"])
+    }
+
+    for finding in expected {
+      [fault, name] = finding.words().list() else panic("it's two words")
+      past =
+        (result.stdout.cut_text("{finding}:").1 else panic("it's listed")).cut_text(": the walk").0
+      if case.first.has(name) == (fault == "phantom") { expect past.contains("log line") }
+    }
   })
 }

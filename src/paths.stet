@@ -65,6 +65,14 @@ pub fn Paths.moved_to(edit self, path: PathId, folder: PathId) -> PathId {
   @add_node(Node { parent: folder, name: @nodes[path].name })
 }
 
+// Returns where the path would be if `from` were renamed `to`, or none if it wouldn't move.
+pub fn Paths.rebased(edit self, path: PathId, from: PathId, to: PathId) -> PathId? {
+  lineage = @lineage(path)
+  var moved = to
+  for each in reverse lineage[..try lineage.find(from)] { moved = @moved_to(each, moved) }
+  moved
+}
+
 fn Paths.add_name(edit self, name: [u8]) -> NameId {
   if @name_ids.get(name) is some(known) { return known }
   id = NameId(@names.size)

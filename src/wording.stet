@@ -1,15 +1,15 @@
 // Puts the checker's conclusions into words. Each function returns whole lines.
-import ./changes { Change }
+import ./changes { Action, Change }
+import ./evidence { Fact }
 import ./paths { PathId, Paths }
 import ./report { Report, Sighting }
 import ./survey { Entry }
 import ./timeline { Span }
 import ./unexplained { Unexplained }
 import ./verdict { Fault, Finding }
+import ./window { Window }
 
-pub fn cited(paths: Paths, change: Change) -> Text {
-  "log line {change.line} ({change.text(paths)})"
-}
+fn cited(paths: Paths, change: Change) -> Text { "log line {change.line} ({change.text(paths)})" }
 
 pub fn no_verdict(paths: Paths, log: [Change], why: Unexplained) -> Text {
   match why {
@@ -50,6 +50,43 @@ pub fn accusation(paths: Paths, report: Report, finding: Finding) -> Text {
   }
 
   "{finding.fault.name} {paths.text(finding.path)}: {grounds}, but {reported}\n"
+}
+
+pub fn fact_line(edit paths: Paths, log: [Change], fact: Fact) -> Text {
+  words = match fact {
+    :at_start(path, true) => "the starting survey has {paths.text(path)}"
+    :at_start(path, false) => "the starting survey doesn't have {paths.text(path)}"
+    :trail_goes_on(path) => "the timeline command shows the earlier changes to {paths.text(path)}"
+    :touches(change, path, window) => {
+      deed = effect_on(edit paths, log[change].action, path)
+      "{times(window)}: {cited(paths, log[change])} {deed}"
+    }
+    :limits(change, window) => "{times(window)}: {cited(paths, log[change])} limits that time"
+    :leaves_behind(change, from, to) =>
+      "{cited(paths, log[change])} doesn't bring {paths.text(to)}, "
+        + "because {paths.text(from)} isn't there then"
+    :walk(period) => "{period.begin}..{period.end}: the walk"
+    :stays(path) => "nothing touches {paths.text(path)} after that"
+  }
+
+  "  {words}\n"
+}
+
+fn times(window: Window) -> Text { "{window.earliest.time}..{window.latest.time}" }
+
+fn effect_on(edit paths: Paths, action: Action, path: PathId) -> Text {
+  name = paths.text(path)
+  source = evidence.source_of(edit paths, action, path)
+  match (action, source) {
+    (:create(_, _), _) => "creates {name}"
+    (:delete(_), _) => "deletes {name}"
+    (:exchange(_, _), some(other)) => "swaps {paths.text(other)} and {name}"
+    (:rename(_, _), some(from)) => "moves {paths.text(from)} to {name}"
+    (:rename(from, to) | :exchange(from, to), none) => {
+      moved = paths.rebased(path, from, to) else panic("the action touches the path")
+      "moves {name} to {paths.text(moved)}"
+    }
+  }
 }
 
 fn report_lines(sightings: [Sighting]) -> Text {
