@@ -106,6 +106,7 @@ fn print_verdict(edit paths: Paths, log: [Change], histories: Histories, reporte
       }
     }
 
+    for remark in verdict.remarks(histories, reported) { print(wording.note(paths, remark)) }
     print(wording.conclusion(findings))
   })
 

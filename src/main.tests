@@ -62,7 +62,7 @@ test "an untouched path has to be reported exactly once" with scenarios {
 test "a folder that may have moved in the walk may be seen under either name, both or neither"
     with scenarios {
   with_tree(() => {
-    seen = each("", "15 d/x\n", "15 e/x\n", "15 d/x\n15 e/x\n")
+    seen = each("", "15 d/x\n", "20 e/x\n", "15 d/x\n20 e/x\n")
     log = each("0 10", "12 13", "20 30", "0 30") + " rename d e"
     expect checked(
       "folder 1 d\nfile 2 d/x",
@@ -203,7 +203,7 @@ test "the findings are the model's, and those that differ from the start cite th
   tally = case.tally(is_in_order)
   begin = rng.below(model.instants)
   end = begin + rng.below(model.instants - begin)
-  var reported = "begin {begin}\n", expected = List<Text>()
+  var reported = "begin {begin}\n", expected = List<Text>(), notes = List<Text>()
   for name in Set.of(model.names + tally.possible.map((key, _) => key.0)).keys().sorted() {
     count = rng.below(3)
     reported += "{end} {name}\n".repeat(count)
@@ -211,6 +211,8 @@ test "the findings are the model's, and those that differ from the start cite th
     if marks.all(mark => mark == "#") and count == 0 { expected.push("omission {name}") }
     if marks.all(mark => mark == "#") and count == 2 { expected.push("repeat {name}") }
     if marks.all(mark => mark == ".") and count > 0 { expected.push("phantom {name}") }
+    is_promised = marks.all(mark => mark == "#") or marks.all(mark => mark == ".")
+    if not is_promised and count == 2 { notes.push("note {name}") }
   }
 
   with_tree(() => {
@@ -229,9 +231,9 @@ test "the findings are the model's, and those that differ from the start cite th
     }
 
     if expected.is_empty() {
-      expect (result.exit_code, heads) == (0, ["legitimate"])
+      expect (result.exit_code, heads) == (0, notes + ["legitimate"])
     } else {
-      expect (result.exit_code, heads) == (1, expected + ["not legitimate"])
+      expect (result.exit_code, heads) == (1, expected + notes + ["not legitimate"])
     }
 
     for finding in expected {
@@ -240,5 +242,22 @@ test "the findings are the model's, and those that differ from the start cite th
         (result.stdout.cut_text("{finding}:").1 else panic("it's listed")).cut_text(": the walk").0
       if case.first.has(name) == (fault == "phantom") { expect past.contains("log line") }
     }
+  })
+}
+
+test "a path that might have existed is no phantom, even if it's reported too soon or twice"
+    with scenarios {
+  with_tree(() => {
+    expect checked("", "7 8 create file a", "begin 1\n6 a\n7 a\nend 9", "file 1 a")
+      == CommandResult {
+        stdout: """
+          note a: it's on report lines 2, 3, which is allowed because it may have been changing
+          note a: it's on report line 2, at 6, but can only have existed later in the walk
+          legitimate
+
+          """,
+      }
+
+    expect checked("", "7 8 create file a", "begin 1\n7 a\nend 9", "file 1 a") == legitimate
   })
 }

@@ -1,8 +1,8 @@
 // Holds a walker's report to the promise.
 import ./history { Histories }
 import ./paths { PathId, Paths }
-import ./report { Report }
-import ./timeline { Existence }
+import ./report { Report, Sighting }
+import ./timeline { Existence, Period }
 
 pub type Fault = omission | phantom | repeat
 pub data Finding { path: PathId, fault: Fault }
@@ -50,6 +50,26 @@ pub fn findings(paths: Paths, histories: Histories, report: Report) -> List<Find
     during_walk = histories.timeline(path).during(report.walk)
     if fault_of(during_walk, report.times_reported(path)) is some(fault) {
       found.push(Finding { path, fault })
+    }
+  }
+
+  found
+}
+
+// Something in a report that looks wrong, but that the promise doesn't forbid.
+pub type Remark =
+  | too_soon(PathId, Sighting)          // The path can only have existed later in the walk.
+  | seen_again(PathId, List<Sighting>)  // The path may have been changing.
+
+pub fn remarks(histories: Histories, report: Report) -> List<Remark> {
+  var found = List<Remark>()
+  for path, sightings in report.sightings {
+    timeline = histories.timeline(path)
+    if timeline.during(report.walk) != :possible { continue }
+    if sightings.size > 1 { found.push(:seen_again(path, sightings)) }
+    first = sightings.min_by(each => each.time) else continue
+    if timeline.during(Period { begin: report.walk.begin, end: first.time }) == :impossible {
+      found.push(:too_soon(path, first))
     }
   }
 

@@ -6,7 +6,7 @@ import ./report { Report, Sighting }
 import ./survey { Entry }
 import ./timeline { Span }
 import ./unexplained { Unexplained }
-import ./verdict { Fault, Finding }
+import ./verdict { Fault, Finding, Remark }
 import ./window { Window }
 
 fn cited(paths: Paths, change: Change) -> Text { "log line {change.line} ({change.text(paths)})" }
@@ -86,6 +86,15 @@ fn effect_on(edit paths: Paths, action: Action, path: PathId) -> Text {
       moved = paths.rebased(path, from, to) else panic("the action touches the path")
       "moves {name} to {paths.text(moved)}"
     }
+  }
+}
+
+pub fn note(paths: Paths, remark: Remark) -> Text {
+  match remark {
+    :too_soon(path, sighting) => "note {paths.text(path)}: it's on {report_lines([sighting])}, "
+      + "at {sighting.time}, but can only have existed later in the walk\n"
+    :seen_again(path, sightings) => "note {paths.text(path)}: it's on {report_lines(sightings)}, "
+      + "which is allowed because it may have been changing\n"
   }
 }
 
