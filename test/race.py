@@ -1,0 +1,109 @@
+#!/usr/bin/env python3
+"""Walks a real tree while several threads change it, and has the built program judge the walk.
+
+The threads use few names, so their system calls race, and nothing records which came first.
+"""
+import ctypes
+import os
+import random
+import subprocess
+import threading
+import time
+
+WRITERS = 4
+CHANGES_EACH = 1500
+AT_FDCWD, RENAME_EXCHANGE = -100, 2
+libc = ctypes.CDLL(None, use_errno=True)
+now = time.monotonic_ns
+
+
+def exchange(one, other):
+    if libc.renameat2(AT_FDCWD, one.encode(), AT_FDCWD, other.encode(), RENAME_EXCHANGE) != 0:
+        raise OSError(ctypes.get_errno(), "renameat2")
+
+
+CALLS = {
+    "create file": lambda path: os.close(os.open(path, os.O_CREAT | os.O_EXCL)),
+    "create link": lambda path: os.symlink("nowhere", path),
+    "create folder": os.mkdir,
+    "delete": os.remove,
+    "rename": os.rename,
+    "exchange": exchange,
+}
+
+
+def write(number, log, halfway):
+    """Changes files in busy/, where the writers meet, and folders in a place of its own."""
+    rng = random.Random(number)
+    for count in range(CHANGES_EACH):
+        if count == CHANGES_EACH // 2:
+            halfway.set()
+        if rng.random() < 0.7:
+            action = rng.choice(["create file", "create link", "delete", "rename", "exchange"])
+            names = [f"busy/{rng.randrange(8)}" for _ in range(2)]
+        else:
+            action = rng.choice(list(CALLS))
+            names = ["/".join([f"own{number}"] + rng.choices("abc", k=rng.randint(1, 2))) for _ in range(2)]
+        names = names[: 2 if action in ("rename", "exchange") else 1]
+        earliest = now()
+        try:
+            CALLS[action](*[f"tree/{name}" for name in names])
+        except OSError:
+            continue
+        log.append(f"{earliest} {now()} {action} {' '.join(names)}")
+
+
+def walk(folder=""):
+    """Lists each folder, and only then goes into those that it holds."""
+    try:
+        entries = [(entry.name, entry.is_dir(follow_symlinks=False)) for entry in os.scandir(f"tree/{folder}")]
+    except OSError:
+        return
+    for name, is_folder in entries:
+        yield now(), folder + name
+        if is_folder:
+            yield from walk(f"{folder}{name}/")
+
+
+def check(log, sightings):
+    with open("log", "w") as file:
+        file.writelines(f"{line}\n" for line in log)
+    with open("report", "w") as file:
+        file.writelines([f"begin {begin}\n", *(f"{at} {path}\n" for at, path in sightings), f"end {end}\n"])
+    run = subprocess.run([os.environ["PROGRAM"], "check", "start", "log", "report", "tree"], capture_output=True, text=True)
+    heads = [line.split(":")[0] for line in run.stdout.splitlines() if not line.startswith((" ", "note "))]
+    return run.returncode, heads
+
+
+for name in ["busy", "still/deep"] + [f"own{number}/a" for number in range(WRITERS)]:
+    os.makedirs(f"tree/{name}")
+for name in [f"still/deep/{n}" for n in range(200)] + [f"busy/{n}" for n in range(4)]:
+    open(f"tree/{name}", "w").close()
+with open("start", "w") as file:
+    subprocess.run([os.environ["PROGRAM"], "survey", "tree"], stdout=file, check=True)
+
+logs = [[] for _ in range(WRITERS)]
+halfway = threading.Event()
+threads = [threading.Thread(target=write, args=(n, logs[n], halfway)) for n in range(WRITERS)]
+for thread in threads:
+    thread.start()
+halfway.wait()
+begin = now()
+sightings = list(walk())
+end = now()
+for thread in threads:
+    thread.join()
+log = [line for each in logs for line in each]
+
+outcome = check(log, sightings)
+assert outcome == (0, ["legitimate"]), outcome
+
+spoiled = [each for each in sightings if each[1] != "still/deep/7"] + [(end, "still/deep/9"), (end, "busy/8")]
+outcome = check(log, spoiled)
+assert outcome == (1, ["phantom busy/8", "omission still/deep/7", "repeat still/deep/9", "not legitimate"]), outcome
+
+# A file that was replaced behind the log's back is only given away by its inode.
+open("other", "w").close()
+os.rename("other", "tree/still/deep/7")
+outcome = check(log, spoiled)
+assert outcome == (3, ["no verdict"]), outcome
