@@ -100,7 +100,7 @@ fn Witness.near_miss(
   before: Int,
   walk: Period,
 ) -> List<Fact> {
-  change = paths.lineage(path)
+  change = paths.lineage(paths.parent(path))
       .filter_map(folder => {
         moves = try @moves_to.get(folder)
         moves.get(moves.partition_point(index => @log[index].earliest <= walk.end) - 1)

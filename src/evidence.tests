@@ -62,3 +62,8 @@ test "a long trail says where it was cut" {
     "2..2: log line 3 (2 2 rename n2 n3) moves n2 to n3",
   ]
 }
+
+test "a rename that does nothing isn't said to have left a path behind" {
+  lines = shown("file 1 a; file 1 b", "1 2 rename a b; 2 3 delete b", "file 1 a", "b")
+  expect not lines.any(line => line.contains("doesn't bring"))
+}
