@@ -48,6 +48,20 @@ pub fn only_order(
   none
 }
 
+// Returns the position of a candidate that no related action can come before. The tree allows each
+// candidate, and `rivals` has every action that the clock lets come before one, and them too.
+pub fn find_unrivaled(tree: Tree, paths: Paths, rivals: [Action], candidates: [Action]) -> Int? {
+  var waiting = Waiting {}
+  for action in rivals { waiting.count(paths, action, 1) }
+  for position, action in candidates {
+    waiting.count(paths, action, -1)
+    if not waiting.may_precede(tree, paths, action) { return position }
+    waiting.count(paths, action, 1)
+  }
+
+  none
+}
+
 // Counts of what the changes that are left do to each path.
 type Waiting {
   creates: Map<PathId, Int> = Map(),

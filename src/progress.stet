@@ -29,6 +29,17 @@ pub fn Progress.as_next(self, steps: [Step], chosen: Size) -> Step {
   Step { change, window: Window { earliest, latest } }
 }
 
+// Returns those of the ready `candidates` whose window both opens and closes first. Taking such a
+// step at once costs no other step any of its time.
+pub fn Progress.most_urgent(self, steps: [Step], candidates: [Size]) -> List<Size> {
+  first = @ready.first() else return []
+  opens = max(steps[first].window.earliest.time, steps[@furthest].window.earliest.time)
+  closes = @deadline(steps)
+  candidates.filter(
+    each => steps[each].window.earliest.time <= opens and steps[each].window.latest.time == closes
+  )
+}
+
 pub fn Progress.after(self, steps: [Step], chosen: Size) -> Progress {
   var next = Progress {
     ready: @ready.filter(other => other != chosen),
@@ -40,9 +51,13 @@ pub fn Progress.after(self, steps: [Step], chosen: Size) -> Progress {
   next
 }
 
+// The next step has to be taken by this time.
+fn Progress.deadline(self, steps: [Step]) -> Int {
+  @ready.map(each => steps[each].window.latest.time).min() else Int.max_value()
+}
+
 fn Progress.admit(edit self, steps: [Step]) {
-  var deadline = Int.max_value()
-  for other in @ready { deadline = min(deadline, steps[other].window.latest.time) }
+  var deadline = @deadline(steps)
   while steps.get(@admitted) is some(step) and step.window.earliest.time <= deadline {
     deadline = min(deadline, step.window.latest.time)
     @ready.push(@admitted)

@@ -174,7 +174,11 @@ fn Search.choices(edit self, edit paths: Paths, at: Position) -> List<Choice> {
 fn Search.single_steps(edit self, paths: Paths, at: Position) -> List<Choice> {
   steps = @tangles[at.tangle]
   so_far = at.partway else Progress.new(steps)
-  allowed = @allowed(paths, steps, so_far.ready)
+  var allowed = @allowed(paths, steps, so_far.ready)
+  if allowed.size > 1 and @safe_to_take_first(paths, steps, so_far, allowed) is some(chosen) {
+    allowed = [chosen]
+  }
+
   if steps.size > 1 {
     @last_searched = steps[allowed[0]].change
     @effort.spend(so_far.ready.size * (allowed.size + 1))
@@ -190,6 +194,22 @@ fn Search.single_steps(edit self, paths: Paths, at: Position) -> List<Choice> {
 
     Choice { steps: [so_far.as_next(steps, chosen)], next }
   })
+}
+
+// Returns a step that can be moved to the front of every order, without a change to any timeline.
+// This keeps the plain changes in a tangle from multiplying the orders of those that race.
+fn Search.safe_to_take_first(
+  self,
+  paths: Paths,
+  steps: Tangle,
+  so_far: Progress,
+  allowed: [Size],
+) -> Size? {
+  urgent = so_far.most_urgent(steps, allowed)
+  if urgent.is_empty() { return none }
+  rivals = so_far.ready.map(each => @log[steps[each].change].action)
+  candidates = urgent.map(each => @log[steps[each].change].action)
+  urgent[try forced.find_unrivaled(@tree, paths, rivals, candidates)]
 }
 
 // Returns the ready steps that have no obstacle, and fails if there's none. Of several lines that

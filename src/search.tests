@@ -88,6 +88,12 @@ test "a file may be saved many times in one tick of the clock" {
   expect drawn("", log, "file 1 saved", ["draft", "saved"]) == [".??...", ".??###"]
 }
 
+test "one race among many plain changes in the same tick is searched by itself" {
+  log = "1 2 create folder d\n" + many("1 2 create file d/N") + "1 2 rename a d/z\n1 2 rename b d/z"
+  last = "folder - d\nfile 1 d/z\n" + many("file - d/N")
+  expect drawn("file 1 a\nfile 2 b", log, last, ["d/7", "d/z"]) == [".??###", ".??###"]
+}
+
 test "a log that can't have happened, or that leaves another tree, has no history" {
   expect drawn(
     "",
