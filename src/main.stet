@@ -12,11 +12,17 @@ import ./paths { PathId, Paths }
 import ./report { Report }
 import ./search
 import ./survey { Survey }
+import ./tree
 import ./verdict
 import ./wording
 
 // The checker never changes what it's checking, or any other file.
 claim never uses files except [files.read]
+
+// A report is only judged once a replay of the log has left a tree that's just like the final one.
+claim before verdict.findings(_, _, _) {
+  any tree.Tree.differences(_, _) returned differing { differing.is_empty() }
+}
 
 // Decides whether a directory walker's report is a legitimate view of a tree that was changing.
 type Command =

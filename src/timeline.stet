@@ -22,9 +22,26 @@ pub type Timeline { pub readonly at_start: Existence, pub readonly disturbances:
 // Between disturbances, each history either has the path or doesn't, so adding up the gains counts
 // those that have it.
 pub fn Timeline.new(is_there_at_start: Bool, histories: Int, touches: [Touch]) -> Timeline {
+  // While a change may be touching a path, the path is neither promised nor ruled out.
+  claim every touch in touches {
+    every time: Int {
+      if touch.step.window.earliest.time <= time <= touch.step.window.latest.time {
+        result.at(time) == :possible
+      }
+    }
+  }
+
   var disturbances = List<Disturbance>(), having = if is_there_at_start { histories } else { 0 }
   at_start = existence_of(having, histories)
-  for touch in touches.sorted_by(each => each.step.window.earliest.time) {
+  by_time = touches.sorted_by(each => each.step.window.earliest.time)
+  for index, touch in by_time {
+    invariant every done in 0..index { is_covered(by_time[done].step.window, disturbances) }
+    invariant if disturbances.size > 0 {
+      index > 0
+        and disturbances[disturbances.size - 1].window.earliest.time
+          <= by_time[index - 1].step.window.earliest.time
+    }
+
     Step { change, window } = touch.step
     having += touch.gain
     after = existence_of(having, histories)
@@ -37,12 +54,23 @@ pub fn Timeline.new(is_there_at_start: Bool, histories: Int, touches: [Touch]) -
     }
   }
 
+  spec merged = disturbances
   for edit each in disturbances {
+    invariant disturbances.size == merged.size
+      and every at in 0..merged.size { disturbances[at].window == merged[at].window }
+
     each.changes.sort()
     each.changes.dedup()
   }
 
   Timeline { at_start, disturbances }
+}
+
+spec fn is_covered(window: Window, disturbances: [Disturbance]) -> Bool {
+  any at in 0..disturbances.size {
+    disturbances[at].window.earliest.time <= window.earliest.time
+      and window.latest.time <= disturbances[at].window.latest.time
+  }
 }
 
 fn existence_of(having: Int, histories: Int) -> Existence {

@@ -196,15 +196,37 @@ pub fn Tree.agrees_at(self, survey: Survey, path: PathId) -> Bool {
   }
 }
 
+spec fn Tree.is_wrong_at(self, survey: Survey, path: PathId) -> Bool {
+  found = survey.get(path) else return @entry(path) is not none
+  held = @entry(path) else return true
+  held.kind != found.kind
+    or (held.inode is some(one) and found.inode is some(other) and one != other)
+}
+
 // Returns each path at which the tree and the survey disagree.
 pub fn Tree.differences(self, survey: Survey) -> List<PathId> {
+  claim every path: PathId {
+    if path != top { result.has(path) == @is_wrong_at(survey, path) }
+  }
+
   var differing = List<PathId>()
   for index, slot in @slots.items {
+    invariant every each: PathId {
+      differing.has(each)
+        == (Int(each) < index and @entry(each) is not none and not survey.has(each) and each != top)
+    }
+
     path = PathId(index)
     if slot.entry is not none and not survey.has(path) and path != top { differing.push(path) }
   }
 
   for path, _ in survey {
+    invariant every each: PathId {
+      if each != top {
+        differing.has(each) == (@is_wrong_at(survey, each) and not _rest.has(each))
+      }
+    }
+
     if not @agrees_at(survey, path) { differing.push(path) }
   }
 
