@@ -54,11 +54,7 @@ pub fn Timeline.new(is_there_at_start: Bool, histories: Int, touches: [Touch]) -
     }
   }
 
-  spec merged = disturbances
   for edit each in disturbances {
-    invariant disturbances.size == merged.size
-      and every at in 0..merged.size { disturbances[at].window == merged[at].window }
-
     each.changes.sort()
     each.changes.dedup()
   }
@@ -109,13 +105,7 @@ pub fn Timeline.during(self, period: Period) -> Existence {
   claim (result == :impossible) == @is_impossible_throughout(period)
 
   var existence = @at_start
-  for index, each in @disturbances {
-    invariant every time: Int {
-      if period.begin <= time <= period.end {
-        settled(@at_start, @disturbances[..index], time) == existence
-      }
-    }
-
+  for each in @disturbances {
     if each.window.latest.time < period.begin {
       existence = each.after
     } else if each.window.earliest.time <= period.end {

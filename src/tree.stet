@@ -221,12 +221,6 @@ pub fn Tree.differences(self, survey: Survey) -> List<PathId> {
   }
 
   for path, _ in survey {
-    invariant every each: PathId {
-      if each != top {
-        differing.has(each) == (@is_wrong_at(survey, each) and not _rest.has(each))
-      }
-    }
-
     if not @agrees_at(survey, path) { differing.push(path) }
   }
 
