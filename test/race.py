@@ -3,6 +3,7 @@
 
 The threads use few names, so their system calls race, and nothing records which came first.
 """
+import contextlib
 import ctypes
 import os
 import random
@@ -15,6 +16,14 @@ CHANGES_EACH = 1500
 AT_FDCWD, RENAME_EXCHANGE = -100, 2
 libc = ctypes.CDLL(None, use_errno=True)
 now = time.monotonic_ns
+
+# A folder mustn't move while it's being listed, or the walker could report a new entry under the
+# folder's old name, which would be a real phantom.
+folders_hold_still = threading.Lock()
+
+
+def guard(path):
+    return folders_hold_still if path.startswith("own") else contextlib.nullcontext()
 
 
 def exchange(one, other):
@@ -47,7 +56,8 @@ def write(number, log, halfway):
         names = names[: 2 if action in ("rename", "exchange") else 1]
         earliest = now()
         try:
-            CALLS[action](*[f"tree/{name}" for name in names])
+            with guard(names[0]):
+                CALLS[action](*[f"tree/{name}" for name in names])
         except OSError:
             continue
         log.append(f"{earliest} {now()} {action} {' '.join(names)}")
@@ -56,7 +66,8 @@ def write(number, log, halfway):
 def walk(folder=""):
     """Lists each folder, and only then goes into those that it holds."""
     try:
-        entries = [(entry.name, entry.is_dir(follow_symlinks=False)) for entry in os.scandir(f"tree/{folder}")]
+        with guard(folder):
+            entries = [(entry.name, entry.is_dir(follow_symlinks=False)) for entry in os.scandir(f"tree/{folder}")]
     except OSError:
         return
     for name, is_folder in entries:
