@@ -3,6 +3,7 @@
 import os
 import socket
 import subprocess
+import threading
 from urllib.parse import unquote_to_bytes
 
 
@@ -42,3 +43,29 @@ for _ in range(300):
     folder = inner
 assert list(survey("deep")) == [b"/".join([b"x" * 50] * depth) for depth in range(1, 301)]
 subprocess.run(["rm", "-r", "deep"], check=True)
+
+# One pass can miss a file that keeps moving, or see it twice. No such survey may be printed.
+os.makedirs("busy/a")
+os.makedirs("busy/z")
+for name in [f"m{n}" for n in range(5000)] + ["a/0"]:
+    open(f"busy/{name}", "w").close()
+is_done = threading.Event()
+
+
+def keep_moving():
+    count = 0
+    while not is_done.is_set():
+        os.rename(f"busy/{'az'[count % 2]}/{count}", f"busy/{'za'[count % 2]}/{count + 1}")
+        count += 1
+
+
+threading.Thread(target=keep_moving, daemon=True).start()
+refusals = 0
+for _ in range(20):
+    try:
+        assert sum(b"/" in path for path in survey("busy")) == 1
+    except subprocess.CalledProcessError as refusal:
+        assert (refusal.returncode, refusal.stdout) == (2, b"") and b"chang" in refusal.stderr, refusal.stderr
+        refusals += 1
+is_done.set()
+assert refusals > 0

@@ -1,0 +1,46 @@
+#!/usr/bin/env python3
+"""Runs the built program on logs that are long, deep or badly tangled."""
+import os
+import subprocess
+
+COUNT = 200_000
+
+
+def check(start, log, reported, final, *options):
+    """Judges a walk that takes place after every change."""
+    walk = [f"begin {10**9}", *(f"{10**9} {path}" for path in reported), f"end {10**9}"]
+    for name, lines in [("start", start), ("log", log), ("report", walk), ("final", final)]:
+        with open(name, "w") as file:
+            file.writelines(f"{line}\n" for line in lines)
+    command = [os.environ["PROGRAM"], "check", *options, "start", "log", "report", "final"]
+    run = subprocess.run(command, capture_output=True, text=True, timeout=300)
+    return run.returncode, [line for line in run.stdout.splitlines() if line.startswith(("legit", "no"))]
+
+
+# A whole folder is made and renamed in one tick of the clock, and the log is backward.
+files = [f"e/{n}" for n in range(COUNT)]
+log = ["0 1 rename d e", *(f"0 1 create file d/{n}" for n in range(COUNT)), "0 1 create folder d"]
+final = ["folder - e", *(f"file - {path}" for path in files)]
+assert check([], log, ["e", *files], final) == (0, ["legitimate"])
+assert check([], log, ["e", "d/0"], final) == (1, [f"not legitimate: {COUNT:,} omissions, 1 phantom, 0 repeats"])
+
+# Pairs of renames race, and only the inodes in the final tree say which won.
+pairs = range(COUNT // 2)
+start = [f"file {2 * n + side} {'ab'[side]}{n}" for n in pairs for side in (0, 1)]
+log = [f"{n} {n + 50} rename {side}{n} z{n}" for n in pairs for side in "ab"]
+final = [f"file {2 * n + n % 2} z{n}" for n in pairs]
+assert check(start, log, [f"z{n}" for n in pairs], final) == (0, ["legitimate"])
+
+# A rename is carried down 2,000 levels.
+start, final = ([f"folder - {top}{'/x' * depth}" for depth in range(2000)] for top in "de")
+assert check(start, ["1 2 rename d e"], [line.split()[2] for line in final], final) == (0, ["legitimate"])
+
+# Each file may have been made before or after the round trip, which is 2^40 ways.
+files = [f"d/{n}" for n in range(40)]
+log = ["0 1 rename d e", "0 1 rename e d", *(f"0 1 create file {path}" for path in files)]
+final = ["folder - d", *(f"file - {path}" for path in files)]
+assert check(["folder - d"], log, ["d", *files], final) == (
+    3,
+    ["no verdict: the log's changes overlap in too many ways to try them all"],
+)
+assert check(["folder - d"], log, ["d", *files], final, "--in-order") == (0, ["legitimate"])
