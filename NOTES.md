@@ -26,3 +26,15 @@
 7. The checker changes no file, and a survey follows no link out of the tree.
 
 ## Other rules
+- A change takes effect at one instant, on its paths as they're named at that instant. So a lab
+  mustn't rename a folder while another of its system calls is still looking up a path through it.
+- A change at the very time that the walk begins or ends counts as during it.
+- A rename of a path to itself, or between two hard links whose inode is known, touches nothing.
+- Something that's moved into or out of the tree is logged as a create or a delete for each entry.
+- The top of the tree may be reported any number of times, and can't be changed.
+- `./a//b/` and `a/b` are one path. An absolute path, or one with `..`, is bad input.
+- A report with no `end` line, or with a time outside the walk, is bad input.
+- A survey enters mounted file systems, and doesn't record devices.
+- When several orders fail, the reason for no verdict is that of the one that got furthest, and it
+  may list only the first differences.
+- The evidence follows a path back through at most ten changes.
