@@ -203,10 +203,10 @@ test "the findings are the model's, and those that differ from the start cite th
   tally = case.tally(is_in_order)
   begin = rng.below(model.instants)
   end = begin + rng.below(model.instants - begin)
-  var reported = "begin {begin}\n", expected = List<Text>(), notes = List<Text>()
+  var reported = "begin {case.origin + begin}\n", expected = List<Text>(), notes = List<Text>()
   for name in Set.of(model.names + tally.possible.map((key, _) => key.0)).keys().sorted() {
     count = rng.below(3)
-    reported += "{end} {name}\n".repeat(count)
+    reported += "{case.origin + end} {name}\n".repeat(count)
     marks = List.filled_by(end - begin + 1, offset => tally.mark(name, begin + offset))
     if marks.all(mark => mark == "#") and count == 0 { expected.push("omission {name}") }
     if marks.all(mark => mark == "#") and count == 2 { expected.push("repeat {name}") }
@@ -220,7 +220,7 @@ test "the findings are the model's, and those that differ from the start cite th
     result = checked(
       first,
       case.log_text(),
-      "{reported}end {end}",
+      "{reported}end {case.origin + end}",
       last,
       if is_in_order { "--in-order" } else { "" },
     )

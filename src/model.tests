@@ -5,18 +5,22 @@ import random
 // Times run from 0 to one less than this.
 pub const instants = 6
 
-// An inode of 0 isn't known.
-data Thing { is_folder: Bool, inode: Int }
+type Kind = file | folder | link | pipe | socket | device
+data Thing { kind: Kind, inode: u64? }
 type World = Map<Text, Thing>
-type Verb = make_file | make_folder | delete | rename | exchange
-data Line { earliest: Int, latest: Int, verb: Verb, path: Text, other: Text }
-pub data Case { first: World, log: List<Line>, last: World }
+type Verb = create | delete | rename | exchange
+data Line { earliest: Int, latest: Int, verb: Verb, kind: Kind, path: Text, other: Text }
+
+// The program is given each time with `origin` added to it.
+pub data Case { first: World, log: List<Line>, last: World, origin: Int }
+
+fn Thing.is_folder(self) -> Bool { @kind == :folder }
 
 fn is_within(path: Str, folder: Str) -> Bool { path == folder or path.starts_with("{folder}/") }
 
 fn has_folder_for(world: World, path: Str) -> Bool {
   (parent, name) = path.cut_last('/')
-  name is none or world.get(parent)?.is_folder == some(true)
+  name is none or world.get(parent)?.kind == some(:folder)
 }
 
 fn has_children(world: World, path: Str) -> Bool {
@@ -25,22 +29,22 @@ fn has_children(world: World, path: Str) -> Bool {
 
 fn does_nothing(world: World, line: Line) -> Bool {
   thing = world.get(line.path) else return false
-  is_hard_link = not thing.is_folder and thing.inode != 0 and world.get(line.other) == some(thing)
+  is_hard_link =
+    not thing.is_folder() and thing.inode is not none and world.get(line.other) == some(thing)
   line.verb is :rename | :exchange and (line.path == line.other or is_hard_link)
 }
 
 fn is_allowed(world: World, line: Line) -> Bool {
   Line { verb, path, other, .. } = line
-  if verb is :make_file | :make_folder {
-    return has_folder_for(world, path) and not world.has(path)
-  }
+  if verb == :create { return has_folder_for(world, path) and not world.has(path) }
 
   thing = world.get(path) else return false
   if verb == :delete { return not has_children(world, path) }
   if does_nothing(world, line) { return true }
   if is_within(path, other) or is_within(other, path) { return false }
   replaced = world.get(other) else return verb == :rename and has_folder_for(world, other)
-  verb == :exchange or (replaced.is_folder == thing.is_folder and not has_children(world, other))
+  verb == :exchange
+    or (replaced.is_folder() == thing.is_folder() and not has_children(world, other))
 }
 
 fn changed(world: World, line: Line) -> World {
@@ -57,9 +61,7 @@ fn changed(world: World, line: Line) -> World {
     }
   }
 
-  if verb is :make_file | :make_folder {
-    next[path] = Thing { is_folder: verb == :make_folder, inode: 0 }
-  }
+  if verb == :create { next[path] = Thing { kind: line.kind, inode: none } }
 
   next
 }
@@ -98,8 +100,8 @@ fn Tally.add(edit self, past: Past) {
 fn is_match(world: World, found: World) -> Bool {
   world.size == found.size and world.all((path, thing) => {
     other = found.get(path) else return false
-    thing.is_folder == other.is_folder
-      and (thing.inode == other.inode or min(thing.inode, other.inode) == 0)
+    thing.kind == other.kind
+      and (thing.inode == other.inode or thing.inode is none or other.inode is none)
   })
 }
 
@@ -135,13 +137,21 @@ pub fn Tally.mark(self, path: Str, time: Int) -> Text {
 // With so few names, changes often get in each other's way.
 pub const names: List<Text> = ["a", "b", "c", "a/a", "a/b", "b/a", "b/b", "c/a", "a/a/a", "b/a/a"]
 
+// Most are folders or files, so that trees are deep and hard links are common.
+fn random_kind(edit rng: random.Rng, folders_in_six: Int) -> Kind {
+  if rng.below(6) < folders_in_six { return :folder }
+  if rng.below(3) > 0 { :file } else { Kind.all[rng.below(Kind.all.size)] }
+}
+
 fn random_line(edit rng: random.Rng, world: World, time: Int, blur: Int) -> Line {
-  verb = Verb.all[rng.below(Verb.all.size)]
+  verb = [Verb.create, :create, :delete, :rename, :exchange][rng.below(5)]
+  kind = random_kind(edit rng, 3)
   for tries in 0..100 {
     line = Line {
       earliest: max(time - rng.below(blur), 0),
       latest: min(time + rng.below(blur), instants - 1),
       verb,
+      kind,
       path: names[rng.below(names.size)],
       other: names[rng.below(names.size)],
     }
@@ -154,10 +164,18 @@ fn random_line(edit rng: random.Rng, world: World, time: Int, blur: Int) -> Line
 
 // Makes real changes, and blurs their times. Some cases are then spoiled, and some are shuffled.
 pub fn random_case(edit rng: random.Rng) -> Case {
+  // A case's inodes are alike except in three bits, which may be anywhere.
+  (shared_bits, shift) = (if rng.below(4) == 0 { 0 } else { rng.next() }, rng.below(62))
   var first = Map<Text, Thing>()
   for name in names {
     if has_folder_for(first, name) and rng.below(3) > 0 {
-      first[name] = Thing { is_folder: rng.below(3) > 0, inode: rng.below(8) }
+      inode: u64? = if rng.below(8) == 0 {
+        none
+      } else {
+        shared_bits ^ (u64(rng.below(8)) << shift)
+      }
+
+      first[name] = Thing { kind: random_kind(edit rng, 4), inode }
     }
   }
 
@@ -171,7 +189,7 @@ pub fn random_case(edit rng: random.Rng) -> Case {
 
   if rng.below(3) == 0 {
     for name in world.keys() {
-      world[name] = Thing { ..world.get(name) else panic("it's a key"), inode: 0 }
+      world[name] = Thing { ..world.get(name) else panic("it's a key"), inode: none }
     }
   }
 
@@ -185,14 +203,15 @@ pub fn random_case(edit rng: random.Rng) -> Case {
   }
 
   if rng.below(3) == 0 { rng.shuffle(edit log) }
-  Case { first, log, last: world }
+  origins = [0, -3, 1_800_000_000_000_000_000, Int.min_value(), Int.max_value() - instants + 1]
+  Case { first, log, last: world, origin: origins[rng.below(origins.size)] }
 }
 
 pub fn survey_text(world: World) -> Text {
   world
     .map((path, thing) => {
-      inode = if thing.inode == 0 { "-" } else { "{thing.inode}" }
-      "{if thing.is_folder { "folder" } else { "file" }} {inode} {path}\n"
+      inode = if thing.inode is some(number) { "{number}" } else { "-" }
+      "{thing.kind.name} {inode} {path}\n"
     })
     .join("")
 }
@@ -200,9 +219,8 @@ pub fn survey_text(world: World) -> Text {
 pub fn Case.log_text(self) -> Text {
   @log
     .map(
-      line => "{line.earliest} {line.latest} " + match line.verb {
-        :make_file => "create file {line.path}\n"
-        :make_folder => "create folder {line.path}\n"
+      line => "{@origin + line.earliest} {@origin + line.latest} " + match line.verb {
+        :create => "create {line.kind.name} {line.path}\n"
         :delete => "delete {line.path}\n"
         :rename | :exchange => "{line.verb.name} {line.path} {line.other}\n"
       }

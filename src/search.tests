@@ -4,14 +4,15 @@ import ./survey
 import ./timeline { Period }
 import ./tree { Obstacle }
 
-// Draws each path at the instants from 0 to 5: # if it's certain, ? if it's possible, or else a
-// dot.
+// Draws each path at six instants from `origin` on: # if it's certain, ? if it's possible, or else
+// a dot.
 fn drawn(
   first: Str,
   log_text: Str,
   last: Str,
   names: [Text],
   is_in_order: Bool = false,
+  origin: Int = 0,
 ) -> List<Text> {
   var paths = Paths.new()
   first_survey = survey.parse(edit paths, first)
@@ -22,11 +23,14 @@ fn drawn(
   names.map(name => {
     timeline = histories.timeline(paths.parse(name))
     List
-      .filled_by(model.instants, time => match timeline.during(Period { begin: time, end: time }) {
-        :impossible => "."
-        :possible => "?"
-        :certain => "#"
-      })
+      .filled_by(
+        model.instants,
+        time => match timeline.during(Period { begin: origin + time, end: origin + time }) {
+          :impossible => "."
+          :possible => "?"
+          :certain => "#"
+        },
+      )
       .join("")
   })
 }
@@ -52,6 +56,25 @@ test "the last survey can settle the order" {
   (first, log) = ("file 1 new\nfile 2 f", "1 1 rename new f\n1 1 delete f")
   expect drawn(first, log, "file 1 f", ["f"]) == ["#?####"]
   expect drawn(first, log, "", ["f"]) == ["#?...."]
+}
+
+test "the inodes settle a race, whichever bit they differ in" {
+  other = u64(1) ^ (u64(1) << each(0..64))
+  (first, log) = ("file 1 a\nfile {other} b", "1 2 rename a z\n1 2 rename b z")
+  expect drawn(first, log, "file {each(u64(1), other)} z", ["z"]) == [".??###"]
+}
+
+test "orders that leave the same files in other places are told apart, in a large survey too" {
+  gap = each(0, 63, 255)
+  between = List.filled_by(gap, n => "file - X{n}\n").join("")
+  rest = [between.replace("X", "p"), between.replace("X", "q")]
+  (a, b, c) = each((2, 3, 1), (3, 1, 2))
+  expect drawn(
+    "file 1 a\n{rest[0]}file 2 b\n{rest[1]}file 3 c",
+    "1 2 exchange a b\n1 2 exchange b c",
+    "file {a} a\n{rest[0]}file {b} b\n{rest[1]}file {c} c",
+    ["b"],
+  ) == ["#??###"]
 }
 
 // Returns a line for each number from 0 to 199, with that number in place of N.
@@ -117,7 +140,7 @@ test "every path's timeline is the model's" (seed: u64, is_in_order: Bool) {
         | :times_clash(_, _)
         | :differs(_)
     } else {
-      expect drawn(first, case.log_text(), last, names, is_in_order) == names.map(
+      expect drawn(first, case.log_text(), last, names, is_in_order, case.origin) == names.map(
         name => List.filled_by(model.instants, time => tally.mark(name, time)).join("")
       )
     }

@@ -73,3 +73,39 @@ test differing {
   "file 1 a", "link 1 a" => ["a"]
   "file 1 a", "file 1 b" => ["a", "b"]
 }
+
+test "no two entries have the same hash, in either half of the fingerprint" {
+  var inodes: List<u64?> = [none, 0, u64.max_value()]
+  for bit in 0..64 { inodes.push(u64(1) << bit) }
+  var places = List.filled_by(32, bit => PathId(1 << bit)) + [PathId(3), PathId(65)]
+  var hashes = Set<u64>()
+  for path in places {
+    for kind in survey.Kind.all {
+      for inode in inodes {
+        effect = Effect { path, entry: Entry { kind, inode }, arrives: true }
+        hashes.extend([hash(1, effect), hash(2, effect)])
+      }
+    }
+  }
+
+  expect hashes.size == 2 * places.size * survey.Kind.all.size * inodes.size
+}
+
+fn fingerprint_after(first: Str, written: Str) -> Fingerprint {
+  var paths = Paths.new()
+  for name in ["a", "b", "c"] { _ = paths.add(name) }
+  before = survey.parse(edit paths, first)
+  var tree = Tree.new(paths, before), effects = List<Effect>()
+  for change in changes.parse(edit paths, written) {
+    tree.apply(edit paths, change.action, edit effects)
+  }
+
+  tree.fingerprint
+}
+
+test "a fingerprint depends on what the tree holds, and not on how it came to" {
+  moved = fingerprint_after("file 1 a\nfile 2 b", "0 0 rename a c\n0 0 delete b")
+  expect moved == fingerprint_after("file 1 c", "")
+  other = fingerprint_after(each("file 1 a", "file 65 c", "link 1 c", "file - c", ""), "")
+  expect moved.0 != other.0 and moved.1 != other.1 and moved.0 != moved.1
+}
