@@ -1,19 +1,33 @@
+import random
 import ./effort { Effort }
+import ./model
+import ./reader
 import ./search { Settings }
 import ./survey
 import ./wording
 
-// The evidence about a path, for a walk from 50 to 60. The inputs have semicolons between lines.
-fn shown(first: Str, log_text: Str, last: Str, name: Str) -> List<Text> {
+data Checked { paths: Paths, log: List<Change>, histories: Histories }
+
+fn Checked.new(first: Str, log_text: Str, last: Str, is_in_order: Bool = false) -> Checked {
   var paths = Paths.new()
-  first_survey = survey.parse(edit paths, first.replace(";", "\n"))
-  log = changes.parse(edit paths, log_text.replace(";", "\n"))
-  last_survey = survey.parse(edit paths, last.replace(";", "\n"))
-  settings = Settings { is_in_order: false, effort: Effort { units_left: 100_000 } }
+  first_survey = survey.parse(edit paths, first)
+  log = changes.parse(edit paths, log_text)
+  last_survey = survey.parse(edit paths, last)
+  settings = Settings { is_in_order, effort: Effort { units_left: 2_000_000 } }
   histories = search.explain(edit paths, first_survey, log, last_survey, settings)
-  path = paths.parse(name)
-  facts = Witness.new(log, histories).facts(edit paths, path, Period { begin: 50, end: 60 })
-  facts.map(fact => wording.fact_line(edit paths, log, fact).trim())
+  Checked { paths, log, histories }
+}
+
+fn Checked.shown(edit self, name: Str, walk: Period) -> List<Text> {
+  path = @paths.parse(name)
+  facts = Witness.new(@log, @histories).facts(edit @paths, path, walk)
+  facts.map(fact => wording.fact_line(edit @paths, @log, fact).trim())
+}
+
+// The evidence about a path, for a walk from 50 to 60. The inputs have semicolons between lines.
+fn shown(first: Str, log: Str, last: Str, name: Str) -> List<Text> {
+  var checked = Checked(first.replace(";", "\n"), log.replace(";", "\n"), last.replace(";", "\n"))
+  checked.shown(name, Period { begin: 50, end: 60 })
 }
 
 test "a path that nothing touches rests on the starting survey" {
@@ -43,6 +57,27 @@ test "a change that only narrows another's time is cited too" {
   ]
 }
 
+test "so is one that keeps the next change out of the walk" {
+  log = "70 71 delete d/x; 0 99 delete d"
+  expect shown("folder 1 d; file 2 d/x", log, "", "d") == [
+    "the starting survey has d",
+    "50..60: the walk",
+    "70..99: log line 2 (0 99 delete d) deletes d",
+    "70..99: log line 1 (70 71 delete d/x) limits that time",
+  ]
+}
+
+test "changes that overlap are all cited" {
+  log = "1 3 delete a; 2 4 create link a; 70 72 rename a b; 71 73 create pipe a"
+  expect shown("file 1 a", log, "pipe - a; link - b", "a") == [
+    "1..4: log line 1 (1 3 delete a) deletes a",
+    "1..4: log line 2 (2 4 create link a) creates a",
+    "50..60: the walk",
+    "70..73: log line 3 (70 72 rename a b) moves a to b",
+    "70..73: log line 4 (71 73 create pipe a) creates a",
+  ]
+}
+
 test "a phantom under a renamed folder is shown to have missed the rename" {
   expect shown("folder 1 d; file 2 d/x", "1 2 delete d/x; 3 4 rename d e", "folder 1 e", "e/x") == [
     "the starting survey doesn't have e/x",
@@ -66,4 +101,28 @@ test "a long trail says where it was cut" {
 test "a rename that does nothing isn't said to have left a path behind" {
   lines = shown("file 1 a; file 1 b", "1 2 rename a b; 2 3 delete b", "file 1 a", "b")
   expect not lines.any(line => line.contains("doesn't bring"))
+}
+
+test "the evidence satisfies a reader who tries it on every history" (
+  seed: u64,
+  is_in_order: Bool,
+) {
+  set_time_limit(120s)
+  var rng = random.new(seed)
+  for _ in 0..5 {
+    case = model.random_case(edit rng)
+    tally = case.tally(is_in_order)
+    pasts = tally.pasts.filter(reader.has_twins_in_order)
+    if pasts.is_empty() { continue }
+    (first, last) = (model.survey_text(case.first), model.survey_text(case.last))
+    var checked = Checked(first, case.log_text(), last, is_in_order)
+    for name in Set.of(model.names + tally.possible.map((key, _) => key.0)) {
+      end = max(rng.below(model.instants), rng.below(model.instants))
+      begin = max(end - rng.below(3), 0)
+      marks = Set.of(List.filled_by(end - begin + 1, offset => tally.mark(name, begin + offset)))
+      if marks.has("?") { continue }
+      lines = checked.shown(name, Period { begin: case.origin + begin, end: case.origin + end })
+      expect reader.doubt(case, pasts, name, (begin, end), lines) == none
+    }
+  }
 }

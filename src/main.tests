@@ -225,7 +225,7 @@ test "the findings are the model's, and those that differ from the start cite th
       if is_in_order { "--in-order" } else { "" },
     )
     heads = headlines(result).map(line => Text(line.cut(':').0))
-    if tally.histories == 0 {
+    if tally.pasts.is_empty() {
       expect (result.exit_code, heads) == (3, ["no verdict"])
       return
     }

@@ -5,18 +5,27 @@ import random
 // Times run from 0 to one less than this.
 pub const instants = 6
 
-type Kind = file | folder | link | pipe | socket | device
-data Thing { kind: Kind, inode: u64? }
-type World = Map<Text, Thing>
-type Verb = create | delete | rename | exchange
-data Line { earliest: Int, latest: Int, verb: Verb, kind: Kind, path: Text, other: Text }
+pub type Kind = file | folder | link | pipe | socket | device
+pub data Thing { kind: Kind, inode: u64? }
+pub type World = Map<Text, Thing>
+pub type Verb = create | delete | rename | exchange
+
+pub data Line {
+  number: Int = 0,
+  earliest: Int,
+  latest: Int,
+  verb: Verb,
+  kind: Kind,
+  path: Text,
+  other: Text,
+}
 
 // The program is given each time with `origin` added to it.
 pub data Case { first: World, log: List<Line>, last: World, origin: Int }
 
 fn Thing.is_folder(self) -> Bool { @kind == :folder }
 
-fn is_within(path: Str, folder: Str) -> Bool { path == folder or path.starts_with("{folder}/") }
+pub fn is_within(path: Str, folder: Str) -> Bool { path == folder or path.starts_with("{folder}/") }
 
 fn has_folder_for(world: World, path: Str) -> Bool {
   (parent, name) = path.cut_last('/')
@@ -67,18 +76,28 @@ fn changed(world: World, line: Line) -> World {
 }
 
 // A history so far: the tree at first and after each change, and when each change was made.
-data Past { worlds: List<World>, made: List<(Int, Line)> }
+pub data Past { worlds: List<World>, made: List<(Int, Line)> }
 
-// For each path and instant, how many histories possibly have the path, and how many have it
-// untouched.
+// Whether the change at this position brings the path, takes it away or replaces it.
+pub fn Past.touches(self, index: Int, path: Str) -> Bool {
+  line = @made[index].1
+  is_named =
+    is_within(path, line.path) or (line.verb is :rename | :exchange and is_within(path, line.other))
+  is_named
+    and not does_nothing(@worlds[index], line)
+    and (@worlds[index].has(path) or @worlds[index + 1].has(path))
+}
+
+// Every history, and for each path and instant, how many histories possibly have the path, and how
+// many have it untouched.
 pub data Tally {
-  histories: Int = 0,
+  pasts: List<Past> = [],
   possible: Map<(Text, Int), Int> = Map(),
   untouched: Map<(Text, Int), Int> = Map(),
 }
 
 fn Tally.add(edit self, past: Past) {
-  @histories += 1
+  @pasts.push(past)
   for time in 0..instants {
     before = past.made.count(((at, _)) => at < time)
     after = past.made.count(((at, _)) => at <= time)
@@ -86,10 +105,7 @@ fn Tally.add(edit self, past: Past) {
       @possible.increment((path, time))
       var is_touched = false
       for index in before..after {
-        line = past.made[index].1
-        is_named = is_within(path, line.path)
-          or (line.verb is :rename | :exchange and is_within(path, line.other))
-        if is_named and not does_nothing(past.worlds[index], line) { is_touched = true }
+        if past.touches(index, path) { is_touched = true }
       }
 
       if not is_touched { @untouched.increment((path, time)) }
@@ -130,7 +146,7 @@ pub fn Case.tally(self, in_order: Bool) -> Tally {
 
 // Returns # if the path is certainly there and untouched, ? if it's possibly there, or else a dot.
 pub fn Tally.mark(self, path: Str, time: Int) -> Text {
-  if @untouched.get((path, time)) == some(@histories) { return "#" }
+  if @untouched.get((path, time)) == some(@pasts.size) { return "#" }
   if @possible.has((path, time)) { "?" } else { "." }
 }
 
@@ -203,6 +219,7 @@ pub fn random_case(edit rng: random.Rng) -> Case {
   }
 
   if rng.below(3) == 0 { rng.shuffle(edit log) }
+  for index, edit line in log { line.number = index + 1 }
   origins = [0, -3, 1_800_000_000_000_000_000, Int.min_value(), Int.max_value() - instants + 1]
   Case { first, log, last: world, origin: origins[rng.below(origins.size)] }
 }
@@ -216,14 +233,12 @@ pub fn survey_text(world: World) -> Text {
     .join("")
 }
 
-pub fn Case.log_text(self) -> Text {
-  @log
-    .map(
-      line => "{@origin + line.earliest} {@origin + line.latest} " + match line.verb {
-        :create => "create {line.kind.name} {line.path}\n"
-        :delete => "delete {line.path}\n"
-        :rename | :exchange => "{line.verb.name} {line.path} {line.other}\n"
-      }
-    )
-    .join("")
+pub fn Line.text(self, origin: Int) -> Text {
+  "{origin + @earliest} {origin + @latest} " + match @verb {
+    :create => "create {@kind.name} {@path}\n"
+    :delete => "delete {@path}\n"
+    :rename | :exchange => "{@verb.name} {@path} {@other}\n"
+  }
 }
+
+pub fn Case.log_text(self) -> Text { @log.map(line => line.text(@origin)).join("") }

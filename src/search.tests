@@ -135,7 +135,7 @@ test "every path's timeline is the model's" (seed: u64, is_in_order: Bool) {
     tally = case.tally(is_in_order)
     (first, last) = (model.survey_text(case.first), model.survey_text(case.last))
     names = Set.of(model.names + tally.possible.map((key, _) => key.0)).keys()
-    if tally.histories == 0 {
+    if tally.pasts.is_empty() {
       expect drawn(first, case.log_text(), last, [], is_in_order) fails :impossible(_, _)
         | :times_clash(_, _)
         | :differs(_)

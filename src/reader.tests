@@ -1,0 +1,163 @@
+// A doubting reader of a finding's evidence. It sees only the printed lines, and tries them on each
+// of the model's histories. It calls none of the program's code.
+import ./model { Case, Line, Past, is_within }
+
+// A line that says what a change does to some paths, in a window of the model's time.
+data Deed { number: Int, window: (Int, Int), paths: List<Text> }
+
+// A line that says that a change doesn't bring `to`, because `from` isn't there.
+data Miss { number: Int, from: Text, to: Text }
+
+data Evidence {
+  at_start: Map<Text, Bool> = Map(),
+  deeds: List<Deed> = [],  // One that only limits a time has no paths.
+  misses: List<Miss> = [],
+  next: List<Deed> = [],  // those that are listed after the walk
+  stays: Bool = false,
+}
+
+data Doubt { why: Text }
+
+fn need(holds: Bool, why: Str) {
+  if not holds { fail Doubt { why } }
+}
+
+fn number_in(text: Str) -> Int { text.to_int() else panic("it's a number") }
+
+fn read(case: Case, lines: [Text]) -> Evidence {
+  var evidence = Evidence {}, is_after_walk = false
+  for line in lines {
+    (head, tail) = line.cut_text(") ")
+    match (head.words().list(), (tail else "").replace(",", "").words().list()) {
+      (["the", "starting", "survey", "has", path], _) => evidence.at_start[path] = true
+      (["the", "starting", "survey", "doesn't", "have", path], _) => evidence.at_start[path] = false
+      ([_, "the", "walk"], _) => is_after_walk = true
+      (["nothing", "touches", ..], _) => evidence.stays = true
+      (["log", "line", number, ..], ["doesn't", "bring", to, "because", from, ..]) =>
+        evidence.misses.push(Miss { number: number_in(number), from, to })
+      ([times, "log", "line", number, ..], words) => {
+        deed = read_deed(case, times, number_in(number), words)
+        evidence.deeds.push(deed)
+        if is_after_walk { evidence.next.push(deed) }
+      }
+      else => panic("the reader doesn't know this line: {line}")
+    }
+  }
+
+  evidence
+}
+
+fn read_deed(case: Case, times: Str, number: Int, words: [Str]) -> Deed {
+  (earliest, latest) = times.trim_suffix(":").cut_text("..")
+  window = (number_in(earliest) - case.origin, number_in(latest else "") - case.origin)
+  line = case.log[number - 1]
+  var paths = List<Text>()
+  match words {
+    ["limits", "that", "time"] => {}
+    [verb, path] => {
+      need(verb == "{line.verb.name}s" and path == line.path, "line {number} is misquoted")
+      paths = [path]
+    }
+    [verb, from, _, to] => {
+      is_right_verb = verb == if line.verb == :rename { "moves" } else { "swaps" }
+      need(is_right_verb and source(line, to) == some(Text(from)), "line {number} is misquoted")
+      paths = [from, to]
+    }
+    else => panic("the reader doesn't know this deed")
+  }
+
+  Deed { number, window, paths }
+}
+
+// Where the line would bring the path from.
+fn source(line: Line, path: Str) -> Text? {
+  if line.verb is :rename | :exchange and is_within(path, line.other) {
+    return line.path + path[line.other.size..]
+  }
+
+  if line.verb == :exchange and is_within(path, line.path) {
+    return line.other + path[line.path.size..]
+  }
+
+  none
+}
+
+// The time and the line number of each change that touches the path in this history.
+fn touches(past: Past, path: Str) -> List<(Int, Int)> {
+  var found = List<(Int, Int)>()
+  for index, (time, line) in past.made {
+    if past.touches(index, path) { found.push((time, line.number)) }
+  }
+
+  found
+}
+
+fn Deed.covers(self, time: Int) -> Bool { @window.0 <= time <= @window.1 }
+
+fn Evidence.check_truth(self, case: Case, pasts: [Past]) {
+  for path, is_there in @at_start {
+    need(case.first.has(path) == is_there, "the survey is misquoted")
+  }
+
+  for deed in @deeds {
+    made = pasts.flat_map(past => deed.paths.flat_map(path => touches(past, path)))
+    happens = made.any(((time, number)) => number == deed.number and deed.covers(time))
+    need(happens or deed.paths.is_empty(), "line {deed.number} never does that")
+  }
+
+  for miss in @misses {
+    need(source(case.log[miss.number - 1], miss.to) == some(miss.from), "a move is misquoted")
+    for past in pasts {
+      at = past.made.find_where(((_, line)) => line.number == miss.number) else panic("it's made")
+      need(not past.worlds[at].has(miss.from), "line {miss.number} may bring {miss.to}")
+    }
+  }
+}
+
+// Each end of a window is the logged time of a change that's cited.
+fn Evidence.check_windows(self, case: Case) {
+  cited = (@deeds.map(deed => deed.number) + @misses.map(miss => miss.number)).map(
+    number => case.log[number - 1]
+  )
+  for deed in @deeds {
+    need(cited.any(line => line.earliest == deed.window.0), "nothing opens {deed.window}")
+    need(cited.any(line => line.latest == deed.window.1), "nothing closes {deed.window}")
+  }
+}
+
+// The next window has every change that touches the path in it, and none does so sooner.
+fn Evidence.check_next(self, pasts: [Past], path: Str, walk_end: Int) {
+  need(@stays == @next.is_empty(), "it doesn't say what comes next")
+  for (time, number) in pasts.flat_map(past => touches(past, path)) {
+    if time <= walk_end or @next.any(deed => deed.window.1 < time) { continue }
+    is_cited =
+      @next.any(deed => deed.number == number and deed.paths.has(path) and deed.covers(time))
+    need(is_cited, "line {number} may come next")
+  }
+}
+
+// Lines that say the same can stand for each other, so the program takes them in the log's order.
+pub fn has_twins_in_order(past: Past) -> Bool {
+  var latest = Map<Text, Int>()
+  for (_, line) in past.made {
+    if line.number < (latest.get(line.text(0)) else 0) { return false }
+    latest[line.text(0)] = line.number
+  }
+
+  true
+}
+
+// Returns what's wrong with the evidence about a path that's certain or impossible for all of a
+// walk, along with the case.
+pub fn doubt(case: Case, pasts: [Past], path: Str, walk: (Int, Int), lines: [Text]) -> Text? {
+  {
+    evidence = read(case, lines)
+    evidence.check_truth(case, pasts)
+    evidence.check_windows(case)
+    evidence.check_next(pasts, path, walk.1)
+  } catch found {
+    return "{path}: {found.why}\n{model.survey_text(case.first)}{case.log_text()}{lines.join("\n")}"
+  }
+
+  none
+}
