@@ -37,4 +37,5 @@
 - A survey enters mounted file systems, and doesn't record devices.
 - When several orders fail, the reason for no verdict is that of the one that got furthest, and it
   may list only the first differences.
-- The evidence follows a path back through at most ten changes.
+- The evidence follows a path back through at most ten changes, and says where it stopped. Changes
+  to a path that overlap count as one. A rename that didn't bring a phantom counts too.

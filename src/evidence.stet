@@ -10,6 +10,7 @@ import ./window { Window }
 pub type Fact =
   | at_start(PathId, is_there: Bool)
   | trail_goes_on(PathId)  // Earlier changes to the path are left out.
+  | moves_go_on(PathId)    // So are earlier moves of the folders above it.
   | touches(change: Size, PathId, Window)
   | limits(change: Size, Window)                           // Its own time is an end of the window.
   | leaves_behind(change: Size, from: PathId, to: PathId)  // It moves a folder that lacks `from`.
@@ -19,118 +20,213 @@ pub type Fact =
 // A folder may be renamed thousands of times, and each file in it may have a finding.
 const most_hops = 10
 
+// A rename or an exchange to some path, and the latest time of it or of any that begins sooner.
+data Move { change: Size, reach: Int }
+
 pub type Witness {
   log: [Change],
   histories: read Histories,
-  moves_to: Map<PathId, List<Size>>,  // the renames and exchanges to each path, by earliest time
+  windows: List<Window>,              // when each change can have taken effect
+  moves_to: Map<PathId, List<Move>>,  // by earliest time
 }
 
 pub fn Witness.new(log: [Change], histories: Histories) -> Witness {
-  var moves_to = Map<PathId, List<Size>>()
+  windows = histories.windows(log.size)
+  var moves_to = Map<PathId, List<Move>>()
   for index, change in log {
     if change.action is :rename(from, to) | :exchange(from, to) and from != to {
-      for path in change.action.destinations() { moves_to.get_or_insert(path, []).push(index) }
+      move = Move { change: index, reach: windows[index].latest.time }
+      for path in change.action.destinations() { moves_to.get_or_insert(path, []).push(move) }
     }
   }
 
-  for _, edit moves in moves_to { moves.sort_by(index => log[index].earliest) }
-  Witness { log, histories, moves_to }
+  for _, edit moves in moves_to {
+    moves.sort_by(move => windows[move.change].earliest.time)
+    for at in 1..moves.size { moves[at].reach = max(moves[at].reach, moves[at - 1].reach) }
+  }
+
+  Witness { log, histories, windows, moves_to }
 }
 
-// The facts are in order of time. Nothing may touch the path during the walk.
+// Asks what left a path as it is at each instant of a period.
+data Question {
+  path: PathId,
+  period: Period,
+  movers: Set<Size> = Set(),  // the changes that take it on from there, which are cited already
+}
+
+// How far the evidence for one finding has got.
+data Trail {
+  is_there: Bool,  // what it has to show, of the finding's path and of each that it comes from
+  hops: Int = 0,
+  cited: Set<(Size, PathId)> = Set(),
+}
+
+// Nothing may touch the path during the walk.
 pub fn Witness.facts(self, edit paths: Paths, path: PathId, walk: Period) -> List<Fact> {
   timeline = @histories.timeline(path)
-  before = timeline.disturbances.count(each => each.window.latest.time < walk.begin)
-  var facts = @trail(edit paths, path, timeline, before)
-  if timeline.during(walk) == :impossible {
-    facts += @near_miss(edit paths, path, timeline, before, walk)
-  }
-
-  facts.push(:walk(walk))
-  if timeline.disturbances.get(before) is some(next) {
-    facts + facts_of(path, next, next.changes)
-  } else {
-    facts + [:stays(path)]
-  }
+  var trail = Trail { is_there: timeline.during(walk) == :certain }
+  past = Set.of(@account(edit paths, Question { path, period: walk }, timeline, edit trail)).keys()
+  next = next_facts(path, timeline, walk)
+  past + [:walk(walk)] + if next.is_empty() { [:stays(path)] } else { next }
 }
 
-// Returns what left the path as it was after `count` disturbances, following renames back.
-fn Witness.trail(
+fn next_facts(path: PathId, timeline: Timeline, period: Period) -> List<Fact> {
+  next =
+    timeline.disturbances.first_where(each => each.window.earliest.time > period.end) else return []
+  facts_of(path, next, next.changes)
+}
+
+// Returns each change that may be the last to decide the question's path, in any history, after the
+// account of where it moves the path from.
+fn Witness.account(
+  self,
+  edit paths: Paths,
+  question: Question,
+  timeline: Timeline,
+  edit trail: Trail,
+) -> List<Fact> {
+  Question { path, period, movers } = question
+  var facts = List<Fact>(), sources = List<Question>()
+
+  // In every history, some change decides the path after this time and before the period.
+  var decided: Int? = none
+  for each in reverse timeline.disturbances {
+    if each.window.earliest.time > period.end { continue }
+    if decided is some(time) and each.window.latest.time < time { break }
+    for change in each.changes { decided = @decided_by(change, period, decided) }
+    fresh =
+      each.changes.filter(change => not movers.has(change) and not trail.cited.has((change, path)))
+    if fresh.is_empty() { continue }
+    if trail.hops == most_hops { return [trail.cut(path)] + facts }
+
+    trail.hops += 1
+    trail.cited.extend(fresh.map(change => (change, path)))
+    facts = facts_of(path, each, fresh) + facts
+    sources += @sources(edit paths, path, fresh, trail.is_there)
+  }
+
+  var earlier = List<Fact>()
+  if decided is none and @histories.is_there_at_start(path) == trail.is_there {
+    earlier.push(:at_start(path, trail.is_there))
+  }
+
+  for source in sources {
+    earlier += @account(edit paths, source, @histories.timeline(source.path), edit trail)
+  }
+
+  if trail.is_there { return earlier + facts }
+  earlier + facts + @near_misses(edit paths, question, timeline, decided, edit trail)
+}
+
+fn Trail.cut(self, path: PathId) -> Fact {
+  if @is_there { :trail_goes_on(path) } else { :moves_go_on(path) }
+}
+
+// Moves `decided` on to the change's earliest time, if the change is over before the period.
+fn Witness.decided_by(self, change: Size, period: Period, decided: Int?) -> Int? {
+  Window { earliest, latest } = @windows[change]
+  if latest.time >= period.begin { return decided }
+  max(earliest.time, decided else earliest.time)
+}
+
+// Returns a question about each path that the changes move this one from. A move to the path itself
+// always brings it, so that can't be why it's missing.
+fn Witness.sources(
   self,
   edit paths: Paths,
   path: PathId,
-  timeline: Timeline,
-  count: Int,
-) -> List<Fact> {
-  var hops = List<List<Fact>>()
-  var at = path
-  var past = copy timeline.disturbances[..count]
-  var cited = Set<Size>()
-  loop {
-    last = past.pop() else {
-      hops.push([:at_start(at, @histories.is_there_at_start(at))])
-      break
-    }
-
-    fresh = last.changes.filter(change => not cited.has(change))
-    if fresh.is_empty() { continue }
-    if hops.size == most_hops {
-      hops.push([:trail_goes_on(at)])
-      break
-    }
-
-    hops.push(facts_of(at, last, fresh))
-    cited.extend(fresh)
-    [change] = fresh else break
-    at = source_of(edit paths, @log[change].action, at) else break
-    past = @histories.timeline(at).disturbances
-      .filter(each => each.window.earliest.time <= last.window.latest.time)
+  changes: [Size],
+  is_there: Bool,
+) -> List<Question> {
+  var movers = Map<PathId, List<Size>>()
+  for change in changes {
+    action = @log[change].action
+    if not is_there and action.paths().has(path) { continue }
+    source = source_of(edit paths, action, path) else continue
+    movers.get_or_insert(source, []).push(change)
   }
 
-  hops.reversed().flat_map(facts => facts)
+  movers.map((source, moves) => @before_moves(source, moves))
+}
+
+// Asks about a path as it is just before any of the changes that move it on. Of several, an
+// exchange may be what brings it for another.
+fn Witness.before_moves(self, path: PathId, moves: [Size]) -> Question {
+  var begin = Int.max_value(), end = Int.min_value()
+  for move in moves {
+    begin = min(begin, @windows[move].earliest.time)
+    end = max(end, @windows[move].latest.time)
+  }
+
+  movers = moves.filter(move => moves.size == 1 or @log[move].action is :rename(_, _))
+  Question { path, period: Period { begin, end }, movers: Set.of(movers) }
 }
 
 // A path that isn't there may look as if a rename of its folder should have brought it. This says
-// why the last such rename didn't.
-fn Witness.near_miss(
+// why each rename that may have been the last didn't.
+fn Witness.near_misses(
   self,
   edit paths: Paths,
-  path: PathId,
+  question: Question,
   timeline: Timeline,
-  before: Int,
-  walk: Period,
+  decided: Int?,
+  edit trail: Trail,
 ) -> List<Fact> {
-  change = paths.lineage(paths.parent(path))
-      .filter_map(folder => {
-        moves = try @moves_to.get(folder)
-        moves.get(moves.partition_point(index => @log[index].earliest <= walk.end) - 1)
-      })
-      .max_by(index => @log[index].earliest)
-    else return []
+  path = question.path
+  var facts = List<Fact>()
+  folders = paths.lineage(paths.parent(path))
+  for moves in @recent_moves(folders, question.period, decided) {
+    for move in reverse moves {
+      change = move.change
+      if question.movers.has(change) or trail.cited.has((change, path)) { continue }
+      if trail.hops == most_hops { return facts + [trail.cut(path)] }
+      trail.hops += 1
+      _ = trail.cited.add((change, path))
 
-  Change { earliest, latest, action, .. } = @log[change]
-  if timeline.disturbances.any(each => each.changes.has(change)) { return [] }
-  if timeline.disturbances.get(before - 1) is some(last) and latest < last.window.earliest.time {
-    return []
+      source = source_of(edit paths, @log[change].action, path)
+        else panic("the change moves a folder above the path")
+      facts += match timeline.disturbances.first_where(each => each.changes.has(change)) {
+        // It does touch the path in a history where it comes at another time.
+        some(disturbance) => facts_of(path, disturbance, [change])
+        none => [Fact.leaves_behind(change, source, path)] + limits(@windows[change], [change])
+      }
+
+      (before, around) = (@before_moves(source, [change]), @histories.timeline(source))
+      facts += @account(edit paths, before, around, edit trail)
+      facts += next_facts(source, around, before.period)
+    }
   }
 
-  source =
-    source_of(edit paths, action, path) else panic("the change moves a folder above the path")
-  around = @histories.timeline(source).disturbances
-  first = max(around.count(each => each.window.latest.time < earliest) - 1, 0)
-  end = min(around.count(each => each.window.earliest.time <= latest) + 1, around.size)
-  var facts: List<Fact> = [:leaves_behind(change, source, path)]
-  for each in around[first..end] { facts += facts_of(source, each, each.changes) }
   facts
+}
+
+// Returns the moves to each folder that may be the last to decide a path below them all.
+fn Witness.recent_moves(self, folders: [PathId], period: Period, decided: Int?) -> List<[Move]> {
+  var above = List<[Move]>(), since = decided
+  for folder in folders {
+    moves = @moves_to.get(folder) else continue
+    over = moves.partition_point(move => move.reach < period.begin)
+    if over > 0 { since = @decided_by(moves[over - 1].change, period, since) }
+    above.push(
+      moves[..moves.partition_point(move => @windows[move.change].earliest.time <= period.end)]
+    )
+  }
+
+  time = since else return above
+  above.map(moves => moves[moves.partition_point(move => move.reach < time)..])
 }
 
 fn facts_of(path: PathId, disturbance: Disturbance, changes: [Size]) -> List<Fact> {
   window = disturbance.window
-  var facts = changes.map(change => Fact.touches(change, path, window))
+  changes.map(change => Fact.touches(change, path, window)) + limits(window, disturbance.changes)
+}
+
+// Returns the changes that set the ends of a window, if they aren't among its own.
+fn limits(window: Window, own: [Size]) -> List<Fact> {
+  var facts = List<Fact>()
   for bound in [window.earliest, window.latest] {
-    if not disturbance.changes.has(bound.set_by) {
-      facts.push_unique(:limits(bound.set_by, window))
-    }
+    if not own.has(bound.set_by) { facts.push_unique(:limits(bound.set_by, window)) }
   }
 
   facts

@@ -88,6 +88,67 @@ test "a phantom under a renamed folder is shown to have missed the rename" {
   ]
 }
 
+test "a phantom is followed back through each rename that didn't bring it" {
+  log = "1 2 delete d/x; 3 4 rename d e; 5 6 rename e h; 7 8 rename h k"
+  expect shown("folder 1 d; file 2 d/x", log, "folder 1 k", "k/x") == [
+    "the starting survey doesn't have k/x",
+    "log line 4 (7 8 rename h k) doesn't bring k/x, because h/x isn't there then",
+    "the starting survey doesn't have h/x",
+    "log line 3 (5 6 rename e h) doesn't bring h/x, because e/x isn't there then",
+    "the starting survey doesn't have e/x",
+    "log line 2 (3 4 rename d e) doesn't bring e/x, because d/x isn't there then",
+    "1..2: log line 1 (1 2 delete d/x) deletes d/x",
+    "50..60: the walk",
+    "nothing touches k/x after that",
+  ]
+}
+
+test "each folder that stood above a phantom in the walk is accounted for" {
+  log = "1 2 rename a k; 51 52 exchange b k; 70 71 create file b/x"
+  expect shown("folder 1 a; folder 2 b", log, "folder 1 b; file - b/x; folder 2 k", "k/x") == [
+    "the starting survey doesn't have k/x",
+    "log line 2 (51 52 exchange b k) doesn't bring k/x, because b/x isn't there then",
+    "the starting survey doesn't have b/x",
+    "70..71: log line 3 (70 71 create file b/x) creates b/x",
+    "log line 1 (1 2 rename a k) doesn't bring k/x, because a/x isn't there then",
+    "the starting survey doesn't have a/x",
+    "50..60: the walk",
+    "nothing touches k/x after that",
+  ]
+}
+
+test "a slow rename may be the last, however many began after it" {
+  log = "0 40 exchange a k; 5 6 exchange b k; 10 11 exchange c k"
+  folders = "folder - a; folder - b; folder - c; folder - k"
+  expect shown(folders, log, folders, "k/x")
+    .has("log line 1 (0 40 exchange a k) doesn't bring k/x, because a/x isn't there then")
+}
+
+test "a change that keeps a rename from bringing a phantom is cited" {
+  log = "0 99 rename d e; 5 6 create folder d; 7 8 create file d/x"
+  expect shown("folder 1 d", log, "folder 1 e; folder - d; file - d/x", "e/x")
+    .has("0..6: log line 2 (5 6 create folder d) limits that time")
+}
+
+test "a rename that may bring a phantom after the walk isn't said to leave it behind" {
+  log = "0 99 exchange h k; 70 71 create file h/x; 0 99 exchange k h"
+  lines = shown("folder 1 h; folder 2 k", log, "folder 1 h; file - h/x; folder 2 k", "k/x")
+  expect not lines.any(line => line.contains("doesn't bring k/x"))
+  expect lines.has("70..99: log line 1 (0 99 exchange h k) swaps h/x and k/x")
+}
+
+test "renames that race are each followed back" {
+  log = "1 2 create file a; 5 6 rename a z; 5 6 rename b z"
+  expect shown("file 1 b", log, "file - z", "z") == [
+    "1..2: log line 1 (1 2 create file a) creates a",
+    "the starting survey has b",
+    "5..6: log line 2 (5 6 rename a z) moves a to z",
+    "5..6: log line 3 (5 6 rename b z) moves b to z",
+    "50..60: the walk",
+    "nothing touches z after that",
+  ]
+}
+
 test "a long trail says where it was cut" {
   log = List.filled_by(12, n => "{n} {n} rename n{n} n{n + 1}").join(";")
   lines = shown("file 1 n0", log, "file 1 n12", "n12")
@@ -96,6 +157,15 @@ test "a long trail says where it was cut" {
     "the timeline command shows the earlier changes to n2",
     "2..2: log line 3 (2 2 rename n2 n3) moves n2 to n3",
   ]
+}
+
+test "so does a phantom's" {
+  log = List.filled_by(12, n => "{n} {n} rename n{n} n{n + 1}").join(";")
+  lines = shown("folder 1 n0", log, "folder 1 n12", "n12/x")
+  expect lines.count(line => line.contains("doesn't bring")) == 10
+  expect lines.has(
+    "the timeline command shows the earlier changes to n2/x and the folders above it"
+  )
 }
 
 test "a rename that does nothing isn't said to have left a path behind" {
@@ -116,6 +186,12 @@ test "the evidence satisfies a reader who tries it on every history" (
     if pasts.is_empty() { continue }
     (first, last) = (model.survey_text(case.first), model.survey_text(case.last))
     var checked = Checked(first, case.log_text(), last, is_in_order)
+    for change, window in checked.histories.windows(case.log.size) {
+      made = pasts.flat_map(past => past.made).filter(((_, line)) => line.number == change + 1)
+      times = made.map(((time, _)) => case.origin + time)
+      expect (times.min(), times.max()) == (some(window.earliest.time), some(window.latest.time))
+    }
+
     for name in Set.of(model.names + tally.possible.map((key, _) => key.0)) {
       end = max(rng.below(model.instants), rng.below(model.instants))
       begin = max(end - rng.below(3), 0)

@@ -5,7 +5,7 @@ import ./paths { PathId, Paths }
 import ./survey { Survey }
 import ./timeline { Timeline, Touch }
 import ./tree { Effect }
-import ./window { Step }
+import ./window { Step, Window, later, sooner }
 
 // States are numbered from 0. Each history is a route from `start` to `goal`.
 pub const goal = 0
@@ -99,6 +99,22 @@ fn sample(state_count: Size, moves: [(Int, Int)]) -> List<Int> {
 }
 
 pub fn Histories.is_there_at_start(self, path: PathId) -> Bool { @first_survey.has(path) }
+
+// Returns when each of the log's changes can have taken effect, in any history.
+pub fn Histories.windows(self, log_size: Size) -> List<Window> {
+  var windows = List<Window?>.filled(log_size, none)
+  for taken in @taken {
+    if @weights[taken.move] == 0 { continue }
+    Step { change, window } = taken.step
+    so_far = windows[change] else window
+    windows[change] = Window {
+      earliest: sooner(so_far.earliest, window.earliest),
+      latest: later(so_far.latest, window.latest),
+    }
+  }
+
+  windows.map(window => window else panic("a history makes every change"))
+}
 
 pub fn Histories.timeline(self, path: PathId) -> Timeline {
   var touches = List<Touch>()

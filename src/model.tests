@@ -36,7 +36,7 @@ fn has_children(world: World, path: Str) -> Bool {
   world.any((each, _) => each.starts_with("{path}/"))
 }
 
-fn does_nothing(world: World, line: Line) -> Bool {
+pub fn does_nothing(world: World, line: Line) -> Bool {
   thing = world.get(line.path) else return false
   is_hard_link =
     not thing.is_folder() and thing.inode is not none and world.get(line.other) == some(thing)

@@ -1,6 +1,6 @@
 // A doubting reader of a finding's evidence. It sees only the printed lines, and tries them on each
 // of the model's histories. It calls none of the program's code.
-import ./model { Case, Line, Past, is_within }
+import ./model { Case, Line, Past, does_nothing, is_within }
 
 // A line that says what a change does to some paths, in a window of the model's time.
 data Deed { number: Int, window: (Int, Int), paths: List<Text> }
@@ -14,6 +14,7 @@ data Evidence {
   misses: List<Miss> = [],
   next: List<Deed> = [],  // those that are listed after the walk
   stays: Bool = false,
+  cut_at: List<Text> = [],  // the paths whose earlier changes are left out
 }
 
 data Doubt { why: Text }
@@ -32,6 +33,7 @@ fn read(case: Case, lines: [Text]) -> Evidence {
       (["the", "starting", "survey", "has", path], _) => evidence.at_start[path] = true
       (["the", "starting", "survey", "doesn't", "have", path], _) => evidence.at_start[path] = false
       ([_, "the", "walk"], _) => is_after_walk = true
+      (["the", "timeline", "command", _, _, _, _, _, path, ..], _) => evidence.cut_at.push(path)
       (["nothing", "touches", ..], _) => evidence.stays = true
       (["log", "line", number, ..], ["doesn't", "bring", to, "because", from, ..]) =>
         evidence.misses.push(Miss { number: number_in(number), from, to })
@@ -136,6 +138,45 @@ fn Evidence.check_next(self, pasts: [Past], path: Str, walk_end: Int) {
   }
 }
 
+fn Evidence.cites(self, number: Int, path: Str) -> Bool {
+  @deeds.any(deed => deed.number == number and deed.paths.has(path))
+    or @misses.any(miss => miss.number == number and miss.to == path)
+}
+
+// Follows the path back from the point where `count` changes have been made, through each change
+// that would move something to it, until one creates it or takes it away. All of those have to be
+// cited, and so does the starting survey if the trail gets that far.
+fn Evidence.check_trail(self, past: Past, path: Str, count: Int) {
+  if @cut_at.has(path) { return }
+  if count == 0 {
+    return need(@at_start.has(path), "nothing says whether {path} is there at first")
+  }
+
+  line = past.made[count - 1].1
+  is_cited = @cites(line.number, path)
+  if not is_cited {
+    is_moved_onto =
+      source(line, path) is not none and not does_nothing(past.worlds[count - 1], line)
+    need(
+      not is_moved_onto and not past.touches(count - 1, path),
+      "line {line.number} decides {path}",
+    )
+    @check_trail(past, path, count - 1)
+  } else if source(line, path) is some(from) {
+    @check_trail(past, from, count - 1)
+  }
+}
+
+// What's cited accounts for the path at each point in the walk.
+fn Evidence.check_enough(self, pasts: [Past], path: Str, walk: (Int, Int)) {
+  need(@cut_at.is_empty() or @deeds.size + @misses.size >= 10, "the trail is cut too soon")
+  for past in pasts {
+    first = past.made.count(((time, _)) => time < walk.0)
+    last = past.made.count(((time, _)) => time <= walk.1)
+    for count in first..=last { @check_trail(past, path, count) }
+  }
+}
+
 // Lines that say the same can stand for each other, so the program takes them in the log's order.
 pub fn has_twins_in_order(past: Past) -> Bool {
   var latest = Map<Text, Int>()
@@ -154,6 +195,7 @@ pub fn doubt(case: Case, pasts: [Past], path: Str, walk: (Int, Int), lines: [Tex
     evidence = read(case, lines)
     evidence.check_truth(case, pasts)
     evidence.check_windows(case)
+    evidence.check_enough(pasts, path, walk)
     evidence.check_next(pasts, path, walk.1)
   } catch found {
     return "{path}: {found.why}\n{model.survey_text(case.first)}{case.log_text()}{lines.join("\n")}"

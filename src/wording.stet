@@ -57,6 +57,7 @@ pub fn fact_line(edit paths: Paths, log: [Change], fact: Fact) -> Text {
     :at_start(path, true) => "the starting survey has {paths.text(path)}"
     :at_start(path, false) => "the starting survey doesn't have {paths.text(path)}"
     :trail_goes_on(path) => "the timeline command shows the earlier changes to {paths.text(path)}"
+    :moves_go_on(path) => "the timeline command shows the earlier changes to {paths.text(path)} and the folders above it"
     :touches(change, path, window) => {
       deed = effect_on(edit paths, log[change].action, path)
       "{times(window)}: {cited(paths, log[change])} {deed}"
