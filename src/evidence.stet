@@ -16,6 +16,7 @@ pub type Fact =
   | leaves_behind(change: Size, from: PathId, to: PathId)  // It moves a folder that lacks `from`.
   | walk(Period)
   | stays(PathId)
+  | at_end(PathId, is_there: Bool)
 
 // A folder may be renamed thousands of times, and each file in it may have a finding.
 const most_hops = 10
@@ -68,7 +69,25 @@ pub fn Witness.facts(self, edit paths: Paths, path: PathId, walk: Period) -> Lis
   var trail = Trail { is_there: timeline.during(walk) == :certain }
   past = Set.of(@account(edit paths, Question { path, period: walk }, timeline, edit trail)).keys()
   next = next_facts(path, timeline, walk)
-  past + [:walk(walk)] + if next.is_empty() { [:stays(path)] } else { next }
+  if not next.is_empty() { return past + [:walk(walk)] + next }
+  facts = past + [:walk(walk), :stays(path)]
+
+  // It may be the final tree that says which of two changes came last.
+  if @have_overlap(trail.cited.map(((change, _)) => change)) {
+    facts + [:at_end(path, trail.is_there)]
+  } else {
+    facts
+  }
+}
+
+// Whether the logged times leave the order of some of these changes open.
+fn Witness.have_overlap(self, changes: [Size]) -> Bool {
+  by_time = Set.of(changes).keys().sorted_by(change => @log[change].earliest)
+  for at in 1..by_time.size {
+    if @log[by_time[at]].earliest <= @log[by_time[at - 1]].latest { return true }
+  }
+
+  false
 }
 
 fn next_facts(path: PathId, timeline: Timeline, period: Period) -> List<Fact> {

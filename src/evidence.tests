@@ -146,7 +146,14 @@ test "renames that race are each followed back" {
     "5..6: log line 3 (5 6 rename b z) moves b to z",
     "50..60: the walk",
     "nothing touches z after that",
+    "the final survey has z",
   ]
+}
+
+test "the final survey is cited where it may be what settles the order" {
+  (first, log) = ("file 1 new; file 2 f", "1 1 rename new f; 1 1 delete f")
+  expect shown(first, log, "file 1 f", "f").last() == some("the final survey has f")
+  expect shown(first, log, "", "f").last() == some("the final survey doesn't have f")
 }
 
 test "a long trail says where it was cut" {

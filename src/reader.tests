@@ -10,6 +10,7 @@ data Miss { number: Int, from: Text, to: Text }
 
 data Evidence {
   at_start: Map<Text, Bool> = Map(),
+  at_end: Map<Text, Bool> = Map(),
   deeds: List<Deed> = [],  // One that only limits a time has no paths.
   misses: List<Miss> = [],
   next: List<Deed> = [],  // those that are listed after the walk
@@ -32,6 +33,8 @@ fn read(case: Case, lines: [Text]) -> Evidence {
     match (head.words().list(), (tail else "").replace(",", "").words().list()) {
       (["the", "starting", "survey", "has", path], _) => evidence.at_start[path] = true
       (["the", "starting", "survey", "doesn't", "have", path], _) => evidence.at_start[path] = false
+      (["the", "final", "survey", "has", path], _) => evidence.at_end[path] = true
+      (["the", "final", "survey", "doesn't", "have", path], _) => evidence.at_end[path] = false
       ([_, "the", "walk"], _) => is_after_walk = true
       (["the", "timeline", "command", _, _, _, _, _, path, ..], _) => evidence.cut_at.push(path)
       (["nothing", "touches", ..], _) => evidence.stays = true
@@ -99,6 +102,10 @@ fn Deed.covers(self, time: Int) -> Bool { @window.0 <= time <= @window.1 }
 fn Evidence.check_truth(self, case: Case, pasts: [Past]) {
   for path, is_there in @at_start {
     need(case.first.has(path) == is_there, "the survey is misquoted")
+  }
+
+  for path, is_there in @at_end {
+    need(case.last.has(path) == is_there, "the final survey is misquoted")
   }
 
   for deed in @deeds {

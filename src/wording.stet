@@ -68,6 +68,8 @@ pub fn fact_line(edit paths: Paths, log: [Change], fact: Fact) -> Text {
         + "because {paths.text(from)} isn't there then"
     :walk(period) => "{period.begin}..{period.end}: the walk"
     :stays(path) => "nothing touches {paths.text(path)} after that"
+    :at_end(path, true) => "the final survey has {paths.text(path)}"
+    :at_end(path, false) => "the final survey doesn't have {paths.text(path)}"
   }
 
   "  {words}\n"
