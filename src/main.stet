@@ -93,6 +93,13 @@ fn print_survey(tree: Path) -> u8 {
   exit_ok
 }
 
+// The exit code is 0 if the one report that was judged has no findings, and 1 if it has some.
+spec fn is_verdict(code: u8) -> Bool {
+  verdict.findings.calls.size == 1 and any verdict.findings(_, _, _) returned found {
+    code == if found.is_empty() { 0 } else { 1 }
+  }
+}
+
 fn check(start: Path, log_file: Path, report_file: Path, final: Path, options: Options) -> u8 {
   var paths = Paths.new()
   log = read_file(log_file, input => changes.parse(edit paths, input))
@@ -102,6 +109,8 @@ fn check(start: Path, log_file: Path, report_file: Path, final: Path, options: O
 }
 
 fn print_verdict(edit paths: Paths, log: [Change], histories: Histories, reported: Report) -> u8 {
+  claim if succeeds { is_verdict(result) }
+
   findings = verdict.findings(paths, histories, reported)
   witness = Witness.new(log, histories)
   io.with_stdout(print => {
@@ -136,6 +145,15 @@ fn print_timelines(start: Path, log_file: Path, final: Path, options: Options) -
 }
 
 fn run(command: Command) -> u8 {
+  // A check ends with 3 just if the search fails, and otherwise the findings decide.
+  claim if succeeds and command is :check(_, _, _, _, _) {
+    if search.explain failed _ {
+      result == 3 and verdict.findings never called
+    } else {
+      is_verdict(result)
+    }
+  }
+
   match command {
     :survey(tree) => print_survey(tree.path())
     :timeline(start, log, final, options) =>
@@ -146,6 +164,15 @@ fn run(command: Command) -> u8 {
 }
 
 fn main() -> u8 {
+  // The exit code is the command's own, or 2 if it failed.
+  claim every run(_) returned code { result == code }
+  claim if run failed _ { result == 2 }
+  claim before run(command) {
+    any cli.read<Command>(_, _, _, _, _) returned asked { asked == command }
+  }
+
+  claim not (cli.read<Command> returned _) or run.calls.size == 1
+
   command = cli.read<Command>("walkcheck") catch e { return cli.report(e) }
   run(command) catch e { io.report(exit_error, "walkcheck: {e}") }
 }

@@ -59,6 +59,10 @@ pub fn explain(
   last: Survey,
   settings: Settings,
 ) -> Histories {
+  claim if succeeds {
+    any Tree.differences(_, _) returned differing { differing.is_empty() }
+  }
+
   all: List<Tangle> = if settings.is_in_order {
     in_order.steps(log).map(step => [step])
   } else {
