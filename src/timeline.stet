@@ -31,8 +31,21 @@ pub fn Timeline.new(is_there_at_start: Bool, histories: Int, touches: [Touch]) -
     }
   }
 
+  // At any other time, it's certain just if all of the histories have it, and ruled out just if
+  // none has.
+  claim every time: Int {
+    if not is_touched(touches, time) {
+      is_standing(
+        result.at(time),
+        (if is_there_at_start { histories } else { 0 }) + gained(touches, time),
+        histories,
+      )
+    }
+  }
+
   var disturbances = List<Disturbance>(), having = if is_there_at_start { histories } else { 0 }
   at_start = existence_of(having, histories)
+  spec first = having
   by_time = touches.sorted_by(each => each.step.window.earliest.time)
   for index, touch in by_time {
     invariant every done in 0..index { is_covered(by_time[done].step.window, disturbances) }
@@ -40,6 +53,26 @@ pub fn Timeline.new(is_there_at_start: Bool, histories: Int, touches: [Touch]) -
       index > 0
         and disturbances[disturbances.size - 1].window.earliest.time
           <= by_time[index - 1].step.window.earliest.time
+    }
+
+    invariant having == first + by_time[..index].sum(each => each.gain)
+    invariant if disturbances.last() is some(last) {
+      is_standing(last.after, having, histories) and every done in 0..index {
+        by_time[done].step.window.latest.time <= last.window.latest.time
+      }
+    } else {
+      index == 0
+    }
+
+    invariant every time: Int {
+      if not is_touched(by_time[..index], time) {
+        not is_disturbed(disturbances, time)
+          and is_standing(
+            settled(at_start, disturbances, time),
+            first + gained(by_time[..index], time),
+            histories,
+          )
+      }
     }
 
     Step { change, window } = touch.step
@@ -62,6 +95,27 @@ pub fn Timeline.new(is_there_at_start: Bool, histories: Int, touches: [Touch]) -
   Timeline { at_start, disturbances }
 }
 
+pub spec fn is_touched(touches: [Touch], time: Int) -> Bool {
+  any touch in touches {
+    touch.step.window.earliest.time <= time <= touch.step.window.latest.time
+  }
+}
+
+// How many more histories have the path after the touches that are over by this time.
+pub spec fn gained(touches: [Touch], time: Int) -> Int {
+  touches.sum(touch => if touch.step.window.latest.time < time { touch.gain } else { 0 })
+}
+
+// Whether this is how a path stands when `having` of the histories have it.
+pub spec fn is_standing(existence: Existence, having: Int, histories: Int) -> Bool {
+  (existence == :impossible) == (having == 0)
+    and (existence == :certain) == (having == histories and having != 0)
+}
+
+spec fn is_disturbed(disturbances: [Disturbance], time: Int) -> Bool {
+  any each in disturbances { each.window.earliest.time <= time <= each.window.latest.time }
+}
+
 spec fn is_covered(window: Window, disturbances: [Disturbance]) -> Bool {
   any at in 0..disturbances.size {
     disturbances[at].window.earliest.time <= window.earliest.time
@@ -74,10 +128,7 @@ fn existence_of(having: Int, histories: Int) -> Existence {
 }
 
 pub spec fn Timeline.at(self, time: Int) -> Existence {
-  if any each in @disturbances { each.window.earliest.time <= time <= each.window.latest.time } {
-    return :possible
-  }
-
+  if is_disturbed(@disturbances, time) { return :possible }
   settled(@at_start, @disturbances, time)
 }
 
