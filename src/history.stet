@@ -1,7 +1,7 @@
 // Every way in which the log can have happened. A history is one order of its changes, and there
 // can be far too many to list, so they're kept as the routes through a graph of states.
-import graph
 import ./paths { PathId, Paths }
+import ./sample { sample }
 import ./survey { Survey }
 import ./timeline { Timeline, Touch }
 import ./tree { Effect }
@@ -56,46 +56,6 @@ pub fn Histories.new(
   }
 
   Histories { first_survey, taken: take explored.taken, weights, sample_size, marks }
-}
-
-// Picks some histories that between them make every move that any history makes, and returns how
-// many of them make each move. As many enter each state as leave it.
-//
-// Such a sample loses nothing. Any one history can be subtracted from those counts, and what's left
-// is still a set of histories. So if all of the sample have a path at some time, every history
-// does, and likewise if none has.
-fn sample(state_count: Size, moves: [(Int, Int)]) -> List<Int> {
-  states = graph.Graph.from_edges(state_count, moves) else panic("moves are between known states")
-  order = states.reverse_toposort() catch _ { panic("no move undoes a change") }
-  reaches_goal = states.ancestors(List.filled_by(state_count, state => state == goal))
-
-  // Begin with one history on each move, which leaves some states with a surplus or a shortfall.
-  var weights = List.filled(moves.size, 0), surplus = List.filled(state_count, 0)
-  var way_in = List<Int?>.filled(state_count, none), way_out = List<Int?>.filled(state_count, none)
-  for move, (from, to) in moves {
-    if not reaches_goal[to] { continue }
-    weights[move] = 1
-    surplus[from] -= 1
-    surplus[to] += 1
-    (way_out[from], way_in[to]) = (move, move)
-  }
-
-  // Send each surplus on to the goal, and then fetch each shortfall from the start.
-  for state in reverse order {
-    if surplus[state] > 0 and way_out[state] is some(move) {
-      weights[move] += surplus[state]
-      surplus[moves[move].1] += replace(edit surplus[state], 0)
-    }
-  }
-
-  for state in order {
-    if surplus[state] < 0 and way_in[state] is some(move) {
-      weights[move] -= surplus[state]
-      surplus[moves[move].0] += replace(edit surplus[state], 0)
-    }
-  }
-
-  weights
 }
 
 pub fn Histories.is_there_at_start(self, path: PathId) -> Bool { @first_survey.has(path) }

@@ -1,3 +1,5 @@
+import ./history { start }
+
 test "the sample makes every move that leads to the goal, and no other" {
   // Two ways to state 4, three ways on from it, and a dead end at 7.
   moves = [
