@@ -12,6 +12,47 @@ pub type Paths {
   names: List<Text>,  // These are percent-encoded, ready to print.
   name_ids: Map<List<u8>, NameId>,
 }
+  claim @nodes.size > 0 and @nodes[top].parent == top
+  // Each name in each folder has just one number.
+  claim every path: PathId {
+    if @is_entry(path) {
+      @nodes[path].parent < path and @ids.get(@nodes[path]) == some(path)
+    }
+  }
+  claim every node, path in @ids { @is_entry(path) and @nodes[path] == node }
+
+// Whether the path has a number, and isn't the top.
+pub spec fn Paths.is_entry(self, path: PathId) -> Bool { 0 < Int(path) < @nodes.size }
+
+pub spec fn Paths.folder_of(self, path: PathId) -> PathId {
+  if @is_entry(path) { @nodes[path].parent } else { top }
+}
+
+pub spec fn Paths.is_same_name(self, one: PathId, other: PathId) -> Bool {
+  @is_entry(one) and @is_entry(other) and @nodes[one].name == @nodes[other].name
+}
+
+// Whether each number that `earlier` gave out still means the same path.
+pub spec fn Paths.extends(self, earlier: Paths) -> Bool {
+  earlier.nodes.size <= @nodes.size and every path: PathId {
+    if earlier.is_entry(path) { @nodes[path] == earlier.nodes[path] }
+  }
+}
+
+// Whether the path is the folder, or is anywhere below it.
+pub spec fn Paths.is_within(self, path: PathId, folder: PathId) -> Bool {
+  decreases Int(path)
+
+  path == folder or (@is_entry(path) and @is_within(@folder_of(path), folder))
+}
+
+// Whether the same names lead from `from` down to `source` as from `to` down to `path`.
+pub spec fn Paths.is_moved(self, source: PathId, from: PathId, path: PathId, to: PathId) -> Bool {
+  decreases Int(source)
+
+  if source == from or path == to { return source == from and path == to }
+  @is_same_name(source, path) and @is_moved(@folder_of(source), from, @folder_of(path), to)
+}
 
 // The folder that is walked.
 pub const top = PathId(0)
@@ -62,6 +103,9 @@ pub fn Paths.add(edit self, bytes: [u8]) -> PathId {
 
 // Returns the path that has this one's last name, in another folder.
 pub fn Paths.moved_to(edit self, path: PathId, folder: PathId) -> PathId {
+  claim @extends(old self) and @is_entry(result) and @folder_of(result) == folder
+  claim path == top or @is_same_name(path, result)
+
   @add_node(Node { parent: folder, name: @nodes[path].name })
 }
 
@@ -82,6 +126,8 @@ fn Paths.add_name(edit self, name: [u8]) -> NameId {
 }
 
 fn Paths.add_node(edit self, node: Node) -> PathId {
+  require Int(node.parent) < @nodes.size
+
   if @ids.get(node) is some(known) { return known }
   id = PathId(@nodes.size)
   @nodes.push(node)
@@ -102,8 +148,16 @@ pub fn Paths.lineage(self, path: PathId) -> List<PathId> {
 
 // Whether the path is somewhere inside the folder. A folder isn't below itself.
 pub fn Paths.is_below(self, path: PathId, folder: PathId) -> Bool {
+  claim result == (path != folder and @is_within(path, folder))
+
   var at = path
-  while at > folder { at = @parent(at) }
+  while at > folder {
+    invariant @is_within(at, folder) == @is_within(path, folder)
+
+    at = @parent(at)
+  }
+
+  proof comes_after(self, at, folder)
   at == folder and path != folder
 }
 
@@ -111,4 +165,72 @@ pub fn Paths.is_below(self, path: PathId, folder: PathId) -> Bool {
 pub fn Paths.text(self, path: PathId) -> Text {
   if path == top { return "." }
   @lineage(path).reversed().map(step => @names[@nodes[step].name][..]).join("/")
+}
+
+pub proof fn comes_after(paths: Paths, path: PathId, folder: PathId) {
+  decreases Int(path)
+  claim if paths.is_within(path, folder) { path >= folder }
+
+  if paths.is_entry(path) { comes_after(paths, paths.folder_of(path), folder) }
+}
+
+// Numbering more paths changes nothing about the others.
+pub proof fn stays_within(earlier: Paths, later: Paths, path: PathId, folder: PathId) {
+  require later.extends(earlier), path == top or earlier.is_entry(path)
+  decreases Int(path)
+  claim later.is_within(path, folder) == earlier.is_within(path, folder)
+
+  if path != top {
+    stays_within(earlier, later, earlier.folder_of(path), folder)
+  }
+}
+
+pub proof fn stays_moved(
+  earlier: Paths,
+  later: Paths,
+  source: PathId,
+  from: PathId,
+  path: PathId,
+  to: PathId,
+) {
+  require later.extends(earlier), earlier.is_moved(source, from, path, to)
+  decreases Int(source)
+  claim later.is_moved(source, from, path, to)
+
+  if source != from {
+    stays_moved(earlier, later, earlier.folder_of(source), from, earlier.folder_of(path), to)
+  }
+}
+
+pub proof fn moved_is_within(paths: Paths, source: PathId, from: PathId, path: PathId, to: PathId) {
+  require paths.is_moved(source, from, path, to)
+  decreases Int(source)
+  claim paths.is_within(source, from) and paths.is_within(path, to)
+
+  if source != from {
+    moved_is_within(paths, paths.folder_of(source), from, paths.folder_of(path), to)
+  }
+}
+
+// A rename takes no path to two places, and no two paths to one.
+pub proof fn moves_one_to_one(
+  paths: Paths,
+  from: PathId,
+  to: PathId,
+  one: (PathId, PathId),
+  other: (PathId, PathId),
+) {
+  require paths.is_moved(one.0, from, one.1, to), paths.is_moved(other.0, from, other.1, to)
+  decreases Int(one.0)
+  claim (one.0 == other.0) == (one.1 == other.1)
+
+  if one.0 != from and other.0 != from {
+    moves_one_to_one(
+      paths,
+      from,
+      to,
+      (paths.folder_of(one.0), paths.folder_of(one.1)),
+      (paths.folder_of(other.0), paths.folder_of(other.1)),
+    )
+  }
 }
