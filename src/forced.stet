@@ -3,7 +3,7 @@
 import ./changes { Action, Change }
 import ./paths { PathId, Paths }
 import ./tangles { Tangle }
-import ./tree { Effect, Tree }
+import ./tree { Effect, Tree, turns, turns_on }
 import ./unexplained { Unexplained }
 import ./window { Bound, Step, later, sooner }
 
@@ -15,15 +15,26 @@ pub fn only_order(
   log: [Change],
   tangle: Tangle,
 ) -> List<Step>? {
+  proved require tree.is_linked(paths)
+  claim paths.extends(old paths) and tree.is_linked(paths) and tree.is_like(old tree)
+
   var effects = List<Effect>(), order = List<Step>(), left = tangle, waiting = Waiting {}
   for step in left { waiting.count(paths, log[step.change].action, 1) }
   loop {
+    invariant paths.extends(old paths) and tree.is_linked(paths) and turns(old tree, effects, tree)
+
     made = order.size
     for step in replace(edit left, []) {
+      invariant paths.extends(old paths)
+        and tree.is_linked(paths)
+        and turns(old tree, effects, tree)
+
       action = log[step.change].action
       waiting.count(paths, action, -1)
       if tree.obstacle(paths, action) is none and not waiting.may_precede(tree, paths, action) {
+        spec (middle, sooner_effects) = (tree, effects)
         tree.apply(edit paths, action, edit effects)
+        proof turns_on(old tree, sooner_effects, middle, effects[sooner_effects.size..], tree)
         order.push(step)
       } else {
         waiting.count(paths, action, 1)

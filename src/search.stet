@@ -59,9 +59,7 @@ pub fn explain(
   last: Survey,
   settings: Settings,
 ) -> Histories {
-  claim if succeeds {
-    any Tree.differences(_, _) returned differing { differing.is_empty() }
-  }
+  claim if succeeds { has_matched() }
 
   all: List<Tangle> = if settings.is_in_order {
     in_order.steps(log).map(step => [step])
@@ -89,6 +87,10 @@ pub fn explain(
   Histories.new(paths, first, take search.explored)
 }
 
+spec fn has_matched() -> Bool {
+  any Tree.differences(_, _) returned differing { differing.is_empty() }
+}
+
 fn last_tangles(log: [Change], all: [Tangle]) -> Map<PathId, Size> {
   var last = Map<PathId, Size>()
   for index, tangle in all {
@@ -103,9 +105,16 @@ fn last_tangles(log: [Change], all: [Tangle]) -> Map<PathId, Size> {
 fn Search.current(self) -> edit Frame { @route[@route.size - 1] }
 
 fn Search.explore(edit self, edit paths: Paths) {
+  proved require @tree.is_linked(paths)
+  claim @tree.is_linked(paths)
+  claim if @is_explained { old @is_explained or has_matched() }
+
   @route.push(Frame { state: history.start })
   @expand(edit paths, Position { tangle: 0 })
   while @route.size > 0 {
+    invariant if @is_explained { old @is_explained or has_matched() }
+    invariant @tree.is_linked(paths)
+
     if @current().untried.pop() is some(choice) {
       if @move(edit paths, choice) { @expand(edit paths, choice.next) }
     } else if @route.pop() is some(frame) {
@@ -116,8 +125,13 @@ fn Search.explore(edit self, edit paths: Paths) {
 
 // Extends the route by the choice's steps, and returns whether that leads to a new state.
 fn Search.move(edit self, edit paths: Paths, choice: Choice) -> Bool {
+  proved require @tree.is_linked(paths)
+  claim @tree.is_linked(paths)
+
   (move, first_effect) = (@explored.moves.size, @explored.effects.size)
   for step in choice.steps {
+    invariant @tree.is_linked(paths)
+
     @tree.apply(edit paths, @log[step.change].action, edit @explored.effects)
     @explored.taken.push(Taken { move, step, effects_end: @explored.effects.size })
   }
@@ -139,6 +153,10 @@ fn Search.move(edit self, edit paths: Paths, choice: Choice) -> Bool {
 
 // Finds the ways on from the state at the end of the route.
 fn Search.expand(edit self, edit paths: Paths, at: Position) {
+  proved require @tree.is_linked(paths)
+  claim @tree.is_linked(paths)
+  claim if @is_explained { old @is_explained or has_matched() }
+
   if at.tangle == @tangles_begun {
     @tangles_begun += 1
     @current().is_free = true
@@ -156,6 +174,10 @@ fn Search.expand(edit self, edit paths: Paths, at: Position) {
 
 // The last choice is tried first.
 fn Search.choices(edit self, edit paths: Paths, at: Position) -> List<Choice> {
+  proved require @tree.is_linked(paths)
+  claim @tree.is_linked(paths)
+  claim if @is_explained { old @is_explained or has_matched() }
+
   if at.tangle == @tangles.size {
     @require_none(@tree.differences(@last_survey))
     @explored.moves.push((@current().state, history.goal))

@@ -1,6 +1,7 @@
 // A tree in memory, which takes or refuses each action as Linux would, and can undo it.
 import splitmix
 import ./changes { Action }
+import ./linux
 import ./paths { PathId, Paths, top }
 import ./survey { Entry, Survey }
 
@@ -30,16 +31,61 @@ pub type Tree {
   pub readonly fingerprint: Fingerprint = (0, 0),
 }
 
+// Whether each folder's list of children has just the paths that are in it. The top is a folder.
+pub spec fn Tree.is_linked(self, paths: Paths) -> Bool {
+  opaque
+  @has_folder(top)
+    and (every path: PathId {
+      if path != top and @has(path) {
+        paths.is_entry(path)
+          and @children(paths.folder_of(path)).get(@slots[path].position) == some(path)
+      }
+    })
+    and every folder: PathId {
+      every position, child in @children(folder) {
+        child != top
+          and @has(child)
+          and paths.folder_of(child) == folder
+          and @slots[child].position == position
+      }
+    }
+}
+
+spec fn Tree.children(self, folder: PathId) -> [PathId] {
+  if @slots.get(folder) is some(slot) { slot.children } else { [] }
+}
+
+pub spec fn Tree.has(self, path: PathId) -> Bool { @entry(path) is not none }
+
+pub spec fn Tree.has_folder(self, path: PathId) -> Bool { @entry(path)?.kind == some(:folder) }
+
+// Whether the tree has just what the survey lists.
+pub spec fn Tree.holds(self, survey: Survey) -> Bool {
+  every path: PathId { path == top or @entry(path) == survey.get(path) }
+}
+
 pub fn Tree.new(paths: Paths, survey: Survey) -> Tree {
+  claim result.is_linked(paths) and result.holds(survey)
+
   var tree = Tree { slots: SideTable.new() }
   tree.slots.push(Slot { entry: Entry { kind: :folder } })
-  for path, entry in survey { tree.make(paths, Effect { path, entry, arrives: true }) }
+  for path, entry in survey {
+    invariant tree.is_linked(paths)
+    invariant every each: PathId {
+      each == top or tree.entry(each) == if _rest.has(each) { none } else { survey.get(each) }
+    }
+
+    tree.make(paths, Effect { path, entry, arrives: true })
+  }
+
   tree
 }
 
 pub fn Tree.entry(self, path: PathId) -> Entry? { (try @slots.get(path)).entry }
 
 pub fn Tree.obstacle(self, paths: Paths, action: Action) -> Obstacle? {
+  claim if @is_linked(paths) { (result is none) == linux.allows(paths, self, action) }
+
   match action {
     :create(_, path) => @needs_folder(paths.parent(path)) else @needs_free(path)
     :delete(path) => @needs_entry(path) else @needs_empty(path)
@@ -75,6 +121,11 @@ fn Tree.needs_folder(self, path: PathId) -> Obstacle? {
 }
 
 fn Tree.needs_empty(self, path: PathId) -> Obstacle? {
+  claim every paths: Paths {
+    if @is_linked(paths) { (result is none) == linux.is_empty(paths, self, path) }
+  }
+
+  prove if @children(path).size > 0 { @children(path).has(@children(path)[0]) }
   unless(@slots[path].children.is_empty(), path, :not_empty)
 }
 
@@ -90,6 +141,12 @@ fn Tree.is_folder(self, path: PathId) -> Bool { @entry(path)?.kind == some(:fold
 
 // Takes an action that has no obstacle, and adds what it did to `effects`.
 pub fn Tree.apply(edit self, edit paths: Paths, action: Action, edit effects: List<Effect>) {
+  proved require @is_linked(paths)
+  claim paths.extends(old paths) and @is_linked(paths)
+
+  // The effects that it adds are a full account of what changed, so undoing them restores the tree.
+  claim (old effects).is_prefix_of(effects) and turns(old self, effects[(old effects).size..], self)
+
   first = effects.size
   match action {
     :create(kind, path) => effects.push(Effect { path, entry: Entry { kind }, arrives: true })
@@ -107,12 +164,96 @@ pub fn Tree.apply(edit self, edit paths: Paths, action: Action, edit effects: Li
     }
   }
 
-  for effect in effects[first..] { @make(paths, effect) }
+  @make_all(paths, effects[first..])
+}
+
+// Whether the effects, in order, take what a path holds from `before` to `after`.
+spec fn traces(before: Entry?, effects: [Effect], path: PathId, after: Entry?) -> Bool {
+  last = effects.last() else return before == after
+  sooner = effects[..effects.size - 1]
+  if last.path != path { return traces(before, sooner, path, after) }
+  after == last.after() and traces(before, sooner, path, last.before())
+}
+
+spec fn Effect.before(self) -> Entry? {
+  if @arrives { none } else { @entry }
+}
+
+spec fn Effect.after(self) -> Entry? {
+  if @arrives { @entry } else { none }
+}
+
+// Whether the effects, in order, turn one tree into the other.
+pub spec fn turns(before: Tree, effects: [Effect], after: Tree) -> Bool {
+  opaque
+  every path: PathId { traces(before.entry(path), effects, path, after.entry(path)) }
+}
+
+pub proof fn turns_on(first: Tree, sooner: [Effect], middle: Tree, later: [Effect], last: Tree) {
+  require turns(first, sooner, middle), turns(middle, later, last)
+  claim turns(first, sooner + later, last)
+
+  prove every path: PathId {
+    traces(first.entry(path), sooner + later, path, last.entry(path))
+  } by {
+    traces_on(first.entry(path), sooner, middle.entry(path), later, path, last.entry(path))
+  }
+}
+
+proof fn traces_on(
+  first: Entry?,
+  sooner: [Effect],
+  middle: Entry?,
+  later: [Effect],
+  path: PathId,
+  last: Entry?,
+) {
+  require traces(first, sooner, path, middle), traces(middle, later, path, last)
+  decreases later.size
+  claim traces(first, sooner + later, path, last)
+
+  if later.last() is some(effect) {
+    traces_on(
+      first,
+      sooner,
+      middle,
+      later[..later.size - 1],
+      path,
+      if effect.path == path { effect.before() } else { last },
+    )
+    prove (sooner + later)[..sooner.size + later.size - 1] == sooner + later[..later.size - 1]
+  }
+}
+
+pub spec fn Tree.is_like(self, other: Tree) -> Bool {
+  every path: PathId { @entry(path) == other.entry(path) }
+}
+
+fn Tree.make_all(edit self, paths: Paths, effects: [Effect]) {
+  proved require @is_linked(paths)
+  claim @is_linked(paths) and turns(old self, effects, self)
+
+  for at, effect in effects {
+    invariant @is_linked(paths) and turns(old self, effects[..at], self)
+
+    @make(paths, effect)
+  }
 }
 
 // Takes back the most recent effects.
 pub fn Tree.undo(edit self, paths: Paths, effects: [Effect]) {
-  for effect in reverse effects {
+  proved require @is_linked(paths)
+  claim @is_linked(paths)
+  claim every earlier: Tree {
+    if turns(earlier, effects, old self) { @is_like(earlier) }
+  }
+
+  for at, effect in reverse effects {
+    invariant @is_linked(paths)
+    invariant every earlier: Tree {
+      if turns(earlier, effects, old self) { turns(earlier, effects[..at], self) }
+    }
+
     @make(paths, Effect { ..effect, arrives: not effect.arrives })
   }
 }
@@ -156,6 +297,14 @@ fn Tree.plan_arriving(
 }
 
 fn Tree.make(edit self, paths: Paths, effect: Effect) {
+  require effect.path != top
+  require @entry(effect.path) == if effect.arrives { none } else { effect.entry }
+  proved require @is_linked(paths)
+  claim @is_linked(paths)
+  claim every path: PathId {
+    @entry(path) == if path == effect.path { effect.after() } else { (old self).entry(path) }
+  }
+
   @slots.items.grow_to(paths.count(), Slot {})
   @fingerprint = (@fingerprint.0 ^ hash(1, effect), @fingerprint.1 ^ hash(2, effect))
   (path, parent) = (effect.path, paths.parent(effect.path))
