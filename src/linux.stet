@@ -1,6 +1,7 @@
 // What Linux does with each action, in the plainest terms. Only claims use this.
 import ./changes { Action }
 import ./paths { PathId, Paths, top }
+import ./survey { Entry }
 import ./tree { Tree }
 
 pub spec fn is_empty(paths: Paths, tree: Tree, folder: PathId) -> Bool {
@@ -31,4 +32,67 @@ spec fn can_move(paths: Paths, tree: Tree, from: PathId, to: PathId) -> Bool {
   } else {
     not tree.has_folder(to)
   }
+}
+
+// Whether each entry is in a folder that exists.
+pub spec fn is_whole(paths: Paths, tree: Tree) -> Bool {
+  every path: PathId {
+    if tree.has(path) { tree.has_folder(paths.folder_of(path)) }
+  }
+}
+
+// Whether the action, taken in the tree `before`, leaves the tree `after`.
+pub spec fn leaves(paths: Paths, before: Tree, action: Action, after: Tree) -> Bool {
+  opaque
+  match action {
+    :create(kind, path) => sets(before, path, Entry { kind }, after)
+    :delete(path) => sets(before, path, none, after)
+    :rename(from, to) | :exchange(from, to) if is_one_file(before, from, to) =>
+      after.is_like(before)
+    :rename(from, to) => carries(paths, before, from, after, to) and every path: PathId {
+      paths.is_within(path, to)
+        or after.entry(path) == if paths.is_within(path, from) { none } else { before.entry(path) }
+    }
+    :exchange(one, other) => carries(paths, before, one, after, other)
+      and carries(paths, before, other, after, one)
+      and every path: PathId {
+        paths.is_within(path, one)
+          or paths.is_within(path, other)
+          or after.entry(path) == before.entry(path)
+      }
+  }
+}
+
+spec fn sets(before: Tree, path: PathId, entry: Entry?, after: Tree) -> Bool {
+  every each: PathId {
+    after.entry(each) == if each == path { entry } else { before.entry(each) }
+  }
+}
+
+// Whether they're one path, or are known to be hard links to one file.
+pub spec fn is_one_file(tree: Tree, one: PathId, other: PathId) -> Bool {
+  one == other
+    or (tree.entry(one) is some(entry)
+      and entry.kind != :folder
+      and entry.inode is not none
+      and tree.entry(other) == some(entry))
+}
+
+// Whether all that was at `from` or below it is now in the same place under `to`, and nothing else
+// is there.
+pub spec fn carries(paths: Paths, before: Tree, from: PathId, after: Tree, to: PathId) -> Bool {
+  (every source: PathId {
+    if before.has(source) and paths.is_within(source, from) {
+      any path: PathId {
+        paths.is_moved(source, from, path, to) and after.entry(path) == before.entry(source)
+      }
+    }
+  })
+    and every path: PathId {
+      if after.has(path) and paths.is_within(path, to) {
+        any source: PathId {
+          paths.is_moved(source, from, path, to) and after.entry(path) == before.entry(source)
+        }
+      }
+    }
 }

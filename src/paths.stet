@@ -212,6 +212,15 @@ pub proof fn moved_is_within(paths: Paths, source: PathId, from: PathId, path: P
   }
 }
 
+// The folders above a path are all on one line.
+pub proof fn are_nested(paths: Paths, path: PathId, one: PathId, other: PathId) {
+  require paths.is_within(path, one), paths.is_within(path, other)
+  decreases Int(path)
+  claim paths.is_within(one, other) or paths.is_within(other, one)
+
+  if path != one and path != other { are_nested(paths, paths.folder_of(path), one, other) }
+}
+
 // A rename takes no path to two places, and no two paths to one.
 pub proof fn moves_one_to_one(
   paths: Paths,

@@ -1,8 +1,13 @@
 // A tree in memory, which takes or refuses each action as Linux would, and can undo it.
+part tree_proofs
+
 import splitmix
 import ./changes { Action }
 import ./linux
-import ./paths { PathId, Paths, top }
+import ./paths {
+  PathId, Paths, are_nested, comes_after, moved_is_within, moves_one_to_one, stays_moved,
+  stays_within, top,
+}
 import ./survey { Entry, Survey }
 
 // An entry came to a path, or left it. An action has an effect on every path that it touches.
@@ -85,6 +90,7 @@ pub fn Tree.entry(self, path: PathId) -> Entry? { (try @slots.get(path)).entry }
 
 pub fn Tree.obstacle(self, paths: Paths, action: Action) -> Obstacle? {
   claim if @is_linked(paths) { (result is none) == linux.allows(paths, self, action) }
+  claim if @is_linked(paths) and result is none { is_numbered(paths, action) }
 
   match action {
     :create(_, path) => @needs_folder(paths.parent(path)) else @needs_free(path)
@@ -141,30 +147,77 @@ fn Tree.is_folder(self, path: PathId) -> Bool { @entry(path)?.kind == some(:fold
 
 // Takes an action that has no obstacle, and adds what it did to `effects`.
 pub fn Tree.apply(edit self, edit paths: Paths, action: Action, edit effects: List<Effect>) {
+  require @obstacle(paths, action) is none
   proved require @is_linked(paths)
   claim paths.extends(old paths) and @is_linked(paths)
+
+  // It does just what Linux would. So a renamed folder takes everything below it along.
+  claim if linux.is_whole(old paths, old self) {
+    linux.allows(paths, old self, action)
+      and linux.leaves(paths, old self, action, self)
+      and linux.is_whole(paths, self)
+  }
 
   // The effects that it adds are a full account of what changed, so undoing them restores the tree.
   claim (old effects).is_prefix_of(effects) and turns(old self, effects[(old effects).size..], self)
 
   first = effects.size
+  @plan(edit paths, action, edit effects)
+  proof still_allows(old paths, paths, self, action)
+  @make_all(paths, effects[first..])
+  proof if linux.is_whole(old paths, old self) {
+    plan_is_right(paths, old self, action, effects[first..], self)
+    stays_whole(paths, old self, action, self)
+  }
+}
+
+// Adds the effects that the action would have.
+fn Tree.plan(self, edit paths: Paths, action: Action, edit effects: List<Effect>) {
+  proved require @is_linked(paths)
+  claim paths.extends(old paths) and (old effects).is_prefix_of(effects)
+  claim if linux.is_whole(old paths, self) {
+    is_plan(paths, self, action, effects[(old effects).size..])
+  }
+
+  spec first = effects.size
   match action {
     :create(kind, path) => effects.push(Effect { path, entry: Entry { kind }, arrives: true })
     :delete(path) => @plan_leaving(path, edit effects)
     :rename(from, to) => if not @is_same_file(from, to) {
       @plan_leaving(from, edit effects)
+      spec (one, second) = (effects[first..], effects.size)
       if @entry(to) is not none { @plan_leaving(to, edit effects) }
+      spec (two, third) = (effects[second..], effects.size)
       @plan_arriving(edit paths, from, to, edit effects)
+      proof still_linked(old paths, paths, self)
+      prove effects[first..] == one + two + effects[third..]
+      proof if linux.is_whole(old paths, self) {
+        prove every path: PathId {
+          if @has(path) and paths.is_within(path, to) { @has(to) }
+        } by {
+          has_all_above(paths, self, path, to)
+        }
+
+        rename_is_planned(paths, self, from, to, one, two, effects[third..])
+      }
     }
     :exchange(one, other) => if not @is_same_file(one, other) {
       @plan_leaving(one, edit effects)
+      spec (a, second) = (effects[first..], effects.size)
       @plan_leaving(other, edit effects)
+      spec (b, third) = (effects[second..], effects.size)
       @plan_arriving(edit paths, one, other, edit effects)
+      spec (c, fourth, halfway) = (effects[third..], effects.size, paths)
+      proof still_linked(old paths, paths, self)
       @plan_arriving(edit paths, other, one, edit effects)
+      proof still_linked(halfway, paths, self)
+      prove effects[first..] == a + b + c + effects[fourth..]
+      proof if linux.is_whole(old paths, self) {
+        still_brings(halfway, paths, self, one, other, c)
+        exchange_is_planned(paths, self, one, other, a, b, c, effects[fourth..])
+      }
     }
   }
-
-  @make_all(paths, effects[first..])
 }
 
 // Whether the effects, in order, take what a path holds from `before` to `after`.
@@ -232,9 +285,11 @@ pub spec fn Tree.is_like(self, other: Tree) -> Bool {
 fn Tree.make_all(edit self, paths: Paths, effects: [Effect]) {
   proved require @is_linked(paths)
   claim @is_linked(paths) and turns(old self, effects, self)
+  claim if has_arrivals_last(effects) { are_made(old self, effects, self) }
 
   for at, effect in effects {
     invariant @is_linked(paths) and turns(old self, effects[..at], self)
+    invariant if has_arrivals_last(effects) { are_made(old self, effects[..at], self) }
 
     @make(paths, effect)
   }
@@ -270,14 +325,51 @@ fn Tree.present(self, path: PathId) -> Entry {
 
 // The path and all that's below it leave. The effects that have been added serve as the queue.
 fn Tree.plan_leaving(self, path: PathId, edit effects: List<Effect>) {
+  claim (old effects).is_prefix_of(effects)
+  claim every paths: Paths {
+    if @is_linked(paths) and linux.is_whole(paths, self) {
+      clears(paths, self, path, effects[(old effects).size..])
+    }
+  }
+
+  spec first = effects.size
   var next = effects.size
   effects.push(Effect { path, entry: @present(path), arrives: false })
   while next < effects.size {
-    for child in @slots[effects[next].path].children {
+    invariant first <= next <= effects.size and (old effects).is_prefix_of(effects)
+    invariant first < effects.size and effects[first].path == path
+    invariant are_leaving(self, path, effects[first..])
+    invariant every done in first..next {
+      every child in @children(effects[done].path) { has_effect_on(effects[first..], child) }
+    }
+
+    spec folder = effects[next].path
+    for at, child in @slots[effects[next].path].children {
+      invariant first <= next < effects.size and (old effects).is_prefix_of(effects)
+      invariant effects[first].path == path and effects[next].path == folder
+      invariant are_leaving(self, path, effects[first..])
+      invariant every done in first..next {
+        every each in @children(effects[done].path) { has_effect_on(effects[first..], each) }
+      }
+
+      invariant every each in @children(folder)[..at] { has_effect_on(effects[first..], each) }
+
+      spec before = effects[first..]
+      prove before[next - first].path == folder
       effects.push(Effect { path: child, entry: @present(child), arrives: false })
+      prove effects[first..] == before + [effects[effects.size - 1]]
+      proof one_more_leaves(self, path, before, next - first, at, effects[effects.size - 1])
     }
 
     next += 1
+  }
+
+  prove every paths: Paths {
+    if @is_linked(paths) and linux.is_whole(paths, self) {
+      clears(paths, self, path, effects[first..])
+    }
+  } by {
+    all_leave(paths, self, path, effects[first..])
   }
 }
 
@@ -289,10 +381,54 @@ fn Tree.plan_arriving(
   to: PathId,
   edit effects: List<Effect>,
 ) {
+  proved require @is_linked(paths)
+  claim paths.extends(old paths) and (old effects).is_prefix_of(effects)
+  claim if linux.is_whole(old paths, self) {
+    brings(paths, self, from, to, effects[(old effects).size..])
+  }
+
+  spec first = effects.size
+  spec var done: List<(PathId, PathId)> = []
   var waiting: List<(PathId, PathId)> = [(from, to)]
   while waiting.pop() is some((source, path)) {
+    invariant paths.extends(old paths) and (old effects).is_prefix_of(effects)
+    invariant are_arriving(self, done, effects[first..])
+    invariant are_moved(paths, from, to, done) and are_moved(paths, from, to, waiting)
+    invariant is_source(done, from) or is_source(waiting, from)
+    invariant every pair in done {
+      every child in @children(pair.0) { is_source(done, child) or is_source(waiting, child) }
+    }
+
+    spec sooner = done
     effects.push(Effect { path, entry: @present(source), arrives: true })
-    for child in @slots[source].children { waiting.push((child, paths.moved_to(child, path))) }
+    spec done += [(source, path)]
+    for at, child in @slots[source].children {
+      invariant paths.extends(old paths)
+      invariant are_moved(paths, from, to, done) and are_moved(paths, from, to, waiting)
+      invariant is_source(done, from) or is_source(waiting, from)
+      invariant every pair in sooner {
+        every each in @children(pair.0) { is_source(done, each) or is_source(waiting, each) }
+      }
+
+      invariant every each in @children(source)[..at] { is_source(waiting, each) }
+
+      spec earlier = paths
+      moved = paths.moved_to(child, path)
+      proof {
+        still_moved(earlier, paths, from, to, done)
+        still_moved(earlier, paths, from, to, waiting)
+        still_linked(old paths, paths, self)
+        prove done[done.size - 1] == (source, path)
+        child_is_moved(paths, self, from, to, source, path, at, moved)
+      }
+
+      waiting.push((child, moved))
+    }
+  }
+
+  proof still_linked(old paths, paths, self)
+  proof if linux.is_whole(old paths, self) {
+    all_arrive(paths, self, from, to, done, effects[first..])
   }
 }
 
