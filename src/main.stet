@@ -12,16 +12,16 @@ import ./paths { PathId, Paths }
 import ./report { Report }
 import ./search
 import ./survey { Survey }
-import ./tree
 import ./verdict
 import ./wording
 
 // The checker never changes what it's checking, or any other file.
 claim never uses files except [files.read]
 
-// A report is only judged once a replay of the log has left a tree that's just like the final one.
-claim before verdict.findings(_, _, _) {
-  any tree.Tree.differences(_, _) returned differing { differing.is_empty() }
+// A report is only judged by the histories that the search found, which has no answer unless the
+// log explains the final tree.
+claim before verdict.findings(_, histories, _) {
+  any search.explain(_, _, _, _, _) returned found { identical(found, histories) }
 }
 
 // Decides whether a directory walker's report is a legitimate view of a tree that was changing.
@@ -58,6 +58,13 @@ fn read_file<T: Owned>(file: Path, parse: fn([u8]) -> T fails BadInput) -> T {
 }
 
 fn read_final(edit paths: Paths, final: Path) -> Survey {
+  claim if succeeds {
+    (any disk.take_survey(_, tree) returned found { tree == final and identical(found, result) })
+      or any read_file<Survey>(file, _) returned found {
+        file == final and identical(found, result)
+      }
+  }
+
   if io.stat(final)?.kind == some(:folder) { return disk.take_survey(edit paths, final) }
   read_file(final, input => survey.parse(edit paths, input))
 }
@@ -70,6 +77,16 @@ fn explain(
   final: Path,
   options: Options,
 ) -> Histories? {
+  // The search is given this log, and the surveys from START and FINAL, each in its place.
+  claim before search.explain(_, first, given, last, settings) {
+    given == log
+      and settings.is_in_order == options.in_order
+      and (any read_file<Survey>(file, _) returned listed {
+        file == start and identical(listed, first)
+      })
+      and any read_final(_, file) returned found { file == final and identical(found, last) }
+  }
+
   first = read_file(start, input => survey.parse(edit paths, input))
   last = read_final(edit paths, final)
   settings = search.Settings {
@@ -101,6 +118,19 @@ spec fn is_verdict(code: u8) -> Bool {
 }
 
 fn check(start: Path, log_file: Path, report_file: Path, final: Path, options: Options) -> u8 {
+  // Each file is used for what it was given as.
+  claim before explain(_, first, given, last, _) {
+    first == start and last == final and any read_file<List<Change>>(file, _) returned logged {
+      file == log_file and logged == given
+    }
+  }
+
+  claim before verdict.findings(_, _, judged) {
+    any read_file<Report>(file, _) returned listed {
+      file == report_file and identical(listed, judged)
+    }
+  }
+
   var paths = Paths.new()
   log = read_file(log_file, input => changes.parse(edit paths, input))
   reported = read_file(report_file, input => report.parse(edit paths, input))
@@ -145,6 +175,12 @@ fn print_timelines(start: Path, log_file: Path, final: Path, options: Options) -
 }
 
 fn run(command: Command) -> u8 {
+  claim before check(first, logged, judged, last, chosen) {
+    command is :check(start, log, reported, final, options)
+      and chosen == options
+      and [first, logged, judged, last] == [start.path(), log.path(), reported.path(), final.path()]
+  }
+
   // A check ends with 3 just if the search fails, and otherwise the findings decide.
   claim if succeeds and command is :check(_, _, _, _, _) {
     if search.explain failed _ {

@@ -3,16 +3,21 @@
 // The search takes one tangle after another. It's depth first, on a single tree that it changes and
 // restores. Orders that have made the same changes and left the same tree meet in one state, which
 // is explored once.
+part search_proofs
+
 import ./changes { Action, Change }
 import ./effort { Effort, Exhausted }
 import ./forced
 import ./history { Explored, Histories, Taken }
 import ./in_order
+import ./linux
+import ./made { Made }
 import ./paths { PathId, Paths }
 import ./progress { Progress }
+import ./replay { Replay, Stage, goes_on }
 import ./survey { Survey }
 import ./tangles { Tangle }
-import ./tree { Fingerprint, Tree }
+import ./tree { Effect, Fingerprint, Tree, turns, turns_on }
 import ./unexplained { Difference, Unexplained }
 import ./window { Step }
 
@@ -32,14 +37,18 @@ data Frame {
   tangle: Size = 0,
   first_effect: Size = 0,
   effects_end: Size = 0,
+  made_before: Size = 0,
+  replay: ProofOnly<Replay>,  // all that the route has done up to here
 }
 
 type Search {
   log: [Change],
   tangles: List<Tangle>,
   last_tangle: Map<PathId, Size>,  // the last tangle that names each path
+  first_survey: ProofOnly<Survey>,
   last_survey: read Survey,
   tree: Tree,
+  made: Made,
   route: List<Frame> = [],
   effort: Effort,
   tangles_begun: Size = 0,
@@ -59,7 +68,25 @@ pub fn explain(
   last: Survey,
   settings: Settings,
 ) -> Histories {
-  claim if succeeds { has_matched() }
+  // Some order of the whole log leads from the first survey to the last.
+  claim if succeeds {
+    any replay: Replay {
+      paths.extends(replay.paths) and replay.explains(old first, log, last)
+    }
+  }
+
+  // A route only reaches the goal from a state that such an order led to.
+  claim if succeeds {
+    every move in result.explored.moves {
+      if move.1 == history.goal {
+        result.explored.firsts.get(move.0) is some(replay) and replay.explains(old first, log, last)
+      }
+    }
+  }
+
+  claim if succeeds {
+    identical(result.first_survey, old first) and result.sample_size > 0
+  }
 
   all: List<Tangle> = if settings.is_in_order {
     in_order.steps(log).map(step => [step])
@@ -71,8 +98,10 @@ pub fn explain(
     log,
     last_tangle: last_tangles(log, all),
     tangles: all,
+    first_survey: proof_only(first),
     last_survey: last,
     tree: Tree.new(paths, first),
+    made: Made.new(log.size),
     effort: settings.effort,
   }
 
@@ -85,10 +114,6 @@ pub fn explain(
   }
 
   Histories.new(paths, first, take search.explored)
-}
-
-spec fn has_matched() -> Bool {
-  any Tree.differences(_, _) returned differing { differing.is_empty() }
 }
 
 fn last_tangles(log: [Change], all: [Tangle]) -> Map<PathId, Size> {
@@ -106,34 +131,78 @@ fn Search.current(self) -> edit Frame { @route[@route.size - 1] }
 
 fn Search.explore(edit self, edit paths: Paths) {
   proved require @tree.is_linked(paths)
-  claim @tree.is_linked(paths)
-  claim if @is_explained { old @is_explained or has_matched() }
+    and linux.is_whole(paths, @tree)
+    and @tree.holds(@first_survey)
+  proved require @route.is_empty() and @made.changes.is_empty() and @made.is_made.size == @log.size
+  proved require @explored.state_count == 2
+    and @explored.moves.is_empty()
+    and @explored.effects.is_empty()
+  proved require @states.is_empty() and not @is_explained
+  claim if succeeds { @has_sound_graph(paths) }
 
-  @route.push(Frame { state: history.start })
+  spec beginning = Replay.new(paths, @tree)
+  @explored.firsts = proof_only([beginning, beginning])
+  @route.push(Frame { state: history.start, replay: proof_only(beginning) })
   @expand(edit paths, Position { tangle: 0 })
   while @route.size > 0 {
-    invariant if @is_explained { old @is_explained or has_matched() }
-    invariant @tree.is_linked(paths)
+    invariant @has_sound_graph(paths) and (@route.is_empty() or @is_on_route(paths))
 
     if @current().untried.pop() is some(choice) {
       if @move(edit paths, choice) { @expand(edit paths, choice.next) }
-    } else if @route.pop() is some(frame) {
-      @tree.undo(paths, @explored.effects[frame.first_effect..frame.effects_end])
+    } else {
+      @go_back(paths)
     }
   }
 }
 
+// Takes back the last move of the route.
+fn Search.go_back(edit self, paths: Paths) {
+  proved require @is_on_route(paths)
+  claim @route.is_empty() or @is_on_route(paths)
+
+  frame = @route.pop() else panic("there's a route")
+  effects = @explored.effects[frame.first_effect..frame.effects_end]
+  proof if @route.last() is some(earlier) {
+    turns_alike(earlier.replay.tree, earlier.replay.tree, effects, frame.replay.tree, @tree)
+  }
+
+  @tree.undo(paths, effects)
+  @made.keep(frame.made_before)
+  proof if @route.last() is some(earlier) { is_whole_again(earlier.replay, paths, @tree) }
+}
+
 // Extends the route by the choice's steps, and returns whether that leads to a new state.
 fn Search.move(edit self, edit paths: Paths, choice: Choice) -> Bool {
-  proved require @tree.is_linked(paths)
-  claim @tree.is_linked(paths)
+  proved require @has_sound_graph(paths) and @is_on_route(paths)
+  claim if succeeds {
+    @has_sound_graph(paths) and @is_on_route(paths) and (not result or @is_at_first_visit())
+  }
 
-  (move, first_effect) = (@explored.moves.size, @explored.effects.size)
+  (move, first_effect, made_before) =
+    (@explored.moves.size, @explored.effects.size, @made.changes.size)
+  spec start = @route[@route.size - 1].replay
+  spec var replay: Replay = start
+  proof turns_alike(start.tree, start.tree, [], start.tree, start.tree)
   for step in choice.steps {
-    invariant @tree.is_linked(paths)
+    invariant paths.extends(old paths) and paths.extends(replay.paths) and @is_at(paths, replay)
+    invariant is_sound(replay, @first_survey, @log) and start.changes.is_prefix_of(replay.changes)
+    invariant (old @explored.effects).is_prefix_of(@explored.effects)
+    invariant turns(start.tree, @explored.effects[first_effect..], replay.tree)
 
+    spec (before, sooner) = (@tree, @explored.effects)
     @tree.apply(edit paths, @log[step.change].action, edit @explored.effects)
+    @made.add(step.change)
     @explored.taken.push(Taken { move, step, effects_end: @explored.effects.size })
+    spec stage = Stage { paths, before, after: @tree }
+    proof {
+      added = @explored.effects[sooner.size..]
+      goes_on(replay, @first_survey, @log, step.change, stage)
+      turns_alike(before, replay.tree, added, @tree, @tree)
+      turns_on(start.tree, sooner[first_effect..], replay.tree, added, @tree)
+      prove @explored.effects[first_effect..] == sooner[first_effect..] + added
+    }
+
+    spec replay = replay.then(step.change, stage)
   }
 
   if not @current().is_free {
@@ -144,18 +213,29 @@ fn Search.move(edit self, edit paths: Paths, choice: Choice) -> Bool {
 
   state = @states.get_or_insert((choice.next, @tree.fingerprint), @explored.state_count)
   is_new = state == @explored.state_count
-  if is_new { @explored.state_count += 1 }
+  if is_new {
+    @explored.state_count += 1
+    @explored.firsts = proof_only(@explored.firsts + [replay])
+  }
+
   @explored.moves.push((@current().state, state))
   tangle = if choice.next.partway is none { choice.next.tangle - 1 } else { choice.next.tangle }
-  @route.push(Frame { state, tangle, first_effect, effects_end: @explored.effects.size })
+  @route.push(Frame {
+    state,
+    tangle,
+    first_effect,
+    effects_end: @explored.effects.size,
+    made_before,
+    replay: proof_only(replay),
+  })
+
   is_new
 }
 
 // Finds the ways on from the state at the end of the route.
 fn Search.expand(edit self, edit paths: Paths, at: Position) {
-  proved require @tree.is_linked(paths)
-  claim @tree.is_linked(paths)
-  claim if @is_explained { old @is_explained or has_matched() }
+  proved require @has_sound_graph(paths) and @is_on_route(paths) and @is_at_first_visit()
+  claim @has_sound_graph(paths) and @is_on_route(paths)
 
   if at.tangle == @tangles_begun {
     @tangles_begun += 1
@@ -174,11 +254,11 @@ fn Search.expand(edit self, edit paths: Paths, at: Position) {
 
 // The last choice is tried first.
 fn Search.choices(edit self, edit paths: Paths, at: Position) -> List<Choice> {
-  proved require @tree.is_linked(paths)
-  claim @tree.is_linked(paths)
-  claim if @is_explained { old @is_explained or has_matched() }
+  proved require @has_sound_graph(paths) and @is_on_route(paths) and @is_at_first_visit()
+  claim @has_sound_graph(paths) and @is_on_route(paths)
 
   if at.tangle == @tangles.size {
+    if @made.changes.size != @log.size { panic("the tangles have every change") }
     @require_none(@tree.differences(@last_survey))
     @explored.moves.push((@current().state, history.goal))
     @is_explained = true

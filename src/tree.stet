@@ -70,7 +70,7 @@ pub spec fn Tree.holds(self, survey: Survey) -> Bool {
 }
 
 pub fn Tree.new(paths: Paths, survey: Survey) -> Tree {
-  claim result.is_linked(paths) and result.holds(survey)
+  claim result.is_linked(paths) and linux.is_whole(paths, result) and result.holds(survey)
 
   var tree = Tree { slots: SideTable.new() }
   tree.slots.push(Slot { entry: Entry { kind: :folder } })
@@ -81,6 +81,10 @@ pub fn Tree.new(paths: Paths, survey: Survey) -> Tree {
     }
 
     tree.make(paths, Effect { path, entry, arrives: true })
+  }
+
+  for path, _ in survey {
+    if not tree.is_folder(paths.parent(path)) { panic("a survey lists the folder of each entry") }
   }
 
   tree
@@ -486,6 +490,10 @@ spec fn Tree.is_wrong_at(self, survey: Survey, path: PathId) -> Bool {
   held = @entry(path) else return true
   held.kind != found.kind
     or (held.inode is some(one) and found.inode is some(other) and one != other)
+}
+
+pub spec fn Tree.matches(self, survey: Survey) -> Bool {
+  every path: PathId { path == top or not @is_wrong_at(survey, path) }
 }
 
 // Returns each path at which the tree and the survey disagree.

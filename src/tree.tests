@@ -30,6 +30,7 @@ fn after(written: Str) -> Text {
   listed = listing(paths, tree)
   tree.undo(paths, effects)
   expect tree.differences(before).is_empty()
+  expect tree.fingerprint == Tree.new(paths, before).fingerprint
   listed
 }
 

@@ -1,0 +1,73 @@
+// What the search keeps true, so that only a replay which matches the last survey reaches the goal.
+part of search
+
+spec fn is_sound(replay: Replay, first: Survey, log: [Change]) -> Bool {
+  replay.is_right(first, log)
+    and replay.tree.is_linked(replay.paths)
+    and linux.is_whole(replay.paths, replay.tree)
+}
+
+// Whether the search's own tree is the one that the replay leaves.
+spec fn Search.is_at(self, paths: Paths, replay: Replay) -> Bool {
+  @tree.is_like(replay.tree)
+    and @tree.is_linked(paths)
+    and linux.is_whole(paths, @tree)
+    and @made.changes == replay.changes
+    and @made.is_made.size == @log.size
+}
+
+// Whether the search is at the end of its route, and each frame has what it takes to go back.
+spec fn Search.is_on_route(self, paths: Paths) -> Bool {
+  @route.size > 0
+    and @is_at(paths, @route[@route.size - 1].replay)
+    and (every frame in @route {
+      paths.extends(frame.replay.paths) and is_sound(frame.replay, @first_survey, @log)
+    })
+    and every at in 1..@route.size {
+      follows(@route[at - 1].replay, @route[at], @explored.effects)
+    }
+}
+
+spec fn follows(earlier: Replay, frame: Frame, effects: [Effect]) -> Bool {
+  frame.first_effect <= frame.effects_end <= effects.size
+    and turns(earlier.tree, effects[frame.first_effect..frame.effects_end], frame.replay.tree)
+    and frame.made_before == earlier.changes.size
+    and earlier.changes.is_prefix_of(frame.replay.changes)
+}
+
+spec fn Search.is_at_first_visit(self) -> Bool {
+  @route.last() is some(frame)
+    and @explored.firsts.get(frame.state) is some(first)
+    and identical(first, frame.replay)
+}
+
+spec fn Search.has_sound_graph(self, paths: Paths) -> Bool {
+  @explored.firsts.size == @explored.state_count >= 2
+    and (every _, state in @states { state != history.goal and state < @explored.state_count })
+    and (not @is_explained or any move in @explored.moves { move.1 == history.goal })
+    and every move in @explored.moves {
+      if move.1 == history.goal {
+        @explored.firsts.get(move.0) is some(replay)
+          and paths.extends(replay.paths)
+          and replay.explains(@first_survey, @log, @last_survey)
+      }
+    }
+}
+
+proof fn turns_alike(
+  before: Tree,
+  like_before: Tree,
+  effects: [Effect],
+  after: Tree,
+  like_after: Tree,
+) {
+  require before.is_like(like_before), like_after.is_like(after)
+  require turns(before, effects, after) or (effects.is_empty() and before.is_like(after))
+  claim turns(like_before, effects, like_after)
+}
+
+proof fn is_whole_again(replay: Replay, paths: Paths, tree: Tree) {
+  require replay.tree.is_linked(replay.paths), linux.is_whole(replay.paths, replay.tree)
+  require paths.extends(replay.paths), tree.is_like(replay.tree)
+  claim linux.is_whole(paths, tree)
+}
