@@ -1,6 +1,7 @@
 // Most tangles can have happened in only one way, however much their windows overlap: a folder is
 // made before its files, and emptied before it's deleted. This finds that order with no search.
 import ./changes { Action, Change }
+import ./linux
 import ./paths { PathId, Paths }
 import ./tangles { Tangle }
 import ./tree { Effect, Tree, turns, turns_on }
@@ -15,16 +16,18 @@ pub fn only_order(
   log: [Change],
   tangle: Tangle,
 ) -> List<Step>? {
-  proved require tree.is_linked(paths)
+  proved require tree.is_linked(paths) and linux.is_whole(paths, tree)
   claim paths.extends(old paths) and tree.is_linked(paths) and tree.is_like(old tree)
 
   var effects = List<Effect>(), order = List<Step>(), left = tangle, waiting = Waiting {}
   for step in left { waiting.count(paths, log[step.change].action, 1) }
   loop {
+    invariant linux.is_whole(paths, tree)
     invariant paths.extends(old paths) and tree.is_linked(paths) and turns(old tree, effects, tree)
 
     made = order.size
     for step in replace(edit left, []) {
+      invariant linux.is_whole(paths, tree)
       invariant paths.extends(old paths)
         and tree.is_linked(paths)
         and turns(old tree, effects, tree)

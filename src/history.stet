@@ -1,7 +1,7 @@
 // Every way in which the log can have happened. A history is one order of its changes, and there
 // can be far too many to list, so they're kept as the routes through a graph of states.
 import ./paths { PathId, Paths }
-import ./replay { Replay }
+import ./replay { Replay, Stage }
 import ./sample { leads_to_goal, sample }
 import ./survey { Survey }
 import ./timeline { Timeline, Touch, gained, is_standing }
@@ -22,6 +22,8 @@ pub data Explored {
   taken: List<Taken> = [],
   effects: List<Effect> = [],
   firsts: ProofOnly<List<Replay>> = proof_only([]),  // how the search first came to each state
+  trips: ProofOnly<List<Replay>> = proof_only([]),   // where each move led, from the first of those
+  stages: ProofOnly<List<Stage>> = proof_only([]),   // the trees around each step
 }
 
 // Whether the move is part of a route to the goal.

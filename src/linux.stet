@@ -96,3 +96,12 @@ pub spec fn carries(paths: Paths, before: Tree, from: PathId, after: Tree, to: P
       }
     }
 }
+
+// Whether the action names the path, or a folder above it.
+pub spec fn concerns(paths: Paths, action: Action, path: PathId) -> Bool {
+  paths.is_entry(path) and match action {
+    :create(_, named) | :delete(named) => paths.is_within(path, named)
+    :rename(one, other) | :exchange(one, other) =>
+      paths.is_within(path, one) or paths.is_within(path, other)
+  }
+}

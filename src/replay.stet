@@ -4,7 +4,7 @@ import ./linux
 import ./made { is_distinct }
 import ./paths { Paths }
 import ./survey { Survey }
-import ./tree { Tree }
+import ./tree { Effect, Tree, turns }
 
 // The trees around one change, and the paths that had numbers by then.
 pub spec data Stage { paths: Paths, before: Tree, after: Tree }
@@ -31,6 +31,15 @@ pub spec fn Stage.is_right(self, log: [Change], change: Size) -> Bool {
   log.get(change) is some(made)
     and linux.allows(@paths, @before, made.action)
     and linux.leaves(@paths, @before, made.action, @after)
+}
+
+// Whether the effects account for all that the change does, and for nothing elsewhere.
+pub spec fn Stage.has_effects(self, log: [Change], change: Size, effects: [Effect]) -> Bool {
+  opaque
+  @is_right(log, change)
+    and turns(@before, effects, @after)
+    and log.get(change) is some(made)
+    and every effect in effects { linux.concerns(@paths, made.action, effect.path) }
 }
 
 // Whether it begins with the first survey, and each change takes up where the one before left off.

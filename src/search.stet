@@ -75,13 +75,10 @@ pub fn explain(
     }
   }
 
-  // A route only reaches the goal from a state that such an order led to.
+  // The graph of states is a true record, and only such an order reaches its goal.
   claim if succeeds {
-    every move in result.explored.moves {
-      if move.1 == history.goal {
-        result.explored.firsts.get(move.0) is some(replay) and replay.explains(old first, log, last)
-      }
-    }
+    has_true_moves(result.explored, old first, log, last)
+      and has_true_steps(result.explored, paths, log)
   }
 
   claim if succeeds {
@@ -116,6 +113,32 @@ pub fn explain(
   Histories.new(paths, first, take search.explored)
 }
 
+// Each move goes on from the replay that first came to its state. It leaves a tree with the
+// fingerprint of the state that it leads to, or it ends the log and matches the last survey.
+pub spec fn has_true_moves(explored: Explored, first: Survey, log: [Change], last: Survey) -> Bool {
+  explored.trips.size == explored.moves.size and every move, (from, to) in explored.moves {
+    trip = explored.trips[move]
+    explored.firsts.get(from) is some(before)
+      and explored.firsts.get(to) is some(after)
+      and if to == history.goal {
+        before.explains(first, log, last)
+      } else {
+        trip.is_right(first, log)
+          and before.changes.is_prefix_of(trip.changes)
+          and trip.tree.fingerprint == after.tree.fingerprint
+      }
+  }
+}
+
+// Each step's effects are all that Linux would change for it, and are within the paths that it
+// names.
+pub spec fn has_true_steps(explored: Explored, paths: Paths, log: [Change]) -> Bool {
+  explored.stages.size == explored.taken.size and every index, stage in explored.stages {
+    paths.extends(stage.paths)
+      and stage.has_effects(log, explored.taken[index].step.change, explored.effects_of(index))
+  }
+}
+
 fn last_tangles(log: [Change], all: [Tangle]) -> Map<PathId, Size> {
   var last = Map<PathId, Size>()
   for index, tangle in all {
@@ -137,7 +160,8 @@ fn Search.explore(edit self, edit paths: Paths) {
   proved require @explored.state_count == 2
     and @explored.moves.is_empty()
     and @explored.effects.is_empty()
-  proved require @states.is_empty() and not @is_explained
+  proved require @states.is_empty() and not @is_explained and @explored.taken.is_empty()
+  proved require @explored.trips.is_empty() and @explored.stages.is_empty()
   claim if succeeds { @has_sound_graph(paths) }
 
   spec beginning = Replay.new(paths, @tree)
@@ -146,6 +170,7 @@ fn Search.explore(edit self, edit paths: Paths) {
   @expand(edit paths, Position { tangle: 0 })
   while @route.size > 0 {
     invariant @has_sound_graph(paths) and (@route.is_empty() or @is_on_route(paths))
+    invariant @expands_first_visits()
 
     if @current().untried.pop() is some(choice) {
       if @move(edit paths, choice) { @expand(edit paths, choice.next) }
@@ -159,6 +184,8 @@ fn Search.explore(edit self, edit paths: Paths) {
 fn Search.go_back(edit self, paths: Paths) {
   proved require @is_on_route(paths)
   claim @route.is_empty() or @is_on_route(paths)
+  claim @route.size == old @route.size - 1
+    and every at, frame in @route { identical(frame, (old @route)[at]) }
 
   frame = @route.pop() else panic("there's a route")
   effects = @explored.effects[frame.first_effect..frame.effects_end]
@@ -173,7 +200,9 @@ fn Search.go_back(edit self, paths: Paths) {
 
 // Extends the route by the choice's steps, and returns whether that leads to a new state.
 fn Search.move(edit self, edit paths: Paths, choice: Choice) -> Bool {
-  proved require @has_sound_graph(paths) and @is_on_route(paths)
+  proved require @has_sound_graph(paths) and @is_on_route(paths) and @is_at_first_visit()
+  proved require @expands_first_visits()
+  claim if succeeds { @expands_first_visits() }
   claim if succeeds {
     @has_sound_graph(paths) and @is_on_route(paths) and (not result or @is_at_first_visit())
   }
@@ -181,21 +210,25 @@ fn Search.move(edit self, edit paths: Paths, choice: Choice) -> Bool {
   (move, first_effect, made_before) =
     (@explored.moves.size, @explored.effects.size, @made.changes.size)
   spec start = @route[@route.size - 1].replay
-  spec var replay: Replay = start
+  spec var replay: Replay = Replay { ..start, tree: @tree }
   proof turns_alike(start.tree, start.tree, [], start.tree, start.tree)
   for step in choice.steps {
     invariant paths.extends(old paths) and paths.extends(replay.paths) and @is_at(paths, replay)
     invariant is_sound(replay, @first_survey, @log) and start.changes.is_prefix_of(replay.changes)
     invariant (old @explored.effects).is_prefix_of(@explored.effects)
+    invariant has_true_steps(@explored, paths, @log) and has_no_loose_effects(@explored)
+    invariant identical(replay.tree, @tree)
     invariant turns(start.tree, @explored.effects[first_effect..], replay.tree)
 
-    spec (before, sooner) = (@tree, @explored.effects)
+    spec (before, sooner, recorded, known) = (@tree, @explored.effects, @explored, paths)
     @tree.apply(edit paths, @log[step.change].action, edit @explored.effects)
     @made.add(step.change)
     @explored.taken.push(Taken { move, step, effects_end: @explored.effects.size })
     spec stage = Stage { paths, before, after: @tree }
+    @explored.stages = proof_only(@explored.stages + [stage])
     proof {
       added = @explored.effects[sooner.size..]
+      one_more_step(recorded, known, @explored, paths, @log, stage)
       goes_on(replay, @first_survey, @log, step.change, stage)
       turns_alike(before, replay.tree, added, @tree, @tree)
       turns_on(start.tree, sooner[first_effect..], replay.tree, added, @tree)
@@ -219,6 +252,7 @@ fn Search.move(edit self, edit paths: Paths, choice: Choice) -> Bool {
   }
 
   @explored.moves.push((@current().state, state))
+  @explored.trips = proof_only(@explored.trips + [replay])
   tangle = if choice.next.partway is none { choice.next.tangle - 1 } else { choice.next.tangle }
   @route.push(Frame {
     state,
@@ -235,7 +269,11 @@ fn Search.move(edit self, edit paths: Paths, choice: Choice) -> Bool {
 // Finds the ways on from the state at the end of the route.
 fn Search.expand(edit self, edit paths: Paths, at: Position) {
   proved require @has_sound_graph(paths) and @is_on_route(paths) and @is_at_first_visit()
-  claim @has_sound_graph(paths) and @is_on_route(paths)
+  proved require @expands_first_visits()
+  claim @has_sound_graph(paths)
+    and @is_on_route(paths)
+    and @is_at_first_visit()
+    and @expands_first_visits()
 
   if at.tangle == @tangles_begun {
     @tangles_begun += 1
@@ -255,12 +293,17 @@ fn Search.expand(edit self, edit paths: Paths, at: Position) {
 // The last choice is tried first.
 fn Search.choices(edit self, edit paths: Paths, at: Position) -> List<Choice> {
   proved require @has_sound_graph(paths) and @is_on_route(paths) and @is_at_first_visit()
-  claim @has_sound_graph(paths) and @is_on_route(paths)
+  proved require @expands_first_visits()
+  claim @has_sound_graph(paths)
+    and @is_on_route(paths)
+    and @is_at_first_visit()
+    and @expands_first_visits()
 
   if at.tangle == @tangles.size {
     if @made.changes.size != @log.size { panic("the tangles have every change") }
     @require_none(@tree.differences(@last_survey))
     @explored.moves.push((@current().state, history.goal))
+    @explored.trips = proof_only(@explored.trips + [@route[@route.size - 1].replay])
     @is_explained = true
     return []
   }

@@ -41,17 +41,56 @@ spec fn Search.is_at_first_visit(self) -> Bool {
     and identical(first, frame.replay)
 }
 
+// Only the first visit to a state has choices to try.
+spec fn Search.expands_first_visits(self) -> Bool {
+  every frame in @route {
+    frame.untried.is_empty()
+      or (@explored.firsts.get(frame.state) is some(first) and identical(first, frame.replay))
+  }
+}
+
 spec fn Search.has_sound_graph(self, paths: Paths) -> Bool {
   @explored.firsts.size == @explored.state_count >= 2
-    and (every _, state in @states { state != history.goal and state < @explored.state_count })
+    and (every key, state in @states {
+      state != history.goal
+        and @explored.firsts.get(state) is some(first)
+        and first.tree.fingerprint == key.1
+    })
+    and (every first in @explored.firsts { paths.extends(first.paths) })
     and (not @is_explained or any move in @explored.moves { move.1 == history.goal })
-    and every move in @explored.moves {
-      if move.1 == history.goal {
-        @explored.firsts.get(move.0) is some(replay)
-          and paths.extends(replay.paths)
-          and replay.explains(@first_survey, @log, @last_survey)
-      }
-    }
+    and has_true_moves(@explored, @first_survey, @log, @last_survey)
+    and has_true_steps(@explored, paths, @log)
+    and has_no_loose_effects(@explored)
+}
+
+spec fn has_no_loose_effects(explored: Explored) -> Bool {
+  (explored.taken.last()?.effects_end else 0) == explored.effects.size
+    and every taken in explored.taken { taken.effects_end <= explored.effects.size }
+}
+
+proof fn one_more_step(
+  earlier: Explored,
+  known: Paths,
+  later: Explored,
+  paths: Paths,
+  log: [Change],
+  stage: Stage,
+) {
+  require has_true_steps(earlier, known, log),
+    has_no_loose_effects(earlier),
+    paths.extends(known),
+    paths.extends(stage.paths)
+  require earlier.effects.is_prefix_of(later.effects),
+    identical(later.stages, earlier.stages + [stage])
+  require later.taken.last() is some(taken)
+    and later.taken == earlier.taken + [taken]
+    and taken.effects_end == later.effects.size
+    and stage.has_effects(log, taken.step.change, later.effects[earlier.effects.size..])
+  claim has_true_steps(later, paths, log) and has_no_loose_effects(later)
+
+  prove every index in 0..earlier.taken.size {
+    later.effects_of(index) == earlier.effects_of(index)
+  }
 }
 
 proof fn turns_alike(

@@ -152,15 +152,12 @@ fn Tree.is_folder(self, path: PathId) -> Bool { @entry(path)?.kind == some(:fold
 // Takes an action that has no obstacle, and adds what it did to `effects`.
 pub fn Tree.apply(edit self, edit paths: Paths, action: Action, edit effects: List<Effect>) {
   require @obstacle(paths, action) is none
-  proved require @is_linked(paths)
-  claim paths.extends(old paths) and @is_linked(paths)
+  proved require @is_linked(paths) and linux.is_whole(paths, self)
+  claim paths.extends(old paths) and @is_linked(paths) and linux.is_whole(paths, self)
 
   // It does just what Linux would. So a renamed folder takes everything below it along.
-  claim if linux.is_whole(old paths, old self) {
-    linux.allows(paths, old self, action)
-      and linux.leaves(paths, old self, action, self)
-      and linux.is_whole(paths, self)
-  }
+  claim linux.allows(paths, old self, action) and linux.leaves(paths, old self, action, self)
+  claim every effect in effects[(old effects).size..] { linux.concerns(paths, action, effect.path) }
 
   // The effects that it adds are a full account of what changed, so undoing them restores the tree.
   claim (old effects).is_prefix_of(effects) and turns(old self, effects[(old effects).size..], self)
@@ -169,7 +166,8 @@ pub fn Tree.apply(edit self, edit paths: Paths, action: Action, edit effects: Li
   @plan(edit paths, action, edit effects)
   proof still_allows(old paths, paths, self, action)
   @make_all(paths, effects[first..])
-  proof if linux.is_whole(old paths, old self) {
+  proof {
+    plan_stays_within(paths, old self, action, effects[first..])
     plan_is_right(paths, old self, action, effects[first..], self)
     stays_whole(paths, old self, action, self)
   }
@@ -289,10 +287,12 @@ pub spec fn Tree.is_like(self, other: Tree) -> Bool {
 fn Tree.make_all(edit self, paths: Paths, effects: [Effect]) {
   proved require @is_linked(paths)
   claim @is_linked(paths) and turns(old self, effects, self)
+  claim every effect in effects { paths.is_entry(effect.path) }
   claim if has_arrivals_last(effects) { are_made(old self, effects, self) }
 
   for at, effect in effects {
     invariant @is_linked(paths) and turns(old self, effects[..at], self)
+    invariant every done in effects[..at] { paths.is_entry(done.path) }
     invariant if has_arrivals_last(effects) { are_made(old self, effects[..at], self) }
 
     @make(paths, effect)
@@ -440,7 +440,7 @@ fn Tree.make(edit self, paths: Paths, effect: Effect) {
   require effect.path != top
   require @entry(effect.path) == if effect.arrives { none } else { effect.entry }
   proved require @is_linked(paths)
-  claim @is_linked(paths)
+  claim @is_linked(paths) and paths.is_entry(effect.path)
   claim every path: PathId {
     @entry(path) == if path == effect.path { effect.after() } else { (old self).entry(path) }
   }

@@ -377,6 +377,19 @@ proof fn plan_is_right(paths: Paths, before: Tree, action: Action, effects: [Eff
   }
 }
 
+proof fn plan_stays_within(paths: Paths, tree: Tree, action: Action, effects: [Effect]) {
+  require is_plan(paths, tree, action, effects),
+    every effect in effects { paths.is_entry(effect.path) }
+  claim every effect in effects { linux.concerns(paths, action, effect.path) }
+
+  if action is :rename(from, to) | :exchange(from, to) {
+    prove every effect in effects { linux.concerns(paths, action, effect.path) } by {
+      lands_within(paths, tree, from, to, effect)
+      lands_within(paths, tree, to, from, effect)
+    }
+  }
+}
+
 proof fn lands_within(paths: Paths, tree: Tree, from: PathId, to: PathId, effect: Effect) {
   claim if is_brought(paths, tree, from, to, effect) { paths.is_within(effect.path, to) }
   prove every source: PathId {
