@@ -12,12 +12,12 @@ import ./history { Explored, Histories, Taken }
 import ./in_order
 import ./linux
 import ./made { Made }
-import ./paths { PathId, Paths }
+import ./paths { PathId, Paths, stays_within }
 import ./progress { Progress }
 import ./replay { Replay, Stage, goes_on }
 import ./survey { Survey }
 import ./tangles { Tangle }
-import ./tree { Effect, Fingerprint, Tree, turns, turns_on }
+import ./tree { Effect, Fingerprint, Tree, is_left_alone, turns, turns_on }
 import ./unexplained { Difference, Unexplained }
 import ./window { Step }
 
@@ -85,6 +85,37 @@ pub fn explain(
     identical(result.first_survey, old first) and result.sample_size > 0
   }
 
+  // A path that no line names, itself or by a folder above it, is always as the first survey has
+  // it.
+  claim if succeeds {
+    every path: PathId {
+      if every change in log { not linux.concerns(paths, change.action, path) } {
+        every time: Int {
+          result.timeline(path).at(time)
+            == if (old first).has(path) { :certain } else { :impossible }
+        }
+      }
+    }
+  }
+
+  // Nothing is promised of a path while a change may be altering it, however far below a renamed
+  // folder it is.
+  claim if succeeds {
+    every index, stage in result.explored.stages {
+      every path: PathId {
+        taken = result.explored.taken[index]
+        if result.explored.counts(taken.move)
+            and stage.before.entry(path) != stage.after.entry(path) {
+          every time: Int {
+            if taken.step.window.earliest.time <= time <= taken.step.window.latest.time {
+              result.timeline(path).at(time) == :possible
+            }
+          }
+        }
+      }
+    }
+  }
+
   all: List<Tangle> = if settings.is_in_order {
     in_order.steps(log).map(step => [step])
   } else {
@@ -110,6 +141,7 @@ pub fn explain(
     fail search.dead_end else panic("a route that misses the goal has a dead end")
   }
 
+  proof touches_are_true(search.explored, paths, log)
   Histories.new(paths, first, take search.explored)
 }
 

@@ -110,3 +110,52 @@ proof fn is_whole_again(replay: Replay, paths: Paths, tree: Tree) {
   require paths.extends(replay.paths), tree.is_like(replay.tree)
   claim linux.is_whole(paths, tree)
 }
+
+proof fn touches_are_true(explored: Explored, paths: Paths, log: [Change]) {
+  require has_true_steps(explored, paths, log)
+  claim every index, stage in explored.stages {
+    every path: PathId {
+      (if explored.touches(index, path) {
+        any change in log { linux.concerns(paths, change.action, path) }
+      })
+        and if explored.counts(explored.taken[index].move)
+            and stage.before.entry(path) != stage.after.entry(path) {
+              explored.touches(index, path)
+            }
+    }
+  } by {
+    effects_are_true(
+      stage,
+      paths,
+      log,
+      explored.taken[index].step.change,
+      explored.effects_of(index),
+      path,
+    )
+  }
+}
+
+proof fn effects_are_true(
+  stage: Stage,
+  paths: Paths,
+  log: [Change],
+  change: Size,
+  effects: [Effect],
+  path: PathId,
+) {
+  require stage.has_effects(log, change, effects), paths.extends(stage.paths)
+  claim if any effect in effects { effect.path == path } {
+    log.get(change) is some(made) and linux.concerns(paths, made.action, path)
+  } else {
+    stage.before.entry(path) == stage.after.entry(path)
+  }
+
+  is_left_alone(stage.before, effects, path, stage.after)
+  prove every folder: PathId {
+    if stage.paths.is_entry(path) {
+      paths.is_within(path, folder) == stage.paths.is_within(path, folder)
+    }
+  } by {
+    stays_within(stage.paths, paths, path, folder)
+  }
+}

@@ -255,6 +255,23 @@ pub proof fn turns_on(first: Tree, sooner: [Effect], middle: Tree, later: [Effec
   }
 }
 
+pub proof fn is_left_alone(before: Tree, effects: [Effect], path: PathId, after: Tree) {
+  require turns(before, effects, after)
+  claim before.entry(path) == after.entry(path) or any effect in effects { effect.path == path }
+
+  traces_nothing(before.entry(path), effects, path, after.entry(path))
+}
+
+proof fn traces_nothing(before: Entry?, effects: [Effect], path: PathId, after: Entry?) {
+  require traces(before, effects, path, after)
+  decreases effects.size
+  claim before == after or any effect in effects { effect.path == path }
+
+  if effects.last() is some(last) and last.path != path {
+    traces_nothing(before, effects[..effects.size - 1], path, after)
+  }
+}
+
 proof fn traces_on(
   first: Entry?,
   sooner: [Effect],
