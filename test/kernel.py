@@ -1,0 +1,90 @@
+#!/usr/bin/env python3
+"""Tries every action on a small real tree, to check the program's idea of Linux's rules.
+
+The proofs and the model both rest on someone's account of those rules. This asks the kernel.
+"""
+import ctypes
+import itertools
+import os
+import shutil
+import subprocess
+
+AT_FDCWD, RENAME_EXCHANGE = -100, 2
+libc = ctypes.CDLL(None, use_errno=True)
+
+THERE = ["d", "d/s", "d/s/x", "empty", "file", "hard", "link", "pipe"]
+NOT_THERE = ["new", "d/s/new", "empty/new", "file/new", "gone/new"]
+
+
+def make_tree():
+    shutil.rmtree("tree", ignore_errors=True)
+    os.makedirs("tree/d/s")
+    os.mkdir("tree/empty")
+    for name in ["d/s/x", "file"]:
+        create_file(f"tree/{name}")
+    os.link("tree/file", "tree/hard")
+    os.symlink("d", "tree/link")
+    os.mkfifo("tree/pipe")
+
+
+def create_file(path):
+    os.close(os.open(path, os.O_CREAT | os.O_EXCL))
+
+
+def delete(path):
+    is_folder = os.path.isdir(path) and not os.path.islink(path)
+    (os.rmdir if is_folder else os.remove)(path)
+
+
+def exchange(one, other):
+    if libc.renameat2(AT_FDCWD, one.encode(), AT_FDCWD, other.encode(), RENAME_EXCHANGE) != 0:
+        raise OSError(ctypes.get_errno(), "renameat2")
+
+
+def run(*words):
+    return subprocess.run([os.environ["PROGRAM"], *words], capture_output=True, text=True)
+
+
+def save(name, text):
+    with open(name, "w") as file:
+        file.write(text)
+
+
+def inodes():
+    paths = [f"{folder}/{name}" for folder, folders, files in os.walk("tree") for name in folders + files]
+    return {path.removeprefix("tree/"): os.lstat(path).st_ino for path in paths}
+
+
+CALLS = [
+    ("create file", create_file, 1),
+    ("create folder", os.mkdir, 1),
+    ("delete", delete, 1),
+    ("rename", os.rename, 2),
+    ("exchange", exchange, 2),
+]
+
+for action, call, count in CALLS:
+    for names in itertools.product(THERE + NOT_THERE, repeat=count):
+        line = f"5 5 {action} {' '.join(names)}"
+        make_tree()
+        save("start", run("survey", "tree").stdout)
+        save("log", line)
+        before = inodes()
+        try:
+            call(*[f"tree/{name}" for name in names])
+        except OSError:
+            result = run("timeline", "start", "log", "tree")
+            assert result.returncode == 3 and "can't have happened" in result.stdout, (line, result)
+            continue
+
+        # A path is touched just if it now names another inode, or none.
+        after, expected = inodes(), []
+        for path in sorted(before | after):
+            if before.get(path) == after.get(path):
+                expected.append(f"{path} certain ..")
+                continue
+            expected += [f"{path} certain ..4"] * (path in before)
+            expected.append(f"{path} possible 5..5 (log line 1)")
+            expected += [f"{path} certain 6.."] * (path in after)
+        result = run("timeline", "start", "log", "tree")
+        assert (result.returncode, result.stdout.splitlines()) == (0, expected), (line, result)
