@@ -1,9 +1,10 @@
 // Surveys a real tree. The walk goes by open folders, so it follows no link and has no limit on the
 // length of a path.
+import file_details
 import file_trees
 import io
 import system
-import ./paths { PathId, Paths }
+import ./paths { PathId, Paths, top }
 import ./survey { Entry, Kind, Survey }
 
 // What one pass over the tree found. A folder's time moves with each change to its names.
@@ -23,6 +24,14 @@ SurveyError is Shown {
 // One pass over a changing tree may show a state that the tree was never in. So this makes two,
 // which have to agree.
 pub fn take_survey(edit paths: Paths, tree: Path) -> Survey {
+  claim if succeeds {
+    take_pass.calls.size == 2
+      and (every take_pass(_, _) returned pass { pass.survey == result })
+      and every take_pass(_, _) returned one {
+        every take_pass(_, _) returned other { one.folder_times == other.folder_times }
+      }
+  }
+
   folder = io.Folder.open_to_read(tree)
   (first, second) = (take_pass(edit paths, folder), take_pass(edit paths, folder)) catch cause {
     fail SurveyError.unreadable(folder.name, cause)
@@ -34,6 +43,7 @@ pub fn take_survey(edit paths: Paths, tree: Path) -> Survey {
 
 fn take_pass(edit paths: Paths, folder: io.Folder) -> Pass {
   var pass = Pass { survey: Map(), folder_times: Map() }
+  pass.folder_times[top] = file_details.metadata_of(folder).changed
   file_trees.walk_in(folder, found => {
     if found.event is :failed(reason) { fail file_trees.error_at(found, reason) }
     if found.event is :found(_) {

@@ -44,28 +44,33 @@ for _ in range(300):
 assert list(survey("deep")) == [b"/".join([b"x" * 50] * depth) for depth in range(1, 301)]
 subprocess.run(["rm", "-r", "deep"], check=True)
 
-# One pass can miss a file that keeps moving, or see it twice. No such survey may be printed.
-os.makedirs("busy/a")
-os.makedirs("busy/z")
-for name in [f"m{n}" for n in range(5000)] + ["a/0"]:
-    open(f"busy/{name}", "w").close()
-is_done = threading.Event()
+
+def check_moving_file(tree, places, crowded):
+    """One pass can miss a file that keeps moving, or see it twice. No such survey may be printed."""
+    for place in places:
+        os.makedirs(f"{tree}/{place}", exist_ok=True)
+    for name in [f"{crowded}/m{n}" for n in range(5000)] + [f"{places[0]}/x0"]:
+        open(f"{tree}/{name}", "w").close()
+    is_done = threading.Event()
+
+    def keep_moving():
+        count = 0
+        while not is_done.is_set():
+            os.rename(f"{tree}/{places[count % 2]}/x{count}", f"{tree}/{places[1 - count % 2]}/x{count + 1}")
+            count += 1
+
+    threading.Thread(target=keep_moving, daemon=True).start()
+    refusals = 0
+    for _ in range(60):
+        try:
+            assert sum(b"x" in path for path in survey(tree)) == 1
+        except subprocess.CalledProcessError as refusal:
+            assert (refusal.returncode, refusal.stdout) == (2, b"") and b"chang" in refusal.stderr, refusal.stderr
+            refusals += 1
+    is_done.set()
+    assert refusals > 0
 
 
-def keep_moving():
-    count = 0
-    while not is_done.is_set():
-        os.rename(f"busy/{'az'[count % 2]}/{count}", f"busy/{'za'[count % 2]}/{count + 1}")
-        count += 1
-
-
-threading.Thread(target=keep_moving, daemon=True).start()
-refusals = 0
-for _ in range(20):
-    try:
-        assert sum(b"/" in path for path in survey("busy")) == 1
-    except subprocess.CalledProcessError as refusal:
-        assert (refusal.returncode, refusal.stdout) == (2, b"") and b"chang" in refusal.stderr, refusal.stderr
-        refusals += 1
-is_done.set()
-assert refusals > 0
+check_moving_file("between", ["a", "z"], crowded=".")
+check_moving_file("at-top", [".", "."], crowded=".")
+check_moving_file("below", ["d", "d"], crowded="d")
