@@ -59,6 +59,29 @@ test "an untouched path has to be reported exactly once" with scenarios {
   })
 }
 
+test "each finding is printed with all of its evidence" with scenarios {
+  with_tree(() => {
+    reported = "begin 30\n31 e\n32 d/x\nend 40"
+    expect checked("folder 1 d\nfile 2 d/x", "10 20 rename d e", reported, "folder 1 e\nfile 2 e/x")
+      == CommandResult {
+        exit_code: 1,
+        stdout: """
+          phantom d/x: it didn't exist at any time in the walk, but it's on report line 3
+            10..20: log line 1 (10 20 rename d e) moves d/x to e/x
+            30..40: the walk
+            nothing touches d/x after that
+          omission e/x: it was there, untouched, for the whole walk, but it isn't in the report
+            the starting survey has d/x
+            10..20: log line 1 (10 20 rename d e) moves d/x to e/x
+            30..40: the walk
+            nothing touches e/x after that
+          not legitimate: 1 omission, 1 phantom, 0 repeats
+
+          """,
+      }
+  })
+}
+
 test "a folder that may have moved in the walk may be seen under either name, both or neither"
     with scenarios {
   with_tree(() => {

@@ -218,6 +218,12 @@ pub fn random_case(edit rng: random.Rng) -> Case {
     }
   }
 
+  // A slow call overlaps all of the others.
+  if log.size > 0 and rng.below(4) == 0 {
+    slow = rng.below(log.size)
+    log[slow] = Line { ..log[slow], earliest: 0, latest: instants - 1 }
+  }
+
   if rng.below(3) == 0 { rng.shuffle(edit log) }
   for index, edit line in log { line.number = index + 1 }
   origins = [0, -3, 1_800_000_000_000_000_000, Int.min_value(), Int.max_value() - instants + 1]

@@ -17,6 +17,7 @@ test "a bad line is refused by its number" {
     "begin 5\n" + each("4 a", "end 4", "begin 6", "5 a b", "a", "5 /a")
   ) fails BadInput { line: 2, .. }
   expect parsed("begin 5\n" + each("7 a\nend 6", "end 6\n6 a")) fails BadInput { line: 3, .. }
+  expect parsed("begin 5\n7 a\n5 b\nend 6") fails BadInput { line: 4, .. }
 }
 
 test "a report that was cut short is refused" {

@@ -45,6 +45,13 @@ test "a change narrows the times of one that it depends on, whichever is listed 
   expect drawn("", log, "folder 1 d\nfile 2 d/x", ["d", "d/x"]) == ["???###", ".??###"]
 }
 
+test "the tightest of several changes in a folder narrows the folder's times" {
+  made = "0 5 create folder d\n1 4 create file d/a\n2 2 create file d/b"
+  expect drawn("", made, "folder 1 d\nfile 2 d/a\nfile 3 d/b", ["d"]) == ["???###"]
+  gone = "3 3 delete d/a\n0 5 rename d/b c\n1 4 delete d"
+  expect drawn("folder 1 d\nfile 2 d/a\nfile 3 d/b", gone, "file 3 c", ["d"]) == ["###??."]
+}
+
 test "a path that only another order would make is possible" {
   log = "1 2 rename a b\n1 2 rename b a\n1 2 create file a/x"
   expect drawn("folder 1 a", log, "folder 1 a\nfile 2 a/x", ["b/x"]) == [".??..."]
