@@ -22,16 +22,10 @@ pub fn only_order(
   var effects = List<Effect>(), order = List<Step>(), left = tangle, waiting = Waiting {}
   for step in left { waiting.count(paths, log[step.change].action, 1) }
   loop {
-    invariant linux.is_whole(paths, tree)
     invariant paths.extends(old paths) and tree.is_linked(paths) and turns(old tree, effects, tree)
 
     made = order.size
     for step in replace(edit left, []) {
-      invariant linux.is_whole(paths, tree)
-      invariant paths.extends(old paths)
-        and tree.is_linked(paths)
-        and turns(old tree, effects, tree)
-
       action = log[step.change].action
       waiting.count(paths, action, -1)
       if tree.obstacle(paths, action) is none and not waiting.may_precede(tree, paths, action) {

@@ -25,12 +25,7 @@ pub fn Made.keep(edit self, count: Size) {
   require count <= @changes.size
   claim @changes == (old @changes)[..count] and @is_made.size == old @is_made.size
 
-  for change in @changes[count..] {
-    invariant @is_made.size == old @is_made.size
-    invariant every at in 0..count { @is_made[@changes[at]] }
-
-    @is_made[change] = false
-  }
+  for change in @changes[count..] { @is_made[change] = false }
 
   @changes.truncate(count)
 }

@@ -151,11 +151,7 @@ pub fn Paths.is_below(self, path: PathId, folder: PathId) -> Bool {
   claim result == (path != folder and @is_within(path, folder))
 
   var at = path
-  while at > folder {
-    invariant @is_within(at, folder) == @is_within(path, folder)
-
-    at = @parent(at)
-  }
+  while at > folder { at = @parent(at) }
 
   proof comes_after(self, at, folder)
   at == folder and path != folder
@@ -175,16 +171,6 @@ pub proof fn comes_after(paths: Paths, path: PathId, folder: PathId) {
 }
 
 // Numbering more paths changes nothing about the others.
-pub proof fn stays_within(earlier: Paths, later: Paths, path: PathId, folder: PathId) {
-  require later.extends(earlier), path == top or earlier.is_entry(path)
-  decreases Int(path)
-  claim later.is_within(path, folder) == earlier.is_within(path, folder)
-
-  if path != top {
-    stays_within(earlier, later, earlier.folder_of(path), folder)
-  }
-}
-
 pub proof fn stays_moved(
   earlier: Paths,
   later: Paths,

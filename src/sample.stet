@@ -21,13 +21,6 @@ pub fn sample(state_count: Size, moves: [(Int, Int)]) -> List<Int> {
 
   states = graph.Graph.from_edges(state_count, moves) else panic("moves are between known states")
   order = states.reverse_toposort() catch _ { panic("no move undoes a change") }
-  prove every at in 0..order.size {
-    every move in moves {
-      if move.0 == order[at] {
-        any done in 0..at { order[done] == move.1 }
-      }
-    }
-  }
 
   reaches_goal = reaching_goal(states, moves, order)
 
@@ -35,14 +28,7 @@ pub fn sample(state_count: Size, moves: [(Int, Int)]) -> List<Int> {
   var weights = List.filled(moves.size, 0), surplus = List.filled(state_count, 0)
   var way_in = List<Int?>.filled(state_count, none), way_out = List<Int?>.filled(state_count, none)
   for move, (from, to) in moves {
-    invariant weights.size == moves.size
-      and surplus.size == state_count
-      and way_in.size == state_count
-      and way_out.size == state_count
-    invariant every each in 0..moves.size {
-      weights[each] == if each < move and reaches_goal[moves[each].1] { 1 } else { 0 }
-    }
-
+    // A state's surplus is how many more histories enter it than leave it.
     invariant every state in 0..state_count { surplus[state] == inflow(moves, weights, state) }
     invariant every state in 0..state_count {
       (if way_in[state] is some(each) {
@@ -202,12 +188,6 @@ fn reaching_goal(states: graph.Graph, moves: [(Int, Int)], order: [u32]) -> List
       }
     }
 
-    prove every each in 0..order.size {
-      if reaches[each] { leads_to_goal(moves, each, at + 1) }
-    } by {
-      more_moves_do_too(moves, each, at)
-    }
-
     if state == goal or states.successors(state).any(next => reaches[next]) {
       reaches[state] = true
     }
@@ -226,18 +206,6 @@ fn reaching_goal(states: graph.Graph, moves: [(Int, Int)], order: [u32]) -> List
   }
 
   reaches
-}
-
-proof fn more_moves_do_too(moves: [(Int, Int)], state: Int, most: Int) {
-  require leads_to_goal(moves, state, most)
-  decreases most
-  claim leads_to_goal(moves, state, most + 1)
-
-  if state != goal
-      and moves.first_where(move => move.0 == state and leads_to_goal(moves, move.1, most - 1))
-        is some(move) {
-    more_moves_do_too(moves, move.1, most - 1)
-  }
 }
 
 proof fn none_is_missed(moves: [(Int, Int)], reaches: [Bool], state: Int, most: Int) {

@@ -12,7 +12,7 @@ import ./history { Explored, Histories, Taken }
 import ./in_order
 import ./linux
 import ./made { Made }
-import ./paths { PathId, Paths, stays_within }
+import ./paths { PathId, Paths }
 import ./progress { Progress }
 import ./replay { Replay, Stage, goes_on }
 import ./survey { Survey }
@@ -221,10 +221,6 @@ fn Search.go_back(edit self, paths: Paths) {
 
   frame = @route.pop() else panic("there's a route")
   effects = @explored.effects[frame.first_effect..frame.effects_end]
-  proof if @route.last() is some(earlier) {
-    turns_alike(earlier.replay.tree, earlier.replay.tree, effects, frame.replay.tree, @tree)
-  }
-
   @tree.undo(paths, effects)
   @made.keep(frame.made_before)
   proof if @route.last() is some(earlier) { is_whole_again(earlier.replay, paths, @tree) }
@@ -243,13 +239,13 @@ fn Search.move(edit self, edit paths: Paths, choice: Choice) -> Bool {
     (@explored.moves.size, @explored.effects.size, @made.changes.size)
   spec start = @route[@route.size - 1].replay
   spec var replay: Replay = Replay { ..start, tree: @tree }
-  proof turns_alike(start.tree, start.tree, [], start.tree, start.tree)
   for step in choice.steps {
     invariant paths.extends(old paths) and paths.extends(replay.paths) and @is_at(paths, replay)
     invariant is_sound(replay, @first_survey, @log) and start.changes.is_prefix_of(replay.changes)
-    invariant (old @explored.effects).is_prefix_of(@explored.effects)
     invariant has_true_steps(@explored, paths, @log) and has_no_loose_effects(@explored)
     invariant identical(replay.tree, @tree)
+
+    // The move's effects are what `go_back` needs to restore the tree.
     invariant turns(start.tree, @explored.effects[first_effect..], replay.tree)
 
     spec (before, sooner, recorded, known) = (@tree, @explored.effects, @explored, paths)
@@ -262,9 +258,7 @@ fn Search.move(edit self, edit paths: Paths, choice: Choice) -> Bool {
       added = @explored.effects[sooner.size..]
       one_more_step(recorded, known, @explored, paths, @log, stage)
       goes_on(replay, @first_survey, @log, step.change, stage)
-      turns_alike(before, replay.tree, added, @tree, @tree)
       turns_on(start.tree, sooner[first_effect..], replay.tree, added, @tree)
-      prove @explored.effects[first_effect..] == sooner[first_effect..] + added
     }
 
     spec replay = replay.then(step.change, stage)

@@ -87,22 +87,6 @@ proof fn one_more_step(
     and taken.effects_end == later.effects.size
     and stage.has_effects(log, taken.step.change, later.effects[earlier.effects.size..])
   claim has_true_steps(later, paths, log) and has_no_loose_effects(later)
-
-  prove every index in 0..earlier.taken.size {
-    later.effects_of(index) == earlier.effects_of(index)
-  }
-}
-
-proof fn turns_alike(
-  before: Tree,
-  like_before: Tree,
-  effects: [Effect],
-  after: Tree,
-  like_after: Tree,
-) {
-  require before.is_like(like_before), like_after.is_like(after)
-  require turns(before, effects, after) or (effects.is_empty() and before.is_like(after))
-  claim turns(like_before, effects, like_after)
 }
 
 proof fn is_whole_again(replay: Replay, paths: Paths, tree: Tree) {
@@ -151,11 +135,4 @@ proof fn effects_are_true(
   }
 
   is_left_alone(stage.before, effects, path, stage.after)
-  prove every folder: PathId {
-    if stage.paths.is_entry(path) {
-      paths.is_within(path, folder) == stage.paths.is_within(path, folder)
-    }
-  } by {
-    stays_within(stage.paths, paths, path, folder)
-  }
 }

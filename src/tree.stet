@@ -5,8 +5,7 @@ import splitmix
 import ./changes { Action }
 import ./linux
 import ./paths {
-  PathId, Paths, are_nested, comes_after, moved_is_within, moves_one_to_one, stays_moved,
-  stays_within, top,
+  PathId, Paths, are_nested, comes_after, moved_is_within, moves_one_to_one, stays_moved, top,
 }
 import ./survey { Entry, Survey }
 
@@ -75,7 +74,6 @@ pub fn Tree.new(paths: Paths, survey: Survey) -> Tree {
   var tree = Tree { slots: SideTable.new() }
   tree.slots.push(Slot { entry: Entry { kind: :folder } })
   for path, entry in survey {
-    invariant tree.is_linked(paths)
     invariant every each: PathId {
       each == top or tree.entry(each) == if _rest.has(each) { none } else { survey.get(each) }
     }
@@ -135,7 +133,6 @@ fn Tree.needs_empty(self, path: PathId) -> Obstacle? {
     if @is_linked(paths) { (result is none) == linux.is_empty(paths, self, path) }
   }
 
-  prove if @children(path).size > 0 { @children(path).has(@children(path)[0]) }
   unless(@slots[path].children.is_empty(), path, :not_empty)
 }
 
@@ -164,10 +161,8 @@ pub fn Tree.apply(edit self, edit paths: Paths, action: Action, edit effects: Li
 
   first = effects.size
   @plan(edit paths, action, edit effects)
-  proof still_allows(old paths, paths, self, action)
   @make_all(paths, effects[first..])
   proof {
-    plan_stays_within(paths, old self, action, effects[first..])
     plan_is_right(paths, old self, action, effects[first..], self)
     stays_whole(paths, old self, action, self)
   }
@@ -187,36 +182,38 @@ fn Tree.plan(self, edit paths: Paths, action: Action, edit effects: List<Effect>
     :delete(path) => @plan_leaving(path, edit effects)
     :rename(from, to) => if not @is_same_file(from, to) {
       @plan_leaving(from, edit effects)
-      spec (one, second) = (effects[first..], effects.size)
       if @entry(to) is not none { @plan_leaving(to, edit effects) }
-      spec (two, third) = (effects[second..], effects.size)
       @plan_arriving(edit paths, from, to, edit effects)
-      proof still_linked(old paths, paths, self)
-      prove effects[first..] == one + two + effects[third..]
       proof if linux.is_whole(old paths, self) {
         prove every path: PathId {
           if @has(path) and paths.is_within(path, to) { @has(to) }
         } by {
           has_all_above(paths, self, path, to)
         }
-
-        rename_is_planned(paths, self, from, to, one, two, effects[third..])
       }
     }
     :exchange(one, other) => if not @is_same_file(one, other) {
       @plan_leaving(one, edit effects)
-      spec (a, second) = (effects[first..], effects.size)
+      spec (one_leaves, second) = (effects[first..], effects.size)
       @plan_leaving(other, edit effects)
-      spec (b, third) = (effects[second..], effects.size)
+      spec (other_leaves, third) = (effects[second..], effects.size)
       @plan_arriving(edit paths, one, other, edit effects)
-      spec (c, fourth, halfway) = (effects[third..], effects.size, paths)
+      spec (there, fourth, halfway) = (effects[third..], effects.size, paths)
       proof still_linked(old paths, paths, self)
       @plan_arriving(edit paths, other, one, edit effects)
       proof still_linked(halfway, paths, self)
-      prove effects[first..] == a + b + c + effects[fourth..]
       proof if linux.is_whole(old paths, self) {
-        still_brings(halfway, paths, self, one, other, c)
-        exchange_is_planned(paths, self, one, other, a, b, c, effects[fourth..])
+        still_brings(halfway, paths, self, one, other, there)
+        exchange_is_planned(
+          paths,
+          self,
+          one,
+          other,
+          one_leaves,
+          other_leaves,
+          there,
+          effects[fourth..],
+        )
       }
     }
   }
@@ -293,7 +290,6 @@ proof fn traces_on(
       path,
       if effect.path == path { effect.before() } else { last },
     )
-    prove (sooner + later)[..sooner.size + later.size - 1] == sooner + later[..later.size - 1]
   }
 }
 
@@ -308,8 +304,6 @@ fn Tree.make_all(edit self, paths: Paths, effects: [Effect]) {
   claim if has_arrivals_last(effects) { are_made(old self, effects, self) }
 
   for at, effect in effects {
-    invariant @is_linked(paths) and turns(old self, effects[..at], self)
-    invariant every done in effects[..at] { paths.is_entry(done.path) }
     invariant if has_arrivals_last(effects) { are_made(old self, effects[..at], self) }
 
     @make(paths, effect)
@@ -325,7 +319,6 @@ pub fn Tree.undo(edit self, paths: Paths, effects: [Effect]) {
   }
 
   for at, effect in reverse effects {
-    invariant @is_linked(paths)
     invariant every earlier: Tree {
       if turns(earlier, effects, old self) { turns(earlier, effects[..at], self) }
     }
@@ -357,8 +350,7 @@ fn Tree.plan_leaving(self, path: PathId, edit effects: List<Effect>) {
   var next = effects.size
   effects.push(Effect { path, entry: @present(path), arrives: false })
   while next < effects.size {
-    invariant first <= next <= effects.size and (old effects).is_prefix_of(effects)
-    invariant first < effects.size and effects[first].path == path
+    // All that's in the queue is within the path, and the children of what's done are in the queue.
     invariant are_leaving(self, path, effects[first..])
     invariant every done in first..next {
       every child in @children(effects[done].path) { has_effect_on(effects[first..], child) }
@@ -366,19 +358,10 @@ fn Tree.plan_leaving(self, path: PathId, edit effects: List<Effect>) {
 
     spec folder = effects[next].path
     for at, child in @slots[effects[next].path].children {
-      invariant first <= next < effects.size and (old effects).is_prefix_of(effects)
-      invariant effects[first].path == path and effects[next].path == folder
-      invariant are_leaving(self, path, effects[first..])
-      invariant every done in first..next {
-        every each in @children(effects[done].path) { has_effect_on(effects[first..], each) }
-      }
-
       invariant every each in @children(folder)[..at] { has_effect_on(effects[first..], each) }
 
       spec before = effects[first..]
-      prove before[next - first].path == folder
       effects.push(Effect { path: child, entry: @present(child), arrives: false })
-      prove effects[first..] == before + [effects[effects.size - 1]]
       proof one_more_leaves(self, path, before, next - first, at, effects[effects.size - 1])
     }
 

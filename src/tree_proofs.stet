@@ -19,19 +19,6 @@ proof fn still_linked(earlier: Paths, later: Paths, tree: Tree) {
   }
 }
 
-proof fn still_allows(earlier: Paths, later: Paths, tree: Tree, action: Action) {
-  require later.extends(earlier), tree.is_linked(earlier)
-  require is_numbered(earlier, action), linux.allows(earlier, tree, action)
-  claim tree.is_linked(later) and linux.is_whole(later, tree) == linux.is_whole(earlier, tree)
-  claim linux.allows(later, tree, action)
-
-  still_linked(earlier, later, tree)
-  if action is :rename(one, other) | :exchange(one, other) {
-    stays_within(earlier, later, one, other)
-    stays_within(earlier, later, other, one)
-  }
-}
-
 // If a path exists, so does each folder above it, and none of those is empty.
 proof fn has_all_above(paths: Paths, tree: Tree, path: PathId, folder: PathId) {
   require linux.is_whole(paths, tree), tree.has(path), paths.is_within(path, folder)
@@ -87,7 +74,6 @@ proof fn all_leave(paths: Paths, tree: Tree, root: PathId, effects: [Effect]) {
   claim clears(paths, tree, root, effects)
 
   found = effects.map(effect => effect.path)
-  prove every path: PathId { found.has(path) == has_effect_on(effects, path) }
   prove every path: PathId {
     if tree.has(path) and paths.is_within(path, root) { found.has(path) }
   } by {
@@ -106,10 +92,7 @@ proof fn is_found(paths: Paths, tree: Tree, root: PathId, found: [PathId], path:
   decreases Int(path)
   claim found.has(path)
 
-  if path != root {
-    is_found(paths, tree, root, found, paths.folder_of(path))
-    prove tree.children(paths.folder_of(path)).has(path)
-  }
+  if path != root { is_found(paths, tree, root, found, paths.folder_of(path)) }
 }
 
 spec fn is_source(pairs: [(PathId, PathId)], path: PathId) -> Bool {
@@ -205,14 +188,11 @@ proof fn all_arrive(
   claim brings(paths, tree, from, to, effects)
 
   found = pairs.map(pair => pair.0)
-  prove every path: PathId { found.has(path) == is_source(pairs, path) }
   prove every path: PathId {
     if tree.has(path) and paths.is_within(path, from) { found.has(path) }
   } by {
     is_found(paths, tree, from, found, path)
   }
-
-  prove every at, pair in pairs { effects[at].path == pair.1 }
 }
 
 proof fn still_brings(
@@ -225,14 +205,6 @@ proof fn still_brings(
 ) {
   require later.extends(earlier), tree.is_linked(earlier), brings(earlier, tree, from, to, effects)
   claim brings(later, tree, from, to, effects)
-
-  prove every source: PathId {
-    if tree.has(source) {
-      later.is_within(source, from) == earlier.is_within(source, from)
-    }
-  } by {
-    stays_within(earlier, later, source, from)
-  }
 
   prove every source: PathId {
     every path: PathId {
@@ -303,22 +275,6 @@ spec fn is_plan(paths: Paths, tree: Tree, action: Action, effects: [Effect]) -> 
   }
 }
 
-proof fn rename_is_planned(
-  paths: Paths,
-  tree: Tree,
-  from: PathId,
-  to: PathId,
-  moved: [Effect],
-  replaced: [Effect],
-  brought: [Effect],
-) {
-  require clears(paths, tree, from, moved),
-    clears(paths, tree, to, replaced),
-    brings(paths, tree, from, to, brought)
-  claim has_arrivals_last(moved + replaced + brought)
-  claim is_move(paths, tree, from, to, false, moved + replaced + brought)
-}
-
 proof fn exchange_is_planned(
   paths: Paths,
   tree: Tree,
@@ -346,8 +302,6 @@ proof fn plan_is_right(paths: Paths, before: Tree, action: Action, effects: [Eff
     } by {
       has_all_above(paths, before, each, path)
     }
-
-    prove paths.is_within(path, path)
   }
 
   if action is :rename(from, to) | :exchange(from, to) and not linux.is_one_file(before, from, to) {
@@ -360,8 +314,6 @@ proof fn plan_is_right(paths: Paths, before: Tree, action: Action, effects: [Eff
     if action is :exchange(_, _) {
       prove every effect in effects {
         if is_brought(paths, before, to, from, effect) { paths.is_within(effect.path, from) }
-      } by {
-        lands_within(paths, before, to, from, effect)
       }
 
       prove every path: PathId {
@@ -374,19 +326,6 @@ proof fn plan_is_right(paths: Paths, before: Tree, action: Action, effects: [Eff
     }
 
     is_carried(paths, before, from, effects, after, to)
-  }
-}
-
-proof fn plan_stays_within(paths: Paths, tree: Tree, action: Action, effects: [Effect]) {
-  require is_plan(paths, tree, action, effects),
-    every effect in effects { paths.is_entry(effect.path) }
-  claim every effect in effects { linux.concerns(paths, action, effect.path) }
-
-  if action is :rename(from, to) | :exchange(from, to) {
-    prove every effect in effects { linux.concerns(paths, action, effect.path) } by {
-      lands_within(paths, tree, from, to, effect)
-      lands_within(paths, tree, to, from, effect)
-    }
   }
 }
 
