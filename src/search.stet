@@ -79,6 +79,7 @@ pub fn explain(
   claim if succeeds {
     has_true_moves(result.explored, old first, log, last)
       and has_true_steps(result.explored, paths, log)
+      and has_steps_in_moves(result.explored)
   }
 
   claim if succeeds {
@@ -156,9 +157,22 @@ pub spec fn has_true_moves(explored: Explored, first: Survey, log: [Change], las
         before.explains(first, log, last)
       } else {
         trip.is_right(first, log)
-          and before.changes.is_prefix_of(trip.changes)
+          and trip.changes == before.changes + changes_in(explored.taken, move)
           and trip.tree.fingerprint == after.tree.fingerprint
       }
+  }
+}
+
+pub spec fn changes_in(taken: [Taken], move: Int) -> [Size] {
+  taken.filter(each => each.move == move).map(each => each.step.change)
+}
+
+// Each step is recorded under the move that took it.
+pub spec fn has_steps_in_moves(explored: Explored) -> Bool {
+  every index, taken in explored.taken {
+    explored.trips.get(taken.move) is some(trip)
+      and explored.stages.get(index) is some(stage)
+      and any each in trip.stages { identical(each, stage) }
   }
 }
 
@@ -237,6 +251,7 @@ fn Search.move(edit self, edit paths: Paths, choice: Choice) -> Bool {
 
   (move, first_effect, made_before) =
     (@explored.moves.size, @explored.effects.size, @made.changes.size)
+  prove changes_in(@explored.taken, move).is_empty()
   spec start = @route[@route.size - 1].replay
   spec var replay: Replay = Replay { ..start, tree: @tree }
   for step in choice.steps {
@@ -244,6 +259,21 @@ fn Search.move(edit self, edit paths: Paths, choice: Choice) -> Bool {
     invariant is_sound(replay, @first_survey, @log) and start.changes.is_prefix_of(replay.changes)
     invariant has_true_steps(@explored, paths, @log) and has_no_loose_effects(@explored)
     invariant identical(replay.tree, @tree)
+    invariant (old @explored.taken).is_prefix_of(@explored.taken)
+    invariant every index in 0..(old @explored.taken).size {
+      identical(@explored.stages[index], (old @explored.stages)[index])
+    }
+
+    invariant every index in (old @explored.taken).size..@explored.taken.size {
+      @explored.taken[index].move == move
+        and any each in replay.stages { identical(each, @explored.stages[index]) }
+    }
+
+    invariant every other in 0..move {
+      changes_in(@explored.taken, other) == changes_in(old @explored.taken, other)
+    }
+
+    invariant replay.changes == start.changes + changes_in(@explored.taken, move)
 
     // The move's effects are what `go_back` needs to restore the tree.
     invariant turns(start.tree, @explored.effects[first_effect..], replay.tree)
