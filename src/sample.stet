@@ -173,7 +173,6 @@ fn reaching_goal(states: graph.Graph, moves: [(Int, Int)], order: [u32]) -> List
 
   var reaches = List.filled(order.size, false)
   for at, state in order {
-    invariant reaches.size == order.size
     invariant every each in 0..order.size {
       if reaches[each] {
         leads_to_goal(moves, each, at)

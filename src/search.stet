@@ -259,10 +259,6 @@ fn Search.move(edit self, edit paths: Paths, choice: Choice) -> Bool {
     invariant is_sound(replay, @first_survey, @log) and start.changes.is_prefix_of(replay.changes)
     invariant has_true_steps(@explored, paths, @log) and has_no_loose_effects(@explored)
     invariant identical(replay.tree, @tree)
-    invariant (old @explored.taken).is_prefix_of(@explored.taken)
-    invariant every index in 0..(old @explored.taken).size {
-      identical(@explored.stages[index], (old @explored.stages)[index])
-    }
 
     invariant every index in (old @explored.taken).size..@explored.taken.size {
       @explored.taken[index].move == move

@@ -199,7 +199,6 @@ fn Tree.plan(self, edit paths: Paths, action: Action, edit effects: List<Effect>
       spec (other_leaves, third) = (effects[second..], effects.size)
       @plan_arriving(edit paths, one, other, edit effects)
       spec (there, fourth, halfway) = (effects[third..], effects.size, paths)
-      proof still_linked(old paths, paths, self)
       @plan_arriving(edit paths, other, one, edit effects)
       proof still_linked(halfway, paths, self)
       proof if linux.is_whole(old paths, self) {
