@@ -12,6 +12,10 @@
   under the folder's old name, that path never existed, so it's a phantom.
 - **What touches a path?** Creating, deleting, replacing or renaming it, or a folder above it. A
   write, a change of mode or a new entry in a folder doesn't.
+- **Does the evidence have to show why another order of overlapping changes is impossible?** That
+  can take the whole log. So it names each change that decides the path in any order that counts,
+  and those whose times bound theirs. If the cited changes overlap and nothing touches the path
+  later, it also quotes the final survey. A change that only rules out an order isn't named.
 
 ## Rules that must always hold
 1. A path that certainly existed, untouched, throughout the walk has to be reported exactly once, or

@@ -73,24 +73,55 @@ memory for each path below it.
 
 ## What's proved, and what isn't
 
-Proved:
+The proofs begin once the files have been read, and end at the findings and the exit code. They're
+about runs that finish, so they don't rule out a crash.
+
+Proved, of the replay:
+- A change is refused just when Linux would refuse it, and otherwise does just what Linux would. A
+  renamed folder takes everything below it along, leaves nothing behind and disturbs nothing else.
+  Undoing a change restores every entry. Linux's rules are as src/linux.stet states them.
+- A report is only judged if some order of the whole log, by those rules, leads from START to a tree
+  with FINAL's paths, kinds and known inodes. That the order also fits the times is only tested.
+- The timelines use only those routes through the search that end in such a match. But two orders
+  share the rest of a route if their trees have the same 128-bit hash, and it isn't proved that the
+  trees are then the same.
+
+Proved, of the timelines and the verdict:
+- A path that no line of the log names, itself or by a folder above it, is certain at all times if
+  START has it, and impossible at all times if it doesn't.
+- A path is neither certain nor impossible during the window of any change that alters it on one of
+  those routes, however far below a renamed folder it is. Working out the windows is only tested,
+  except that `--in-order` never rules out a time that a change can really have had.
+- Before the first of those windows, a path is as START has it. Between them, it's certain just if a
+  count says that all of a sample of the routes have it, and impossible just if it says that none
+  has. The sample takes every step that any of the routes does, and loses no route on the way. That
+  such a count speaks for all of the routes is argued in src/sample.stet, and tested.
 - Given each path's timeline and how often it was reported, the findings are exactly the breaches of
   the promise. Nothing that was possible at some instant of the walk is called a phantom, and only
   what was certain at every instant is called an omission or a repeat.
-- A timeline calls a path neither certain nor impossible at any time when a change that was found to
-  touch it may be taking effect.
-- A report is only judged after a comparison of a tree with a survey has found no difference, and
-  that comparison misses no path, kind or known inode that differs. That it's given the replayed tree
-  and the final survey is only tested.
-- `--in-order` never rules out a time that a change can really have had.
+- Unless it can't read its input or write its output, `check` exits with 3 if the search has no
+  answer, and otherwise with 0 if there are no findings and 1 if there are some.
 - The program changes no file.
 
+Checked at run time, and relied on by those proofs. A failure of one of these is a bug, and stops
+the program with code 101:
+- The search makes only changes that the tree allows, and a route that ends has made each of them
+  once.
+- Nothing arrives at a path that's taken, or leaves one that doesn't hold it.
+
+A survey is checked at run time too. It reads the tree twice, and is refused unless both passes
+agree on every entry and on when each folder last changed.
+
 Only tested:
-- Replaying the log and working out the timelines, including renames and overlapping changes. They're
-  compared with a plain model that tries every order and every time, on small random logs. The search
-  tells trees apart by a 128-bit hash.
-- Reading the files, choosing the evidence, the output and the exit codes.
+- That the search finds every order that fits the times, and no other, and the right window for each
+  change. So it's only tested that a log which does explain the final tree gets a verdict. The
+  timelines and findings are compared with a plain model's, which tries every order and every time
+  on random logs of up to six changes.
+- That src/linux.stet is true of Linux. A script tries each action on a small real tree.
+- That the hash tells trees apart, by each bit of a path's number and of an inode.
+- The evidence. On those random logs, a reader takes the printed lines and follows the path back in
+  each of the model's orders. Each line has to be true, and each change that decides the path has to
+  be cited, up to the limit of ten. The reader doesn't ask why other orders are impossible.
+- Reading the files, the notes, and the wording of the output.
 - Surveying. The scripts in test/ try real trees, a real walk that four threads race with, and large
   logs.
-
-Checked at run time: a survey reads the tree twice, and is refused unless both passes agree.
