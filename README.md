@@ -89,13 +89,16 @@ Proved, of the replay:
 Proved, of the timelines and the verdict:
 - A path that no line of the log names, itself or by a folder above it, is certain at all times if
   START has it, and impossible at all times if it doesn't.
-- A path is neither certain nor impossible during the window of any change that alters it on one of
-  those routes, however far below a renamed folder it is. Working out the windows is only tested,
-  except that `--in-order` never rules out a time that a change can really have had.
-- Before the first of those windows, a path is as START has it. Between them, it's certain just if a
-  count says that all of a sample of the routes have it, and impossible just if it says that none
-  has. The sample takes every step that any of the routes does, and loses no route on the way. That
-  such a count speaks for all of the routes is argued in src/sample.stet, and tested.
+- A path is neither certain nor impossible during the window of any change on those routes that
+  brings it, takes it away or gives it another kind or inode, however far below a renamed folder it
+  is. It's only tested that a replacement counts too when neither inode is known. Working out the
+  windows is only tested, except that `--in-order` never rules out a time that a change can really
+  have had.
+- Until a change that was found to touch a path may take effect, the path is as START has it.
+  Between such changes, it's certain just if a count says that all of a sample of the routes have
+  it, and impossible just if it says that none has. The sample takes every step that any of the
+  routes does, and loses no route on the way. That such a count speaks for all of the routes is
+  argued in src/sample.stet, and tested.
 - Given each path's timeline and how often it was reported, the findings are exactly the breaches of
   the promise. Nothing that was possible at some instant of the walk is called a phantom, and only
   what was certain at every instant is called an omission or a repeat.
