@@ -284,3 +284,32 @@ test "a path that might have existed is no phantom, even if it's reported too so
     expect checked("", "7 8 create file a", "begin 1\n7 a\nend 9", "file 1 a") == legitimate
   })
 }
+
+// Three folders, one of which has a file for each inode.
+fn files_in(folder: Str, inodes: [u64]) -> Text {
+  "folder - a\nfolder - b\nfolder - c\n"
+    + List.filled_by(inodes.size, n => "file {inodes[n]} {folder}/{n}\n").join("")
+}
+
+const swaps = "1 2 exchange a b\n1 2 exchange b c"
+
+fn seen_in_b(count: Size) -> Text {
+  "begin 5\n5 a\n5 b\n5 c\n" + List.filled_by(count, n => "5 b/{n}\n").join("") + "end 6"
+}
+
+// One order of the swaps leaves a's files in b, and the other in c. The final tree has them in c.
+fn expect_wrong_folder_is_blamed(inodes: [u64]) {
+  with_tree(() => {
+    count = inodes.size
+    result = checked(files_in("a", inodes), swaps, seen_in_b(count), files_in("c", inodes))
+    expect headlines(result).last()
+      == some("not legitimate: {count} omissions, {count} phantoms, 0 repeats")
+  })
+}
+
+test "an order that the final tree rules out doesn't excuse a walker" with scenarios {
+  // These make the two orders' trees hash alike, under the seeds 1 and 2.
+  bits = "01010001101101100110100100001101101000000100110101111010100110000001"
+    + "01010000011011010000100011000011011000100110011011111011001000000000"
+  expect_wrong_folder_is_blamed(List.filled_by(bits.size, n => u64(2 * n) + u64(bits[n] - '0')))
+}
