@@ -2,6 +2,7 @@
 import random
 import server/scenarios { CommandResult, main_host, remove_file, run_command, write_file }
 import ./model
+import ./tree { Fingerprint, Tree }
 
 fn with_tree(scene: fn()) {
   scenarios.run(main, autostart: false, files: [("tree/d/x", ""), ("tree/a b", "")], scene)
@@ -312,4 +313,56 @@ test "an order that the final tree rules out doesn't excuse a walker" with scena
   bits = "01010001101101100110100100001101101000000100110101111010100110000001"
     + "01010000011011010000100011000011011000100110011011111011001000000000"
   expect_wrong_folder_is_blamed(List.filled_by(bits.size, n => u64(2 * n) + u64(bits[n] - '0')))
+}
+
+fn xor(one: Fingerprint, other: Fingerprint) -> Fingerprint { (one.0 ^ other.0, one.1 ^ other.1) }
+
+// Returns which of the vectors add up to the target, by Gaussian elimination, if some do.
+fn solve(vectors: [Fingerprint], target: Fingerprint) -> List<Bool> {
+  var basis = List<(Fingerprint, List<Bool>)>()
+  for at, vector in vectors + [target] {
+    var rest = vector, used = List.filled_by(vectors.size, each => each == at)
+    for (known, its_parts) in basis {
+      if xor(rest, known) > rest { continue }
+      rest = xor(rest, known)
+      for index, edit part in used { part = part != its_parts[index] }
+    }
+
+    if at == vectors.size { return used }
+    if rest != (0, 0) { basis.push((rest, used)) }
+  }
+
+  panic("the target comes last")
+}
+
+// How the fingerprint changes if the nth file is in b and not in c.
+fn change_for(edit paths: Paths, n: Int, inode: u64) -> Fingerprint {
+  in_b = survey.parse(edit paths, "folder - b\nfolder - c\nfile {inode} b/{n}")
+  in_c = survey.parse(edit paths, "folder - b\nfolder - c\nfile {inode} c/{n}")
+  xor(Tree.new(paths, in_b).fingerprint, Tree.new(paths, in_c).fingerprint)
+}
+
+test "nobody who has the program can choose inodes that make it confuse two orders" (lowest: u32)
+    with scenarios {
+  set_time_limit(120s)
+  var inodes = List.filled_by(140, n => u64(lowest) + u64(2 * n))
+
+  // This numbers the paths as a check does.
+  var paths = Paths.new()
+  _ = changes.parse(edit paths, swaps)
+  _ = report.parse(edit paths, seen_in_b(inodes.size))
+  for folder in ["a", "c"] { _ = survey.parse(edit paths, files_in(folder, inodes)) }
+
+  var gap: Fingerprint = (0, 0), if_raised = List<Fingerprint>()
+  for n, inode in inodes {
+    change = change_for(edit paths, n, inode)
+    gap = xor(gap, change)
+    if_raised.push(xor(change, change_for(edit paths, n, inode + 1)))
+  }
+
+  for n, is_raised in solve(if_raised, gap) {
+    if is_raised { inodes[n] += 1 }
+  }
+
+  expect_wrong_folder_is_blamed(inodes)
 }
