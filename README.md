@@ -84,7 +84,8 @@ Proved, of the replay:
   with FINAL's paths, kinds and known inodes. That the order also fits the times is only tested.
 - The timelines use only those routes through the search that end in such a match. But two orders
   share the rest of a route if their trees have the same 128-bit hash, and it isn't proved that the
-  trees are then the same.
+  trees are then the same. The hash is seeded at random in each run, so that no input can be made to
+  collide.
 
 Proved, of the timelines and the verdict:
 - A path that no line of the log names, itself or by a folder above it, is certain at all times if
@@ -121,7 +122,8 @@ Only tested:
   timelines and findings are compared with a plain model's, which tries every order and every time
   on random logs of up to six changes.
 - That src/linux.stet is true of Linux. A script tries each action on a small real tree.
-- That the hash tells trees apart, by each bit of a path's number and of an inode.
+- That the hash tells trees apart, by each bit of a path's number and of an inode, and that inodes
+  which were chosen to collide don't.
 - The evidence. On those random logs, a reader takes the printed lines and follows the path back in
   each of the model's orders. Each line has to be true, and each change that decides the path has to
   be cited, up to the limit of ten. The reader doesn't ask why other orders are impossible.

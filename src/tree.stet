@@ -27,12 +27,15 @@ pub table Reason | message: Str {
 // `position` is where the path is among its parent's children.
 type Slot { entry: Entry? = none, children: List<PathId> = [], position: Size = 0 }
 
-// A 128-bit hash of what a tree holds, whatever the actions that led to it.
+// A 128-bit hash of what a tree holds, whatever the actions that led to it. It can only be compared
+// with one that the same tree had at another time.
 pub type Fingerprint = (u64, u64)
 
 pub type Tree {
   slots: SideTable<PathId, Slot>,  // A path that's past the end doesn't exist.
   pub readonly fingerprint: Fingerprint = (0, 0),
+  // These are random, since anyone who knew them could solve for two trees with one fingerprint.
+  seeds: (u64, u64),
 }
 
 // Whether each folder's list of children has just the paths that are in it. The top is a folder.
@@ -71,7 +74,7 @@ pub spec fn Tree.holds(self, survey: Survey) -> Bool {
 pub fn Tree.new(paths: Paths, survey: Survey) -> Tree {
   claim result.is_linked(paths) and linux.is_whole(paths, result) and result.holds(survey)
 
-  var tree = Tree { slots: SideTable.new() }
+  var tree = Tree { slots: SideTable.new(), seeds: (random_seed(), random_seed()) }
   tree.slots.push(Slot { entry: Entry { kind: :folder } })
   for path, entry in survey {
     invariant every each: PathId {
@@ -87,6 +90,8 @@ pub fn Tree.new(paths: Paths, survey: Survey) -> Tree {
 
   tree
 }
+
+fn random_seed() -> u64 { u64(Random.below(Int.max_value())) }
 
 pub fn Tree.entry(self, path: PathId) -> Entry? { (try @slots.get(path)).entry }
 
@@ -445,7 +450,7 @@ fn Tree.make(edit self, paths: Paths, effect: Effect) {
   }
 
   @slots.items.grow_to(paths.count(), Slot {})
-  @fingerprint = (@fingerprint.0 ^ hash(1, effect), @fingerprint.1 ^ hash(2, effect))
+  @fingerprint = (@fingerprint.0 ^ hash(@seeds.0, effect), @fingerprint.1 ^ hash(@seeds.1, effect))
   (path, parent) = (effect.path, paths.parent(effect.path))
   if effect.arrives {
     @slots[path].entry = effect.entry

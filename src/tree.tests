@@ -21,6 +21,7 @@ fn after(written: Str) -> Text {
   var paths = Paths.new()
   before = survey.parse(edit paths, start)
   var tree = Tree.new(paths, before), effects = List<Effect>()
+  at_first = tree.fingerprint
   action = changes.parse(edit paths, "0 0 {written}")[0].action
   if tree.obstacle(paths, action) is some(obstacle) {
     return "{paths.text(obstacle.path)} {obstacle.reason.message}"
@@ -30,7 +31,7 @@ fn after(written: Str) -> Text {
   listed = listing(paths, tree)
   tree.undo(paths, effects)
   expect tree.differences(before).is_empty()
-  expect tree.fingerprint == Tree.new(paths, before).fingerprint
+  expect tree.fingerprint == at_first
   listed
 }
 
@@ -96,7 +97,8 @@ fn fingerprint_after(first: Str, written: Str) -> Fingerprint {
   var paths = Paths.new()
   for name in ["a", "b", "c"] { _ = paths.add(name) }
   before = survey.parse(edit paths, first)
-  var tree = Tree.new(paths, before), effects = List<Effect>()
+  var tree = Tree { ..Tree.new(paths, Map()), seeds: (1, 2) }, effects = List<Effect>()
+  for path, entry in before { tree.make(paths, Effect { path, entry, arrives: true }) }
   for change in changes.parse(edit paths, written) {
     tree.apply(edit paths, change.action, edit effects)
   }
