@@ -175,6 +175,15 @@ test "so does a phantom's" {
   )
 }
 
+test "a file that was saved through a draft isn't traced through every other file's save" {
+  log = List
+    .filled_by(5, n => "{2 * n} {2 * n + 1} create file t; {2 * n + 1} {2 * n + 2} rename t f{n}")
+    .join(";")
+  lines = shown("", log, List.filled_by(5, n => "file - f{n}").join(";"), "f2")
+  expect lines.any(line => line.ends_with("(4 5 create file t) creates t"))
+  expect lines.filter(line => line.contains("f0") or line.contains("f4")) == []
+}
+
 test "a rename that does nothing isn't said to have left a path behind" {
   lines = shown("file 1 a; file 1 b", "1 2 rename a b; 2 3 delete b", "file 1 a", "b")
   expect not lines.any(line => line.contains("doesn't bring"))

@@ -13,7 +13,7 @@ def check(start, log, reported, final, *options):
         with open(name, "w") as file:
             file.writelines(f"{line}\n" for line in lines)
     command = [os.environ["PROGRAM"], "check", *options, "start", "log", "report", "final"]
-    run = subprocess.run(command, capture_output=True, text=True, timeout=300)
+    run = subprocess.run(command, capture_output=True, text=True, timeout=60)
     return run.returncode, [line for line in run.stdout.splitlines() if line.startswith(("legit", "no"))]
 
 
@@ -30,6 +30,11 @@ start = [f"file {2 * n + side} {'ab'[side]}{n}" for n in pairs for side in (0, 1
 log = [f"{n} {n + 50} rename {side}{n} z{n}" for n in pairs for side in "ab"]
 final = [f"file {2 * n + n % 2} z{n}" for n in pairs]
 assert check(start, log, [f"z{n}" for n in pairs], final) == (0, ["legitimate"])
+
+# Each file is saved through one draft, and the walker misses them all.
+log = [f"{2 * n + at} {2 * n + at} {action}" for n in range(COUNT) for at, action in enumerate(["create file t", f"rename t {n}"])]
+final = [f"file - {n}" for n in range(COUNT)]
+assert check([], log, [], final) == (1, [f"not legitimate: {COUNT:,} omissions, 0 phantoms, 0 repeats"])
 
 # A rename is carried down 2,000 levels.
 start, final = ([f"folder - {top}{'/x' * depth}" for depth in range(2000)] for top in "de")
