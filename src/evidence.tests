@@ -218,3 +218,36 @@ test "the evidence satisfies a reader who tries it on every history" (
     }
   }
 }
+
+// Ways to put something at fN by way of names that every round uses, and the path to ask about.
+const rounds: List<(Text, Text, Text)> = [
+  ("create file t; rename t fN", "file - fN", "fN"),
+  ("create file t; rename t u; rename u fN", "file - fN", "fN"),
+  ("create file fN; create file t; exchange t fN; delete t", "file - fN", "fN"),
+  ("create folder t; create file t/x; rename t fN", "folder - fN; file - fN/x", "fN/x"),
+  ("create folder t; create file t/x; delete t/x; rename t fN", "folder - fN", "fN/x"),
+  ("create folder t; rename t u; rename u fN", "folder - fN", "fN/x"),
+]
+
+// Returns how many lines of evidence the middle round gets. Each call's window is `width` long,
+// and they begin `pace` apart.
+fn middle_round_size(round: (Text, Text, Text), count: Int, pace: Int, width: Int) -> Size {
+  (calls, leaves, name) = round
+  var log = "", last = "", time = 0
+  for n in 0..count {
+    last += leaves.replace("N", "{n}").replace(";", "\n") + "\n"
+    for call in calls.replace("N", "{n}").split(';') {
+      log += "{time} {time + width} {call}\n"
+      time += pace
+    }
+  }
+
+  var checked = Checked("", log, last)
+  checked.shown(name.replace("N", "{count / 2}"), Period { begin: time + 9, end: time + 9 }).size
+}
+
+test "a finding's evidence doesn't grow with the rest of the log" {
+  round = rounds[each(0..rounds.size)]
+  (pace, width) = each((2, 1), (1, 1), (2, 3), (1, 2))
+  expect middle_round_size(round, 48, pace, width) == middle_round_size(round, 24, pace, width)
+}

@@ -31,10 +31,21 @@ log = [f"{n} {n + 50} rename {side}{n} z{n}" for n in pairs for side in "ab"]
 final = [f"file {2 * n + n % 2} z{n}" for n in pairs]
 assert check(start, log, [f"z{n}" for n in pairs], final) == (0, ["legitimate"])
 
-# Each file is saved through one draft, and the walker misses them all.
-log = [f"{2 * n + at} {2 * n + at} {action}" for n in range(COUNT) for at, action in enumerate(["create file t", f"rename t {n}"])]
-final = [f"file - {n}" for n in range(COUNT)]
-assert check([], log, [], final) == (1, [f"not legitimate: {COUNT:,} omissions, 0 phantoms, 0 repeats"])
+# Each round goes by way of names that every round uses, and each has a finding to trace through them.
+ROUNDS = [
+    ("create file t; rename t N", "file - N", ""),
+    ("create file N; create file t; exchange t N; delete t", "file - N", ""),
+    ("create folder t; create file t/x; rename t u; rename u N", "folder - N; file - N/x", "N"),
+    ("create folder t; create file t/x; delete t/x; rename t N", "folder - N", "N; N/x"),
+]
+for round in ROUNDS:
+    calls, final, reported = (
+        [line for n in range(COUNT // 2) for line in part.replace("N", str(n)).split("; ") if line] for part in round
+    )
+    omissions, phantoms = ("0", f"{COUNT // 2:,}") if len(reported) > len(final) else (f"{COUNT // 2:,}", "0")
+    for width in (0, 1):
+        log = [f"{time} {time + width} {call}" for time, call in enumerate(calls)]
+        assert check([], log, reported, final) == (1, [f"not legitimate: {omissions} omissions, {phantoms} phantoms, 0 repeats"])
 
 # A rename is carried down 2,000 levels.
 start, final = ([f"folder - {top}{'/x' * depth}" for depth in range(2000)] for top in "de")
