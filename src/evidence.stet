@@ -3,7 +3,8 @@
 import ./changes { Action, Change }
 import ./history { Histories }
 import ./paths { PathId, Paths }
-import ./timeline { Disturbance, Period, Timeline }
+import ./timeline { Disturbance, Period }
+import ./touches { Cache, Touches, grouped }
 import ./window { Window }
 
 // Changes are named by their position in the log.
@@ -64,12 +65,21 @@ data Trail {
 }
 
 // Nothing may touch the path during the walk.
-pub fn Witness.facts(self, edit paths: Paths, path: PathId, walk: Period) -> List<Fact> {
+pub fn Witness.facts(
+  self,
+  edit paths: Paths,
+  edit cache: Cache,
+  path: PathId,
+  walk: Period,
+) -> List<Fact> {
   timeline = @histories.timeline(path)
   var trail = Trail { is_there: timeline.during(walk) == :certain }
-  past = Set.of(@account(edit paths, Question { path, period: walk }, timeline, edit trail)).keys()
-  next = next_facts(path, timeline, walk)
-  if not next.is_empty() { return past + [:walk(walk)] + next }
+  past =
+    Set.of(@account(edit paths, edit cache, Question { path, period: walk }, edit trail)).keys()
+  if timeline.disturbances.first_where(each => each.window.earliest.time > walk.end) is some(next) {
+    return past + [:walk(walk)] + facts_of(path, next, next.changes)
+  }
+
   facts = past + [:walk(walk), :stays(path)]
 
   // It may be the final tree that says which of two changes came last.
@@ -90,30 +100,22 @@ fn Witness.have_overlap(self, changes: [Size]) -> Bool {
   false
 }
 
-fn next_facts(path: PathId, timeline: Timeline, period: Period) -> List<Fact> {
-  next =
-    timeline.disturbances.first_where(each => each.window.earliest.time > period.end) else return []
-  facts_of(path, next, next.changes)
-}
-
 // Returns each change that may be the last to decide the question's path, in any history, after the
 // account of where it moves the path from.
 fn Witness.account(
   self,
   edit paths: Paths,
+  edit cache: Cache,
   question: Question,
-  timeline: Timeline,
   edit trail: Trail,
 ) -> List<Fact> {
   Question { path, period, movers } = question
+  touching = cache.get(@histories, path)
   var facts = List<Fact>(), sources = List<Question>()
 
   // In every history, some change decides the path after this time and before the period.
-  var decided: Int? = none
-  for each in reverse timeline.disturbances {
-    if each.window.earliest.time > period.end { continue }
-    if decided is some(time) and each.window.latest.time < time { break }
-    for change in each.changes { decided = @decided_by(change, period, decided) }
+  decided = touching.latest_of(period.end, step => @decided_by(step.change, period, none))
+  for each in reverse grouped(touching.between(decided else Int.min_value(), period.end)) {
     fresh =
       each.changes.filter(change => not movers.has(change) and not trail.cited.has((change, path)))
     if fresh.is_empty() { continue }
@@ -131,11 +133,11 @@ fn Witness.account(
   }
 
   for source in sources {
-    earlier += @account(edit paths, source, @histories.timeline(source.path), edit trail)
+    earlier += @account(edit paths, edit cache, source, edit trail)
   }
 
   if trail.is_there { return earlier + facts }
-  earlier + facts + @near_misses(edit paths, question, timeline, decided, edit trail)
+  earlier + facts + @near_misses(edit paths, edit cache, question, touching, decided, edit trail)
 }
 
 fn Trail.cut(self, path: PathId) -> Fact {
@@ -187,8 +189,9 @@ fn Witness.before_moves(self, path: PathId, moves: [Size]) -> Question {
 fn Witness.near_misses(
   self,
   edit paths: Paths,
+  edit cache: Cache,
   question: Question,
-  timeline: Timeline,
+  touching: Touches,
   decided: Int?,
   edit trail: Trail,
 ) -> List<Fact> {
@@ -205,15 +208,18 @@ fn Witness.near_misses(
 
       source = source_of(edit paths, @log[change].action, path)
         else panic("the change moves a folder above the path")
-      facts += match timeline.disturbances.first_where(each => each.changes.has(change)) {
+      window = @windows[change]
+      nearby = touching.between(window.earliest.time, window.latest.time)
+      facts += match grouped(nearby.filter(step => step.change == change)).first() {
         // It does touch the path in a history where it comes at another time.
         some(disturbance) => facts_of(path, disturbance, [change])
-        none => [Fact.leaves_behind(change, source, path)] + limits(@windows[change], [change])
+        none => [Fact.leaves_behind(change, source, path)] + limits(window, [change])
       }
 
-      (before, around) = (@before_moves(source, [change]), @histories.timeline(source))
-      facts += @account(edit paths, before, around, edit trail)
-      facts += next_facts(source, around, before.period)
+      facts += @account(edit paths, edit cache, @before_moves(source, [change]), edit trail)
+      for next in grouped(cache.get(@histories, source).next_after(window.latest.time)) {
+        facts += facts_of(source, next, next.changes)
+      }
     }
   }
 

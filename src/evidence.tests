@@ -6,7 +6,7 @@ import ./search { Settings }
 import ./survey
 import ./wording
 
-data Checked { paths: Paths, log: List<Change>, histories: Histories }
+data Checked { paths: Paths, log: List<Change>, histories: Histories, cache: Cache }
 
 fn Checked.new(first: Str, log_text: Str, last: Str, is_in_order: Bool = false) -> Checked {
   var paths = Paths.new()
@@ -15,12 +15,12 @@ fn Checked.new(first: Str, log_text: Str, last: Str, is_in_order: Bool = false) 
   last_survey = survey.parse(edit paths, last)
   settings = Settings { is_in_order, effort: Effort { units_left: 2_000_000 } }
   histories = search.explain(edit paths, first_survey, log, last_survey, settings)
-  Checked { paths, log, histories }
+  Checked { paths, log, histories, cache: Cache.new() }
 }
 
 fn Checked.shown(edit self, name: Str, walk: Period) -> List<Text> {
   path = @paths.parse(name)
-  facts = Witness.new(@log, @histories).facts(edit @paths, path, walk)
+  facts = Witness.new(@log, @histories).facts(edit @paths, edit @cache, path, walk)
   facts.map(fact => wording.fact_line(edit @paths, @log, fact).trim())
 }
 
@@ -244,6 +244,17 @@ fn middle_round_size(round: (Text, Text, Text), count: Int, pace: Int, width: In
 
   var checked = Checked("", log, last)
   checked.shown(name.replace("N", "{count / 2}"), Period { begin: time + 9, end: time + 9 }).size
+}
+
+test "the evidence is the same however often it has been asked for" {
+  log = "1 2 create file t\n3 4 rename t a\n5 6 create link t\n7 8 rename t b"
+  var checked = Checked("", log, "file - a\nlink - b")
+  for name in ["a", "b"] {
+    expected = shown("", log, "file - a; link - b", name)
+    for _ in 0..50 {
+      expect checked.shown(name, Period { begin: 50, end: 60 }) == expected
+    }
+  }
 }
 
 test "a finding's evidence doesn't grow with the rest of the log" {

@@ -135,6 +135,12 @@ pub fn Histories.new(
 
 pub fn Histories.is_there_at_start(self, path: PathId) -> Bool { @first_survey.has(path) }
 
+// Returns each step that brings the path or takes it away, in any history.
+pub fn Histories.steps_touching(self, path: PathId) -> List<Step> {
+  marks = @marks.get(path) else return []
+  marks.map(mark => @taken[mark.taken].step)
+}
+
 // Returns when each of the log's changes can have taken effect, in any history.
 pub fn Histories.windows(self, log_size: Size) -> List<Window> {
   var windows = List<Window?>.filled(log_size, none)

@@ -12,6 +12,7 @@ import ./paths { PathId, Paths }
 import ./report { Report }
 import ./search
 import ./survey { Survey }
+import ./touches
 import ./verdict
 import ./wording
 
@@ -143,10 +144,11 @@ fn print_verdict(edit paths: Paths, log: [Change], histories: Histories, reporte
 
   findings = verdict.findings(paths, histories, reported)
   witness = Witness.new(log, histories)
+  var cache = touches.Cache.new()
   io.with_stdout(print => {
     for finding in findings.sorted_by(each => paths.text(each.path)) {
       print(wording.accusation(paths, reported, finding))
-      for fact in witness.facts(edit paths, finding.path, reported.walk) {
+      for fact in witness.facts(edit paths, edit cache, finding.path, reported.walk) {
         print(wording.fact_line(edit paths, log, fact))
       }
     }
