@@ -1,6 +1,6 @@
 // A doubting reader of a finding's evidence. It sees only the printed lines, and tries them on each
 // of the model's histories. It calls none of the program's code.
-import ./model { Case, Line, Past, does_nothing, is_within }
+import ./model { Case, Line, Past, Thing, does_nothing, is_within }
 
 // A line that says what a change does to some paths, in a window of the model's time.
 data Deed { number: Int, window: (Int, Int), paths: List<Text> }
@@ -160,10 +160,13 @@ fn Evidence.check_trail(self, past: Past, path: Str, count: Int) {
   }
 
   line = past.made[count - 1].1
-  is_cited = @cites(line.number, path)
+  is_idle = does_nothing(past.worlds[count - 1], line)
+
+  // A change that's cited for what it may do after the walk may also come sooner, and do nothing.
+  is_cited =
+    @cites(line.number, path) and not (is_idle and @next.any(deed => deed.number == line.number))
   if not is_cited {
-    is_moved_onto =
-      source(line, path) is not none and not does_nothing(past.worlds[count - 1], line)
+    is_moved_onto = source(line, path) is not none and not is_idle
     need(
       not is_moved_onto and not past.touches(count - 1, path),
       "line {line.number} decides {path}",
@@ -209,4 +212,38 @@ pub fn doubt(case: Case, pasts: [Past], path: Str, walk: (Int, Int), lines: [Tex
   }
 
   none
+}
+
+test "a swap of two hard links in the walk isn't followed, though it's cited as coming next" {
+  (linked, other) = (Thing { kind: :file, inode: 1 }, Thing { kind: :file, inode: 2 })
+  swap = Line {
+    number: 1,
+    earliest: 0,
+    latest: 3,
+    verb: :exchange,
+    kind: :file,
+    path: "a",
+    other: "c",
+  }
+
+  case = Case {
+    first: Map.of_pairs([("a", linked), ("b", other), ("c", linked)]),
+    log: [swap, Line { ..swap, number: 2, earliest: 3, verb: :rename, path: "b" }],
+    last: Map.of_pairs([
+      ("a", Thing { ..linked, inode: none }),
+      ("c", Thing { ..other, inode: none }),
+    ]),
+    origin: 0,
+  }
+
+  lines: List<Text> = [
+    "the starting survey has c",
+    "0..2: the walk",
+    "3..3: log line 1 (0 3 exchange a c) swaps a and c",
+    "3..3: log line 2 (3 3 rename b c) moves b to c",
+  ]
+
+  pasts = case.tally(false).pasts
+  expect doubt(case, pasts, "c", (0, 2), lines) == none
+  expect doubt(case, pasts, "c", (0, 2), lines[1..]) is not none
 }
