@@ -24,6 +24,10 @@ final = ["folder - e", *(f"file - {path}" for path in files)]
 assert check([], log, ["e", *files], final) == (0, ["legitimate"])
 assert check([], log, ["e", "d/0"], final) == (1, [f"not legitimate: {COUNT:,} omissions, 1 phantom, 0 repeats"])
 
+# A file is renamed again and again in one tick, and the log is backward.
+log = [f"0 1 rename {n} {n + 1}" for n in reversed(range(COUNT))]
+assert check(["file 1 0"], log, [COUNT], [f"file 1 {COUNT}"]) == (0, ["legitimate"])
+
 # Pairs of renames race, and only the inodes in the final tree say which won.
 pairs = range(COUNT // 2)
 start = [f"file {2 * n + side} {'ab'[side]}{n}" for n in pairs for side in (0, 1)]
