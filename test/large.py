@@ -1,6 +1,7 @@
 #!/usr/bin/env python3
 """Runs the built program on logs that are long, deep or badly tangled."""
 import os
+import random
 import subprocess
 
 COUNT = 200_000
@@ -24,9 +25,18 @@ final = ["folder - e", *(f"file - {path}" for path in files)]
 assert check([], log, ["e", *files], final) == (0, ["legitimate"])
 assert check([], log, ["e", "d/0"], final) == (1, [f"not legitimate: {COUNT:,} omissions, 1 phantom, 0 repeats"])
 
-# A file is renamed again and again in one tick, and the log is backward.
-log = [f"0 1 rename {n} {n + 1}" for n in reversed(range(COUNT))]
-assert check(["file 1 0"], log, [COUNT], [f"file 1 {COUNT}"]) == (0, ["legitimate"])
+# Each change needs the one before it, all in one tick. However they're listed, it takes one pass.
+CHAINS = [
+    (["file 1 {n}"], ["rename {n} {next}"]),
+    (["folder 1 {n}", "file 2 {n}/{n}"], ["rename {n} {next}", "rename {next}/{n} {next}/{next}"]),
+    (["file 1 {n}"], ["create folder d{n}", "rename {n} d{n}/x", "rename d{n}/x {next}", "delete d{n}"]),
+]
+for entries, calls in CHAINS:
+    links = COUNT // len(calls)
+    log = [f"0 1 {call}".format(n=n, next=n + 1) for n in range(links) for call in calls]
+    start, final = ([entry.format(n=n) for entry in entries] for n in (0, links))
+    for listed in [log, log[::-1], log[::2] + log[1::2], random.Random(1).sample(log, len(log))]:
+        assert check(start, listed, [line.split()[2] for line in final], final, "--effort", "0") == (0, ["legitimate"])
 
 # Pairs of renames race, and only the inodes in the final tree say which won.
 pairs = range(COUNT // 2)
