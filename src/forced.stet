@@ -1,5 +1,6 @@
 // Most tangles can have happened in only one way, however much their windows overlap: a folder is
 // made before its files, and emptied before it's deleted. This finds that order with no search.
+import ./agenda { Agenda }
 import ./changes { Action, Change }
 import ./linux
 import ./paths { PathId, Paths }
@@ -19,29 +20,27 @@ pub fn only_order(
   proved require tree.is_linked(paths) and linux.is_whole(paths, tree)
   claim paths.extends(old paths) and tree.is_linked(paths) and tree.is_like(old tree)
 
-  var effects = List<Effect>(), order = List<Step>(), left = tangle, waiting = Waiting {}
-  for step in left { waiting.count(paths, log[step.change].action, 1) }
-  loop {
+  var effects = List<Effect>(), order = List<Step>(), waiting = Waiting {}
+  var agenda = Agenda.new(tangle.size)
+  for step in tangle { waiting.count(paths, log[step.change].action, 1) }
+  while agenda.next() is some(at) {
     invariant paths.extends(old paths) and tree.is_linked(paths) and turns(old tree, effects, tree)
 
-    made = order.size
-    for step in replace(edit left, []) {
-      action = log[step.change].action
-      waiting.count(paths, action, -1)
-      if tree.obstacle(paths, action) is none and not waiting.may_precede(tree, paths, action) {
-        spec (middle, sooner_effects) = (tree, effects)
-        tree.apply(edit paths, action, edit effects)
-        proof turns_on(old tree, sooner_effects, middle, effects[sooner_effects.size..], tree)
-        order.push(step)
-      } else {
-        waiting.count(paths, action, 1)
-        left.push(step)
-      }
+    action = log[tangle[at].change].action
+    waiting.count(paths, action, -1)
+    if tree.obstacle(paths, action) is none and not waiting.may_precede(tree, paths, action) {
+      spec (middle, sooner_effects) = (tree, effects)
+      tree.apply(edit paths, action, edit effects)
+      proof turns_on(old tree, sooner_effects, middle, effects[sooner_effects.size..], tree)
+      order.push(tangle[at])
+      agenda.wake_related(paths, action)
+    } else {
+      waiting.count(paths, action, 1)
+      agenda.put_off(paths, at, action)
     }
-
-    if order.size == made { break }
   }
 
+  left = agenda.left().map(at => tangle[at])
   blocked =
     left.filter_map(step => (step.change, try tree.obstacle(paths, log[step.change].action)))
   tree.undo(paths, effects)
