@@ -74,3 +74,18 @@ assert check(["folder - d"], log, ["d", *files], final) == (
     ["no verdict: the log's changes overlap in too many ways to try them all"],
 )
 assert check(["folder - d"], log, ["d", *files], final, "--in-order") == (0, ["legitimate"])
+
+
+def races(time):
+    """Returns the files, the races and their undoing for 2^24 outcomes that nothing rules out till the end."""
+    pairs = [(n, side) for n in range(24) for side in "ab"]
+    files = [f"file {inode} {side}{n}" for inode, (n, side) in enumerate(pairs)]
+    log = [f"{time + n} {time + n} rename {side}{n} d/z{n}" for n, side in pairs]
+    return files, log + [f"{time + 200} {time + 200} delete d/z{n}" for n in range(24)]
+
+
+# The search has to give up in good time, even if it tries a large rename after each outcome.
+TOO_MANY = (3, ["no verdict: the log's changes overlap in too many ways to try them all"])
+start, log = races(0)
+rest = ["folder - d", "folder - e", *(f"file - e/{n}" for n in range(COUNT))]
+assert check(start + rest, log + ["100 101 rename e f", "100 101 delete f/never"], [], rest) == TOO_MANY
