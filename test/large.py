@@ -84,8 +84,20 @@ def races(time):
     return files, log + [f"{time + 200} {time + 200} delete d/z{n}" for n in range(24)]
 
 
-# The search has to give up in good time, even if it tries a large rename after each outcome.
+# The search has to give up in good time, whatever large job it repeats for each outcome.
 TOO_MANY = (3, ["no verdict: the log's changes overlap in too many ways to try them all"])
-start, log = races(0)
-rest = ["folder - d", "folder - e", *(f"file - e/{n}" for n in range(COUNT))]
-assert check(start + rest, log + ["100 101 rename e f", "100 101 delete f/never"], [], rest) == TOO_MANY
+start, log = races(COUNT)
+tree = ["folder - d", "folder - e", *(f"file - e/{n}" for n in range(COUNT))]
+soon = f"{COUNT + 100} {COUNT + 101}"
+for job in [
+    [f"{soon} rename e f", f"{soon} delete f/never"],  # a tangle that fails
+    [f"{soon} rename e f", f"{soon} delete f/0"],  # one that has a single order
+    [f"{soon} exchange e d", f"{soon} exchange d e"],  # one that has to be searched
+    [f"{soon} create file e/x{n}" for n in range(COUNT)],  # many plain changes
+]:
+    assert check(start + tree, log + job, [], tree, "--effort", "40000000") == TOO_MANY, job[:2]
+
+# Here the races end a long tangle, which is compared with the final tree after each outcome.
+files = [f"d/{n}" for n in range(COUNT)]
+job = [f"0 {COUNT + 100} create folder d", *(f"{n} {n} create file {path}" for n, path in enumerate(files))]
+assert check(start, log + job, [], ["folder - d", *(f"file - {path}" for path in files)], "--effort", "40000000") == TOO_MANY
