@@ -38,6 +38,7 @@ data Frame {
   first_effect: Size = 0,
   effects_end: Size = 0,
   made_before: Size = 0,
+  tangle_work: Size = 0,      // how many moves and effects the route has had in this tangle
   replay: ProofOnly<Replay>,  // all that the route has done up to here
 }
 
@@ -306,12 +307,14 @@ fn Search.move(edit self, edit paths: Paths, choice: Choice) -> Bool {
   @explored.moves.push((@current().state, state))
   @explored.trips = proof_only(@explored.trips + [replay])
   tangle = if choice.next.partway is none { choice.next.tangle - 1 } else { choice.next.tangle }
+  work_before = if @current().tangle == tangle { @current().tangle_work } else { 0 }
   @route.push(Frame {
     state,
     tangle,
     first_effect,
     effects_end: @explored.effects.size,
     made_before,
+    tangle_work: work_before + 1 + (@explored.effects.size - first_effect),
     replay: proof_only(replay),
   })
 
@@ -330,16 +333,24 @@ fn Search.expand(edit self, edit paths: Paths, at: Position) {
   if at.tangle == @tangles_begun {
     @tangles_begun += 1
     @current().is_free = true
-  } else if at.partway is none {
-    @effort.spend(@tangles.get(at.tangle)?.size else paths.count())
   }
 
+  effects_before = @tree.effects_made
   choices = @choices(edit paths, at) catch Unexplained(why) {
     @note_dead_end(at, why)
-    return
+    []
   }
 
   @current().untried = choices
+
+  // To begin a tangle, the search looks over what the last one did, and then tries this one out.
+  if at.partway is none and not @current().is_free {
+    @effort.spend(
+      @current().tangle_work / effort.looks_per_unit
+        + (@tangles.get(at.tangle)?.size else paths.count())
+        + (@tree.effects_made - effects_before)
+    )
+  }
 }
 
 // The last choice is tried first.

@@ -34,6 +34,7 @@ pub type Fingerprint = (u64, u64)
 pub type Tree {
   slots: SideTable<PathId, Slot>,  // A path that's past the end doesn't exist.
   pub readonly fingerprint: Fingerprint = (0, 0),
+  pub readonly effects_made: Size = 0,  // including those that were undone, and their undoing
   // These are random, since anyone who knew them could solve for two trees with one fingerprint.
   seeds: (u64, u64),
 }
@@ -449,6 +450,7 @@ fn Tree.make(edit self, paths: Paths, effect: Effect) {
     @entry(path) == if path == effect.path { effect.after() } else { (old self).entry(path) }
   }
 
+  @effects_made += 1
   @slots.items.grow_to(paths.count(), Slot {})
   @fingerprint = (@fingerprint.0 ^ hash(@seeds.0, effect), @fingerprint.1 ^ hash(@seeds.1, effect))
   (path, parent) = (effect.path, paths.parent(effect.path))
