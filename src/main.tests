@@ -217,6 +217,17 @@ test "the timeline says when each path certainly and possibly existed" with scen
   })
 }
 
+test "the timeline takes the same options as a check" with scenarios {
+  with_tree(() => {
+    write_file("start", "file 1 a\nfile 2 b")
+    write_file("log", "0 9 rename a z\n1 2 rename b z")
+    write_file("final", "file - z")
+    expect run_command("timeline start log final").stdout.contains("z certain 10..\n")
+    expect run_command("timeline --in-order start log final").stdout.contains("z certain 3..\n")
+    expect run_command("timeline --effort 0 start log final").exit_code == 3
+  })
+}
+
 test "the findings are the model's, and those that differ from the start cite the log" (
   seed: u64,
   is_in_order: Bool,
@@ -283,6 +294,8 @@ test "a path that might have existed is no phantom, even if it's reported too so
       }
 
     expect checked("", "7 8 create file a", "begin 1\n7 a\nend 9", "file 1 a") == legitimate
+    expect checked("", "7 8 create file a", "begin 1\n7 a\n6 a\nend 9", "file 1 a").stdout
+      .contains("report line 3, at 6, but can only have existed later")
   })
 }
 

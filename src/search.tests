@@ -52,6 +52,17 @@ test "the tightest of several changes in a folder narrows the folder's times" {
   expect drawn("folder 1 d\nfile 2 d/a\nfile 3 d/b", gone, "file 3 c", ["d"]) == ["###??."]
 }
 
+test "a change narrows a folder's times, or waits for its rename, from any depth below it" {
+  depth = each(0..12)
+  file = "/s".repeat(depth) + "/x"
+  in_d = List.filled_by(depth + 1, level => "folder - d{"/s".repeat(level)}\n").join("")
+  in_e = in_d.replace(" d", " e")
+  expect drawn(in_d, "0 5 rename d e\n3 3 create file d{file}", in_e + "file - e{file}", ["d", "e"])
+    == ["###???", "...???"]
+  expect drawn(in_d, "2 2 create file e{file}\n1 5 rename d e", in_e + "file - e{file}", ["d", "e"])
+    == ["#??...", ".??###"]
+}
+
 test "a path that only another order would make is possible" {
   log = "1 2 rename a b\n1 2 rename b a\n1 2 create file a/x"
   expect drawn("folder 1 a", log, "folder 1 a\nfile 2 a/x", ["b/x"]) == [".??..."]

@@ -74,3 +74,4 @@ def check_moving_file(tree, places, crowded):
 check_moving_file("between", ["a", "z"], crowded=".")
 check_moving_file("at-top", [".", "."], crowded=".")
 check_moving_file("below", ["d", "d"], crowded="d")
+check_moving_file("far-below", ["d/e/f", "d/e/f"], crowded="d/e/f")
