@@ -145,6 +145,11 @@ test "a log that can't have happened, or that leaves another tree, has no histor
   expect drawn("file 1 a", "", each("", "file 2 a", "file 1 a\nfile 2 b"), []) fails :differs(_)
 }
 
+test "the reason for no verdict is that of the order that got furthest" {
+  log = "1 2 rename a z\n1 2 rename b z\n5 5 delete never"
+  expect drawn("file 1 a\nfile 2 b", log, each("file 1 z", "file 2 z"), []) fails :impossible(2, _)
+}
+
 test "every path's timeline is the model's" (seed: u64, is_in_order: Bool) {
   set_time_limit(120s)
   var rng = random.new(seed)
