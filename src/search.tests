@@ -169,3 +169,19 @@ test "every path's timeline is the model's" (seed: u64, is_in_order: Bool) {
     }
   }
 }
+
+test "when one thing spoils a log, the reason for no verdict names that and nothing else" (
+  seed: u64,
+) {
+  set_time_limit(120s)
+  var rng = random.new(seed)
+  for _ in 0..20 {
+    case = model.random_case(edit rng)
+    if case.tally(false).pasts.is_empty() { continue }
+    (first, last) = (model.survey_text(case.first), model.survey_text(case.last))
+    time = case.origin + rng.below(model.instants)
+    impossible = "{time} {time} delete never\n" + case.log_text()
+    expect drawn(first, impossible, last, []) fails :impossible(0, _)
+    expect drawn(first, case.log_text(), last + "file - unlogged", []) fails :differs([_])
+  }
+}
