@@ -39,7 +39,7 @@
 - `./a//b/` and `a/b` are one path. An absolute path, or one with `..`, is bad input.
 - A report with no `end` line, or with a time outside the walk, is bad input.
 - A survey enters mounted file systems, and doesn't record devices.
-- When several orders fail, the reason for no verdict is that of the one that got furthest, and it
-  may list only the first differences.
+- When several orders fail, the reason for no verdict is that of the one that got furthest, and of
+  those, the one with the fewest differences. It may list only the first differences.
 - The evidence follows a path back through at most ten changes, and says where it stopped. Changes
   to a path that overlap count as one. A rename that didn't bring a phantom counts too.

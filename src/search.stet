@@ -468,6 +468,8 @@ fn Search.require_none(self, differing: [PathId]) {
 }
 
 fn Search.note_dead_end(edit self, at: Position, take why: Unexplained) {
-  depth: (Int, Int) = (at.tangle, at.partway?.taken_count() else 0)
-  if depth >= @dead_end_depth { (@dead_end, @dead_end_depth) = (why, depth) }
+  // An order that differs from the last survey stops short of the tangle, by each difference.
+  progress: Int = if why is :differs(all) { -all.size } else { at.partway?.taken_count() else 0 }
+  depth: (Int, Int) = (at.tangle, progress)
+  if @dead_end is none or depth >= @dead_end_depth { (@dead_end, @dead_end_depth) = (why, depth) }
 }
