@@ -67,7 +67,7 @@ pub fn remarks(histories: Histories, report: Report) -> List<Remark> {
     timeline = histories.timeline(path)
     if timeline.during(report.walk) != :possible { continue }
     if sightings.size > 1 { found.push(:seen_again(path, sightings)) }
-    first = sightings.min_by(each => each.time) else continue
+    first = sightings.min_by(each => each.time) else panic("a path in the report has a sighting")
     if timeline.during(Period { begin: report.walk.begin, end: first.time }) == :impossible {
       found.push(:too_soon(path, first))
     }
