@@ -1,6 +1,16 @@
 # Notes
 
 ## Open questions about the spec
+- **Does the lab make hard links while it logs?** If so, rule 2 can break. The log has no line for
+  `link`, and two entries count as one file only if START gives them the same inode. So after
+  `link a b` (logged as `create file b`), `rename a b` is taken to move `a`, though Linux leaves it.
+  That usually means no verdict, but if `rename c a` follows, a walker that saw `a` in between is
+  blamed for a phantom. Doubting every such rename would excuse real phantoms. The alternative is a
+  `link FROM TO` line. For now the lab has to leave such a rename out of the log.
+- **Must every log that explains the final tree get a verdict?** Some don't, since the search has a
+  limit. Races multiply while their outcomes differ, even on separate names and at separate times.
+  Twenty copies of `rename a z` racing `rename b z` reach the limit, if the final inodes don't say
+  who won. The alternative is a search that keeps unrelated paths apart, which is a redesign.
 - **Is the log in order?** The spec gives a change only its earliest and latest times. So the order
   of the lines means nothing, and every order that the times allow counts. `--in-order` is for a lab
   that knows more.
@@ -15,7 +25,13 @@
 - **Does the evidence have to show why another order of overlapping changes is impossible?** That
   can take the whole log. So it names each change that decides the path in any order that counts,
   and those whose times bound theirs. If the cited changes overlap and nothing touches the path
-  later, it also quotes the final survey. A change that only rules out an order isn't named.
+  later, it also quotes the final survey. A change that only rules out an order isn't named. So if
+  `rename a z` races `rename b z`, and a later `rename z y` and y's final inode show which came
+  first, the evidence about `a` uses that order without saying why.
+- **Does the evidence have to go all the way back to START?** A folder may be renamed thousands of
+  times, with a finding for each file in it. So the evidence follows a path back through at most ten
+  changes, and says where it stopped. Changes to a path that overlap count as one. A rename that
+  didn't bring a phantom counts too.
 
 ## Rules that must always hold
 1. A path that certainly existed, untouched, throughout the walk has to be reported exactly once, or
@@ -41,5 +57,3 @@
 - A survey enters mounted file systems, and doesn't record devices.
 - When several orders fail, the reason for no verdict is that of the one that got furthest, and of
   those, the one with the fewest differences. It may list only the first differences.
-- The evidence follows a path back through at most ten changes, and says where it stopped. Changes
-  to a path that overlap count as one. A rename that didn't bring a phantom counts too.

@@ -58,15 +58,21 @@ rules apply: a rename may replace its target, and only an empty folder can be de
 has to match in its paths, kinds and known inodes, which gives away a file that was replaced without
 being logged. Changes that weren't logged and that leave no such trace can't be noticed.
 
+Two paths are only known to be hard links to one file if START gives them the same inode. A rename
+between any other two links does nothing on Linux, but is taken as a move. So leave it out of the
+log, or the walker may be blamed for a phantom that was really there.
+
 ## Changes that overlap
 
 The log's lines may be in any order, so several writers' logs can just be joined. Every order that
 fits the times, obeys Linux's rules and ends in the final tree counts, and a walker is only blamed for
 what holds in all of them.
 
-If many overlapping changes reuse the same names, there can be too many orders to try. The search
-then stops, after about a gigabyte, with no verdict. `--effort N` moves that limit. If the lines are
-in the true order, say so with `--in-order`, which needs no search and makes the verdict stricter.
+There can be too many orders to try, if many overlapping changes reuse the same names, or if some
+twenty races are undecided at once. A race is undecided while its orders leave different trees that
+may each still match FINAL. The search then stops, after a gigabyte or so, with no verdict.
+`--effort N` moves that limit. If the lines are in the true order, say so with `--in-order`, which
+needs no search and makes the verdict stricter.
 
 A million files and a million changes take about 6 s and 1 GB. A rename of a folder costs time and
 memory for each path below it.
@@ -93,8 +99,8 @@ Proved, of the timelines and the verdict:
 - A path is neither certain nor impossible during the window of any change on those routes that
   brings it, takes it away or gives it another kind or inode, however far below a renamed folder it
   is. It's only tested that a replacement counts too when neither inode is known. Working out the
-  windows is only tested, except that `--in-order` never rules out a time that a change can really
-  have had.
+  windows is only tested, except for the first step under `--in-order`, which never rules out a time
+  that a change can really have had. That the search keeps those times is only tested.
 - Until a change that was found to touch a path may take effect, the path is as START has it.
   Between such changes, it's certain just if a count says that all of a sample of the routes have
   it, and impossible just if it says that none has. The sample takes every step that any of the
@@ -102,7 +108,8 @@ Proved, of the timelines and the verdict:
   argued in src/sample.stet, and tested.
 - Given each path's timeline and how often it was reported, the findings are exactly the breaches of
   the promise. Nothing that was possible at some instant of the walk is called a phantom, and only
-  what was certain at every instant is called an omission or a repeat.
+  what was certain at every instant is called an omission or a repeat. That `check` asks about every
+  path in its files is only tested.
 - Unless it can't read its input or write its output, `check` exits with 3 if the search has no
   answer, and otherwise with 0 if there are no findings and 1 if there are some.
 - The program changes no file.
@@ -127,6 +134,8 @@ Only tested:
 - The evidence. On those random logs, a reader takes the printed lines and follows the path back in
   each of the model's orders. Each line has to be true, and each change that decides the path has to
   be cited, up to the limit of ten. The reader doesn't ask why other orders are impossible.
-- Reading the files, the notes, and the wording of the output.
+- Reading the files, the notes, the reason for no verdict, and the wording of the output.
+- That the evidence doesn't grow with the rest of the log, and that the search gives up in good
+  time.
 - Surveying. The scripts in test/ try real trees, a real walk that four threads race with, and large
   logs.
