@@ -299,6 +299,20 @@ test "a path that might have existed is no phantom, even if it's reported too so
   })
 }
 
+test "a rename between two names of one file leaves both, even if its inode isn't known"
+    with scenarios {
+  with_tree(() => {
+    (first, made) = each(
+      ("file 1 a\nfile 2 c", ""),
+      ("file - a\nfile - c", ""),
+      ("file 2 c", "1 2 create file a\n"),
+    )
+    log = made + "10 11 link a b\n20 21 rename a b\n50 51 rename c a"
+    expect checked(first, log, "begin 30\n31 a\n32 b\n33 c\nend 40", "file 2 a\nfile 1 b")
+      == legitimate
+  })
+}
+
 // Three folders, one of which has a file for each inode.
 fn files_in(folder: Str, inodes: [u64]) -> Text {
   "folder - a\nfolder - b\nfolder - c\n"
