@@ -6,9 +6,11 @@ import random
 pub const instants = 6
 
 pub type Kind = file | folder | link | pipe | socket | device
-pub data Thing { kind: Kind, inode: u64? }
+
+// Names of one file have equal Things. Where there's no inode, `origin` keeps two files apart.
+pub data Thing { kind: Kind, inode: u64?, origin: Text = "" }
 pub type World = Map<Text, Thing>
-pub type Verb = create | delete | rename | exchange
+pub type Verb = create | delete | rename | exchange | link
 
 pub data Line {
   number: Int = 0,
@@ -38,8 +40,7 @@ fn has_children(world: World, path: Str) -> Bool {
 
 pub fn does_nothing(world: World, line: Line) -> Bool {
   thing = world.get(line.path) else return false
-  is_hard_link =
-    not thing.is_folder() and thing.inode is not none and world.get(line.other) == some(thing)
+  is_hard_link = not thing.is_folder() and world.get(line.other) == some(thing)
   line.verb is :rename | :exchange and (line.path == line.other or is_hard_link)
 }
 
@@ -49,6 +50,10 @@ fn is_allowed(world: World, line: Line) -> Bool {
 
   thing = world.get(path) else return false
   if verb == :delete { return not has_children(world, path) }
+  if verb == :link {
+    return not thing.is_folder() and has_folder_for(world, other) and not world.has(other)
+  }
+
   if does_nothing(world, line) { return true }
   if is_within(path, other) or is_within(other, path) { return false }
   replaced = world.get(other) else return verb == :rename and has_folder_for(world, other)
@@ -63,6 +68,7 @@ fn changed(world: World, line: Line) -> World {
   for each, thing in world {
     if is_within(each, path) {
       if verb != :delete { next[other + each[path.size..]] = thing }
+      if verb == :link { next[each] = thing }
     } else if verb is :rename | :exchange and is_within(each, other) {
       if verb == :exchange { next[path + each[other.size..]] = thing }
     } else {
@@ -70,7 +76,9 @@ fn changed(world: World, line: Line) -> World {
     }
   }
 
-  if verb == :create { next[path] = Thing { kind: line.kind, inode: none } }
+  if verb == :create {
+    next[path] = Thing { kind: line.kind, inode: none, origin: "line {line.number}" }
+  }
 
   next
 }
@@ -81,6 +89,7 @@ pub data Past { worlds: List<World>, made: List<(Int, Line)> }
 // Whether the change at this position brings the path, takes it away or replaces it.
 pub fn Past.touches(self, index: Int, path: Str) -> Bool {
   line = @made[index].1
+  if line.verb == :link { return path == line.other }
   is_named =
     is_within(path, line.path) or (line.verb is :rename | :exchange and is_within(path, line.other))
   is_named
@@ -114,8 +123,10 @@ fn Tally.add(edit self, past: Past) {
 }
 
 fn is_match(world: World, found: World) -> Bool {
+  var inodes = Map<Thing, u64>()
   world.size == found.size and world.all((path, thing) => {
     other = found.get(path) else return false
+    if other.inode is some(inode) and inodes.get_or_insert(thing, inode) != inode { return false }
     thing.kind == other.kind
       and (thing.inode == other.inode or thing.inode is none or other.inode is none)
   })
@@ -160,7 +171,7 @@ fn random_kind(edit rng: random.Rng, folders_in_six: Int) -> Kind {
 }
 
 fn random_line(edit rng: random.Rng, world: World, time: Int, blur: Int) -> Line {
-  verb = [Verb.create, :create, :delete, :rename, :exchange][rng.below(5)]
+  verb = [Verb.create, :create, :delete, :rename, :exchange, :link][rng.below(6)]
   kind = random_kind(edit rng, 3)
   for tries in 0..100 {
     line = Line {
@@ -172,10 +183,28 @@ fn random_line(edit rng: random.Rng, world: World, time: Int, blur: Int) -> Line
       other: names[rng.below(names.size)],
     }
 
-    if is_allowed(world, line) and (tries > 20 or not does_nothing(world, line)) { return line }
+    is_dull = line.path == line.other and does_nothing(world, line)
+    if is_allowed(world, line) and (tries > 20 or not is_dull) { return line }
   }
 
   random_line(edit rng, world, time, blur)
+}
+
+// Surveys the tree. The inodes that the log can't know may be left out, and one may be wrong.
+fn random_survey(edit rng: random.Rng, world: World) -> World {
+  (hides_all, shows_all) = (rng.below(3) == 0, rng.below(2) == 0)
+  var found = Map<Text, Thing>(), inodes = Map<Thing, u64>()
+  for name, thing in world {
+    var inode = thing.inode
+    if inode is none and (shows_all or rng.below(2) == 0) {
+      inode = inodes.get_or_insert(thing, u64(rng.below(8)))
+      if rng.below(8) == 0 { inode = u64(rng.below(8)) }
+    }
+
+    found[name] = Thing { kind: thing.kind, inode: if hides_all { none } else { inode } }
+  }
+
+  found
 }
 
 // Makes real changes, and blurs their times. Some cases are then spoiled, and some are shuffled.
@@ -185,30 +214,26 @@ pub fn random_case(edit rng: random.Rng) -> Case {
   var first = Map<Text, Thing>()
   for name in names {
     if has_folder_for(first, name) and rng.below(3) > 0 {
-      inode: u64? = if rng.below(8) == 0 {
+      inode: u64? = if rng.below(4) == 0 {
         none
       } else {
         shared_bits ^ (u64(rng.below(8)) << shift)
       }
 
-      first[name] = Thing { kind: random_kind(edit rng, 4), inode }
+      origin: Text = if inode is none { name } else { "" }
+      first[name] = Thing { kind: random_kind(edit rng, 4), inode, origin }
     }
   }
 
   var world = first, log = List<Line>()
   blur = 1 + rng.below(3)
   for time in List.filled_by(rng.below(7), _ => 1 + rng.below(instants - 2)).sorted() {
-    line = random_line(edit rng, world, time, blur)
+    line = Line { ..random_line(edit rng, world, time, blur), number: log.size + 1 }
     world = changed(world, line)
     log.push(line)
   }
 
-  if rng.below(3) == 0 {
-    for name in world.keys() {
-      world[name] = Thing { ..world.get(name) else panic("it's a key"), inode: none }
-    }
-  }
-
+  last = random_survey(edit rng, world)
   if log.size > 0 and rng.below(5) == 0 {
     (spoiled, time) = (rng.below(log.size), rng.below(instants))
     if rng.below(2) == 0 {
@@ -227,7 +252,7 @@ pub fn random_case(edit rng: random.Rng) -> Case {
   if rng.below(3) == 0 { rng.shuffle(edit log) }
   for index, edit line in log { line.number = index + 1 }
   origins = [0, -3, 1_800_000_000_000_000_000, Int.min_value(), Int.max_value() - instants + 1]
-  Case { first, log, last: world, origin: origins[rng.below(origins.size)] }
+  Case { first, log, last, origin: origins[rng.below(origins.size)] }
 }
 
 pub fn survey_text(world: World) -> Text {
@@ -243,7 +268,7 @@ pub fn Line.text(self, origin: Int) -> Text {
   "{origin + @earliest} {origin + @latest} " + match @verb {
     :create => "create {@kind.name} {@path}\n"
     :delete => "delete {@path}\n"
-    :rename | :exchange => "{@verb.name} {@path} {@other}\n"
+    :rename | :exchange | :link => "{@verb.name} {@path} {@other}\n"
   }
 }
 

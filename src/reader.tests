@@ -60,7 +60,13 @@ fn read_deed(case: Case, times: Str, number: Int, words: [Str]) -> Deed {
   match words {
     ["limits", "that", "time"] => {}
     [verb, path] => {
-      need(verb == "{line.verb.name}s" and path == line.path, "line {number} is misquoted")
+      is_quoted = if line.verb == :link {
+        verb == "creates" and path == line.other
+      } else {
+        verb == "{line.verb.name}s" and path == line.path
+      }
+
+      need(is_quoted, "line {number} is misquoted")
       paths = [path]
     }
     [verb, from, _, to] => {

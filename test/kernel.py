@@ -41,6 +41,10 @@ def exchange(one, other):
         raise OSError(ctypes.get_errno(), "renameat2")
 
 
+def link(source, path):
+    os.link(source, path, follow_symlinks=False)
+
+
 def run(*words):
     return subprocess.run([os.environ["PROGRAM"], *words], capture_output=True, text=True)
 
@@ -61,14 +65,20 @@ CALLS = [
     ("delete", delete, 1),
     ("rename", os.rename, 2),
     ("exchange", exchange, 2),
+    ("link", link, 2),
 ]
 
-for action, call, count in CALLS:
+# Either START shows the hard link by its inode, or it has no inodes and the log makes the link.
+for (action, call, count), is_link_logged in itertools.product(CALLS, [False, True]):
     for names in itertools.product(THERE + NOT_THERE, repeat=count):
         line = f"5 5 {action} {' '.join(names)}"
         make_tree()
-        save("start", run("survey", "tree").stdout)
-        save("log", line)
+        start = run("survey", "tree").stdout
+        if is_link_logged:
+            rows = [row.split() for row in start.splitlines()]
+            start = "".join(f"{kind} - {path}\n" for kind, _, path in rows if path != "hard")
+        save("start", start)
+        save("log", line + "\n1 1 link file hard" * is_link_logged)
         before = inodes()
         try:
             call(*[f"tree/{name}" for name in names])
@@ -80,10 +90,14 @@ for action, call, count in CALLS:
         # A path is touched just if it now names another inode, or none.
         after, expected = inodes(), []
         for path in sorted(before | after):
+            since = ""
+            if is_link_logged and path == "hard":
+                expected.append("hard possible 1..1 (log line 2)")
+                since = "2"
             if before.get(path) == after.get(path):
-                expected.append(f"{path} certain ..")
+                expected.append(f"{path} certain {since}..")
                 continue
-            expected += [f"{path} certain ..4"] * (path in before)
+            expected += [f"{path} certain {since}..4"] * (path in before)
             expected.append(f"{path} possible 5..5 (log line 1)")
             expected += [f"{path} certain 6.."] * (path in after)
         result = run("timeline", "start", "log", "tree")

@@ -38,6 +38,7 @@ CALLS = {
     "delete": os.remove,
     "rename": os.rename,
     "exchange": exchange,
+    "link": lambda source, path: os.link(source, path, follow_symlinks=False),
 }
 
 
@@ -48,12 +49,12 @@ def write(number, log, halfway):
         if count == CHANGES_EACH // 2:
             halfway.set()
         if rng.random() < 0.7:
-            action = rng.choice(["create file", "create link", "delete", "rename", "exchange"])
+            action = rng.choice(["create file", "create link", "delete", "rename", "exchange", "link"])
             names = [f"busy/{rng.randrange(8)}" for _ in range(2)]
         else:
             action = rng.choice(list(CALLS))
             names = ["/".join([f"own{number}"] + rng.choices("abc", k=rng.randint(1, 2))) for _ in range(2)]
-        names = names[: 2 if action in ("rename", "exchange") else 1]
+        names = names[: 2 if action in ("rename", "exchange", "link") else 1]
         earliest = now()
         try:
             with guard(names[0]):
