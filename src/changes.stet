@@ -1,11 +1,11 @@
 // The log of what was done to the tree.
 import ./lines { BadRecord }
 import ./paths { PathId, Paths }
-import ./survey { Kind, parse_entry_path, parse_kind }
+import ./survey { Entry, parse_entry_path, parse_kind }
 
 // Each is one system call that succeeded. An exchange is a rename with RENAME_EXCHANGE.
 pub type Action =
-  | create(Kind, PathId)
+  | create(Entry, PathId)
   | delete(PathId)
   | rename(from: PathId, to: PathId)
   | exchange(PathId, PathId)
@@ -29,6 +29,12 @@ pub fn Action.destinations(self) -> List<PathId> {
 // The change took effect at one instant from `earliest` to `latest`, both included.
 pub data Change { line: Int, earliest: Int, latest: Int, action: Action } where earliest <= latest
 
+// Returns the change as if it were on line 0, so that lines which say the same give equal results.
+pub fn Change.unnumbered(self) -> Change {
+  :create(entry, path) = @action else return Change { ..self, line: 0 }
+  Change { ..self, line: 0, action: :create(Entry { ..entry, inode: :created(0) }, path) }
+}
+
 pub fn parse_time(field: [u8]) -> Int {
   field.to_int() else fail BadRecord { problem: "a time is a whole number that fits in 64 bits" }
 }
@@ -46,15 +52,19 @@ pub fn parse(edit paths: Paths, input: [u8]) -> List<Change> {
       fail BadRecord { problem: "the earliest time is after the latest" }
     }
 
-    log.push(Change { line, earliest, latest, action: parse_action(edit paths, verb, fields[3..]) })
+    action = parse_action(edit paths, line, verb, fields[3..])
+    log.push(Change { line, earliest, latest, action })
   })
 
   log
 }
 
-fn parse_action(edit paths: Paths, verb: [u8], operands: [[u8]]) -> Action {
+fn parse_action(edit paths: Paths, line: Int, verb: [u8], operands: [[u8]]) -> Action {
   match (verb.utf8() else "", operands) {
-    ("create", [kind, path]) => :create(parse_kind(kind), parse_entry_path(edit paths, path))
+    ("create", [kind, path]) => {
+      entry = Entry { kind: parse_kind(kind), inode: :created(line) }
+      :create(entry, parse_entry_path(edit paths, path))
+    }
     ("delete", [path]) => :delete(parse_entry_path(edit paths, path))
     ("rename", [from, to]) =>
       :rename(parse_entry_path(edit paths, from), parse_entry_path(edit paths, to))
@@ -67,7 +77,7 @@ fn parse_action(edit paths: Paths, verb: [u8], operands: [[u8]]) -> Action {
 // Returns the change as the log has it.
 pub fn Change.text(self, paths: Paths) -> Text {
   action = match @action {
-    :create(kind, path) => "create {kind.name} {paths.text(path)}"
+    :create(entry, path) => "create {entry.kind.name} {paths.text(path)}"
     :delete(path) => "delete {paths.text(path)}"
     :rename(from, to) => "rename {paths.text(from)} {paths.text(to)}"
     :exchange(one, other) => "exchange {paths.text(one)} {paths.text(other)}"

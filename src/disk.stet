@@ -50,7 +50,7 @@ fn take_pass(edit paths: Paths, folder: io.Folder) -> Pass {
       metadata = file_trees.metadata_of(found) else fail file_trees.error_at(found, :changed)
       kind = kind_of(metadata.kind) else fail file_trees.error_at(found, :unsupported)
       path = paths.add(found.relative_path)
-      pass.survey[path] = Entry { kind, inode: u64.wrap(metadata.inode) }
+      pass.survey[path] = Entry { kind, inode: :known(u64.wrap(metadata.inode)) }
       if kind == :folder { pass.folder_times[path] = metadata.changed }
     }
 

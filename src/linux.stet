@@ -45,7 +45,7 @@ pub spec fn is_whole(paths: Paths, tree: Tree) -> Bool {
 pub spec fn leaves(paths: Paths, before: Tree, action: Action, after: Tree) -> Bool {
   opaque
   match action {
-    :create(kind, path) => sets(before, path, Entry { kind }, after)
+    :create(entry, path) => sets(before, path, entry, after)
     :delete(path) => sets(before, path, none, after)
     :rename(from, to) | :exchange(from, to) if is_one_file(before, from, to) =>
       after.is_like(before)
@@ -69,12 +69,11 @@ spec fn sets(before: Tree, path: PathId, entry: Entry?, after: Tree) -> Bool {
   }
 }
 
-// Whether they're one path, or are known to be hard links to one file.
+// Whether they're one path, or are hard links to one file.
 pub spec fn is_one_file(tree: Tree, one: PathId, other: PathId) -> Bool {
   one == other
     or (tree.entry(one) is some(entry)
       and entry.kind != :folder
-      and entry.inode is not none
       and tree.entry(other) == some(entry))
 }
 

@@ -5,7 +5,7 @@
 // is explored once.
 part search_proofs
 
-import ./changes { Action, Change }
+import ./changes { Change }
 import ./effort { Effort, Exhausted }
 import ./forced
 import ./history { Explored, Histories, Taken }
@@ -427,11 +427,11 @@ fn Search.safe_to_take_first(
 // Returns the ready steps that have no obstacle, and fails if there's none. Of several lines that
 // say the same, it makes no difference which comes first, so it returns only one.
 fn Search.allowed(self, paths: Paths, steps: Tangle, ready: [Size]) -> List<Size> {
-  var allowed = List<Size>(), seen = Set<(Int, Int, Action)>(), blocked: Unexplained? = none
+  var allowed = List<Size>(), seen = Set<Change>(), blocked: Unexplained? = none
   for chosen in ready {
-    Change { earliest, latest, action, .. } = @log[steps[chosen].change]
-    if not seen.add((earliest, latest, action)) { continue }
-    match @tree.obstacle(paths, action) {
+    change = @log[steps[chosen].change]
+    if not seen.add(change.unnumbered()) { continue }
+    match @tree.obstacle(paths, change.action) {
       none => allowed.push(chosen)
       some(obstacle) => if blocked is none { blocked = :impossible(steps[chosen].change, obstacle) }
     }

@@ -4,14 +4,24 @@ import ./paths { PathId, Paths, top }
 
 pub type Kind = file | folder | link | pipe | socket | device
 
-// The inode number shows whether a file was replaced by another. It's none if it isn't known.
-pub data Entry { kind: Kind, inode: u64? = none }
+// Which file an entry is. One whose number isn't known goes by the line that brought it in.
+pub type Inode =
+  | known(u64)
+  | listed(line: Int)   // in a survey, with `-`
+  | created(line: Int)  // by the log
+
+pub fn Inode.number(self) -> u64? {
+  if self is :known(number) { number } else { none }
+}
+
+// Equal entries that aren't folders are names of one file.
+pub data Entry { kind: Kind, inode: Inode }
 
 // The top of the tree isn't listed.
 pub type Survey = Map<PathId, Entry>
 
 pub fn line_for(paths: Paths, path: PathId, entry: Entry) -> Text {
-  inode = if entry.inode is some(number) { "{number}" } else { "-" }
+  inode = if entry.inode is :known(number) { "{number}" } else { "-" }
   "{entry.kind.name} {inode} {paths.text(path)}"
 }
 
@@ -30,17 +40,18 @@ pub fn parse_entry_path(edit paths: Paths, field: [u8]) -> PathId {
   path
 }
 
-fn parse_inode(field: [u8]) -> u64? {
-  if field == "-".bytes { return none }
-  some(field.to_u64() else fail BadRecord { problem: "an inode is a number, or - if it's unknown" })
+fn parse_inode(line: Int, field: [u8]) -> Inode {
+  if field == "-".bytes { return :listed(line) }
+  :known(field.to_u64()
+    else fail BadRecord { problem: "an inode is a number, or - if it's unknown" })
 }
 
 // Reads lines of `KIND INODE PATH`, in any order.
 pub fn parse(edit paths: Paths, input: [u8]) -> Survey {
   var survey = Map<PathId, Entry>()
-  lines.each_record(input, (_, fields) => {
+  lines.each_record(input, (line, fields) => {
     [kind, inode, name] = fields else fail BadRecord { problem: "expected KIND INODE PATH" }
-    entry = Entry { kind: parse_kind(kind), inode: parse_inode(inode) }
+    entry = Entry { kind: parse_kind(kind), inode: parse_inode(line, inode) }
     path = parse_entry_path(edit paths, name)
     if survey.has(path) {
       fail BadRecord { problem: "{paths.text(path)} is listed twice" }

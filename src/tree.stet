@@ -76,7 +76,7 @@ pub fn Tree.new(paths: Paths, survey: Survey) -> Tree {
   claim result.is_linked(paths) and linux.is_whole(paths, result) and result.holds(survey)
 
   var tree = Tree { slots: SideTable.new(), seeds: (random_seed(), random_seed()) }
-  tree.slots.push(Slot { entry: Entry { kind: :folder } })
+  tree.slots.push(Slot { entry: Entry { kind: :folder, inode: :listed(0) } })
   for path, entry in survey {
     invariant every each: PathId {
       each == top or tree.entry(each) == if _rest.has(each) { none } else { survey.get(each) }
@@ -184,7 +184,7 @@ fn Tree.plan(self, edit paths: Paths, action: Action, edit effects: List<Effect>
 
   spec first = effects.size
   match action {
-    :create(kind, path) => effects.push(Effect { path, entry: Entry { kind }, arrives: true })
+    :create(entry, path) => effects.push(Effect { path, entry, arrives: true })
     :delete(path) => @plan_leaving(path, edit effects)
     :rename(from, to) => if not @is_same_file(from, to) {
       @plan_leaving(from, edit effects)
@@ -334,8 +334,7 @@ pub fn Tree.undo(edit self, paths: Paths, effects: [Effect]) {
 
 // A rename between two hard links to one file succeeds, and does nothing.
 fn Tree.is_same_file(self, one: PathId, other: PathId) -> Bool {
-  one == other
-    or (not @is_folder(one) and @present(one).inode is not none and @entry(one) == @entry(other))
+  one == other or (not @is_folder(one) and @entry(other) == some(@present(one)))
 }
 
 fn Tree.present(self, path: PathId) -> Entry {
@@ -466,8 +465,9 @@ fn Tree.make(edit self, paths: Paths, effect: Effect) {
   }
 }
 
+// Files whose inodes aren't known hash alike, since no change and no survey can tell them apart.
 fn hash(seed: u64, effect: Effect) -> u64 {
-  Entry { kind, inode } = effect.entry
+  (kind, inode) = (effect.entry.kind, effect.entry.inode.number())
   var state = splitmix.mix(seed)
   for word in [
     u64(Int(effect.path)),
@@ -485,7 +485,7 @@ fn hash(seed: u64, effect: Effect) -> u64 {
 pub fn Tree.agrees_at(self, survey: Survey, path: PathId) -> Bool {
   match (@entry(path), survey.get(path)) {
     (some(held), some(found)) => held.kind == found.kind
-      and (held.inode is none or found.inode is none or held.inode == found.inode)
+      and (held.inode is not :known(_) or found.inode is not :known(_) or held.inode == found.inode)
     (none, none) => true
     else => path == top
   }
@@ -495,7 +495,7 @@ spec fn Tree.is_wrong_at(self, survey: Survey, path: PathId) -> Bool {
   found = survey.get(path) else return @entry(path) is not none
   held = @entry(path) else return true
   held.kind != found.kind
-    or (held.inode is some(one) and found.inode is some(other) and one != other)
+    or (held.inode is :known(one) and found.inode is :known(other) and one != other)
 }
 
 pub spec fn Tree.matches(self, survey: Survey) -> Bool {

@@ -11,7 +11,7 @@ const start = """
 
 fn listing(paths: Paths, tree: Tree) -> Text {
   tree.differences(Map())
-    .map(path => "{paths.text(path)}={tree.present(path).inode else 0}")
+    .map(path => "{paths.text(path)}={tree.present(path).inode.number() else 0}")
     .sorted()
     .join(" ")
 }
@@ -77,8 +77,8 @@ test differing {
 }
 
 test "no two entries have the same hash, in either half of the fingerprint" {
-  var inodes: List<u64?> = [none, 0, u64.max_value()]
-  for bit in 0..64 { inodes.push(u64(1) << bit) }
+  var inodes: List<survey.Inode> = [:listed(1), :known(0), :known(u64.max_value())]
+  for bit in 0..64 { inodes.push(:known(u64(1) << bit)) }
   var places = List.filled_by(32, bit => PathId(1 << bit)) + [PathId(3), PathId(65)]
   var hashes = Set<u64>()
   for path in places {
@@ -111,4 +111,9 @@ test "a fingerprint depends on what the tree holds, and not on how it came to" {
   expect moved == fingerprint_after("file 1 c", "")
   other = fingerprint_after(each("file 1 a", "file 65 c", "link 1 c", "file - c", ""), "")
   expect moved.0 != other.0 and moved.1 != other.1 and moved.0 != moved.1
+}
+
+test "a fingerprint doesn't depend on which of the files with unknown inodes is where" {
+  expect fingerprint_after("file - a\nfile - b", "0 0 exchange a b")
+    == fingerprint_after("file - b", "0 0 create file a")
 }

@@ -265,7 +265,7 @@ spec fn is_move(
 
 spec fn is_plan(paths: Paths, tree: Tree, action: Action, effects: [Effect]) -> Bool {
   has_arrivals_last(effects) and match action {
-    :create(kind, path) => effects == [Effect { path, entry: Entry { kind }, arrives: true }]
+    :create(entry, path) => effects == [Effect { path, entry, arrives: true }]
     :delete(path) => clears(paths, tree, path, effects)
     :rename(from, to) | :exchange(from, to) => if linux.is_one_file(tree, from, to) {
       effects.is_empty()

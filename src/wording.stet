@@ -34,7 +34,7 @@ pub fn no_verdict(paths: Paths, log: [Change], why: Unexplained) -> Text {
 
 fn described(entry: Entry?) -> Text {
   Entry { kind, inode } = entry else return "nothing"
-  if inode is some(number) { "a {kind.name} with inode {number}" } else { "a {kind.name}" }
+  if inode is :known(number) { "a {kind.name} with inode {number}" } else { "a {kind.name}" }
 }
 
 pub fn accusation(paths: Paths, report: Report, finding: Finding) -> Text {
