@@ -1,12 +1,6 @@
 # Notes
 
 ## Open questions about the spec
-- **Does the lab make hard links while it logs?** If so, rule 2 can break. The log has no line for
-  `link`, and two entries count as one file only if START gives them the same inode. So after
-  `link a b` (logged as `create file b`), `rename a b` is taken to move `a`, though Linux leaves it.
-  That usually means no verdict, but if `rename c a` follows, a walker that saw `a` in between is
-  blamed for a phantom. Doubting every such rename would excuse real phantoms. The alternative is a
-  `link FROM TO` line. For now the lab has to leave such a rename out of the log.
 - **Must every log that explains the final tree get a verdict?** Some don't, since the search has a
   limit. Races multiply while their outcomes differ, even on separate names and at separate times.
   Twenty copies of `rename a z` racing `rename b z` reach the limit, if the final inodes don't say
@@ -36,8 +30,8 @@
 ## Rules that must always hold
 1. A path that certainly existed, untouched, throughout the walk has to be reported exactly once, or
    the walker fails.
-2. A path that might have existed during the walk is never called a phantom, and a reported path
-   that can't have existed then always is.
+2. A path that might have existed during the walk is never called a phantom, with hard links too,
+   and a reported path that can't have existed then always is.
 3. A walker is never blamed for leaving out or repeating a path that might have been absent or
    changing.
 4. If the log doesn't explain the final tree, the walker gets no verdict.
@@ -49,7 +43,8 @@
 - A change takes effect at one instant, on its paths as they're named at that instant. So a lab
   mustn't rename a folder while another of its system calls is still looking up a path through it.
 - A change at the very time that the walk begins or ends counts as during it.
-- A rename of a path to itself, or between two hard links whose inode is known, touches nothing.
+- A rename of a path to itself touches nothing.
+- FINAL may give one inode to paths that the log has as separate files.
 - Something that's moved into or out of the tree is logged as a create or a delete for each entry.
 - The top of the tree may be reported any number of times, and can't be changed.
 - `./a//b/` and `a/b` are one path. An absolute path, or one with `..`, is bad input.

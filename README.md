@@ -50,7 +50,7 @@ and `%` have to be. Times are whole numbers from one clock, in any unit.
 | File | Lines |
 |-|-|
 | Survey | `KIND INODE PATH`. KIND is `file`, `folder`, `link`, `pipe`, `socket` or `device`. INODE is `-` if it's unknown |
-| Log | `EARLIEST LATEST`, and then `create KIND PATH`, `delete PATH`, `rename FROM TO` or `exchange PATH PATH` |
+| Log | `EARLIEST LATEST`, and then `create KIND PATH`, `delete PATH`, `rename FROM TO`, `exchange PATH PATH` or `link FROM TO` |
 | Report | `begin TIME`, then `TIME PATH` for each path, and then `end TIME` |
 
 A line of the log is one system call that succeeded, with the clock read before and after it. Linux's
@@ -58,9 +58,14 @@ rules apply: a rename may replace its target, and only an empty folder can be de
 has to match in its paths, kinds and known inodes, which gives away a file that was replaced without
 being logged. Changes that weren't logged and that leave no such trace can't be noticed.
 
-Two paths are only known to be hard links to one file if START gives them the same inode. A rename
-between any other two links does nothing on Linux, but is taken as a move. So leave it out of the
-log, or the walker may be blamed for a phantom that was really there.
+`link FROM TO` makes a hard link, and `create link PATH` a symbolic one. A hard link touches TO alone,
+and doesn't follow a symbolic link at FROM. The two names are then one file wherever they move, even
+if its inode is unknown. A rename or an exchange between them touches nothing, and the final tree
+can't give them different inodes.
+
+Paths are only one file if a `link` line made them so, or if START gives them the same inode. `create`
+always means a new file, and two entries with `-` in START are separate files. If they're really one,
+a rename between them is taken as a move, and the walker may be blamed for a phantom that was there.
 
 ## Changes that overlap
 
@@ -85,9 +90,12 @@ about runs that finish, so they don't rule out a crash.
 Proved, of the replay:
 - A change is refused just when Linux would refuse it, and otherwise does just what Linux would. A
   renamed folder takes everything below it along, leaves nothing behind and disturbs nothing else.
+  A link gives TO the very file that's at FROM, and a rename or an exchange between two names of one
+  file changes nothing. That each `create` and each `-` is read as a separate file is only tested.
   Undoing a change restores every entry. Linux's rules are as src/linux.stet states them.
 - A report is only judged if some order of the whole log, by those rules, leads from START to a tree
-  with FINAL's paths, kinds and known inodes. That the order also fits the times is only tested.
+  with FINAL's paths, kinds and known inodes, in which no file has names that FINAL gives different
+  inodes. That the order also fits the times is only tested.
 - The timelines use only those routes through the search that end in such a match. But two orders
   share the rest of a route if their trees have the same 128-bit hash, and it isn't proved that the
   trees are then the same. The hash is seeded at random in each run, so that no input can be made to
@@ -95,12 +103,13 @@ Proved, of the replay:
 
 Proved, of the timelines and the verdict:
 - A path that no line of the log names, itself or by a folder above it, is certain at all times if
-  START has it, and impossible at all times if it doesn't.
+  START has it, and impossible at all times if it doesn't. Being a link's FROM doesn't count as
+  being named.
 - A path is neither certain nor impossible during the window of any change on those routes that
-  brings it, takes it away or gives it another kind or inode, however far below a renamed folder it
-  is. It's only tested that a replacement counts too when neither inode is known. Working out the
-  windows is only tested, except for the first step under `--in-order`, which never rules out a time
-  that a change can really have had. That the search keeps those times is only tested.
+  brings it, takes it away or puts another file there, however far below a renamed folder it is.
+  Working out the windows is only tested, except for the first step under `--in-order`, which never
+  rules out a time that a change can really have had. That the search keeps those times is only
+  tested.
 - Until a change that was found to touch a path may take effect, the path is as START has it.
   Between such changes, it's certain just if a count says that all of a sample of the routes have
   it, and impossible just if it says that none has. The sample takes every step that any of the
@@ -129,8 +138,8 @@ Only tested:
   timelines and findings are compared with a plain model's, which tries every order and every time
   on random logs of up to six changes.
 - That src/linux.stet is true of Linux. A script tries each action on a small real tree.
-- That the hash tells trees apart, by each bit of a path's number and of an inode, and that inodes
-  which were chosen to collide don't.
+- That the hash tells trees apart, by each bit of a path's number and of an inode, and by which
+  names are one file, and that inodes which were chosen to collide don't.
 - The evidence. On those random logs, a reader takes the printed lines and follows the path back in
   each of the model's orders. Each line has to be true, and each change that decides the path has to
   be cited, up to the limit of ten. The reader doesn't ask why other orders are impossible.

@@ -3,24 +3,26 @@ import ./lines { BadRecord }
 import ./paths { PathId, Paths }
 import ./survey { Entry, parse_entry_path, parse_kind }
 
-// Each is one system call that succeeded. An exchange is a rename with RENAME_EXCHANGE.
+// Each is one system call that succeeded. An exchange is a rename with RENAME_EXCHANGE, and a
+// link is a hard link.
 pub type Action =
   | create(Entry, PathId)
   | delete(PathId)
   | rename(from: PathId, to: PathId)
   | exchange(PathId, PathId)
+  | link(from: PathId, to: PathId)
 
 pub fn Action.paths(self) -> List<PathId> {
   match self {
     :create(_, path) | :delete(path) => [path]
-    :rename(one, other) | :exchange(one, other) => [one, other]
+    :rename(one, other) | :exchange(one, other) | :link(one, other) => [one, other]
   }
 }
 
 // The paths at which the action puts something.
 pub fn Action.destinations(self) -> List<PathId> {
   match self {
-    :create(_, path) | :rename(_, path) => [path]
+    :create(_, path) | :rename(_, path) | :link(_, path) => [path]
     :delete(_) => []
     :exchange(one, other) => [one, other]
   }
@@ -39,8 +41,8 @@ pub fn parse_time(field: [u8]) -> Int {
   field.to_int() else fail BadRecord { problem: "a time is a whole number that fits in 64 bits" }
 }
 
-const usage = "expected EARLIEST LATEST and then create KIND PATH, delete PATH, rename FROM TO or "
-  + "exchange PATH PATH"
+const usage = "expected EARLIEST LATEST and then create KIND PATH, delete PATH, rename FROM TO, "
+  + "exchange PATH PATH or link FROM TO"
 
 // Reads lines of `EARLIEST LATEST ACTION`.
 pub fn parse(edit paths: Paths, input: [u8]) -> List<Change> {
@@ -70,6 +72,8 @@ fn parse_action(edit paths: Paths, line: Int, verb: [u8], operands: [[u8]]) -> A
       :rename(parse_entry_path(edit paths, from), parse_entry_path(edit paths, to))
     ("exchange", [one, other]) =>
       :exchange(parse_entry_path(edit paths, one), parse_entry_path(edit paths, other))
+    ("link", [from, to]) =>
+      :link(parse_entry_path(edit paths, from), parse_entry_path(edit paths, to))
     else => fail BadRecord { problem: usage }
   }
 }
@@ -81,6 +85,7 @@ pub fn Change.text(self, paths: Paths) -> Text {
     :delete(path) => "delete {paths.text(path)}"
     :rename(from, to) => "rename {paths.text(from)} {paths.text(to)}"
     :exchange(one, other) => "exchange {paths.text(one)} {paths.text(other)}"
+    :link(from, to) => "link {paths.text(from)} {paths.text(to)}"
   }
 
   "{@earliest} {@latest} {action}"

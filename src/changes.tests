@@ -12,6 +12,7 @@ test "each action reads back as it was written" {
     "-5 -5 delete d/x",
     "0 9223372036854775807 rename a d/b",
     "3 4 exchange a b",
+    "3 4 link a d/b",
   )
 
   expect reprinted("# a note\n{line}\n") == ["2: {line}"]
@@ -27,6 +28,7 @@ test "a bad line is refused by its number" {
     "1 2 create a",
     "1 2 create door a",
     "1 2 delete a b",
+    "1 2 link a",
     "1 2 delete .",
     "1 2 rename a ../b",
   )

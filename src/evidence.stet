@@ -260,7 +260,7 @@ fn limits(window: Window, own: [Size]) -> List<Fact> {
 // If the action can move something to the path, returns where from.
 pub fn source_of(edit paths: Paths, action: Action, path: PathId) -> PathId? {
   match action {
-    :create(_, _) | :delete(_) => none
+    :create(_, _) | :delete(_) | :link(_, _) => none
     :rename(from, to) => paths.rebased(path, to, from)
     :exchange(one, other) => paths.rebased(path, one, other) else paths.rebased(path, other, one)
   }

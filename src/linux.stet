@@ -19,6 +19,10 @@ pub spec fn allows(paths: Paths, tree: Tree, action: Action) -> Bool {
     :exchange(one, other) => tree.has(one)
       and tree.has(other)
       and (one == other or not (paths.is_within(one, other) or paths.is_within(other, one)))
+    :link(from, to) => tree.has(from)
+      and not tree.has_folder(from)
+      and tree.has_folder(paths.folder_of(to))
+      and not tree.has(to)
   }
 }
 
@@ -46,6 +50,7 @@ pub spec fn leaves(paths: Paths, before: Tree, action: Action, after: Tree) -> B
   opaque
   match action {
     :create(entry, path) => sets(before, path, entry, after)
+    :link(from, to) => sets(before, to, before.entry(from), after)
     :delete(path) => sets(before, path, none, after)
     :rename(from, to) | :exchange(from, to) if is_one_file(before, from, to) =>
       after.is_like(before)
@@ -96,10 +101,10 @@ pub spec fn carries(paths: Paths, before: Tree, from: PathId, after: Tree, to: P
     }
 }
 
-// Whether the action names the path, or a folder above it.
+// Whether the action names the path, or a folder above it. What a link is made from doesn't count.
 pub spec fn concerns(paths: Paths, action: Action, path: PathId) -> Bool {
   paths.is_entry(path) and match action {
-    :create(_, named) | :delete(named) => paths.is_within(path, named)
+    :create(_, named) | :delete(named) | :link(_, named) => paths.is_within(path, named)
     :rename(one, other) | :exchange(one, other) =>
       paths.is_within(path, one) or paths.is_within(path, other)
   }

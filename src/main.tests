@@ -1,8 +1,9 @@
 // These tests run the real main on a simulated machine.
 import random
 import server/scenarios { CommandResult, main_host, remove_file, run_command, write_file }
+import ./digest { Fingerprint }
 import ./model
-import ./tree { Fingerprint, Tree }
+import ./tree { Tree }
 
 fn with_tree(scene: fn()) {
   scenarios.run(main, autostart: false, files: [("tree/d/x", ""), ("tree/a b", "")], scene)
@@ -313,6 +314,91 @@ test "a rename between two names of one file leaves both, even if its inode isn'
   })
 }
 
+test "a link leaves its source certain, and is worded as a create" with scenarios {
+  with_tree(() => {
+    (log, last) = ("10 11 link a c\n32 33 link a b", "file 1 a\nfile 1 b\nfile 1 c")
+    expect checked("file - a", log, "begin 30\nend 40", last) == CommandResult {
+      exit_code: 1,
+      stdout: """
+        omission a: it was there, untouched, for the whole walk, but it isn't in the report
+          the starting survey has a
+          30..40: the walk
+          nothing touches a after that
+        omission c: it was there, untouched, for the whole walk, but it isn't in the report
+          10..11: log line 1 (10 11 link a c) creates c
+          30..40: the walk
+          nothing touches c after that
+        not legitimate: 2 omissions, 0 phantoms, 0 repeats
+
+        """,
+    }
+  })
+}
+
+fn timelines(start: Str, log: Str, final: Str) -> List<Text> {
+  for (name, text) in [("start", start), ("log", log), ("final", final)] { write_file(name, text) }
+  run_command("timeline start log final").stdout.lines().map(line => Text(line))
+}
+
+test "two names stay one file wherever they move" with scenarios {
+  with_tree(() => {
+    log = "10 11 create file d/t\n20 21 link d/t u\n30 31 rename d e\n40 41 rename e/t u"
+    expect timelines("folder 3 d", log, "folder 3 e\nfile 7 e/t\nfile 7 u") == [
+      "d certain ..29",
+      "d possible 30..31 (log line 3)",
+      "d/t possible 10..11 (log line 1)",
+      "d/t certain 12..29",
+      "d/t possible 30..31 (log line 3)",
+      "e possible 30..31 (log line 3)",
+      "e certain 32..",
+      "e/t possible 30..31 (log line 3)",
+      "e/t certain 32..",
+      "u possible 20..21 (log line 2)",
+      "u certain 22..",
+    ]
+  })
+}
+
+test "a link is made while its source is still there" with scenarios {
+  with_tree(() => {
+    expect timelines("link 1 a", "10 30 link a b\n12 15 delete a", "link 1 b") == [
+      "a certain ..11",
+      "a possible 12..15 (log line 2)",
+      "b possible 10..15 (log line 1)",
+      "b certain 16..",
+    ]
+  })
+}
+
+// The lines that a check prints when it has no verdict.
+fn refusal(start: Str, log: Str, final: Str) -> List<Text> {
+  result = checked(start, log, "begin 30\nend 40", final)
+  expect result.exit_code == 3
+  result.stdout.lines().map(line => Text(line))
+}
+
+test "a folder can't be linked" with scenarios {
+  with_tree(() => {
+    expect refusal("folder 1 d", "10 11 link d e", "folder 1 d\nfolder 1 e")
+      == ["no verdict: the log can't have happened", "  log line 1 (10 11 link d e): d is a folder"]
+  })
+}
+
+test "names of one file can't end with different inodes" with scenarios {
+  with_tree(() => {
+    expect refusal("file 1 a", "10 11 link a b", "file 1 a\nfile 2 b") == [
+      "no verdict: the log doesn't explain the final tree",
+      "  b: the log leaves a file with inode 1, but the final tree has a file with inode 2",
+    ]
+
+    log = "10 11 link a b\n12 13 link b c\n14 15 rename c d"
+    expect refusal("file - a", log, "file 1 a\nfile - b\nfile 2 d") == [
+      "no verdict: the log doesn't explain the final tree",
+      "  a and d are one file in the log, but the final tree gives them inodes 1 and 2",
+    ]
+  })
+}
+
 // Three folders, one of which has a file for each inode.
 fn files_in(folder: Str, inodes: [u64]) -> Text {
   "folder - a\nfolder - b\nfolder - c\n"
@@ -366,7 +452,7 @@ fn solve(vectors: [Fingerprint], target: Fingerprint) -> List<Bool> {
 fn change_for(edit paths: Paths, n: Int, inode: u64) -> Fingerprint {
   in_b = survey.parse(edit paths, "folder - b\nfolder - c\nfile {inode} b/{n}")
   in_c = survey.parse(edit paths, "folder - b\nfolder - c\nfile {inode} c/{n}")
-  xor(Tree.new(paths, in_b).fingerprint, Tree.new(paths, in_c).fingerprint)
+  xor(Tree.new(paths, in_b).digest.fingerprint, Tree.new(paths, in_c).digest.fingerprint)
 }
 
 test "nobody who has the program can choose inodes that make it confuse two orders" (lowest: u32)

@@ -6,6 +6,7 @@
 part search_proofs
 
 import ./changes { Change }
+import ./digest { Fingerprint }
 import ./effort { Effort, Exhausted }
 import ./forced
 import ./history { Explored, Histories, Taken }
@@ -17,7 +18,7 @@ import ./progress { Progress }
 import ./replay { Replay, Stage, goes_on }
 import ./survey { Survey }
 import ./tangles { Tangle }
-import ./tree { Effect, Fingerprint, Tree, is_left_alone, turns, turns_on }
+import ./tree { Effect, Tree, is_left_alone, turns, turns_on }
 import ./unexplained { Difference, Unexplained }
 import ./window { Step }
 
@@ -159,7 +160,7 @@ pub spec fn has_true_moves(explored: Explored, first: Survey, log: [Change], las
       } else {
         trip.is_right(first, log)
           and trip.changes == before.changes + changes_in(explored.taken, move)
-          and trip.tree.fingerprint == after.tree.fingerprint
+          and trip.tree.digest.fingerprint == after.tree.digest.fingerprint
       }
   }
 }
@@ -297,7 +298,7 @@ fn Search.move(edit self, edit paths: Paths, choice: Choice) -> Bool {
     )
   }
 
-  state = @states.get_or_insert((choice.next, @tree.fingerprint), @explored.state_count)
+  state = @states.get_or_insert((choice.next, @tree.digest.fingerprint), @explored.state_count)
   is_new = state == @explored.state_count
   if is_new {
     @explored.state_count += 1
@@ -365,6 +366,10 @@ fn Search.choices(edit self, edit paths: Paths, at: Position) -> List<Choice> {
   if at.tangle == @tangles.size {
     if @made.changes.size != @log.size { panic("the tangles have every change") }
     @require_none(@tree.differences(@last_survey))
+    if @tree.split_names(@last_survey) is some((one, other)) {
+      fail Unexplained.splits_file(one, other)
+    }
+
     @explored.moves.push((@current().state, history.goal))
     @explored.trips = proof_only(@explored.trips + [@route[@route.size - 1].replay])
     @is_explained = true

@@ -162,6 +162,7 @@ test "every path's timeline is the model's" (seed: u64, is_in_order: Bool) {
       expect drawn(first, case.log_text(), last, [], is_in_order) fails :impossible(_, _)
         | :times_clash(_, _)
         | :differs(_)
+        | :splits_file(_, _)
     } else {
       expect drawn(first, case.log_text(), last, names, is_in_order, case.origin) == names.map(
         name => List.filled_by(model.instants, time => tally.mark(name, time)).join("")

@@ -54,7 +54,7 @@ spec fn Search.has_sound_graph(self, paths: Paths) -> Bool {
     and (every key, state in @states {
       state != history.goal
         and @explored.firsts.get(state) is some(first)
-        and first.tree.fingerprint == key.1
+        and first.tree.digest.fingerprint == key.1
     })
     and (every first in @explored.firsts { paths.extends(first.paths) })
     and (not @is_explained or any move in @explored.moves { move.1 == history.goal })

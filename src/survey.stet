@@ -17,6 +17,9 @@ pub fn Inode.number(self) -> u64? {
 // Equal entries that aren't folders are names of one file.
 pub data Entry { kind: Kind, inode: Inode }
 
+// A path, and the inode that a survey gives it.
+pub data Name { path: PathId, inode: u64 }
+
 // The top of the tree isn't listed.
 pub type Survey = Map<PathId, Entry>
 

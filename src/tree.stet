@@ -1,13 +1,13 @@
 // A tree in memory, which takes or refuses each action as Linux would, and can undo it.
 part tree_proofs
 
-import splitmix
 import ./changes { Action }
+import ./digest { Digest }
 import ./linux
 import ./paths {
   PathId, Paths, are_nested, comes_after, moved_is_within, moves_one_to_one, stays_moved, top,
 }
-import ./survey { Entry, Survey }
+import ./survey { Entry, Name, Survey }
 
 // An entry came to a path, or left it. An action has an effect on every path that it touches.
 pub data Effect { path: PathId, entry: Entry, arrives: Bool }
@@ -27,16 +27,10 @@ pub table Reason | message: Str {
 // `position` is where the path is among its parent's children.
 type Slot { entry: Entry? = none, children: List<PathId> = [], position: Size = 0 }
 
-// A 128-bit hash of what a tree holds, whatever the actions that led to it. It can only be compared
-// with one that the same tree had at another time.
-pub type Fingerprint = (u64, u64)
-
 pub type Tree {
   slots: SideTable<PathId, Slot>,  // A path that's past the end doesn't exist.
-  pub readonly fingerprint: Fingerprint = (0, 0),
+  pub readonly digest: Digest,
   pub readonly effects_made: Size = 0,  // including those that were undone, and their undoing
-  // These are random, since anyone who knew them could solve for two trees with one fingerprint.
-  seeds: (u64, u64),
 }
 
 // Whether each folder's list of children has just the paths that are in it. The top is a folder.
@@ -75,7 +69,7 @@ pub spec fn Tree.holds(self, survey: Survey) -> Bool {
 pub fn Tree.new(paths: Paths, survey: Survey) -> Tree {
   claim result.is_linked(paths) and linux.is_whole(paths, result) and result.holds(survey)
 
-  var tree = Tree { slots: SideTable.new(), seeds: (random_seed(), random_seed()) }
+  var tree = Tree { slots: SideTable.new(), digest: Digest.new() }
   tree.slots.push(Slot { entry: Entry { kind: :folder, inode: :listed(0) } })
   for path, entry in survey {
     invariant every each: PathId {
@@ -92,8 +86,6 @@ pub fn Tree.new(paths: Paths, survey: Survey) -> Tree {
   tree
 }
 
-fn random_seed() -> u64 { u64(Random.below(Int.max_value())) }
-
 pub fn Tree.entry(self, path: PathId) -> Entry? { (try @slots.get(path)).entry }
 
 pub fn Tree.obstacle(self, paths: Paths, action: Action) -> Obstacle? {
@@ -108,6 +100,10 @@ pub fn Tree.obstacle(self, paths: Paths, action: Action) -> Obstacle? {
       else @needs_entry(other)
       else needs_outside(paths, one, other)
       else needs_outside(paths, other, one)
+    :link(from, to) => @needs_entry(from)
+      else unless(not @is_folder(from), from, :is_folder)
+      else @needs_folder(paths.parent(to))
+      else @needs_free(to)
   }
 }
 
@@ -165,6 +161,7 @@ pub fn Tree.apply(edit self, edit paths: Paths, action: Action, edit effects: Li
   // The effects that it adds are a full account of what changed, so undoing them restores the tree.
   claim (old effects).is_prefix_of(effects) and turns(old self, effects[(old effects).size..], self)
 
+  if action is :link(from, _) { @digest.expect_link(from, @present(from)) }
   first = effects.size
   @plan(edit paths, action, edit effects)
   @make_all(paths, effects[first..])
@@ -185,6 +182,7 @@ fn Tree.plan(self, edit paths: Paths, action: Action, edit effects: List<Effect>
   spec first = effects.size
   match action {
     :create(entry, path) => effects.push(Effect { path, entry, arrives: true })
+    :link(from, path) => effects.push(Effect { path, entry: @present(from), arrives: true })
     :delete(path) => @plan_leaving(path, edit effects)
     :rename(from, to) => if not @is_same_file(from, to) {
       @plan_leaving(from, edit effects)
@@ -451,7 +449,7 @@ fn Tree.make(edit self, paths: Paths, effect: Effect) {
 
   @effects_made += 1
   @slots.items.grow_to(paths.count(), Slot {})
-  @fingerprint = (@fingerprint.0 ^ hash(@seeds.0, effect), @fingerprint.1 ^ hash(@seeds.1, effect))
+  @digest.note(effect.path, effect.entry, effect.arrives)
   (path, parent) = (effect.path, paths.parent(effect.path))
   if effect.arrives {
     @slots[path].entry = effect.entry
@@ -463,22 +461,6 @@ fn Tree.make(edit self, paths: Paths, effect: Effect) {
     _ = @slots[parent].children.swap_remove(position)
     if @slots[parent].children.get(position) is some(moved) { @slots[moved].position = position }
   }
-}
-
-// Files whose inodes aren't known hash alike, since no change and no survey can tell them apart.
-fn hash(seed: u64, effect: Effect) -> u64 {
-  (kind, inode) = (effect.entry.kind, effect.entry.inode.number())
-  var state = splitmix.mix(seed)
-  for word in [
-    u64(Int(effect.path)),
-    u64(Int(kind)),
-    if inode is none { 0 } else { 1 },
-    inode else 0,
-  ] {
-    state = splitmix.mix(state ^ word)
-  }
-
-  state
 }
 
 // Whether the tree has just what the survey found at this path.
@@ -499,7 +481,48 @@ spec fn Tree.is_wrong_at(self, survey: Survey, path: PathId) -> Bool {
 }
 
 pub spec fn Tree.matches(self, survey: Survey) -> Bool {
-  every path: PathId { path == top or not @is_wrong_at(survey, path) }
+  (every path: PathId { path == top or not @is_wrong_at(survey, path) }) and @keeps_links(survey)
+}
+
+// Whether the survey gives no two names of one file different inodes.
+spec fn Tree.keeps_links(self, survey: Survey) -> Bool {
+  every one, found in survey {
+    every other, also_found in survey {
+      if one != top and other != top and linux.is_one_file(self, one, other) {
+        found.inode is not :known(_)
+          or also_found.inode is not :known(_)
+          or found.inode == also_found.inode
+      }
+    }
+  }
+}
+
+// Returns two names of one file that the survey gives different inodes. It leaves the files whose
+// inodes are known to `differences`.
+pub fn Tree.split_names(self, survey: Survey) -> (Name, Name)? {
+  claim if result is none
+      and (every path: PathId { path == top or not @is_wrong_at(survey, path) }) {
+    @keeps_links(survey)
+  }
+
+  var firsts = Map<Entry, Name>()
+  for path, found in survey {
+    invariant every each, listed in survey {
+      if not _rest.has(each)
+          and listed.inode is :known(inode)
+          and @entry(each) is some(held)
+          and held.inode is not :known(_) {
+        firsts.get(held)?.inode == some(inode)
+      }
+    }
+
+    if found.inode is :known(inode) and @entry(path) is some(held) and held.inode is not :known(_) {
+      first = firsts.get_or_insert(held, Name { path, inode })
+      if first.inode != inode { return (first, Name { path, inode }) }
+    }
+  }
+
+  none
 }
 
 // Returns each path at which the tree and the survey disagree.

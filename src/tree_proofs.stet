@@ -4,7 +4,7 @@ part of tree
 spec fn is_numbered(paths: Paths, action: Action) -> Bool {
   match action {
     :create(_, path) | :delete(path) => path == top or paths.is_entry(path)
-    :rename(one, other) | :exchange(one, other) =>
+    :rename(one, other) | :exchange(one, other) | :link(one, other) =>
       (one == top or paths.is_entry(one)) and (other == top or paths.is_entry(other))
   }
 }
@@ -266,6 +266,8 @@ spec fn is_move(
 spec fn is_plan(paths: Paths, tree: Tree, action: Action, effects: [Effect]) -> Bool {
   has_arrivals_last(effects) and match action {
     :create(entry, path) => effects == [Effect { path, entry, arrives: true }]
+    :link(from, path) =>
+      tree.entry(from) is some(entry) and effects == [Effect { path, entry, arrives: true }]
     :delete(path) => clears(paths, tree, path, effects)
     :rename(from, to) | :exchange(from, to) => if linux.is_one_file(tree, from, to) {
       effects.is_empty()

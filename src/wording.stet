@@ -29,6 +29,9 @@ pub fn no_verdict(paths: Paths, log: [Change], why: Unexplained) -> Text {
           "  {paths.text(each.path)}: the log leaves {described(each.expected)}, but the final tree has {described(each.found)}\n"
         })
         .join("")
+    :splits_file(one, other) => "no verdict: the log doesn't explain the final tree\n"
+      + "  {paths.text(one.path)} and {paths.text(other.path)} are one file in the log, "
+      + "but the final tree gives them inodes {one.inode} and {other.inode}\n"
   }
 }
 
@@ -81,7 +84,7 @@ fn effect_on(edit paths: Paths, action: Action, path: PathId) -> Text {
   name = paths.text(path)
   source = evidence.source_of(edit paths, action, path)
   match (action, source) {
-    (:create(_, _), _) => "creates {name}"
+    (:create(_, _) | :link(_, _), _) => "creates {name}"
     (:delete(_), _) => "deletes {name}"
     (:exchange(_, _), some(other)) => "swaps {paths.text(other)} and {name}"
     (:rename(_, _), some(from)) => "moves {paths.text(from)} to {name}"
