@@ -6,9 +6,10 @@ import ./paths { PathId, Paths }
 pub type Agenda {
   due: Deque<Size>,
   is_put_off: List<Bool>,
-  // the steps that have been put off, by each path that they name, and by each folder above one
+  // the steps that have been put off, by each path that they may change, and by each that they rely
+  // on
   naming: Map<PathId, Set<Size>> = Map(),
-  below: Map<PathId, Set<Size>> = Map(),
+  relying: Map<PathId, Set<Size>> = Map(),
 }
 
 pub fn Agenda.new(step_count: Size) -> Agenda {
@@ -21,19 +22,17 @@ pub fn Agenda.next(edit self) -> Size? { @due.pop_front() }
 
 pub fn Agenda.put_off(edit self, paths: Paths, step: Size, action: Action) {
   @is_put_off[step] = true
-  for path in action.paths() {
-    @naming.get_or_insert(path, Set()).add(step)
-    for folder in paths.lineage(paths.parent(path)) {
-      @below.get_or_insert(folder, Set()).add(step)
-    }
-  }
+  for path in action.paths() { @naming.get_or_insert(path, Set()).add(step) }
+  for path in action.relies_on(paths) { @relying.get_or_insert(path, Set()).add(step) }
 }
 
 pub fn Agenda.wake_related(edit self, paths: Paths, made: Action) {
   for path in made.paths() {
-    @wake(@below.swap_remove(path) else Set())
+    @wake(@relying.swap_remove(path) else Set())
     for each in paths.lineage(path) { @wake(@naming.swap_remove(each) else Set()) }
   }
+
+  for each in paths.lineage(made.source()) { @wake(@naming.swap_remove(each) else Set()) }
 }
 
 fn Agenda.wake(edit self, steps: Set<Size>) {

@@ -1,6 +1,6 @@
 // The log of what was done to the tree.
 import ./lines { BadRecord }
-import ./paths { PathId, Paths }
+import ./paths { PathId, Paths, top }
 import ./survey { Entry, parse_entry_path, parse_kind }
 
 // Each is one system call that succeeded. An exchange is a rename with RENAME_EXCHANGE, and a
@@ -12,11 +12,25 @@ pub type Action =
   | exchange(PathId, PathId)
   | link(from: PathId, to: PathId)
 
+// The paths at which the action may change something.
 pub fn Action.paths(self) -> List<PathId> {
   match self {
-    :create(_, path) | :delete(path) => [path]
-    :rename(one, other) | :exchange(one, other) | :link(one, other) => [one, other]
+    :create(_, path) | :delete(path) | :link(_, path) => [path]
+    :rename(one, other) | :exchange(one, other) => [one, other]
   }
+}
+
+// What a link is made from, or else the top, which also has to be there and is left alone.
+pub fn Action.source(self) -> PathId {
+  if self is :link(from, _) { from } else { top }
+}
+
+// The paths that have to be there, and that the action leaves alone: a link's source, and each
+// folder above what it names. Two actions may rely on the same path without being related.
+pub fn Action.relies_on(self, paths: Paths) -> List<PathId> {
+  var found = paths.lineage(@source())
+  for path in @paths() { found += paths.lineage(paths.parent(path)) }
+  found
 }
 
 // The paths at which the action puts something.

@@ -71,17 +71,17 @@ pub fn find_unrivaled(tree: Tree, paths: Paths, rivals: [Action], candidates: [A
 
 // Counts of what the changes that are left do to each path.
 type Waiting {
-  creates: Map<PathId, Int> = Map(),
-  arrivals: Map<PathId, Int> = Map(),  // creates, and renames or exchanges to the path
+  creates: Map<PathId, Int> = Map(),   // including links to the path
+  arrivals: Map<PathId, Int> = Map(),  // those, and renames or exchanges to the path
+  renames_from: Map<PathId, Int> = Map(),
   mentions: Map<PathId, Int> = Map(),  // of the path or of one below it
 }
 
 fn Waiting.count(edit self, paths: Paths, action: Action, by: Int) {
-  if action is :create(_, path) { @creates.get_or_insert(path, 0) += by }
+  if action is :create(_, path) | :link(_, path) { @creates.get_or_insert(path, 0) += by }
+  if action is :rename(from, _) { @renames_from.get_or_insert(from, 0) += by }
   for path in action.destinations() { @arrivals.get_or_insert(path, 0) += by }
-  for path in action.paths() {
-    for each in paths.lineage(path) { @mentions.get_or_insert(each, 0) += by }
-  }
+  for path in action.paths() + action.relies_on(paths) { @mentions.get_or_insert(path, 0) += by }
 }
 
 fn Waiting.may_bring(self, paths: Paths, path: PathId) -> Bool {
@@ -92,6 +92,12 @@ fn Waiting.may_bring(self, paths: Paths, path: PathId) -> Bool {
 // away a folder above it can't, unless another puts one back. Where a path is empty, nothing can
 // happen at or below it until something arrives. Where it isn't, it can't be created.
 fn Waiting.may_precede(self, tree: Tree, paths: Paths, action: Action) -> Bool {
+  // Nor can one that takes away a link's source. But a rename to another of its names doesn't.
+  if action is :link(from, _)
+      and (@may_bring(paths, from) or (@renames_from.get(from) else 0) > 0) {
+    return true
+  }
+
   action.paths().any(path => {
     if tree.entry(path) is none { return @may_bring(paths, path) }
     if @may_bring(paths, paths.parent(path)) { return true }
@@ -116,8 +122,9 @@ fn carried(
 ) -> List<Bound> {
   var at = Map<PathId, Bound>(), at_or_below = Map<PathId, Bound>(), bounds = List<Bound>()
   for step in order {
-    named = log[step.change].action.paths()
-    lineages = named.flat_map(path => paths.lineage(path))
+    action = log[step.change].action
+    named = action.paths()
+    lineages = named.flat_map(path => paths.lineage(path)) + paths.lineage(action.source())
     var bound = bound_of(step)
     for path in named { bound = tighter(bound, at_or_below.get(path) else continue) }
     for path in lineages { bound = tighter(bound, at.get(path) else continue) }

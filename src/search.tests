@@ -129,6 +129,20 @@ test "a file may be saved many times in one tick of the clock" {
   expect drawn("", log, "file 1 saved", ["draft", "saved"]) == [".??...", ".??###"]
 }
 
+test "a file may be linked many times in one tick, and then deleted" {
+  log = "1 3 delete a\n" + many("1 2 link a N") + "0 2 create file a"
+  expect drawn("", log, many("file 1 N"), ["a", "7"]) == ["????..", ".??###"]
+}
+
+test "a rename that does nothing may come before a link from its source" {
+  expect drawn(
+    "file 1 a\nfile 1 b",
+    "0 5 link a c\n1 1 rename a b",
+    "file 1 a\nfile 1 b\nfile 1 c",
+    ["c"],
+  ) == ["??????"]
+}
+
 test "one race among many plain changes in the same tick is searched by itself" {
   log = "1 2 create folder d\n" + many("1 2 create file d/N") + "1 2 rename a d/z\n1 2 rename b d/z"
   last = "folder - d\nfile 1 d/z\n" + many("file - d/N")

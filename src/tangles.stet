@@ -1,7 +1,7 @@
 // Splits a log into tangles, whose orders can be worked out one tangle at a time.
 //
-// Two changes are related if one names a path that's the same as, or below, a path that the other
-// names. Changes that aren't related give the same result in either order, and don't limit each
+// Two changes are related if one may change a path that the other may change too, or relies on.
+// Changes that aren't related give the same result in either order, and don't limit each
 // other's times. So picture an arrow from each change to each related one that its times let it
 // come before. A tangle is a set whose arrows lead round in a circle, and most are a single change.
 import graph
@@ -52,14 +52,12 @@ fn arrows(paths: Paths, by_time: [Change]) -> List<(Int, Int)> {
   }
 
   for index, change in by_time {
-    for path in change.action.paths() {
-      for folder in paths.lineage(paths.parent(path)) {
-        above = clusters[folder]
-        begun = above.partition_point(cluster => cluster.earliest <= change.latest)
-        if begun > 0 { found.push((above[begun - 1].first, index)) }
-        ended = above.partition_point(cluster => cluster.latest < change.earliest)
-        if ended < above.size { found.push((index, above[ended].first)) }
-      }
+    for path in change.action.relies_on(paths) {
+      above = clusters[path]
+      begun = above.partition_point(cluster => cluster.earliest <= change.latest)
+      if begun > 0 { found.push((above[begun - 1].first, index)) }
+      ended = above.partition_point(cluster => cluster.latest < change.earliest)
+      if ended < above.size { found.push((index, above[ended].first)) }
     }
   }
 
