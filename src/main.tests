@@ -399,6 +399,51 @@ test "names of one file can't end with different inodes" with scenarios {
   })
 }
 
+// Returns the lines for each of thirty races, with its number in place of N, and ten times that,
+// for a time, in place of T.
+fn races(lines: Str) -> Text {
+  List.filled_by(30, n => lines.replace("N", "{n}").replace("T", n.zero_pad(2)) + "\n").join("")
+}
+
+test "races on separate names get a verdict, though the final tree doesn't say who won"
+    with scenarios {
+  with_tree(() => {
+    (cleanup, last) = each(("", races("file - zN")), (races("2T0 2T1 delete zN"), ""))
+    log = races("T0 T5 rename aN zN\nT0 T5 rename bN zN") + cleanup
+    reported = "begin 1000\n{races("1001 zN")}end 1010"
+    expect checked(races("file 1T aN\nfile 2T bN"), log, reported, last, "--effort 100000")
+      == legitimate
+  })
+}
+
+test "so do races in one folder that's deleted last, and the findings have their evidence"
+    with scenarios {
+  with_tree(() => {
+    first = "folder 1 w\n" + races("file 1T w/aN\nfile 2T w/bN")
+    log = races("T0 T5 rename w/aN w/zN\nT0 T5 rename w/bN w/zN\n2T0 2T1 delete w/zN")
+      + "4000 4001 delete w"
+    reported = "begin 1000\n1001 w/a1\n1001 w\n{races("1001 w/zN").cut('\n').1 else ""}end 1010"
+    expect checked(first, log, reported, "", "--effort 100000") == CommandResult {
+      exit_code: 1,
+      stdout: """
+        phantom w/a1: it didn't exist at any time in the walk, but it's on report line 2
+          10..15: log line 4 (10 15 rename w/a1 w/z1) moves w/a1 to w/z1
+          1000..1010: the walk
+          nothing touches w/a1 after that
+        omission w/z0: it was there, untouched, for the whole walk, but it isn't in the report
+          the starting survey has w/a0
+          the starting survey has w/b0
+          0..5: log line 1 (0 5 rename w/a0 w/z0) moves w/a0 to w/z0
+          0..5: log line 2 (0 5 rename w/b0 w/z0) moves w/b0 to w/z0
+          1000..1010: the walk
+          2000..2001: log line 3 (2000 2001 delete w/z0) deletes w/z0
+        not legitimate: 1 omission, 1 phantom, 0 repeats
+
+        """,
+    }
+  })
+}
+
 // Three folders, one of which has a file for each inode.
 fn files_in(folder: Str, inodes: [u64]) -> Text {
   "folder - a\nfolder - b\nfolder - c\n"
