@@ -273,3 +273,33 @@ pub fn Line.text(self, origin: Int) -> Text {
 }
 
 pub fn Case.log_text(self) -> Text { @log.map(line => line.text(@origin)).join("") }
+
+// Returns a case in which the order of two changes decides what the tree holds at some point.
+pub fn random_race(edit rng: random.Rng) -> Case {
+  loop {
+    case = Case { ..random_case(edit rng), origin: 0 }
+    for one in case.log {
+      for other in case.log {
+        overlap = one.earliest <= other.latest and other.earliest <= one.latest
+        if overlap and one != other and is_race(case.first, one, other) { return case }
+      }
+    }
+  }
+}
+
+fn is_race(world: World, one: Line, other: Line) -> Bool {
+  if not is_allowed(world, one) or not is_allowed(world, other) { return false }
+  (after_one, after_other) = (changed(world, one), changed(world, other))
+  is_allowed(after_one, other)
+    and is_allowed(after_other, one)
+    and changed(after_one, other) != changed(after_other, one)
+}
+
+pub fn Case.with_prefix(self, prefix: Str) -> Case {
+  Case {
+    first: Map.of_pairs(@first.map((path, thing) => (prefix + path, thing))),
+    log: @log.map(line => Line { ..line, path: prefix + line.path, other: prefix + line.other }),
+    last: Map.of_pairs(@last.map((path, thing) => (prefix + path, thing))),
+    origin: @origin,
+  }
+}

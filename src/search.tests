@@ -13,12 +13,13 @@ fn drawn(
   names: [Text],
   is_in_order: Bool = false,
   origin: Int = 0,
+  effort: Int = 2_000_000,
 ) -> List<Text> {
   var paths = Paths.new()
   first_survey = survey.parse(edit paths, first)
   log = changes.parse(edit paths, log_text)
   last_survey = survey.parse(edit paths, last)
-  settings = Settings { is_in_order, effort: Effort { units_left: 2_000_000 } }
+  settings = Settings { is_in_order, effort: Effort { units_left: effort } }
   histories = explain(edit paths, first_survey, log, last_survey, settings)
   names.map(name => {
     timeline = histories.timeline(paths.parse(name))
@@ -199,4 +200,53 @@ test "when one thing spoils a log, the reason for no verdict names that and noth
     expect drawn(first, impossible, last, []) fails :impossible(0, _)
     expect drawn(first, case.log_text(), last + "file - unlogged", []) fails :differs([_])
   }
+}
+
+// Draws the first of some copies of a case, each of which has its own names in the folder w. With
+// `cleanup`, all that a copy leaves is deleted in that window. `around` has the lines for w itself.
+fn drawn_copies(case: model.Case, count: Size, cleanup: Str?, around: Str) -> List<Text> {
+  var first = "", log = "{around}\n", last = ""
+  if not around.contains("create") { first += "folder - w\n" }
+  if not around.contains("delete") { last += "folder - w\n" }
+  for n in 0..count {
+    own = case.with_prefix("w/{n}")
+    log += own.log_text()
+    if around.contains("create") {
+      for path, thing in own.first { log += "-1 0 create {thing.kind.name} {path}\n" }
+    } else {
+      first += model.survey_text(own.first)
+    }
+
+    if cleanup is some(times) {
+      for path, _ in own.last { log += "{times} delete {path}\n" }
+    } else {
+      last += model.survey_text(own.last)
+    }
+  }
+
+  names = model.names.map(name => "w/0{name}") + ["w"]
+  drawn(first, log, last, names, effort: count * 500_000) catch why {
+    if why is :too_many_orders(_) { fail why }
+    ["no verdict"]
+  }
+}
+
+test "logs that share no path get the timelines that each gets alone, for the sum of their effort" (
+  seed: u64,
+) {
+  set_time_limit(120s)
+  var rng = random.new(seed)
+  case = model.random_race(edit rng)
+  surroundings: List<(Text?, Text)> = [
+    (none, ""),
+    ("8 9", ""),
+    ("8 9", "20 21 delete w"),
+    ("8 9", "9 21 delete w"),
+    ("8 9", "0 21 delete w"),
+    (none, "-3 -2 create folder w"),
+    (none, "-3 5 create folder w"),
+    ("8 9", "-3 21 create folder w\n-3 21 delete w"),
+  ]
+  (cleanup, around) = surroundings[rng.below(surroundings.size)]
+  expect drawn_copies(case, 20, cleanup, around) == drawn_copies(case, 1, cleanup, around)
 }
