@@ -98,7 +98,8 @@ Proved, of the replay:
   inodes. That the order also fits the times is only tested.
 - The timelines use only those routes through the search that end in such a match. But two orders
   share the rest of a route if their trees have the same 128-bit hash, and it isn't proved that the
-  trees are then the same. The hash is seeded at random in each run, so that no input can be made to
+  rest then suits both. The hash leaves out which file is at a path that no later change uses, if
+  FINAL allows that file there. It's seeded at random in each run, so that no input can be made to
   collide.
 
 Proved, of the timelines and the verdict:

@@ -1,14 +1,18 @@
 // Keeps a hash of a tree as it changes, by which the search sees that two orders have met.
 import splitmix
 import ./paths { PathId }
-import ./survey { Entry }
+import ./survey { Entry, Name }
 
 // A 128-bit hash of what a tree holds, whatever the actions that led to it. It can only be compared
-// with one that the same tree had at another time.
+// with one that the same tree had at another time. An entry that has been settled counts as the one
+// that the last survey found.
 pub type Fingerprint = (u64, u64)
 
-// The names that one file has now.
-data Names { count: Int, hash: Fingerprint }
+// The names of one file that aren't settled, and one that is, if the last survey gives its inode.
+data Names { count: Int, hash: Fingerprint, settled: Name? = none }
+
+// A point to go back to.
+pub data Mark { fingerprint: Fingerprint, replaced: Size }
 
 // Files whose inodes aren't known hash alike, since all that can tell them apart is which names
 // they share. That's hashed separately.
@@ -16,7 +20,8 @@ pub type Digest {
   pub readonly fingerprint: Fingerprint = (0, 0),
   // These are random, since anyone who knew them could solve for two trees with one fingerprint.
   seeds: (u64, u64),
-  linked: Map<Entry, Names> = Map(),  // each such file that has ever had a second name
+  linked: Map<Entry, Names> = Map(),    // each such file that has ever had a second name
+  replaced: List<(Entry, Names)> = [],  // what settling has replaced there, in order
 }
 
 pub fn Digest.new() -> Digest { Digest { seeds: (random_seed(), random_seed()) } }
@@ -27,11 +32,39 @@ fn random_seed() -> u64 { u64(Random.below(Int.max_value())) }
 pub fn Digest.note(edit self, path: PathId, entry: Entry, arrives: Bool) {
   hashed = @hash_of(path, entry)
   @fingerprint = xor(@fingerprint, hashed)
-  before = @linked.get(entry) else return
-  count = if arrives { before.count + 1 } else { before.count - 1 }
-  after = Names { count, hash: xor(before.hash, hashed) }
-  @fingerprint = xor(@fingerprint, xor(before.share(), after.share()))
-  @linked[entry] = after
+  edit names = @linked.get(entry) else return
+  share = names.share()
+  names.count += if arrives { 1 } else { -1 }
+  names.hash = xor(names.hash, hashed)
+  @fingerprint = xor(@fingerprint, xor(share, names.share()))
+}
+
+// Forgets how the entry differs from the one that the last survey found, which has to allow it. No
+// later change may use the path, and it's only settled once.
+pub fn Digest.settle(edit self, path: PathId, entry: Entry, found: Entry) {
+  if edit @linked.get(entry) is some(names) {
+    @replaced.push((entry, names))
+    if names.settled is none and found.inode is :known(inode) {
+      share = names.share()
+      names.settled = Name { path, inode }
+      @fingerprint = xor(@fingerprint, xor(share, names.share()))
+    }
+  }
+
+  @note(path, entry, false)
+  @fingerprint = xor(@fingerprint, @hash_of(path, found))
+}
+
+// Returns a settled name of a linked file, whose inode its other names will have to have.
+pub fn Digest.settled_name(self, entry: Entry) -> Name? { (try @linked.get(entry)).settled }
+
+pub fn Digest.mark(self) -> Mark { Mark { fingerprint: @fingerprint, replaced: @replaced.size } }
+
+// Takes back the settling since the mark. All else that has happened since has to be undone first.
+pub fn Digest.unsettle(edit self, mark: Mark) {
+  for (entry, names) in reverse @replaced[mark.replaced..] { @linked[entry] = names }
+  @replaced.truncate(mark.replaced)
+  @fingerprint = mark.fingerprint
 }
 
 // This has to come before each link to the entry that's at the path.
@@ -40,10 +73,12 @@ pub fn Digest.expect_link(edit self, path: PathId, entry: Entry) {
   @linked[entry] = Names { count: 1, hash: @hash_of(path, entry) }
 }
 
-// What it adds to the fingerprint that these names are one file's.
+// What it adds to the fingerprint that these names are one file's, and have to end with some inode.
 fn Names.share(self) -> Fingerprint {
-  if @count < 2 { return (0, 0) }
-  (splitmix.mix(@hash.0), splitmix.mix(@hash.1))
+  if @count == 0 or (@count == 1 and @settled is none) { return (0, 0) }
+  mixed = (splitmix.mix(@hash.0), splitmix.mix(@hash.1))
+  name = @settled else return mixed
+  (splitmix.mix(mixed.0 ^ name.inode), splitmix.mix(mixed.1 ^ name.inode))
 }
 
 fn Digest.hash_of(self, path: PathId, entry: Entry) -> Fingerprint {

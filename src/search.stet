@@ -2,11 +2,12 @@
 //
 // The search takes one tangle after another. It's depth first, on a single tree that it changes and
 // restores. Orders that have made the same changes and left the same tree meet in one state, which
-// is explored once.
+// is explored once. So do those whose trees differ only in which file is at a path that no later
+// change uses, if the last survey allows both.
 part search_proofs
 
 import ./changes { Change }
-import ./digest { Fingerprint }
+import ./digest { Fingerprint, Mark }
 import ./effort { Effort, Exhausted }
 import ./forced
 import ./history { Explored, Histories, Taken }
@@ -14,9 +15,10 @@ import ./in_order
 import ./linux
 import ./made { Made }
 import ./paths { PathId, Paths }
+import ./pending { Pending, used_by }
 import ./progress { Progress }
 import ./replay { Replay, Stage, goes_on }
-import ./survey { Survey }
+import ./survey { Name, Survey }
 import ./tangles { Tangle }
 import ./tree { Effect, Tree, is_left_alone, turns, turns_on }
 import ./unexplained { Difference, Unexplained }
@@ -39,6 +41,7 @@ data Frame {
   first_effect: Size = 0,
   effects_end: Size = 0,
   made_before: Size = 0,
+  before_settling: Mark? = none,
   tangle_work: Size = 0,      // how many moves and effects the route has had in this tangle
   replay: ProofOnly<Replay>,  // all that the route has done up to here
 }
@@ -46,11 +49,11 @@ data Frame {
 type Search {
   log: [Change],
   tangles: List<Tangle>,
-  last_tangle: Map<PathId, Size>,  // the last tangle that names each path
   first_survey: ProofOnly<Survey>,
   last_survey: read Survey,
   tree: Tree,
   made: Made,
+  pending: Pending,
   route: List<Frame> = [],
   effort: Effort,
   tangles_begun: Size = 0,
@@ -127,12 +130,12 @@ pub fn explain(
 
   var search = Search {
     log,
-    last_tangle: last_tangles(log, all),
     tangles: all,
     first_survey: proof_only(first),
     last_survey: last,
     tree: Tree.new(paths, first),
     made: Made.new(log.size),
+    pending: Pending.new(paths, log),
     effort: settings.effort,
   }
 
@@ -187,17 +190,6 @@ pub spec fn has_true_steps(explored: Explored, paths: Paths, log: [Change]) -> B
   }
 }
 
-fn last_tangles(log: [Change], all: [Tangle]) -> Map<PathId, Size> {
-  var last = Map<PathId, Size>()
-  for index, tangle in all {
-    for step in tangle {
-      for path in log[step.change].action.paths() { last[path] = index }
-    }
-  }
-
-  last
-}
-
 fn Search.current(self) -> edit Frame { @route[@route.size - 1] }
 
 fn Search.explore(edit self, edit paths: Paths) {
@@ -237,7 +229,9 @@ fn Search.go_back(edit self, paths: Paths) {
 
   frame = @route.pop() else panic("there's a route")
   effects = @explored.effects[frame.first_effect..frame.effects_end]
+  if frame.before_settling is some(mark) { @tree.unsettle(mark) }
   @tree.undo(paths, effects)
+  for change in @made.changes[frame.made_before..] { @pending.count(@log[change].action, 1) }
   @made.keep(frame.made_before)
   proof if @route.last() is some(earlier) { is_whole_again(earlier.replay, paths, @tree) }
 }
@@ -279,6 +273,7 @@ fn Search.move(edit self, edit paths: Paths, choice: Choice) -> Bool {
     spec (before, sooner, recorded, known) = (@tree, @explored.effects, @explored, paths)
     @tree.apply(edit paths, @log[step.change].action, edit @explored.effects)
     @made.add(step.change)
+    @pending.count(@log[step.change].action, -1)
     @explored.taken.push(Taken { move, step, effects_end: @explored.effects.size })
     spec stage = Stage { paths, before, after: @tree }
     @explored.stages = proof_only(@explored.stages + [stage])
@@ -298,6 +293,10 @@ fn Search.move(edit self, edit paths: Paths, choice: Choice) -> Bool {
     )
   }
 
+  before_settling = @tree.digest.mark()
+  @tree.settle(@last_survey, @finished(paths, choice.steps, @explored.effects[first_effect..]))
+  spec replay = Replay { ..replay, tree: @tree }
+
   state = @states.get_or_insert((choice.next, @tree.digest.fingerprint), @explored.state_count)
   is_new = state == @explored.state_count
   if is_new {
@@ -315,11 +314,26 @@ fn Search.move(edit self, edit paths: Paths, choice: Choice) -> Bool {
     first_effect,
     effects_end: @explored.effects.size,
     made_before,
+    before_settling,
     tangle_work: work_before + 1 + (@explored.effects.size - first_effect),
     replay: proof_only(replay),
   })
 
   is_new
+}
+
+// Returns the entries that these steps, which have just had these effects, were the last to use.
+fn Search.finished(self, paths: Paths, steps: [Step], effects: [Effect]) -> List<PathId> {
+  var found = steps.flat_map(step => used_by(@log[step.change].action))
+  found.retain(path => @tree.entry(path) is not none and @pending.is_done_with(paths, path))
+  if found.is_empty() { return found }
+  for effect in effects {
+    if effect.arrives and @pending.is_done_with(paths, effect.path) { found.push(effect.path) }
+  }
+
+  found.sort()
+  found.dedup()
+  found
 }
 
 // Finds the ways on from the state at the end of the route.
@@ -366,10 +380,7 @@ fn Search.choices(edit self, edit paths: Paths, at: Position) -> List<Choice> {
   if at.tangle == @tangles.size {
     if @made.changes.size != @log.size { panic("the tangles have every change") }
     @require_none(@tree.differences(@last_survey))
-    if @tree.split_names(@last_survey) is some((one, other)) {
-      fail Unexplained.splits_file(one, other)
-    }
-
+    require_unsplit(@tree.split_names(@last_survey))
     @explored.moves.push((@current().state, history.goal))
     @explored.trips = proof_only(@explored.trips + [@route[@route.size - 1].replay])
     @is_explained = true
@@ -377,7 +388,7 @@ fn Search.choices(edit self, edit paths: Paths, at: Position) -> List<Choice> {
   }
 
   if at.partway is none {
-    if @last_searched is not none { @require_none(@lasting_differences(paths, at.tangle - 1)) }
+    if @last_searched is not none { @require_no_lasting_fault(paths, at.tangle - 1) }
     if @tangles[at.tangle].size > 1
         and forced.only_order(edit @tree, edit paths, @log, @tangles[at.tangle]) is some(steps) {
       return [Choice { steps, next: Position { tangle: at.tangle + 1 } }]
@@ -446,21 +457,33 @@ fn Search.allowed(self, paths: Paths, steps: Tangle, ready: [Size]) -> List<Size
   allowed
 }
 
-// Returns the paths that the tangle has just left wrong, and that no later one can put right.
-// Without this, each wrong order would be followed to the end of the log, and they'd multiply.
-fn Search.lasting_differences(self, paths: Paths, tangle: Int) -> List<PathId> {
-  var differing = Set<PathId>()
+// Fails if the tangle has just left a path wrong, and no later one can put it right. Without this,
+// each wrong order would be followed to the end of the log, and they'd multiply.
+fn Search.require_no_lasting_fault(self, paths: Paths, tangle: Int) {
+  var wrong = Set<PathId>()
   for frame in reverse @route {
     if frame.tangle != tangle { break }
     for effect in @explored.effects[frame.first_effect..frame.effects_end] {
-      if @tree.agrees_at(@last_survey, effect.path) { continue }
-      if paths.lineage(effect.path).all(path => (@last_tangle.get(path) else 0) <= tangle) {
-        differing.add(effect.path)
-      }
+      if @is_wrong_for_good(paths, effect.path) { wrong.add(effect.path) }
     }
   }
 
-  differing.keys()
+  // A change may be the last to use a path, and yet have no effect on it.
+  for step in @tangles[tangle] {
+    wrong.extend(used_by(@log[step.change].action).filter(path => @is_wrong_for_good(paths, path)))
+  }
+
+  @require_none(wrong.keys().filter(path => not @tree.agrees_at(@last_survey, path)))
+  for path in wrong { require_unsplit(@tree.split_at(@last_survey, path)) }
+}
+
+fn Search.is_wrong_for_good(self, paths: Paths, path: PathId) -> Bool {
+  (not @tree.agrees_at(@last_survey, path) or @tree.split_at(@last_survey, path) is not none)
+    and @pending.is_done_with(paths, path)
+}
+
+fn require_unsplit(names: (Name, Name)?) {
+  if names is some((one, other)) { fail Unexplained.splits_file(one, other) }
 }
 
 fn Search.require_none(self, differing: [PathId]) {
@@ -474,7 +497,12 @@ fn Search.require_none(self, differing: [PathId]) {
 
 fn Search.note_dead_end(edit self, at: Position, take why: Unexplained) {
   // An order that differs from the last survey stops short of the tangle, by each difference.
-  progress: Int = if why is :differs(all) { -all.size } else { at.partway?.taken_count() else 0 }
+  progress: Int = match why {
+    :differs(all) => -all.size
+    :splits_file(_, _) => -1
+    else => at.partway?.taken_count() else 0
+  }
+
   depth: (Int, Int) = (at.tangle, progress)
   if @dead_end is none or depth >= @dead_end_depth { (@dead_end, @dead_end_depth) = (why, depth) }
 }

@@ -125,6 +125,30 @@ test "many races, each of which the last survey settles, don't multiply" {
   expect drawn(first, log, many(each("file 1 zN", "file 2 zN")), ["z7"]) == [".??###"]
 }
 
+test "nor do many that it leaves open" {
+  (first, log) = (many("file 1 aN\nfile - bN"), many("1 2 rename aN zN\n1 2 rename bN zN"))
+  expect drawn(first, log, many(each("file - zN", "file 1 zN")), ["z7"]) == [".??###"]
+}
+
+test "races that share no path still have to agree on a linked file's inode" {
+  first = "file - t\nfile 1 b\nfile 2 d"
+  log = "0 0 link t a\n0 0 rename t c\n"
+    + "1 1 rename a y\n1 1 rename b y\n3 3 rename c z\n3 3 rename d z"
+  last =
+    each("file 1 y\nfile 2 z", "file 7 y\nfile 2 z", "file 1 y\nfile 7 z", "file 7 y\nfile 7 z")
+  expect drawn(first, log, last, ["z"]) == ["...?##"]
+  expect drawn(first, log, "file 7 y\nfile 8 z", []) fails :splits_file(_, _) | :differs([_])
+}
+
+test "an order isn't merged with one that leaves a linked file needing another inode" {
+  // If t lands on y, then z can't have inode 8. So b does, and comes after a.
+  log = "0 0 link t a\n" + each("0 5 rename a y\n1 1 rename b y", "1 1 rename b y\n0 5 rename a y")
+  expect drawn("file - t\nfile - b", log + "\n9 9 rename t z", "file 7 y\nfile 8 z", ["y"])
+    == ["??####"]
+  expect drawn("file - t\nfile - b", log + "\n9 9 rename t z", "file 7 y\nfile 7 z", ["y"])
+    == ["??????"]
+}
+
 test "a file may be saved many times in one tick of the clock" {
   log = many("1 2 create file draft\n1 2 rename draft saved")
   expect drawn("", log, "file 1 saved", ["draft", "saved"]) == [".??...", ".??###"]

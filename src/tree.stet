@@ -2,7 +2,7 @@
 part tree_proofs
 
 import ./changes { Action }
-import ./digest { Digest }
+import ./digest { Digest, Mark }
 import ./linux
 import ./paths {
   PathId, Paths, are_nested, comes_after, moved_is_within, moves_one_to_one, stays_moved, top,
@@ -471,6 +471,33 @@ pub fn Tree.agrees_at(self, survey: Survey, path: PathId) -> Bool {
     (none, none) => true
     else => path == top
   }
+}
+
+// Returns a settled name of the file at this path, and the path, if the survey gives them different
+// inodes.
+pub fn Tree.split_at(self, survey: Survey, path: PathId) -> (Name, Name)? {
+  settled = try @digest.settled_name(try @entry(path))
+  inode = try (try survey.get(path)).inode.number()
+  if inode == settled.inode { none } else { (settled, Name { path, inode }) }
+}
+
+// No change that's left uses these paths, so it no longer matters which file each has, provided
+// that the survey allows it. Orders that differ only in that get the same fingerprint.
+pub fn Tree.settle(edit self, survey: Survey, finished: [PathId]) {
+  claim identical(self, Tree { ..old self, digest: @digest })
+
+  for path in finished {
+    if not @agrees_at(survey, path) or @split_at(survey, path) is not none { continue }
+    if @entry(path) is some(held) and survey.get(path) is some(found) {
+      @digest.settle(path, held, found)
+    }
+  }
+}
+
+pub fn Tree.unsettle(edit self, mark: Mark) {
+  claim identical(self, Tree { ..old self, digest: @digest })
+
+  @digest.unsettle(mark)
 }
 
 spec fn Tree.is_wrong_at(self, survey: Survey, path: PathId) -> Bool {
