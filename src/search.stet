@@ -18,6 +18,7 @@ import ./paths { PathId, Paths }
 import ./pending { Pending, used_by }
 import ./progress { Progress }
 import ./replay { Replay, Stage, goes_on }
+import ./strands
 import ./survey { Name, Survey }
 import ./tangles { Tangle }
 import ./tree { Effect, Tree, is_left_alone, turns, turns_on }
@@ -125,7 +126,7 @@ pub fn explain(
   all: List<Tangle> = if settings.is_in_order {
     in_order.steps(log).map(step => [step])
   } else {
-    tangles.split(paths, log)
+    strands.arrange(paths, log, tangles.split(paths, log))
   }
 
   var search = Search {

@@ -81,6 +81,8 @@ def races(time):
     pairs = [(n, side) for n in range(24) for side in "ab"]
     files = [f"file {inode} {side}{n}" for inode, (n, side) in enumerate(pairs)]
     log = [f"{time + n} {time + n} rename {side}{n} d/z{n}" for n, side in pairs]
+    # These tie the races to each other, and to whatever uses d or f before they're undone.
+    log += [f"{time + 150} {time + 150} rename d f", f"{time + 151} {time + 151} rename f d"]
     return files, log + [f"{time + 200} {time + 200} delete d/z{n}" for n in range(24)]
 
 
@@ -88,16 +90,17 @@ def races(time):
 TOO_MANY = (3, ["no verdict: the log's changes overlap in too many ways to try them all"])
 start, log = races(COUNT)
 tree = ["folder - d", "folder - e", *(f"file - e/{n}" for n in range(COUNT))]
-soon = f"{COUNT + 100} {COUNT + 101}"
+soon = f"{COUNT + 160} {COUNT + 161}"
 for job in [
     [f"{soon} rename e f", f"{soon} delete f/never"],  # a tangle that fails
     [f"{soon} rename e f", f"{soon} delete f/0"],  # one that has a single order
     [f"{soon} exchange e d", f"{soon} exchange d e"],  # one that has to be searched
-    [f"{soon} create file e/x{n}" for n in range(COUNT)],  # many plain changes
+    [f"{soon} create file d/x{n}" for n in range(COUNT)],  # many plain changes
 ]:
     assert check(start + tree, log + job, [], tree, "--effort", "40000000") == TOO_MANY, job[:2]
 
 # Here the races end a long tangle, which is compared with the final tree after each outcome.
 files = [f"d/{n}" for n in range(COUNT)]
-job = [f"0 {COUNT + 100} create folder d", *(f"{n} {n} create file {path}" for n, path in enumerate(files))]
-assert check(start, log + job, [], ["folder - d", *(f"file - {path}" for path in files)], "--effort", "40000000") == TOO_MANY
+job = [f"0 {COUNT + 100} rename c d", *(f"{n} {n} create file {path}" for n, path in enumerate(files))]
+final = ["folder - d", *(f"file - {path}" for path in files)]
+assert check([*start, "folder - c"], log + job, [], final, "--effort", "40000000") == TOO_MANY
