@@ -18,10 +18,10 @@ import ./paths { PathId, Paths }
 import ./pending { Pending, used_by }
 import ./progress { Progress }
 import ./replay { Replay, Stage, goes_on }
-import ./strands
+import ./strands { Leftover, Plan }
 import ./survey { Name, Survey }
 import ./tangles { Tangle }
-import ./tree { Effect, Tree, is_left_alone, turns, turns_on }
+import ./tree { Effect, Obstacle, Tree, is_left_alone, turns, turns_on }
 import ./unexplained { Difference, Unexplained }
 import ./window { Step }
 
@@ -50,6 +50,7 @@ data Frame {
 type Search {
   log: [Change],
   tangles: List<Tangle>,
+  leftovers: Map<Size, List<Leftover>>,
   first_survey: ProofOnly<Survey>,
   last_survey: read Survey,
   tree: Tree,
@@ -123,15 +124,16 @@ pub fn explain(
     }
   }
 
-  all: List<Tangle> = if settings.is_in_order {
-    in_order.steps(log).map(step => [step])
+  plan = if settings.is_in_order {
+    Plan { tangles: in_order.steps(log).map(step => [step]) }
   } else {
     strands.arrange(paths, log, tangles.split(paths, log))
   }
 
   var search = Search {
     log,
-    tangles: all,
+    tangles: take plan.tangles,
+    leftovers: take plan.leftovers,
     first_survey: proof_only(first),
     last_survey: last,
     tree: Tree.new(paths, first),
@@ -352,12 +354,17 @@ fn Search.expand(edit self, edit paths: Paths, at: Position) {
   }
 
   effects_before = @tree.effects_made
-  choices = @choices(edit paths, at) catch Unexplained(why) {
-    @note_dead_end(at, why)
-    []
-  }
+  if @leftover(at) is some(left) {
+    why = Unexplained.impossible(left.delete, Obstacle { path: left.folder, reason: :not_empty })
+    @note_dead_end((at.tangle, -1), why)
+  } else {
+    choices = @choices(edit paths, at) catch Unexplained(why) {
+      @note_dead_end(depth_of(at, why), why)
+      []
+    }
 
-  @current().untried = choices
+    @current().untried = choices
+  }
 
   // To begin a tangle, the search looks over what the last one did, and then tries this one out.
   if at.partway is none and not @current().is_free {
@@ -367,6 +374,12 @@ fn Search.expand(edit self, edit paths: Paths, at: Position) {
         + (@tree.effects_made - effects_before)
     )
   }
+}
+
+// Returns a path that the tangle before this position has just left, and mustn't have.
+fn Search.leftover(self, at: Position) -> Leftover? {
+  if at.partway is not none or at.tangle == 0 or @last_searched is none { return none }
+  (try @leftovers.get(at.tangle - 1)).first_where(each => @tree.entry(each.path) is not none)
 }
 
 // The last choice is tried first.
@@ -496,14 +509,15 @@ fn Search.require_none(self, differing: [PathId]) {
   }))
 }
 
-fn Search.note_dead_end(edit self, at: Position, take why: Unexplained) {
-  // An order that differs from the last survey stops short of the tangle, by each difference.
-  progress: Int = match why {
-    :differs(all) => -all.size
-    :splits_file(_, _) => -1
-    else => at.partway?.taken_count() else 0
+// How far an order got. One that has left some paths wrong stops short of the tangle, by each one.
+fn depth_of(at: Position, why: Unexplained) -> (Int, Int) {
+  match why {
+    :differs(all) => (at.tangle, -all.size)
+    :splits_file(_, _) => (at.tangle, -1)
+    else => (at.tangle, at.partway?.taken_count() else 0)
   }
+}
 
-  depth: (Int, Int) = (at.tangle, progress)
+fn Search.note_dead_end(edit self, depth: (Int, Int), take why: Unexplained) {
   if @dead_end is none or depth >= @dead_end_depth { (@dead_end, @dead_end_depth) = (why, depth) }
 }

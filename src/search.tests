@@ -130,6 +130,28 @@ test "nor do many that it leaves open" {
   expect drawn(first, log, many(each("file - zN", "file 1 zN")), ["z7"]) == [".??###"]
 }
 
+test "an order that leaves a file in a folder which is deleted later is dropped at once" {
+  first = "folder - w\n" + many("file 1 w/aN\nfile 2 w/zN")
+  log = "9 9 delete w\n" + many("1 2 rename w/aN w/zN\n0 4 delete w/zN")
+  expect drawn(first, log, "", ["w/z7"]) == ["#????."]
+  stuck = "\n1 2 rename a w/y\n1 2 rename b w/y"
+  expect drawn(first + "file - a\nfile - b", log + stuck, "", []) fails :impossible(0, Obstacle {
+    reason: :not_empty,
+    ..,
+  })
+}
+
+test "but not if the file is moved out first" {
+  first = "folder - w\nfolder - w/s\n" + many("file - w/s/aN\nfile - w/s/bN")
+  log = many("0 1 rename w/s/aN w/s/zN\n0 1 rename w/s/bN w/s/zN") + "3 3 delete w\n"
+  (rescue, last) = each(
+    ("2 2 rename w/s s", "folder - s\n" + many("file - s/zN")),
+    ("2 2 rename w v\n2 2 create folder w", "folder - v\nfolder - v/s\n" + many("file - v/s/zN")),
+    (many("2 2 rename w/s/zN N") + "2 2 delete w/s", many("file - N")),
+  )
+  expect drawn(first, log + rescue, last, ["w/s/z7"]) == ["???..."]
+}
+
 test "races that share no path still have to agree on a linked file's inode" {
   first = "file - t\nfile 1 b\nfile 2 d"
   log = "0 0 link t a\n0 0 rename t c\n"

@@ -10,68 +10,109 @@ import ./changes { Action, Change }
 import ./paths { PathId, Paths }
 import ./tangles { Tangle }
 
+// A path that a tangle mustn't leave, since nothing takes it away before a change deletes a folder
+// above it. The search has to see that at once, as the delete may be in a much later strand.
+pub data Leftover { path: PathId, folder: PathId, delete: Size }
+
+// The leftovers go by their tangle's position.
+pub data Plan { tangles: List<Tangle>, leftovers: Map<Size, List<Leftover>> = Map() }
+
 // The last tangles to do each thing to a path, by position.
 data Uses {
   changed_by: Size? = none,
   moved_by: Size? = none,  // from the path or to it
   deleted_by: Size? = none,
-  relied_on_by: List<Size> = [],  // all of those since it was last changed
+  relied_on_by: List<Size> = [],  // all the changes since it was last changed, and not tangles
 }
 
 type Ties {
+  log: [Change],
+  tangle_of: List<Size>,  // each change
   uses: SideTable<PathId, Uses>,
   leaves_doubt: List<Bool> = [],
   // Each leads from a tangle to one that has to come before it, or that's in its strand.
   arrows: List<(Int, Int)> = [],
+  leftovers: Map<Size, List<Leftover>> = Map(),
 }
 
 // Each strand's tangles keep their order, and so do any two that have related changes.
-pub fn arrange(paths: Paths, log: [Change], take tangles: List<Tangle>) -> List<Tangle> {
-  if tangles.count(tangle => tangle.size > 1) < 2 { return tangles }
+pub fn arrange(paths: Paths, log: [Change], take tangles: List<Tangle>) -> Plan {
+  if tangles.count(tangle => tangle.size > 1) < 2 { return Plan { tangles } }
 
-  var ties = Ties { uses: SideTable.with_size(paths.count(), Uses {}) }
-  for tangle in tangles { ties.add(paths, tangle.map(step => log[step.change].action)) }
+  var ties = Ties {
+    log,
+    tangle_of: List.filled(log.size, 0),
+    uses: SideTable.with_size(paths.count(), Uses {}),
+  }
+
+  for tangle in tangles { ties.add(paths, tangle.map(step => step.change)) }
   needs = graph.Graph.from_edges(tangles.size, ties.arrows) else panic("arrows are between tangles")
-  strands = needs.strongly_connected_components().to_lists()
-  strands.flat_map(members => members.sorted()).map(at => replace(edit tangles[at], []))
-}
-
-// Takes in the next tangle.
-fn Ties.add(edit self, paths: Paths, actions: [Action]) {
-  tangle = @leaves_doubt.size
-  @leaves_doubt.push(actions.size > 1)
-  changed = actions.flat_map(action => action.paths())
-  relied_on = actions.flat_map(action => action.relies_on(paths))
-  for path in changed + relied_on {
-    if @uses[path].changed_by is some(earlier) { @arrows.push((tangle, earlier)) }
-  }
-
-  for path in changed + actions.map(action => action.source()) {
-    for earlier in @deciders(paths, path) { @tie(earlier, tangle) }
-  }
-
-  for action in actions { @note(tangle, action) }
-
-  // A move carries along all that's below it. A folder that's created or deleted is just empty.
-  for path in changed {
-    for earlier in replace(edit @uses[path].relied_on_by, []) {
-      @arrows.push((tangle, earlier))
-      if @uses[path].moved_by == some(tangle) { @tie(earlier, tangle) }
+  var plan = Plan { tangles: [] }
+  for strand in needs.strongly_connected_components().to_lists() {
+    for at in strand.sorted() {
+      if ties.leftovers.swap_remove(at) is some(all) { plan.leftovers[plan.tangles.size] = all }
+      plan.tangles.push(replace(edit tangles[at], []))
     }
   }
 
-  for path in relied_on { @uses[path].relied_on_by.push(tangle) }
-
-  // These leave their path the same in every order that gets past them.
-  if actions is [:create(_, _) | :delete(_)] { @leaves_doubt[tangle] = false }
+  plan
 }
 
-fn Ties.note(edit self, tangle: Size, action: Action) {
+// Takes in the next tangle.
+fn Ties.add(edit self, paths: Paths, changes: [Size]) {
+  tangle = @leaves_doubt.size
+  @leaves_doubt.push(changes.size > 1)
+  for change in changes { @look_back(paths, tangle, @log[change].action) }
+  for change in changes { @note(tangle, change) }
+  for change in changes { @follow_those_relying(paths, tangle, change) }
+  for change in changes {
+    for path in @log[change].action.relies_on(paths) { @uses[path].relied_on_by.push(change) }
+  }
+
+  // These leave their path the same in every order that gets past them.
+  if changes is [only] and @log[only].action is :create(_, _) | :delete(_) {
+    @leaves_doubt[tangle] = false
+  }
+}
+
+// Puts the tangle after those that changed what the action uses, and ties it to their doubts.
+fn Ties.look_back(edit self, paths: Paths, tangle: Size, action: Action) {
+  for path in action.paths() + action.relies_on(paths) {
+    if @uses[path].changed_by is some(earlier) { @arrows.push((tangle, earlier)) }
+  }
+
+  for path in action.paths() + [action.source()] {
+    for earlier in @deciders(paths, path) { @tie(earlier, tangle) }
+  }
+}
+
+fn Ties.note(edit self, tangle: Size, change: Size) {
+  @tangle_of[change] = tangle
+  action = @log[change].action
   for path in action.paths() {
     edit uses = @uses[path]
     uses.changed_by = tangle
     if action is :rename(_, _) | :exchange(_, _) { uses.moved_by = tangle }
     if action is :delete(_) { uses.deleted_by = tangle }
+  }
+}
+
+// Puts the tangle after those that relied on what it changes. A move carries along the doubts below
+// it, but a folder that's deleted just has to be empty.
+fn Ties.follow_those_relying(edit self, paths: Paths, tangle: Size, change: Size) {
+  action = @log[change].action
+  for folder in action.paths() {
+    for other in replace(edit @uses[folder].relied_on_by, []) {
+      earlier = @tangle_of[other]
+      @arrows.push((tangle, earlier))
+      if @uses[folder].moved_by == some(tangle) { @tie(earlier, tangle) }
+      if action is not :delete(_) or not @leaves_doubt[earlier] { continue }
+      for path in @log[other].action.paths() {
+        if paths.is_below(path, folder) and @is_left_alone_after(paths, path, earlier) {
+          @leftovers.get_or_insert(earlier, []).push(Leftover { path, folder, delete: change })
+        }
+      }
+    }
   }
 }
 
@@ -86,6 +127,12 @@ fn Ties.deciders(self, paths: Paths, path: PathId) -> List<Size> {
 
   found.retain(tangle => tangle >= emptied)
   found
+}
+
+// Whether no later tangle so far can have taken the path away.
+fn Ties.is_left_alone_after(self, paths: Paths, path: PathId, tangle: Size) -> Bool {
+  @uses[path].changed_by == some(tangle)
+    and paths.lineage(path).all(each => (@uses[each].moved_by else tangle) <= tangle)
 }
 
 fn Ties.tie(edit self, earlier: Size, later: Size) {

@@ -5,7 +5,7 @@ fn arranged(rest: Str) -> Text {
   var paths = Paths.new()
   races = "0 1 rename w/a w/y; 0 1 rename w/b w/y; 2 3 rename w/c w/z; 2 3 rename w/d w/z; "
   log = changes.parse(edit paths, (races + rest).replace(";", "\n"))
-  arrange(paths, log, tangles.split(paths, log))
+  arrange(paths, log, tangles.split(paths, log)).tangles
     .map(tangle => tangle.map(step => "{log[step.change].line}").join(""))
     .join(" ")
 }
