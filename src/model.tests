@@ -303,3 +303,24 @@ pub fn Case.with_prefix(self, prefix: Str) -> Case {
     origin: @origin,
   }
 }
+
+// Returns a case in which a folder's create or delete overlaps a change that's in the folder.
+pub fn random_life(edit rng: random.Rng) -> Case {
+  loop {
+    var case = Case { ..random_case(edit rng), origin: 0 }, is_found = false
+    all = case.log
+    for edit line in case.log {
+      folder = "{line.path}/"
+      is_used = all.any(
+        other => other.path.starts_with(folder)
+          or (other.verb is not :create | :delete and other.other.starts_with(folder))
+      )
+      if line.verb is not :create | :delete or not is_used { continue }
+      line.earliest -= rng.below(line.earliest + 1)
+      line.latest += rng.below(instants - line.latest)
+      is_found = true
+    }
+
+    if is_found { return case }
+  }
+}

@@ -16,9 +16,10 @@ import ./linux
 import ./made { Made }
 import ./paths { PathId, Paths }
 import ./pending { Pending, used_by }
+import ./plan { Plan }
 import ./progress { Progress }
 import ./replay { Replay, Stage, goes_on }
-import ./strands { Leftover, Plan }
+import ./strands { Leftover }
 import ./survey { Name, Survey }
 import ./tangles { Tangle }
 import ./tree { Effect, Obstacle, Tree, is_left_alone, turns, turns_on }
@@ -50,7 +51,8 @@ data Frame {
 type Search {
   log: [Change],
   tangles: List<Tangle>,
-  leftovers: Map<Size, List<Leftover>>,
+  is_planned: Bool = false,
+  leftovers: Map<Size, List<Leftover>> = Map(),  // by tangle
   first_survey: ProofOnly<Survey>,
   last_survey: read Survey,
   tree: Tree,
@@ -124,16 +126,15 @@ pub fn explain(
     }
   }
 
-  plan = if settings.is_in_order {
-    Plan { tangles: in_order.steps(log).map(step => [step]) }
+  all: List<Tangle> = if settings.is_in_order {
+    in_order.steps(log).map(step => [step])
   } else {
-    strands.arrange(paths, log, tangles.split(paths, log))
+    tangles.split(paths, log)
   }
 
   var search = Search {
     log,
-    tangles: take plan.tangles,
-    leftovers: take plan.leftovers,
+    tangles: all,
     first_survey: proof_only(first),
     last_survey: last,
     tree: Tree.new(paths, first),
@@ -378,7 +379,7 @@ fn Search.expand(edit self, edit paths: Paths, at: Position) {
 
 // Returns a path that the tangle before this position has just left, and mustn't have.
 fn Search.leftover(self, at: Position) -> Leftover? {
-  if at.partway is not none or at.tangle == 0 or @last_searched is none { return none }
+  if at.partway is not none or at.tangle == 0 { return none }
   (try @leftovers.get(at.tangle - 1)).first_where(each => @tree.entry(each.path) is not none)
 }
 
@@ -403,13 +404,25 @@ fn Search.choices(edit self, edit paths: Paths, at: Position) -> List<Choice> {
 
   if at.partway is none {
     if @last_searched is not none { @require_no_lasting_fault(paths, at.tangle - 1) }
-    if @tangles[at.tangle].size > 1
-        and forced.only_order(edit @tree, edit paths, @log, @tangles[at.tangle]) is some(steps) {
-      return [Choice { steps, next: Position { tangle: at.tangle + 1 } }]
+    while @tangles[at.tangle].size > 1 {
+      if forced.only_order(edit @tree, edit paths, @log, @tangles[at.tangle]) is some(steps) {
+        return [Choice { steps, next: Position { tangle: at.tangle + 1 } }]
+      }
+
+      if @is_planned { break }
+      @plan_from(paths, at.tangle)
     }
   }
 
   @single_steps(paths, at)
+}
+
+// This is done at the first tangle that may be a race. Until then there's only one route.
+fn Search.plan_from(edit self, paths: Paths, first: Size) {
+  plan = Plan.new(paths, @tree, @log, @tangles.split_off(first))
+  for at, all in plan.leftovers { @leftovers[first + at] = all }
+  @tangles.append(take plan.tangles)
+  @is_planned = true
 }
 
 // Returns a choice for each change that the clock and the tree allow to come next.

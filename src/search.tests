@@ -296,3 +296,26 @@ test "logs that share no path get the timelines that each gets alone, for the su
   (cleanup, around) = surroundings[rng.below(surroundings.size)]
   expect drawn_copies(case, 20, cleanup, around) == drawn_copies(case, 1, cleanup, around)
 }
+
+test "the timelines are the model's among other races, in folders that come and go" (seed: u64) {
+  set_time_limit(120s)
+  var rng = random.new(seed)
+  for _ in 0..10 {
+    case = model.random_life(edit rng)
+    tally = case.tally(false)
+    first = model.survey_text(case.first) + "file 1 p\nfile 2 q\nfile 3 r\nfile 4 s"
+    log = case.log_text() + "-1 -1 rename p y\n-1 -1 rename q y\n3 4 rename r z\n3 4 rename s z"
+    last = model.survey_text(case.last) + "file - y\nfile - z"
+    names = Set.of(model.names + tally.possible.map((key, _) => key.0)).keys()
+    if tally.pasts.is_empty() {
+      expect drawn(first, log, last, []) fails :impossible(_, _)
+        | :times_clash(_, _)
+        | :differs(_)
+        | :splits_file(_, _)
+    } else {
+      expect drawn(first, log, last, names) == names.map(
+        name => List.filled_by(model.instants, time => tally.mark(name, time)).join("")
+      )
+    }
+  }
+}

@@ -14,8 +14,8 @@ import ./tangles { Tangle }
 // above it. The search has to see that at once, as the delete may be in a much later strand.
 pub data Leftover { path: PathId, folder: PathId, delete: Size }
 
-// The leftovers go by their tangle's position.
-pub data Plan { tangles: List<Tangle>, leftovers: Map<Size, List<Leftover>> = Map() }
+// Tangles are named by the positions that they were given in.
+pub data Arranged { order: List<Int>, leftovers: Map<Size, List<Leftover>> }
 
 // The last tangles to do each thing to a path, by position.
 data Uses {
@@ -36,9 +36,7 @@ type Ties {
 }
 
 // Each strand's tangles keep their order, and so do any two that have related changes.
-pub fn arrange(paths: Paths, log: [Change], take tangles: List<Tangle>) -> Plan {
-  if tangles.count(tangle => tangle.size > 1) < 2 { return Plan { tangles } }
-
+pub fn arrange(paths: Paths, log: [Change], tangles: [Tangle]) -> Arranged {
   var ties = Ties {
     log,
     tangle_of: List.filled(log.size, 0),
@@ -47,15 +45,8 @@ pub fn arrange(paths: Paths, log: [Change], take tangles: List<Tangle>) -> Plan 
 
   for tangle in tangles { ties.add(paths, tangle.map(step => step.change)) }
   needs = graph.Graph.from_edges(tangles.size, ties.arrows) else panic("arrows are between tangles")
-  var plan = Plan { tangles: [] }
-  for strand in needs.strongly_connected_components().to_lists() {
-    for at in strand.sorted() {
-      if ties.leftovers.swap_remove(at) is some(all) { plan.leftovers[plan.tangles.size] = all }
-      plan.tangles.push(replace(edit tangles[at], []))
-    }
-  }
-
-  plan
+  order = needs.strongly_connected_components().to_lists().flat_map(strand => strand.sorted())
+  Arranged { order, leftovers: take ties.leftovers }
 }
 
 // Takes in the next tangle.

@@ -19,44 +19,42 @@ data Cluster { first: Size, earliest: Int, latest: Int }
 // Of two related changes in different tangles, the one that's in the earlier tangle came first.
 pub fn split(paths: Paths, log: [Change]) -> List<Tangle> {
   steps = window.as_logged(log).sorted_by(step => step.window.earliest.time)
-  by_time = steps.map(step => log[step.change])
-
-  // With the arrows reversed, a component is numbered after all that come before it. They're
-  // otherwise in order of time, which lets the search soon drop an order that was wrong.
-  may_follow = graph.Graph.from_edges(steps.size, arrows(paths, by_time))
-    else panic("arrows are between changes")
-  components = may_follow.reversed().strongly_connected_components()
-  components.to_lists().map(members => members.sorted().map(member => steps[member]))
+  circles(steps.size, arrows(paths, log, steps)).map(members => members.map(at => steps[at]))
 }
 
-fn arrows(paths: Paths, by_time: [Change]) -> List<(Int, Int)> {
-  var found = List<(Int, Int)>()
-  var clusters = SideTable<PathId, List<Cluster>>.with_size(paths.count(), [])
-  for index, change in by_time {
-    for path in change.action.paths() {
-      if edit clusters[path].last() is some(last) {
+// Groups the positions whose arrows lead round in a circle. A group is listed after all that come
+// before it. They're otherwise in order, which lets the search soon drop an order that was wrong.
+pub fn circles(count: Size, may_precede: [(Int, Int)]) -> List<List<Int>> {
+  all = graph.Graph.from_edges(count, may_precede) else panic("arrows are between positions")
+  all.reversed().strongly_connected_components().to_lists().map(members => members.sorted())
+}
+
+// The steps are sorted by earliest time, and the arrows name them by position.
+pub fn arrows(paths: Paths, log: [Change], steps: [Step]) -> List<(Int, Int)> {
+  var found = List<(Int, Int)>(), clusters = Map<PathId, List<Cluster>>()
+  for index, step in steps {
+    (earliest, latest) = (step.window.earliest.time, step.window.latest.time)
+    for path in log[step.change].action.paths() {
+      edit own = clusters.get_or_insert(path, [])
+      if edit own.last() is some(last) {
         found.push((last.first, index))
-        if change.earliest <= last.latest {
+        if earliest <= last.latest {
           found.push((index, last.first))
-          last.latest = max(last.latest, change.latest)
+          last.latest = max(last.latest, latest)
           continue
         }
       }
 
-      clusters[path].push(Cluster {
-        first: index,
-        earliest: change.earliest,
-        latest: change.latest,
-      })
+      own.push(Cluster { first: index, earliest, latest })
     }
   }
 
-  for index, change in by_time {
-    for path in change.action.relies_on(paths) {
-      above = clusters[path]
-      begun = above.partition_point(cluster => cluster.earliest <= change.latest)
+  for index, step in steps {
+    for path in log[step.change].action.relies_on(paths) {
+      above = clusters.get(path) else continue
+      begun = above.partition_point(cluster => cluster.earliest <= step.window.latest.time)
       if begun > 0 { found.push((above[begun - 1].first, index)) }
-      ended = above.partition_point(cluster => cluster.latest < change.earliest)
+      ended = above.partition_point(cluster => cluster.latest < step.window.earliest.time)
       if ended < above.size { found.push((index, above[ended].first)) }
     }
   }

@@ -14,7 +14,7 @@ LOST = "T0 T5 rename w/aN w/zN; T0 T5 delete w/zN"  # Here the order decides whe
 CLEANUP = "1T0 1T1 delete w/zN"
 MADE = "-9 -8 create file w/aN; -9 -8 create file w/bN"
 
-# START, the log and FINAL. A line with N in it is there for each race, whose time begins with T.
+# START, the log and FINAL. A line with N or T is there for each race. They stand for its number.
 WAYS = [
     (f"folder - w; {PAIR}", RACE, "folder - w; file - w/zN"),
     (f"folder - w; {PAIR}", AT_ONCE, "folder - w; file - w/zN"),
@@ -28,6 +28,11 @@ WAYS = [
     ("folder - w; file - t; file 2N w/bN", f"-5 -4 link t w/aN; {RACE}", "folder - w; file 7 t; file - w/zN"),
     ("folder - w; file - t; file - w/bN", f"-5 -4 link t w/aN; {RACE}", "folder - w; file 7 t; file 2N w/zN"),
     ("folder - v; file 1N v/aN; file 2N v/bN", f"-5 -4 rename v w; {RACE}; {CLEANUP}", "folder - w"),
+    (
+        "folder - w; file 2N w/bN",
+        "T0 T1 create file t; T1 T2 rename t w/aN; 1T0 1T5 rename w/aN w/zN; 1T0 1T5 rename w/bN w/zN; 2T0 2T1 delete w/zN",
+        "folder - w",
+    ),
     (f"folder - w; {PAIR}", f"{RACE}; {CLEANUP}; 200000 200001 delete w", ""),
     (f"folder - w; {PAIR}", f"{RACE}; {CLEANUP}; 0 200001 delete w", ""),
     (f"folder - w; {PAIR}", f"{RACE}; 20000 20001 delete w/zN; 20000 20001 delete w", ""),
@@ -49,7 +54,7 @@ def timelines(way, numbers, unlogged=""):
     for name, lines in zip(["start", "log", "final"], way):
         with open(name, "w") as file:
             for line in lines.split("; "):
-                for n in numbers if "N" in line else [0]:
+                for n in numbers if "N" in line or "T" in line else [0]:
                     print(line.replace("N", f"{n:04}").replace("T", f"{n:04}"), file=file)
             print(unlogged * (name == "final"), file=file)
     run = subprocess.run([os.environ["PROGRAM"], "timeline", "start", "log", "final"], capture_output=True, text=True, timeout=10)

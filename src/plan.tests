@@ -1,0 +1,43 @@
+import ./survey
+
+// Returns the line numbers in each tangle, for a log that begins with just the folder w.
+fn planned(log_text: Str) -> Text {
+  var paths = Paths.new()
+  first = survey.parse(edit paths, "folder - w")
+  log = changes.parse(edit paths, log_text.replace(";", "\n"))
+  Plan.new(paths, Tree.new(paths, first), log, tangles.split(paths, log)).tangles
+    .map(tangle => tangle.map(step => "{log[step.change].line}").join(""))
+    .join(" ")
+}
+
+// The two races have lines 1 to 4.
+fn with_races(rest: Str) -> Text {
+  planned("0 1 rename w/a w/y; 0 1 rename w/b w/y; 2 3 rename w/c w/z; 2 3 rename w/d w/z; {rest}")
+}
+
+test with_races {
+  ""                                         => "12 34"
+  "4 4 delete w/y; 5 5 delete w/z"           => "12 5 34 6"
+  "4 4 delete w/y; 5 5 delete w/z; 6 6 delete w" => "12 5 34 6 7"
+  "4 4 link w/y k; 5 5 rename k m; 6 6 delete m" => "12 5 6 7 34"
+  "4 4 rename w v; 5 5 delete v/y"           => "12 34 5 6"
+  "4 4 rename w/y t; 5 5 rename w/z t; 6 6 delete t" => "12 34 5 6 7"
+  "4 4 rename w/y t; 5 5 delete t; 6 6 rename w/z t" => "12 5 6 34 7"
+  "4 4 delete w/y; 4 4 delete w/z; 4 4 delete w" => "12 5 34 6 7"
+  "4 4 delete w/y; 4 4 delete w/z; 0 9 delete w" => "12 5 34 6 7"
+  "0 9 delete w; 0 9 create folder w"        => "125634"
+  "7 8 create folder d; 7 8 create file d/x" => "12 34 56"
+}
+
+test "a folder's create and delete don't hold its races together, unless it was there before" {
+  races = "1 2 rename a d/y; 1 2 rename b d/y; 1 2 rename c d/z; 1 2 rename e d/z"
+  log = "{races}; 1 2 create folder d; 1 2 delete d"
+  expect planned(log) == "5 12 34 6"
+  expect planned("{log}; 0 0 create folder d") == "7 123456"
+  expect planned("{log}; 0 0 rename w d") == "7 123456"
+}
+
+test "a race stays with a folder's delete if its order decides how early that can be" {
+  races = "0 9 rename w/a y; 0 9 rename b y; 0 9 rename w/c z; 5 9 rename d z"
+  expect planned("{races}; 0 9 delete w") == "12 354"
+}
