@@ -171,6 +171,21 @@ test "an order isn't merged with one that leaves a linked file needing another i
     == ["??????"]
 }
 
+test "nor with one that leaves it needing a different inode" {
+  first = "file - t\nfile - b\nfile - c"
+  log = "0 0 link t a\n0 5 exchange a b\n1 1 exchange b c\n9 9 rename t z"
+
+  // One order leaves t's file at b, and the other at c.
+  (inode, at_a) = each((7, "??????"), (8, "??####"))
+  expect drawn(first, log, "file - a\nfile 7 b\nfile 8 c\nfile {inode} z", ["a"]) == [at_a]
+}
+
+test "a race isn't over while its winner has yet to be linked" {
+  log = "0 5 rename a z\n1 1 rename b z\n9 9 link z y"
+  (inode, at_a) = each((1, "#?????"), (2, "??...."))
+  expect drawn("file 1 a\nfile 2 b", log, "file - z\nfile {inode} y", ["a"]) == [at_a]
+}
+
 test "a file may be saved many times in one tick of the clock" {
   log = many("1 2 create file draft\n1 2 rename draft saved")
   expect drawn("", log, "file 1 saved", ["draft", "saved"]) == [".??...", ".??###"]
