@@ -357,7 +357,7 @@ fn Search.expand(edit self, edit paths: Paths, at: Position) {
   effects_before = @tree.effects_made
   if @leftover(at) is some(left) {
     why = Unexplained.impossible(left.delete, Obstacle { path: left.folder, reason: :not_empty })
-    @note_dead_end((at.tangle, -1), why)
+    @note_dead_end((at.tangle, Int.min_value()), why)
   } else {
     choices = @choices(edit paths, at) catch Unexplained(why) {
       @note_dead_end(depth_of(at, why), why)
@@ -522,10 +522,11 @@ fn Search.require_none(self, differing: [PathId]) {
   }))
 }
 
-// How far an order got. One that has left some paths wrong stops short of the tangle, by each one.
+// How far an order got. One that differs from the last survey stops short of the tangle, and more
+// so for each path that's wrong.
 fn depth_of(at: Position, why: Unexplained) -> (Int, Int) {
   match why {
-    :differs(all) => (at.tangle, -all.size)
+    :differs(all) => (at.tangle, -1 - all.size)
     :splits_file(_, _) => (at.tangle, -1)
     else => (at.tangle, at.partway?.taken_count() else 0)
   }

@@ -226,6 +226,13 @@ test "the reason for no verdict is that of the order that got furthest" {
   expect drawn("file 1 a\nfile 2 b", log, each("file 1 z", "file 2 z"), []) fails :impossible(2, _)
 }
 
+test "an order that only splits a file is nearer than one that leaves a path wrong" {
+  log = "0 0 link a b\n" + each("1 2 rename c x\n1 2 delete x", "1 2 delete x\n1 2 rename c x")
+  expect drawn("file - a\nfile - c\nfile - x", log, "file 1 a\nfile 2 b", []) fails :splits_file(
+    _, _,
+  )
+}
+
 test "every path's timeline is the model's" (seed: u64, is_in_order: Bool) {
   set_time_limit(120s)
   var rng = random.new(seed)
@@ -260,6 +267,13 @@ test "when one thing spoils a log, the reason for no verdict names that and noth
     impossible = "{time} {time} delete never\n" + case.log_text()
     expect drawn(first, impossible, last, []) fails :impossible(0, _)
     expect drawn(first, case.log_text(), last + "file - unlogged", []) fails :differs([_])
+    linked = case.log_text() + "{time} {time} link one other"
+    expect drawn(
+      first + "file - one",
+      linked,
+      last + "file 1 one\nfile 2 other",
+      [],
+    ) fails :splits_file(_, _)
   }
 }
 
