@@ -59,7 +59,10 @@ fn Past.surely_lacks(self, paths: Paths, path: PathId) -> Bool {
 // too.
 fn find(paths: Paths, past: Past, actions: [Action]) -> Map<PathId, Bookends> {
   var found = Map<PathId, Bookends>(), is_unsure = Set<PathId>()
-  if actions.size == 1 { return found }
+  if actions.size == 1 or not actions.any(action => action is :create(_, _) | :delete(_)) {
+    return found
+  }
+
   relied_on = Set.of(actions.flat_map(action => action.relies_on(paths)))
   for at, action in actions {
     for path in action.paths() {

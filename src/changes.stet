@@ -29,7 +29,7 @@ pub fn Action.source(self) -> PathId {
 // folder above what it names. Two actions may rely on the same path without being related.
 pub fn Action.relies_on(self, paths: Paths) -> List<PathId> {
   var found = paths.lineage(@source())
-  for path in @paths() { found += paths.lineage(paths.parent(path)) }
+  for path in @paths() { paths.add_lineage(paths.parent(path), edit found) }
   found
 }
 

@@ -58,6 +58,8 @@ pub fn Digest.settle(edit self, path: PathId, entry: Entry, found: Entry) {
 // Returns a settled name of a linked file, whose inode its other names will have to have.
 pub fn Digest.settled_name(self, entry: Entry) -> Name? { (try @linked.get(entry)).settled }
 
+pub fn Digest.has_links(self) -> Bool { not @linked.is_empty() }
+
 pub fn Digest.mark(self) -> Mark { Mark { fingerprint: @fingerprint, replaced: @replaced.size } }
 
 // Takes back the settling since the mark. All else that has happened since has to be undone first.

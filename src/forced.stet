@@ -81,7 +81,8 @@ fn Waiting.count(edit self, paths: Paths, action: Action, by: Int) {
   if action is :create(_, path) | :link(_, path) { @creates.get_or_insert(path, 0) += by }
   if action is :rename(from, _) { @renames_from.get_or_insert(from, 0) += by }
   for path in action.destinations() { @arrivals.get_or_insert(path, 0) += by }
-  for path in action.paths() + action.relies_on(paths) { @mentions.get_or_insert(path, 0) += by }
+  for path in action.paths() { @mentions.get_or_insert(path, 0) += by }
+  for path in action.relies_on(paths) { @mentions.get_or_insert(path, 0) += by }
 }
 
 fn Waiting.may_bring(self, paths: Paths, path: PathId) -> Bool {
@@ -124,7 +125,8 @@ fn carried(
   for step in order {
     action = log[step.change].action
     named = action.paths()
-    lineages = named.flat_map(path => paths.lineage(path)) + paths.lineage(action.source())
+    var lineages = paths.lineage(action.source())
+    for path in named { paths.add_lineage(path, edit lineages) }
     var bound = bound_of(step)
     for path in named { bound = tighter(bound, at_or_below.get(path) else continue) }
     for path in lineages { bound = tighter(bound, at.get(path) else continue) }

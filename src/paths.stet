@@ -137,13 +137,17 @@ fn Paths.add_node(edit self, node: Node) -> PathId {
 
 // Returns the path and each folder above it, nearest first, without the top.
 pub fn Paths.lineage(self, path: PathId) -> List<PathId> {
-  var lineage = List<PathId>(), at = path
+  var lineage = List<PathId>()
+  @add_lineage(path, edit lineage)
+  lineage
+}
+
+pub fn Paths.add_lineage(self, path: PathId, edit found: List<PathId>) {
+  var at = path
   while at != top {
-    lineage.push(at)
+    found.push(at)
     at = @parent(at)
   }
-
-  lineage
 }
 
 // Whether the path is somewhere inside the folder. A folder isn't below itself.

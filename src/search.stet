@@ -328,6 +328,9 @@ fn Search.move(edit self, edit paths: Paths, choice: Choice) -> Bool {
 
 // Returns the entries that these steps, which have just had these effects, were the last to use.
 fn Search.finished(self, paths: Paths, steps: [Step], effects: [Effect]) -> List<PathId> {
+  // Before the first race, all that settling can do is to fix a linked file's inode.
+  if not @is_planned and not @tree.digest.has_links() { return [] }
+
   var found = steps.flat_map(step => used_by(@log[step.change].action))
   found.retain(path => @tree.entry(path) is not none and @pending.is_done_with(paths, path))
   if found.is_empty() { return found }
