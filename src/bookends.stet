@@ -2,9 +2,10 @@
 //
 // Those are the folder's bookends. If nothing else in the tangle changes the folder or one above
 // it, then all that happens in it comes after the create and before the delete, however their
-// windows overlap. Once the windows say so too, changes in the folder no longer limit each other's
-// times.
+// windows overlap. Once the windows say so too, the pieces no longer limit each other's times,
+// apart from the loose ends of the bookends.
 import ./changes { Action, Change }
+import ./loose_ends { End, LooseEnds }
 import ./paths { PathId, Paths }
 import ./tangles { Tangle, arrows, circles }
 import ./tree { Tree }
@@ -17,16 +18,24 @@ data Bookends { create: Size?, delete: Size? }
 data Pair { first: Size, second: Size, is_first_bookend: Bool }
 
 // Returns the pieces of the next tangle, in an order that suits every history.
-pub fn take_apart(paths: Paths, log: [Change], edit past: Past, tangle: Tangle) -> List<Tangle> {
+pub fn take_apart(
+  paths: Paths,
+  log: [Change],
+  tangle: Tangle,
+  edit past: Past,
+  edit loose: LooseEnds,
+) -> List<Tangle> {
   actions = tangle.map(step => log[step.change].action)
   bookends = find(paths, past, actions)
   for action in actions { past.add(action) }
   if bookends.is_empty() { return [tangle] }
 
   // If the times clash, the search will say what's wrong.
-  pieces_of(paths, log, tangle, pairs(paths, actions, bookends)) catch :times_clash(_, _) {
-    [tangle]
-  }
+  all = pairs(paths, actions, bookends)
+  steps = narrowed(tangle, all) catch :times_clash(_, _) { return [tangle] }
+  pieces = pieces_of(paths, log, steps, all)
+  add_loose_ends(steps, all, pieces, edit loose)
+  pieces.map(piece => piece.map(at => steps[at]).sorted_by(step => step.window.earliest.time))
 }
 
 // What the tangles so far have done to each path of a tree.
@@ -105,8 +114,7 @@ fn pairs(paths: Paths, actions: [Action], bookends: Map<PathId, Bookends>) -> Li
   found
 }
 
-fn pieces_of(paths: Paths, log: [Change], tangle: Tangle, pairs: [Pair]) -> List<Tangle> {
-  steps = narrowed(tangle, pairs)
+fn pieces_of(paths: Paths, log: [Change], steps: [Step], pairs: [Pair]) -> List<List<Int>> {
   var is_bookend = List.filled(steps.size, false)
   for pair in pairs {
     is_bookend[if pair.is_first_bookend { pair.first } else { pair.second }] = true
@@ -119,29 +127,31 @@ fn pieces_of(paths: Paths, log: [Change], tangle: Tangle, pairs: [Pair]) -> List
   var may_precede =
     arrows(paths, log, others.map(at => steps[at])).map(((from, to)) => (others[from], others[to]))
   for pair in pairs { may_precede.push((pair.first, pair.second)) }
+  circles(steps.size, may_precede)
+}
 
-  // A piece may have changes outside the folder too. If their times are the tighter, then it
-  // depends on the piece's order whether they narrow a bookend's, so the two have to stay together.
-  var opened_by = List.filled(steps.size, 0), first_close = List.filled(steps.size, 0)
-  for piece in circles(steps.size, may_precede) {
+// A piece may have changes outside the folder too, whose times may be tighter than a bookend's.
+fn add_loose_ends(steps: [Step], pairs: [Pair], pieces: [List<Int>], edit loose: LooseEnds) {
+  var last_open = List.filled(steps.size, 0), first_close = List.filled(steps.size, 0)
+  for piece in pieces {
     opens = piece.map(at => steps[at].window.earliest.time).max() else panic("a piece has a step")
     closes = piece.map(at => steps[at].window.latest.time).min() else panic("a piece has a step")
-    for at in piece { (opened_by[at], first_close[at]) = (opens, closes) }
+    for at in piece { (last_open[at], first_close[at]) = (opens, closes) }
   }
 
-  for pair in pairs {
-    Pair { first, second, is_first_bookend } = pair
-    may_narrow = if is_first_bookend {
-      first_close[second] < steps[first].window.latest.time
+  for Pair { first, second, is_first_bookend } in pairs {
+    (inside, bookend) = if is_first_bookend {
+      (second, steps[first])
     } else {
-      opened_by[first] > steps[second].window.earliest.time
+      (first, steps[second])
     }
 
-    if may_narrow { may_precede.push((second, first)) }
+    end = End { change: bookend.change, is_create: is_first_bookend }
+    time = end.of(bookend.window).time
+    if end.is_tighter(if end.is_create { first_close[inside] } else { last_open[inside] }, time) {
+      loose.get_or_insert(steps[inside].change, []).push((end, time))
+    }
   }
-
-  circles(steps.size, may_precede)
-    .map(piece => piece.map(at => steps[at]).sorted_by(step => step.window.earliest.time))
 }
 
 // The second of each pair is no earlier than the first, and the first no later than the second.

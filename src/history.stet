@@ -37,6 +37,17 @@ pub spec fn Explored.effects_of(self, index: Int) -> [Effect] {
   if first <= end <= @effects.size { @effects[first..end] } else { [] }
 }
 
+// Whether the two differ only in their steps' windows.
+pub spec fn Explored.is_retimed(self, other: Explored) -> Bool {
+  identical(self, Explored { ..other, taken: @taken })
+    and @taken.size == other.taken.size
+    and every at, each in @taken {
+      each.move == other.taken[at].move
+        and each.step.change == other.taken[at].step.change
+        and each.effects_end == other.taken[at].effects_end
+    }
+}
+
 // The effects on a path of the first `count` steps, if they're in moves that count.
 spec fn Explored.marks(self, path: PathId, count: Int) -> [Mark] {
   decreases count

@@ -36,8 +36,3 @@ test "a folder's create and delete don't hold its races together, unless it was 
   expect planned("{log}; 0 0 create folder d") == "7 123456"
   expect planned("{log}; 0 0 rename w d") == "7 123456"
 }
-
-test "a race stays with a folder's delete if its order decides how early that can be" {
-  races = "0 9 rename w/a y; 0 9 rename b y; 0 9 rename w/c z; 5 9 rename d z"
-  expect planned("{races}; 0 9 delete w") == "12 354"
-}

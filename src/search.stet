@@ -13,6 +13,7 @@ import ./forced
 import ./history { Explored, Histories, Taken }
 import ./in_order
 import ./linux
+import ./loose_ends { LooseEnds }
 import ./made { Made }
 import ./paths { PathId, Paths }
 import ./pending { Pending, used_by }
@@ -53,6 +54,7 @@ type Search {
   tangles: List<Tangle>,
   is_planned: Bool = false,
   leftovers: Map<Size, List<Leftover>> = Map(),  // by tangle
+  loose_ends: LooseEnds = Map(),
   first_survey: ProofOnly<Survey>,
   last_survey: read Survey,
   tree: Tree,
@@ -143,7 +145,16 @@ pub fn explain(
     effort: settings.effort,
   }
 
-  search.explore(edit paths) catch Exhausted {} {
+  {
+    search.explore(edit paths)
+    spec untied = search.explored
+    loose_ends.tie_up(edit search.explored, search.loose_ends, edit search.effort)
+    prove every move: Int {
+      changes_in(search.explored.taken, move) == changes_in(untied.taken, move)
+    } by {
+      have_same_changes(search.explored.taken, untied.taken, move)
+    }
+  } catch Exhausted {} {
     fail Unexplained.too_many_orders(search.last_searched else panic("one pass is free"))
   }
 
@@ -425,6 +436,7 @@ fn Search.plan_from(edit self, paths: Paths, first: Size) {
   plan = Plan.new(paths, @tree, @log, @tangles.split_off(first))
   for at, all in plan.leftovers { @leftovers[first + at] = all }
   @tangles.append(take plan.tangles)
+  @loose_ends = take plan.loose_ends
   @is_planned = true
 }
 

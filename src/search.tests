@@ -152,6 +152,22 @@ test "but not if the file is moved out first" {
   expect drawn(first, log + rescue, last, ["w/s/z7"]) == ["???..."]
 }
 
+test "races that reach outside a folder narrow its delete just as far as all of their orders do" {
+  first = "folder - w\n" + many("file 1 w/aN\nfile 2 bN")
+  log = "0 5 delete w\n" + many("0 4 rename w/aN zN\n2 4 rename bN zN")
+  expect drawn(first, log, many(each("file - zN", "file 2 zN")), ["w"]) == ["??????"]
+  expect drawn(first, log, many("file - zN").replace("- z7\n", "1 z7\n"), ["w"]) == ["##????"]
+}
+
+test "and its create" {
+  first = many("file 1 aN\nfile 2 bN")
+  log = "0 5 create folder w\n" + many("1 5 rename aN w/zN\n1 3 rename bN aN")
+  last = "folder - w\n" + many("file 2 w/zN")
+  expect drawn(first, log, last, ["w"]) == ["??????"]
+  expect drawn(first, log, last.replace("file 2 w/z7\n", "file 1 w/z7\nfile 2 a7\n"), ["w"])
+    == ["????##"]
+}
+
 test "races that share no path still have to agree on a linked file's inode" {
   first = "file - t\nfile 1 b\nfile 2 d"
   log = "0 0 link t a\n0 0 rename t c\n"

@@ -137,3 +137,17 @@ proof fn effects_are_true(
 
   is_left_alone(stage.before, effects, path, stage.after)
 }
+
+proof fn have_same_changes(one: [Taken], other: [Taken], move: Int) {
+  require one.size == other.size
+  require every at, each in one {
+    each.move == other[at].move and each.step.change == other[at].step.change
+  }
+
+  decreases one.size
+  claim changes_in(one, move) == changes_in(other, move)
+
+  if one.size > 0 {
+    have_same_changes(one[..one.size - 1], other[..one.size - 1], move)
+  }
+}

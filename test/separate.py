@@ -39,6 +39,7 @@ WAYS = [
     (f"folder - w; {PAIR}", f"{AT_ONCE}; 2 7 delete w/zN; 3 8 delete w", ""),
     ("folder - w; file 1N w/aN; file 2N w/zN", f"{LOST}; 200000 200001 delete w", ""),
     ("folder - w; file 1N w/aN; file 2N w/zN", f"{LOST}; {CLEANUP}; 200000 200001 delete w", ""),
+    ("folder - w; file 1N w/aN; file 2N bN", "0 5 rename w/aN zN; 1 6 rename bN zN; 0 9 delete w", "file - zN"),
     (PAIR.replace("w/", ""), "0 1 create folder w; 0 1 rename aN w/zN; 0 1 rename bN w/zN; 0 1 delete w/zN; 0 1 delete w", ""),
     (
         f"folder - w; {PAIR}",
