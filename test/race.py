@@ -51,6 +51,9 @@ def write(number, log, halfway):
         if rng.random() < 0.7:
             action = rng.choice(["create file", "create link", "delete", "rename", "exchange", "link"])
             names = [f"busy/{rng.randrange(8)}" for _ in range(2)]
+            if action == "link":
+                # Linux looks up a link's source before it makes the link, so no other thread may move it.
+                names[0] = f"still/deep/{rng.randrange(3)}"
         else:
             action = rng.choice(list(CALLS))
             names = ["/".join([f"own{number}"] + rng.choices("abc", k=rng.randint(1, 2))) for _ in range(2)]
