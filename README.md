@@ -58,14 +58,16 @@ rules apply: a rename may replace its target, and only an empty folder can be de
 has to match in its paths, kinds and known inodes, which gives away a file that was replaced without
 being logged. Changes that weren't logged and that leave no such trace can't be noticed.
 
-`link FROM TO` makes a hard link, and `create link PATH` a symbolic one. A hard link touches TO alone,
-and doesn't follow a symbolic link at FROM. The two names are then one file wherever they move, even
-if its inode is unknown. A rename or an exchange between them touches nothing, and the final tree
-can't give them different inodes.
+`link FROM TO` makes a hard link, and `create link PATH` a symbolic one. A hard link touches TO
+alone, and doesn't follow a symbolic link at FROM. The two names are then one file wherever they
+move, even if its inode is unknown. A rename or an exchange between them touches nothing, and the
+final tree can't give them different inodes. Nothing else may move or replace FROM while the call is
+running, since Linux looks it up before it makes TO.
 
-Paths are only one file if a `link` line made them so, or if START gives them the same inode. `create`
-always means a new file, and two entries with `-` in START are separate files. If they're really one,
-a rename between them is taken as a move, and the walker may be blamed for a phantom that was there.
+Paths are only one file if a `link` line made them so, or if START gives them the same inode.
+`create` always means a new file, and two entries with `-` in START are separate files. If they're
+really one, a rename between them is taken as a move, and the walker may be blamed for a phantom
+that was there.
 
 ## Changes that overlap
 
@@ -73,11 +75,23 @@ The log's lines may be in any order, so several writers' logs can just be joined
 fits the times, obeys Linux's rules and ends in the final tree counts, and a walker is only blamed for
 what holds in all of them.
 
-There can be too many orders to try, if many overlapping changes reuse the same names, or if some
-twenty races are undecided at once. A race is undecided while its orders leave different trees that
-may each still match FINAL. The search then stops, after a gigabyte or so, with no verdict.
-`--effort N` moves that limit. If the lines are in the true order, say so with `--in-order`, which
-needs no search and makes the verdict stricter.
+Races that share no path are worked out one after another, so their costs only add up. A thousand
+take well under a second, even in one folder that's created before them and deleted after them. But
+there can be too many orders to try, if some twenty races are tied together and are undecided at
+once. A race is undecided while its orders leave different trees that may each still match FINAL.
+Races are tied together by:
+
+- shared names, as when their winners are later renamed to one name, or are hard links to one file
+  whose inode only FINAL gives;
+- a rename or an exchange of a folder above them, unless it comes before them and overlaps no change
+  to that folder or in it;
+- a folder above them that's deleted and created again, if both overlap changes in it. So does one
+  that's created and then deleted in that way, under a name that a rename has used.
+
+Many overlapping changes can also be too many without any race, if they reuse the same names or
+overlap such changes to their folder. The search then stops, after a gigabyte or so, with no
+verdict. `--effort N` moves that limit. If the lines are in the true order, say so with
+`--in-order`, which needs no search and makes the verdict stricter.
 
 A million files and a million changes take about 6 s and 1 GB. A rename of a folder costs time and
 memory for each path below it.
@@ -138,6 +152,8 @@ Only tested:
   change. So it's only tested that a log which does explain the final tree gets a verdict. The
   timelines and findings are compared with a plain model's, which tries every order and every time
   on random logs of up to six changes.
+- That separate races are kept apart, and lose no order by it. Twenty copies of a random race have to
+  get the timelines that one does, and a script stages a thousand races in 22 ways.
 - That src/linux.stet is true of Linux. A script tries each action on a small real tree.
 - That the hash tells trees apart, by each bit of a path's number and of an inode, and by which
   names are one file, and that inodes which were chosen to collide don't.
