@@ -24,6 +24,7 @@ pub fn only_order(
   var agenda = Agenda.new(tangle.size)
   for step in tangle { waiting.count(paths, log[step.change].action, 1) }
   while agenda.next() is some(at) {
+    // The effects are what it takes to restore the tree.
     invariant paths.extends(old paths) and tree.is_linked(paths) and turns(old tree, effects, tree)
 
     action = log[tangle[at].change].action

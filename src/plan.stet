@@ -7,10 +7,9 @@ import ./strands { Leftover }
 import ./tangles { Tangle }
 import ./tree { Tree }
 
-// The leftovers go by their tangle's position.
 pub data Plan {
   tangles: List<Tangle>,
-  leftovers: Map<Size, List<Leftover>> = Map(),
+  leftovers: Map<Size, List<Leftover>> = Map(),  // by tangle
   loose_ends: LooseEnds = Map(),
 }
 
@@ -26,7 +25,8 @@ pub fn Plan.new(paths: Paths, tree: Tree, log: [Change], take whole: List<Tangle
 
   if pieces.count(piece => piece.size > 1) < 2 { return Plan { tangles: whole } }
 
-  var arranged = strands.arrange(paths, log, pieces), plan = Plan { tangles: [], loose_ends }
+  arranged = strands.arrange(paths, log, pieces)
+  var plan = Plan { tangles: [], loose_ends }
   for run in arranged.order.chunks_by(piece => origins[piece]) {
     // A tangle with no race in it takes just one move, if its pieces are all still together.
     edit tangle = whole[origins[run[0]]]

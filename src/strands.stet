@@ -22,7 +22,7 @@ data Uses {
   changed_by: Size? = none,
   moved_by: Size? = none,  // from the path or to it
   deleted_by: Size? = none,
-  relied_on_by: List<Size> = [],  // all the changes since it was last changed, and not tangles
+  relied_on_by: List<Size> = [],  // These are changes: all since it was last changed.
 }
 
 type Ties {

@@ -358,10 +358,7 @@ fn Tree.plan_leaving(self, path: PathId, edit effects: List<Effect>) {
       every child in @children(effects[done].path) { has_effect_on(effects[first..], child) }
     }
 
-    spec folder = effects[next].path
     for at, child in @slots[effects[next].path].children {
-      invariant every each in @children(folder)[..at] { has_effect_on(effects[first..], each) }
-
       spec before = effects[first..]
       effects.push(Effect { path: child, entry: @present(child), arrives: false })
       proof one_more_leaves(self, path, before, next - first, at, effects[effects.size - 1])

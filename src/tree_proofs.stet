@@ -314,10 +314,6 @@ proof fn plan_is_right(paths: Paths, before: Tree, action: Action, effects: [Eff
     }
 
     if action is :exchange(_, _) {
-      prove every effect in effects {
-        if is_brought(paths, before, to, from, effect) { paths.is_within(effect.path, from) }
-      }
-
       prove every path: PathId {
         if paths.is_within(path, from) and paths.is_within(path, to) { false }
       } by {
