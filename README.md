@@ -83,7 +83,7 @@ Races are tied together by:
 
 - shared names, as when their winners are later renamed to one name, or are hard links to one file
   whose inode only FINAL gives;
-- a rename or an exchange of a folder above them, unless it comes before them and overlaps no change
+- a rename or an exchange of one folder above them all, unless it comes before them and overlaps no change
   to that folder or in it;
 - a folder above them that's deleted and created again, if both overlap changes in it. So does one
   that's created and then deleted in that way, under a name that a rename has used.
@@ -153,7 +153,7 @@ Only tested:
   timelines and findings are compared with a plain model's, which tries every order and every time
   on random logs of up to six changes.
 - That separate races are kept apart, and lose no order by it. Twenty copies of a random race have to
-  get the timelines that one does, and a script stages a thousand races in 22 ways.
+  get the timelines that one does, and a script stages a thousand races in 23 ways.
 - That src/linux.stet is true of Linux. A script tries each action on a small real tree.
 - That the hash tells trees apart, by each bit of a path's number and of an inode, and by which
   names are one file, and that inodes which were chosen to collide don't.

@@ -2,8 +2,9 @@
 import ./bookends { Past }
 import ./changes { Change }
 import ./loose_ends { LooseEnds }
-import ./paths { Paths }
+import ./paths { PathId, Paths }
 import ./strands { Leftover }
+import ./survey { Survey }
 import ./tangles { Tangle }
 import ./tree { Tree }
 
@@ -42,4 +43,30 @@ pub fn Plan.new(paths: Paths, tree: Tree, log: [Change], take whole: List<Tangle
   }
 
   plan
+}
+
+// Returns the last survey's paths, by the last tangle that moves a folder above each. If that fails
+// to bring one, it has no effect on the path that would show it.
+pub fn Plan.due(self, paths: Paths, log: [Change], last: Survey) -> Map<Size, List<PathId>> {
+  var moved_by = SideTable<PathId, Int>.with_size(paths.count(), -1)
+  for at, tangle in @tangles {
+    for step in tangle {
+      if log[step.change].action is :rename(one, other) | :exchange(one, other) and one != other {
+        (moved_by[one], moved_by[other]) = (at, at)
+      }
+    }
+  }
+
+  // A folder has a lower number than anything in it.
+  for index in 0..paths.count() {
+    path = PathId(index)
+    moved_by[path] = max(moved_by[path], moved_by[paths.parent(path)])
+  }
+
+  var due = Map<Size, List<PathId>>()
+  for path, _ in last {
+    if Size.of(moved_by[paths.parent(path)]) is some(at) { due.get_or_insert(at, []).push(path) }
+  }
+
+  due
 }

@@ -54,6 +54,7 @@ type Search {
   tangles: List<Tangle>,
   is_planned: Bool = false,
   leftovers: Map<Size, List<Leftover>> = Map(),  // by tangle
+  due: Map<Size, List<PathId>> = Map(),          // likewise
   loose_ends: LooseEnds = Map(),
   first_survey: ProofOnly<Survey>,
   last_survey: read Survey,
@@ -384,7 +385,7 @@ fn Search.expand(edit self, edit paths: Paths, at: Position) {
   // To begin a tangle, the search looks over what the last one did, and then tries this one out.
   if at.partway is none and not @current().is_free {
     @effort.spend(
-      @current().tangle_work / effort.looks_per_unit
+      (@current().tangle_work + @due_after(at.tangle - 1).size) / effort.looks_per_unit
         + (@tangles.get(at.tangle)?.size else paths.count())
         + (@tree.effects_made - effects_before)
     )
@@ -435,6 +436,7 @@ fn Search.choices(edit self, edit paths: Paths, at: Position) -> List<Choice> {
 fn Search.plan_from(edit self, paths: Paths, first: Size) {
   plan = Plan.new(paths, @tree, @log, @tangles.split_off(first))
   for at, all in plan.leftovers { @leftovers[first + at] = all }
+  for at, all in plan.due(paths, @log, @last_survey) { @due[first + at] = all }
   @tangles.append(take plan.tangles)
   @loose_ends = take plan.loose_ends
   @is_planned = true
@@ -515,8 +517,13 @@ fn Search.require_no_lasting_fault(self, paths: Paths, tangle: Int) {
     wrong.extend(used_by(@log[step.change].action).filter(path => @is_wrong_for_good(paths, path)))
   }
 
+  wrong.extend(@due_after(tangle).filter(path => @is_wrong_for_good(paths, path)))
   @require_none(wrong.keys().filter(path => not @tree.agrees_at(@last_survey, path)))
   for path in wrong { require_unsplit(@tree.split_at(@last_survey, path)) }
+}
+
+fn Search.due_after(self, tangle: Int) -> [PathId] {
+  if Size.of(tangle) is some(at) and @due.get(at) is some(all) { all } else { [] }
 }
 
 fn Search.is_wrong_for_good(self, paths: Paths, path: PathId) -> Bool {

@@ -152,6 +152,12 @@ test "but not if the file is moved out first" {
   expect drawn(first, log + rescue, last, ["w/s/z7"]) == ["???..."]
 }
 
+test "an order that leaves a renamed folder without one of its files is dropped at once" {
+  first = many("folder - dN\nfile 1 dN/z\nfile 2 aN")
+  log = many("1 2 rename aN dN/z\n0 3 delete dN/z\n4 4 rename dN eN")
+  expect drawn(first, log, many("folder - eN\nfile - eN/z"), ["d7/z"]) == ["???#?."]
+}
+
 test "races that reach outside a folder narrow its delete just as far as all of their orders do" {
   first = "folder - w\n" + many("file 1 w/aN\nfile 2 bN")
   log = "0 5 delete w\n" + many("0 4 rename w/aN zN\n2 4 rename bN zN")

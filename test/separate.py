@@ -40,6 +40,7 @@ WAYS = [
     ("folder - w; file 1N w/aN; file 2N w/zN", f"{LOST}; 200000 200001 delete w", ""),
     ("folder - w; file 1N w/aN; file 2N w/zN", f"{LOST}; {CLEANUP}; 200000 200001 delete w", ""),
     ("folder - w; file 1N w/aN; file 2N bN", "0 5 rename w/aN zN; 1 6 rename bN zN; 0 9 delete w", "file - zN"),
+    ("folder - dN; file 1N dN/z; file 2N aN", "0 5 rename aN dN/z; 0 5 delete dN/z; 1T0 1T1 rename dN eN", "folder - eN; file - eN/z"),
     (PAIR.replace("w/", ""), "0 1 create folder w; 0 1 rename aN w/zN; 0 1 rename bN w/zN; 0 1 delete w/zN; 0 1 delete w", ""),
     (
         f"folder - w; {PAIR}",
