@@ -17,7 +17,8 @@ data Bookends { create: Size?, delete: Size? }
 // One step that has to come before another. One or the other is a bookend.
 data Pair { first: Size, second: Size, is_first_bookend: Bool }
 
-// Returns the pieces of the next tangle, in an order that suits every history.
+// Returns the pieces of the next tangle, in an order that suits every history. Fails if the times
+// don't let a change come between its folder's bookends.
 pub fn take_apart(
   paths: Paths,
   log: [Change],
@@ -30,9 +31,8 @@ pub fn take_apart(
   for action in actions { past.add(action) }
   if bookends.is_empty() { return [tangle] }
 
-  // If the times clash, the search will say what's wrong.
   all = pairs(paths, actions, bookends)
-  steps = narrowed(tangle, all) catch :times_clash(_, _) { return [tangle] }
+  steps = narrowed(tangle, all)
   pieces = pieces_of(paths, log, steps, all)
   add_loose_ends(steps, all, pieces, edit loose)
   pieces.map(piece => piece.map(at => steps[at]).sorted_by(step => step.window.earliest.time))

@@ -158,6 +158,12 @@ test "an order that leaves a renamed folder without one of its files is dropped 
   expect drawn(first, log, many("folder - eN\nfile - eN/z"), ["d7/z"]) == ["???#?."]
 }
 
+test "times that clash are found, among many races in a folder that's being created" {
+  log = "3 3 create folder w/s\n2 2 create file w/s/x\n0 5 create folder w\n"
+    + many("1 2 rename aN w/zN\n1 2 rename bN w/zN")
+  expect drawn(many("file 1 aN\nfile 2 bN"), log, "", []) fails :times_clash(0, 1)
+}
+
 test "races that reach outside a folder narrow its delete just as far as all of their orders do" {
   first = "folder - w\n" + many("file 1 w/aN\nfile 2 bN")
   log = "0 5 delete w\n" + many("0 4 rename w/aN zN\n2 4 rename bN zN")
