@@ -14,9 +14,18 @@ pub data Plan {
   loose_ends: LooseEnds = Map(),
 }
 
-// The tree is as it is before the first tangle. They're only taken apart, or out of their order,
-// where that may keep races apart.
-pub fn Plan.new(paths: Paths, tree: Tree, log: [Change], take whole: List<Tangle>) -> Plan {
+// The search has few orders to try in a tangle of this many changes, however they overlap.
+pub const default_small_tangle = 8
+
+// The tree is as it is before the first tangle. One that's cheap to take whole is left so, unless
+// other races have to come between its pieces.
+pub fn Plan.new(
+  paths: Paths,
+  tree: Tree,
+  log: [Change],
+  take whole: List<Tangle>,
+  small_tangle: Size,
+) -> Plan {
   var pieces = List<Tangle>(), origins = List<Size>(), past = Past.new(paths, tree)
   var loose_ends: LooseEnds = Map()
   for at, tangle in whole {
@@ -24,25 +33,37 @@ pub fn Plan.new(paths: Paths, tree: Tree, log: [Change], take whole: List<Tangle
     origins.grow_to(pieces.size, at)
   }
 
-  if pieces.count(piece => piece.size > 1) < 2 { return Plan { tangles: whole } }
-
   arranged = strands.arrange(paths, log, pieces)
   var plan = Plan { tangles: [], loose_ends }
   for run in arranged.order.chunks_by(piece => origins[piece]) {
-    // A tangle with no race in it takes just one move, if its pieces are all still together.
     edit tangle = whole[origins[run[0]]]
-    if tangle.size > 1 and run.size == tangle.size {
-      plan.tangles.push(replace(edit tangle, []))
-      continue
-    }
-
-    for piece in run {
-      if arranged.leftovers.get(piece) is some(all) { plan.leftovers[plan.tangles.size] = all }
-      plan.tangles.push(replace(edit pieces[piece], []))
+    is_together = run.sum(piece => pieces[piece].size) == tangle.size
+    if is_together and (tangle.size <= small_tangle or is_one_way(log, tangle)) {
+      for step in tangle { _ = plan.loose_ends.swap_remove(step.change) }
+      plan.add(replace(edit tangle, []), run.flat_map(piece => arranged.leftovers_of(piece)))
+    } else {
+      for piece in run {
+        plan.add(replace(edit pieces[piece], []), arranged.leftovers_of(piece))
+      }
     }
   }
 
   plan
+}
+
+// Whether it only fills folders, or only empties them. That takes one move and no search.
+fn is_one_way(log: [Change], tangle: Tangle) -> Bool {
+  tangle.all(step => log[step.change].action is :create(_, _))
+    or tangle.all(step => log[step.change].action is :delete(_))
+}
+
+fn Plan.add(edit self, take tangle: Tangle, leftovers: [Leftover]) {
+  if not leftovers.is_empty() {
+    own = Set.of(tangle.map(step => step.change))
+    @leftovers[@tangles.size] = leftovers.filter(each => not own.has(each.delete))
+  }
+
+  @tangles.push(tangle)
 }
 
 // Returns the last survey's paths, by the last tangle that moves a folder above each. If that fails

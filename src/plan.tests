@@ -1,11 +1,11 @@
 import ./survey
 
 // Returns the line numbers in each tangle, for a log that begins with just the folder w.
-fn planned(log_text: Str) -> Text {
+fn planned(log_text: Str, small_tangle: Size = 0) -> Text {
   var paths = Paths.new()
   first = survey.parse(edit paths, "folder - w")
   log = changes.parse(edit paths, log_text.replace(";", "\n"))
-  Plan.new(paths, Tree.new(paths, first), log, tangles.split(paths, log)).tangles
+  Plan.new(paths, Tree.new(paths, first), log, tangles.split(paths, log), small_tangle).tangles
     .map(tangle => tangle.map(step => "{log[step.change].line}").join(""))
     .join(" ")
 }
@@ -33,6 +33,7 @@ test "a folder's create and delete don't hold its races together, unless it was 
   races = "1 2 rename a d/y; 1 2 rename b d/y; 1 2 rename c d/z; 1 2 rename e d/z"
   log = "{races}; 1 2 create folder d; 1 2 delete d"
   expect planned(log) == "5 12 34 6"
+  expect planned(log, small_tangle: 6) == "123456"
   expect planned("{log}; 0 0 create folder d") == "7 123456"
   expect planned("{log}; 0 0 rename w d") == "7 123456"
 }

@@ -27,7 +27,11 @@ import ./tree { Effect, Obstacle, Tree, is_left_alone, turns, turns_on }
 import ./unexplained { Difference, Unexplained }
 import ./window { Step }
 
-pub data Settings { is_in_order: Bool, effort: Effort }
+pub data Settings {
+  is_in_order: Bool,
+  effort: Effort,
+  small_tangle: Size = plan.default_small_tangle,
+}
 
 // Which changes have been made: all the tangles before this one, and perhaps part of it.
 data Position { tangle: Size, partway: Progress? = none }
@@ -52,6 +56,7 @@ data Frame {
 type Search {
   log: [Change],
   tangles: List<Tangle>,
+  small_tangle: Size,
   is_planned: Bool = false,
   leftovers: Map<Size, List<Leftover>> = Map(),  // by tangle
   due: Map<Size, List<PathId>> = Map(),          // likewise
@@ -138,6 +143,7 @@ pub fn explain(
   var search = Search {
     log,
     tangles: all,
+    small_tangle: settings.small_tangle,
     first_survey: proof_only(first),
     last_survey: last,
     tree: Tree.new(paths, first),
@@ -434,7 +440,7 @@ fn Search.choices(edit self, edit paths: Paths, at: Position) -> List<Choice> {
 
 // This is done at the first tangle that may be a race. Until then there's only one route.
 fn Search.plan_from(edit self, paths: Paths, first: Size) {
-  plan = Plan.new(paths, @tree, @log, @tangles.split_off(first))
+  plan = Plan.new(paths, @tree, @log, @tangles.split_off(first), @small_tangle)
   for at, all in plan.leftovers { @leftovers[first + at] = all }
   for at, all in plan.due(paths, @log, @last_survey) { @due[first + at] = all }
   @tangles.append(take plan.tangles)

@@ -14,12 +14,13 @@ fn drawn(
   is_in_order: Bool = false,
   origin: Int = 0,
   effort: Int = 2_000_000,
+  small_tangle: Size = plan.default_small_tangle,
 ) -> List<Text> {
   var paths = Paths.new()
   first_survey = survey.parse(edit paths, first)
   log = changes.parse(edit paths, log_text)
   last_survey = survey.parse(edit paths, last)
-  settings = Settings { is_in_order, effort: Effort { units_left: effort } }
+  settings = Settings { is_in_order, effort: Effort { units_left: effort }, small_tangle }
   histories = explain(edit paths, first_survey, log, last_survey, settings)
   names.map(name => {
     timeline = histories.timeline(paths.parse(name))
@@ -162,6 +163,16 @@ test "times that clash are found, among many races in a folder that's being crea
   log = "3 3 create folder w/s\n2 2 create file w/s/x\n0 5 create folder w\n"
     + many("1 2 rename aN w/zN\n1 2 rename bN w/zN")
   expect drawn(many("file 1 aN\nfile 2 bN"), log, "", []) fails :times_clash(0, 1)
+}
+
+test "changes whose times give their order need no search, though their folder's create is slow" {
+  log = "0 5 create folder w\n" + many("1 1 create file w/N\n2 2 delete w/N\n3 3 create pipe w/N")
+  expect drawn("", log, "folder - w\n" + many("pipe - w/N"), ["w", "w/7"]) == ["??####", ".???##"]
+}
+
+test "a tangle that's left whole narrows its own bookends" {
+  log = "2 5 rename y y\n2 4 delete y\n1 4 link x y\n0 1 create file y\n0 5 delete x"
+  expect drawn("file 1 x", log, "file - y", ["x"]) == ["##????"]
 }
 
 test "races that reach outside a folder narrow its delete just as far as all of their orders do" {
@@ -354,8 +365,12 @@ test "logs that share no path get the timelines that each gets alone, for the su
   expect drawn_copies(case, 20, cleanup, around) == drawn_copies(case, 1, cleanup, around)
 }
 
-test "the timelines are the model's among other races, in folders that come and go" (seed: u64) {
+test "the timelines are the model's among other races, in folders that come and go" (
+  seed: u64,
+  is_taken_apart: Bool,
+) {
   set_time_limit(120s)
+  small_tangle: Size = if is_taken_apart { 0 } else { plan.default_small_tangle }
   var rng = random.new(seed)
   for _ in 0..10 {
     case = model.random_life(edit rng)
@@ -365,12 +380,12 @@ test "the timelines are the model's among other races, in folders that come and 
     last = model.survey_text(case.last) + "file - y\nfile - z"
     names = Set.of(model.names + tally.possible.map((key, _) => key.0)).keys()
     if tally.pasts.is_empty() {
-      expect drawn(first, log, last, []) fails :impossible(_, _)
+      expect drawn(first, log, last, [], small_tangle: small_tangle) fails :impossible(_, _)
         | :times_clash(_, _)
         | :differs(_)
         | :splits_file(_, _)
     } else {
-      expect drawn(first, log, last, names) == names.map(
+      expect drawn(first, log, last, names, small_tangle: small_tangle) == names.map(
         name => List.filled_by(model.instants, time => tally.mark(name, time)).join("")
       )
     }

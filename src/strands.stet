@@ -15,7 +15,11 @@ import ./tangles { Tangle }
 pub data Leftover { path: PathId, folder: PathId, delete: Size }
 
 // Tangles are named by the positions that they were given in.
-pub data Arranged { order: List<Int>, leftovers: Map<Size, List<Leftover>> }
+pub type Arranged { pub readonly order: List<Int>, leftovers: Map<Size, List<Leftover>> }
+
+pub fn Arranged.leftovers_of(self, tangle: Size) -> [Leftover] {
+  if @leftovers.get(tangle) is some(all) { all } else { [] }
+}
 
 // The last tangles to do each thing to a path, by position.
 data Uses {
