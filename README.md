@@ -83,8 +83,8 @@ Races are tied together by:
 
 - shared names, as when their winners are later renamed to one name, or are hard links to one file
   whose inode only FINAL gives;
-- a rename or an exchange of one folder above them all, unless it comes before them and overlaps no change
-  to that folder or in it;
+- a rename or an exchange of one folder above them all, unless it comes before them and overlaps no
+  change to that folder or in it;
 - a folder above them that's deleted and created again, if both overlap changes in it. So does one
   that's created and then deleted in that way, under a name that a rename has used.
 
