@@ -1,12 +1,11 @@
 # Notes
 
 ## Open questions about the spec
-- **May the lab rename or replace a link's FROM while the `link` call is running?** The ticket has a
-  link take effect at one instant, when FROM exists and TO doesn't. But Linux looks FROM up first,
-  and makes TO later. With racing threads, `link a a` really succeeded, because another thread moved
-  `a` in between, and such a log gets no verdict. By the same gap, TO could appear later than the
-  checker says, and a walker be blamed for omitting it. For now the lab mustn't do that. The
-  alternative is to give a link two instants, which would widen its windows.
+- **What if a trial's walker exits, and leaves processes running?** The ticket only says what happens
+  to them when the walker doesn't finish. For now the walk ends when WALKER itself exits. They're
+  killed then, standard error says so, and what was printed until then is judged. So a wrapper has
+  to wait for what it starts. The alternative is to wait until they close the output, which a daemon
+  never does.
 - **Is the log in order?** The spec gives a change only its earliest and latest times. So the order
   of the lines means nothing, and every order that the times allow counts. `--in-order` is for a lab
   that knows more.
@@ -28,9 +27,13 @@
    races it has.
 5. A renamed folder takes everything below it along.
 6. Each finding names the changes that prove it.
-7. The checker changes no file, and a survey follows no link out of the tree.
+7. A trial itself changes only OUT, and what the plan names inside TREE, whatever symbolic links the
+   tree has or gains. The other commands change no file and run no program, and a survey follows no
+   link out of the tree.
 8. Races that share no path don't multiply each other's cost. A thousand of them get their verdict
    within ten seconds, at the default effort. README.md says what ties races together.
+9. A trial's records are true: each logged change really happened between its times, and the walker
+   ran wholly between `begin` and `end`.
 
 ## Other rules
 - A change takes effect at one instant, on its paths as they're named at that instant. So a lab
@@ -54,3 +57,19 @@
 - When several orders fail, the reason for no verdict is that of the one that got furthest, and of
   those, the one with the fewest differences. It may list only the first differences. Separate races
   are followed one after another, so of several faults it needn't give the earliest.
+- A plan is refused if any of its N rounds would fail, or would leave other paths or kinds, and not
+  just the first. `link a t` and then `rename t b` can't be repeated, because the second time `t`
+  and `b` are one file, and the rename does nothing.
+- A plan is refused if it makes a name of over 255 bytes. What a survey doesn't show, such as a
+  permission or a mount, only makes the change fail at its turn.
+- `after PATH` doesn't wait if the walker printed PATH at any earlier time, even in an earlier round.
+  `after .` waits for the top of the tree.
+- A round that's begun is finished even if the walker was killed or timed out.
+- If a change fails, OUT still gets a final survey, if one can be taken. The report has no `end` line
+  unless the walker had already exited.
+- The saved report has each path as the walker spelled it. One that's absolute, or has `..` or a zero
+  byte, is only refused when the report is judged, so the trial runs to its end and exits with 2.
+- A relative folder in PATH starts from the user's current folder, and not from TREE.
+- The folder above OUT has to exist. OUT is inside TREE if it is once links are resolved.
+- A trial's times are nanoseconds since the machine started. The walker's output is read between each
+  change and the next, and while the plan waits.
