@@ -55,8 +55,10 @@ pub fn parse_time(field: [u8]) -> Int {
   field.to_int() else fail BadRecord { problem: "a time is a whole number that fits in 64 bits" }
 }
 
-const usage = "expected EARLIEST LATEST and then create KIND PATH, delete PATH, rename FROM TO, "
-  + "exchange PATH PATH or link FROM TO"
+pub const action_usage =
+  "create KIND PATH, delete PATH, rename FROM TO, exchange PATH PATH or link FROM TO"
+
+const usage = "expected EARLIEST LATEST and then " + action_usage
 
 // Reads lines of `EARLIEST LATEST ACTION`.
 pub fn parse(edit paths: Paths, input: [u8]) -> List<Change> {
@@ -69,13 +71,15 @@ pub fn parse(edit paths: Paths, input: [u8]) -> List<Change> {
     }
 
     action = parse_action(edit paths, line, verb, fields[3..])
+      else fail BadRecord { problem: usage }
     log.push(Change { line, earliest, latest, action })
   })
 
   log
 }
 
-fn parse_action(edit paths: Paths, line: Int, verb: [u8], operands: [[u8]]) -> Action {
+// Returns none if the words don't have the shape of any action.
+pub fn parse_action(edit paths: Paths, line: Int, verb: [u8], operands: [[u8]]) -> Action? {
   match (verb.utf8() else "", operands) {
     ("create", [kind, path]) => {
       entry = Entry { kind: parse_kind(kind), inode: :created(line) }
@@ -88,7 +92,7 @@ fn parse_action(edit paths: Paths, line: Int, verb: [u8], operands: [[u8]]) -> A
       :exchange(parse_entry_path(edit paths, one), parse_entry_path(edit paths, other))
     ("link", [from, to]) =>
       :link(parse_entry_path(edit paths, from), parse_entry_path(edit paths, to))
-    else => fail BadRecord { problem: usage }
+    else => none
   }
 }
 
