@@ -265,7 +265,11 @@ pub fn survey_text(world: World) -> Text {
 }
 
 pub fn Line.text(self, origin: Int) -> Text {
-  "{origin + @earliest} {origin + @latest} " + match @verb {
+  "{origin + @earliest} {origin + @latest} {@untimed()}"
+}
+
+pub fn Line.untimed(self) -> Text {
+  match @verb {
     :create => "create {@kind.name} {@path}\n"
     :delete => "delete {@path}\n"
     :rename | :exchange | :link => "{@verb.name} {@path} {@other}\n"
@@ -323,4 +327,58 @@ pub fn random_life(edit rng: random.Rng) -> Case {
 
     if is_found { return case }
   }
+}
+
+// The round in which a plan goes wrong, and its line, unless it only leaves other paths or kinds.
+pub data Flaw { round: Int, line: Int? }
+
+fn kinds(world: World) -> Map<Text, Kind> {
+  Map.of_pairs(world.map((path, thing) => (path, thing.kind)))
+}
+
+// Plays every round of a trial's plan.
+pub fn first_flaw(first: World, plan: [Line], rounds: Int) -> Flaw? {
+  var world = first
+  for round in 1..=rounds {
+    for index, line in plan {
+      if not is_allowed(world, line) { return Flaw { round, line: index + 1 } }
+      world = changed(world, Line { ..line, number: round * plan.size + index })
+    }
+
+    if rounds > 1 and kinds(world) != kinds(first) { return Flaw { round, line: none } }
+  }
+
+  none
+}
+
+// Returns a tree, and a plan whose first round moves and links its files, and then puts a file back
+// at each name that had one. A later round may go otherwise.
+pub fn random_round(edit rng: random.Rng) -> (World, List<Line>) {
+  files = ["a/a", "a/b", "b/a", "b/b", "c/a"]
+  var first = Map<Text, Thing>(), plan = List<Line>()
+  for name in ["a", "b", "c"] {
+    first[name] = Thing { kind: :folder, inode: none, origin: name }
+  }
+
+  for name in files[..4] {
+    first[name] = Thing { kind: :file, inode: u64(rng.below(9)) }
+  }
+
+  var world = first
+  while plan.size < 3 or kinds(world) != kinds(first) {
+    verb = [Verb.create, :delete, :rename, :rename, :exchange, :link, :link][rng.below(7)]
+    (path, other) = if verb == :exchange and rng.below(3) == 0 {
+      ("a", "b")
+    } else {
+      (files[rng.below(5)], files[rng.below(5)])
+    }
+
+    line = Line { number: plan.size, earliest: 0, latest: 0, verb, kind: :file, path, other }
+    if not is_allowed(world, line) { continue }
+    world = changed(world, line)
+    plan.push(line)
+    if plan.size > 8 { (world, plan) = (first, []) }
+  }
+
+  (first, plan)
 }

@@ -167,6 +167,11 @@ pub fn Paths.text(self, path: PathId) -> Text {
   @lineage(path).reversed().map(step => @names[@nodes[step].name][..]).join("/")
 }
 
+// Returns the path as the kernel spells it.
+pub fn Paths.bytes(self, path: PathId) -> List<u8> {
+  @text(path).bytes.percent_decode() else panic("the names were percent-encoded")
+}
+
 pub proof fn comes_after(paths: Paths, path: PathId, folder: PathId) {
   decreases Int(path)
   claim if paths.is_within(path, folder) { path >= folder }

@@ -29,3 +29,10 @@ test "any name is printed as one word, which reads back as the same path" (name:
   expect text.bytes.words().count() == 1
   expect paths.parse(text) == path
 }
+
+test "any name goes back to the kernel as it came" (name: List<u8>) {
+  if name.has('/') { return }
+  var paths = Paths.new()
+  path = paths.add(concat(["d/x", name]))
+  expect paths.bytes(path) == concat(["d/x", name])
+}
