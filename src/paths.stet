@@ -66,6 +66,8 @@ pub table BadPath | message: Str {
 
 const printed_as_is = ascii_set_where(byte => byte is '!'..='~' and byte != '%')
 
+pub fn encode(bytes: [u8]) -> Text { bytes.percent_encode(printed_as_is) }
+
 pub fn Paths.new() -> Paths {
   Paths {
     nodes: [Node { parent: top, name: NameId(0) }],
@@ -101,6 +103,18 @@ pub fn Paths.add(edit self, bytes: [u8]) -> PathId {
   path
 }
 
+// Returns the number that `add` has already given to a path, if it has.
+pub fn Paths.find(self, bytes: [u8]) -> PathId? {
+  if bytes.starts_with("/") { return none }
+  var path = top
+  for name in bytes.split('/') {
+    if name.is_empty() or name == ".".bytes { continue }
+    path = try @ids.get(Node { parent: path, name: try @name_ids.get(name) })
+  }
+
+  path
+}
+
 // Returns the path that has this one's last name, in another folder.
 pub fn Paths.moved_to(edit self, path: PathId, folder: PathId) -> PathId {
   claim @extends(old self) and @is_entry(result) and @folder_of(result) == folder
@@ -120,7 +134,7 @@ pub fn Paths.rebased(edit self, path: PathId, from: PathId, to: PathId) -> PathI
 fn Paths.add_name(edit self, name: [u8]) -> NameId {
   if @name_ids.get(name) is some(known) { return known }
   id = NameId(@names.size)
-  @names.push(name.percent_encode(printed_as_is))
+  @names.push(encode(name))
   @name_ids[copy name] = id
   id
 }

@@ -36,3 +36,11 @@ test "any name goes back to the kernel as it came" (name: List<u8>) {
   path = paths.add(concat(["d/x", name]))
   expect paths.bytes(path) == concat(["d/x", name])
 }
+
+test "a path is found however it's spelled, but only if it has a number" {
+  var paths = Paths.new()
+  path = paths.parse("a/100%25")
+  expect paths.find(each("a/100%", "./a//100%/")) == path
+  expect paths.find("./") == top
+  expect paths.find(each("/a/100%", "a/100%25", "100%", "a/../a/100%")) is none
+}
