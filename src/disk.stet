@@ -21,9 +21,13 @@ SurveyError is Shown {
   }
 }
 
+pub fn take_survey(edit paths: Paths, tree: Path) -> Survey {
+  survey_folder(edit paths, io.Folder.open_to_read(tree))
+}
+
 // One pass over a changing tree may show a state that the tree was never in. So this makes two,
 // which have to agree.
-pub fn take_survey(edit paths: Paths, tree: Path) -> Survey {
+pub fn survey_folder(edit paths: Paths, folder: io.Folder) -> Survey {
   claim if succeeds {
     take_pass.calls.size == 2
       and (every take_pass(_, _) returned pass { pass.survey == result })
@@ -32,7 +36,6 @@ pub fn take_survey(edit paths: Paths, tree: Path) -> Survey {
       }
   }
 
-  folder = io.Folder.open_to_read(tree)
   (first, second) = (take_pass(edit paths, folder), take_pass(edit paths, folder)) catch cause {
     fail SurveyError.unreadable(folder.name, cause)
   }

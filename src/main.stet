@@ -13,11 +13,15 @@ import ./report { Report }
 import ./search
 import ./survey { Survey }
 import ./touches
+import ./trial
+import ./trial_plan { Positive }
 import ./verdict
+import ./walker { Setup }
 import ./wording
 
-// The checker never changes what it's checking, or any other file.
-claim never uses files except [files.read]
+// Only a trial changes a file or runs a program.
+claim never uses files except [files.read, trial.conduct]
+claim never uses programs except [trial.conduct]
 
 // A report is only judged by the histories that the search found, which has no answer unless the
 // log explains the final tree.
@@ -32,13 +36,29 @@ type Command =
   | check(start: cli.File, log: cli.File, report: cli.File, final: cli.File, Options)
   // print when each path certainly existed, and when it possibly did
   | timeline(start: cli.File, log: cli.File, final: cli.File, Options)
+  // run the walker that follows -- while a plan changes the tree, save the records, and judge them
+  | trial(
+    tree: cli.File,
+    plan: cli.File,
+    out: cli.File,
+    walker: cli.Setting,
+    arg: List<Text>,
+    TrialOptions,
+  )
 
 data Options {
   in_order: Bool,  // trust that the log's lines are in the order in which the changes took effect
   effort: Size = effort.default_units,  // how much work to spend on orders of changes that overlap
 }
 
+data TrialOptions {
+  rounds: Positive = 1,    // run the plan up to this many times, while the walker lasts
+  null: Bool,              // the walker ends each path with a zero byte, and not a newline
+  timeout: Positive = 60,  // how long the walker may run
+}
+
 Command is cli.Cli
+TrialOptions is cli.Cli { timeout as "--timeout SECONDS" }
 
 const exit_ok: u8 = 0
 const exit_not_legitimate: u8 = 1
@@ -176,11 +196,47 @@ fn print_timelines(start: Path, log_file: Path, final: Path, options: Options) -
   exit_ok
 }
 
+fn conduct_trial(
+  tree: Path,
+  plan_file: Path,
+  rounds: Positive,
+  out: Path,
+  setup: Setup,
+) -> trial.Outcome {
+  var paths = Paths.new()
+  plan = read_file(plan_file, input => trial_plan.parse(edit paths, input))
+  trial.conduct(edit paths, tree, plan, rounds, out, setup) catch BadInput(cause) {
+    fail BadFile { name: "{plan_file}", cause }
+  }
+}
+
+fn judge_trial(outcome: trial.Outcome, out: Path) -> u8 {
+  io.print_error(wording.trial_summary(outcome).trim_end())
+  if outcome.ending.fate is not :exited(_) {
+    io.write_stdout("no verdict: the walker didn't finish\n")
+    return exit_no_verdict
+  }
+
+  check("{out}/start", "{out}/log", "{out}/report", "{out}/final", Options { in_order: true })
+}
+
+// Without the --, a walker's own option could be taken for the trial's, or the walker for OUT.
+fn follows_dashes(setup: Setup) -> Bool {
+  typed = Env.args().last_items(setup.arguments.size + 2)
+  typed[0] == "--"
+}
+
 fn run(command: Command) -> u8 {
+  claim before trial.conduct(_, _, _, _, _, _) { command is :trial(_, _, _, _, _, _) }
   claim before check(first, logged, judged, last, chosen) {
-    command is :check(start, log, reported, final, options)
-      and chosen == options
-      and [first, logged, judged, last] == [start.path(), log.path(), reported.path(), final.path()]
+    if command is :trial(_, _, _, _, _, _) {
+      chosen.in_order
+    } else {
+      command is :check(start, log, reported, final, options)
+        and chosen == options
+        and [first, logged, judged, last]
+          == [start.path(), log.path(), reported.path(), final.path()]
+    }
   }
 
   // A check ends with 3 just if the search fails, and otherwise the findings decide.
@@ -198,6 +254,23 @@ fn run(command: Command) -> u8 {
       print_timelines(start.path(), log.path(), final.path(), options)
     :check(start, log, reported, final, options) =>
       check(start.path(), log.path(), reported.path(), final.path(), options)
+    :trial(tree, plan, out, program, arguments, options) => {
+      setup = Setup {
+        program: program.text(),
+        arguments,
+        terminator: if options.null { 0 } else { '\n' },
+        timeout: Duration.from_seconds(options.timeout),
+      }
+
+      if not follows_dashes(setup) {
+        return cli.report(cli.invalid("walkcheck", "expected TREE PLAN OUT -- WALKER [ARG...]"))
+      }
+
+      judge_trial(
+        conduct_trial(tree.path(), plan.path(), options.rounds, out.path(), setup),
+        out.path(),
+      )
+    }
   }
 }
 

@@ -63,7 +63,14 @@ fn play(edit paths: Paths, edit tree: Tree, plan: TrialPlan, edit files_made: In
       action = :create(Entry { ..entry, inode: :created(files_made) }, path)
     }
 
-    if refusal(paths, tree, action) is some(problem) { fail BadInput { line, problem } }
+    if action.destinations().any(path => has_long_name(paths, path)) {
+      fail BadInput { line, problem: "a name can't have more than {longest_name} bytes" }
+    }
+
+    if tree.obstacle(paths, action) is some(obstacle) {
+      fail BadInput { line, problem: "{paths.text(obstacle.path)} {obstacle.reason.message}" }
+    }
+
     if action is :rename(_, to) and tree.entry(to) is some(target) and target.kind != :folder {
       round.renames_onto_file = true
     }
@@ -74,18 +81,8 @@ fn play(edit paths: Paths, edit tree: Tree, plan: TrialPlan, edit files_made: In
   round
 }
 
-fn refusal(paths: Paths, tree: Tree, action: Action) -> Text? {
-  if tree.obstacle(paths, action) is some(obstacle) {
-    return "{paths.text(obstacle.path)} {obstacle.reason.message}"
-  }
-
-  for path in action.destinations() {
-    if paths.bytes(path).split('/').any(name => name.size > longest_name) {
-      return "a name can't have more than {longest_name} bytes"
-    }
-  }
-
-  none
+fn has_long_name(paths: Paths, path: PathId) -> Bool {
+  paths.bytes(path).split('/').any(name => name.size > longest_name)
 }
 
 // Says how the round left the tree's paths or kinds unlike the survey's, if it did.

@@ -161,6 +161,9 @@ fn Walker.close_report(edit self, paths: Paths, fate: Fate, left_processes: Bool
   if fate is :exited(_) { @report.add_line("end {end}") }
   @report.flush()
   @ending = Ending { fate, walk: Period { begin: @begin, end }, left_processes }
+
+  // On a coarse clock, a later change could get the same time, and count as during the walk.
+  while now() == end and tasks.sleep(1ms) is :woke {}
 }
 
 // Returns false if there was nothing to read.

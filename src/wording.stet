@@ -5,6 +5,7 @@ import ./paths { PathId, Paths }
 import ./report { Report, Sighting }
 import ./survey { Entry }
 import ./timeline { Span }
+import ./trial { Outcome }
 import ./unexplained { Unexplained }
 import ./verdict { Fault, Finding, Remark }
 import ./window { Window }
@@ -129,4 +130,23 @@ pub fn span_line(paths: Paths, log: [Change], path: PathId, span: Span) -> Text 
   numbers = span.changes.map(change => log[change].line)
   causes = if numbers.is_empty() { "" } else { " ({lines_of("log", numbers)})" }
   "{paths.text(path)} {span.existence.name} {begin}..{end}{causes}\n"
+}
+
+// For standard error.
+pub fn trial_summary(outcome: Outcome) -> Text {
+  fate = match outcome.ending.fate {
+    :exited(0) => ""
+    :exited(code) => "the walker exited with code {code}\n"
+    :killed(signal) => "the walker was killed by signal {signal}\n"
+    :timed_out => "the walker ran out of time\n"
+    :stopped => "the walker was stopped\n"
+  }
+
+  leftovers = if outcome.ending.left_processes {
+    "the walker left processes running, which were killed\n"
+  } else {
+    ""
+  }
+
+  "{fate}{leftovers}{outcome.changes_in_walk} of {outcome.changes_made} changes overlapped the walk\n"
 }
