@@ -78,6 +78,11 @@ for plan, ending, timeout, code, output, error in [
     assert run.stdout == output and error in run.stderr and not is_running("pid"), run
     assert (rows("report")[-1][0] == "end") == (code == 0) and len(rows("final")) >= 2
 
+# A file that the user names may be a link, even one in the tree.
+stage(shell="touch empty; ln -s ../empty tree/l")
+for words in [["trial", ".", "l", "../out", "--", "find"], ["timeline", "../out/start", "l", "."]]:
+    subprocess.run([os.environ["PROGRAM"], *words], cwd="tree", capture_output=True, check=True)
+
 # A code that a shell gives for a signal is still an exit.
 stage()
 assert "code 137" in trial("sh", "-c", "find .; exit 137").stderr
