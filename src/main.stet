@@ -23,6 +23,10 @@ import ./wording
 claim never uses files except [files.read, trial.conduct]
 claim never uses programs except [trial.conduct]
 
+claim before trial.conduct(_, _, _, _, _, _) {
+  any cli.read<Command>(_, _, _, _, _) returned asked { asked is :trial(_, _, _, _, _, _) }
+}
+
 // A report is only judged by the histories that the search found, which has no answer unless the
 // log explains the final tree.
 claim before verdict.findings(_, histories, _) {
@@ -211,6 +215,15 @@ fn conduct_trial(
 }
 
 fn judge_trial(outcome: trial.Outcome, out: Path) -> u8 {
+  // A walker that didn't finish is never judged, and any other gets just what `check` gives.
+  claim if succeeds {
+    if outcome.ending.fate is :exited(_) {
+      last check returned result
+    } else {
+      result == 3 and check never called
+    }
+  }
+
   io.print_error(wording.trial_summary(outcome).trim_end())
   if outcome.ending.fate is not :exited(_) {
     io.write_stdout("no verdict: the walker didn't finish\n")
@@ -227,7 +240,6 @@ fn follows_dashes(setup: Setup) -> Bool {
 }
 
 fn run(command: Command) -> u8 {
-  claim before trial.conduct(_, _, _, _, _, _) { command is :trial(_, _, _, _, _, _) }
   claim before check(first, logged, judged, last, chosen) {
     if command is :trial(_, _, _, _, _, _) {
       chosen.in_order

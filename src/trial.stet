@@ -31,6 +31,39 @@ pub fn conduct(
   out: Path,
   setup: Setup,
 ) -> Outcome {
+  // A refused trial makes nothing, and runs nothing.
+  claim before Records.create(folder) {
+    folder == out
+      and io.is_within(out, tree_path) returned false
+      and rehearsal.rehearse(plan: plan, rounds: rounds) returned _
+  }
+
+  claim before Walker.start(_, _, _, _) { Records.create returned _ }
+
+  // Apart from the records and the walker, it only changes what the plan names, in this tree.
+  claim never uses files except [
+    files.read,
+    io.Folder.open_to_edit,
+    Walker.start,
+    live_tree.make,
+    Records.create,
+    Records.new_file,
+    Records.discard,
+    RecordFile.flush,
+  ]
+
+  claim before live_tree.make(folder, _, action) {
+    Walker.start returned _
+      and (any io.Folder.open_to_edit(path) returned opened {
+        path == tree_path and identical(opened, folder)
+      })
+      and any instruction in plan { instruction is :make(_, planned) and planned == action }
+  }
+
+  // Each change that's made is logged, and no other.
+  claim before Trial.record(_, _, change) { last timed returned change }
+  claim after timed returned change { Trial.record(change: change) called }
+
   // It's held open, so that no link can take its place.
   tree = io.Folder.open_to_edit(tree_path)
   if io.is_within(out, tree_path) { fail OutInsideTree { out: "{out}" } }
@@ -98,6 +131,18 @@ fn Trial.follow(
 }
 
 fn timed(tree: io.Folder, paths: Paths, line: Int, action: Action) -> Change {
+  // The clock is read once before the change is made, and once after.
+  claim if succeeds {
+    result.action == action
+      and live_tree.make(action: action) returned _
+      and now.calls.size == 2
+      and now.calls[0].result == result.earliest
+      and last now returned result.latest
+  }
+
+  claim before live_tree.make(_, _, _) { now.calls.size == 1 }
+  claim after live_tree.make returned _ { now called }
+
   earliest = now()
   live_tree.make(tree, paths, action)
   Change { line, earliest, latest: now(), action }
