@@ -242,7 +242,7 @@ fn follows_dashes(setup: Setup) -> Bool {
 fn run(command: Command) -> u8 {
   claim before check(first, logged, judged, last, chosen) {
     if command is :trial(_, _, _, _, _, _) {
-      chosen.in_order
+      chosen.in_order and any trial.conduct returned outcome { outcome.ending.fate is :exited(_) }
     } else {
       command is :check(start, log, reported, final, options)
         and chosen == options
