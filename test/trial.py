@@ -55,7 +55,7 @@ ODD = """mkdir taken; ln -s nowhere dangling; ln -s tree/d inner; ln -s ../outsi
 echo 'touch ran' | tee plain > no-line; echo '#!/nowhere' > no-interpreter; chmod +x no-line no-interpreter"""
 stage("create file n", ODD)
 before = listing(".")
-for out in ["taken", "plain", "dangling", "dangling/", "tree", "tree/out", "inner/out", "taken/../tree/d/out", "gone/out"]:
+for out in "taken plain dangling dangling/ tree tree/out inner/out taken/../tree/d/out gone/out tree/s/out".split():
     assert trial("touch", "ran", out=out, code=2).stdout == ""
 for walker in ["no-such-walker", "", "./gone", "./plain", "./taken", "./no-line", "./no-interpreter"]:
     assert trial(walker, code=2).stdout == ""
@@ -64,7 +64,8 @@ for words in [["out", "touch", "ran"], ["--", "env", "touch", "ran"], ["out", "-
 assert listing(".") == before
 
 # Nothing outlives a walker, even in another session, however the walker ends.
-DAEMON = "find .; setsid sh -c 'trap \"\" TERM; echo $$ > ../pid; exec sleep 40' & until [ -s ../pid ]; do sleep 0.01; done; "
+DAEMON = """find .; setsid sh -c 'trap "" TERM; echo $$ > ../pid; exec sleep 40' &
+until [ -s ../pid ]; do sleep 0.01; done; """
 for plan, ending, timeout, code, output, error in [
     ("", "exit", 30, 0, "legitimate\n", "left processes running"),
     ("", "kill -SEGV $$", 30, 3, UNFINISHED, "signal 11"),
@@ -98,14 +99,19 @@ for path in ["/a", "d/../a", "a\\0"]:
     assert "report\", line 2" in trial("printf", path, code=2).stderr
 
 # A link that takes a folder's place isn't followed, and the log stops at the change that failed.
-for change in ["create file d/n", "create folder d/n", "delete d/x", "rename a d/x", "rename d/x n", "exchange a d/x", "link d/x n", "link a d/n"]:
+for change in ["create file d/n", "create folder d/n", "delete d/x", "rename a d/x", "rename d/x n",
+               "exchange a d/x", "link d/x n", "link a d/n"]:
     stage(f"create file made\nafter d\n{change}\ncreate file unmade")
     before = listing("outside")
     assert "line 3" in trial("sh", "-c", "rm -r d; ln -s ../outside d; echo d", code=2).stderr
     assert listing("outside") == before and [row[2:] for row in rows("log")] == [["create", "file", "made"]]
 
 # Nor is one that takes the place of the tree, of OUT or of a file in it.
-for sabotage, code in [("mv ../tree ../moved; ln -s outside ../tree", 0), ("mv ../out ../moved; ln -s outside ../out", 2), ("ln -s ../outside/new ../out/final", 2)]:
+for sabotage, code in [
+    ("mv ../tree ../moved; ln -s outside ../tree", 0),
+    ("mv ../out ../moved; ln -s outside ../out", 2),
+    ("ln -s ../outside/new ../out/final", 2),
+]:
     stage("after never\ncreate file n")
     before = listing("outside")
     trial("sh", "-c", f"find .; {sabotage}", code=code)
@@ -113,7 +119,8 @@ for sabotage, code in [("mv ../tree ../moved; ln -s outside ../tree", 0), ("mv .
 
 # A link is itself changed like any file, and so is an odd name, or a path that's over PATH_MAX.
 deep = "/".join(["x" * 50] * 100)
-plan = f"link s {deep}/%FF\nexchange p {deep}/%FF\nrename s a\ndelete a\ncreate folder {deep}/e\ncreate file {deep}/e/f\nrename {deep}/e/f {deep}/f\ndelete {deep}/e"
+plan = f"link s {deep}/%FF\nexchange p {deep}/%FF\nrename s a\ndelete a\n"
+plan += f"create folder {deep}/e\ncreate file {deep}/e/f\nrename {deep}/e/f {deep}/f\ndelete {deep}/e"
 stage(f"after never\n{plan}", f"cd tree; ln -s ../outside/x s; mkfifo p; mkdir -p {deep}")
 trial("find", ".")
 assert [" ".join(row[2:]) for row in rows("log")] == plan.splitlines()
@@ -144,7 +151,8 @@ log, report = [(int(row[0]), int(row[1])) for row in rows("log")], rows("report"
 begin, end = int(report[0][1]), int(report[-1][1])
 assert begin <= looks[0][0] and last <= end
 for earliest, is_there, latest in looks:
-    surely, possibly = bisect.bisect_left(log, earliest, key=lambda each: each[1]), bisect.bisect(log, latest, key=lambda each: each[0])
+    surely = bisect.bisect_left(log, earliest, key=lambda each: each[1])
+    possibly = bisect.bisect(log, latest, key=lambda each: each[0])
     assert is_there in [count % 2 == 1 for count in range(surely, possibly + 1)]
 
 # Its output was timed while the changes went on, and they stopped at the end of that round.
@@ -153,6 +161,7 @@ assert run.stderr == f"{sum(earliest <= end for earliest, _ in log)} of {len(log
 
 # A walk of a large tree goes on beside a long plan.
 COUNT = 50_000
-stage("".join(f"create file d/t{n}\nrename d/t{n} d/x\n" for n in range(COUNT // 2)), f"cd tree; mkdir many; cd many; seq {COUNT} | xargs touch")
+plan = "".join(f"create file d/t{n}\nrename d/t{n} d/x\n" for n in range(COUNT // 2))
+stage(plan, f"cd tree; mkdir many; cd many; seq {COUNT} | xargs touch")
 assert trial("find", ".", "-print0", options=["--null"]).stdout.endswith("legitimate\n")
 assert len(rows("log")) == COUNT and len(rows("report")) > COUNT
