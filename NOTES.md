@@ -1,11 +1,11 @@
 # Notes
 
 ## Open questions about the spec
-- **What if a trial's walker exits, and leaves processes running?** The ticket only says what happens
-  to them when the walker doesn't finish. For now the walk ends when WALKER itself exits. They're
-  killed then, standard error says so, and what was printed until then is judged. So a wrapper has
-  to wait for what it starts. The alternative is to wait until they close the output, which a daemon
-  never does.
+- **What if a trial's walker exits, and leaves processes running?** The ticket only says what
+  happens to them when the walker doesn't finish. For now the walk ends when WALKER itself exits.
+  They're killed then, standard error says so, and what was printed until then is judged. So a
+  wrapper has to wait for what it starts. The alternative is to wait until they close the output,
+  which a daemon never does.
 - **Is the log in order?** The spec gives a change only its earliest and latest times. So the order
   of the lines means nothing, and every order that the times allow counts. `--in-order` is for a lab
   that knows more.
@@ -62,14 +62,17 @@
   and `b` are one file, and the rename does nothing.
 - A plan is refused if it makes a name of over 255 bytes. What a survey doesn't show, such as a
   permission or a mount, only makes the change fail at its turn.
-- `after PATH` doesn't wait if the walker printed PATH at any earlier time, even in an earlier round.
-  `after .` waits for the top of the tree.
+- `after PATH` doesn't wait if the walker printed PATH at any earlier time, even in an earlier
+  round. `after .` waits for the top of the tree.
+- The `--` before WALKER is required.
 - A round that's begun is finished even if the walker was killed or timed out.
-- If a change fails, OUT still gets a final survey, if one can be taken. The report has no `end` line
-  unless the walker had already exited.
-- The saved report has each path as the walker spelled it. One that's absolute, or has `..` or a zero
-  byte, is only refused when the report is judged, so the trial runs to its end and exits with 2.
+- If a change fails, OUT still gets a final survey, if one can be taken. The report has no `end`
+  line unless the walker had already exited.
+- The saved report has each path as the walker spelled it. One that's absolute, or has `..` or a
+  zero byte, is only refused when the report is judged, so the trial runs to its end and exits with
+  2.
 - A relative folder in PATH starts from the user's current folder, and not from TREE.
-- The folder above OUT has to exist. OUT is inside TREE if it is once links are resolved.
-- A trial's times are nanoseconds since the machine started. The walker's output is read between each
-  change and the next, and while the plan waits.
+- The folder above OUT has to exist. OUT is refused if it's inside TREE once links are resolved, or
+  if it's named by way of a link that's in TREE.
+- A trial's times are nanoseconds since the machine started. The walker's output is read between
+  each change and the next, and while the plan waits.

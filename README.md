@@ -16,6 +16,7 @@ If the log of changes doesn't explain the final tree, the walker gets no verdict
     walkcheck survey TREE                   # lists a tree that isn't changing
     walkcheck check START LOG REPORT FINAL  # judges a report
     walkcheck timeline START LOG FINAL      # prints when each path certainly and possibly existed
+    walkcheck trial TREE PLAN OUT -- WALKER # runs a real walker in a changing tree, and judges it
 
 FINAL is the tree itself, or a survey of it. The exit code is 0 for a legitimate walk, 1 for one that
 isn't, 2 for input that can't be read, and 3 for no verdict.
@@ -69,6 +70,42 @@ Paths are only one file if a `link` line made them so, or if START gives them th
 really one, a rename between them is taken as a move, and the walker may be blamed for a phantom
 that was there.
 
+## Trials
+
+    walkcheck trial TREE PLAN OUT [--rounds N] [--null] [--timeout SECONDS] -- WALKER [ARG...]
+
+This surveys TREE, starts the walker in it, makes PLAN's changes while it runs, and surveys TREE
+again. It saves `start`, `log`, `report` and `final` in the new folder OUT, and then prints and
+exits as `check --in-order` does on those. Standard error says how many of the changes overlapped
+the walk.
+
+```sh
+mkdir -p tree/d && touch tree/d/x
+printf 'create file d/t\nrename d/t d/x\n' > plan
+./walkcheck trial tree plan out --rounds 100000 -- find .
+```
+
+The plan is a log without the times, whose changes are made one at a time, in order. `create` only
+makes an empty `file` or `folder`. The line `after PATH` waits until the walker has printed PATH, or
+has ended. `--rounds N` runs the plan up to N times. A round that's begun is finished, but only the
+first may begin once the walker has ended. With N above 1, each round has to leave the tree's paths
+and kinds as it found them.
+
+WALKER is found by PATH, or from the current folder if it has a slash. It gets no shell and no
+input, and has all of your rights. It prints paths unencoded, each ended by a newline, or by a zero
+byte with `--null`. It's judged whatever its exit code. If a signal kills it, or it outlasts the
+timeout (60 s by default), there's no verdict, and the report has no `end` line. However it ends,
+all that it started is killed then.
+
+A trial is refused, with code 2, nothing changed and no OUT, if the plan can't be read, made or
+repeated, if OUT exists or is inside TREE, or if the walker can't be started. If a change fails all
+the same, the walker is stopped, the code is 2, and the log has just the changes that were made.
+
+A plan makes about 100,000 changes a second, and judging them takes about 0.5 GB a million. So a
+full minute of rounds needs some 3 GB. Rounds are first played in memory, until they repeat which
+names are one file. That's at once, unless the plan both renames onto a file and shuffles hard links
+in a very long cycle.
+
 ## Changes that overlap
 
 The log's lines may be in any order, so several writers' logs can just be joined. Every order that
@@ -98,8 +135,8 @@ memory for each path below it.
 
 ## What's proved, and what isn't
 
-The proofs begin once the files have been read, and end at the findings and the exit code. They're
-about runs that finish, so they don't rule out a crash.
+The proofs of a check begin once the files have been read, and end at the findings and the exit
+code. They're about runs that finish, so they don't rule out a crash.
 
 Proved, of the replay:
 - A change is refused just when Linux would refuse it, and otherwise does just what Linux would. A
@@ -136,7 +173,17 @@ Proved, of the timelines and the verdict:
   path in its files is only tested.
 - Unless it can't read its input or write its output, `check` exits with 3 if the search has no
   answer, and otherwise with 0 if there are no findings and 1 if there are some.
-- The program changes no file.
+- No command but `trial` changes a file or runs a program.
+
+Proved, of a trial:
+- It doesn't make OUT, start the walker or change the tree until the plan has passed its rehearsal,
+  and OUT was found to be outside TREE. That the rehearsal refuses the right plans is only tested.
+- Apart from writing its records and starting the walker, it only changes files by asking for one of
+  the plan's changes in TREE. That each is the right system call and follows no link, and that the
+  records stay in OUT, is only tested.
+- Each change that succeeds is passed on to the log, and no other, with a reading of the clock from
+  before it and one from after it. Writing the log is only tested.
+- A walker that wasn't seen to exit is never judged.
 
 Checked at run time, and relied on by those proofs. A failure of one of these is a bug, and stops
 the program with code 101:
@@ -163,5 +210,9 @@ Only tested:
 - Reading the files, the notes, the reason for no verdict, and the wording of the output.
 - That the evidence doesn't grow with the rest of the log, and that the search gives up in good
   time.
+- The rest of a trial: the order of the changes, the waits, the rounds, the report, its `begin` and
+  `end`, and stopping the walker. The rehearsal is compared with a plain model that plays every
+  round. Scripts try real walkers, links that are planted during the walk, and a walker that checks
+  the times by its own readings of the clock.
 - Surveying. The scripts in test/ try real trees, a real walk that four threads race with, and large
   logs.
