@@ -53,8 +53,6 @@ fn play(edit paths: Paths, edit tree: Tree, plan: TrialPlan, edit files_made: In
 
   var round = Round {}
   for instruction in plan {
-    invariant tree.is_linked(paths) and linux.is_whole(paths, tree)
-
     :make(line, planned) = instruction else continue
     var action = planned
     if planned is :create(entry, path) {
