@@ -1,11 +1,9 @@
 # Notes
 
 ## Open questions about the spec
-- **What if a trial's walker exits, and leaves processes running?** The ticket only says what
-  happens to them when the walker doesn't finish. For now the walk ends when WALKER itself exits.
-  They're killed then, standard error says so, and what was printed until then is judged. So a
-  wrapper has to wait for what it starts. The alternative is to wait until they close the output,
-  which a daemon never does.
+- **With `--files-only`, is a path owed if it was certainly there, but only perhaps as a file?** A
+  file and a symbolic link may race to one name, which is deleted after the walk. The ticket doesn't
+  say. An honest walker may have found the link there, so leaving the path out isn't an omission.
 - **Is the log in order?** The spec gives a change only its earliest and latest times. So the order
   of the lines means nothing, and every order that the times allow counts. `--in-order` is for a lab
   that knows more.
@@ -18,11 +16,12 @@
 
 ## Rules that must always hold
 1. A path that certainly existed, untouched, throughout the walk has to be reported exactly once, or
-   the walker fails.
+   the walker fails. The one exception is that with `--files-only` it may be left out, unless it was
+   certainly of the kind `file` during the walk.
 2. A path that might have existed during the walk is never called a phantom, with hard links too,
    and a reported path that can't have existed then always is.
 3. A walker is never blamed for leaving out or repeating a path that might have been absent or
-   changing.
+   changing, nor, with `--files-only`, for leaving out one that might not have been a file.
 4. If the log doesn't explain the final tree, the walker gets no verdict, however many separate
    races it has.
 5. A renamed folder takes everything below it along.
@@ -34,6 +33,11 @@
    within ten seconds, at the default effort. README.md says what ties races together.
 9. A trial's records are true: each logged change really happened between its times, and the walker
    ran wholly between `begin` and `end`.
+10. `--files-only` never adds a finding, and takes away only omissions.
+11. A walker that didn't finish gets no verdict, and its report has no `end` line. One that exits
+    but leaves processes running didn't finish.
+12. The program reads only what its arguments name, and the current folder, which it needs to find
+    the walker.
 
 ## Other rules
 - A change takes effect at one instant, on its paths as they're named at that instant. So a lab
@@ -67,7 +71,7 @@
 - The `--` before WALKER is required.
 - A round that's begun is finished even if the walker was killed or timed out.
 - If a change fails, OUT still gets a final survey, if one can be taken. The report has no `end`
-  line unless the walker had already exited.
+  line unless the walker had already finished.
 - The saved report has each path as the walker spelled it. One that's absolute, or has `..` or a
   zero byte, is only refused when the report is judged, so the trial runs to its end and exits with
   2.
