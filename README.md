@@ -21,6 +21,10 @@ If the log of changes doesn't explain the final tree, the walker gets no verdict
 FINAL is the tree itself, or a survey of it. The exit code is 0 for a legitimate walk, 1 for one that
 isn't, 2 for input that can't be read, and 3 for no verdict.
 
+It's limited to reading what its arguments name, and the current folder, from which a trial finds
+its walker. So an input that's named by a symbolic link inside the tree, and lies outside it, may be
+refused with code 2. Name the file that the link leads to instead.
+
 ```sh
 mkdir -p tree/d && touch tree/d/x
 ./walkcheck survey tree > start

@@ -2,7 +2,6 @@ stet 55 sha384:26ddffcae810c9e652173bd82c143449b901fbec22662ef3d37be99e9c436ea6b
 
 // All that this program may access. If its code needs more, stet check says what to add.
 limits src/main.stet
-  // With just `args`, the next line would deny `timeline` a log that's named by a link inside FINAL.
-  may read anything
+  may read args, .  // A relative WALKER or folder of PATH is found from the current folder.
   may edit $1, $3  // A trial's TREE and OUT. src/main.stet claims that no other command edits.
   may run anything  // a trial's walker

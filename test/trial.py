@@ -79,10 +79,13 @@ for plan, ending, timeout, code, output, error in [
     assert run.stdout == output and error in run.stderr and not is_running("pid"), run
     assert (rows("report")[-1][0] == "end") == (code == 0) and len(rows("final")) >= 2
 
-# A file that the user names may be a link, even one in the tree.
-stage(shell="touch empty; ln -s ../empty tree/l")
-for words in [["trial", ".", "l", "../out", "--", "find"], ["timeline", "../out/start", "l", "."]]:
-    subprocess.run([os.environ["PROGRAM"], *words], cwd="tree", capture_output=True, check=True)
+# A file that the user names may be a link, but the limits refuse one that leads out of the tree.
+for link, target, code in [("../l", "empty", 0), ("l", "a", 0), ("l", "../empty", 2)]:
+    stage(shell=f"touch empty; cd tree; ln -s {target} {link}; $PROGRAM survey . > ../start")
+    for words in [["trial", ".", link, "../out", "--", "find"], ["timeline", "../start", link, "."]]:
+        run = subprocess.run([os.environ["PROGRAM"], *words], cwd="tree", capture_output=True, text=True)
+        assert (run.returncode, "access is denied" in run.stderr) == (code, code == 2), run
+    assert os.path.exists("out") == (code == 0)
 
 # A code that a shell gives for a signal is still an exit.
 stage()
