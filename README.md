@@ -98,8 +98,9 @@ and kinds as it found them.
 WALKER is found by PATH, or from the current folder if it has a slash. It gets no shell and no
 input, and has all of your rights. It prints paths unencoded, each ended by a newline, or by a zero
 byte with `--null`. It's judged whatever its exit code. If a signal kills it, or it outlasts the
-timeout (60 s by default), there's no verdict, and the report has no `end` line. However it ends,
-all that it started is killed then.
+timeout (60 s by default), or it exits but leaves processes running, it didn't finish. Then there's
+no verdict, and the report has no `end` line. So a wrapper has to wait for all that it starts.
+However the walker ends, all that it started is killed then.
 
 A trial is refused, with code 2, nothing changed and no OUT, if the plan can't be read, made or
 repeated, if OUT exists or is inside TREE, or if the walker can't be started. If a change fails all
@@ -187,7 +188,8 @@ Proved, of a trial:
   records stay in OUT, is only tested.
 - Each change that succeeds is passed on to the log, and no other, with a reading of the clock from
   before it and one from after it. Writing the log is only tested.
-- A walker that wasn't seen to exit is never judged.
+- A walker that wasn't seen to exit, or was seen to leave processes running, is never judged. Seeing
+  those is only tested.
 
 Checked at run time, and relied on by those proofs. A failure of one of these is a bug, and stops
 the program with code 101:

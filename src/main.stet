@@ -217,7 +217,7 @@ fn conduct_trial(
 fn judge_trial(outcome: trial.Outcome, out: Path) -> u8 {
   // A walker that didn't finish is never judged, and any other gets just what `check` gives.
   claim if succeeds {
-    if outcome.ending.fate is :exited(_) {
+    if outcome.ending.fate is :exited(_) and not outcome.ending.left_processes {
       last check returned result
     } else {
       result == 3 and check never called
@@ -225,7 +225,7 @@ fn judge_trial(outcome: trial.Outcome, out: Path) -> u8 {
   }
 
   io.print_error(wording.trial_summary(outcome).trim_end())
-  if outcome.ending.fate is not :exited(_) {
+  if not outcome.ending.is_finished() {
     io.write_stdout("no verdict: the walker didn't finish\n")
     return exit_no_verdict
   }
@@ -242,7 +242,9 @@ fn follows_dashes(setup: Setup) -> Bool {
 fn run(command: Command) -> u8 {
   claim before check(first, logged, judged, last, chosen) {
     if command is :trial(_, _, _, _, _, _) {
-      chosen.in_order and any trial.conduct returned outcome { outcome.ending.fate is :exited(_) }
+      chosen.in_order and any trial.conduct returned outcome {
+        outcome.ending.fate is :exited(_) and not outcome.ending.left_processes
+      }
     } else {
       command is :check(start, log, reported, final, options)
         and chosen == options

@@ -597,6 +597,24 @@ test "a walker has a minute by default, and the round is finished without it" wi
   })
 }
 
+test "a walker that leaves processes running didn't finish, whatever it printed" with scenarios {
+  with_tree(() => {
+    (code, exit) = each((0, ""), (7, "the walker exited with code 7\n"))
+    Exec.register("walk", Script { steps: [each(whole_tree, :stdout("z\n")), :sleep(1s)], code })
+    Exec.killed_leftovers.answer_next(true)
+    expect tried("after never\ncreate file n") == CommandResult {
+      exit_code: 3,
+      stdout: "no verdict: the walker didn't finish\n",
+      stderr: "{exit}the walker left processes running, which were killed\n"
+        + "0 of 1 changes overlapped the walk\n",
+    }
+
+    expect logged_changes() == ["create file n"]
+    expect run_command("check out/start out/log out/report out/final").stderr
+      == "walkcheck: \"out/report\": the report has no `end TIME` line\n"
+  })
+}
+
 test "a walker may take nearly all of its time" with scenarios {
   with_tree(() => {
     (options, time) = each(("", 59s), ("--timeout {Int.max_value()}", 1h))

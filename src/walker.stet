@@ -18,6 +18,9 @@ pub type Fate = exited(code: Int) | killed(signal: Int) | timed_out | stopped
 // The walker, and all that it started, ran wholly within `walk`.
 pub data Ending { fate: Fate, walk: Period, left_processes: Bool }
 
+// The processes that a walker left running may still have been printing.
+pub fn Ending.is_finished(self) -> Bool { @fate is :exited(_) and not @left_processes }
+
 pub type WalkerError =
   | cannot_start(program: Text, cause: system.FsError)
   | not_a_program(Text)
@@ -153,14 +156,15 @@ fn Walker.kill(edit self, paths: Paths, fate: Fate) {
   @close_report(paths, fate, left_processes: false)
 }
 
-// Only a walker that exited gets an `end` line, so `check` won't judge any other.
+// Only a walker that finished gets an `end` line, so `check` won't judge any other.
 fn Walker.close_report(edit self, paths: Paths, fate: Fate, left_processes: Bool) {
   while @read_chunk(paths) {}
   @end_path(paths, now())
   end = now()
-  if fate is :exited(_) { @report.add_line("end {end}") }
+  ending = Ending { fate, walk: Period { begin: @begin, end }, left_processes }
+  if ending.is_finished() { @report.add_line("end {end}") }
   @report.flush()
-  @ending = Ending { fate, walk: Period { begin: @begin, end }, left_processes }
+  @ending = ending
 
   // On a coarse clock, a later change could get the same time, and count as during the walk.
   while now() == end and tasks.sleep(1ms) is :woke {}

@@ -67,7 +67,8 @@ assert listing(".") == before
 DAEMON = """find .; setsid sh -c 'trap "" TERM; echo $$ > ../pid; exec sleep 40' &
 until [ -s ../pid ]; do sleep 0.01; done; """
 for plan, ending, timeout, code, output, error in [
-    ("", "exit", 30, 0, "legitimate\n", "left processes running"),
+    ("", "exit", 30, 3, UNFINISHED, "left processes running"),
+    ("", "kill -KILL $(cat ../pid); wait", 30, 0, "legitimate\n", "0 of 0"),
     ("", "kill -SEGV $$", 30, 3, UNFINISHED, "signal 11"),
     ("", "trap '' TERM; sleep 40", 2, 3, UNFINISHED, "out of time"),
     ("", "kill -STOP $$", 2, 3, UNFINISHED, "out of time"),
@@ -78,6 +79,11 @@ for plan, ending, timeout, code, output, error in [
     run = trial("sh", "-c", DAEMON + ending, code=code, options=["--timeout", str(timeout)])
     assert run.stdout == output and error in run.stderr and not is_running("pid"), run
     assert (rows("report")[-1][0] == "end") == (code == 0) and len(rows("final")) >= 2
+
+# A child that has ended isn't left running, even if nobody waited for it.
+stage()
+UNREAPED = "import os; os.waitid(os.P_PID, os.spawnlp(os.P_NOWAIT, 'find', 'find'), os.WEXITED | os.WNOWAIT)"
+assert trial(sys.executable, "-c", UNREAPED).stdout == "legitimate\n"
 
 # A file that the user names may be a link, but the limits refuse one that leads out of the tree.
 for link, target, code in [("../l", "empty", 0), ("l", "a", 0), ("l", "../empty", 2)]:

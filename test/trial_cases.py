@@ -46,3 +46,8 @@ expect([*TRIAL, "--timeout", "1", "--", "sh", "-c", "echo a; sleep 30"], 3, "no 
 stage({"tree/d/x": "", "outside/x": "keep me\n", "plan": "after d\ndelete d/x\n"})
 expect([*TRIAL, "--", "sh", "-c", "rm -r d; ln -s ../outside d; echo d"], 2, "", "line 2")
 assert open("outside/x").read() == "keep me\n"
+
+stage({"tree/a": "", "plan": ""})
+words = [*TRIAL, "--", "sh", "-c", "echo a; sleep 30 & exit 0"]
+expect(words, 3, "no verdict: the walker didn't finish\n", "left processes running")
+expect(["check", "out/start", "out/log", "out/report", "out/final"], 2, "", "end")
