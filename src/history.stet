@@ -3,7 +3,7 @@
 import ./paths { PathId, Paths }
 import ./replay { Replay, Stage }
 import ./sample { leads_to_goal, sample }
-import ./survey { Survey }
+import ./survey { Kind, Survey }
 import ./timeline { Timeline, Touch, gained, is_standing }
 import ./tree { Effect }
 import ./window { Step, Window, later, sooner }
@@ -62,7 +62,7 @@ spec fn Explored.marks(self, path: PathId, count: Int) -> [Mark] {
 spec fn marks_in(effects: [Effect], path: PathId, taken: u32) -> [Mark] {
   effects
     .filter(effect => effect.path == path)
-    .map(effect => Mark { taken, arrives: effect.arrives })
+    .map(effect => Mark { taken, arrives: effect.arrives, kind: effect.entry.kind })
 }
 
 // How many histories end at the goal by one of the first `count` moves.
@@ -71,7 +71,7 @@ spec fn arrivals(moves: [(Int, Int)], weights: [Int], count: Int) -> Int {
     .sum(move => if moves.get(move)?.1 == some(goal) { weights.get(move) else 0 } else { 0 })
 }
 
-type Mark { taken: u32, arrives: Bool }
+type Mark { taken: u32, arrives: Bool, kind: Kind }
 
 pub type Histories {
   pub readonly first_survey: Survey,
@@ -117,7 +117,11 @@ pub fn Histories.new(
             == all.marks(path, index) + marks_in(effects[..at], path, u32.wrap(index))
         }
 
-        marks[effect.path].push(Mark { taken: u32(index), arrives: effect.arrives })
+        marks[effect.path].push(Mark {
+          taken: u32(index),
+          arrives: effect.arrives,
+          kind: effect.entry.kind,
+        })
       }
     }
 
@@ -199,6 +203,41 @@ spec fn Histories.gain(self, mark: Mark, time: Int) -> Int {
   if taken.step.window.latest.time >= time { return 0 }
   weight = @weights.get(taken.move) else 0
   if mark.arrives { weight } else { -weight }
+}
+
+// How many of those have it as a file.
+pub spec fn Histories.having_file(self, path: PathId, time: Int) -> Int {
+  at_start = if @first_survey.get(path)?.kind == some(:file) { @sample_size } else { 0 }
+  at_start + @explored.marks(path, @taken.size).sum(mark => @file_gain(mark, time))
+}
+
+spec fn Histories.file_gain(self, mark: Mark, time: Int) -> Int {
+  if mark.kind == :file { @gain(mark, time) } else { 0 }
+}
+
+// Whether the path is a file in every history, at a time when nothing may be touching it. They may
+// all have the path and yet differ in its kind, if a file and a link raced to it.
+pub fn Histories.has_file(self, path: PathId, time: Int) -> Bool {
+  claim result == (@having_file(path, time) == @sample_size)
+
+  // Until a step of some route to the goal has touched the path, the first survey decides.
+  claim if @sample_size > 0
+      and (every index, taken in @explored.taken {
+        not @explored.touches(index, path) or time <= taken.step.window.latest.time
+      }) {
+    result == (@first_survey.get(path)?.kind == some(:file))
+  }
+
+  proof marks_are_touches(@explored, path, @taken.size)
+  var having = if @first_survey.get(path)?.kind == some(:file) { @sample_size } else { 0 }
+  for mark in @marks.get(path) else [] {
+    Taken { move, step, .. } = @taken[mark.taken]
+    if mark.kind == :file and step.window.latest.time < time {
+      having += if mark.arrives { @weights[move] } else { -@weights[move] }
+    }
+  }
+
+  having == @sample_size
 }
 
 pub fn Histories.timeline(self, path: PathId) -> Timeline {

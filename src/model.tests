@@ -161,6 +161,13 @@ pub fn Tally.mark(self, path: Str, time: Int) -> Text {
   if @possible.has((path, time)) { "?" } else { "." }
 }
 
+// Whether every history has a file at the path once that instant is over.
+pub fn Tally.has_file(self, path: Str, time: Int) -> Bool {
+  @pasts.all(past => {
+    past.worlds[past.made.count(((at, _)) => at <= time)].get(path)?.kind == some(:file)
+  })
+}
+
 // With so few names, changes often get in each other's way.
 pub const names: List<Text> = ["a", "b", "c", "a/a", "a/b", "b/a", "b/b", "c/a", "a/a/a", "b/a/a"]
 
@@ -297,6 +304,48 @@ fn is_race(world: World, one: Line, other: Line) -> Bool {
   is_allowed(after_one, other)
     and is_allowed(after_other, one)
     and changed(after_one, other) != changed(after_other, one)
+}
+
+// Returns a case in which things of several kinds may race to one name. Most often all is deleted
+// at the last instant, so that the final tree can't say which won.
+pub fn random_mixed_race(edit rng: random.Rng) -> Case {
+  few = names[..3]
+  var first = Map<Text, Thing>(), log = List<Line>()
+  for name in few {
+    first[name] = Thing { kind: random_kind(edit rng, 1), inode: none, origin: name }
+  }
+
+  var world = first
+  while log.size < 3 {
+    line = Line {
+      number: log.size + 1,
+      earliest: rng.below(2),
+      latest: 1 + rng.below(2),
+      verb: Verb.all[rng.below(Verb.all.size)],
+      kind: random_kind(edit rng, 1),
+      path: few[rng.below(few.size)],
+      other: few[rng.below(few.size)],
+    }
+
+    if not is_allowed(world, line) or line.path == line.other { continue }
+    world = changed(world, line)
+    log.push(line)
+  }
+
+  if rng.below(4) == 0 { return Case { first, log, last: world, origin: 0 } }
+  for path, _ in world {
+    time = instants - 1
+    log.push(Line {
+      ..log[0],
+      number: log.size + 1,
+      earliest: time,
+      latest: time,
+      verb: :delete,
+      path,
+    })
+  }
+
+  Case { first, log, last: Map(), origin: 0 }
 }
 
 pub fn Case.with_prefix(self, prefix: Str) -> Case {

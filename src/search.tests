@@ -5,7 +5,7 @@ import ./timeline { Period }
 import ./tree { Obstacle }
 
 // Draws each path at six instants from `origin` on: # if it's certain, ? if it's possible, or else
-// a dot.
+// a dot. With `shows_files`, one that's certainly a file is an F.
 fn drawn(
   first: Str,
   log_text: Str,
@@ -15,6 +15,7 @@ fn drawn(
   origin: Int = 0,
   effort: Int = 2_000_000,
   small_tangle: Size = plan.default_small_tangle,
+  shows_files: Bool = false,
 ) -> List<Text> {
   var paths = Paths.new()
   first_survey = survey.parse(edit paths, first)
@@ -23,13 +24,15 @@ fn drawn(
   settings = Settings { is_in_order, effort: Effort { units_left: effort }, small_tangle }
   histories = explain(edit paths, first_survey, log, last_survey, settings)
   names.map(name => {
-    timeline = histories.timeline(paths.parse(name))
+    path = paths.parse(name)
+    timeline = histories.timeline(path)
     List
       .filled_by(
         model.instants,
         time => match timeline.during(Period { begin: origin + time, end: origin + time }) {
           :impossible => "."
           :possible => "?"
+          :certain if shows_files and histories.has_file(path, origin + time) => "F"
           :certain => "#"
         },
       )
@@ -289,6 +292,54 @@ test "every path's timeline is the model's" (seed: u64, is_in_order: Bool) {
       expect drawn(first, case.log_text(), last, names, is_in_order, case.origin) == names.map(
         name => List.filled_by(model.instants, time => tally.mark(name, time)).join("")
       )
+    }
+  }
+}
+
+test "a path is certainly a file only if it's one in every order that counts" {
+  (first, race) = ("file - a\nlink - b", "1 2 rename a z\n1 2 rename b z")
+  expect drawn(first, race, "file - z", ["a", "b", "z"], shows_files: true)
+    == ["F??...", "#??...", ".??FFF"]
+  expect drawn(first, race, "link - z", ["z"], shows_files: true) == [".??###"]
+  expect drawn(first, race + "\n5 5 delete z", "", ["z"], shows_files: true) == [".??##?"]
+}
+
+test "the paths that are certainly files are the model's" (
+  seed: u64,
+  is_in_order: Bool,
+  is_taken_apart: Bool,
+) {
+  set_time_limit(120s)
+  small_tangle: Size = if is_taken_apart { 0 } else { plan.default_small_tangle }
+  var rng = random.new(seed)
+  for _ in 0..4 {
+    for case in [
+      model.random_case(edit rng),
+      model.random_life(edit rng),
+      model.random_mixed_race(edit rng),
+    ] {
+      tally = case.tally(is_in_order)
+      if tally.pasts.is_empty() { continue }
+      (first, last) = (model.survey_text(case.first), model.survey_text(case.last))
+      names = Set.of(tally.possible.map((key, _) => key.0)).keys()
+      expect drawn(
+        first,
+        case.log_text(),
+        last,
+        names,
+        is_in_order,
+        case.origin,
+        small_tangle: small_tangle,
+        shows_files: true,
+      )
+        == names.map(name => {
+          List
+            .filled_by(model.instants, time => {
+              mark = tally.mark(name, time)
+              if mark == "#" and tally.has_file(name, time) { "F" } else { mark }
+            })
+            .join("")
+        })
     }
   }
 }
