@@ -24,12 +24,12 @@ claim never uses files except [files.read, trial.conduct]
 claim never uses programs except [trial.conduct]
 
 claim before trial.conduct(_, _, _, _, _, _) {
-  any cli.read<Command>(_, _, _, _, _) returned asked { asked is :trial(_, _, _, _, _, _) }
+  any cli.read<Command>(_, _, _, _, _) returned asked { asked is :trial(_, _, _, _, _, _, _) }
 }
 
 // A report is only judged by the histories that the search found, which has no answer unless the
 // log explains the final tree.
-claim before verdict.findings(_, histories, _) {
+claim before verdict.findings(_, histories, _, _) {
   any search.explain(_, _, _, _, _) returned found { identical(found, histories) }
 }
 
@@ -37,7 +37,7 @@ claim before verdict.findings(_, histories, _) {
 type Command =
   | survey(tree: cli.File)  // list all that's in a tree that isn't changing
   // judge a report, given the starting survey, the log, and the final tree or a survey of it
-  | check(start: cli.File, log: cli.File, report: cli.File, final: cli.File, Options)
+  | check(start: cli.File, log: cli.File, report: cli.File, final: cli.File, Options, Owed)
   // print when each path certainly existed, and when it possibly did
   | timeline(start: cli.File, log: cli.File, final: cli.File, Options)
   // run the walker that follows -- while a plan changes the tree, save the records, and judge them
@@ -48,6 +48,7 @@ type Command =
     walker: cli.Setting,
     arg: List<Text>,
     TrialOptions,
+    Owed,
   )
 
 data Options {
@@ -59,6 +60,10 @@ data TrialOptions {
   rounds: Positive = 1,    // run the plan up to this many times, while the walker lasts
   null: Bool,              // the walker ends each path with a zero byte, and not a newline
   timeout: Positive = 60,  // how long the walker may run
+}
+
+data Owed {
+  files_only: Bool,  // the walker may leave out anything but a regular file
 }
 
 Command is cli.Cli
@@ -137,12 +142,19 @@ fn print_survey(tree: Path) -> u8 {
 
 // The exit code is 0 if the one report that was judged has no findings, and 1 if it has some.
 spec fn is_verdict(code: u8) -> Bool {
-  verdict.findings.calls.size == 1 and any verdict.findings(_, _, _) returned found {
+  verdict.findings.calls.size == 1 and any verdict.findings(_, _, _, _) returned found {
     code == if found.is_empty() { 0 } else { 1 }
   }
 }
 
-fn check(start: Path, log_file: Path, report_file: Path, final: Path, options: Options) -> u8 {
+fn check(
+  start: Path,
+  log_file: Path,
+  report_file: Path,
+  final: Path,
+  options: Options,
+  owed: Owed,
+) -> u8 {
   // Each file is used for what it was given as.
   claim before explain(_, first, given, last, _) {
     first == start and last == final and any read_file<List<Change>>(file, _) returned logged {
@@ -150,8 +162,8 @@ fn check(start: Path, log_file: Path, report_file: Path, final: Path, options: O
     }
   }
 
-  claim before verdict.findings(_, _, judged) {
-    any read_file<Report>(file, _) returned listed {
+  claim before verdict.findings(_, _, judged, files_only) {
+    files_only == owed.files_only and any read_file<Report>(file, _) returned listed {
       file == report_file and identical(listed, judged)
     }
   }
@@ -160,13 +172,19 @@ fn check(start: Path, log_file: Path, report_file: Path, final: Path, options: O
   log = read_file(log_file, input => changes.parse(edit paths, input))
   reported = read_file(report_file, input => report.parse(edit paths, input))
   histories = explain(edit paths, start, log, final, options) else return exit_no_verdict
-  print_verdict(edit paths, log, histories, reported)
+  print_verdict(edit paths, log, histories, reported, owed)
 }
 
-fn print_verdict(edit paths: Paths, log: [Change], histories: Histories, reported: Report) -> u8 {
+fn print_verdict(
+  edit paths: Paths,
+  log: [Change],
+  histories: Histories,
+  reported: Report,
+  owed: Owed,
+) -> u8 {
   claim if succeeds { is_verdict(result) }
 
-  findings = verdict.findings(paths, histories, reported)
+  findings = verdict.findings(paths, histories, reported, owed.files_only)
   witness = Witness.new(log, histories)
   var cache = touches.Cache.new()
   io.with_stdout(print => {
@@ -214,7 +232,7 @@ fn conduct_trial(
   }
 }
 
-fn judge_trial(outcome: trial.Outcome, out: Path) -> u8 {
+fn judge_trial(outcome: trial.Outcome, out: Path, owed: Owed) -> u8 {
   // A walker that didn't finish is never judged, and any other gets just what `check` gives.
   claim if succeeds {
     if outcome.ending.fate is :exited(_) and not outcome.ending.left_processes {
@@ -230,7 +248,7 @@ fn judge_trial(outcome: trial.Outcome, out: Path) -> u8 {
     return exit_no_verdict
   }
 
-  check("{out}/start", "{out}/log", "{out}/report", "{out}/final", Options { in_order: true })
+  check("{out}/start", "{out}/log", "{out}/report", "{out}/final", Options { in_order: true }, owed)
 }
 
 // Without the --, a walker's own option could be taken for the trial's, or the walker for OUT.
@@ -240,21 +258,22 @@ fn follows_dashes(setup: Setup) -> Bool {
 }
 
 fn run(command: Command) -> u8 {
-  claim before check(first, logged, judged, last, chosen) {
-    if command is :trial(_, _, _, _, _, _) {
-      chosen.in_order and any trial.conduct returned outcome {
+  claim before check(first, logged, judged, last, chosen, held_to) {
+    if command is :trial(_, _, _, _, _, _, owed) {
+      chosen.in_order and held_to == owed and any trial.conduct returned outcome {
         outcome.ending.fate is :exited(_) and not outcome.ending.left_processes
       }
     } else {
-      command is :check(start, log, reported, final, options)
+      command is :check(start, log, reported, final, options, owed)
         and chosen == options
+        and held_to == owed
         and [first, logged, judged, last]
           == [start.path(), log.path(), reported.path(), final.path()]
     }
   }
 
   // A check ends with 3 just if the search fails, and otherwise the findings decide.
-  claim if succeeds and command is :check(_, _, _, _, _) {
+  claim if succeeds and command is :check(_, _, _, _, _, _) {
     if search.explain failed _ {
       result == 3 and verdict.findings never called
     } else {
@@ -266,9 +285,9 @@ fn run(command: Command) -> u8 {
     :survey(tree) => print_survey(tree.path())
     :timeline(start, log, final, options) =>
       print_timelines(start.path(), log.path(), final.path(), options)
-    :check(start, log, reported, final, options) =>
-      check(start.path(), log.path(), reported.path(), final.path(), options)
-    :trial(tree, plan, out, program, arguments, options) => {
+    :check(start, log, reported, final, options, owed) =>
+      check(start.path(), log.path(), reported.path(), final.path(), options, owed)
+    :trial(tree, plan, out, program, arguments, options, owed) => {
       setup = Setup {
         program: program.text(),
         arguments,
@@ -283,6 +302,7 @@ fn run(command: Command) -> u8 {
       judge_trial(
         conduct_trial(tree.path(), plan.path(), options.rounds, out.path(), setup),
         out.path(),
+        owed,
       )
     }
   }

@@ -400,6 +400,148 @@ test "names of one file can't end with different inodes" with scenarios {
   })
 }
 
+test "with --files-only, no other kind is owed" with scenarios {
+  with_tree(() => {
+    all = "file 1 a\nfolder 2 d\nfile 3 d/x\nlink 4 l\npipe 5 p\nsocket 6 s\ndevice 7 v\n"
+    reported = "begin 30\n31 a\n32 d/x\nend 40\n"
+    order = each("", "--in-order")
+    expect checked(all, "", reported, all, "--files-only {order}") == legitimate
+
+    omissions = ["d", "l", "p", "s", "v"].map(name => """
+      omission {name}: it was there, untouched, for the whole walk, but it isn't in the report
+        the starting survey has {name}
+        30..40: the walk
+        nothing touches {name} after that
+
+      """)
+    expect checked(all, "", reported, all, order) == CommandResult {
+      exit_code: 1,
+      stdout: omissions.join("") + "not legitimate: 5 omissions, 0 phantoms, 0 repeats\n",
+    }
+
+    refused = run_command("timeline start log final --files-only {order}")
+    expect refused.exit_code == 2
+      and refused.stdout == ""
+      and refused.stderr.contains("--files-only")
+  })
+}
+
+test "with --files-only, a file is still owed under its folder's new name" with scenarios {
+  with_tree(() => {
+    expect checked(
+      "folder 1 d\nfile 2 d/x\nfile 3 d/y",
+      "10 20 rename d e\n22 23 create folder n",
+      "begin 30\n31 e/y\nend 40",
+      "folder 1 e\nfile 2 e/x\nfile 3 e/y\nfolder 4 n",
+      each("--files-only", "--files-only --in-order"),
+    )
+      == CommandResult {
+        exit_code: 1,
+        stdout: """
+          omission e/x: it was there, untouched, for the whole walk, but it isn't in the report
+            the starting survey has d/x
+            10..20: log line 1 (10 20 rename d e) moves d/x to e/x
+            30..40: the walk
+            nothing touches e/x after that
+          not legitimate: 1 omission, 0 phantoms, 0 repeats
+
+          """,
+      }
+  })
+}
+
+test "with --files-only, a folder can still be a repeat or a phantom" with scenarios {
+  with_tree(() => {
+    expect checked(
+      "folder 1 d\nfolder 2 e\nfolder 3 g",
+      "10 11 delete g",
+      "begin 30\n31 d\n32 d\n33 g\nend 40",
+      "folder 1 d\nfolder 2 e",
+      "--files-only",
+    )
+      == CommandResult {
+        exit_code: 1,
+        stdout: """
+          repeat d: it was there, untouched, for the whole walk, but it's on report lines 2, 3
+            the starting survey has d
+            30..40: the walk
+            nothing touches d after that
+          phantom g: it didn't exist at any time in the walk, but it's on report line 4
+            10..11: log line 1 (10 11 delete g) deletes g
+            30..40: the walk
+            nothing touches g after that
+          not legitimate: 0 omissions, 1 phantom, 1 repeat
+
+          """,
+      }
+  })
+}
+
+test "the kind that counts is the one during the walk, and not in either survey" with scenarios {
+  with_tree(() => {
+    (outer, inner, code) = each(("folder", "file", 1), ("file", "folder", 0))
+    log = "29 29 delete a\n29 29 create {inner} a\n41 41 delete a\n41 41 create {outer} a"
+    options = "--files-only --in-order"
+    expect checked("{outer} 1 a", log, "begin 30\nend 40", "{outer} 2 a", options).exit_code == code
+  })
+}
+
+test "a path isn't owed as a file if a link may have won the race to it" with scenarios {
+  with_tree(() => {
+    (first, log) = ("link 1 a\nfile 2 b", "1 2 rename a z\n1 2 rename b z\n50 51 delete z")
+    reported = "begin 30\nend 40"
+    expect checked(first, log, reported, "", "--files-only") == legitimate
+    blamed = checked(first, log, reported, "", each("", "--files-only --in-order"))
+    expect blamed.stdout.starts_with("omission z:")
+  })
+}
+
+// Returns each line that isn't indented, joined to the indented ones after it.
+fn paragraphs(result: CommandResult) -> List<Text> {
+  result.stdout.replace("\n ", "\t").lines().map(line => Text(line))
+}
+
+test "--files-only drops the omissions of what the model may not have as a file, and no more" (
+  seed: u64,
+  is_in_order: Bool,
+  is_race: Bool,
+) with scenarios {
+  set_time_limit(120s)
+  var rng = random.new(seed)
+  case = if is_race { model.random_mixed_race(edit rng) } else { model.random_case(edit rng) }
+  tally = case.tally(is_in_order)
+  begin = rng.below(model.instants)
+  end = min(begin + rng.below(2), model.instants - 1)
+  seen = model.names.map(name => "{case.origin + end} {name}\n".repeat(max(rng.below(5) - 2, 0)))
+  reported = "begin {case.origin + begin}\n{seen.join("")}end {case.origin + end}"
+  with_tree(() => {
+    (first, last) = (model.survey_text(case.first), model.survey_text(case.last))
+    order = if is_in_order { "--in-order" } else { "" }
+    whole = checked(first, case.log_text(), reported, last, order)
+    result = checked(first, case.log_text(), reported, last, "{order} --files-only")
+    if tally.pasts.is_empty() {
+      expect result == whole
+      return
+    }
+
+    kept = paragraphs(whole).filter(text => {
+      name = text.cut(':').0.strip_prefix("omission ") else return not text.contains("legitimate")
+      tally.has_file(name, end)
+    })
+
+    counts = ["omission", "phantom", "repeat"].map(fault => {
+      kept.count(text => text.starts_with(fault)).with_noun(fault, "{fault}s")
+    })
+
+    expect (result.exit_code, paragraphs(result))
+      == if kept.all(text => text.starts_with("note")) {
+        (0, kept + ["legitimate"])
+      } else {
+        (1, kept + ["not legitimate: {counts.join(", ")}"])
+      }
+  })
+}
+
 // Returns the lines for each of thirty races, with its number in place of N, and ten times that,
 // for a time, in place of T.
 fn races(lines: Str) -> Text {
@@ -561,6 +703,26 @@ test "a trial prints what a check of its records does, whatever the walker's exi
       ..run_command("check out/start out/log out/report out/final --in-order"),
       stderr: "the walker exited with code 7\n1 of 2 changes overlapped the walk\n",
     }
+  })
+}
+
+test "a trial with --files-only saves all that it saw, and is judged with that option"
+    with scenarios {
+  with_tree(() => {
+    before = run_command("survey tree").stdout
+    Exec.register("walk", Script { steps: [:stdout("./a b\n")] })
+    result = tried("", "--files-only")
+    expect headlines(result) == [
+      "omission d/x: it was there, untouched, for the whole walk, but it isn't in the report",
+      "not legitimate: 1 omission, 0 phantoms, 0 repeats",
+    ]
+
+    expect result == CommandResult {
+      ..run_command("check out/start out/log out/report out/final --in-order --files-only"),
+      stderr: "0 of 0 changes overlapped the walk\n",
+    }
+
+    expect scenarios.read_file(each("out/start", "out/final")) == some(before)
   })
 }
 

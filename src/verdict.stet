@@ -16,20 +16,37 @@ table fault_of(during_walk: Existence, times_reported: Size) -> Fault? {
   :possible   | _ => none
 }
 
-spec fn breaks_promise(histories: Histories, report: Report, finding: Finding) -> Bool {
+spec fn breaks_promise(
+  histories: Histories,
+  report: Report,
+  files_only: Bool,
+  finding: Finding,
+) -> Bool {
   (timeline, times) = (histories.timeline(finding.path), report.times_reported(finding.path))
   match finding.fault {
-    :omission => timeline.is_certain_throughout(report.walk) and times == 0
+    :omission => timeline.is_certain_throughout(report.walk)
+      and times == 0
+      and (not files_only
+        or histories.having_file(finding.path, report.walk.begin) == histories.sample_size)
     :repeat => timeline.is_certain_throughout(report.walk) and times > 1
     :phantom => timeline.is_impossible_throughout(report.walk) and times > 0
   }
 }
 
-// The walk is legitimate if this finds nothing.
-pub fn findings(paths: Paths, histories: Histories, report: Report) -> List<Finding> {
-  claim every finding in result { breaks_promise(histories, report, finding) }
+// The walk is legitimate if this finds nothing. With `files_only`, the walker owes nothing else.
+pub fn findings(
+  paths: Paths,
+  histories: Histories,
+  report: Report,
+  files_only: Bool,
+) -> List<Finding> {
+  claim every finding in result {
+    Int(finding.path) < paths.count() and breaks_promise(histories, report, files_only, finding)
+  }
+
   claim every finding: Finding {
-    if Int(finding.path) < paths.count() and breaks_promise(histories, report, finding) {
+    if Int(finding.path) < paths.count()
+        and breaks_promise(histories, report, files_only, finding) {
       result.has(finding)
     }
   }
@@ -48,12 +65,28 @@ pub fn findings(paths: Paths, histories: Histories, report: Report) -> List<Find
   for index in 0..paths.count() {
     path = PathId(index)
     during_walk = histories.timeline(path).during(report.walk)
-    if fault_of(during_walk, report.times_reported(path)) is some(fault) {
-      found.push(Finding { path, fault })
+    fault = fault_of(during_walk, report.times_reported(path)) else continue
+
+    // Nothing touches an omitted path during the walk, so it keeps the kind that it begins with.
+    if files_only and fault == :omission and not histories.has_file(path, report.walk.begin) {
+      continue
     }
+
+    found.push(Finding { path, fault })
   }
 
   found
+}
+
+// Owing only files never adds a finding, and excuses no phantom or repeat.
+pub proof fn files_only_drops_only_omissions(paths: Paths, histories: Histories, report: Report) {
+  claim every finding in findings(paths, histories, report, true) {
+    findings(paths, histories, report, false).has(finding)
+  }
+
+  claim every finding in findings(paths, histories, report, false) {
+    finding.fault == :omission or findings(paths, histories, report, true).has(finding)
+  }
 }
 
 // Something in a report that looks wrong, but that the promise doesn't forbid.

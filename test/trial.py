@@ -174,3 +174,8 @@ plan = "".join(f"create file d/t{n}\nrename d/t{n} d/x\n" for n in range(COUNT /
 stage(plan, f"cd tree; mkdir many; cd many; seq {COUNT} | xargs touch")
 assert trial("find", ".", "-print0", options=["--null"]).stdout.endswith("legitimate\n")
 assert len(rows("log")) == COUNT and len(rows("report")) > COUNT
+
+# A file that's lost from such a tree is the one finding, among any number of folders, links and pipes.
+stage(shell=f"cd tree; ln -s a l; mkfifo p; seq 1100 | xargs mkdir; seq {COUNT} | awk '{{print $1 % 1100 + 1 \"/\" $1}}' | xargs touch")
+lines = trial("find", ".", "-type", "f", "!", "-name", "x", code=1, options=["--files-only"]).stdout.splitlines()
+assert lines[0].startswith("omission d/x:") and lines[4:] == ["not legitimate: 1 omission, 0 phantoms, 0 repeats"]

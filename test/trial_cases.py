@@ -47,6 +47,10 @@ stage({"tree/d/x": "", "outside/x": "keep me\n", "plan": "after d\ndelete d/x\n"
 expect([*TRIAL, "--", "sh", "-c", "rm -r d; ln -s ../outside d; echo d"], 2, "", "line 2")
 assert open("outside/x").read() == "keep me\n"
 
+plan = "create folder n\ncreate file n/t\nrename n/t d/z\n"
+stage({"tree/a": "", "tree/d/x": "", "tree/d/s/y": "", "plan": plan})
+expect([*TRIAL, "--files-only", "--", "find", ".", "-type", "f"], 0, "legitimate\n")
+
 stage({"tree/a": "", "plan": ""})
 words = [*TRIAL, "--", "sh", "-c", "echo a; sleep 30 & exit 0"]
 expect(words, 3, "no verdict: the walker didn't finish\n", "left processes running")
