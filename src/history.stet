@@ -229,8 +229,12 @@ pub fn Histories.has_file(self, path: PathId, time: Int) -> Bool {
   }
 
   proof marks_are_touches(@explored, path, @taken.size)
-  var having = if @first_survey.get(path)?.kind == some(:file) { @sample_size } else { 0 }
-  for mark in @marks.get(path) else [] {
+  at_start = if @first_survey.get(path)?.kind == some(:file) { @sample_size } else { 0 }
+  marks = @marks.get(path) else []
+  var having = at_start
+  for at, mark in marks {
+    invariant having == at_start + marks[..at].sum(each => @file_gain(each, time))
+
     Taken { move, step, .. } = @taken[mark.taken]
     if mark.kind == :file and step.window.latest.time < time {
       having += if mark.arrives { @weights[move] } else { -@weights[move] }

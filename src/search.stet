@@ -116,6 +116,17 @@ pub fn explain(
     }
   }
 
+  // And it counts as a file just if it's one there, so `--files-only` can't hide its loss.
+  claim if succeeds {
+    every path: PathId {
+      if every change in log { not linux.concerns(paths, change.action, path) } {
+        every time: Int {
+          result.has_file(path, time) == ((old first).get(path)?.kind == some(:file))
+        }
+      }
+    }
+  }
+
   // Nothing is promised of a path while a change may be altering it, however far below a renamed
   // folder it is.
   claim if succeeds {

@@ -80,12 +80,10 @@ pub fn findings(
 
 // Owing only files never adds a finding, and excuses no phantom or repeat.
 pub proof fn files_only_drops_only_omissions(paths: Paths, histories: Histories, report: Report) {
-  claim every finding in findings(paths, histories, report, true) {
-    findings(paths, histories, report, false).has(finding)
-  }
-
-  claim every finding in findings(paths, histories, report, false) {
-    finding.fault == :omission or findings(paths, histories, report, true).has(finding)
+  claim if findings(paths, histories, report, false) returns all
+      and findings(paths, histories, report, true) returns kept {
+    (every finding in kept { all.has(finding) })
+      and every finding in all { finding.fault == :omission or kept.has(finding) }
   }
 }
 
