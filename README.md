@@ -46,6 +46,13 @@ omission e/x: it was there, untouched, for the whole walk, but it isn't in the r
 not legitimate: 1 omission, 1 phantom, 0 repeats
 ```
 
+### A walker that lists only files
+
+Give `check` or `trial` the option `--files-only` for a walker such as `find . -type f`. It then
+owes only what was certainly of the kind `file` during the walk, so leaving out a folder, symbolic
+link, pipe, socket or device isn't an omission. Whatever it does list is judged as usual, so a
+folder can still be a phantom or a repeat. `timeline` refuses the option.
+
 ## The files
 
 Each has a record on each line. Blank lines and those that begin with `#` are skipped. Paths are
@@ -76,12 +83,13 @@ that was there.
 
 ## Trials
 
-    walkcheck trial TREE PLAN OUT [--rounds N] [--null] [--timeout SECONDS] -- WALKER [ARG...]
+    walkcheck trial TREE PLAN OUT [--rounds N] [--null] [--timeout SECONDS] [--files-only]
+        -- WALKER [ARG...]
 
 This surveys TREE, starts the walker in it, makes PLAN's changes while it runs, and surveys TREE
 again. It saves `start`, `log`, `report` and `final` in the new folder OUT, and then prints and
-exits as `check --in-order` does on those. Standard error says how many of the changes overlapped
-the walk.
+exits as `check --in-order` does on those, with `--files-only` if that was given. Standard error
+says how many of the changes overlapped the walk.
 
 ```sh
 mkdir -p tree/d && touch tree/d/x
@@ -172,10 +180,14 @@ Proved, of the timelines and the verdict:
   it, and impossible just if it says that none has. The sample takes every step that any of the
   routes does, and loses no route on the way. That such a count speaks for all of the routes is
   argued in src/sample.stet, and tested.
-- Given each path's timeline and how often it was reported, the findings are exactly the breaches of
-  the promise. Nothing that was possible at some instant of the walk is called a phantom, and only
-  what was certain at every instant is called an omission or a repeat. That `check` asks about every
-  path in its files is only tested.
+- Given each path's timeline and how often it was reported, the findings without `--files-only` are
+  exactly the breaches of the promise. Nothing that was possible at some instant of the walk is
+  called a phantom, and only what was certain at every instant is called an omission or a repeat.
+  That `check` asks about every path in its files is only tested.
+- `--files-only` adds no finding, and drops no phantom or repeat. It keeps an omission just if a
+  count says that all of the sample have a file there as the walk begins. So a path that no line of
+  the log names, itself or by a folder above it, is owed just if START has it as a file. For other
+  paths, that the count speaks for all of the routes and the whole walk is only tested.
 - Unless it can't read its input or write its output, `check` exits with 3 if the search has no
   answer, and otherwise with 0 if there are no findings and 1 if there are some.
 - No command but `trial` changes a file or runs a program.
@@ -205,6 +217,8 @@ Only tested:
   change. So it's only tested that a log which does explain the final tree gets a verdict. The
   timelines and findings are compared with a plain model's, which tries every order and every time
   on random logs of up to six changes.
+- Which paths are certainly files, against that model, also when things of several kinds race to one
+  name.
 - That separate races are kept apart, and lose no order by it. Twenty copies of a random race have to
   get the timelines that one does, and a script stages a thousand races in 23 ways.
 - That src/linux.stet is true of Linux. A script tries each action on a small real tree.

@@ -24,6 +24,7 @@ log = ["0 1 rename d e", *(f"0 1 create file d/{n}" for n in range(COUNT)), "0 1
 final = ["folder - e", *(f"file - {path}" for path in files)]
 assert check([], log, ["e", *files], final) == (0, ["legitimate"])
 assert check([], log, ["e", "d/0"], final) == (1, [f"not legitimate: {COUNT:,} omissions, 1 phantom, 0 repeats"])
+assert check([], log, files[1:], final, "--files-only") == (1, ["not legitimate: 1 omission, 0 phantoms, 0 repeats"])
 
 # Each change needs the one before it, all in one tick. However they're listed, it takes one pass.
 CHAINS = [
