@@ -148,64 +148,71 @@ memory for each path below it.
 
 ## What's proved, and what isn't
 
-The proofs of a check begin once the files have been read, and end at the findings and the exit
-code. They're about runs that finish, so they don't rule out a crash.
+In short, it's proved that a verdict needs a log that explains the final tree, and that the findings
+follow from each path's *timeline*, which says when it certainly and possibly existed. That the
+timeline is right is proved for a path that the log leaves alone, but only in part for one that
+changes.
 
-Proved, of the replay:
+The proofs of a check begin once the files have been read, and end at the findings and the exit
+code. They're about runs that finish, so they don't rule out a crash or running out of memory.
+
+Proved, of the log:
 - A change is refused just when Linux would refuse it, and otherwise does just what Linux would. A
   renamed folder takes everything below it along, leaves nothing behind and disturbs nothing else.
   A link gives TO the very file that's at FROM, and a rename or an exchange between two names of one
-  file changes nothing. That each `create` and each `-` is read as a separate file is only tested.
-  Undoing a change restores every entry. Linux's rules are as src/linux.stet states them.
-- A report is only judged if some order of the whole log, by those rules, leads from START to a tree
-  with FINAL's paths, kinds and known inodes, in which no file has names that FINAL gives different
-  inodes. That the order also fits the times is only tested.
-- The timelines use only those routes through the search that end in such a match. But two orders
-  share the rest of a route if their trees have the same 128-bit hash, and it isn't proved that the
-  rest then suits both. The hash leaves out which file is at a path that no later change uses, if
-  FINAL allows that file there. It's seeded at random in each run, so that no input can be made to
-  collide.
+  file changes nothing. Linux's rules are as src/linux.stet states them, without permissions or
+  mounts.
+- A report is only judged if some order of the whole log leads from START to FINAL's paths, kinds
+  and known inodes, with one inode for all the names of a file. That the order also fits the times
+  is only tested.
 
-Proved, of the timelines and the verdict:
-- A path that no line of the log names, itself or by a folder above it, is certain at all times if
-  START has it, and impossible at all times if it doesn't. Being a link's FROM doesn't count as
-  being named.
-- A path is neither certain nor impossible during the window of any change on those routes that
-  brings it, takes it away or puts another file there, however far below a renamed folder it is.
-  Working out the windows is only tested, except for the first step under `--in-order`, which never
-  rules out a time that a change can really have had. That the search keeps those times is only
+Proved, of the timelines:
+- A path that the log leaves alone is certain at all times if START has it, and impossible at all
+  times if it doesn't. That's a path that no line names, itself or by a folder above it, except as
+  a link's FROM.
+- Any other path is as START has it until a change may first touch it.
+- A path is only possible while a change may be bringing it, taking it away or replacing it, however
+  far below a renamed folder it is.
+- Between changes, a path is certain just if every order has it, and impossible just if none has.
+  What's proved is that this follows a count over a sample of the orders, which between them take
+  every step that any order does. That the sample speaks for all is argued in src/sample.stet, and
   tested.
-- Until a change that was found to touch a path may take effect, the path is as START has it.
-  Between such changes, it's certain just if a count says that all of a sample of the routes have
-  it, and impossible just if it says that none has. The sample takes every step that any of the
-  routes does, and loses no route on the way. That such a count speaks for all of the routes is
-  argued in src/sample.stet, and tested.
+
+The last three are about the orders that the search found to end in FINAL, and the times that it
+worked out for each change. That those are the right orders and times is only tested, with
+`--in-order` too. The search also takes two trees for the same if they have the same 128-bit hash,
+which isn't proved to be safe. The hash is seeded at random in each run, so that no input can be
+made to collide.
+
+Proved, of the verdict:
 - Given each path's timeline and how often it was reported, the findings without `--files-only` are
   exactly the breaches of the promise. Nothing that was possible at some instant of the walk is
   called a phantom, and only what was certain at every instant is called an omission or a repeat.
   That `check` asks about every path in its files is only tested.
-- `--files-only` adds no finding, and drops no phantom or repeat. It keeps an omission just if a
-  count says that all of the sample have a file there as the walk begins. So a path that no line of
-  the log names, itself or by a folder above it, is owed just if START has it as a file. For other
-  paths, that the count speaks for all of the routes and the whole walk is only tested.
-- Unless it can't read its input or write its output, `check` exits with 3 if the search has no
-  answer, and otherwise with 0 if there are no findings and 1 if there are some.
-- No command but `trial` changes a file or runs a program.
+- `--files-only` adds no finding, and drops no phantom or repeat. A path that the log leaves alone
+  is owed just if START has it as a file. Which other paths are certainly files is only tested.
+- Unless it can't read its input or write its output, `check` exits with 3 if it finds no order that
+  explains FINAL or gives up. Otherwise it exits with 0 if there are no findings, and 1 if there are
+  some.
 
 Proved, of a trial:
-- It doesn't make OUT, start the walker or change the tree until the plan has passed its rehearsal,
-  and OUT was found to be outside TREE. That the rehearsal refuses the right plans is only tested.
+- No other command changes a file or runs a program.
+- It doesn't make OUT, start the walker or change the tree until the plan has passed a rehearsal in
+  memory, and OUT was found to be outside TREE. That the rehearsal refuses the right plans is only
+  tested.
 - Apart from writing its records and starting the walker, it only changes files by asking for one of
   the plan's changes in TREE. That each is the right system call and follows no link, and that the
   records stay in OUT, is only tested.
-- Each change that succeeds is passed on to the log, and no other, with a reading of the clock from
-  before it and one from after it. Writing the log is only tested.
-- A walker that wasn't seen to exit, or was seen to leave processes running, is never judged. Seeing
-  those is only tested.
+- Each change that's passed on to the log succeeded, and has a reading of the clock from before it
+  and one from after it. That every change which was made ends up in the log is only tested.
+- It doesn't judge a walker that wasn't seen to exit, or was seen to leave processes running. Seeing
+  those is only tested, and so is leaving out the `end` line, which stops a later `check`.
+
+That these rules get TREE, PLAN and OUT from the right arguments is only tested.
 
 Checked at run time, and relied on by those proofs. A failure of one of these is a bug, and stops
 the program with code 101:
-- The search makes only changes that the tree allows, and a route that ends has made each of them
+- The search makes only changes that the tree allows, and an order that ends has made each of them
   once.
 - Nothing arrives at a path that's taken, or leaves one that doesn't hold it.
 
@@ -213,21 +220,24 @@ A survey is checked at run time too. It reads the tree twice, and is refused unl
 agree on every entry and on when each folder last changed.
 
 Only tested:
-- That the search finds every order that fits the times, and no other, and the right window for each
+- That the search finds every order that fits the times, and no other, and the right times for each
   change. So it's only tested that a log which does explain the final tree gets a verdict. The
   timelines and findings are compared with a plain model's, which tries every order and every time
   on random logs of up to six changes.
 - Which paths are certainly files, against that model, also when things of several kinds race to one
   name.
 - That separate races are kept apart, and lose no order by it. Twenty copies of a random race have to
-  get the timelines that one does, and a script stages a thousand races in 23 ways.
+  get the timelines that one does, and a script stages a thousand races in 23 ways. REVIEWS.md has
+  a case with hard links in which they aren't kept apart.
 - That src/linux.stet is true of Linux. A script tries each action on a small real tree.
 - That the hash tells trees apart, by each bit of a path's number and of an inode, and by which
   names are one file, and that inodes which were chosen to collide don't.
 - The evidence. On those random logs, a reader takes the printed lines and follows the path back in
   each of the model's orders. Each line has to be true, and each change that decides the path has to
   be cited, up to the limit of ten. The reader doesn't ask why other orders are impossible.
-- Reading the files, the notes, the reason for no verdict, and the wording of the output.
+- Reading the files, including that each `create` and each `-` is a separate file.
+- All that's printed: the findings' lines, the notes, the reason for no verdict, and the lines of
+  `timeline`.
 - That the evidence doesn't grow with the rest of the log, and that the search gives up in good
   time.
 - The rest of a trial: the order of the changes, the waits, the rounds, the report, its `begin` and
