@@ -195,6 +195,56 @@ test "--in-order narrows a change's times by the lines around it" with scenarios
   })
 }
 
+test "with --in-order, a save isn't traced through the others in its tick" with scenarios {
+  with_tree(() => {
+    expect checked(
+      "",
+      ["f1", "f2", "f3"].map(name => "0 0 create file t\n0 0 rename t {name}\n").join(""),
+      "begin 5\n5 f1\n5 f3\n5 t\nend 5",
+      "file - f1\nfile - f2\nfile - f3",
+      "--in-order",
+    )
+      == CommandResult {
+        exit_code: 1,
+        stdout: """
+          omission f2: it was there, untouched, for the whole walk, but it isn't in the report
+            0..0: log line 3 (0 0 create file t) creates t
+            0..0: log line 4 (0 0 rename t f2) moves t to f2
+            5..5: the walk
+            nothing touches f2 after that
+          phantom t: it didn't exist at any time in the walk, but it's on report line 4
+            0..0: log line 6 (0 0 rename t f3) moves t to f3
+            5..5: the walk
+            nothing touches t after that
+          not legitimate: 1 omission, 1 phantom, 0 repeats
+
+          """,
+      }
+  })
+}
+
+test "with --in-order, only the first change after the walk is cited" with scenarios {
+  with_tree(() => {
+    log = ["0 0", "9 9"].map(tick => "{tick} create file t\n{tick} rename t f\n".repeat(2)).join("")
+    expect checked("", log, "begin 5\n5 t\nend 5", "file - f", "--in-order") == CommandResult {
+      exit_code: 1,
+      stdout: """
+        omission f: it was there, untouched, for the whole walk, but it isn't in the report
+          0..0: log line 3 (0 0 create file t) creates t
+          0..0: log line 4 (0 0 rename t f) moves t to f
+          5..5: the walk
+          9..9: log line 6 (9 9 rename t f) moves t to f
+        phantom t: it didn't exist at any time in the walk, but it's on report line 2
+          0..0: log line 4 (0 0 rename t f) moves t to f
+          5..5: the walk
+          9..9: log line 5 (9 9 create file t) creates t
+        not legitimate: 1 omission, 1 phantom, 0 repeats
+
+        """,
+    }
+  })
+}
+
 test "the timeline says when each path certainly and possibly existed" with scenarios {
   with_tree(() => {
     write_file("start", "folder 1 d\nfile 2 still")
