@@ -214,7 +214,7 @@ test "the evidence satisfies a reader who tries it on every history" (
       marks = Set.of(List.filled_by(end - begin + 1, offset => tally.mark(name, begin + offset)))
       if marks.has("?") { continue }
       lines = checked.shown(name, Period { begin: case.origin + begin, end: case.origin + end })
-      expect reader.doubt(case, pasts, name, (begin, end), lines) == none
+      expect reader.doubt(case, pasts, name, (begin, end), lines, is_in_order) == none
     }
   }
 }
@@ -231,7 +231,13 @@ const rounds: List<(Text, Text, Text)> = [
 
 // Returns how many lines of evidence the middle round gets. Each call's window is `width` long,
 // and they begin `pace` apart.
-fn middle_round_size(round: (Text, Text, Text), count: Int, pace: Int, width: Int) -> Size {
+fn middle_round_size(
+  round: (Text, Text, Text),
+  count: Int,
+  pace: Int,
+  width: Int,
+  is_in_order: Bool = false,
+) -> Size {
   (calls, leaves, name) = round
   var log = "", last = "", time = 0
   for n in 0..count {
@@ -242,7 +248,7 @@ fn middle_round_size(round: (Text, Text, Text), count: Int, pace: Int, width: In
     }
   }
 
-  var checked = Checked("", log, last)
+  var checked = Checked("", log, last, is_in_order)
   checked.shown(name.replace("N", "{count / 2}"), Period { begin: time + 9, end: time + 9 }).size
 }
 
@@ -261,4 +267,10 @@ test "a finding's evidence doesn't grow with the rest of the log" {
   round = rounds[each(0..rounds.size)]
   (pace, width) = each((2, 1), (1, 1), (2, 3), (1, 2))
   expect middle_round_size(round, 48, pace, width) == middle_round_size(round, 24, pace, width)
+}
+
+test "with a known order, it's the same size however coarse the clock is" {
+  round = rounds[each(0..rounds.size)]
+  width = each(0, 3)
+  expect middle_round_size(round, 48, 0, width, true) == middle_round_size(round, 1, 2, 1, true)
 }

@@ -140,14 +140,22 @@ fn Evidence.check_windows(self, case: Case) {
   }
 }
 
-// The next window has every change that touches the path in it, and none does so sooner.
-fn Evidence.check_next(self, pasts: [Past], path: Str, walk_end: Int) {
+fn touches_after(past: Past, path: Str, walk_end: Int) -> List<(Int, Int)> {
+  touches(past, path).filter(((time, _)) => time > walk_end)
+}
+
+// The next window has every change that touches the path in it, and none does so sooner. If the
+// order is known, it has the first.
+fn Evidence.check_next(self, pasts: [Past], path: Str, walk_end: Int, is_in_order: Bool) {
   need(@stays == @next.is_empty(), "it doesn't say what comes next")
-  for (time, number) in pasts.flat_map(past => touches(past, path)) {
-    if time <= walk_end or @next.any(deed => deed.window.1 < time) { continue }
-    is_cited =
-      @next.any(deed => deed.number == number and deed.paths.has(path) and deed.covers(time))
-    need(is_cited, "line {number} may come next")
+  for past in pasts {
+    for at, (time, number) in touches_after(past, path, walk_end) {
+      is_later = if is_in_order { at > 0 } else { @next.any(deed => deed.window.1 < time) }
+      if is_later { continue }
+      is_cited =
+        @next.any(deed => deed.number == number and deed.paths.has(path) and deed.covers(time))
+      need(is_cited, "line {number} may come next")
+    }
   }
 }
 
@@ -183,13 +191,60 @@ fn Evidence.check_trail(self, past: Past, path: Str, count: Int) {
   }
 }
 
+// How many changes have been made, at each point in the walk.
+fn counts_in(past: Past, walk: (Int, Int)) -> List<Int> {
+  first = past.made.count(((time, _)) => time < walk.0)
+  last = past.made.count(((time, _)) => time <= walk.1)
+  List.filled_by(last - first + 1, offset => first + offset)
+}
+
 // What's cited accounts for the path at each point in the walk.
 fn Evidence.check_enough(self, pasts: [Past], path: Str, walk: (Int, Int)) {
   need(@cut_at.is_empty() or @deeds.size + @misses.size >= 10, "the trail is cut too soon")
   for past in pasts {
-    first = past.made.count(((time, _)) => time < walk.0)
-    last = past.made.count(((time, _)) => time <= walk.1)
-    for count in first..=last { @check_trail(past, path, count) }
+    for count in counts_in(past, walk) { @check_trail(past, path, count) }
+  }
+}
+
+// Returns the lines that decide the path once `count` changes have been made: the last to touch it,
+// the last since then to move a folder above it into place, and those that decide what they move.
+fn deciders(past: Past, path: Str, count: Int) -> List<Int> {
+  var found = List<Int>(), is_replaced = false
+  for index in reverse 0..count {
+    line = past.made[index].1
+    is_touch = past.touches(index, path)
+    is_move = source(line, path) is not none and not does_nothing(past.worlds[index], line)
+    if is_touch or (is_move and not is_replaced) {
+      found.push(line.number)
+      if source(line, path) is some(from) { found += deciders(past, from, index) }
+      is_replaced = true
+    }
+
+    if is_touch { break }
+  }
+
+  found
+}
+
+// If the order is known, a change is only cited if it decides the path at some point in the walk,
+// is the first to touch it after that, or limits the time of one that's cited.
+fn Evidence.check_nothing_spare(self, case: Case, pasts: [Past], path: Str, walk: (Int, Int)) {
+  need(@at_end.is_empty(), "the final survey has no order to settle")
+  var called_for = Set<Int>()
+  for past in pasts {
+    for count in counts_in(past, walk) { called_for.extend(deciders(past, path, count)) }
+    if touches_after(past, path, walk.1).first() is some((_, number)) { called_for.add(number) }
+  }
+
+  for miss in @misses { need(called_for.has(miss.number), "line {miss.number} decides nothing") }
+  for deed in @deeds {
+    line = case.log[deed.number - 1]
+    if deed.paths.is_empty() {
+      is_limit = line.earliest == deed.window.0 or line.latest == deed.window.1
+      need(is_limit, "line {deed.number} limits nothing")
+    } else {
+      need(called_for.has(deed.number), "line {deed.number} decides nothing")
+    }
   }
 }
 
@@ -206,13 +261,14 @@ pub fn has_twins_in_order(past: Past) -> Bool {
 
 // Returns what's wrong with the evidence about a path that's certain or impossible for all of a
 // walk, along with the case.
-pub fn doubt(case: Case, pasts: [Past], path: Str, walk: (Int, Int), lines: [Text]) -> Text? {
+pub fn doubt(case: Case, pasts: [Past], path: Str, walk: (Int, Int), lines: [Text], is_in_order: Bool = false) -> Text? {
   {
     evidence = read(case, lines)
     evidence.check_truth(case, pasts)
     evidence.check_windows(case)
     evidence.check_enough(pasts, path, walk)
-    evidence.check_next(pasts, path, walk.1)
+    evidence.check_next(pasts, path, walk.1, is_in_order)
+    if is_in_order { evidence.check_nothing_spare(case, pasts, path, walk) }
   } catch found {
     return "{path}: {found.why}\n{model.survey_text(case.first)}{case.log_text()}{lines.join("\n")}"
   }
