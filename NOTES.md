@@ -50,6 +50,9 @@
   only rules out another order.
 - The evidence follows a path back through at most ten changes, and says where it stopped. Changes
   to a path that overlap count as one. A rename that didn't bring a phantom counts too.
+- With `--in-order`, no changes count as overlapping. The evidence cites just those that decide the
+  path in that order, the first to touch it after the walk, and any whose times bound theirs. It
+  doesn't quote the final survey.
 - A change at the very time that the walk begins or ends counts as during it.
 - A rename of a path to itself touches nothing.
 - FINAL may give one inode to paths that the log has as separate files.

@@ -234,7 +234,8 @@ Only tested:
   names are one file, and that inodes which were chosen to collide don't.
 - The evidence. On those random logs, a reader takes the printed lines and follows the path back in
   each of the model's orders. Each line has to be true, and each change that decides the path has to
-  be cited, up to the limit of ten. The reader doesn't ask why other orders are impossible.
+  be cited, up to the limit of ten. With `--in-order`, no other may be, but for the next to touch the
+  path and those that bound a time. The reader doesn't ask why other orders are impossible.
 - Reading the files, including that each `create` and each `-` is a separate file.
 - All that's printed: the findings' lines, the notes, the reason for no verdict, and the lines of
   `timeline`.

@@ -2,10 +2,11 @@
 // and what touched it next.
 import ./changes { Action, Change }
 import ./history { Histories }
+import ./in_order
 import ./paths { PathId, Paths }
 import ./timeline { Disturbance, Period }
 import ./touches { Cache, Touches, grouped }
-import ./window { Window }
+import ./window { Step, Window }
 
 // Changes are named by their position in the log.
 pub type Fact =
@@ -25,18 +26,27 @@ const most_hops = 10
 // A rename or an exchange to some path, and the latest time of it or of any that begins sooner.
 data Move { change: Size, reach: Int }
 
+// If the log is in order, the witness goes by each change's turn, and only quotes the real times.
 pub type Witness {
   log: [Change],
   histories: read Histories,
+  real_windows: List<Window>?,        // if it goes by turns
   windows: List<Window>,              // when each change can have taken effect
   moves_to: Map<PathId, List<Move>>,  // by earliest time
 }
 
-pub fn Witness.new(log: [Change], histories: Histories) -> Witness {
-  windows = histories.windows(log.size)
+pub fn Witness.new(log: [Change], histories: Histories, is_in_order: Bool) -> Witness {
+  var windows = histories.windows(log.size), real_windows: List<Window>? = none, idle = Set<Size>()
+  if is_in_order {
+    real_windows = replace(edit windows, List.filled_by(log.size, change => in_order.turn(change)))
+    idle = histories.idle_changes()
+  }
+
   var moves_to = Map<PathId, List<Move>>()
   for index, change in log {
-    if change.action is :rename(from, to) | :exchange(from, to) and from != to {
+    if change.action is :rename(from, to) | :exchange(from, to)
+        and from != to
+        and not idle.has(index) {
       move = Move { change: index, reach: windows[index].latest.time }
       for path in change.action.destinations() { moves_to.get_or_insert(path, []).push(move) }
     }
@@ -47,7 +57,22 @@ pub fn Witness.new(log: [Change], histories: Histories) -> Witness {
     for at in 1..moves.size { moves[at].reach = max(moves[at].reach, moves[at - 1].reach) }
   }
 
-  Witness { log, histories, windows, moves_to }
+  Witness { log, histories, real_windows, windows, moves_to }
+}
+
+fn Witness.is_in_order(self) -> Bool { @real_windows is not none }
+
+// Returns the times to quote for a window that this change is in.
+fn Witness.quoted(self, change: Size, window: Window) -> Window {
+  if @real_windows is some(real) { real[change] } else { window }
+}
+
+fn Witness.touching(self, edit cache: Cache, path: PathId) -> Frozen<Touches> {
+  cache.get(path, () => {
+    steps = @histories.steps_touching(path)
+    if not @is_in_order() { return steps }
+    steps.map(step => Step { ..step, window: @windows[step.change] })
+  })
 }
 
 // Asks what left a path as it is at each instant of a period.
@@ -72,18 +97,17 @@ pub fn Witness.facts(
   path: PathId,
   walk: Period,
 ) -> List<Fact> {
-  timeline = @histories.timeline(path)
-  var trail = Trail { is_there: timeline.during(walk) == :certain }
-  past =
-    Set.of(@account(edit paths, edit cache, Question { path, period: walk }, edit trail)).keys()
-  if timeline.disturbances.first_where(each => each.window.earliest.time > walk.end) is some(next) {
-    return past + [:walk(walk)] + facts_of(path, next, next.changes)
+  var trail = Trail { is_there: @histories.timeline(path).during(walk) == :certain }
+  period = if @real_windows is some(real) { in_order.in_turns(walk, real) } else { walk }
+  past = Set.of(@account(edit paths, edit cache, Question { path, period }, edit trail)).keys()
+  if grouped(@touching(edit cache, path).stretch_after(period.end)) is [next] {
+    return past + [:walk(walk)] + @facts_of(path, next, next.changes)
   }
 
   facts = past + [:walk(walk), :stays(path)]
 
   // It may be the final tree that says which of two changes came last.
-  if @have_overlap(trail.cited.map(((change, _)) => change)) {
+  if not @is_in_order() and @have_overlap(trail.cited.map(((change, _)) => change)) {
     facts + [:at_end(path, trail.is_there)]
   } else {
     facts
@@ -110,7 +134,7 @@ fn Witness.account(
   edit trail: Trail,
 ) -> List<Fact> {
   Question { path, period, movers } = question
-  touching = cache.get(@histories, path)
+  touching = @touching(edit cache, path)
   var facts = List<Fact>(), sources = List<Question>()
 
   // In every history, some change decides the path after this time and before the period.
@@ -123,7 +147,7 @@ fn Witness.account(
 
     trail.hops += 1
     trail.cited.extend(fresh.map(change => (change, path)))
-    facts = facts_of(path, each, fresh) + facts
+    facts = @facts_of(path, each, fresh) + facts
     sources += @sources(edit paths, path, fresh, trail.is_there)
   }
 
@@ -212,13 +236,18 @@ fn Witness.near_misses(
       nearby = touching.between(window.earliest.time, window.latest.time)
       facts += match grouped(nearby.filter(step => step.change == change)).first() {
         // It does touch the path in a history where it comes at another time.
-        some(disturbance) => facts_of(path, disturbance, [change])
-        none => [Fact.leaves_behind(change, source, path)] + limits(window, [change])
+        some(disturbance) => @facts_of(path, disturbance, [change])
+        none =>
+          [Fact.leaves_behind(change, source, path)] + limits(@quoted(change, window), [change])
       }
 
       facts += @account(edit paths, edit cache, @before_moves(source, [change]), edit trail)
-      for next in grouped(cache.get(@histories, source).next_after(window.latest.time)) {
-        facts += facts_of(source, next, next.changes)
+
+      // What touches the source next shows that it comes too late, which a known order shows
+      // anyway.
+      if @is_in_order() { continue }
+      for next in grouped(@touching(edit cache, source).next_after(window.latest.time)) {
+        facts += @facts_of(source, next, next.changes)
       }
     }
   }
@@ -242,8 +271,8 @@ fn Witness.recent_moves(self, folders: [PathId], period: Period, decided: Int?) 
   above.map(moves => moves[moves.partition_point(move => move.reach < time)..])
 }
 
-fn facts_of(path: PathId, disturbance: Disturbance, changes: [Size]) -> List<Fact> {
-  window = disturbance.window
+fn Witness.facts_of(self, path: PathId, disturbance: Disturbance, changes: [Size]) -> List<Fact> {
+  window = @quoted(changes[0], disturbance.window)
   changes.map(change => Fact.touches(change, path, window)) + limits(window, disturbance.changes)
 }
 

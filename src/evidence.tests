@@ -6,7 +6,13 @@ import ./search { Settings }
 import ./survey
 import ./wording
 
-data Checked { paths: Paths, log: List<Change>, histories: Histories, cache: Cache }
+data Checked {
+  paths: Paths,
+  log: List<Change>,
+  histories: Histories,
+  is_in_order: Bool,
+  cache: Cache,
+}
 
 fn Checked.new(first: Str, log_text: Str, last: Str, is_in_order: Bool = false) -> Checked {
   var paths = Paths.new()
@@ -15,12 +21,12 @@ fn Checked.new(first: Str, log_text: Str, last: Str, is_in_order: Bool = false) 
   last_survey = survey.parse(edit paths, last)
   settings = Settings { is_in_order, effort: Effort { units_left: 2_000_000 } }
   histories = search.explain(edit paths, first_survey, log, last_survey, settings)
-  Checked { paths, log, histories, cache: Cache.new() }
+  Checked { paths, log, histories, is_in_order, cache: Cache.new() }
 }
 
 fn Checked.shown(edit self, name: Str, walk: Period) -> List<Text> {
   path = @paths.parse(name)
-  facts = Witness.new(@log, @histories).facts(edit @paths, edit @cache, path, walk)
+  facts = Witness.new(@log, @histories, @is_in_order).facts(edit @paths, edit @cache, path, walk)
   facts.map(fact => wording.fact_line(edit @paths, @log, fact).trim())
 }
 

@@ -156,6 +156,20 @@ pub fn Histories.steps_touching(self, path: PathId) -> List<Step> {
   marks.map(mark => @taken[mark.taken].step)
 }
 
+// Returns the changes that have no effect in some history.
+pub fn Histories.idle_changes(self) -> Set<Size> {
+  var idle = Set<Size>(), first_effect = 0
+  for taken in @taken {
+    if @weights[taken.move] > 0 and taken.effects_end == first_effect {
+      idle.add(taken.step.change)
+    }
+
+    first_effect = taken.effects_end
+  }
+
+  idle
+}
+
 // Returns when each of the log's changes can have taken effect, in any history.
 pub fn Histories.windows(self, log_size: Size) -> List<Window> {
   var windows = List<Window?>.filled(log_size, none)

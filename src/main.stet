@@ -172,7 +172,7 @@ fn check(
   log = read_file(log_file, input => changes.parse(edit paths, input))
   reported = read_file(report_file, input => report.parse(edit paths, input))
   histories = explain(edit paths, start, log, final, options) else return exit_no_verdict
-  print_verdict(edit paths, log, histories, reported, owed)
+  print_verdict(edit paths, log, histories, reported, options.in_order, owed)
 }
 
 fn print_verdict(
@@ -180,12 +180,13 @@ fn print_verdict(
   log: [Change],
   histories: Histories,
   reported: Report,
+  is_in_order: Bool,
   owed: Owed,
 ) -> u8 {
   claim if succeeds { is_verdict(result) }
 
   findings = verdict.findings(paths, histories, reported, owed.files_only)
-  witness = Witness.new(log, histories)
+  witness = Witness.new(log, histories, is_in_order)
   var cache = touches.Cache.new()
   io.with_stdout(print => {
     for finding in findings.sorted_by(each => paths.text(each.path)) {

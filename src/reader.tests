@@ -236,7 +236,10 @@ fn Evidence.check_nothing_spare(self, case: Case, pasts: [Past], path: Str, walk
     if touches_after(past, path, walk.1).first() is some((_, number)) { called_for.add(number) }
   }
 
-  for miss in @misses { need(called_for.has(miss.number), "line {miss.number} decides nothing") }
+  for miss in @misses {
+    need(called_for.has(miss.number), "line {miss.number} decides nothing")
+  }
+
   for deed in @deeds {
     line = case.log[deed.number - 1]
     if deed.paths.is_empty() {
@@ -261,7 +264,14 @@ pub fn has_twins_in_order(past: Past) -> Bool {
 
 // Returns what's wrong with the evidence about a path that's certain or impossible for all of a
 // walk, along with the case.
-pub fn doubt(case: Case, pasts: [Past], path: Str, walk: (Int, Int), lines: [Text], is_in_order: Bool = false) -> Text? {
+pub fn doubt(
+  case: Case,
+  pasts: [Past],
+  path: Str,
+  walk: (Int, Int),
+  lines: [Text],
+  is_in_order: Bool = false,
+) -> Text? {
   {
     evidence = read(case, lines)
     evidence.check_truth(case, pasts)

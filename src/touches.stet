@@ -1,6 +1,5 @@
 // The steps that may touch one path. A name that's used again and again can have a great many, so
 // these are looked up by time.
-import ./history { Histories }
 import ./paths { PathId }
 import ./timeline { Disturbance, Timeline, Touch }
 import ./window { Step }
@@ -35,6 +34,14 @@ pub fn Touches.next_after(self, time: Int) -> List<Step> {
   @steps[at..@begun_by(first.window.latest.time)]
 }
 
+// Returns the first steps that begin after this time, as far as they overlap without a break.
+pub fn Touches.stretch_after(self, time: Int) -> List<Step> {
+  first = @begun_by(time)
+  var end = min(first + 1, @steps.size)
+  while end < @steps.size and @steps[end].window.earliest.time <= @reach[end - 1] { end += 1 }
+  @steps[first..end]
+}
+
 // Returns the latest time that `time_of` gives for a step which has begun by `end`. It mustn't give
 // one that's after the step's window.
 pub fn Touches.latest_of(self, end: Int, time_of: fn(Step) -> Int?) -> Int? {
@@ -55,10 +62,10 @@ const asks_before_keeping = 20
 
 pub fn Cache.new() -> Cache { Cache { times_asked: Map(), kept: Map() } }
 
-// Every call has to pass the same histories.
-pub fn Cache.get(edit self, histories: Histories, path: PathId) -> Frozen<Touches> {
+// Every call has to find the same steps for a path.
+pub fn Cache.get(edit self, path: PathId, find_steps: fn() -> List<Step>) -> Frozen<Touches> {
   if @kept.get(path) is some(known) { return known }
-  found = Frozen.of(Touches.new(histories.steps_touching(path)))
+  found = Frozen.of(Touches.new(find_steps()))
   edit times_asked = @times_asked.get_or_insert(path, 0)
   times_asked += 1
   if times_asked > asks_before_keeping { @kept[path] = found }

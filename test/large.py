@@ -58,9 +58,14 @@ for round in ROUNDS:
         [line for n in range(COUNT // 2) for line in part.replace("N", str(n)).split("; ") if line] for part in round
     )
     omissions, phantoms = ("0", f"{COUNT // 2:,}") if len(reported) > len(final) else (f"{COUNT // 2:,}", "0")
+    expected = (1, [f"not legitimate: {omissions} omissions, {phantoms} phantoms, 0 repeats"])
     for width in (0, 1):
         log = [f"{time} {time + width} {call}" for time, call in enumerate(calls)]
-        assert check([], log, reported, final) == (1, [f"not legitimate: {omissions} omissions, {phantoms} phantoms, 0 repeats"])
+        assert check([], log, reported, final) == expected
+
+    # With a known order, it's no more work if they're all in one tick.
+    log = [f"0 0 {call}" for call in calls]
+    assert check([], log, reported, final, "--in-order") == expected
 
 # A rename is carried down 2,000 levels.
 start, final = ([f"folder - {top}{'/x' * depth}" for depth in range(2000)] for top in "de")
