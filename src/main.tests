@@ -637,6 +637,37 @@ test "so do races in one folder that's deleted last, and the findings have their
   })
 }
 
+const linking_jobs = "0 1 create file aN\n0 1 create file bN\n2 3 link aN tN\n"
+  + "10 15 rename tN zN\n10 15 rename bN zN\n"
+
+test "separate races with hard links get a verdict" with scenarios {
+  with_tree(() => {
+    log = races("{linking_jobs}20 21 delete aN")
+    reported = "begin 30\n{races("30 zN")}end 40"
+    expect checked("", log, reported, races("file 1T zN"), "--effort 100000") == legitimate
+  })
+}
+
+test "so do those whose other names are kept" with scenarios {
+  with_tree(() => {
+    log = races("{linking_jobs}20 21 rename aN kN")
+    reported = "begin 30\n{races("30 zN\n30 kN").replace("30 k0\n", "")}end 40"
+    expect checked("", log, reported, races("file 1T zN\nfile 1T kN"), "--effort 100000")
+      == CommandResult {
+        exit_code: 1,
+        stdout: """
+          omission k0: it was there, untouched, for the whole walk, but it isn't in the report
+            0..1: log line 1 (0 1 create file a0) creates a0
+            20..21: log line 6 (20 21 rename a0 k0) moves a0 to k0
+            30..40: the walk
+            nothing touches k0 after that
+          not legitimate: 1 omission, 0 phantoms, 0 repeats
+
+          """,
+      }
+  })
+}
+
 // Three folders, one of which has a file for each inode.
 fn files_in(folder: Str, inodes: [u64]) -> Text {
   "folder - a\nfolder - b\nfolder - c\n"
