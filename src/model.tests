@@ -348,6 +348,33 @@ pub fn random_mixed_race(edit rng: random.Rng) -> Case {
   Case { first, log, last: Map(), origin: 0 }
 }
 
+// Returns a case in which a file whose inode only the last survey gives is linked, and one of its
+// names races another file. Random changes come before the race and after it.
+pub fn random_linked_race(edit rng: random.Rng) -> Case {
+  var first = Map<Text, Thing>()
+  for name in ["a", "b"] { first[name] = Thing { kind: :folder, inode: none, origin: name } }
+  for name in ["c", "a/a", "b/a"] { first[name] = Thing { kind: :file, inode: none, origin: name } }
+  loop {
+    var world = first, log = List<Line>()
+    for time in [1, 2, 3, 3, 4, 5] {
+      verb: Verb? = if time == 1 { :link } else if time == 3 { :rename } else { none }
+      var line = random_line(edit rng, world, time, 1)
+      for _ in 0..30 {
+        if line.verb != (verb else line.verb) { line = random_line(edit rng, world, time, 1) }
+      }
+
+      line.number = log.size + 1
+      world = changed(world, line)
+      log.push(line)
+    }
+
+    if log[2].other != log[3].other { continue }
+    var inodes = Map<Thing, u64>()
+    for _, edit thing in world { thing.inode = inodes.get_or_insert(thing, u64(inodes.size)) }
+    return Case { first, log, last: world, origin: 0 }
+  }
+}
+
 pub fn Case.with_prefix(self, prefix: Str) -> Case {
   Case {
     first: Map.of_pairs(@first.map((path, thing) => (prefix + path, thing))),

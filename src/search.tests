@@ -416,6 +416,15 @@ test "logs that share no path get the timelines that each gets alone, for the su
   expect drawn_copies(case, 20, cleanup, around) == drawn_copies(case, 1, cleanup, around)
 }
 
+test "so do logs whose races move hard links, whatever becomes of the other names" (seed: u64) {
+  set_time_limit(120s)
+  var rng = random.new(seed)
+  for around in ["", "-3 -2 create folder w", "-5 -4 create folder v\n-3 -2 rename v w"] {
+    case = model.random_linked_race(edit rng)
+    expect drawn_copies(case, 20, none, around) == drawn_copies(case, 1, none, around)
+  }
+}
+
 test "the timelines are the model's among other races, in folders that come and go" (
   seed: u64,
   is_taken_apart: Bool,

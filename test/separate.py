@@ -13,6 +13,8 @@ AT_ONCE = "0 5 rename w/aN w/zN; 1 6 rename w/bN w/zN"
 LOST = "T0 T5 rename w/aN w/zN; T0 T5 delete w/zN"  # Here the order decides whether z is left.
 CLEANUP = "1T0 1T1 delete w/zN"
 MADE = "-9 -8 create file w/aN; -9 -8 create file w/bN"
+LINKED = f"{MADE}; -5 -4 link w/aN w/tN"
+LINK_RACE = RACE.replace("w/aN", "w/tN")
 
 # START, the log and FINAL. A line with N or T is there for each race. They stand for its number.
 WAYS = [
@@ -27,6 +29,21 @@ WAYS = [
     ("folder - w", f"{MADE}; -5 -4 link w/aN kN; {RACE}", "folder - w; file 1N kN; file 2N w/zN"),
     ("folder - w; file - t; file 2N w/bN", f"-5 -4 link t w/aN; {RACE}", "folder - w; file 7 t; file - w/zN"),
     ("folder - w; file - t; file - w/bN", f"-5 -4 link t w/aN; {RACE}", "folder - w; file 7 t; file 2N w/zN"),
+    ("folder - w", f"{LINKED}; {AT_ONCE.replace('w/aN', 'w/tN')}; 20 21 delete w/aN", "folder - w; file 1N w/zN"),
+    ("folder - w", f"{LINKED}; {LINK_RACE}; 1T0 1T1 delete w/aN", "folder - w; file 1N w/zN"),
+    ("folder - w", f"{LINKED}; {LINK_RACE}; 1T0 1T1 rename w/aN kN", "folder - w; file 1N w/zN; file 1N kN"),
+    ("folder - w", f"{LINKED}; {LINK_RACE}; 1T0 1T1 rename w/aN kN", "folder - w; file 2N w/zN; file 1N kN"),
+    ("folder - v", f"{LINKED.replace('w/', 'v/')}; -3 -2 rename v w; {LINK_RACE}; 1T0 1T1 delete w/aN", "folder - w; file 1N w/zN"),
+    (
+        "folder - w; file - cN",
+        f"{LINKED}; -3 -2 link w/bN uN; {LINK_RACE}; 1T0 1T5 rename w/aN yN; 1T0 1T5 rename cN yN; 2T0 2T1 delete uN",
+        "folder - w; file 1N w/zN; file 2N yN",
+    ),
+    (
+        "folder - w; file - w/bN; folder - dN; file - dN/a",
+        f"T0 T1 link dN/a w/tN; {LINK_RACE.replace('T', '1T')}; 2T0 2T1 rename dN eN; 3T0 3T1 rename eN fN",
+        "folder - w; file 1N w/zN; folder - fN; file 1N fN/a",
+    ),
     ("folder - v; file 1N v/aN; file 2N v/bN", f"-5 -4 rename v w; {RACE}; {CLEANUP}", "folder - w"),
     (
         "folder - w; file 2N w/bN",
