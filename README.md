@@ -227,8 +227,7 @@ Only tested:
 - Which paths are certainly files, against that model, also when things of several kinds race to one
   name.
 - That separate races are kept apart, and lose no order by it. Twenty copies of a random race have to
-  get the timelines that one does, and a script stages a thousand races in 23 ways. REVIEWS.md has
-  a case with hard links in which they aren't kept apart.
+  get the timelines that one does, and a script stages a thousand races in 30 ways.
 - That src/linux.stet is true of Linux. A script tries each action on a small real tree.
 - That the hash tells trees apart, by each bit of a path's number and of an inode, and by which
   names are one file, and that inodes which were chosen to collide don't.

@@ -42,6 +42,15 @@ pub fn Action.destinations(self) -> List<PathId> {
   }
 }
 
+// If the action can move something from the path, returns where to.
+pub fn Action.destination_of(self, edit paths: Paths, path: PathId) -> PathId? {
+  match self {
+    :create(_, _) | :delete(_) | :link(_, _) => none
+    :rename(from, to) => paths.rebased(path, from, to)
+    :exchange(one, other) => paths.rebased(path, one, other) else paths.rebased(path, other, one)
+  }
+}
+
 // The change took effect at one instant from `earliest` to `latest`, both included.
 pub data Change { line: Int, earliest: Int, latest: Int, action: Action } where earliest <= latest
 

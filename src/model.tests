@@ -352,8 +352,14 @@ pub fn random_mixed_race(edit rng: random.Rng) -> Case {
 // names races another file. Random changes come before the race and after it.
 pub fn random_linked_race(edit rng: random.Rng) -> Case {
   var first = Map<Text, Thing>()
-  for name in ["a", "b"] { first[name] = Thing { kind: :folder, inode: none, origin: name } }
-  for name in ["c", "a/a", "b/a"] { first[name] = Thing { kind: :file, inode: none, origin: name } }
+  for name in ["a", "b"] {
+    first[name] = Thing { kind: :folder, inode: none, origin: name }
+  }
+
+  for name in ["c", "a/a", "b/a"] {
+    first[name] = Thing { kind: :file, inode: none, origin: name }
+  }
+
   loop {
     var world = first, log = List<Line>()
     for time in [1, 2, 3, 3, 4, 5] {

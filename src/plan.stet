@@ -17,12 +17,13 @@ pub data Plan {
 // The search has few orders to try in a tangle of this many changes, however they overlap.
 pub const default_small_tangle = 8
 
-// The tree is as it is before the first tangle. One that's cheap to take whole is left so, unless
-// other races have to come between its pieces.
+// The tree is as the changes that have been made leave it, before the first tangle. One that's
+// cheap to take whole is left so, unless other races have to come between its pieces.
 pub fn Plan.new(
   paths: Paths,
   tree: Tree,
   log: [Change],
+  made: [Size],
   take whole: List<Tangle>,
   small_tangle: Size,
 ) -> Plan {
@@ -33,7 +34,7 @@ pub fn Plan.new(
     origins.grow_to(pieces.size, at)
   }
 
-  arranged = strands.arrange(paths, log, pieces)
+  arranged = strands.arrange(paths, log, made, pieces)
   var plan = Plan { tangles: [], loose_ends }
   for run in arranged.order.chunks_by(piece => origins[piece]) {
     edit tangle = whole[origins[run[0]]]

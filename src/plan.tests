@@ -5,7 +5,7 @@ fn planned(log_text: Str, small_tangle: Size = 0) -> Text {
   var paths = Paths.new()
   first = survey.parse(edit paths, "folder - w")
   log = changes.parse(edit paths, log_text.replace(";", "\n"))
-  Plan.new(paths, Tree.new(paths, first), log, tangles.split(paths, log), small_tangle).tangles
+  Plan.new(paths, Tree.new(paths, first), log, [], tangles.split(paths, log), small_tangle).tangles
     .map(tangle => tangle.map(step => "{log[step.change].line}").join(""))
     .join(" ")
 }
@@ -27,6 +27,12 @@ test with_races {
   "4 4 delete w/y; 4 4 delete w/z; 0 9 delete w" => "12 5 34 6 7"
   "0 9 delete w; 0 9 create folder w"        => "125634"
   "7 8 create folder d; 7 8 create file d/x" => "12 34 56"
+}
+
+test "a linked file is finished with right after its race, wherever its other name has gone" {
+  expect with_races("-2 -2 link k w/a; 4 4 delete k") == "5 12 6 34"
+  expect with_races("-2 -2 link d/k w/a; -1 -1 rename d e; 4 4 delete e/k") == "5 6 12 7 34"
+  expect with_races("-2 -2 link k w/a; -1 -1 rename k m; 4 4 create file k") == "5 6 12 34 7"
 }
 
 test "a folder's create and delete don't hold its races together, unless it was there before" {

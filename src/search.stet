@@ -451,7 +451,7 @@ fn Search.choices(edit self, edit paths: Paths, at: Position) -> List<Choice> {
 
 // This is done at the first tangle that may be a race. Until then there's only one route.
 fn Search.plan_from(edit self, paths: Paths, first: Size) {
-  plan = Plan.new(paths, @tree, @log, @tangles.split_off(first), @small_tangle)
+  plan = Plan.new(paths, @tree, @log, @made.changes, @tangles.split_off(first), @small_tangle)
   for at, all in plan.leftovers { @leftovers[first + at] = all }
   for at, all in plan.due(paths, @log, @last_survey) { @due[first + at] = all }
   @tangles.append(take plan.tangles)

@@ -4,9 +4,11 @@
 // tangle that goes on to use such a path is tied to it, and may pass the doubt on. A strand is a
 // set of tangles that are tied together, along with any that have to come between them. The
 // search's orders all meet at the end of a strand, so one strand doesn't multiply the cost of the
-// next.
+// next. But a race may also leave a doubt about the inode that a linked file has to end with. So
+// all else that handles that file comes as soon after the race as it can.
 import graph
 import ./changes { Action, Change }
+import ./hard_links { File }
 import ./paths { PathId, Paths }
 import ./tangles { Tangle }
 
@@ -39,8 +41,9 @@ type Ties {
   leftovers: Map<Size, List<Leftover>> = Map(),
 }
 
-// Each strand's tangles keep their order, and so do any two that have related changes.
-pub fn arrange(paths: Paths, log: [Change], tangles: [Tangle]) -> Arranged {
+// Each strand's tangles keep their order, and so do any two that have related changes. `made` has
+// the changes that come before them all, in order.
+pub fn arrange(paths: Paths, log: [Change], made: [Size], tangles: [Tangle]) -> Arranged {
   var ties = Ties {
     log,
     tangle_of: List.filled(log.size, 0),
@@ -49,8 +52,63 @@ pub fn arrange(paths: Paths, log: [Change], tangles: [Tangle]) -> Arranged {
 
   for tangle in tangles { ties.add(paths, tangle.map(step => step.change)) }
   needs = graph.Graph.from_edges(tangles.size, ties.arrows) else panic("arrows are between tangles")
-  order = needs.strongly_connected_components().to_lists().flat_map(strand => strand.sorted())
-  Arranged { order, leftovers: take ties.leftovers }
+  var strands = needs.strongly_connected_components().to_lists()
+  files = hard_links.handled(paths, log, made, tangles)
+  if not files.is_empty() {
+    strands = with_files_finished(strands, tangles, needs, files)
+  }
+
+  Arranged { order: strands.flat_map(strand => strand.sorted()), leftovers: take ties.leftovers }
+}
+
+// After each strand that may have a race, brings forward those that handle one of its linked files,
+// along with all that they need.
+fn with_files_finished(
+  strands: [List<Int>],
+  tangles: [Tangle],
+  needs: graph.Graph,
+  files: Map<Size, List<File>>,
+) -> List<List<Int>> {
+  var strand_of = List.filled(tangles.size, 0), handlers = Map<File, List<Int>>()
+  for at, strand in strands {
+    for tangle in strand {
+      strand_of[tangle] = at
+      for file in files.get(tangle) else continue { handlers.get_or_insert(file, []).push(at) }
+    }
+  }
+
+  // In each of these, the last is the next to be seen to.
+  var wanted = List.filled_by(strands.size, at => at).reversed()
+  var needed = strands.map(strand => {
+    strand
+      .flat_map(tangle => needs.successors(tangle).map(other => strand_of[other]))
+      .sorted()
+      .reversed()
+  })
+
+  var order = List<List<Int>>(), is_placed = List.filled(strands.size, false)
+  while wanted.pop() is some(at) {
+    if is_placed[at] { continue }
+    while needed[at].last() is some(other) and (other == at or is_placed[other]) {
+      _ = needed[at].pop()
+    }
+
+    if needed[at].last() is some(other) {
+      wanted += [at, other]
+      continue
+    }
+
+    is_placed[at] = true
+    order.push(strands[at])
+    if strands[at].all(tangle => tangles[tangle].size == 1) { continue }
+    for tangle in strands[at] {
+      for file in files.get(tangle) else continue {
+        wanted += (handlers.swap_remove(file) else continue).reversed()
+      }
+    }
+  }
+
+  order
 }
 
 // Takes in the next tangle.
