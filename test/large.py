@@ -7,14 +7,14 @@ import subprocess
 COUNT = 200_000
 
 
-def check(start, log, reported, final, *options):
+def check(start, log, reported, final, *options, timeout=60):
     """Judges a walk that takes place after every change."""
     walk = [f"begin {10**9}", *(f"{10**9} {path}" for path in reported), f"end {10**9}"]
     for name, lines in [("start", start), ("log", log), ("report", walk), ("final", final)]:
         with open(name, "w") as file:
             file.writelines(f"{line}\n" for line in lines)
     command = [os.environ["PROGRAM"], "check", *options, "start", "log", "report", "final"]
-    run = subprocess.run(command, capture_output=True, text=True, timeout=60)
+    run = subprocess.run(command, capture_output=True, text=True, timeout=timeout)
     return run.returncode, [line for line in run.stdout.splitlines() if line.startswith(("legit", "no"))]
 
 
@@ -45,6 +45,14 @@ start = [f"file {2 * n + side} {'ab'[side]}{n}" for n in pairs for side in (0, 1
 log = [f"{n} {n + 50} rename {side}{n} z{n}" for n in pairs for side in "ab"]
 final = [f"file {2 * n + n % 2} z{n}" for n in pairs]
 assert check(start, log, [f"z{n}" for n in pairs], final) == (0, ["legitimate"])
+
+# Several files race to each name, one name after another.
+for count, writers in [(1000, 8), (30, 12), (100_000, 4)]:
+    racers = [(n, writer) for n in range(count) for writer in range(writers)]
+    start = [f"file {100 * n + writer} t{n}.{writer}" for n, writer in racers]
+    log = [f"{n}0 {n}5 rename t{n}.{writer} z{n}" for n, writer in racers]
+    final = [f"file {100 * n} z{n}" for n in range(count)]
+    assert check(start, log, [f"z{n}" for n in range(count)], final, timeout=10) == (0, ["legitimate"]), writers
 
 # Each round goes by way of names that every round uses, and each has a finding to trace through them.
 ROUNDS = [
