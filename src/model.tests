@@ -381,6 +381,29 @@ pub fn random_linked_race(edit rng: random.Rng) -> Case {
   }
 }
 
+// Returns a case in which this many things are renamed to one name. Their windows may be alike or
+// not, some may be links or names of one file, and the last survey may not say which won.
+pub fn random_crowd(edit rng: random.Rng, writers: Size) -> Case {
+  var first = Map<Text, Thing>(), log = List<Line>()
+  for at in 0..writers + rng.below(2) {
+    name: Text = if at == writers { "a" } else { "t{at}" }
+    inode: u64? = if rng.below(3) == 0 { none } else { u64(rng.below(4 * writers)) }
+    origin: Text = if inode is none { name } else { "" }
+    first[name] = Thing { kind: random_kind(edit rng, 0), inode, origin }
+  }
+
+  var world = first
+  for at in 0..writers {
+    (earliest, latest) = (rng.below(3), 2 + rng.below(3) - rng.below(6) / 5)
+    path = "t{at}"
+    line = Line { number: at + 1, earliest, latest: max(earliest, latest), verb: :rename, kind: :file, path, other: "a" }
+    world = changed(world, line)
+    log.push(line)
+  }
+
+  Case { first, log, last: random_survey(edit rng, world), origin: 0 }
+}
+
 pub fn Case.with_prefix(self, prefix: Str) -> Case {
   Case {
     first: Map.of_pairs(@first.map((path, thing) => (prefix + path, thing))),

@@ -304,6 +304,16 @@ test "a path is certainly a file only if it's one in every order that counts" {
   expect drawn(first, race + "\n5 5 delete z", "", ["z"], shows_files: true) == [".??##?"]
 }
 
+// As `drawn` does with `shows_files`.
+fn drawn_by_model(tally: model.Tally, name: Str) -> Text {
+  List
+    .filled_by(model.instants, time => {
+      mark = tally.mark(name, time)
+      if mark == "#" and tally.has_file(name, time) { "F" } else { mark }
+    })
+    .join("")
+}
+
 test "the paths that are certainly files are the model's" (
   seed: u64,
   is_in_order: Bool,
@@ -331,15 +341,7 @@ test "the paths that are certainly files are the model's" (
         case.origin,
         small_tangle: small_tangle,
         shows_files: true,
-      )
-        == names.map(name => {
-          List
-            .filled_by(model.instants, time => {
-              mark = tally.mark(name, time)
-              if mark == "#" and tally.has_file(name, time) { "F" } else { mark }
-            })
-            .join("")
-        })
+      ) == names.map(name => drawn_by_model(tally, name))
     }
   }
 }
@@ -423,6 +425,58 @@ test "so do logs whose races move hard links, whatever becomes of the other name
     case = model.random_linked_race(edit rng)
     expect drawn_copies(case, 20, none, around) == drawn_copies(case, 1, none, around)
   }
+}
+
+test "the timelines of a race to one name are the model's" (seed: u64) {
+  set_time_limit(120s)
+  var rng = random.new(seed)
+  case = model.random_crowd(edit rng, 2 + rng.below(3))
+  tally = case.tally(false)
+  (first, last) = (model.survey_text(case.first), model.survey_text(case.last))
+  names = Set.of(case.first.keys() + ["a"]).keys()
+  if tally.pasts.is_empty() {
+    expect drawn(first, case.log_text(), last, []) fails :impossible(_, _)
+      | :differs(_)
+      | :splits_file(_, _)
+  } else {
+    expect drawn(first, case.log_text(), last, names, shows_files: true)
+      == names.map(name => drawn_by_model(tally, name))
+  }
+}
+
+test "a race of any number of files to one name costs no more than the square of that number" (
+  seed: u64,
+) {
+  var rng = random.new(seed)
+  writers = List.filled_by(2 + rng.below(30), n => n)
+  first = writers.map(n => "file {n} t{n}\n").join("")
+  log = writers.map(n => "{rng.below(3)} {2 + rng.below(3)} rename t{n} z\n").join("")
+  last = "file {if rng.below(2) == 0 { "-" } else { "{rng.below(writers.size)}" }} z"
+  expect drawn(first, log, last, ["z"], effort: 100 * writers.size * writers.size)[0].ends_with("#")
+}
+
+test "a race gets the whole effort, whatever other races have taken, until memory runs short" {
+  verb = each("exchange", "rename")
+  var first = "file - Nz\n", log = "1 2 delete Nz\n1 2 create file Nz\n", last = "file - Nz\n"
+  for writer in 0..5 {
+    first += "file {writer} Nt{writer}\n"
+    log += "1 2 {verb} Nt{writer} Nz\n"
+    if verb == "exchange" { last += "file - Nt{writer}\n" }
+  }
+
+  var effort = 1000
+  while not has_verdict(first, log, last, 1, effort) { effort += effort / 4 }
+  expect has_verdict(first, log, last, 2, effort)
+  expect not has_verdict(first, log, last, 20, effort)
+}
+
+// Whether the search gets through some copies of a log, each with its own number in place of N.
+fn has_verdict(first: Str, log: Str, last: Str, copies: Size, effort: Int) -> Bool {
+  all = [first, log, last].map(
+    text => List.filled_by(copies, n => text.replace("N", "{n}")).join("")
+  )
+  _ = drawn(all[0], all[1], all[2], [], effort: effort) catch :too_many_orders(_) { return false }
+  true
 }
 
 test "the timelines are the model's among other races, in folders that come and go" (
