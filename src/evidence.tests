@@ -19,7 +19,7 @@ fn Checked.new(first: Str, log_text: Str, last: Str, is_in_order: Bool = false) 
   first_survey = survey.parse(edit paths, first)
   log = changes.parse(edit paths, log_text)
   last_survey = survey.parse(edit paths, last)
-  settings = Settings { is_in_order, effort: Effort { units_left: 2_000_000 } }
+  settings = Settings { is_in_order, effort: Effort(2_000_000) }
   histories = search.explain(edit paths, first_survey, log, last_survey, settings)
   Checked { paths, log, histories, is_in_order, cache: Cache.new() }
 }

@@ -76,7 +76,7 @@ fn narrowing(explored: Explored, ends: LooseEnds, edit work: Effort) -> Narrowin
     if ways_on[state].sum(move => weights[move]) == histories {
       for end, bound in shared { tighten(edit found, end, bound) }
     } else if not shared.is_empty() {
-      work.spend(effort.units_per_effect * shared.size)
+      work.keep(effort.units_per_effect * shared.size)
       from_state[state] = shared
     }
   }

@@ -119,10 +119,7 @@ fn explain(
 
   first = read_file(start, input => survey.parse(edit paths, input))
   last = read_final(edit paths, final)
-  settings = search.Settings {
-    is_in_order: options.in_order,
-    effort: Effort { units_left: options.effort },
-  }
+  settings = search.Settings { is_in_order: options.in_order, effort: Effort(options.effort) }
 
   search.explain(edit paths, first, log, last, settings) catch why {
     io.with_stdout(print => print(wording.no_verdict(paths, log, why)))

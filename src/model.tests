@@ -396,7 +396,16 @@ pub fn random_crowd(edit rng: random.Rng, writers: Size) -> Case {
   for at in 0..writers {
     (earliest, latest) = (rng.below(3), 2 + rng.below(3) - rng.below(6) / 5)
     path = "t{at}"
-    line = Line { number: at + 1, earliest, latest: max(earliest, latest), verb: :rename, kind: :file, path, other: "a" }
+    line = Line {
+      number: at + 1,
+      earliest,
+      latest: max(earliest, latest),
+      verb: :rename,
+      kind: :file,
+      path,
+      other: "a",
+    }
+
     world = changed(world, line)
     log.push(line)
   }

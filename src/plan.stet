@@ -10,7 +10,8 @@ import ./tree { Tree }
 
 pub data Plan {
   tangles: List<Tangle>,
-  leftovers: Map<Size, List<Leftover>> = Map(),  // by tangle
+  strands: List<Size> = [],                      // by tangle
+  leftovers: Map<Size, List<Leftover>> = Map(),  // likewise
   loose_ends: LooseEnds = Map(),
 }
 
@@ -41,10 +42,18 @@ pub fn Plan.new(
     is_together = run.sum(piece => pieces[piece].size) == tangle.size
     if is_together and (tangle.size <= small_tangle or is_one_way(log, tangle)) {
       for step in tangle { _ = plan.loose_ends.swap_remove(step.change) }
-      plan.add(replace(edit tangle, []), run.flat_map(piece => arranged.leftovers_of(piece)))
+      plan.add(
+        replace(edit tangle, []),
+        arranged.strand_of[run[0]],
+        run.flat_map(piece => arranged.leftovers_of(piece)),
+      )
     } else {
       for piece in run {
-        plan.add(replace(edit pieces[piece], []), arranged.leftovers_of(piece))
+        plan.add(
+          replace(edit pieces[piece], []),
+          arranged.strand_of[piece],
+          arranged.leftovers_of(piece),
+        )
       }
     }
   }
@@ -58,13 +67,14 @@ fn is_one_way(log: [Change], tangle: Tangle) -> Bool {
     or tangle.all(step => log[step.change].action is :delete(_))
 }
 
-fn Plan.add(edit self, take tangle: Tangle, leftovers: [Leftover]) {
+fn Plan.add(edit self, take tangle: Tangle, strand: Size, leftovers: [Leftover]) {
   if not leftovers.is_empty() {
     own = Set.of(tangle.map(step => step.change))
     @leftovers[@tangles.size] = leftovers.filter(each => not own.has(each.delete))
   }
 
   @tangles.push(tangle)
+  @strands.push(strand)
 }
 
 // Returns the last survey's paths, by the last tangle that moves a folder above each. If that fails

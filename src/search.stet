@@ -58,7 +58,8 @@ type Search {
   tangles: List<Tangle>,
   small_tangle: Size,
   is_planned: Bool = false,
-  leftovers: Map<Size, List<Leftover>> = Map(),  // by tangle
+  strands: List<Size> = [],                      // by tangle, once it's planned
+  leftovers: Map<Size, List<Leftover>> = Map(),  // likewise
   due: Map<Size, List<PathId>> = Map(),          // likewise
   loose_ends: LooseEnds = Map(),
   first_survey: ProofOnly<Survey>,
@@ -320,9 +321,13 @@ fn Search.move(edit self, edit paths: Paths, choice: Choice) -> Bool {
     spec replay = replay.then(step.change, stage)
   }
 
+  tangle = if choice.next.partway is none { choice.next.tangle - 1 } else { choice.next.tangle }
   if not @current().is_free {
+    for_effects = effort.units_per_effect * (@explored.effects.size - first_effect)
     @effort.spend(
-      effort.units_per_move + effort.units_per_effect * (@explored.effects.size - first_effect)
+      @strands[tangle],
+      effort.units_per_move + for_effects,
+      effort.units_kept_per_move + for_effects,
     )
   }
 
@@ -339,7 +344,6 @@ fn Search.move(edit self, edit paths: Paths, choice: Choice) -> Bool {
 
   @explored.moves.push((@current().state, state))
   @explored.trips = proof_only(@explored.trips + [replay])
-  tangle = if choice.next.partway is none { choice.next.tangle - 1 } else { choice.next.tangle }
   work_before = if @current().tangle == tangle { @current().tangle_work } else { 0 }
   @route.push(Frame {
     state,
@@ -402,9 +406,11 @@ fn Search.expand(edit self, edit paths: Paths, at: Position) {
   // To begin a tangle, the search looks over what the last one did, and then tries this one out.
   if at.partway is none and not @current().is_free {
     @effort.spend(
+      @strands[at.tangle - 1],
       (@current().tangle_work + @due_after(at.tangle - 1).size) / effort.looks_per_unit
         + (@tangles.get(at.tangle)?.size else paths.count())
-        + (@tree.effects_made - effects_before)
+        + (@tree.effects_made - effects_before),
+      0,
     )
   }
 }
@@ -455,6 +461,7 @@ fn Search.plan_from(edit self, paths: Paths, first: Size) {
   for at, all in plan.leftovers { @leftovers[first + at] = all }
   for at, all in plan.due(paths, @log, @last_survey) { @due[first + at] = all }
   @tangles.append(take plan.tangles)
+  @strands = List<Size>.filled(first, 0) + plan.strands
   @loose_ends = take plan.loose_ends
   @is_planned = true
 }
@@ -470,7 +477,8 @@ fn Search.single_steps(edit self, paths: Paths, at: Position) -> List<Choice> {
 
   if steps.size > 1 {
     @last_searched = steps[allowed[0]].change
-    @effort.spend(so_far.ready.size * (allowed.size + 1))
+    units = so_far.ready.size * (allowed.size + 1)
+    @effort.spend(@strands[at.tangle], units, units)
   }
 
   allowed.reversed().map(chosen => {

@@ -21,7 +21,7 @@ fn drawn(
   first_survey = survey.parse(edit paths, first)
   log = changes.parse(edit paths, log_text)
   last_survey = survey.parse(edit paths, last)
-  settings = Settings { is_in_order, effort: Effort { units_left: effort }, small_tangle }
+  settings = Settings { is_in_order, effort: Effort(effort), small_tangle }
   histories = explain(edit paths, first_survey, log, last_survey, settings)
   names.map(name => {
     path = paths.parse(name)

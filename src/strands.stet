@@ -17,7 +17,11 @@ import ./tangles { Tangle }
 pub data Leftover { path: PathId, folder: PathId, delete: Size }
 
 // Tangles are named by the positions that they were given in.
-pub type Arranged { pub readonly order: List<Int>, leftovers: Map<Size, List<Leftover>> }
+pub type Arranged {
+  pub readonly order: List<Int>,
+  pub readonly strand_of: List<Size>,  // each tangle
+  leftovers: Map<Size, List<Leftover>>,
+}
 
 pub fn Arranged.leftovers_of(self, tangle: Size) -> [Leftover] {
   if @leftovers.get(tangle) is some(all) { all } else { [] }
@@ -53,26 +57,35 @@ pub fn arrange(paths: Paths, log: [Change], made: [Size], tangles: [Tangle]) -> 
   for tangle in tangles { ties.add(paths, tangle.map(step => step.change)) }
   needs = graph.Graph.from_edges(tangles.size, ties.arrows) else panic("arrows are between tangles")
   var strands = needs.strongly_connected_components().to_lists()
-  files = hard_links.handled(paths, log, made, tangles)
-  if not files.is_empty() {
-    strands = with_files_finished(strands, tangles, needs, files)
+  var strand_of = List<Size>.filled(tangles.size, 0)
+  for at, strand in strands {
+    for tangle in strand { strand_of[tangle] = at }
   }
 
-  Arranged { order: strands.flat_map(strand => strand.sorted()), leftovers: take ties.leftovers }
+  files = hard_links.handled(paths, log, made, tangles)
+  if not files.is_empty() {
+    strands = with_files_finished(strands, strand_of, tangles, needs, files)
+  }
+
+  Arranged {
+    order: strands.flat_map(strand => strand.sorted()),
+    strand_of,
+    leftovers: take ties.leftovers,
+  }
 }
 
 // After each strand that may have a race, brings forward those that handle one of its linked files,
 // along with all that they need.
 fn with_files_finished(
   strands: [List<Int>],
+  strand_of: [Size],
   tangles: [Tangle],
   needs: graph.Graph,
   files: Map<Size, List<File>>,
 ) -> List<List<Int>> {
-  var strand_of = List.filled(tangles.size, 0), handlers = Map<File, List<Int>>()
+  var handlers = Map<File, List<Int>>()
   for at, strand in strands {
     for tangle in strand {
-      strand_of[tangle] = at
       for file in files.get(tangle) else continue { handlers.get_or_insert(file, []).push(at) }
     }
   }
