@@ -126,7 +126,8 @@ fits the times, obeys Linux's rules and ends in the final tree counts, and a wal
 what holds in all of them.
 
 Races that share no path are worked out one after another, so their costs only add up. A thousand
-take well under a second, even in one folder that's created before them and deleted after them. But
+small ones take well under a second, even if they move hard links, or are in one folder that's
+created before them and deleted after them. But
 there can be too many orders to try, if some twenty races are tied together and are undecided at
 once. A race is undecided while its orders leave different trees that may each still match FINAL.
 Races are tied together by:
@@ -139,9 +140,20 @@ Races are tied together by:
   that's created and then deleted in that way, under a name that a rename has used.
 
 Many overlapping changes can also be too many without any race, if they reuse the same names or
-overlap such changes to their folder. The search then stops, after a gigabyte or so, with no
-verdict. `--effort N` moves that limit. If the lines are in the true order, say so with
-`--in-order`, which needs no search and makes the verdict stricter.
+overlap such changes to their folder.
+
+The search has two limits, and stops at either with no verdict. Each race, or set of races that are
+tied together, may take a few seconds. And all of them together may keep one or two gigabytes. At the
+default effort, that's about enough for:
+
+| | One race of | Or 1,000 races of | Or this many small ones |
+|-|-|-|-|
+| Separate files that are renamed to one name, in windows that all share an instant | 2,500 files | 80 files | 350,000 of four files |
+| Other changes that all overlap, such as those renames and a delete of the name | 15 changes | 8 changes | 200,000 of four changes |
+
+Changes that leave another tree in each order, such as exchanges with one name, reach the limits
+sooner. `--effort N` moves both. If the lines are in the true order, say so with `--in-order`, which
+needs no search and makes the verdict stricter.
 
 A million files and a million changes take about 6 s and 1 GB. A rename of a folder costs time and
 memory for each path below it.

@@ -9,7 +9,8 @@ pub const default_units = 200_000_000
 pub const units_per_move = 40
 pub const units_kept_per_move = 10
 pub const units_per_effect = 4
-pub const looks_per_unit = 8  // at an effect, or at a move
+pub const units_per_rename = 18  // of a file onto another, with its effects
+pub const looks_per_unit = 8     // at an effect, or at a move
 
 pub data Exhausted {}
 

@@ -7,6 +7,7 @@
 part search_proofs
 
 import ./changes { Change }
+import ./crowd
 import ./digest { Fingerprint, Mark }
 import ./effort { Effort, Exhausted }
 import ./forced
@@ -450,6 +451,8 @@ fn Search.choices(edit self, edit paths: Paths, at: Position) -> List<Choice> {
       if @is_planned { break }
       @plan_from(paths, at.tangle)
     }
+
+    if crowd.is_crowd(@tree, paths, @log, @tangles[at.tangle]) { return @winners(at.tangle) }
   }
 
   @single_steps(paths, at)
@@ -464,6 +467,20 @@ fn Search.plan_from(edit self, paths: Paths, first: Size) {
   @strands = List<Size>.filled(first, 0) + plan.strands
   @loose_ends = take plan.loose_ends
   @is_planned = true
+}
+
+// Returns a choice for each step of a crowd, in which that step comes last.
+fn Search.winners(edit self, tangle: Size) -> List<Choice> {
+  steps = @tangles[tangle]
+  @last_searched = steps[0].change
+
+  // Each move is a pass through the tangle, so they're paid for here even if they'd be free.
+  units = effort.units_per_rename * steps.size * steps.size
+  @effort.spend(@strands[tangle], units, units)
+  List.filled_by(steps.size, winner => Choice {
+    steps: crowd.won_by(steps, winner),
+    next: Position { tangle: tangle + 1 },
+  })
 }
 
 // Returns a choice for each change that the clock and the tree allow to come next.

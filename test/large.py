@@ -46,12 +46,17 @@ log = [f"{n} {n + 50} rename {side}{n} z{n}" for n in pairs for side in "ab"]
 final = [f"file {2 * n + n % 2} z{n}" for n in pairs]
 assert check(start, log, [f"z{n}" for n in pairs], final) == (0, ["legitimate"])
 
-# Several files race to each name, one name after another.
-for count, writers in [(1000, 8), (30, 12), (100_000, 4)]:
+
+def crowds(count, writers):
+    """Returns START, the log and FINAL for several files that race to each name, one name after another."""
     racers = [(n, writer) for n in range(count) for writer in range(writers)]
-    start = [f"file {100 * n + writer} t{n}.{writer}" for n, writer in racers]
+    start = [f"file {writers * n + writer} t{n}.{writer}" for n, writer in racers]
     log = [f"{n}0 {n}5 rename t{n}.{writer} z{n}" for n, writer in racers]
-    final = [f"file {100 * n} z{n}" for n in range(count)]
+    return start, log, [f"file {writers * n} z{n}" for n in range(count)]
+
+
+for count, writers in [(1000, 8), (30, 12), (100_000, 4)]:
+    start, log, final = crowds(count, writers)
     assert check(start, log, [f"z{n}" for n in range(count)], final, timeout=10) == (0, ["legitimate"]), writers
 
 # Each round goes by way of names that every round uses, and each has a finding to trace through them.
@@ -89,6 +94,13 @@ assert check(["folder - d"], log, ["d", *files], final) == (
 )
 assert check(["folder - d"], log, ["d", *files], final, "--in-order") == (0, ["legitimate"])
 
+TOO_MANY = (3, ["no verdict: the log's changes overlap in too many ways to try them all"])
+
+# One race may be too large to keep in memory, and so may many that each get a verdict alone.
+for count, writers, expected in [(1, 300, (0, ["legitimate"])), (1, COUNT, TOO_MANY), (1000, 300, TOO_MANY)]:
+    start, log, final = crowds(count, writers)
+    assert check(start, log, [f"z{n}" for n in range(count)], final, timeout=10) == expected, count
+
 
 def races(time):
     """Returns the files, the races and their undoing for 2^24 outcomes that nothing rules out till the end."""
@@ -101,7 +113,6 @@ def races(time):
 
 
 # The search has to give up in good time, whatever large job it repeats for each outcome.
-TOO_MANY = (3, ["no verdict: the log's changes overlap in too many ways to try them all"])
 start, log = races(COUNT)
 tree = ["folder - d", "folder - e", *(f"file - e/{n}" for n in range(COUNT))]
 soon = f"{COUNT + 160} {COUNT + 161}"
