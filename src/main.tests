@@ -428,6 +428,16 @@ fn refusal(start: Str, log: Str, final: Str) -> List<Text> {
   result.stdout.lines().map(line => Text(line))
 }
 
+test "a true log isn't blamed for what was changed after it" with scenarios {
+  with_tree(() => {
+    log = "0 5 rename a b\n0 5 rename b a\n10 15 create file b"
+    expect refusal("file 1 a\nfile 2 b", log, "file 3 b") == [
+      "no verdict: the log doesn't explain the final tree",
+      "  a: the log leaves a file with inode 1, but the final tree has nothing",
+    ]
+  })
+}
+
 test "a folder can't be linked" with scenarios {
   with_tree(() => {
     expect refusal("folder 1 d", "10 11 link d e", "folder 1 d\nfolder 1 e")
