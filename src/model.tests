@@ -132,9 +132,9 @@ fn is_match(world: World, found: World) -> Bool {
   })
 }
 
-fn Tally.try_all(edit self, edit past: Past, left: [Line], last: World, in_order: Bool) {
+fn Tally.try_all(edit self, edit past: Past, left: [Line], last: World?, in_order: Bool) {
   world = past.worlds[past.made.size]
-  if left.is_empty() and is_match(world, last) { @add(past) }
+  if left.is_empty() and (last is none or (last is some(found) and is_match(world, found))) { @add(past) }
   now = past.made.last()?.0 else 0
   for index, line in left {
     if (in_order and index > 0) or not is_allowed(world, line) { continue }
@@ -153,6 +153,18 @@ pub fn Case.tally(self, in_order: Bool) -> Tally {
   var tally = Tally {}, past = Past { worlds: [@first], made: [] }
   tally.try_all(edit past, @log, @last, in_order)
   tally
+}
+
+// Returns each tree that the whole log can leave, whatever the last survey has.
+pub fn Case.endings(self, in_order: Bool) -> List<World> {
+  var tally = Tally {}, past = Past { worlds: [@first], made: [] }
+  tally.try_all(edit past, @log, none, in_order)
+  tally.pasts.map(each => each.worlds[each.made.size])
+}
+
+// Changes the last survey as a change that wasn't logged would.
+pub fn Case.spoil_last(edit self, edit rng: random.Rng) {
+  @last = changed(@last, random_line(edit rng, @last, 0, 1))
 }
 
 // Returns # if the path is certainly there and untouched, ? if it's possibly there, or else a dot.
@@ -346,6 +358,32 @@ pub fn random_mixed_race(edit rng: random.Rng) -> Case {
   }
 
   Case { first, log, last: Map(), origin: 0 }
+}
+
+// Returns a case in which a few files race, and later changes may only work after some of the orders.
+pub fn random_sequel(edit rng: random.Rng) -> Case {
+  few = names[..3]
+  var first = Map<Text, Thing>(), log = List<Line>()
+  for at, name in few { first[name] = Thing { kind: :file, inode: u64(at) } }
+  var world = first
+  times = [0, 0, 2 * rng.below(2), 2 + rng.below(2), 3 + rng.below(2)]
+  while times.get(log.size) is some(time) {
+    line = Line {
+      number: log.size + 1,
+      earliest: time,
+      latest: time,
+      verb: [Verb.create, :delete, :rename, :rename, :exchange, :link][rng.below(6)],
+      kind: :file,
+      path: few[rng.below(few.size)],
+      other: few[rng.below(few.size)],
+    }
+
+    if not is_allowed(world, line) or line.path == line.other { continue }
+    world = changed(world, line)
+    log.push(line)
+  }
+
+  Case { first, log, last: random_survey(edit rng, world), origin: 0 }
 }
 
 // Returns a case in which a file whose inode only the last survey gives is linked, and one of its

@@ -369,6 +369,62 @@ test "when one thing spoils a log, the reason for no verdict names that and noth
   }
 }
 
+// Whether the reason is true of a tree that the log leaves.
+fn is_true_of(ending: model.World, last: model.World, paths: Paths, why: Unexplained) -> Bool {
+  match why {
+    :differs(all) => all.all(each => {
+      name = paths.text(each.path)
+      is_same(each.expected, ending.get(name)) and is_same(each.found, last.get(name))
+    })
+    :splits_file(one, other) => ending.get(paths.text(one.path)) is some(thing)
+      and ending.get(paths.text(other.path)) == some(thing)
+    else => false
+  }
+}
+
+fn is_same(entry: survey.Entry?, thing: model.Thing?) -> Bool {
+  entry.map(each => (each.kind.name, each.inode.number()))
+    == thing.map(each => (each.kind.name, each.inode))
+}
+
+test "a log is impossible just if no order makes it, and any other reason is true of one that does" (
+  seed: u64,
+  is_in_order: Bool,
+) {
+  set_time_limit(120s)
+  var rng = random.new(seed)
+  for round in 0..20 {
+    var case = if round < 4 { model.random_case(edit rng) } else { model.random_sequel(edit rng) }
+    case.spoil_last(edit rng)
+    var paths = Paths.new()
+    first = survey.parse(edit paths, model.survey_text(case.first))
+    log = changes.parse(edit paths, case.log_text())
+    last = survey.parse(edit paths, model.survey_text(case.last))
+    small_tangle: Size = if rng.below(2) == 0 { 0 } else { plan.default_small_tangle }
+    settings = Settings { is_in_order, effort: Effort(2_000_000), small_tangle }
+    _ = explain(edit paths, first, log, last, settings) catch why {
+      endings = case.endings(is_in_order)
+      expect (why is :impossible(_, _) | :times_clash(_, _)) == endings.is_empty()
+      expect endings.is_empty() or endings.any(each => is_true_of(each, case.last, paths, why))
+    }
+  }
+}
+
+test "the reason names the one fault, among many races that the last survey settles" {
+  (first, races) = (many("file 1 pN\nfile 2 qN"), many("2 3 rename pN zN\n2 3 rename qN zN"))
+  (log, last) = ("0 5 rename a b\n0 5 rename b a\n10 15 create file b\n", many("file 1 zN"))
+  all = ("file 1 a\nfile 2 b\n" + first, each(log + races, races + log), "file 3 b\n" + last)
+  expect drawn(all.0, all.1, all.2, []) fails :differs([Difference { found: none, .. }])
+  expect drawn(all.0, "20 20 delete never\n" + all.1, all.2, []) fails :impossible(0, _)
+}
+
+test "if it costs too much to find out whether a log is possible, it isn't called impossible" {
+  // The one order that gets to the large race leaves a, which the last survey doesn't have.
+  first = "file 1 a\nfile 2 b\n" + many("file 1N tN")
+  log = "0 5 rename a b\n0 5 rename b a\n10 15 create file b\n" + many("20 21 exchange b tN")
+  expect drawn(first, log, "", []) fails :differs([_])
+}
+
 // Draws the first of some copies of a case, each of which has its own names in the folder w. With
 // `cleanup`, all that a copy leaves is deleted in that window. `around` has the lines for w itself.
 fn drawn_copies(case: model.Case, count: Size, cleanup: Str?, around: Str) -> List<Text> {
