@@ -23,7 +23,8 @@
 3. A walker is never blamed for leaving out or repeating a path that might have been absent or
    changing, nor, with `--files-only`, for leaving out one that might not have been a file.
 4. If the log doesn't explain the final tree, the walker gets no verdict, however many separate
-   races it has.
+   races it has, and the reason is true. The log "can't have happened" only if no order that fits
+   the times makes every change, whatever FINAL is.
 5. A renamed folder takes everything below it along.
 6. Each finding names the changes that prove it.
 7. A trial itself changes only OUT, and what the plan names inside TREE, whatever symbolic links the
@@ -63,9 +64,12 @@
 - `./a//b/` and `a/b` are one path. An absolute path, or one with `..`, is bad input.
 - A report with no `end` line, or with a time outside the walk, is bad input.
 - A survey enters mounted file systems, and doesn't record devices.
-- When several orders fail, the reason for no verdict is that of the one that got furthest, and of
-  those, the one with the fewest differences. It may list only the first differences. Separate races
-  are followed one after another, so of several faults it needn't give the earliest.
+- If some orders make every change, the reason for no verdict is that of the one that agrees with
+  FINAL for longest, and then has the fewest differences. It may list only the first differences. If
+  none does, it's what stops the order that gets furthest. Separate races are followed one after
+  another, so of several faults it needn't give the earliest.
+- If it costs too much to find out whether any order makes every change, the log "doesn't explain
+  the final tree". The differences are then those of an order that was only followed that far.
 - A plan is refused if any of its N rounds would fail, or would leave other paths or kinds, and not
   just the first. `link a t` and then `rename t b` can't be repeated, because the second time `t`
   and `b` are one file, and the rename does nothing.

@@ -248,7 +248,9 @@ Only tested:
   be cited, up to the limit of ten. With `--in-order`, no other may be, but for the next to touch the
   path and those that bound a time. The reader doesn't ask why other orders are impossible.
 - Reading the files, including that each `create` and each `-` is a separate file.
-- All that's printed: the findings' lines, the notes, the reason for no verdict, and the lines of
+- The reason for no verdict. On random logs, "can't have happened" has to mean that the model has no
+  order for the whole log, and any other reason has to be true of a tree that one leaves.
+- All that's printed: the findings' lines, the notes, the reason's words, and the lines of
   `timeline`.
 - That the evidence doesn't grow with the rest of the log, and that the search gives up in good
   time.

@@ -39,12 +39,12 @@ pub fn Digest.note(edit self, path: PathId, entry: Entry, arrives: Bool) {
   @fingerprint = xor(@fingerprint, xor(share, names.share()))
 }
 
-// Forgets how the entry differs from the one that the last survey found, which has to allow it. No
-// later change may use the path, and it's only settled once.
-pub fn Digest.settle(edit self, path: PathId, entry: Entry, found: Entry) {
+// Forgets how the entry differs from what the last survey found, or from another that will do as
+// well. No later change may use the path, and it's only settled once.
+pub fn Digest.settle(edit self, path: PathId, entry: Entry, found: Entry?) {
   if edit @linked.get(entry) is some(names) {
     @replaced.push((entry, names))
-    if names.settled is none and found.inode is :known(inode) {
+    if names.settled is none and found?.inode.number() is some(inode) {
       share = names.share()
       names.settled = Name { path, inode }
       @fingerprint = xor(@fingerprint, xor(share, names.share()))
@@ -52,7 +52,7 @@ pub fn Digest.settle(edit self, path: PathId, entry: Entry, found: Entry) {
   }
 
   @note(path, entry, false)
-  @fingerprint = xor(@fingerprint, @hash_of(path, found))
+  if found is some(other) { @fingerprint = xor(@fingerprint, @hash_of(path, other)) }
 }
 
 // Returns a settled name of a linked file, whose inode its other names will have to have.

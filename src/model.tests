@@ -134,7 +134,10 @@ fn is_match(world: World, found: World) -> Bool {
 
 fn Tally.try_all(edit self, edit past: Past, left: [Line], last: World?, in_order: Bool) {
   world = past.worlds[past.made.size]
-  if left.is_empty() and (last is none or (last is some(found) and is_match(world, found))) { @add(past) }
+  if left.is_empty() and (last is none or (last is some(found) and is_match(world, found))) {
+    @add(past)
+  }
+
   now = past.made.last()?.0 else 0
   for index, line in left {
     if (in_order and index > 0) or not is_allowed(world, line) { continue }
@@ -360,7 +363,8 @@ pub fn random_mixed_race(edit rng: random.Rng) -> Case {
   Case { first, log, last: Map(), origin: 0 }
 }
 
-// Returns a case in which a few files race, and later changes may only work after some of the orders.
+// Returns a case in which a few files race, and later changes may only work after some of the
+// orders.
 pub fn random_sequel(edit rng: random.Rng) -> Case {
   few = names[..3]
   var first = Map<Text, Thing>(), log = List<Line>()

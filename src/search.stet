@@ -4,8 +4,9 @@
 // restores. Orders that have made the same changes and left the same tree meet in one state, which
 // is explored once. So do those whose trees differ only in which file is at a path that no later
 // change uses, if the last survey allows both.
-part search_proofs
+part search_proofs, search_reasons
 
+import graph
 import ./changes { Change }
 import ./crowd
 import ./digest { Fingerprint, Mark }
@@ -38,7 +39,7 @@ pub data Settings {
 data Position { tangle: Size, partway: Progress? = none }
 
 // A way to go on from a state.
-data Choice { steps: List<Step>, next: Position }
+data Choice { steps: List<Step>, next: Position, in_guide: Int = history.start }
 
 // A state on the route that's being explored, and the tangle and the effects of the move to it.
 data Frame {
@@ -55,6 +56,7 @@ data Frame {
 }
 
 type Search {
+  aim: Aim,
   log: [Change],
   tangles: List<Tangle>,
   small_tangle: Size,
@@ -75,11 +77,10 @@ type Search {
   explored: Explored = Explored {},
   states: Map<(Position, Fingerprint), Size> = Map(),
   is_explained: Bool = false,
-  dead_end: Unexplained? = none,
-  dead_end_depth: (Int, Int) = (0, 0),
+  dead_ends: DeadEnds = DeadEnds {},
 }
 
-// If there's no history, this fails with what stopped the order that got furthest.
+// If there's no history, this fails with the reason.
 pub fn explain(
   edit paths: Paths,
   take first: Survey,
@@ -147,6 +148,46 @@ pub fn explain(
     }
   }
 
+  dead_ends = {
+    var search = Search.run(edit paths, first, log, last, settings, :histories)
+    if search.is_explained {
+      spec untied = search.explored
+      loose_ends.tie_up(edit search.explored, search.loose_ends, edit search.effort) catch _ {
+        fail search.too_many_orders()
+      }
+
+      prove every move: Int {
+        changes_in(search.explored.taken, move) == changes_in(untied.taken, move)
+      } by {
+        have_same_changes(search.explored.taken, untied.taken, move)
+      }
+
+      proof touches_are_true(search.explored, paths, log)
+      return Histories.new(paths, first, take search.explored)
+    }
+
+    take search.dead_ends
+  }
+
+  fail true_reason(edit paths, first, log, last, settings, dead_ends)
+}
+
+// Returns a search that has tried all that it can.
+fn Search.run(
+  edit paths: Paths,
+  first: Survey,
+  log: [Change],
+  last: Survey,
+  settings: Settings,
+  take aim: Aim,
+) -> Search {
+  claim if succeeds {
+    result.has_sound_graph(paths)
+      and identical(result.first_survey, first)
+      and result.log == log
+      and identical(result.last_survey, last)
+  }
+
   all: List<Tangle> = if settings.is_in_order {
     in_order.steps(log).map(step => [step])
   } else {
@@ -154,6 +195,7 @@ pub fn explain(
   }
 
   var search = Search {
+    aim,
     log,
     tangles: all,
     small_tangle: settings.small_tangle,
@@ -165,25 +207,12 @@ pub fn explain(
     effort: settings.effort,
   }
 
-  {
-    search.explore(edit paths)
-    spec untied = search.explored
-    loose_ends.tie_up(edit search.explored, search.loose_ends, edit search.effort)
-    prove every move: Int {
-      changes_in(search.explored.taken, move) == changes_in(untied.taken, move)
-    } by {
-      have_same_changes(search.explored.taken, untied.taken, move)
-    }
-  } catch Exhausted {} {
-    fail Unexplained.too_many_orders(search.last_searched else panic("one pass is free"))
-  }
+  search.explore(edit paths) catch Exhausted {} { fail search.too_many_orders() }
+  search
+}
 
-  if not search.is_explained {
-    fail search.dead_end else panic("a route that misses the goal has a dead end")
-  }
-
-  proof touches_are_true(search.explored, paths, log)
-  Histories.new(paths, first, take search.explored)
+fn Search.too_many_orders(self) -> Unexplained {
+  :too_many_orders(@last_searched else panic("one pass is free"))
 }
 
 // Each move goes on from the replay that first came to its state. It leaves a tree with the
@@ -242,13 +271,13 @@ fn Search.explore(edit self, edit paths: Paths) {
   spec beginning = Replay.new(paths, @tree)
   @explored.firsts = proof_only([beginning, beginning])
   @route.push(Frame { state: history.start, replay: proof_only(beginning) })
-  @expand(edit paths, Position { tangle: 0 })
+  @expand(edit paths, Position { tangle: 0 }, history.start)
   while @route.size > 0 {
     invariant @has_sound_graph(paths) and (@route.is_empty() or @is_on_route(paths))
     invariant @expands_first_visits()
 
     if @current().untried.pop() is some(choice) {
-      if @move(edit paths, choice) { @expand(edit paths, choice.next) }
+      if @move(edit paths, choice) { @expand(edit paths, choice.next, choice.in_guide) }
     } else {
       @go_back(paths)
     }
@@ -333,7 +362,13 @@ fn Search.move(edit self, edit paths: Paths, choice: Choice) -> Bool {
   }
 
   before_settling = @tree.digest.mark()
-  @tree.settle(@last_survey, @finished(paths, choice.steps, @explored.effects[first_effect..]))
+  finished = @finished(paths, choice.steps, @explored.effects[first_effect..])
+  if @aim is :any_order(needed) {
+    @tree.forget(finished, needed)
+  } else {
+    @tree.settle(@last_survey, finished)
+  }
+
   spec replay = Replay { ..replay, tree: @tree }
 
   state = @states.get_or_insert((choice.next, @tree.digest.fingerprint), @explored.state_count)
@@ -378,7 +413,7 @@ fn Search.finished(self, paths: Paths, steps: [Step], effects: [Effect]) -> List
 }
 
 // Finds the ways on from the state at the end of the route.
-fn Search.expand(edit self, edit paths: Paths, at: Position) {
+fn Search.expand(edit self, edit paths: Paths, at: Position, in_guide: Int) {
   proved require @has_sound_graph(paths) and @is_on_route(paths) and @is_at_first_visit()
   proved require @expands_first_visits()
   claim @has_sound_graph(paths)
@@ -394,14 +429,14 @@ fn Search.expand(edit self, edit paths: Paths, at: Position) {
   effects_before = @tree.effects_made
   if @leftover(at) is some(left) {
     why = Unexplained.impossible(left.delete, Obstacle { path: left.folder, reason: :not_empty })
-    @note_dead_end((at.tangle, Int.min_value()), why)
+    @dead_ends.note((at.tangle, Int.min_value()), why)
   } else {
     choices = @choices(edit paths, at) catch Unexplained(why) {
-      @note_dead_end(depth_of(at, why), why)
+      @dead_ends.note(depth_of(at, why), why)
       []
     }
 
-    @current().untried = choices
+    @current().untried = @guided(in_guide, choices)
   }
 
   // To begin a tangle, the search looks over what the last one did, and then tries this one out.
@@ -433,6 +468,7 @@ fn Search.choices(edit self, edit paths: Paths, at: Position) -> List<Choice> {
 
   if at.tangle == @tangles.size {
     if @made.changes.size != @log.size { panic("the tangles have every change") }
+    @dead_ends.at_end.push(@current().state)
     @require_none(@tree.differences(@last_survey))
     require_unsplit(@tree.split_names(@last_survey))
     @explored.moves.push((@current().state, history.goal))
@@ -442,7 +478,10 @@ fn Search.choices(edit self, edit paths: Paths, at: Position) -> List<Choice> {
   }
 
   if at.partway is none {
-    if @last_searched is not none { @require_no_lasting_fault(paths, at.tangle - 1) }
+    if @last_searched is not none and @aim is not :any_order(_) {
+      @require_no_lasting_fault(paths, at.tangle - 1)
+    }
+
     while @tangles[at.tangle].size > 1 {
       if forced.only_order(edit @tree, edit paths, @log, @tangles[at.tangle]) is some(steps) {
         return [Choice { steps, next: Position { tangle: at.tangle + 1 } }]
@@ -594,8 +633,4 @@ fn depth_of(at: Position, why: Unexplained) -> (Int, Int) {
     :splits_file(_, _) => (at.tangle, -1)
     else => (at.tangle, at.partway?.taken_count() else 0)
   }
-}
-
-fn Search.note_dead_end(edit self, depth: (Int, Int), take why: Unexplained) {
-  if @dead_end is none or depth >= @dead_end_depth { (@dead_end, @dead_end_depth) = (why, depth) }
 }

@@ -491,6 +491,21 @@ pub fn Tree.settle(edit self, survey: Survey, finished: [PathId]) {
   }
 }
 
+// The same for when there's no survey to match. All that can still matter is the kinds of the
+// `needed` paths.
+pub fn Tree.forget(edit self, finished: [PathId], needed: Set<PathId>) {
+  claim identical(self, Tree { ..old self, digest: @digest })
+
+  for path in finished {
+    held = @entry(path) else continue
+    @digest.settle(
+      path,
+      held,
+      if needed.has(path) { Entry { ..held, inode: :listed(0) } } else { none },
+    )
+  }
+}
+
 pub fn Tree.unsettle(edit self, mark: Mark) {
   claim identical(self, Tree { ..old self, digest: @digest })
 
