@@ -245,6 +245,28 @@ test "with --in-order, only the first change after the walk is cited" with scena
   })
 }
 
+test "a folder that's renamed there and back still gets its notes" with scenarios {
+  with_tree(() => {
+    first = "file 1 a\nfolder 2 d\nfile 3 d/x\n"
+    log = "10 11 rename d e\n12 13 rename e d\n14 15 rename d e\n16 17 rename e d\n"
+      + "18 19 create file d/n\n20 21 rename d e\n22 23 rename e d"
+    reported = "begin 5\n6 d\n12 e/x\n15 e/n\n24 d/x\n25 d/x\nend 30"
+    expect checked(first, log, reported, first + "file 4 d/n", "--in-order") == CommandResult {
+      exit_code: 1,
+      stdout: """
+        omission a: it was there, untouched, for the whole walk, but it isn't in the report
+          the starting survey has a
+          5..30: the walk
+          nothing touches a after that
+        note e/n: it's on report line 4, at 15, but can only have existed later in the walk
+        note d/x: it's on report lines 5, 6, which is allowed because it may have been changing
+        not legitimate: 1 omission, 0 phantoms, 0 repeats
+
+        """,
+    }
+  })
+}
+
 test "the timeline says when each path certainly and possibly existed" with scenarios {
   with_tree(() => {
     write_file("start", "folder 1 d\nfile 2 still")
