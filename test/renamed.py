@@ -43,6 +43,38 @@ assert check(TREE, THERE_AND_BACK, THROUGHOUT, names(folder("d")), TREE) == (1, 
     "not legitimate: 1 omission, 0 phantoms, 0 repeats",
 ])
 
+# The folder may move in other ways, among other changes, and the walk may come at any time.
+BOTH = [*TREE, *folder("e", 10**6)]
+NESTED = [*TREE, "folder - w"]
+for start, calls, final in [
+    (TREE, THERE_AND_BACK, TREE),
+    (TREE, ["rename d e", "rename e f", "rename f g", "rename g d"] * (RENAMES // 4), TREE),
+    (TREE, ["rename d e", "create file e/7/n", "rename e d", "delete d/7/n"] * (RENAMES // 2), TREE),
+    (TREE, [f"rename d{n or ''} d{n + 1}" for n in range(RENAMES)], ["file 1 a", *folder(f"d{RENAMES}")]),
+    (BOTH, ["exchange d e"] * RENAMES, BOTH),
+    (NESTED, ["rename d w/d", "rename w v", "rename v/d d", "rename v w"] * (RENAMES // 4), NESTED),
+    ([f"{line.split()[0]} - {line.split()[2]}" for line in TREE], THERE_AND_BACK, TREE),
+]:
+    assert check(start, calls, (-1, len(calls)), ["a"], final) == (0, ["legitimate"]), calls[:4]
+    code, lines = check(start, calls, (len(calls), len(calls)), names(final)[1:], final)
+    assert (code, lines[-1]) == (1, "not legitimate: 1 omission, 0 phantoms, 0 repeats"), calls[:4]
+
+# Every path in it may have a finding, under a name that neither survey has, or a note.
+calls = ["rename d e", "rename e f", "create file n", "delete n", "rename f d"] * (RENAMES // 3)
+middle = len(calls) - 8
+for options, omissions in [((), "51,001"), (("--files-only",), "50,000")]:
+    code, lines = check(TREE, calls, (middle, middle + 1), names(TREE), TREE, *options)
+    assert (code, lines[-1]) == (1, f"not legitimate: {omissions} omissions, 51,001 phantoms, 0 repeats")
+code, lines = check(TREE, calls, (middle, len(calls)), ["a", *names(folder("e")) * 2], TREE)
+assert (code, len(lines)) == (0, 51_001 + 1)
+
+# Or the log may not explain it, and then each difference is listed.
+code, lines = check(TREE, THERE_AND_BACK, THROUGHOUT, ["a"], TREE[:-60])
+lost = sorted(line.split()[::-1] for line in TREE[-60:])
+assert (code, lines) == (3, ["no verdict: the log doesn't explain the final tree"] + [
+    f"  {path}: the log leaves a file with inode {inode}, but the final tree has nothing" for path, inode, _ in lost
+])
+
 # A trial's walker waits until the plan has renamed the folder that often.
 for kind, rest in [("folder", ""), *INSIDE]:
     os.makedirs(f"tree/d{rest}") if kind == "folder" else open(f"tree/d{rest}", "w").close()
