@@ -1,9 +1,6 @@
 # Notes
 
 ## Open questions about the spec
-- **With `--files-only`, is a path owed if it was certainly there, but only perhaps as a file?** A
-  file and a symbolic link may race to one name, which is deleted after the walk. The ticket doesn't
-  say. An honest walker may have found the link there, so leaving the path out isn't an omission.
 - **Is the log in order?** The spec gives a change only its earliest and latest times. So the order
   of the lines means nothing, and every order that the times allow counts. `--in-order` is for a lab
   that knows more.
@@ -41,8 +38,11 @@
     but leaves processes running didn't finish.
 12. The program reads only what its arguments name, and the current folder, which it needs to find
     the walker.
+13. A trial or `check --in-order` judges 12,500 renames of a folder of 51,000 paths within ten
+    seconds and 1 GB, whatever the walker reported.
 
 ## Other rules
+- With `--files-only`, a path that was certainly there, but only perhaps as a file, isn't owed.
 - A change takes effect at one instant, on its paths as they're named at that instant. So a lab
   mustn't rename a folder while another of its system calls is still looking up a path through it.
 - A new entry that's reported under a renamed folder's old name is a phantom, even if the walker

@@ -155,8 +155,18 @@ Changes that leave another tree in each order, such as exchanges with one name, 
 sooner. `--effort N` moves both. If the lines are in the true order, say so with `--in-order`, which
 needs no search and makes the verdict stricter.
 
-A million files and a million changes take about 6 s and 1 GB. A rename of a folder costs time and
-memory for each path below it.
+A million files and a million changes take about 6 s and 1 GB.
+
+## Renamed folders
+
+A rename of a folder costs time and memory for each path below it. But a trial, or `check
+--in-order`, avoids most of that. No change can name a path that has a name which the log never uses.
+So of such paths that both surveys have in the same places, with the same kinds and alike inodes, one
+*stands in* for the rest. A folder of 51,000 paths that's renamed 12,500 times is then judged in
+under a second and 100 MB.
+
+Each rename still costs about 100 bytes for each path below it whose names the log all uses, such as
+the files that it created there. `timeline`, and `check` without `--in-order`, follow every path.
 
 ## What's proved, and what isn't
 

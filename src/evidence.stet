@@ -67,9 +67,10 @@ fn Witness.quoted(self, change: Size, window: Window) -> Window {
   if @real_windows is some(real) { real[change] } else { window }
 }
 
-fn Witness.touching(self, edit cache: Cache, path: PathId) -> Frozen<Touches> {
-  cache.get(path, () => {
-    steps = @histories.steps_touching(path)
+fn Witness.touching(self, paths: Paths, edit cache: Cache, path: PathId) -> Frozen<Touches> {
+  stand_in = @histories.stand_ins.of(paths, path)
+  cache.get(stand_in, () => {
+    steps = @histories.steps_touching(stand_in)
     if not @is_in_order() { return steps }
     steps.map(step => Step { ..step, window: @windows[step.change] })
   })
@@ -89,18 +90,19 @@ data Trail {
   cited: Set<(Size, PathId)> = Set(),
 }
 
-// Nothing may touch the path during the walk.
+// The path has to be certain for the whole walk, or else impossible.
 pub fn Witness.facts(
   self,
   edit paths: Paths,
   edit cache: Cache,
   path: PathId,
+  is_there: Bool,
   walk: Period,
 ) -> List<Fact> {
-  var trail = Trail { is_there: @histories.timeline(path).during(walk) == :certain }
+  var trail = Trail { is_there }
   period = if @real_windows is some(real) { in_order.in_turns(walk, real) } else { walk }
   past = Set.of(@account(edit paths, edit cache, Question { path, period }, edit trail)).keys()
-  if grouped(@touching(edit cache, path).stretch_after(period.end)) is [next] {
+  if grouped(@touching(paths, edit cache, path).stretch_after(period.end)) is [next] {
     return past + [:walk(walk)] + @facts_of(path, next, next.changes)
   }
 
@@ -134,7 +136,7 @@ fn Witness.account(
   edit trail: Trail,
 ) -> List<Fact> {
   Question { path, period, movers } = question
-  touching = @touching(edit cache, path)
+  touching = @touching(paths, edit cache, path)
   var facts = List<Fact>(), sources = List<Question>()
 
   // In every history, some change decides the path after this time and before the period.
@@ -152,7 +154,8 @@ fn Witness.account(
   }
 
   var earlier = List<Fact>()
-  if decided is none and @histories.is_there_at_start(path) == trail.is_there {
+  if decided is none
+      and @histories.is_there_at_start(@histories.stand_ins.of(paths, path)) == trail.is_there {
     earlier.push(:at_start(path, trail.is_there))
   }
 
@@ -246,7 +249,7 @@ fn Witness.near_misses(
       // What touches the source next shows that it comes too late, which a known order shows
       // anyway.
       if @is_in_order() { continue }
-      for next in grouped(@touching(edit cache, source).next_after(window.latest.time)) {
+      for next in grouped(@touching(paths, edit cache, source).next_after(window.latest.time)) {
         facts += @facts_of(source, next, next.changes)
       }
     }

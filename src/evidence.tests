@@ -26,7 +26,9 @@ fn Checked.new(first: Str, log_text: Str, last: Str, is_in_order: Bool = false) 
 
 fn Checked.shown(edit self, name: Str, walk: Period) -> List<Text> {
   path = @paths.parse(name)
-  facts = Witness.new(@log, @histories, @is_in_order).facts(edit @paths, edit @cache, path, walk)
+  is_there = @histories.timeline(@histories.stand_ins.of(@paths, path)).during(walk) == :certain
+  facts = Witness.new(@log, @histories, @is_in_order)
+    .facts(edit @paths, edit @cache, path, is_there, walk)
   facts.map(fact => wording.fact_line(edit @paths, @log, fact).trim())
 }
 

@@ -106,6 +106,7 @@ fn explain(
   log: [Change],
   final: Path,
   options: Options,
+  effects_per_line: Size?,
 ) -> Histories? {
   // The search is given this log, and the surveys from START and FINAL, each in its place.
   claim before search.explain(_, first, given, last, settings) {
@@ -119,7 +120,11 @@ fn explain(
 
   first = read_file(start, input => survey.parse(edit paths, input))
   last = read_final(edit paths, final)
-  settings = search.Settings { is_in_order: options.in_order, effort: Effort(options.effort) }
+  settings = search.Settings {
+    is_in_order: options.in_order,
+    effort: Effort(options.effort),
+    effects_per_line,
+  }
 
   search.explain(edit paths, first, log, last, settings) catch why {
     io.with_stdout(print => print(wording.no_verdict(paths, log, why)))
@@ -153,7 +158,7 @@ fn check(
   owed: Owed,
 ) -> u8 {
   // Each file is used for what it was given as.
-  claim before explain(_, first, given, last, _) {
+  claim before explain(_, first, given, last, _, _) {
     first == start and last == final and any read_file<List<Change>>(file, _) returned logged {
       file == log_file and logged == given
     }
@@ -168,7 +173,8 @@ fn check(
   var paths = Paths.new()
   log = read_file(log_file, input => changes.parse(edit paths, input))
   reported = read_file(report_file, input => report.parse(edit paths, input))
-  histories = explain(edit paths, start, log, final, options) else return exit_no_verdict
+  histories = explain(edit paths, start, log, final, options, search.default_effects_per_line)
+    else return exit_no_verdict
   print_verdict(edit paths, log, histories, reported, options.in_order, owed)
 }
 
@@ -182,18 +188,20 @@ fn print_verdict(
 ) -> u8 {
   claim if succeeds { is_verdict(result) }
 
+  verdict.number_owed_paths(edit paths, histories, reported)
   findings = verdict.findings(paths, histories, reported, owed.files_only)
   witness = Witness.new(log, histories, is_in_order)
   var cache = touches.Cache.new()
   io.with_stdout(print => {
     for finding in findings.sorted_by(each => paths.text(each.path)) {
       print(wording.accusation(paths, reported, finding))
-      for fact in witness.facts(edit paths, edit cache, finding.path, reported.walk) {
+      is_there = finding.fault != :phantom
+      for fact in witness.facts(edit paths, edit cache, finding.path, is_there, reported.walk) {
         print(wording.fact_line(edit paths, log, fact))
       }
     }
 
-    for remark in verdict.remarks(histories, reported) { print(wording.note(paths, remark)) }
+    for remark in verdict.remarks(paths, histories, reported) { print(wording.note(paths, remark)) }
     print(wording.conclusion(findings))
   })
 
@@ -203,7 +211,9 @@ fn print_verdict(
 fn print_timelines(start: Path, log_file: Path, final: Path, options: Options) -> u8 {
   var paths = Paths.new()
   log = read_file(log_file, input => changes.parse(edit paths, input))
-  histories = explain(edit paths, start, log, final, options) else return exit_no_verdict
+
+  // This prints all that happens to each path, so stand-ins would save nothing.
+  histories = explain(edit paths, start, log, final, options, none) else return exit_no_verdict
   all = List.filled_by(paths.count(), index => PathId(index))
   io.with_stdout(
     print => for path in all.sorted_by(each => paths.text(each)) {

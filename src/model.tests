@@ -229,13 +229,20 @@ fn random_survey(edit rng: random.Rng, world: World) -> World {
   found
 }
 
+fn random_bystander(edit rng: random.Rng, world: World) -> Text {
+  folders = world.keys().filter(path => world[path].is_folder()).map(path => "{path}/") + [""]
+  folders[rng.below(folders.size)] + ["u", "v", "w", "x", "y", "z"][rng.below(6)]
+}
+
 // Makes real changes, and blurs their times. Some cases are then spoiled, and some are shuffled.
-pub fn random_case(edit rng: random.Rng) -> Case {
+// The tree gets up to this many bystanders, with names that the log doesn't use.
+pub fn random_case(edit rng: random.Rng, bystanders: Size = 0) -> Case {
   // A case's inodes are alike except in three bits, which may be anywhere.
   (shared_bits, shift) = (if rng.below(4) == 0 { 0 } else { rng.next() }, rng.below(62))
   var first = Map<Text, Thing>()
-  for name in names {
-    if has_folder_for(first, name) and rng.below(3) > 0 {
+  for at in 0..names.size + bystanders {
+    name = if at < names.size { names[at] } else { random_bystander(edit rng, first) }
+    if has_folder_for(first, name) and not first.has(name) and rng.below(3) > 0 {
       inode: u64? = if rng.below(4) == 0 {
         none
       } else {

@@ -1,7 +1,8 @@
 // Gives each path a number, so that the rest of the program never compares or stores their text.
 
 pub type PathId = index of Paths.nodes
-type NameId = index of Paths.names
+pub type NameId = index of Paths.spellings
+pub type Names = List<NameId>  // those of a path, from the top down
 type Node { parent: PathId, name: NameId }
 
 // Every path that has been mentioned, whether or not it exists. A folder gets its number before
@@ -9,7 +10,7 @@ type Node { parent: PathId, name: NameId }
 pub type Paths {
   nodes: List<Node>,
   ids: Map<Node, PathId>,
-  names: List<Text>,  // These are percent-encoded, ready to print.
+  spellings: List<Text>,  // These are percent-encoded, ready to print.
   name_ids: Map<List<u8>, NameId>,
 }
   claim @nodes.size > 0 and @nodes[top].parent == top
@@ -72,7 +73,7 @@ pub fn Paths.new() -> Paths {
   Paths {
     nodes: [Node { parent: top, name: NameId(0) }],
     ids: Map(),
-    names: ["."],
+    spellings: ["."],
     name_ids: Map(),
   }
 }
@@ -115,6 +116,30 @@ pub fn Paths.find(self, bytes: [u8]) -> PathId? {
   path
 }
 
+pub fn Paths.names(self, path: PathId) -> Names {
+  var names: Names = [], at = path
+  while at != top {
+    names.push(@nodes[at].name)
+    at = @parent(at)
+  }
+
+  names.reverse()
+  names
+}
+
+// Numbers the path that these names lead to from the folder.
+pub fn Paths.add_names(edit self, folder: PathId, names: [NameId]) -> PathId {
+  var path = folder
+  for name in names { path = @add_node(Node { parent: path, name }) }
+  path
+}
+
+pub fn Paths.find_names(self, names: [NameId]) -> PathId? {
+  var path = top
+  for name in names { path = try @ids.get(Node { parent: path, name }) }
+  path
+}
+
 // Returns the path that has this one's last name, in another folder.
 pub fn Paths.moved_to(edit self, path: PathId, folder: PathId) -> PathId {
   claim @extends(old self) and @is_entry(result) and @folder_of(result) == folder
@@ -133,8 +158,8 @@ pub fn Paths.rebased(edit self, path: PathId, from: PathId, to: PathId) -> PathI
 
 fn Paths.add_name(edit self, name: [u8]) -> NameId {
   if @name_ids.get(name) is some(known) { return known }
-  id = NameId(@names.size)
-  @names.push(encode(name))
+  id = NameId(@spellings.size)
+  @spellings.push(encode(name))
   @name_ids[copy name] = id
   id
 }
@@ -178,7 +203,7 @@ pub fn Paths.is_below(self, path: PathId, folder: PathId) -> Bool {
 // Returns the percent-encoded path, which `parse` reads back.
 pub fn Paths.text(self, path: PathId) -> Text {
   if path == top { return "." }
-  @lineage(path).reversed().map(step => @names[@nodes[step].name][..]).join("/")
+  @lineage(path).reversed().map(step => @spellings[@nodes[step].name][..]).join("/")
 }
 
 // Returns the path as the kernel spells it.

@@ -3,6 +3,7 @@ import ./changes { Action }
 import ./lines { BadInput }
 import ./linux
 import ./paths { PathId, Paths }
+import ./stand_ins { StandIns }
 import ./survey { Entry, Survey }
 import ./tree { Effect, Tree }
 import ./trial_plan { Positive, TrialPlan }
@@ -17,9 +18,11 @@ data Round { effects: List<Effect> = [], renames_onto_file: Bool = false }
 //
 // A round may still change which names are one file, and so how the next one goes. The rounds are
 // played until that repeats.
-pub fn rehearse(edit paths: Paths, first: Survey, plan: TrialPlan, rounds: Positive) {
+pub fn rehearse(edit paths: Paths, whole: Survey, plan: TrialPlan, rounds: Positive) {
+  actions = plan.filter_map(each => if each is :make(_, action) { action } else { none })
+  first = StandIns.new(paths, whole, actions, Map()).thinned(paths, whole)
   var tree = Tree.new(paths, first), files_made = 0
-  used = paths_used(paths, first, plan)
+  used = paths_used(paths, first, actions)
   var earlier = first_names(tree, used)
   for number in 1..=rounds {
     round = play(edit paths, edit tree, plan, edit files_made) catch bad {
@@ -97,12 +100,8 @@ fn kind_of(entry: Entry?) -> Text {
 }
 
 // Returns the survey's paths that the plan names, or that are below one which it names.
-fn paths_used(paths: Paths, first: Survey, plan: TrialPlan) -> List<PathId> {
-  var named = Set<PathId>()
-  for instruction in plan {
-    if instruction is :make(_, action) { named.extend(action.paths() + [action.source()]) }
-  }
-
+fn paths_used(paths: Paths, first: Survey, actions: [Action]) -> List<PathId> {
+  named = Set.of(actions.flat_map(action => action.paths() + [action.source()]))
   first.keys().filter(path => paths.lineage(path).any(each => named.has(each)))
 }
 

@@ -77,7 +77,7 @@ fn expect_model_agrees(first: World, plan: [Line], rounds: Positive) {
 
 test "a plan is refused just where a model that plays every round refuses it" (seed: u64) {
   var rng = random.new(seed)
-  case = model.random_case(edit rng)
+  case = model.random_case(edit rng, bystanders: 20 * rng.below(2))
   plan =
     case.log.map(line => Line { ..line, kind: if line.kind == :folder { :folder } else { :file } })
   expect_model_agrees(case.first, plan, 1 + rng.below(3))

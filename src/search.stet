@@ -22,6 +22,7 @@ import ./pending { Pending, used_by }
 import ./plan { Plan }
 import ./progress { Progress }
 import ./replay { Replay, Stage, goes_on }
+import ./stand_ins { StandIns }
 import ./strands { Leftover }
 import ./survey { Name, Survey }
 import ./tangles { Tangle }
@@ -33,7 +34,13 @@ pub data Settings {
   is_in_order: Bool,
   effort: Effort,
   small_tangle: Size = plan.default_small_tangle,
+  // A log that's in order is followed with stand-ins if it has more effects than this, for each of
+  // its lines and the first survey's.
+  effects_per_line: Size? = none,
 }
+
+// Finding the stand-ins costs about as much as this many effects.
+pub const default_effects_per_line = 8
 
 // Which changes have been made: all the tangles before this one, and perhaps part of it.
 data Position { tangle: Size, partway: Progress? = none }
@@ -72,6 +79,7 @@ type Search {
   pending: Pending,
   route: List<Frame> = [],
   effort: Effort,
+  most_effects: Int?,
   tangles_begun: Size = 0,
   last_searched: Size? = none,  // a change of the last tangle whose order had to be searched for
   explored: Explored = Explored {},
@@ -83,6 +91,39 @@ type Search {
 // If there's no history, this fails with the reason.
 pub fn explain(
   edit paths: Paths,
+  take first: Survey,
+  log: [Change],
+  last: Survey,
+  settings: Settings,
+) -> Histories {
+  if not settings.is_in_order {
+    return follow(edit paths, StandIns.none(), first, log, last, settings)
+  }
+
+  // With one order, the search only gives up if there are too many effects.
+  follow(edit paths, StandIns.none(), first, log, last, settings) catch :too_many_orders(_) {
+    follow_stand_ins(edit paths, first, log, last, Settings { ..settings, effects_per_line: none })
+  }
+}
+
+fn follow_stand_ins(
+  edit paths: Paths,
+  first: Survey,
+  log: [Change],
+  last: Survey,
+  settings: Settings,
+) -> Histories {
+  stand_ins = StandIns.new(paths, first, log.map(change => change.action), last)
+  (thin_first, thin_last) = (stand_ins.thinned(paths, first), stand_ins.thinned(paths, last))
+  follow(edit paths, stand_ins, thin_first, log, thin_last, settings) catch :differs(found) {
+    fail Unexplained.differs(found + stand_ins.more_differences(edit paths, first, last, found))
+  }
+}
+
+// The surveys have just the paths that stand for themselves.
+fn follow(
+  edit paths: Paths,
+  take stand_ins: StandIns,
   take first: Survey,
   log: [Change],
   last: Survey,
@@ -163,7 +204,7 @@ pub fn explain(
       }
 
       proof touches_are_true(search.explored, paths, log)
-      return Histories.new(paths, first, take search.explored)
+      return Histories.new(paths, stand_ins, first, take search.explored)
     }
 
     take search.dead_ends
@@ -205,6 +246,11 @@ fn Search.run(
     made: Made.new(log.size),
     pending: Pending.new(paths, log),
     effort: settings.effort,
+    most_effects: if settings.is_in_order {
+      settings.effects_per_line.map(each => each * (first.size + log.size))
+    } else {
+      none
+    },
   }
 
   search.explore(edit paths) catch Exhausted {} { fail search.too_many_orders() }
@@ -349,6 +395,11 @@ fn Search.move(edit self, edit paths: Paths, choice: Choice) -> Bool {
     }
 
     spec replay = replay.then(step.change, stage)
+  }
+
+  if @most_effects is some(most) and @explored.effects.size > most {
+    @last_searched = choice.steps[0].change
+    fail Exhausted {}
   }
 
   tangle = if choice.next.partway is none { choice.next.tangle - 1 } else { choice.next.tangle }

@@ -169,6 +169,12 @@ pub fn Timeline.during(self, period: Period) -> Existence {
   existence
 }
 
+// Returns the first time, from this one on, at which the path may be there.
+pub fn Timeline.first_possible(self, from: Int) -> Int? {
+  span = try @spans().first_where(each => each.period.end >= from and each.existence != :impossible)
+  max(span.period.begin, from)
+}
+
 // The changes are those that may touch the path in this period.
 pub data Span { period: Period, existence: Existence, changes: List<Size> = [] }
 

@@ -1,0 +1,75 @@
+import random
+import ./effort { Effort }
+import ./evidence { Witness }
+import ./model
+import ./report
+import ./search { Settings }
+import ./survey
+import ./touches { Cache }
+import ./verdict
+import ./wording
+
+// Returns what's left of a first survey, if the last is the same. The inputs have semicolons
+// between lines.
+fn kept(listed: Str, log_text: Str) -> Text {
+  var paths = Paths.new()
+  log = changes.parse(edit paths, log_text)
+  first = survey.parse(edit paths, listed.replace(";", "\n"))
+  thinned =
+    StandIns.new(paths, first, log.map(change => change.action), first).thinned(paths, first)
+  thinned.keys().map(path => paths.text(path)).join(" ")
+}
+
+test "one path is kept of those that are alike, with the folders above it" {
+  expect kept("folder 1 d; file 2 d/x; file 3 d/y; link 4 d/z", "0 0 rename d e") == "d d/x d/z"
+  expect kept("folder 1 d; file 2 d/x; file 3 d/y; file 4 d/z", "0 0 delete d/z") == "d d/x d/z"
+  expect kept("folder 1 d; file 2 d/x; file 3 d/y; file 4 y", "0 0 rename d e") == "d d/x d/y y"
+  expect kept("folder 1 s; folder 2 t; folder 3 u; file 4 t/x; file 5 u/x", "") == "s t t/x"
+}
+
+// Returns all that a check would print with --in-order, though not in the same order.
+fn judged(
+  case: model.Case,
+  reported: Str,
+  files_only: Bool,
+  effects_per_line: Size?,
+) -> List<Text> {
+  var paths = Paths.new()
+  log = changes.parse(edit paths, case.log_text())
+  seen = report.parse(edit paths, reported)
+  first = survey.parse(edit paths, model.survey_text(case.first))
+  last = survey.parse(edit paths, model.survey_text(case.last))
+  settings = Settings { is_in_order: true, effort: Effort(0), effects_per_line }
+  histories = search.explain(edit paths, first, log, last, settings) catch why {
+    return [wording.no_verdict(paths, log, why)]
+  }
+
+  verdict.number_owed_paths(edit paths, histories, seen)
+  witness = Witness.new(log, histories, true)
+  var cache = Cache.new()
+  var printed = verdict.remarks(paths, histories, seen).map(remark => wording.note(paths, remark))
+  for finding in verdict.findings(paths, histories, seen, files_only) {
+    facts =
+      witness.facts(edit paths, edit cache, finding.path, finding.fault != :phantom, seen.walk)
+    lines = facts.map(fact => wording.fact_line(edit paths, log, fact))
+    printed.push(wording.accusation(paths, seen, finding) + lines.join(""))
+  }
+
+  printed.sorted()
+}
+
+test "stand-ins make no difference to what's printed" (seed: u64, files_only: Bool) {
+  set_time_limit(120s)
+  var rng = random.new(seed)
+  for _ in 0..5 {
+    var case = model.Case { ..model.random_case(edit rng, bystanders: 30), origin: 0 }
+    if rng.below(4) == 0 { case.spoil_last(edit rng) }
+    begin = rng.below(model.instants)
+    end = begin + rng.below(2)
+    seen = (case.first.keys() + case.last.keys() + ["c/x", "b/y/z"])
+      .filter(_ => rng.below(3) == 0)
+      .map(name => "{begin + rng.below(end - begin + 1)} {name}\n")
+    reported = "begin {begin}\n{seen.join("")}end {end}"
+    expect judged(case, reported, files_only, 0) == judged(case, reported, files_only, none)
+  }
+}
