@@ -55,6 +55,22 @@ pub spec fn Paths.is_moved(self, source: PathId, from: PathId, path: PathId, to:
   @is_same_name(source, path) and @is_moved(@folder_of(source), from, @folder_of(path), to)
 }
 
+pub spec fn Paths.is_numbered(self, path: PathId) -> Bool { Int(path) < @nodes.size }
+
+pub spec fn Paths.names_of(self, path: PathId) -> [NameId] {
+  decreases Int(path)
+
+  if @is_entry(path) { @names_of(@folder_of(path)) + [@nodes[path].name] } else { [] }
+}
+
+pub spec fn Paths.path_of(self, names: [NameId]) -> PathId? {
+  decreases names.size
+  claim if result is some(path) { @is_numbered(path) and @names_of(path) == names }
+
+  name = names.last() else return top
+  @ids.get(Node { parent: try @path_of(names[..names.size - 1]), name })
+}
+
 // The folder that is walked.
 pub const top = PathId(0)
 
@@ -117,8 +133,13 @@ pub fn Paths.find(self, bytes: [u8]) -> PathId? {
 }
 
 pub fn Paths.names(self, path: PathId) -> Names {
+  claim @is_numbered(path) and result == @names_of(path)
+
   var names: Names = [], at = path
   while at != top {
+    invariant @names_of(path) == @names_of(at) + names.reversed()
+    invariant at == path or @is_numbered(path)
+
     names.push(@nodes[at].name)
     at = @parent(at)
   }
@@ -135,8 +156,16 @@ pub fn Paths.add_names(edit self, folder: PathId, names: [NameId]) -> PathId {
 }
 
 pub fn Paths.find_names(self, names: [NameId]) -> PathId? {
+  claim result == @path_of(names)
+
   var path = top
-  for name in names { path = try @ids.get(Node { parent: path, name }) }
+  for at, name in names {
+    invariant @path_of(names[..at]) == some(path)
+
+    proof needs_folder(self, names, at + 1)
+    path = try @ids.get(Node { parent: path, name })
+  }
+
   path
 }
 
@@ -275,5 +304,69 @@ pub proof fn moves_one_to_one(
       (paths.folder_of(one.0), paths.folder_of(one.1)),
       (paths.folder_of(other.0), paths.folder_of(other.1)),
     )
+  }
+}
+
+proof fn needs_folder(paths: Paths, names: [NameId], count: Int) {
+  require 0 <= count <= names.size
+  decreases names.size
+  claim if paths.path_of(names[..count]) is none { paths.path_of(names) is none }
+
+  if count < names.size { needs_folder(paths, names[..names.size - 1], count) }
+}
+
+pub proof fn names_lead_back(paths: Paths, path: PathId) {
+  require paths.is_numbered(path)
+  decreases Int(path)
+  claim paths.path_of(paths.names_of(path)) == some(path)
+
+  if path != top { names_lead_back(paths, paths.folder_of(path)) }
+}
+
+pub proof fn keeps_names(earlier: Paths, later: Paths, path: PathId) {
+  require later.extends(earlier), earlier.is_numbered(path)
+  decreases Int(path)
+  claim later.names_of(path) == earlier.names_of(path)
+
+  if path != top { keeps_names(earlier, later, earlier.folder_of(path)) }
+}
+
+// Names lead where they did, or else to a path that has been numbered since.
+pub proof fn keeps_path(earlier: Paths, later: Paths, names: [NameId]) {
+  require later.extends(earlier)
+  claim if earlier.path_of(names) is some(path) {
+    later.path_of(names) == some(path)
+  } else {
+    if later.path_of(names) is some(found) { not earlier.is_numbered(found) }
+  }
+
+  if earlier.path_of(names) is some(path) {
+    keeps_names(earlier, later, path)
+    names_lead_back(later, path)
+  } else if later.path_of(names) is some(path) and earlier.is_numbered(path) {
+    keeps_names(earlier, later, path)
+    names_lead_back(earlier, path)
+  }
+}
+
+pub proof fn within_by_names(paths: Paths, path: PathId, folder: PathId) {
+  require paths.is_numbered(path), paths.is_numbered(folder)
+  decreases Int(path)
+  claim paths.is_within(path, folder) == paths.names_of(folder).is_prefix_of(paths.names_of(path))
+
+  names_lead_back(paths, path)
+  names_lead_back(paths, folder)
+  if path != top { within_by_names(paths, paths.folder_of(path), folder) }
+}
+
+pub proof fn moved_by_names(paths: Paths, source: PathId, from: PathId, path: PathId, to: PathId) {
+  require paths.is_moved(source, from, path, to)
+  decreases Int(source)
+  claim paths.names_of(from).is_prefix_of(paths.names_of(source))
+  claim paths.names_of(path)
+    == paths.names_of(to) + paths.names_of(source)[paths.names_of(from).size..]
+
+  if source != from {
+    moved_by_names(paths, paths.folder_of(source), from, paths.folder_of(path), to)
   }
 }

@@ -75,6 +75,20 @@ pub fn findings(
   // These are worked out once, since one path may stand in for thousands.
   var during_walk = List<Existence>(), is_excused = List<Bool>()
   for index in 0..paths.count() {
+    invariant during_walk.size == index and is_excused.size == index
+    invariant every path: PathId {
+      if Int(path) < index {
+        (during_walk[Int(path)] == :certain)
+            == histories.timeline(path).is_certain_throughout(report.walk)
+          and (during_walk[Int(path)] == :impossible)
+            == histories.timeline(path).is_impossible_throughout(report.walk)
+          and is_excused[Int(path)]
+            == (files_only
+              and during_walk[Int(path)] == :certain
+              and histories.having_file(path, report.walk.begin) != histories.sample_size)
+      }
+    }
+
     existence = histories.timeline(PathId(index)).during(report.walk)
     during_walk.push(existence)
 
@@ -88,6 +102,12 @@ pub fn findings(
 
   var found = List<Finding>()
   for index in 0..paths.count() {
+    invariant every finding: Finding {
+      found.has(finding)
+        == (Int(finding.path) < index
+          and breaks_promise(paths, histories, report, files_only, finding))
+    }
+
     path = PathId(index)
     stand_in = Int(histories.stand_ins.of(paths, path))
     fault = fault_of(during_walk[stand_in], report.times_reported(path)) else continue
