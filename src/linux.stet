@@ -45,6 +45,13 @@ pub spec fn is_whole(paths: Paths, tree: Tree) -> Bool {
   }
 }
 
+// Whether the top is a folder, and each entry has a number and is in a folder that exists.
+pub spec fn is_sound(paths: Paths, tree: Tree) -> Bool {
+  tree.has_folder(top) and is_whole(paths, tree) and every path: PathId {
+    if tree.has(path) { paths.is_numbered(path) }
+  }
+}
+
 // Whether the action, taken in the tree `before`, leaves the tree `after`.
 pub spec fn leaves(paths: Paths, before: Tree, action: Action, after: Tree) -> Bool {
   opaque

@@ -370,3 +370,13 @@ pub proof fn moved_by_names(paths: Paths, source: PathId, from: PathId, path: Pa
     moved_by_names(paths, paths.folder_of(source), from, paths.folder_of(path), to)
   }
 }
+
+pub proof fn stays_within(earlier: Paths, later: Paths, path: PathId, folder: PathId) {
+  require later.extends(earlier), earlier.is_numbered(path)
+  decreases Int(path)
+  claim later.is_within(path, folder) == earlier.is_within(path, folder)
+
+  if path != top {
+    stays_within(earlier, later, earlier.folder_of(path), folder)
+  }
+}

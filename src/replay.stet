@@ -29,6 +29,8 @@ pub spec fn Replay.then(self, change: Size, stage: Stage) -> Replay {
 pub spec fn Stage.is_right(self, log: [Change], change: Size) -> Bool {
   opaque
   log.get(change) is some(made)
+    and linux.is_sound(@paths, @before)
+    and linux.is_sound(@paths, @after)
     and linux.allows(@paths, @before, made.action)
     and linux.leaves(@paths, @before, made.action, @after)
 }
@@ -45,11 +47,11 @@ pub spec fn Stage.has_effects(self, log: [Change], change: Size, effects: [Effec
 // Whether it begins with the first survey, and each change takes up where the one before left off.
 pub spec fn Replay.is_right(self, first: Survey, log: [Change]) -> Bool {
   opaque
-  if @stages.size != @changes.size { return false }
+  if @stages.size != @changes.size or not linux.is_sound(@paths, @tree) { return false }
   last = @stages.last() else return @tree.holds(first)
   @stages[0].before.holds(first)
     and @tree.is_like(last.after)
-    and @paths.extends(last.paths)
+    and (every stage in @stages { @paths.extends(stage.paths) })
     and (every at, stage in @stages { stage.is_right(log, @changes[at]) })
     and every at in 1..@stages.size {
       @stages[at].before.is_like(@stages[at - 1].after)

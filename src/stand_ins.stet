@@ -4,9 +4,16 @@
 // name a path that has a tail, so what's there only ever moves along with its base, and keeps its
 // tail. If the two surveys have two tails under just the same bases, and say the same of them, then
 // whatever the log does to the one it does to the other. So the search only has to follow one.
+part stand_ins_proofs
+
+import ./by_names { Route, View, does_nothing, in_survey, source, step_leaves }
 import ./changes { Action }
-import ./paths { NameId, Names, PathId, Paths, top }
+import ./linux
+import ./paths {
+  NameId, Names, PathId, Paths, keeps_names, names_lead_back, stays_within, top, within_by_names,
+}
 import ./survey { Entry, Inode, Kind, Survey }
+import ./tree { Tree, has_all_above }
 import ./unexplained { Difference }
 
 pub type StandIns {

@@ -20,7 +20,7 @@ proof fn still_linked(earlier: Paths, later: Paths, tree: Tree) {
 }
 
 // If a path exists, so does each folder above it, and none of those is empty.
-proof fn has_all_above(paths: Paths, tree: Tree, path: PathId, folder: PathId) {
+pub proof fn has_all_above(paths: Paths, tree: Tree, path: PathId, folder: PathId) {
   require linux.is_whole(paths, tree), tree.has(path), paths.is_within(path, folder)
   decreases Int(path)
   claim tree.has(folder) and (path == folder or not linux.is_empty(paths, tree, folder))
