@@ -185,8 +185,9 @@ Proved, of the log:
   file changes nothing. Linux's rules are as src/linux.stet states them, without permissions or
   mounts.
 - A report is only judged if some order of the whole log leads from START to FINAL's paths, kinds
-  and known inodes, with one inode for all the names of a file. That the order also fits the times
-  is only tested.
+  and known inodes, with one inode for all the names of a file. That holds of the paths that have
+  stand-ins too, given that each `create` and each `-` is a separate file. That the order also fits
+  the times is only tested.
 
 Proved, of the timelines:
 - A path that the log leaves alone is certain at all times if START has it, and impossible at all
@@ -202,7 +203,9 @@ Proved, of the timelines:
 
 The last three are about the orders that the search found to end in FINAL, and the times that it
 worked out for each change. That those are the right orders and times is only tested, with
-`--in-order` too. The search also takes two trees for the same if they have the same 128-bit hash,
+`--in-order` too. A path that has a stand-in gets its stand-in's timeline. It's proved that at each
+point in the log the two are there alike, with one kind, and that the path only changes if its
+stand-in does. The search also takes two trees for the same if they have the same 128-bit hash,
 which isn't proved to be safe. The hash is seeded at random in each run, so that no input can be
 made to collide.
 
@@ -210,7 +213,8 @@ Proved, of the verdict:
 - Given each path's timeline and how often it was reported, the findings without `--files-only` are
   exactly the breaches of the promise. Nothing that was possible at some instant of the walk is
   called a phantom, and only what was certain at every instant is called an omission or a repeat.
-  That `check` asks about every path in its files is only tested.
+  That `check` asks about every path in its files, and each that a rename carried one to, is only
+  tested.
 - `--files-only` adds no finding, and drops no phantom or repeat. A path that the log leaves alone
   is owed just if START has it as a file. Which other paths are certainly files is only tested.
 - Unless it can't read its input or write its output, `check` exits with 3 if it finds no order that
@@ -250,6 +254,8 @@ Only tested:
   name.
 - That separate races are kept apart, and lose no order by it. Twenty copies of a random race have to
   get the timelines that one does, and a script stages a thousand races in 30 ways.
+- That stand-ins make no difference to the notes, the evidence or the reason for no verdict, and that
+  they keep a renamed folder cheap.
 - That src/linux.stet is true of Linux. A script tries each action on a small real tree.
 - That the hash tells trees apart, by each bit of a path's number and of an inode, and by which
   names are one file, and that inodes which were chosen to collide don't.

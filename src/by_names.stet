@@ -26,14 +26,6 @@ pub spec fn is_numbered(paths: Paths, survey: Survey) -> Bool {
   every path, _ in survey { paths.is_numbered(path) }
 }
 
-// The paths that the action names. One that names just one has it twice.
-pub spec fn ends(action: Action) -> (PathId, PathId) {
-  match action {
-    :create(_, path) | :delete(path) => (path, path)
-    :rename(one, other) | :exchange(one, other) | :link(one, other) => (one, other)
-  }
-}
-
 pub spec fn does_nothing(tree: Tree, action: Action) -> Bool {
   action is :rename(one, other) | :exchange(one, other) and linux.is_one_file(tree, one, other)
 }
@@ -58,7 +50,7 @@ pub spec fn source(action: Action, one: [NameId], other: [NameId], names: [NameI
 
 // What the action leaves at these names, if it does anything.
 pub spec fn left(paths: Paths, tree: Tree, action: Action, names: [NameId]) -> Entry? {
-  (one, other) = (paths.names_of(ends(action).0), paths.names_of(ends(action).1))
+  (one, other) = (paths.names_of(action.ends().0), paths.names_of(action.ends().1))
   if action is :create(entry, _) and names == one { return entry }
   in_tree(paths, tree, try source(action, one, other, names))
 }
@@ -80,7 +72,7 @@ pub proof fn survey_stays(earlier: Paths, later: Paths, survey: Survey, names: [
 pub proof fn ends_are_numbered(paths: Paths, before: Tree, action: Action, after: Tree) {
   require linux.is_sound(paths, before), linux.is_sound(paths, after)
   require linux.allows(paths, before, action), linux.leaves(paths, before, action, after)
-  claim paths.is_numbered(ends(action).0) and paths.is_numbered(ends(action).1)
+  claim paths.is_numbered(action.ends().0) and paths.is_numbered(action.ends().1)
 }
 
 // `left` is just what Linux leaves.
@@ -95,7 +87,7 @@ pub proof fn leaves(paths: Paths, before: Tree, action: Action, after: Tree, nam
     }
 
   ends_are_numbered(paths, before, action, after)
-  (one, other) = ends(action)
+  (one, other) = action.ends()
   names_lead_back(paths, one)
   names_lead_back(paths, other)
   if action is :rename(_, _) | :exchange(_, _) and not does_nothing(before, action) {
@@ -213,7 +205,7 @@ pub proof fn takes_step(replay: Replay, first: Survey, log: [Change], paths: Pat
     and paths.extends(stage.paths)
     and after.tree.is_like(stage.after)
   action = log[replay.changes[count]].action
-  (one, other) = ends(action)
+  (one, other) = action.ends()
   ends_are_numbered(stage.paths, stage.before, action, stage.after)
   keeps_names(stage.paths, paths, one)
   keeps_names(stage.paths, paths, other)

@@ -20,6 +20,14 @@ pub fn Action.paths(self) -> List<PathId> {
   }
 }
 
+// The paths that the action names. One that names just one has it twice.
+pub fn Action.ends(self) -> (PathId, PathId) {
+  match self {
+    :create(_, path) | :delete(path) => (path, path)
+    :rename(one, other) | :exchange(one, other) | :link(one, other) => (one, other)
+  }
+}
+
 // What a link is made from, or else the top, which also has to be there and is left alone.
 pub fn Action.source(self) -> PathId {
   if self is :link(from, _) { from } else { top }

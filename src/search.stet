@@ -21,8 +21,8 @@ import ./paths { PathId, Paths }
 import ./pending { Pending, used_by }
 import ./plan { Plan }
 import ./progress { Progress }
-import ./replay { Replay, Stage, goes_on }
-import ./stand_ins { StandIns }
+import ./replay { Replay, Stage, goes_on, is_explained_by }
+import ./stand_ins { StandIns, explains_all, is_left_alone_too }
 import ./strands { Leftover }
 import ./survey { Name, Survey }
 import ./tangles { Tangle }
@@ -96,27 +96,88 @@ pub fn explain(
   last: Survey,
   settings: Settings,
 ) -> Histories {
+  // Some order of the whole log leads from the first survey to the last.
+  claim if succeeds {
+    any replay: Replay {
+      (paths.extends(replay.paths) and replay.explains(old first, log, last))
+        or (settings.is_in_order and is_explained_by(replay.changes, paths, old first, log, last))
+    }
+  }
+
+  // A path that no line names, itself or by a folder above it, is always as the first survey has
+  // it. And it counts as a file just if it's one there, so `--files-only` can't hide its loss.
+  claim if succeeds {
+    every path: PathId {
+      if every change in log { not linux.concerns(paths, change.action, path) } {
+        stand_in = result.stand_ins.path_for(paths, path)
+        every time: Int {
+          result.timeline(stand_in).at(time)
+              == (if (old first).has(path) { :certain } else { :impossible })
+            and result.has_file(stand_in, time) == ((old first).get(path)?.kind == some(:file))
+        }
+      }
+    }
+  }
+
+  // All that `follow` claims holds too, of these surveys or of what suitable stand-ins leave of
+  // them.
+  claim if succeeds {
+    any follow(_, stand_ins, from, given, to, _) returned found {
+      identical(found, result)
+        and given == log
+        and ((identical(from, old first)
+            and identical(to, last)
+            and every path: PathId { stand_ins.path_for(paths, path) == path })
+          or (settings.is_in_order and any earlier: Paths {
+            paths.extends(earlier)
+              and stand_ins.suit(earlier, old first, log.map(change => change.action), last)
+              and stand_ins.thin_out(earlier, old first, from)
+              and stand_ins.thin_out(earlier, last, to)
+          }))
+    }
+  }
+
   if not settings.is_in_order {
     return follow(edit paths, StandIns.none(), first, log, last, settings)
   }
 
   // With one order, the search only gives up if there are too many effects.
   follow(edit paths, StandIns.none(), first, log, last, settings) catch :too_many_orders(_) {
-    follow_stand_ins(edit paths, first, log, last, Settings { ..settings, effects_per_line: none })
-  }
-}
+    spec earlier = paths
+    stand_ins = StandIns.new(paths, first, log.map(change => change.action), last)
+    (thin_first, thin_last) = (stand_ins.thinned(paths, first), stand_ins.thinned(paths, last))
+    spec (chosen, followed) = (stand_ins, thin_first)
+    unlimited = Settings { ..settings, effects_per_line: none }
+    found = follow(
+      edit paths,
+      stand_ins,
+      thin_first,
+      log,
+      thin_last,
+      unlimited,
+    ) catch :differs(few) {
+      fail Unexplained.differs(few + stand_ins.more_differences(edit paths, first, last, few))
+    }
 
-fn follow_stand_ins(
-  edit paths: Paths,
-  first: Survey,
-  log: [Change],
-  last: Survey,
-  settings: Settings,
-) -> Histories {
-  stand_ins = StandIns.new(paths, first, log.map(change => change.action), last)
-  (thin_first, thin_last) = (stand_ins.thinned(paths, first), stand_ins.thinned(paths, last))
-  follow(edit paths, stand_ins, thin_first, log, thin_last, settings) catch :differs(found) {
-    fail Unexplained.differs(found + stand_ins.more_differences(edit paths, first, last, found))
+    prove every replay: Replay {
+      if paths.extends(replay.paths) and replay.explains(followed, log, thin_last) {
+        is_explained_by(replay.changes, paths, first, log, last)
+      }
+    } by {
+      explains_all(chosen, earlier, first, log, last, followed, thin_last, replay, paths)
+    }
+
+    prove every path: PathId {
+      stand_in = chosen.path_for(paths, path)
+      followed.get(stand_in)?.kind == first.get(path)?.kind and every change in log {
+        linux.concerns(paths, change.action, path)
+          or not linux.concerns(paths, change.action, stand_in)
+      }
+    } by {
+      is_left_alone_too(chosen, earlier, first, log, last, followed, paths, path)
+    }
+
+    found
   }
 }
 
@@ -144,7 +205,10 @@ fn follow(
   }
 
   claim if succeeds {
-    identical(result.first_survey, old first) and result.sample_size > 0
+    identical(result.first_survey, old first)
+      and result.sample_size > 0
+      and identical(result.stand_ins, old stand_ins)
+      and paths.extends(old paths)
   }
 
   // A path that no line names, itself or by a folder above it, is always as the first survey has
@@ -224,6 +288,7 @@ fn Search.run(
 ) -> Search {
   claim if succeeds {
     result.has_sound_graph(paths)
+      and paths.extends(old paths)
       and identical(result.first_survey, first)
       and result.log == log
       and identical(result.last_survey, last)
@@ -312,7 +377,7 @@ fn Search.explore(edit self, edit paths: Paths) {
     and @explored.effects.is_empty()
   proved require @states.is_empty() and not @is_explained and @explored.taken.is_empty()
   proved require @explored.trips.is_empty() and @explored.stages.is_empty()
-  claim if succeeds { @has_sound_graph(paths) }
+  claim if succeeds { @has_sound_graph(paths) and paths.extends(old paths) }
 
   spec beginning = Replay.new(paths, @tree)
   @explored.firsts = proof_only([beginning, beginning])
@@ -320,7 +385,7 @@ fn Search.explore(edit self, edit paths: Paths) {
   @expand(edit paths, Position { tangle: 0 }, history.start)
   while @route.size > 0 {
     invariant @has_sound_graph(paths) and (@route.is_empty() or @is_on_route(paths))
-    invariant @expands_first_visits()
+    invariant @expands_first_visits() and paths.extends(old paths)
 
     if @current().untried.pop() is some(choice) {
       if @move(edit paths, choice) { @expand(edit paths, choice.next, choice.in_guide) }
@@ -350,7 +415,7 @@ fn Search.go_back(edit self, paths: Paths) {
 fn Search.move(edit self, edit paths: Paths, choice: Choice) -> Bool {
   proved require @has_sound_graph(paths) and @is_on_route(paths) and @is_at_first_visit()
   proved require @expands_first_visits()
-  claim if succeeds { @expands_first_visits() }
+  claim if succeeds { @expands_first_visits() and paths.extends(old paths) }
   claim if succeeds {
     @has_sound_graph(paths) and @is_on_route(paths) and (not result or @is_at_first_visit())
   }
@@ -471,6 +536,7 @@ fn Search.expand(edit self, edit paths: Paths, at: Position, in_guide: Int) {
     and @is_on_route(paths)
     and @is_at_first_visit()
     and @expands_first_visits()
+    and paths.extends(old paths)
 
   if at.tangle == @tangles_begun {
     @tangles_begun += 1
@@ -516,6 +582,7 @@ fn Search.choices(edit self, edit paths: Paths, at: Position) -> List<Choice> {
     and @is_on_route(paths)
     and @is_at_first_visit()
     and @expands_first_visits()
+    and paths.extends(old paths)
 
   if at.tangle == @tangles.size {
     if @made.changes.size != @log.size { panic("the tangles have every change") }

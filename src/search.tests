@@ -121,7 +121,7 @@ test "a folder's whole life may be in one window, and listed backward" {
 
 test "the only order that works has to fit the times" {
   log = "3 4 create folder d\n0 5 rename d e\n1 2 create file e/x"
-  expect drawn("", log, "folder 1 e\nfile 2 e/x", []) fails :times_clash(0, 2)
+  expect drawn("", log, "folder 1 e\nfile 2 e/x", []) fails Unexplained.times_clash(0, 2)
 }
 
 test "many races, each of which the last survey settles, don't multiply" {
@@ -165,7 +165,7 @@ test "an order that leaves a renamed folder without one of its files is dropped 
 test "times that clash are found, among many races in a folder that's being created" {
   log = "3 3 create folder w/s\n2 2 create file w/s/x\n0 5 create folder w\n"
     + many("1 2 rename aN w/zN\n1 2 rename bN w/zN")
-  expect drawn(many("file 1 aN\nfile 2 bN"), log, "", []) fails :times_clash(0, 1)
+  expect drawn(many("file 1 aN\nfile 2 bN"), log, "", []) fails Unexplained.times_clash(0, 1)
 }
 
 test "changes whose times give their order need no search, though their folder's create is slow" {
@@ -201,7 +201,8 @@ test "races that share no path still have to agree on a linked file's inode" {
   last =
     each("file 1 y\nfile 2 z", "file 7 y\nfile 2 z", "file 1 y\nfile 7 z", "file 7 y\nfile 7 z")
   expect drawn(first, log, last, ["z"]) == ["...?##"]
-  expect drawn(first, log, "file 7 y\nfile 8 z", []) fails :splits_file(_, _) | :differs([_])
+  expect drawn(first, log, "file 7 y\nfile 8 z", []) fails Unexplained.splits_file(_, _)
+    | Unexplained.differs([_])
 }
 
 test "an order isn't merged with one that leaves a linked file needing another inode" {
@@ -260,7 +261,12 @@ test "a log that can't have happened, or that leaves another tree, has no histor
     "folder 1 d\nfile 2 d/x",
     [],
   ) fails :impossible(0, Obstacle { reason: :missing, .. })
-  expect drawn("file 1 a", "", each("", "file 2 a", "file 1 a\nfile 2 b"), []) fails :differs(_)
+  expect drawn(
+    "file 1 a",
+    "",
+    each("", "file 2 a", "file 1 a\nfile 2 b"),
+    [],
+  ) fails Unexplained.differs(_)
 }
 
 test "the reason for no verdict is that of the order that got furthest" {
@@ -270,9 +276,12 @@ test "the reason for no verdict is that of the order that got furthest" {
 
 test "an order that only splits a file is nearer than one that leaves a path wrong" {
   log = "0 0 link a b\n" + each("1 2 rename c x\n1 2 delete x", "1 2 delete x\n1 2 rename c x")
-  expect drawn("file - a\nfile - c\nfile - x", log, "file 1 a\nfile 2 b", []) fails :splits_file(
-    _, _,
-  )
+  expect drawn(
+    "file - a\nfile - c\nfile - x",
+    log,
+    "file 1 a\nfile 2 b",
+    [],
+  ) fails Unexplained.splits_file(_, _)
 }
 
 test "every path's timeline is the model's" (seed: u64, is_in_order: Bool) {
@@ -285,9 +294,9 @@ test "every path's timeline is the model's" (seed: u64, is_in_order: Bool) {
     names = Set.of(model.names + tally.possible.map((key, _) => key.0)).keys()
     if tally.pasts.is_empty() {
       expect drawn(first, case.log_text(), last, [], is_in_order) fails :impossible(_, _)
-        | :times_clash(_, _)
-        | :differs(_)
-        | :splits_file(_, _)
+        | Unexplained.times_clash(_, _)
+        | Unexplained.differs(_)
+        | Unexplained.splits_file(_, _)
     } else {
       expect drawn(first, case.log_text(), last, names, is_in_order, case.origin) == names.map(
         name => List.filled_by(model.instants, time => tally.mark(name, time)).join("")
@@ -358,14 +367,16 @@ test "when one thing spoils a log, the reason for no verdict names that and noth
     time = case.origin + rng.below(model.instants)
     impossible = "{time} {time} delete never\n" + case.log_text()
     expect drawn(first, impossible, last, []) fails :impossible(0, _)
-    expect drawn(first, case.log_text(), last + "file - unlogged", []) fails :differs([_])
+    expect drawn(first, case.log_text(), last + "file - unlogged", []) fails Unexplained.differs([
+      _,
+    ])
     linked = case.log_text() + "{time} {time} link one other"
     expect drawn(
       first + "file - one",
       linked,
       last + "file 1 one\nfile 2 other",
       [],
-    ) fails :splits_file(_, _)
+    ) fails Unexplained.splits_file(_, _)
   }
 }
 
@@ -422,7 +433,7 @@ test "if it costs too much to find out whether a log is possible, it isn't calle
   // The one order that gets to the large race leaves a, which the last survey doesn't have.
   first = "file 1 a\nfile 2 b\n" + many("file 1N tN")
   log = "0 5 rename a b\n0 5 rename b a\n10 15 create file b\n" + many("20 21 exchange b tN")
-  expect drawn(first, log, "", []) fails :differs([_])
+  expect drawn(first, log, "", []) fails Unexplained.differs([_])
 }
 
 // Draws the first of some copies of a case, each of which has its own names in the folder w. With
@@ -449,7 +460,7 @@ fn drawn_copies(case: model.Case, count: Size, cleanup: Str?, around: Str) -> Li
 
   names = model.names.map(name => "w/0{name}") + ["w"]
   drawn(first, log, last, names, effort: count * 500_000) catch why {
-    if why is :too_many_orders(_) { fail why }
+    if why is Unexplained.too_many_orders(_) { fail why }
     ["no verdict"]
   }
 }
@@ -492,8 +503,8 @@ test "the timelines of a race to one name are the model's" (seed: u64) {
   names = Set.of(case.first.keys() + ["a"]).keys()
   if tally.pasts.is_empty() {
     expect drawn(first, case.log_text(), last, []) fails :impossible(_, _)
-      | :differs(_)
-      | :splits_file(_, _)
+      | Unexplained.differs(_)
+      | Unexplained.splits_file(_, _)
   } else {
     expect drawn(first, case.log_text(), last, names, shows_files: true)
       == names.map(name => drawn_by_model(tally, name))
@@ -551,9 +562,9 @@ test "the timelines are the model's among other races, in folders that come and 
     names = Set.of(model.names + tally.possible.map((key, _) => key.0)).keys()
     if tally.pasts.is_empty() {
       expect drawn(first, log, last, [], small_tangle: small_tangle) fails :impossible(_, _)
-        | :times_clash(_, _)
-        | :differs(_)
-        | :splits_file(_, _)
+        | Unexplained.times_clash(_, _)
+        | Unexplained.differs(_)
+        | Unexplained.splits_file(_, _)
     } else {
       expect drawn(first, log, last, names, small_tangle: small_tangle) == names.map(
         name => List.filled_by(model.instants, time => tally.mark(name, time)).join("")

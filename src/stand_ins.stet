@@ -6,12 +6,16 @@
 // whatever the log does to the one it does to the other. So the search only has to follow one.
 part stand_ins_proofs
 
-import ./by_names { Route, View, does_nothing, in_survey, source, step_leaves }
-import ./changes { Action }
+import ./by_names {
+  Route, View, does_nothing, in_survey, source, stays_sound, step_leaves, survey_stays, takes_step,
+  view_of,
+}
+import ./changes { Action, Change }
 import ./linux
 import ./paths {
   NameId, Names, PathId, Paths, keeps_names, names_lead_back, stays_within, top, within_by_names,
 }
+import ./replay { Replay, has_separate_files, is_explained_by }
 import ./survey { Entry, Inode, Kind, Survey }
 import ./tree { Tree, has_all_above }
 import ./unexplained { Difference }
@@ -27,26 +31,63 @@ data Place { is_in_last: Bool, base: Names }
 // All that matters of an entry. `twin` is the first of its tail's entries that has its inode.
 data Look { place: Place, kind: Kind, is_known: Bool, twin: Int }
 
-pub fn StandIns.none() -> StandIns { StandIns {} }
+pub fn StandIns.none() -> StandIns {
+  claim every paths: Paths, path: PathId { result.path_for(paths, path) == path }
+
+  StandIns {}
+}
 
 pub fn StandIns.new(paths: Paths, first: Survey, actions: [Action], last: Survey) -> StandIns {
+  claim result.suit(paths, first, actions, last)
+
   var found = StandIns {}
-  for action in actions {
-    for path in action.paths() + [action.source()] { found.in_log.extend(paths.names(path)) }
+  for at, action in actions {
+    invariant found.by_tail.is_empty()
+      and every done in actions[..at] { found.can_name(paths, done) }
+
+    (one, other) = action.ends()
+    found.in_log.extend(paths.names(one))
+    found.in_log.extend(paths.names(other))
   }
 
   var entries = Map<Names, List<(Place, Entry)>>()
-  found.gather(paths, first, false, edit entries)
-  found.gather(paths, last, true, edit entries)
+  found.gather(paths, first, last, false, edit entries)
+  found.gather(paths, first, last, true, edit entries)
+  spec ends = Ends { paths, first, last }
+  prove found.has_listed(ends, entries, false) and found.has_listed(ends, entries, true)
 
   var by_looks = Map<List<Look>, Names>()
   for tail, own in entries {
-    found.by_tail[tail] = by_looks.get_or_insert(looks(own), tail)
+    invariant every all, other in by_looks {
+      entries.get(other) is some(its) and are_looks(its, all)
+    }
+
+    invariant every each, other in found.by_tail {
+      entries.has(each)
+        and found.are_alike(ends, each, other)
+        and any _, value in by_looks { value == other }
+    }
+
+    all = looks(own)
+    other = by_looks.get_or_insert(all, tail)
+    proof same_looks(found, ends, entries, tail, other, all)
+    found.by_tail[tail] = other
   }
 
   // The search needs each stand-in, and the folders above it.
+  spec proposed = found.by_tail
   for _, tail in by_looks {
-    for end in 1..=tail.size { _ = found.by_tail.swap_remove(tail[..end]) }
+    invariant every each, other in found.by_tail { proposed.get(each) == some(other) }
+    invariant every all, other in by_looks { _rest.has(all) or not found.by_tail.has(other) }
+
+    spec before = found.by_tail
+    _ = found.by_tail.swap_remove(tail)
+    for end in 1..tail.size {
+      invariant not found.by_tail.has(tail)
+        and every each, other in found.by_tail { before.get(each) == some(other) }
+
+      _ = found.by_tail.swap_remove(tail[..end])
+    }
   }
 
   found
@@ -56,12 +97,29 @@ pub fn StandIns.new(paths: Paths, first: Survey, actions: [Action], last: Survey
 fn StandIns.gather(
   self,
   paths: Paths,
-  survey: Survey,
+  first: Survey,
+  last: Survey,
   is_in_last: Bool,
   edit entries: Map<Names, List<(Place, Entry)>>,
 ) {
+  claim if @are_in_surveys(Ends { paths, first, last }, old entries) {
+    @are_in_surveys(Ends { paths, first, last }, entries)
+  }
+
+  claim @has_listed(Ends { paths, first, last }, entries, is_in_last)
+    and keeps_all(old entries, entries)
+
+  spec ends = Ends { paths, first, last }
+  survey = if is_in_last { last } else { first }
   for path, entry in survey {
+    invariant if @are_in_surveys(ends, old entries) { @are_in_surveys(ends, entries) }
+    invariant keeps_all(old entries, entries)
+    invariant every each, _ in survey {
+      _rest.has(each) or @is_listed(paths, entries, is_in_last, each)
+    }
+
     (base, tail) = @cut(paths.names(path))
+    proof names_lead_back(paths, path)
     if not tail.is_empty() {
       entries.get_or_insert(tail, []).push((Place { is_in_last, base }, entry))
     }
@@ -69,8 +127,17 @@ fn StandIns.gather(
 }
 
 fn looks(entries: [(Place, Entry)]) -> List<Look> {
+  claim are_looks(entries, result)
+
   var found = List<Look>(), twins = Map<Inode, Int>()
   for at, (place, Entry { kind, inode }) in entries {
+    invariant found.size == at and every done in 0..at {
+      is_look(entries[done], found[done])
+        and twins.get(entries[done].1.inode) == some(found[done].twin)
+    }
+
+    invariant every each, twin in twins { 0 <= twin < at and entries[twin].1.inode == each }
+
     found.push(Look {
       place,
       kind,
@@ -84,12 +151,16 @@ fn looks(entries: [(Place, Entry)]) -> List<Look> {
 
 // Returns the base and the tail.
 fn StandIns.cut(self, names: [NameId]) -> (Names, Names) {
+  claim result.0 == names[..@base_size(names)] and result.1 == names[@base_size(names)..]
+
   at = names.find_where(name => not @in_log.has(name)) else names.size
   (copy names[..at], copy names[at..])
 }
 
 // Returns the survey without the paths that others stand in for.
 pub fn StandIns.thinned(self, paths: Paths, survey: Survey) -> Survey {
+  claim @thin_out(paths, survey, result)
+
   var kept = Map<PathId, Entry>()
   for path, entry in survey {
     if not @by_tail.has(@cut(paths.names(path)).1) { kept[path] = entry }
@@ -101,6 +172,8 @@ pub fn StandIns.thinned(self, paths: Paths, survey: Survey) -> Survey {
 // Returns the path that the search followed in this one's place. If that has no number then it was
 // never there, and neither was this one, which will do as well.
 pub fn StandIns.of(self, paths: Paths, path: PathId) -> PathId {
+  claim result == @path_for(paths, path)
+
   if @by_tail.is_empty() { return path }
   (base, tail) = @cut(paths.names(path))
   other = @by_tail.get(tail) else return path

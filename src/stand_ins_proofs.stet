@@ -56,7 +56,7 @@ spec fn StandIns.are_alike(self, ends: Ends, tail: [NameId], other: [NameId]) ->
 }
 
 spec fn StandIns.can_name(self, paths: Paths, action: Action) -> Bool {
-  (one, other) = by_names.ends(action)
+  (one, other) = action.ends()
   paths.is_numbered(one)
     and paths.is_numbered(other)
     and @is_base(paths.names_of(one))
@@ -268,7 +268,7 @@ proof fn is_allowed(stand_ins: StandIns, ends: Ends, thin: View, whole: View, ac
   require stand_ins.can_name(ends.paths, action), linux.allows(thin.paths, thin.tree, action)
   claim linux.allows(whole.paths, whole.tree, action)
 
-  (one, other) = by_names.ends(action)
+  (one, other) = action.ends()
   same_at_base(stand_ins, ends, thin, whole, one)
   same_at_base(stand_ins, ends, thin, whole, other)
   same_at_base(stand_ins, ends, thin, whole, ends.paths.folder_of(other))
@@ -297,7 +297,7 @@ proof fn still_mirror(
     whole.steps_to(action, whole_after)
   claim stand_ins.mirror(ends, thin_after, whole_after)
 
-  (one_end, other_end) = by_names.ends(action)
+  (one_end, other_end) = action.ends()
   (one, other) = (ends.paths.names_of(one_end), ends.paths.names_of(other_end))
   keeps_names(ends.paths, thin.paths, one_end)
   keeps_names(ends.paths, thin.paths, other_end)
@@ -338,4 +338,606 @@ proof fn still_mirror(
       }
     }
   }
+}
+
+pub spec fn StandIns.suit(
+  self,
+  paths: Paths,
+  first: Survey,
+  actions: [Action],
+  last: Survey,
+) -> Bool {
+  @fit(Ends { paths, first, last }) and every action in actions { @can_name(paths, action) }
+}
+
+pub spec fn StandIns.thin_out(self, paths: Paths, survey: Survey, thin: Survey) -> Bool {
+  every path: PathId {
+    thin.get(path) == if @is_left_out(paths, path) { none } else { survey.get(path) }
+  }
+}
+
+spec fn Place.spot(self) -> Spot { Spot { is_in_last: @is_in_last, base: @base } }
+
+spec fn StandIns.are_in_surveys(
+  self,
+  ends: Ends,
+  entries: Map<Names, List<(Place, Entry)>>,
+) -> Bool {
+  every tail, own in entries {
+    not tail.is_empty() and @is_tail(tail) and every (place, entry) in own {
+      @is_base(place.base) and ends.under(place.spot(), tail) == some(entry)
+    }
+  }
+}
+
+spec fn has_place(
+  entries: Map<Names, List<(Place, Entry)>>,
+  tail: [NameId],
+  is_in_last: Bool,
+  base: [NameId],
+) -> Bool {
+  entries.get(tail) is some(own) and any at in 0..own.size {
+    own[at].0.is_in_last == is_in_last and own[at].0.base == base
+  }
+}
+
+spec fn StandIns.is_listed(
+  self,
+  paths: Paths,
+  entries: Map<Names, List<(Place, Entry)>>,
+  is_in_last: Bool,
+  path: PathId,
+) -> Bool {
+  names = paths.names_of(path)
+  at = @base_size(names)
+  paths.is_numbered(path)
+    and (at == names.size or has_place(entries, names[at..], is_in_last, names[..at]))
+}
+
+spec fn StandIns.has_listed(
+  self,
+  ends: Ends,
+  entries: Map<Names, List<(Place, Entry)>>,
+  is_in_last: Bool,
+) -> Bool {
+  every path, _ in (if is_in_last { ends.last } else { ends.first }) {
+    @is_listed(ends.paths, entries, is_in_last, path)
+  }
+}
+
+spec fn keeps_all(
+  earlier: Map<Names, List<(Place, Entry)>>,
+  later: Map<Names, List<(Place, Entry)>>,
+) -> Bool {
+  every tail, own in earlier { later.get(tail) is some(more) and own.is_prefix_of(more) }
+}
+
+spec fn is_look(entry: (Place, Entry), look: Look) -> Bool {
+  look.place == entry.0
+    and look.kind == entry.1.kind
+    and look.is_known == (entry.1.inode is :known(_))
+}
+
+spec fn are_looks(entries: [(Place, Entry)], looks: [Look]) -> Bool {
+  looks.size == entries.size and every at in 0..looks.size {
+    is_look(entries[at], looks[at]) and every other in 0..looks.size {
+      (looks[at].twin == looks[other].twin) == (entries[at].1.inode == entries[other].1.inode)
+    }
+  }
+}
+
+proof fn is_found(
+  stand_ins: StandIns,
+  ends: Ends,
+  entries: Map<Names, List<(Place, Entry)>>,
+  tail: [NameId],
+  spot: Spot,
+) {
+  require stand_ins.has_listed(ends, entries, spot.is_in_last),
+    stand_ins.is_base(spot.base),
+    stand_ins.is_tail(tail),
+    not tail.is_empty()
+  claim ends.under(spot, tail) is none or has_place(entries, tail, spot.is_in_last, spot.base)
+
+  cuts_back(stand_ins, spot.base, tail)
+  if ends.paths.path_of(spot.base + tail) is some(path) and ends.under(spot, tail) is not none {
+    prove stand_ins.is_listed(ends.paths, entries, spot.is_in_last, path)
+    prove (spot.base + tail)[..spot.base.size] == spot.base
+      and (spot.base + tail)[spot.base.size..] == tail
+  }
+}
+
+proof fn same_looks(
+  stand_ins: StandIns,
+  ends: Ends,
+  entries: Map<Names, List<(Place, Entry)>>,
+  tail: [NameId],
+  other: [NameId],
+  looks: [Look],
+) {
+  require stand_ins.are_in_surveys(ends, entries),
+    stand_ins.has_listed(ends, entries, false),
+    stand_ins.has_listed(ends, entries, true)
+  require entries.get(tail) is some(own) and are_looks(own, looks)
+  require entries.get(other) is some(its) and are_looks(its, looks)
+  claim stand_ins.are_alike(ends, tail, other)
+
+  (own, its) = (entries.get(tail) else [], entries.get(other) else [])
+  prove every at in 0..looks.size {
+    ends.under(looks[at].place.spot(), tail) == some(own[at].1)
+      and ends.under(looks[at].place.spot(), other) == some(its[at].1)
+  }
+
+  prove every spot: Spot {
+    if stand_ins.is_base(spot.base) {
+      (ends.under(spot, tail) is none and ends.under(spot, other) is none)
+        or any at in 0..looks.size { looks[at].place.spot() == spot }
+    }
+  } by {
+    is_found(stand_ins, ends, entries, tail, spot)
+    is_found(stand_ins, ends, entries, other, spot)
+  }
+}
+
+proof fn is_kept(
+  stand_ins: StandIns,
+  ends: Ends,
+  survey: Survey,
+  thin: Survey,
+  paths: Paths,
+  base: [NameId],
+  tail: [NameId],
+) {
+  require stand_ins.thin_out(ends.paths, survey, thin),
+    by_names.is_numbered(ends.paths, survey),
+    paths.extends(ends.paths)
+  require stand_ins.is_base(base), stand_ins.is_tail(tail), not stand_ins.by_tail.has(tail)
+  claim in_survey(paths, thin, base + tail) == in_survey(ends.paths, survey, base + tail)
+
+  cuts_back(stand_ins, base, tail)
+  prove (base + tail)[base.size..] == tail
+  survey_stays(ends.paths, paths, thin, base + tail)
+}
+
+proof fn mirror_at_first(
+  stand_ins: StandIns,
+  ends: Ends,
+  thin_first: Survey,
+  thin: View,
+  whole: View,
+) {
+  require stand_ins.fit(ends),
+    stand_ins.thin_out(ends.paths, ends.first, thin_first),
+    ends.number(thin),
+    ends.number(whole)
+  require thin.tree.holds(thin_first), whole.tree.holds(ends.first)
+  claim stand_ins.mirror(ends, thin, whole)
+
+  prove every route: Route, rest: Route {
+    if stand_ins.is_base(route.names) and stand_ins.is_tail(rest.names) {
+      stand_ins.mirror_at(ends, thin, whole, route.names, rest.names)
+    }
+  } by {
+    (base, tail, other) = (route.names, rest.names, stand_ins.followed(rest.names))
+    is_kept(stand_ins, ends, ends.first, thin_first, thin.paths, base, other)
+    survey_stays(ends.paths, whole.paths, ends.first, base + tail)
+    prove stand_ins.came_from(ends, tail, thin.at(base + other), whole.at(base + tail), Spot {
+      is_in_last: false,
+      base,
+    })
+  }
+}
+
+// Whether a file with no known inode that's at a path with a tail has no other name, and can't be
+// taken for one that's created.
+spec fn StandIns.is_alone(self, whole: View, one: [NameId], other: [NameId]) -> Bool {
+  opaque
+  entry = whole.at(one) else return true
+  @is_base(one)
+    or entry.inode is :known(_)
+    or (entry.inode is :listed(_) and (one == other or whole.at(other) != some(entry)))
+}
+
+spec fn StandIns.are_alone(self, whole: View) -> Bool {
+  opaque
+  every one: Route, other: Route { @is_alone(whole, one.names, other.names) }
+}
+
+proof fn is_alone(stand_ins: StandIns, whole: View, one: [NameId], other: [NameId]) {
+  require stand_ins.are_alone(whole)
+  claim stand_ins.is_alone(whole, one, other)
+
+  prove stand_ins.is_alone(whole, Route { names: one }.names, Route { names: other }.names)
+}
+
+proof fn moves_apart(
+  stand_ins: StandIns,
+  action: Action,
+  one: [NameId],
+  other: [NameId],
+  names: [NameId],
+  also: [NameId],
+) {
+  require stand_ins.is_base(one), stand_ins.is_base(other), not stand_ins.is_base(names)
+  require action is not :exchange(_, _) or not one.is_prefix_of(other)
+  claim if source(action, one, other, names) is some(from) {
+    not stand_ins.is_base(from)
+      and (names == also or source(action, one, other, also) != some(from))
+  }
+
+  at = stand_ins.base_size(names)
+  prove names[..at] + names[at..] == names and at < names.size
+  tail_rides(stand_ins, action, one, other, names[..at], names[at..])
+  if base_source(action, one, other, names[..at]) is some(base) {
+    prove (base + names[at..])[base.size] == names[at]
+  }
+}
+
+proof fn still_alone(stand_ins: StandIns, ends: Ends, whole: View, action: Action, after: View) {
+  require stand_ins.are_alone(whole), ends.number(whole), stand_ins.can_name(ends.paths, action)
+  require linux.allows(whole.paths, whole.tree, action), whole.steps_to(action, after)
+  require if action is :create(entry, _) { entry.inode is :created(_) }
+  claim stand_ins.are_alone(after)
+
+  (one_end, other_end) = action.ends()
+  (one, other) = (whole.paths.names_of(one_end), whole.paths.names_of(other_end))
+  keeps_names(ends.paths, whole.paths, one_end)
+  keeps_names(ends.paths, whole.paths, other_end)
+  within_by_names(whole.paths, other_end, one_end)
+  prove every route: Route, also: Route { stand_ins.is_alone(after, route.names, also.names) } by {
+    step_leaves(whole, action, after, route.names)
+    step_leaves(whole, action, after, also.names)
+    if does_nothing(whole.tree, action) {
+      is_alone(stand_ins, whole, route.names, also.names)
+    } else if not stand_ins.is_base(route.names) {
+      moves_apart(stand_ins, action, one, other, route.names, also.names)
+      if source(action, one, other, route.names) is some(from) {
+        is_alone(stand_ins, whole, from, source(action, one, other, also.names) else from)
+      }
+    }
+  }
+}
+
+// Whether what a tree holds at a path is what a survey found there.
+spec fn agrees(held: Entry?, found: Entry?) -> Bool {
+  held?.kind == found?.kind
+    and (held?.inode.number() is none
+      or found?.inode.number() is none
+      or held?.inode == found?.inode)
+}
+
+proof fn agrees_at_last(
+  stand_ins: StandIns,
+  ends: Ends,
+  thin_last: Survey,
+  thin: View,
+  whole: View,
+  path: PathId,
+) {
+  require stand_ins.fit(ends),
+    stand_ins.thin_out(ends.paths, ends.last, thin_last),
+    ends.number(thin),
+    ends.number(whole)
+  require stand_ins.mirror(ends, thin, whole), thin.tree.matches(thin_last), path != top
+  claim agrees(whole.tree.entry(path), ends.last.get(path))
+
+  if whole.paths.is_numbered(path) {
+    names = whole.paths.names_of(path)
+    at = stand_ins.base_size(names)
+    (base, tail, other) = (names[..at], names[at..], stand_ins.followed(names[at..]))
+    spot = Spot { is_in_last: true, base }
+    names_lead_back(whole.paths, path)
+    prove base + tail == names
+    survey_stays(ends.paths, whole.paths, ends.last, names)
+    is_kept(stand_ins, ends, ends.last, thin_last, thin.paths, base, other)
+    (followed, own) = (thin.at(base + other), whole.at(names))
+    prove own == whole.tree.entry(path) and ends.under(spot, tail) == ends.last.get(path)
+    prove agrees(followed, ends.under(spot, other))
+    mirror_holds(stand_ins, ends, thin, whole, base, tail)
+    are_alike(stand_ins, ends, tail, spot, spot)
+    prove every origin: Spot {
+      if stand_ins.came_from(ends, tail, followed, own, origin) {
+        agrees(own, ends.under(spot, tail))
+      }
+    } by {
+      are_alike(stand_ins, ends, tail, origin, spot)
+    }
+  }
+}
+
+proof fn matches_at_last(
+  stand_ins: StandIns,
+  ends: Ends,
+  thin_last: Survey,
+  thin: View,
+  whole: View,
+) {
+  require stand_ins.fit(ends),
+    stand_ins.thin_out(ends.paths, ends.last, thin_last),
+    ends.number(thin),
+    ends.number(whole)
+  require stand_ins.mirror(ends, thin, whole),
+    thin.tree.matches(thin_last),
+    stand_ins.are_alone(whole)
+  claim whole.tree.matches(ends.last)
+
+  prove every path: PathId {
+    if path != top { agrees(whole.tree.entry(path), ends.last.get(path)) }
+  } by {
+    agrees_at_last(stand_ins, ends, thin_last, thin, whole, path)
+  }
+
+  prove every one: PathId, other: PathId {
+    if ends.last.has(one)
+        and ends.last.has(other)
+        and one != top
+        and other != top
+        and one != other
+        and whole.tree.entry(one) is some(entry)
+        and entry.inode is not :known(_)
+        and whole.tree.entry(other) == some(entry) {
+      thin.tree.entry(one) == some(entry) and thin_last.get(one) == ends.last.get(one)
+    }
+  } by {
+    keeps_names(ends.paths, whole.paths, one)
+    names_lead_back(whole.paths, one)
+    names_lead_back(whole.paths, other)
+    is_alone(stand_ins, whole, whole.paths.names_of(one), whole.paths.names_of(other))
+    same_at_base(stand_ins, ends, thin, whole, one)
+  }
+}
+
+// Whether the two replays begin with the thin survey and the whole one, and the second makes the
+// same changes for as long as it goes on.
+spec fn StandIns.are_paired(
+  self,
+  ends: Ends,
+  log: [Change],
+  thin_first: Survey,
+  thin: Replay,
+  paths: Paths,
+  whole: Replay,
+) -> Bool {
+  @fit(ends)
+    and (every change in log { @can_name(ends.paths, change.action) })
+    and @thin_out(ends.paths, ends.first, thin_first)
+    and thin.is_right(thin_first, log)
+    and paths.extends(thin.paths)
+    and paths.extends(ends.paths)
+    and whole.is_right(ends.first, log)
+    and whole.paths.extends(ends.paths)
+    and whole.changes.is_prefix_of(thin.changes)
+}
+
+proof fn mirror_throughout(
+  stand_ins: StandIns,
+  ends: Ends,
+  log: [Change],
+  thin_first: Survey,
+  thin: Replay,
+  paths: Paths,
+  whole: Replay,
+  count: Int,
+) {
+  require stand_ins.are_paired(ends, log, thin_first, thin, paths, whole),
+    0 <= count <= whole.changes.size
+  decreases count
+  claim ends.number(view_of(thin, paths, count)) and ends.number(view_of(whole, whole.paths, count))
+  claim stand_ins.mirror(ends, view_of(thin, paths, count), view_of(whole, whole.paths, count))
+  claim if has_separate_files(ends.first, log) {
+    stand_ins.are_alone(view_of(whole, whole.paths, count))
+  }
+
+  (thin_now, now) = (view_of(thin, paths, count), view_of(whole, whole.paths, count))
+  stays_sound(thin, thin_first, log, paths, count)
+  stays_sound(whole, ends.first, log, whole.paths, count)
+  if count == 0 {
+    mirror_at_first(stand_ins, ends, thin_first, thin_now, now)
+    if has_separate_files(ends.first, log) {
+      prove every one: Route, other: Route { stand_ins.is_alone(now, one.names, other.names) }
+    }
+  } else {
+    (thin_before, before) =
+      (view_of(thin, paths, count - 1), view_of(whole, whole.paths, count - 1))
+    mirror_throughout(stand_ins, ends, log, thin_first, thin, paths, whole, count - 1)
+    takes_step(thin, thin_first, log, paths, count - 1)
+    takes_step(whole, ends.first, log, whole.paths, count - 1)
+    action = log[whole.changes[count - 1]].action
+    still_mirror(stand_ins, ends, thin_before, before, action, thin_now, now)
+    if has_separate_files(ends.first, log) { still_alone(stand_ins, ends, before, action, now) }
+  }
+}
+
+// An order that explains the thin surveys explains the whole ones.
+pub proof fn explains_all(
+  stand_ins: StandIns,
+  earlier: Paths,
+  first: Survey,
+  log: [Change],
+  last: Survey,
+  thin_first: Survey,
+  thin_last: Survey,
+  thin: Replay,
+  paths: Paths,
+) {
+  require stand_ins.suit(earlier, first, log.map(change => change.action), last)
+  require stand_ins.thin_out(earlier, first, thin_first),
+    stand_ins.thin_out(earlier, last, thin_last)
+  require thin.explains(thin_first, log, thin_last),
+    paths.extends(thin.paths),
+    paths.extends(earlier)
+  claim is_explained_by(thin.changes, paths, first, log, last)
+
+  ends = Ends { paths: earlier, first, last }
+  prove every at, change in log {
+    log.map(each => each.action)[at] == change.action and stand_ins.can_name(earlier, change.action)
+  }
+
+  prove every whole: Replay {
+    if whole.is_right(first, log)
+        and whole.paths.extends(paths)
+        and whole.changes.is_prefix_of(thin.changes) {
+      whole.can_finish(thin.changes, first, log, last)
+    }
+  } by {
+    count = whole.changes.size
+    (thin_now, now) = (view_of(thin, paths, count), view_of(whole, whole.paths, count))
+    mirror_throughout(stand_ins, ends, log, thin_first, thin, paths, whole, count)
+    stays_sound(thin, thin_first, log, paths, count)
+    stays_sound(whole, first, log, whole.paths, count)
+    if count < thin.changes.size {
+      takes_step(thin, thin_first, log, paths, count)
+      is_allowed(stand_ins, ends, thin_now, now, log[thin.changes[count]].action)
+    } else if has_separate_files(first, log) {
+      matches_at_last(stand_ins, ends, thin_last, thin_now, now)
+    }
+  }
+}
+
+pub spec fn StandIns.path_for(self, paths: Paths, path: PathId) -> PathId {
+  names = paths.names_of(path)
+  at = @base_size(names)
+  other = @by_tail.get(names[at..]) else return path
+  paths.path_of(names[..at] + other) else path
+}
+
+// At each point in the log, a path has what its stand-in has, and it only changes if that does too.
+pub proof fn stand_in_is_alike(
+  stand_ins: StandIns,
+  ends: Ends,
+  log: [Change],
+  thin_first: Survey,
+  thin: Replay,
+  paths: Paths,
+  whole: Replay,
+  count: Int,
+  path: PathId,
+) {
+  require stand_ins.are_paired(ends, log, thin_first, thin, paths, whole),
+    0 <= count <= whole.changes.size,
+    paths.is_entry(path)
+
+  spec (names, stand_in) = (paths.names_of(path), stand_ins.path_for(paths, path))
+  spec (own, followed) =
+    (view_of(whole, whole.paths, count).at(names), view_of(thin, paths, count).tree.entry(stand_in))
+  claim own?.kind == followed?.kind
+    or (own is none and stand_in == path and stand_ins.is_left_out(paths, path))
+  claim if count > 0 and view_of(whole, whole.paths, count - 1).at(names) != own {
+    view_of(thin, paths, count - 1).tree.entry(stand_in) != followed
+  }
+
+  at = stand_ins.base_size(names)
+  (base, tail, other) = (names[..at], names[at..], stand_ins.followed(names[at..]))
+  (thin_now, now) = (view_of(thin, paths, count), view_of(whole, whole.paths, count))
+  names_lead_back(paths, path)
+  prove base + tail == names
+  mirror_throughout(stand_ins, ends, log, thin_first, thin, paths, whole, count)
+  same_kind(stand_ins, ends, thin_now, now, base, tail)
+  if count > 0 {
+    (thin_before, before) =
+      (view_of(thin, paths, count - 1), view_of(whole, whole.paths, count - 1))
+    mirror_throughout(stand_ins, ends, log, thin_first, thin, paths, whole, count - 1)
+    same_kind(stand_ins, ends, thin_before, before, base, tail)
+    mirror_holds(stand_ins, ends, thin_before, before, base, tail)
+    mirror_holds(stand_ins, ends, thin_now, now, base, tail)
+    prove every origin: Spot, also: Spot {
+      if stand_ins.came_from(ends, tail, thin_now.at(base + other), before.at(names), origin)
+          and stand_ins.came_from(ends, tail, thin_now.at(base + other), own, also) {
+        before.at(names) == own
+      }
+    } by {
+      are_alike(stand_ins, ends, tail, origin, also)
+      are_alike(stand_ins, ends, tail, also, origin)
+    }
+  }
+}
+
+// If the log leaves a path alone then it does its stand-in too, which begins as the same kind.
+pub proof fn is_left_alone_too(
+  stand_ins: StandIns,
+  earlier: Paths,
+  first: Survey,
+  log: [Change],
+  last: Survey,
+  thin_first: Survey,
+  paths: Paths,
+  path: PathId,
+) {
+  require stand_ins.suit(earlier, first, log.map(change => change.action), last)
+  require stand_ins.thin_out(earlier, first, thin_first), paths.extends(earlier)
+
+  spec stand_in = stand_ins.path_for(paths, path)
+  claim thin_first.get(stand_in)?.kind == first.get(path)?.kind
+  claim every change in log {
+    linux.concerns(paths, change.action, path) or not linux.concerns(paths, change.action, stand_in)
+  }
+
+  ends = Ends { paths: earlier, first, last }
+  names = paths.names_of(path)
+  at = stand_ins.base_size(names)
+  (base, tail) = (names[..at], names[at..])
+  if earlier.is_numbered(path) { keeps_names(earlier, paths, path) }
+  if stand_ins.by_tail.get(tail) is some(other) {
+    spot = Spot { is_in_last: false, base }
+    prove base + tail == names and paths.is_entry(path)
+    names_lead_back(paths, path)
+    are_alike(stand_ins, ends, tail, spot, spot)
+    survey_stays(earlier, paths, first, names)
+    is_kept(stand_ins, ends, first, thin_first, paths, base, other)
+    prove every index, change in log {
+      linux.concerns(paths, change.action, path)
+        or not linux.concerns(paths, change.action, stand_in)
+    } by {
+      prove log.map(each => each.action)[index] == change.action
+        and stand_ins.can_name(earlier, change.action)
+      if stand_in != path {
+        is_within_too(
+          stand_ins,
+          earlier,
+          paths,
+          base,
+          tail,
+          other,
+          path,
+          stand_in,
+          change.action.ends().0,
+        )
+        is_within_too(
+          stand_ins,
+          earlier,
+          paths,
+          base,
+          tail,
+          other,
+          path,
+          stand_in,
+          change.action.ends().1,
+        )
+      }
+    }
+  }
+}
+
+proof fn is_within_too(
+  stand_ins: StandIns,
+  earlier: Paths,
+  paths: Paths,
+  base: [NameId],
+  tail: [NameId],
+  other: [NameId],
+  path: PathId,
+  stand_in: PathId,
+  folder: PathId,
+) {
+  require paths.extends(earlier),
+    earlier.is_numbered(folder),
+    stand_ins.is_base(earlier.names_of(folder))
+  require paths.path_of(base + tail) == some(path), paths.path_of(base + other) == some(stand_in)
+  require stand_ins.is_tail(other), not other.is_empty()
+  claim paths.is_within(path, folder) or not paths.is_within(stand_in, folder)
+
+  keeps_names(earlier, paths, folder)
+  within_by_names(paths, path, folder)
+  within_by_names(paths, stand_in, folder)
+  prove (base + other)[base.size] == other[0]
 }
