@@ -1,5 +1,7 @@
 # Reviews
 
+Bugs 1, 2, 4, 5 and 6 have since been fixed. Bugs 3 and 7 are open.
+
 ## 2027-01-09, at 2f0a852
 
 Three bugs, none of them a wrong verdict.
