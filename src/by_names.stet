@@ -91,15 +91,9 @@ pub proof fn leaves(paths: Paths, before: Tree, action: Action, after: Tree, nam
   names_lead_back(paths, one)
   names_lead_back(paths, other)
   if action is :rename(_, _) | :exchange(_, _) and not does_nothing(before, action) {
-    within_by_names(paths, one, other)
     within_by_names(paths, other, one)
     within_by_names(paths, one, top)
     has_all_above(paths, before, one, top)
-    prove one != top and other != top
-    if paths.path_of(names) is some(path) {
-      within_by_names(paths, path, one)
-      within_by_names(paths, path, other)
-    }
 
     if paths.names_of(other).is_prefix_of(names) {
       carries(paths, before, one, after, other, names)
@@ -129,17 +123,13 @@ proof fn carries(
       if paths.is_moved(each, from, path, to) { paths.path_of(earlier) == some(each) }
     } by {
       moved_by_names(paths, each, from, path, to)
-      prove paths.names_of(each) == earlier
       names_lead_back(paths, each)
     }
   } else if paths.path_of(earlier) is some(path) and before.has(path) {
-    within_by_names(paths, path, from)
     prove every each: PathId {
       if paths.is_moved(path, from, each, to) { paths.path_of(names) == some(each) }
     } by {
       moved_by_names(paths, path, from, each, to)
-      prove paths.names_of(each) == names
-      names_lead_back(paths, each)
     }
   }
 }
@@ -169,8 +159,6 @@ pub proof fn step_leaves(before: View, action: Action, after: View, names: [Name
     } else {
       left(before.paths, before.tree, action, names)
     }
-
-  prove before.leaves_at(action, after, Route { names }.names)
 }
 
 // The replay's tree after this many changes.
@@ -197,8 +185,6 @@ pub proof fn takes_step(replay: Replay, first: Survey, log: [Change], paths: Pat
     and linux.allows(paths, view_of(replay, paths, count).tree, made.action)
     and view_of(replay, paths, count).steps_to(made.action, view_of(replay, paths, count + 1))
 
-  prove replay.stages.size == replay.changes.size
-
   stage = replay.stages[count]
   (before, after) = (view_of(replay, paths, count), view_of(replay, paths, count + 1))
   prove stage.is_right(log, replay.changes[count])
@@ -207,14 +193,12 @@ pub proof fn takes_step(replay: Replay, first: Survey, log: [Change], paths: Pat
   action = log[replay.changes[count]].action
   (one, other) = action.ends()
   ends_are_numbered(stage.paths, stage.before, action, stage.after)
-  keeps_names(stage.paths, paths, one)
   keeps_names(stage.paths, paths, other)
   stays_within(stage.paths, paths, one, other)
   stays_within(stage.paths, paths, other, one)
   prove every route: Route { before.leaves_at(action, after, route.names) } by {
     leaves(stage.paths, stage.before, action, stage.after, route.names)
     tree_stays(stage.paths, paths, stage.before, route.names)
-    tree_stays(stage.paths, paths, stage.after, route.names)
     if source(action, paths.names_of(one), paths.names_of(other), route.names) is some(from) {
       tree_stays(stage.paths, paths, stage.before, from)
     }

@@ -138,7 +138,6 @@ pub fn Paths.names(self, path: PathId) -> Names {
   var names: Names = [], at = path
   while at != top {
     invariant @names_of(path) == @names_of(at) + names.reversed()
-    invariant at == path or @is_numbered(path)
 
     names.push(@nodes[at].name)
     at = @parent(at)
@@ -162,7 +161,6 @@ pub fn Paths.find_names(self, names: [NameId]) -> PathId? {
   for at, name in names {
     invariant @path_of(names[..at]) == some(path)
 
-    proof needs_folder(self, names, at + 1)
     path = try @ids.get(Node { parent: path, name })
   }
 
@@ -307,14 +305,6 @@ pub proof fn moves_one_to_one(
   }
 }
 
-proof fn needs_folder(paths: Paths, names: [NameId], count: Int) {
-  require 0 <= count <= names.size
-  decreases names.size
-  claim if paths.path_of(names[..count]) is none { paths.path_of(names) is none }
-
-  if count < names.size { needs_folder(paths, names[..names.size - 1], count) }
-}
-
 pub proof fn names_lead_back(paths: Paths, path: PathId) {
   require paths.is_numbered(path)
   decreases Int(path)
@@ -339,14 +329,6 @@ pub proof fn keeps_path(earlier: Paths, later: Paths, names: [NameId]) {
   } else {
     if later.path_of(names) is some(found) { not earlier.is_numbered(found) }
   }
-
-  if earlier.path_of(names) is some(path) {
-    keeps_names(earlier, later, path)
-    names_lead_back(later, path)
-  } else if later.path_of(names) is some(path) and earlier.is_numbered(path) {
-    keeps_names(earlier, later, path)
-    names_lead_back(earlier, path)
-  }
 }
 
 pub proof fn within_by_names(paths: Paths, path: PathId, folder: PathId) {
@@ -355,7 +337,6 @@ pub proof fn within_by_names(paths: Paths, path: PathId, folder: PathId) {
   claim paths.is_within(path, folder) == paths.names_of(folder).is_prefix_of(paths.names_of(path))
 
   names_lead_back(paths, path)
-  names_lead_back(paths, folder)
   if path != top { within_by_names(paths, paths.folder_of(path), folder) }
 }
 

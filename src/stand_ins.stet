@@ -109,11 +109,8 @@ fn StandIns.gather(
   claim @has_listed(Ends { paths, first, last }, entries, is_in_last)
     and keeps_all(old entries, entries)
 
-  spec ends = Ends { paths, first, last }
   survey = if is_in_last { last } else { first }
   for path, entry in survey {
-    invariant if @are_in_surveys(ends, old entries) { @are_in_surveys(ends, entries) }
-    invariant keeps_all(old entries, entries)
     invariant every each, _ in survey {
       _rest.has(each) or @is_listed(paths, entries, is_in_last, each)
     }

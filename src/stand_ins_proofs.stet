@@ -1,4 +1,7 @@
 // Why a replay that leaves out the paths with stand-ins speaks for the whole tree.
+//
+// The tree of that replay is the thin one. It mirrors the whole tree at first, each change keeps
+// that so, and so it matches the last survey only if the whole tree does.
 part of stand_ins
 
 spec fn StandIns.is_base(self, names: [NameId]) -> Bool {
@@ -18,11 +21,6 @@ spec fn StandIns.base_size(self, names: [NameId]) -> Int {
 
 spec fn StandIns.followed(self, tail: [NameId]) -> [NameId] {
   if @by_tail.get(tail) is some(other) { other } else { tail }
-}
-
-proof fn cuts_back(stand_ins: StandIns, base: [NameId], tail: [NameId]) {
-  require stand_ins.is_base(base), stand_ins.is_tail(tail)
-  claim stand_ins.base_size(base + tail) == base.size
 }
 
 // The surveys, and the paths that had numbers when their stand-ins were found.
@@ -148,14 +146,6 @@ proof fn mirror_holds(
 ) {
   require stand_ins.mirror(ends, thin, whole), stand_ins.is_base(base), stand_ins.is_tail(tail)
   claim stand_ins.mirror_at(ends, thin, whole, base, tail)
-
-  prove stand_ins.mirror_at(
-    ends,
-    thin,
-    whole,
-    Route { names: base }.names,
-    Route { names: tail }.names,
-  )
 }
 
 spec fn Ends.number(self, view: View) -> Bool {
@@ -183,10 +173,6 @@ proof fn tail_rides(
   } else {
     source(action, one, other, base + tail) is none
   }
-
-  prove (base + tail)[base.size] == tail[0]
-  prove one.is_prefix_of(base + tail) == one.is_prefix_of(base)
-  prove other.is_prefix_of(base + tail) == other.is_prefix_of(base)
 }
 
 proof fn same_at_base(stand_ins: StandIns, ends: Ends, thin: View, whole: View, path: PathId) {
@@ -219,7 +205,6 @@ proof fn same_kind(
     stand_ins.is_tail(tail)
   claim thin.at(base + stand_ins.followed(tail))?.kind == whole.at(base + tail)?.kind
 
-  mirror_holds(stand_ins, ends, thin, whole, base, tail)
   (followed, own) = (thin.at(base + stand_ins.followed(tail)), whole.at(base + tail))
   prove every origin: Spot {
     if stand_ins.came_from(ends, tail, followed, own, origin) { followed?.kind == own?.kind }
@@ -238,7 +223,6 @@ proof fn stays_empty(stand_ins: StandIns, ends: Ends, thin: View, whole: View, f
     linux.is_empty(whole.paths, whole.tree, folder)
   }
 
-  keeps_names(ends.paths, thin.paths, folder)
   keeps_names(ends.paths, whole.paths, folder)
   prove every path: PathId {
     if path != top and whole.paths.folder_of(path) == folder and whole.tree.has(path) {
@@ -250,10 +234,8 @@ proof fn stays_empty(stand_ins: StandIns, ends: Ends, thin: View, whole: View, f
     names_lead_back(whole.paths, path)
     prove names[..at] + names[at..] == names and at >= names.size - 1
     same_kind(stand_ins, ends, thin, whole, names[..at], names[at..])
-    prove thin.at(names[..at] + stand_ins.followed(names[at..])) is not none
     if thin.paths.path_of(names[..at] + stand_ins.followed(names[at..])) is some(below) {
       within_by_names(thin.paths, below, folder)
-      prove below != folder and thin.paths.is_within(below, folder)
       has_all_above(thin.paths, thin.tree, below, folder)
     }
   }
@@ -276,7 +258,6 @@ proof fn is_allowed(stand_ins: StandIns, ends: Ends, thin: View, whole: View, ac
   stays_within(ends.paths, thin.paths, one, other)
   stays_within(ends.paths, thin.paths, other, one)
   stays_within(ends.paths, whole.paths, one, other)
-  stays_within(ends.paths, whole.paths, other, one)
 }
 
 proof fn still_mirror(
@@ -315,6 +296,7 @@ proof fn still_mirror(
     step_leaves(thin, action, thin_after, base + stand_ins.followed(tail))
     step_leaves(whole, action, whole_after, base + tail)
     if does_nothing(thin.tree, action) {
+      // Both trees are as they were.
       mirror_holds(stand_ins, ends, thin, whole, base, tail)
     } else if tail.is_empty() {
       prove base + tail == base and stand_ins.followed(tail) == tail
@@ -334,7 +316,6 @@ proof fn still_mirror(
           == thin.at(from + stand_ins.followed(tail))
       } else {
         prove whole_after.at(base + tail) is none
-        prove thin_after.at(base + stand_ins.followed(tail)) is none
       }
     }
   }
@@ -438,13 +419,6 @@ proof fn is_found(
     stand_ins.is_tail(tail),
     not tail.is_empty()
   claim ends.under(spot, tail) is none or has_place(entries, tail, spot.is_in_last, spot.base)
-
-  cuts_back(stand_ins, spot.base, tail)
-  if ends.paths.path_of(spot.base + tail) is some(path) and ends.under(spot, tail) is not none {
-    prove stand_ins.is_listed(ends.paths, entries, spot.is_in_last, path)
-    prove (spot.base + tail)[..spot.base.size] == spot.base
-      and (spot.base + tail)[spot.base.size..] == tail
-  }
 }
 
 proof fn same_looks(
@@ -494,8 +468,6 @@ proof fn is_kept(
   require stand_ins.is_base(base), stand_ins.is_tail(tail), not stand_ins.by_tail.has(tail)
   claim in_survey(paths, thin, base + tail) == in_survey(ends.paths, survey, base + tail)
 
-  cuts_back(stand_ins, base, tail)
-  prove (base + tail)[base.size..] == tail
   survey_stays(ends.paths, paths, thin, base + tail)
 }
 
@@ -564,13 +536,6 @@ proof fn moves_apart(
     not stand_ins.is_base(from)
       and (names == also or source(action, one, other, also) != some(from))
   }
-
-  at = stand_ins.base_size(names)
-  prove names[..at] + names[at..] == names and at < names.size
-  tail_rides(stand_ins, action, one, other, names[..at], names[at..])
-  if base_source(action, one, other, names[..at]) is some(base) {
-    prove (base + names[at..])[base.size] == names[at]
-  }
 }
 
 proof fn still_alone(stand_ins: StandIns, ends: Ends, whole: View, action: Action, after: View) {
@@ -588,6 +553,7 @@ proof fn still_alone(stand_ins: StandIns, ends: Ends, whole: View, action: Actio
     step_leaves(whole, action, after, route.names)
     step_leaves(whole, action, after, also.names)
     if does_nothing(whole.tree, action) {
+      // The tree is as it was.
       is_alone(stand_ins, whole, route.names, also.names)
     } else if not stand_ins.is_base(route.names) {
       moves_apart(stand_ins, action, one, other, route.names, also.names)
@@ -740,6 +706,8 @@ proof fn mirror_throughout(
     (thin_before, before) =
       (view_of(thin, paths, count - 1), view_of(whole, whole.paths, count - 1))
     mirror_throughout(stand_ins, ends, log, thin_first, thin, paths, whole, count - 1)
+
+    // Both replays make the same change.
     takes_step(thin, thin_first, log, paths, count - 1)
     takes_step(whole, ends.first, log, whole.paths, count - 1)
     action = log[whole.changes[count - 1]].action
@@ -769,9 +737,6 @@ pub proof fn explains_all(
   claim is_explained_by(thin.changes, paths, first, log, last)
 
   ends = Ends { paths: earlier, first, last }
-  prove every at, change in log {
-    log.map(each => each.action)[at] == change.action and stand_ins.can_name(earlier, change.action)
-  }
 
   prove every whole: Replay {
     if whole.is_right(first, log)
@@ -783,8 +748,6 @@ pub proof fn explains_all(
     count = whole.changes.size
     (thin_now, now) = (view_of(thin, paths, count), view_of(whole, whole.paths, count))
     mirror_throughout(stand_ins, ends, log, thin_first, thin, paths, whole, count)
-    stays_sound(thin, thin_first, log, paths, count)
-    stays_sound(whole, first, log, whole.paths, count)
     if count < thin.changes.size {
       takes_step(thin, thin_first, log, paths, count)
       is_allowed(stand_ins, ends, thin_now, now, log[thin.changes[count]].action)
@@ -876,7 +839,6 @@ pub proof fn is_left_alone_too(
   names = paths.names_of(path)
   at = stand_ins.base_size(names)
   (base, tail) = (names[..at], names[at..])
-  if earlier.is_numbered(path) { keeps_names(earlier, paths, path) }
   if stand_ins.by_tail.get(tail) is some(other) {
     spot = Spot { is_in_last: false, base }
     prove base + tail == names and paths.is_entry(path)
@@ -888,8 +850,6 @@ pub proof fn is_left_alone_too(
       linux.concerns(paths, change.action, path)
         or not linux.concerns(paths, change.action, stand_in)
     } by {
-      prove log.map(each => each.action)[index] == change.action
-        and stand_ins.can_name(earlier, change.action)
       if stand_in != path {
         is_within_too(
           stand_ins,
@@ -939,5 +899,4 @@ proof fn is_within_too(
   keeps_names(earlier, paths, folder)
   within_by_names(paths, path, folder)
   within_by_names(paths, stand_in, folder)
-  prove (base + other)[base.size] == other[0]
 }

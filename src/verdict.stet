@@ -102,12 +102,6 @@ pub fn findings(
 
   var found = List<Finding>()
   for index in 0..paths.count() {
-    invariant every finding: Finding {
-      found.has(finding)
-        == (Int(finding.path) < index
-          and breaks_promise(paths, histories, report, files_only, finding))
-    }
-
     path = PathId(index)
     stand_in = Int(histories.stand_ins.of(paths, path))
     fault = fault_of(during_walk[stand_in], report.times_reported(path)) else continue
