@@ -165,7 +165,7 @@ So of such paths that both surveys have in the same places, with the same kinds 
 *stands in* for the rest. A folder of 51,000 paths that's renamed 12,500 times is then judged in
 under a second and 100 MB.
 
-Each rename still costs about 100 bytes for each path below it whose names the log all uses, such as
+Each rename still costs about 50 bytes for each path below it whose names the log all uses, such as
 the files that it created there. `timeline`, and `check` without `--in-order`, follow every path.
 
 ## What's proved, and what isn't

@@ -53,8 +53,8 @@ pub fn StandIns.new(paths: Paths, first: Survey, actions: [Action], last: Survey
   var entries = Map<Names, List<(Place, Entry)>>()
   found.gather(paths, first, last, false, edit entries)
   found.gather(paths, first, last, true, edit entries)
-  spec ends = Ends { paths, first, last }
-  prove found.has_listed(ends, entries, false) and found.has_listed(ends, entries, true)
+  spec surveys = Surveys { paths, first, last }
+  prove found.has_listed(surveys, entries, false) and found.has_listed(surveys, entries, true)
 
   var by_looks = Map<List<Look>, Names>()
   for tail, own in entries {
@@ -64,13 +64,13 @@ pub fn StandIns.new(paths: Paths, first: Survey, actions: [Action], last: Survey
 
     invariant every each, other in found.by_tail {
       entries.has(each)
-        and found.are_alike(ends, each, other)
+        and found.are_alike(surveys, each, other)
         and any _, value in by_looks { value == other }
     }
 
     all = looks(own)
     other = by_looks.get_or_insert(all, tail)
-    proof same_looks(found, ends, entries, tail, other, all)
+    proof same_looks(found, surveys, entries, tail, other, all)
     found.by_tail[tail] = other
   }
 
@@ -102,11 +102,11 @@ fn StandIns.gather(
   is_in_last: Bool,
   edit entries: Map<Names, List<(Place, Entry)>>,
 ) {
-  claim if @are_in_surveys(Ends { paths, first, last }, old entries) {
-    @are_in_surveys(Ends { paths, first, last }, entries)
+  claim if @are_in_surveys(Surveys { paths, first, last }, old entries) {
+    @are_in_surveys(Surveys { paths, first, last }, entries)
   }
 
-  claim @has_listed(Ends { paths, first, last }, entries, is_in_last)
+  claim @has_listed(Surveys { paths, first, last }, entries, is_in_last)
     and keeps_all(old entries, entries)
 
   survey = if is_in_last { last } else { first }

@@ -24,12 +24,12 @@ spec fn StandIns.followed(self, tail: [NameId]) -> [NameId] {
 }
 
 // The surveys, and the paths that had numbers when their stand-ins were found.
-spec data Ends { paths: Paths, first: Survey, last: Survey }
+spec data Surveys { paths: Paths, first: Survey, last: Survey }
 
 // Where a survey may have a tail.
 spec data Spot { is_in_last: Bool, base: List<NameId> }
 
-spec fn Ends.under(self, spot: Spot, tail: [NameId]) -> Entry? {
+spec fn Surveys.under(self, spot: Spot, tail: [NameId]) -> Entry? {
   in_survey(@paths, if spot.is_in_last { @last } else { @first }, spot.base + tail)
 }
 
@@ -38,7 +38,13 @@ spec fn look_alike(one: Entry?, other: Entry?) -> Bool {
   one?.kind == other?.kind and (one?.inode.number() is none) == (other?.inode.number() is none)
 }
 
-spec fn Ends.are_alike_at(self, tail: [NameId], other: [NameId], spot: Spot, also: Spot) -> Bool {
+spec fn Surveys.are_alike_at(
+  self,
+  tail: [NameId],
+  other: [NameId],
+  spot: Spot,
+  also: Spot,
+) -> Bool {
   opaque
   look_alike(@under(spot, tail), @under(spot, other))
     and (@under(spot, tail)?.inode == @under(also, tail)?.inode)
@@ -46,10 +52,10 @@ spec fn Ends.are_alike_at(self, tail: [NameId], other: [NameId], spot: Spot, als
 }
 
 // Whether the surveys say the same of two tails.
-spec fn StandIns.are_alike(self, ends: Ends, tail: [NameId], other: [NameId]) -> Bool {
+spec fn StandIns.are_alike(self, surveys: Surveys, tail: [NameId], other: [NameId]) -> Bool {
   opaque
   every spot: Spot, also: Spot {
-    if @is_base(spot.base) and @is_base(also.base) { ends.are_alike_at(tail, other, spot, also) }
+    if @is_base(spot.base) and @is_base(also.base) { surveys.are_alike_at(tail, other, spot, also) }
   }
 }
 
@@ -61,16 +67,16 @@ spec fn StandIns.can_name(self, paths: Paths, action: Action) -> Bool {
     and @is_base(paths.names_of(other))
 }
 
-spec fn StandIns.fit(self, ends: Ends) -> Bool {
-  by_names.is_numbered(ends.paths, ends.first)
-    and by_names.is_numbered(ends.paths, ends.last)
+spec fn StandIns.fit(self, surveys: Surveys) -> Bool {
+  by_names.is_numbered(surveys.paths, surveys.first)
+    and by_names.is_numbered(surveys.paths, surveys.last)
     and every tail, other in @by_tail {
       not tail.is_empty()
         and not other.is_empty()
         and @is_tail(tail)
         and @is_tail(other)
         and not @by_tail.has(other)
-        and @are_alike(ends, tail, other)
+        and @are_alike(surveys, tail, other)
     }
 }
 
@@ -82,7 +88,7 @@ spec fn StandIns.is_left_out(self, paths: Paths, path: PathId) -> Bool {
 // Whether what's at a tail and what's at its stand-in have come from one base of the first survey.
 spec fn StandIns.came_together(
   self,
-  ends: Ends,
+  surveys: Surveys,
   tail: [NameId],
   followed: Entry?,
   own: Entry?,
@@ -90,12 +96,12 @@ spec fn StandIns.came_together(
   opaque
   if tail.is_empty() { return followed == own }
   (followed is none and own is none)
-    or any origin: Spot { @came_from(ends, tail, followed, own, origin) }
+    or any origin: Spot { @came_from(surveys, tail, followed, own, origin) }
 }
 
 spec fn StandIns.came_from(
   self,
-  ends: Ends,
+  surveys: Surveys,
   tail: [NameId],
   followed: Entry?,
   own: Entry?,
@@ -103,52 +109,52 @@ spec fn StandIns.came_from(
 ) -> Bool {
   not origin.is_in_last
     and @is_base(origin.base)
-    and followed == ends.under(origin, @followed(tail))
-    and own == ends.under(origin, tail)
+    and followed == surveys.under(origin, @followed(tail))
+    and own == surveys.under(origin, tail)
 }
 
-proof fn are_alike(stand_ins: StandIns, ends: Ends, tail: [NameId], spot: Spot, also: Spot) {
-  require stand_ins.fit(ends), stand_ins.is_base(spot.base), stand_ins.is_base(also.base)
-  claim ends.are_alike_at(tail, stand_ins.followed(tail), spot, also)
+proof fn are_alike(stand_ins: StandIns, surveys: Surveys, tail: [NameId], spot: Spot, also: Spot) {
+  require stand_ins.fit(surveys), stand_ins.is_base(spot.base), stand_ins.is_base(also.base)
+  claim surveys.are_alike_at(tail, stand_ins.followed(tail), spot, also)
 
-  if stand_ins.by_tail.get(tail) is some(other) { prove stand_ins.are_alike(ends, tail, other) }
+  if stand_ins.by_tail.get(tail) is some(other) { prove stand_ins.are_alike(surveys, tail, other) }
 }
 
 spec fn StandIns.mirror_at(
   self,
-  ends: Ends,
+  surveys: Surveys,
   thin: View,
   whole: View,
   base: [NameId],
   tail: [NameId],
 ) -> Bool {
   opaque
-  @came_together(ends, tail, thin.at(base + @followed(tail)), whole.at(base + tail))
+  @came_together(surveys, tail, thin.at(base + @followed(tail)), whole.at(base + tail))
 }
 
 // Whether the whole tree is just what the thin one stands for.
-spec fn StandIns.mirror(self, ends: Ends, thin: View, whole: View) -> Bool {
+spec fn StandIns.mirror(self, surveys: Surveys, thin: View, whole: View) -> Bool {
   opaque
   every base: Route, tail: Route {
     if @is_base(base.names) and @is_tail(tail.names) {
-      @mirror_at(ends, thin, whole, base.names, tail.names)
+      @mirror_at(surveys, thin, whole, base.names, tail.names)
     }
   }
 }
 
 proof fn mirror_holds(
   stand_ins: StandIns,
-  ends: Ends,
+  surveys: Surveys,
   thin: View,
   whole: View,
   base: [NameId],
   tail: [NameId],
 ) {
-  require stand_ins.mirror(ends, thin, whole), stand_ins.is_base(base), stand_ins.is_tail(tail)
-  claim stand_ins.mirror_at(ends, thin, whole, base, tail)
+  require stand_ins.mirror(surveys, thin, whole), stand_ins.is_base(base), stand_ins.is_tail(tail)
+  claim stand_ins.mirror_at(surveys, thin, whole, base, tail)
 }
 
-spec fn Ends.number(self, view: View) -> Bool {
+spec fn Surveys.number(self, view: View) -> Bool {
   view.paths.extends(@paths) and linux.is_sound(view.paths, view.tree)
 }
 
@@ -175,55 +181,67 @@ proof fn tail_rides(
   }
 }
 
-proof fn same_at_base(stand_ins: StandIns, ends: Ends, thin: View, whole: View, path: PathId) {
-  require stand_ins.fit(ends),
-    stand_ins.mirror(ends, thin, whole),
-    ends.number(thin),
-    ends.number(whole)
-  require ends.paths.is_numbered(path), stand_ins.is_base(ends.paths.names_of(path))
+proof fn same_at_base(
+  stand_ins: StandIns,
+  surveys: Surveys,
+  thin: View,
+  whole: View,
+  path: PathId,
+) {
+  require stand_ins.fit(surveys),
+    stand_ins.mirror(surveys, thin, whole),
+    surveys.number(thin),
+    surveys.number(whole)
+  require surveys.paths.is_numbered(path), stand_ins.is_base(surveys.paths.names_of(path))
   claim thin.tree.entry(path)?.kind == whole.tree.entry(path)?.kind
   claim path == top or thin.tree.entry(path) == whole.tree.entry(path)
 
-  keeps_names(ends.paths, thin.paths, path)
-  keeps_names(ends.paths, whole.paths, path)
+  keeps_names(surveys.paths, thin.paths, path)
+  keeps_names(surveys.paths, whole.paths, path)
   names_lead_back(thin.paths, path)
   names_lead_back(whole.paths, path)
-  mirror_holds(stand_ins, ends, thin, whole, ends.paths.names_of(path), [])
+  mirror_holds(stand_ins, surveys, thin, whole, surveys.paths.names_of(path), [])
 }
 
 proof fn same_kind(
   stand_ins: StandIns,
-  ends: Ends,
+  surveys: Surveys,
   thin: View,
   whole: View,
   base: [NameId],
   tail: [NameId],
 ) {
-  require stand_ins.fit(ends),
-    stand_ins.mirror(ends, thin, whole),
+  require stand_ins.fit(surveys),
+    stand_ins.mirror(surveys, thin, whole),
     stand_ins.is_base(base),
     stand_ins.is_tail(tail)
   claim thin.at(base + stand_ins.followed(tail))?.kind == whole.at(base + tail)?.kind
 
   (followed, own) = (thin.at(base + stand_ins.followed(tail)), whole.at(base + tail))
   prove every origin: Spot {
-    if stand_ins.came_from(ends, tail, followed, own, origin) { followed?.kind == own?.kind }
+    if stand_ins.came_from(surveys, tail, followed, own, origin) { followed?.kind == own?.kind }
   } by {
-    are_alike(stand_ins, ends, tail, origin, origin)
+    are_alike(stand_ins, surveys, tail, origin, origin)
   }
 }
 
-proof fn stays_empty(stand_ins: StandIns, ends: Ends, thin: View, whole: View, folder: PathId) {
-  require stand_ins.fit(ends),
-    stand_ins.mirror(ends, thin, whole),
-    ends.number(thin),
-    ends.number(whole)
-  require ends.paths.is_numbered(folder), stand_ins.is_base(ends.paths.names_of(folder))
+proof fn stays_empty(
+  stand_ins: StandIns,
+  surveys: Surveys,
+  thin: View,
+  whole: View,
+  folder: PathId,
+) {
+  require stand_ins.fit(surveys),
+    stand_ins.mirror(surveys, thin, whole),
+    surveys.number(thin),
+    surveys.number(whole)
+  require surveys.paths.is_numbered(folder), stand_ins.is_base(surveys.paths.names_of(folder))
   claim if linux.is_empty(thin.paths, thin.tree, folder) {
     linux.is_empty(whole.paths, whole.tree, folder)
   }
 
-  keeps_names(ends.paths, whole.paths, folder)
+  keeps_names(surveys.paths, whole.paths, folder)
   prove every path: PathId {
     if path != top and whole.paths.folder_of(path) == folder and whole.tree.has(path) {
       not linux.is_empty(thin.paths, thin.tree, folder)
@@ -233,7 +251,7 @@ proof fn stays_empty(stand_ins: StandIns, ends: Ends, thin: View, whole: View, f
     at = stand_ins.base_size(names)
     names_lead_back(whole.paths, path)
     prove names[..at] + names[at..] == names and at >= names.size - 1
-    same_kind(stand_ins, ends, thin, whole, names[..at], names[at..])
+    same_kind(stand_ins, surveys, thin, whole, names[..at], names[at..])
     if thin.paths.path_of(names[..at] + stand_ins.followed(names[at..])) is some(below) {
       within_by_names(thin.paths, below, folder)
       has_all_above(thin.paths, thin.tree, below, folder)
@@ -242,54 +260,60 @@ proof fn stays_empty(stand_ins: StandIns, ends: Ends, thin: View, whole: View, f
 }
 
 // What Linux allows in the thin tree, it allows in the whole one.
-proof fn is_allowed(stand_ins: StandIns, ends: Ends, thin: View, whole: View, action: Action) {
-  require stand_ins.fit(ends),
-    stand_ins.mirror(ends, thin, whole),
-    ends.number(thin),
-    ends.number(whole)
-  require stand_ins.can_name(ends.paths, action), linux.allows(thin.paths, thin.tree, action)
+proof fn is_allowed(
+  stand_ins: StandIns,
+  surveys: Surveys,
+  thin: View,
+  whole: View,
+  action: Action,
+) {
+  require stand_ins.fit(surveys),
+    stand_ins.mirror(surveys, thin, whole),
+    surveys.number(thin),
+    surveys.number(whole)
+  require stand_ins.can_name(surveys.paths, action), linux.allows(thin.paths, thin.tree, action)
   claim linux.allows(whole.paths, whole.tree, action)
 
   (one, other) = action.ends()
-  same_at_base(stand_ins, ends, thin, whole, one)
-  same_at_base(stand_ins, ends, thin, whole, other)
-  same_at_base(stand_ins, ends, thin, whole, ends.paths.folder_of(other))
-  stays_empty(stand_ins, ends, thin, whole, other)
-  stays_within(ends.paths, thin.paths, one, other)
-  stays_within(ends.paths, thin.paths, other, one)
-  stays_within(ends.paths, whole.paths, one, other)
+  same_at_base(stand_ins, surveys, thin, whole, one)
+  same_at_base(stand_ins, surveys, thin, whole, other)
+  same_at_base(stand_ins, surveys, thin, whole, surveys.paths.folder_of(other))
+  stays_empty(stand_ins, surveys, thin, whole, other)
+  stays_within(surveys.paths, thin.paths, one, other)
+  stays_within(surveys.paths, thin.paths, other, one)
+  stays_within(surveys.paths, whole.paths, one, other)
 }
 
 proof fn still_mirror(
   stand_ins: StandIns,
-  ends: Ends,
+  surveys: Surveys,
   thin: View,
   whole: View,
   action: Action,
   thin_after: View,
   whole_after: View,
 ) {
-  require stand_ins.fit(ends),
-    stand_ins.mirror(ends, thin, whole),
-    ends.number(thin),
-    ends.number(whole)
-  require stand_ins.can_name(ends.paths, action),
+  require stand_ins.fit(surveys),
+    stand_ins.mirror(surveys, thin, whole),
+    surveys.number(thin),
+    surveys.number(whole)
+  require stand_ins.can_name(surveys.paths, action),
     thin.steps_to(action, thin_after),
     whole.steps_to(action, whole_after)
-  claim stand_ins.mirror(ends, thin_after, whole_after)
+  claim stand_ins.mirror(surveys, thin_after, whole_after)
 
   (one_end, other_end) = action.ends()
-  (one, other) = (ends.paths.names_of(one_end), ends.paths.names_of(other_end))
-  keeps_names(ends.paths, thin.paths, one_end)
-  keeps_names(ends.paths, thin.paths, other_end)
-  keeps_names(ends.paths, whole.paths, one_end)
-  keeps_names(ends.paths, whole.paths, other_end)
-  same_at_base(stand_ins, ends, thin, whole, one_end)
-  same_at_base(stand_ins, ends, thin, whole, other_end)
+  (one, other) = (surveys.paths.names_of(one_end), surveys.paths.names_of(other_end))
+  keeps_names(surveys.paths, thin.paths, one_end)
+  keeps_names(surveys.paths, thin.paths, other_end)
+  keeps_names(surveys.paths, whole.paths, one_end)
+  keeps_names(surveys.paths, whole.paths, other_end)
+  same_at_base(stand_ins, surveys, thin, whole, one_end)
+  same_at_base(stand_ins, surveys, thin, whole, other_end)
   prove does_nothing(thin.tree, action) == does_nothing(whole.tree, action)
   prove every route: Route, rest: Route {
     if stand_ins.is_base(route.names) and stand_ins.is_tail(rest.names) {
-      stand_ins.mirror_at(ends, thin_after, whole_after, route.names, rest.names)
+      stand_ins.mirror_at(surveys, thin_after, whole_after, route.names, rest.names)
     }
   } by {
     (base, tail) = (route.names, rest.names)
@@ -297,12 +321,12 @@ proof fn still_mirror(
     step_leaves(whole, action, whole_after, base + tail)
     if does_nothing(thin.tree, action) {
       // Both trees are as they were.
-      mirror_holds(stand_ins, ends, thin, whole, base, tail)
+      mirror_holds(stand_ins, surveys, thin, whole, base, tail)
     } else if tail.is_empty() {
       prove base + tail == base and stand_ins.followed(tail) == tail
       if source(action, one, other, base) is some(from) {
         prove stand_ins.is_base(from) and from + tail == from
-        mirror_holds(stand_ins, ends, thin, whole, from, tail)
+        mirror_holds(stand_ins, surveys, thin, whole, from, tail)
       }
 
       prove thin_after.at(base) == whole_after.at(base)
@@ -310,7 +334,7 @@ proof fn still_mirror(
       tail_rides(stand_ins, action, one, other, base, tail)
       tail_rides(stand_ins, action, one, other, base, stand_ins.followed(tail))
       if base_source(action, one, other, base) is some(from) {
-        mirror_holds(stand_ins, ends, thin, whole, from, tail)
+        mirror_holds(stand_ins, surveys, thin, whole, from, tail)
         prove whole_after.at(base + tail) == whole.at(from + tail)
         prove thin_after.at(base + stand_ins.followed(tail))
           == thin.at(from + stand_ins.followed(tail))
@@ -328,7 +352,7 @@ pub spec fn StandIns.suit(
   actions: [Action],
   last: Survey,
 ) -> Bool {
-  @fit(Ends { paths, first, last }) and every action in actions { @can_name(paths, action) }
+  @fit(Surveys { paths, first, last }) and every action in actions { @can_name(paths, action) }
 }
 
 pub spec fn StandIns.thin_out(self, paths: Paths, survey: Survey, thin: Survey) -> Bool {
@@ -341,12 +365,12 @@ spec fn Place.spot(self) -> Spot { Spot { is_in_last: @is_in_last, base: @base }
 
 spec fn StandIns.are_in_surveys(
   self,
-  ends: Ends,
+  surveys: Surveys,
   entries: Map<Names, List<(Place, Entry)>>,
 ) -> Bool {
   every tail, own in entries {
     not tail.is_empty() and @is_tail(tail) and every (place, entry) in own {
-      @is_base(place.base) and ends.under(place.spot(), tail) == some(entry)
+      @is_base(place.base) and surveys.under(place.spot(), tail) == some(entry)
     }
   }
 }
@@ -377,12 +401,12 @@ spec fn StandIns.is_listed(
 
 spec fn StandIns.has_listed(
   self,
-  ends: Ends,
+  surveys: Surveys,
   entries: Map<Names, List<(Place, Entry)>>,
   is_in_last: Bool,
 ) -> Bool {
-  every path, _ in (if is_in_last { ends.last } else { ends.first }) {
-    @is_listed(ends.paths, entries, is_in_last, path)
+  every path, _ in (if is_in_last { surveys.last } else { surveys.first }) {
+    @is_listed(surveys.paths, entries, is_in_last, path)
   }
 }
 
@@ -409,91 +433,91 @@ spec fn are_looks(entries: [(Place, Entry)], looks: [Look]) -> Bool {
 
 proof fn is_found(
   stand_ins: StandIns,
-  ends: Ends,
+  surveys: Surveys,
   entries: Map<Names, List<(Place, Entry)>>,
   tail: [NameId],
   spot: Spot,
 ) {
-  require stand_ins.has_listed(ends, entries, spot.is_in_last),
+  require stand_ins.has_listed(surveys, entries, spot.is_in_last),
     stand_ins.is_base(spot.base),
     stand_ins.is_tail(tail),
     not tail.is_empty()
-  claim ends.under(spot, tail) is none or has_place(entries, tail, spot.is_in_last, spot.base)
+  claim surveys.under(spot, tail) is none or has_place(entries, tail, spot.is_in_last, spot.base)
 }
 
 proof fn same_looks(
   stand_ins: StandIns,
-  ends: Ends,
+  surveys: Surveys,
   entries: Map<Names, List<(Place, Entry)>>,
   tail: [NameId],
   other: [NameId],
   looks: [Look],
 ) {
-  require stand_ins.are_in_surveys(ends, entries),
-    stand_ins.has_listed(ends, entries, false),
-    stand_ins.has_listed(ends, entries, true)
+  require stand_ins.are_in_surveys(surveys, entries),
+    stand_ins.has_listed(surveys, entries, false),
+    stand_ins.has_listed(surveys, entries, true)
   require entries.get(tail) is some(own) and are_looks(own, looks)
   require entries.get(other) is some(its) and are_looks(its, looks)
-  claim stand_ins.are_alike(ends, tail, other)
+  claim stand_ins.are_alike(surveys, tail, other)
 
   (own, its) = (entries.get(tail) else [], entries.get(other) else [])
   prove every at in 0..looks.size {
-    ends.under(looks[at].place.spot(), tail) == some(own[at].1)
-      and ends.under(looks[at].place.spot(), other) == some(its[at].1)
+    surveys.under(looks[at].place.spot(), tail) == some(own[at].1)
+      and surveys.under(looks[at].place.spot(), other) == some(its[at].1)
   }
 
   prove every spot: Spot {
     if stand_ins.is_base(spot.base) {
-      (ends.under(spot, tail) is none and ends.under(spot, other) is none)
+      (surveys.under(spot, tail) is none and surveys.under(spot, other) is none)
         or any at in 0..looks.size { looks[at].place.spot() == spot }
     }
   } by {
-    is_found(stand_ins, ends, entries, tail, spot)
-    is_found(stand_ins, ends, entries, other, spot)
+    is_found(stand_ins, surveys, entries, tail, spot)
+    is_found(stand_ins, surveys, entries, other, spot)
   }
 }
 
 proof fn is_kept(
   stand_ins: StandIns,
-  ends: Ends,
+  surveys: Surveys,
   survey: Survey,
   thin: Survey,
   paths: Paths,
   base: [NameId],
   tail: [NameId],
 ) {
-  require stand_ins.thin_out(ends.paths, survey, thin),
-    by_names.is_numbered(ends.paths, survey),
-    paths.extends(ends.paths)
+  require stand_ins.thin_out(surveys.paths, survey, thin),
+    by_names.is_numbered(surveys.paths, survey),
+    paths.extends(surveys.paths)
   require stand_ins.is_base(base), stand_ins.is_tail(tail), not stand_ins.by_tail.has(tail)
-  claim in_survey(paths, thin, base + tail) == in_survey(ends.paths, survey, base + tail)
+  claim in_survey(paths, thin, base + tail) == in_survey(surveys.paths, survey, base + tail)
 
-  survey_stays(ends.paths, paths, thin, base + tail)
+  survey_stays(surveys.paths, paths, thin, base + tail)
 }
 
 proof fn mirror_at_first(
   stand_ins: StandIns,
-  ends: Ends,
+  surveys: Surveys,
   thin_first: Survey,
   thin: View,
   whole: View,
 ) {
-  require stand_ins.fit(ends),
-    stand_ins.thin_out(ends.paths, ends.first, thin_first),
-    ends.number(thin),
-    ends.number(whole)
-  require thin.tree.holds(thin_first), whole.tree.holds(ends.first)
-  claim stand_ins.mirror(ends, thin, whole)
+  require stand_ins.fit(surveys),
+    stand_ins.thin_out(surveys.paths, surveys.first, thin_first),
+    surveys.number(thin),
+    surveys.number(whole)
+  require thin.tree.holds(thin_first), whole.tree.holds(surveys.first)
+  claim stand_ins.mirror(surveys, thin, whole)
 
   prove every route: Route, rest: Route {
     if stand_ins.is_base(route.names) and stand_ins.is_tail(rest.names) {
-      stand_ins.mirror_at(ends, thin, whole, route.names, rest.names)
+      stand_ins.mirror_at(surveys, thin, whole, route.names, rest.names)
     }
   } by {
     (base, tail, other) = (route.names, rest.names, stand_ins.followed(rest.names))
-    is_kept(stand_ins, ends, ends.first, thin_first, thin.paths, base, other)
-    survey_stays(ends.paths, whole.paths, ends.first, base + tail)
-    prove stand_ins.came_from(ends, tail, thin.at(base + other), whole.at(base + tail), Spot {
+    is_kept(stand_ins, surveys, surveys.first, thin_first, thin.paths, base, other)
+    survey_stays(surveys.paths, whole.paths, surveys.first, base + tail)
+    prove stand_ins.came_from(surveys, tail, thin.at(base + other), whole.at(base + tail), Spot {
       is_in_last: false,
       base,
     })
@@ -538,16 +562,24 @@ proof fn moves_apart(
   }
 }
 
-proof fn still_alone(stand_ins: StandIns, ends: Ends, whole: View, action: Action, after: View) {
-  require stand_ins.are_alone(whole), ends.number(whole), stand_ins.can_name(ends.paths, action)
+proof fn still_alone(
+  stand_ins: StandIns,
+  surveys: Surveys,
+  whole: View,
+  action: Action,
+  after: View,
+) {
+  require stand_ins.are_alone(whole),
+    surveys.number(whole),
+    stand_ins.can_name(surveys.paths, action)
   require linux.allows(whole.paths, whole.tree, action), whole.steps_to(action, after)
   require if action is :create(entry, _) { entry.inode is :created(_) }
   claim stand_ins.are_alone(after)
 
   (one_end, other_end) = action.ends()
   (one, other) = (whole.paths.names_of(one_end), whole.paths.names_of(other_end))
-  keeps_names(ends.paths, whole.paths, one_end)
-  keeps_names(ends.paths, whole.paths, other_end)
+  keeps_names(surveys.paths, whole.paths, one_end)
+  keeps_names(surveys.paths, whole.paths, other_end)
   within_by_names(whole.paths, other_end, one_end)
   prove every route: Route, also: Route { stand_ins.is_alone(after, route.names, also.names) } by {
     step_leaves(whole, action, after, route.names)
@@ -574,18 +606,18 @@ spec fn agrees(held: Entry?, found: Entry?) -> Bool {
 
 proof fn agrees_at_last(
   stand_ins: StandIns,
-  ends: Ends,
+  surveys: Surveys,
   thin_last: Survey,
   thin: View,
   whole: View,
   path: PathId,
 ) {
-  require stand_ins.fit(ends),
-    stand_ins.thin_out(ends.paths, ends.last, thin_last),
-    ends.number(thin),
-    ends.number(whole)
-  require stand_ins.mirror(ends, thin, whole), thin.tree.matches(thin_last), path != top
-  claim agrees(whole.tree.entry(path), ends.last.get(path))
+  require stand_ins.fit(surveys),
+    stand_ins.thin_out(surveys.paths, surveys.last, thin_last),
+    surveys.number(thin),
+    surveys.number(whole)
+  require stand_ins.mirror(surveys, thin, whole), thin.tree.matches(thin_last), path != top
+  claim agrees(whole.tree.entry(path), surveys.last.get(path))
 
   if whole.paths.is_numbered(path) {
     names = whole.paths.names_of(path)
@@ -594,62 +626,62 @@ proof fn agrees_at_last(
     spot = Spot { is_in_last: true, base }
     names_lead_back(whole.paths, path)
     prove base + tail == names
-    survey_stays(ends.paths, whole.paths, ends.last, names)
-    is_kept(stand_ins, ends, ends.last, thin_last, thin.paths, base, other)
+    survey_stays(surveys.paths, whole.paths, surveys.last, names)
+    is_kept(stand_ins, surveys, surveys.last, thin_last, thin.paths, base, other)
     (followed, own) = (thin.at(base + other), whole.at(names))
-    prove own == whole.tree.entry(path) and ends.under(spot, tail) == ends.last.get(path)
-    prove agrees(followed, ends.under(spot, other))
-    mirror_holds(stand_ins, ends, thin, whole, base, tail)
-    are_alike(stand_ins, ends, tail, spot, spot)
+    prove own == whole.tree.entry(path) and surveys.under(spot, tail) == surveys.last.get(path)
+    prove agrees(followed, surveys.under(spot, other))
+    mirror_holds(stand_ins, surveys, thin, whole, base, tail)
+    are_alike(stand_ins, surveys, tail, spot, spot)
     prove every origin: Spot {
-      if stand_ins.came_from(ends, tail, followed, own, origin) {
-        agrees(own, ends.under(spot, tail))
+      if stand_ins.came_from(surveys, tail, followed, own, origin) {
+        agrees(own, surveys.under(spot, tail))
       }
     } by {
-      are_alike(stand_ins, ends, tail, origin, spot)
+      are_alike(stand_ins, surveys, tail, origin, spot)
     }
   }
 }
 
 proof fn matches_at_last(
   stand_ins: StandIns,
-  ends: Ends,
+  surveys: Surveys,
   thin_last: Survey,
   thin: View,
   whole: View,
 ) {
-  require stand_ins.fit(ends),
-    stand_ins.thin_out(ends.paths, ends.last, thin_last),
-    ends.number(thin),
-    ends.number(whole)
-  require stand_ins.mirror(ends, thin, whole),
+  require stand_ins.fit(surveys),
+    stand_ins.thin_out(surveys.paths, surveys.last, thin_last),
+    surveys.number(thin),
+    surveys.number(whole)
+  require stand_ins.mirror(surveys, thin, whole),
     thin.tree.matches(thin_last),
     stand_ins.are_alone(whole)
-  claim whole.tree.matches(ends.last)
+  claim whole.tree.matches(surveys.last)
 
   prove every path: PathId {
-    if path != top { agrees(whole.tree.entry(path), ends.last.get(path)) }
+    if path != top { agrees(whole.tree.entry(path), surveys.last.get(path)) }
   } by {
-    agrees_at_last(stand_ins, ends, thin_last, thin, whole, path)
+    agrees_at_last(stand_ins, surveys, thin_last, thin, whole, path)
   }
 
   prove every one: PathId, other: PathId {
-    if ends.last.has(one)
-        and ends.last.has(other)
+    if surveys.last.has(one)
+        and surveys.last.has(other)
         and one != top
         and other != top
         and one != other
         and whole.tree.entry(one) is some(entry)
         and entry.inode is not :known(_)
         and whole.tree.entry(other) == some(entry) {
-      thin.tree.entry(one) == some(entry) and thin_last.get(one) == ends.last.get(one)
+      thin.tree.entry(one) == some(entry) and thin_last.get(one) == surveys.last.get(one)
     }
   } by {
-    keeps_names(ends.paths, whole.paths, one)
+    keeps_names(surveys.paths, whole.paths, one)
     names_lead_back(whole.paths, one)
     names_lead_back(whole.paths, other)
     is_alone(stand_ins, whole, whole.paths.names_of(one), whole.paths.names_of(other))
-    same_at_base(stand_ins, ends, thin, whole, one)
+    same_at_base(stand_ins, surveys, thin, whole, one)
   }
 }
 
@@ -657,27 +689,27 @@ proof fn matches_at_last(
 // same changes for as long as it goes on.
 spec fn StandIns.are_paired(
   self,
-  ends: Ends,
+  surveys: Surveys,
   log: [Change],
   thin_first: Survey,
   thin: Replay,
   paths: Paths,
   whole: Replay,
 ) -> Bool {
-  @fit(ends)
-    and (every change in log { @can_name(ends.paths, change.action) })
-    and @thin_out(ends.paths, ends.first, thin_first)
+  @fit(surveys)
+    and (every change in log { @can_name(surveys.paths, change.action) })
+    and @thin_out(surveys.paths, surveys.first, thin_first)
     and thin.is_right(thin_first, log)
     and paths.extends(thin.paths)
-    and paths.extends(ends.paths)
-    and whole.is_right(ends.first, log)
-    and whole.paths.extends(ends.paths)
+    and paths.extends(surveys.paths)
+    and whole.is_right(surveys.first, log)
+    and whole.paths.extends(surveys.paths)
     and whole.changes.is_prefix_of(thin.changes)
 }
 
 proof fn mirror_throughout(
   stand_ins: StandIns,
-  ends: Ends,
+  surveys: Surveys,
   log: [Change],
   thin_first: Survey,
   thin: Replay,
@@ -685,34 +717,37 @@ proof fn mirror_throughout(
   whole: Replay,
   count: Int,
 ) {
-  require stand_ins.are_paired(ends, log, thin_first, thin, paths, whole),
+  require stand_ins.are_paired(surveys, log, thin_first, thin, paths, whole),
     0 <= count <= whole.changes.size
   decreases count
-  claim ends.number(view_of(thin, paths, count)) and ends.number(view_of(whole, whole.paths, count))
-  claim stand_ins.mirror(ends, view_of(thin, paths, count), view_of(whole, whole.paths, count))
-  claim if has_separate_files(ends.first, log) {
+  claim surveys.number(view_of(thin, paths, count))
+    and surveys.number(view_of(whole, whole.paths, count))
+  claim stand_ins.mirror(surveys, view_of(thin, paths, count), view_of(whole, whole.paths, count))
+  claim if has_separate_files(surveys.first, log) {
     stand_ins.are_alone(view_of(whole, whole.paths, count))
   }
 
   (thin_now, now) = (view_of(thin, paths, count), view_of(whole, whole.paths, count))
   stays_sound(thin, thin_first, log, paths, count)
-  stays_sound(whole, ends.first, log, whole.paths, count)
+  stays_sound(whole, surveys.first, log, whole.paths, count)
   if count == 0 {
-    mirror_at_first(stand_ins, ends, thin_first, thin_now, now)
-    if has_separate_files(ends.first, log) {
+    mirror_at_first(stand_ins, surveys, thin_first, thin_now, now)
+    if has_separate_files(surveys.first, log) {
       prove every one: Route, other: Route { stand_ins.is_alone(now, one.names, other.names) }
     }
   } else {
     (thin_before, before) =
       (view_of(thin, paths, count - 1), view_of(whole, whole.paths, count - 1))
-    mirror_throughout(stand_ins, ends, log, thin_first, thin, paths, whole, count - 1)
+    mirror_throughout(stand_ins, surveys, log, thin_first, thin, paths, whole, count - 1)
 
     // Both replays make the same change.
     takes_step(thin, thin_first, log, paths, count - 1)
-    takes_step(whole, ends.first, log, whole.paths, count - 1)
+    takes_step(whole, surveys.first, log, whole.paths, count - 1)
     action = log[whole.changes[count - 1]].action
-    still_mirror(stand_ins, ends, thin_before, before, action, thin_now, now)
-    if has_separate_files(ends.first, log) { still_alone(stand_ins, ends, before, action, now) }
+    still_mirror(stand_ins, surveys, thin_before, before, action, thin_now, now)
+    if has_separate_files(surveys.first, log) {
+      still_alone(stand_ins, surveys, before, action, now)
+    }
   }
 }
 
@@ -736,7 +771,7 @@ pub proof fn explains_all(
     paths.extends(earlier)
   claim is_explained_by(thin.changes, paths, first, log, last)
 
-  ends = Ends { paths: earlier, first, last }
+  surveys = Surveys { paths: earlier, first, last }
 
   prove every whole: Replay {
     if whole.is_right(first, log)
@@ -747,12 +782,12 @@ pub proof fn explains_all(
   } by {
     count = whole.changes.size
     (thin_now, now) = (view_of(thin, paths, count), view_of(whole, whole.paths, count))
-    mirror_throughout(stand_ins, ends, log, thin_first, thin, paths, whole, count)
+    mirror_throughout(stand_ins, surveys, log, thin_first, thin, paths, whole, count)
     if count < thin.changes.size {
       takes_step(thin, thin_first, log, paths, count)
-      is_allowed(stand_ins, ends, thin_now, now, log[thin.changes[count]].action)
+      is_allowed(stand_ins, surveys, thin_now, now, log[thin.changes[count]].action)
     } else if has_separate_files(first, log) {
-      matches_at_last(stand_ins, ends, thin_last, thin_now, now)
+      matches_at_last(stand_ins, surveys, thin_last, thin_now, now)
     }
   }
 }
@@ -767,7 +802,7 @@ pub spec fn StandIns.path_for(self, paths: Paths, path: PathId) -> PathId {
 // At each point in the log, a path has what its stand-in has, and it only changes if that does too.
 pub proof fn stand_in_is_alike(
   stand_ins: StandIns,
-  ends: Ends,
+  surveys: Surveys,
   log: [Change],
   thin_first: Survey,
   thin: Replay,
@@ -776,7 +811,7 @@ pub proof fn stand_in_is_alike(
   count: Int,
   path: PathId,
 ) {
-  require stand_ins.are_paired(ends, log, thin_first, thin, paths, whole),
+  require stand_ins.are_paired(surveys, log, thin_first, thin, paths, whole),
     0 <= count <= whole.changes.size,
     paths.is_entry(path)
 
@@ -794,23 +829,23 @@ pub proof fn stand_in_is_alike(
   (thin_now, now) = (view_of(thin, paths, count), view_of(whole, whole.paths, count))
   names_lead_back(paths, path)
   prove base + tail == names
-  mirror_throughout(stand_ins, ends, log, thin_first, thin, paths, whole, count)
-  same_kind(stand_ins, ends, thin_now, now, base, tail)
+  mirror_throughout(stand_ins, surveys, log, thin_first, thin, paths, whole, count)
+  same_kind(stand_ins, surveys, thin_now, now, base, tail)
   if count > 0 {
     (thin_before, before) =
       (view_of(thin, paths, count - 1), view_of(whole, whole.paths, count - 1))
-    mirror_throughout(stand_ins, ends, log, thin_first, thin, paths, whole, count - 1)
-    same_kind(stand_ins, ends, thin_before, before, base, tail)
-    mirror_holds(stand_ins, ends, thin_before, before, base, tail)
-    mirror_holds(stand_ins, ends, thin_now, now, base, tail)
+    mirror_throughout(stand_ins, surveys, log, thin_first, thin, paths, whole, count - 1)
+    same_kind(stand_ins, surveys, thin_before, before, base, tail)
+    mirror_holds(stand_ins, surveys, thin_before, before, base, tail)
+    mirror_holds(stand_ins, surveys, thin_now, now, base, tail)
     prove every origin: Spot, also: Spot {
-      if stand_ins.came_from(ends, tail, thin_now.at(base + other), before.at(names), origin)
-          and stand_ins.came_from(ends, tail, thin_now.at(base + other), own, also) {
+      if stand_ins.came_from(surveys, tail, thin_now.at(base + other), before.at(names), origin)
+          and stand_ins.came_from(surveys, tail, thin_now.at(base + other), own, also) {
         before.at(names) == own
       }
     } by {
-      are_alike(stand_ins, ends, tail, origin, also)
-      are_alike(stand_ins, ends, tail, also, origin)
+      are_alike(stand_ins, surveys, tail, origin, also)
+      are_alike(stand_ins, surveys, tail, also, origin)
     }
   }
 }
@@ -835,7 +870,7 @@ pub proof fn is_left_alone_too(
     linux.concerns(paths, change.action, path) or not linux.concerns(paths, change.action, stand_in)
   }
 
-  ends = Ends { paths: earlier, first, last }
+  surveys = Surveys { paths: earlier, first, last }
   names = paths.names_of(path)
   at = stand_ins.base_size(names)
   (base, tail) = (names[..at], names[at..])
@@ -843,9 +878,9 @@ pub proof fn is_left_alone_too(
     spot = Spot { is_in_last: false, base }
     prove base + tail == names and paths.is_entry(path)
     names_lead_back(paths, path)
-    are_alike(stand_ins, ends, tail, spot, spot)
+    are_alike(stand_ins, surveys, tail, spot, spot)
     survey_stays(earlier, paths, first, names)
-    is_kept(stand_ins, ends, first, thin_first, paths, base, other)
+    is_kept(stand_ins, surveys, first, thin_first, paths, base, other)
     prove every index, change in log {
       linux.concerns(paths, change.action, path)
         or not linux.concerns(paths, change.action, stand_in)
