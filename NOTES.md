@@ -27,10 +27,10 @@
 7. A trial itself changes only OUT, and what the plan names inside TREE, whatever symbolic links the
    tree has or gains. The other commands change no file and run no program, and a survey follows no
    link out of the tree.
-8. Races that share no path don't multiply each other's cost, with hard links too. A thousand of them
-   get their verdict within ten seconds, at the default effort, unless one is too large by itself or
-   together they'd outgrow the search's memory. It gives up before it exhausts the machine's.
-   README.md gives those limits, and says what ties races together.
+8. Races that share no path don't multiply each other's cost, with hard links too. A thousand of
+   them get their verdict within ten seconds, at the default effort, unless one is too large by
+   itself or together they'd outgrow the search's memory. It gives up before it exhausts the
+   machine's. README.md gives those limits, and says what ties races together.
 9. A trial's records are true: each logged change really happened between its times, and the walker
    ran wholly between `begin` and `end`.
 10. `--files-only` never adds a finding, and takes away only omissions.

@@ -127,10 +127,9 @@ what holds in all of them.
 
 Races that share no path are worked out one after another, so their costs only add up. A thousand
 small ones take well under a second, even if they move hard links, or are in one folder that's
-created before them and deleted after them. But
-there can be too many orders to try, if some twenty races are tied together and are undecided at
-once. A race is undecided while its orders leave different trees that may each still match FINAL.
-Races are tied together by:
+created before them and deleted after them. But there can be too many orders to try, if some twenty
+races are tied together and are undecided at once. A race is undecided while its orders leave
+different trees that may each still match FINAL. Races are tied together by:
 
 - shared names, as when their winners are later renamed to one name, or are hard links to one file
   whose inode only FINAL gives;
@@ -143,8 +142,8 @@ Many overlapping changes can also be too many without any race, if they reuse th
 overlap such changes to their folder.
 
 The search has two limits, and stops at either with no verdict. Each race, or set of races that are
-tied together, may take a few seconds. And all of them together may keep one or two gigabytes. At the
-default effort, that's about enough for:
+tied together, may take a few seconds. And all of them together may keep one or two gigabytes. At
+the default effort, that's about enough for:
 
 | | One race of | Or 1,000 races of | Or this many small ones |
 |-|-|-|-|
@@ -159,11 +158,11 @@ A million files and a million changes take about 6 s and 1 GB.
 
 ## Renamed folders
 
-A rename of a folder costs time and memory for each path below it. But a trial, or `check
---in-order`, avoids most of that. No change can name a path that has a name which the log never uses.
-So of such paths that both surveys have in the same places, with the same kinds and alike inodes, one
-*stands in* for the rest. A folder of 51,000 paths that's renamed 12,500 times is then judged in
-under a second and 100 MB.
+A rename of a folder costs time and memory for each path below it. But a trial, or
+`check --in-order`, avoids most of that. No change can name a path that has a name which the log
+never uses. So of such paths that both surveys have in the same places, with the same kinds and
+alike inodes, one *stands in* for the rest. A folder of 51,000 paths that's renamed 12,500 times is
+then judged in under a second and 100 MB.
 
 Each rename still costs about 50 bytes for each path below it whose names the log all uses, such as
 the files that it created there. `timeline`, and `check` without `--in-order`, follow every path.
