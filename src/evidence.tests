@@ -1,4 +1,5 @@
 import random
+import ./cases
 import ./effort { Effort }
 import ./model
 import ./reader
@@ -204,7 +205,7 @@ test "the evidence satisfies a reader who tries it on every history" (
   set_time_limit(120s)
   var rng = random.new(seed)
   for _ in 0..5 {
-    case = model.random_case(edit rng)
+    case = cases.random_case(edit rng)
     tally = case.tally(is_in_order)
     pasts = tally.pasts.filter(reader.has_twins_in_order)
     if pasts.is_empty() { continue }
@@ -216,7 +217,7 @@ test "the evidence satisfies a reader who tries it on every history" (
       expect (times.min(), times.max()) == (some(window.earliest.time), some(window.latest.time))
     }
 
-    for name in Set.of(model.names + tally.possible.map((key, _) => key.0)) {
+    for name in Set.of(cases.names + tally.possible.map((key, _) => key.0)) {
       end = max(rng.below(model.instants), rng.below(model.instants))
       begin = max(end - rng.below(3), 0)
       marks = Set.of(List.filled_by(end - begin + 1, offset => tally.mark(name, begin + offset)))

@@ -2,6 +2,7 @@
 import exec { Script, ScriptStep }
 import random
 import server/scenarios { CommandResult, main_host, remove_file, run_command, write_file }
+import ./cases
 import ./digest { Fingerprint }
 import ./model
 import ./tree { Tree }
@@ -308,12 +309,12 @@ test "the findings are the model's, and those that differ from the start cite th
 ) with scenarios {
   set_time_limit(120s)
   var rng = random.new(seed)
-  case = model.random_case(edit rng)
+  case = cases.random_case(edit rng)
   tally = case.tally(is_in_order)
   begin = rng.below(model.instants)
   end = begin + rng.below(model.instants - begin)
   var reported = "begin {case.origin + begin}\n", expected = List<Text>(), notes = List<Text>()
-  for name in Set.of(model.names + tally.possible.map((key, _) => key.0)).keys().sorted() {
+  for name in Set.of(cases.names + tally.possible.map((key, _) => key.0)).keys().sorted() {
     count = rng.below(3)
     reported += "{case.origin + end} {name}\n".repeat(count)
     marks = List.filled_by(end - begin + 1, offset => tally.mark(name, begin + offset))
@@ -590,11 +591,11 @@ test "--files-only drops the omissions of what the model may not have as a file,
 ) with scenarios {
   set_time_limit(120s)
   var rng = random.new(seed)
-  case = if is_race { model.random_mixed_race(edit rng) } else { model.random_case(edit rng) }
+  case = if is_race { cases.random_mixed_race(edit rng) } else { cases.random_case(edit rng) }
   tally = case.tally(is_in_order)
   begin = rng.below(model.instants)
   end = min(begin + rng.below(2), model.instants - 1)
-  seen = model.names.map(name => "{case.origin + end} {name}\n".repeat(max(rng.below(5) - 2, 0)))
+  seen = cases.names.map(name => "{case.origin + end} {name}\n".repeat(max(rng.below(5) - 2, 0)))
   reported = "begin {case.origin + begin}\n{seen.join("")}end {case.origin + end}"
   with_tree(() => {
     (first, last) = (model.survey_text(case.first), model.survey_text(case.last))

@@ -1,4 +1,5 @@
 import random
+import ./cases
 import ./model { Flaw, Line, World }
 
 fn refusal_of(listed: Str, plan: Str, rounds: Positive) -> BadInput? {
@@ -77,11 +78,11 @@ fn expect_model_agrees(first: World, plan: [Line], rounds: Positive) {
 
 test "a plan is refused just where a model that plays every round refuses it" (seed: u64) {
   var rng = random.new(seed)
-  case = model.random_case(edit rng, bystanders: 20 * rng.below(2))
+  case = cases.random_case(edit rng, bystanders: 20 * rng.below(2))
   plan =
     case.log.map(line => Line { ..line, kind: if line.kind == :folder { :folder } else { :file } })
   expect_model_agrees(case.first, plan, 1 + rng.below(3))
 
-  (first, round) = model.random_round(edit rng)
+  (first, round) = cases.random_round(edit rng)
   expect_model_agrees(first, round, 1 + rng.below(12))
 }

@@ -1,4 +1,5 @@
 import random
+import ./cases
 import ./model
 import ./survey
 import ./timeline { Period }
@@ -288,10 +289,10 @@ test "every path's timeline is the model's" (seed: u64, is_in_order: Bool) {
   set_time_limit(120s)
   var rng = random.new(seed)
   for _ in 0..20 {
-    case = model.random_case(edit rng)
+    case = cases.random_case(edit rng)
     tally = case.tally(is_in_order)
     (first, last) = (model.survey_text(case.first), model.survey_text(case.last))
-    names = Set.of(model.names + tally.possible.map((key, _) => key.0)).keys()
+    names = Set.of(cases.names + tally.possible.map((key, _) => key.0)).keys()
     if tally.pasts.is_empty() {
       expect drawn(first, case.log_text(), last, [], is_in_order) fails :impossible(_, _)
         | Unexplained.times_clash(_, _)
@@ -333,9 +334,9 @@ test "the paths that are certainly files are the model's" (
   var rng = random.new(seed)
   for _ in 0..4 {
     for case in [
-      model.random_case(edit rng),
-      model.random_life(edit rng),
-      model.random_mixed_race(edit rng),
+      cases.random_case(edit rng),
+      cases.random_life(edit rng),
+      cases.random_mixed_race(edit rng),
     ] {
       tally = case.tally(is_in_order)
       if tally.pasts.is_empty() { continue }
@@ -361,7 +362,7 @@ test "when one thing spoils a log, the reason for no verdict names that and noth
   set_time_limit(120s)
   var rng = random.new(seed)
   for _ in 0..20 {
-    case = model.random_case(edit rng)
+    case = cases.random_case(edit rng)
     if case.tally(false).pasts.is_empty() { continue }
     (first, last) = (model.survey_text(case.first), model.survey_text(case.last))
     time = case.origin + rng.below(model.instants)
@@ -405,8 +406,8 @@ test "a log is impossible just if no order makes it, and any other reason is tru
   set_time_limit(120s)
   var rng = random.new(seed)
   for round in 0..20 {
-    var case = if round < 4 { model.random_case(edit rng) } else { model.random_sequel(edit rng) }
-    case.spoil_last(edit rng)
+    var case = if round < 4 { cases.random_case(edit rng) } else { cases.random_sequel(edit rng) }
+    cases.spoil_last(edit case, edit rng)
     var paths = Paths.new()
     first = survey.parse(edit paths, model.survey_text(case.first))
     log = changes.parse(edit paths, case.log_text())
@@ -443,7 +444,7 @@ fn drawn_copies(case: model.Case, count: Size, cleanup: Str?, around: Str) -> Li
   if not around.contains("create") { first += "folder - w\n" }
   if not around.contains("delete") { last += "folder - w\n" }
   for n in 0..count {
-    own = case.with_prefix("w/{n}")
+    own = cases.with_prefix(case, "w/{n}")
     log += own.log_text()
     if around.contains("create") {
       for path, thing in own.first { log += "-1 0 create {thing.kind.name} {path}\n" }
@@ -458,7 +459,7 @@ fn drawn_copies(case: model.Case, count: Size, cleanup: Str?, around: Str) -> Li
     }
   }
 
-  names = model.names.map(name => "w/0{name}") + ["w"]
+  names = cases.names.map(name => "w/0{name}") + ["w"]
   drawn(first, log, last, names, effort: count * 500_000) catch why {
     if why is Unexplained.too_many_orders(_) { fail why }
     ["no verdict"]
@@ -470,7 +471,7 @@ test "logs that share no path get the timelines that each gets alone, for the su
 ) {
   set_time_limit(120s)
   var rng = random.new(seed)
-  case = model.random_race(edit rng)
+  case = cases.random_race(edit rng)
   surroundings: List<(Text?, Text)> = [
     (none, ""),
     ("8 9", ""),
@@ -489,7 +490,7 @@ test "so do logs whose races move hard links, whatever becomes of the other name
   set_time_limit(120s)
   var rng = random.new(seed)
   for around in ["", "-3 -2 create folder w", "-5 -4 create folder v\n-3 -2 rename v w"] {
-    case = model.random_linked_race(edit rng)
+    case = cases.random_linked_race(edit rng)
     expect drawn_copies(case, 20, none, around) == drawn_copies(case, 1, none, around)
   }
 }
@@ -497,7 +498,7 @@ test "so do logs whose races move hard links, whatever becomes of the other name
 test "the timelines of a race to one name are the model's" (seed: u64) {
   set_time_limit(120s)
   var rng = random.new(seed)
-  case = model.random_crowd(edit rng, 2 + rng.below(3))
+  case = cases.random_crowd(edit rng, 2 + rng.below(3))
   tally = case.tally(false)
   (first, last) = (model.survey_text(case.first), model.survey_text(case.last))
   names = Set.of(case.first.keys() + ["a"]).keys()
@@ -554,12 +555,12 @@ test "the timelines are the model's among other races, in folders that come and 
   small_tangle: Size = if is_taken_apart { 0 } else { plan.default_small_tangle }
   var rng = random.new(seed)
   for _ in 0..10 {
-    case = model.random_life(edit rng)
+    case = cases.random_life(edit rng)
     tally = case.tally(false)
     first = model.survey_text(case.first) + "file 1 p\nfile 2 q\nfile 3 r\nfile 4 s"
     log = case.log_text() + "-1 -1 rename p y\n-1 -1 rename q y\n3 4 rename r z\n3 4 rename s z"
     last = model.survey_text(case.last) + "file - y\nfile - z"
-    names = Set.of(model.names + tally.possible.map((key, _) => key.0)).keys()
+    names = Set.of(cases.names + tally.possible.map((key, _) => key.0)).keys()
     if tally.pasts.is_empty() {
       expect drawn(first, log, last, [], small_tangle: small_tangle) fails :impossible(_, _)
         | Unexplained.times_clash(_, _)

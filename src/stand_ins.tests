@@ -1,4 +1,5 @@
 import random
+import ./cases
 import ./effort { Effort }
 import ./evidence { Witness }
 import ./model
@@ -62,8 +63,8 @@ test "stand-ins make no difference to what's printed" (seed: u64, files_only: Bo
   set_time_limit(120s)
   var rng = random.new(seed)
   for _ in 0..5 {
-    var case = model.Case { ..model.random_case(edit rng, bystanders: 30), origin: 0 }
-    if rng.below(4) == 0 { case.spoil_last(edit rng) }
+    var case = model.Case { ..cases.random_case(edit rng, bystanders: 30), origin: 0 }
+    if rng.below(4) == 0 { cases.spoil_last(edit case, edit rng) }
     begin = rng.below(model.instants)
     end = begin + rng.below(2)
     seen = (case.first.keys() + case.last.keys() + ["c/x", "b/y/z"])
