@@ -1,41 +1,30 @@
 import random
 import ./cases
-import ./effort { Effort }
+import ./inputs { Inputs, copies, usual }
 import ./model
 import ./reader
 import ./search { Settings }
-import ./survey
 import ./wording
 
-data Checked {
-  paths: Paths,
-  log: List<Change>,
-  histories: Histories,
-  is_in_order: Bool,
-  cache: Cache,
-}
+data Checked { given: Inputs, histories: Histories, is_in_order: Bool, cache: Cache }
 
-fn Checked.new(first: Str, log_text: Str, last: Str, is_in_order: Bool = false) -> Checked {
-  var paths = Paths.new()
-  first_survey = survey.parse(edit paths, first)
-  log = changes.parse(edit paths, log_text)
-  last_survey = survey.parse(edit paths, last)
-  settings = Settings { is_in_order, effort: Effort(2_000_000) }
-  histories = search.explain(edit paths, first_survey, log, last_survey, settings)
-  Checked { paths, log, histories, is_in_order, cache: Cache.new() }
+fn Checked.new(take given: Inputs, is_in_order: Bool = false) -> Checked {
+  histories = given.explain(Settings { ..usual, is_in_order })
+  Checked { given, histories, is_in_order, cache: Cache.new() }
 }
 
 fn Checked.shown(edit self, name: Str, walk: Period) -> List<Text> {
-  path = @paths.parse(name)
-  is_there = @histories.timeline(@histories.stand_ins.of(@paths, path)).during(walk) == :certain
-  facts = Witness.new(@log, @histories, @is_in_order)
-    .facts(edit @paths, edit @cache, path, is_there, walk)
-  facts.map(fact => wording.fact_line(edit @paths, @log, fact).trim())
+  edit paths = @given.paths
+  path = paths.parse(name)
+  is_there = @histories.timeline(@histories.stand_ins.of(paths, path)).during(walk) == :certain
+  facts = Witness.new(@given.log, @histories, @is_in_order)
+    .facts(edit paths, edit @cache, path, is_there, walk)
+  facts.map(fact => wording.fact_line(edit paths, @given.log, fact).trim())
 }
 
-// The evidence about a path, for a walk from 50 to 60. The inputs have semicolons between lines.
+// The evidence about a path, for a walk from 50 to 60.
 fn shown(first: Str, log: Str, last: Str, name: Str) -> List<Text> {
-  var checked = Checked(first.replace(";", "\n"), log.replace(";", "\n"), last.replace(";", "\n"))
+  var checked = Checked(Inputs(first, log, last))
   checked.shown(name, Period { begin: 50, end: 60 })
 }
 
@@ -188,7 +177,7 @@ test "a file that was saved through a draft isn't traced through every other fil
   log = List
     .filled_by(5, n => "{2 * n} {2 * n + 1} create file t; {2 * n + 1} {2 * n + 2} rename t f{n}")
     .join(";")
-  lines = shown("", log, List.filled_by(5, n => "file - f{n}").join(";"), "f2")
+  lines = shown("", log, copies(5, "file - fN"), "f2")
   expect lines.any(line => line.ends_with("(4 5 create file t) creates t"))
   expect lines.filter(line => line.contains("f0") or line.contains("f4")) == []
 }
@@ -209,8 +198,7 @@ test "the evidence satisfies a reader who tries it on every history" (
     tally = case.tally(is_in_order)
     pasts = tally.pasts.filter(reader.has_twins_in_order)
     if pasts.is_empty() { continue }
-    (first, last) = (model.survey_text(case.first), model.survey_text(case.last))
-    var checked = Checked(first, case.log_text(), last, is_in_order)
+    var checked = Checked(Inputs.of(case), is_in_order)
     for change, window in checked.histories.windows(case.log.size) {
       made = pasts.flat_map(past => past.made).filter(((_, line)) => line.number == change + 1)
       times = made.map(((time, _)) => case.origin + time)
@@ -242,28 +230,25 @@ const rounds: List<(Text, Text, Text)> = [
 // and they begin `pace` apart.
 fn middle_round_size(
   round: (Text, Text, Text),
-  count: Int,
+  count: Size,
   pace: Int,
   width: Int,
   is_in_order: Bool = false,
 ) -> Size {
   (calls, leaves, name) = round
-  var log = "", last = "", time = 0
-  for n in 0..count {
-    last += leaves.replace("N", "{n}").replace(";", "\n") + "\n"
-    for call in calls.replace("N", "{n}").split(';') {
-      log += "{time} {time + width} {call}\n"
-      time += pace
-    }
+  var log = "", time = 0
+  for call in copies(count, calls).replace(";", "\n").lines() {
+    log += "{time} {time + width} {call}\n"
+    time += pace
   }
 
-  var checked = Checked("", log, last, is_in_order)
+  var checked = Checked(Inputs("", log, copies(count, leaves)), is_in_order)
   checked.shown(name.replace("N", "{count / 2}"), Period { begin: time + 9, end: time + 9 }).size
 }
 
 test "the evidence is the same however often it has been asked for" {
   log = "1 2 create file t\n3 4 rename t a\n5 6 create link t\n7 8 rename t b"
-  var checked = Checked("", log, "file - a\nlink - b")
+  var checked = Checked(Inputs("", log, "file - a; link - b"))
   for name in ["a", "b"] {
     expected = shown("", log, "file - a; link - b", name)
     for _ in 0..50 {

@@ -4,6 +4,7 @@ import random
 import server/scenarios { CommandResult, main_host, remove_file, run_command, write_file }
 import ./cases
 import ./digest { Fingerprint }
+import ./inputs { copies }
 import ./model
 import ./tree { Tree }
 
@@ -625,11 +626,7 @@ test "--files-only drops the omissions of what the model may not have as a file,
   })
 }
 
-// Returns the lines for each of thirty races, with its number in place of N, and ten times that,
-// for a time, in place of T.
-fn races(lines: Str) -> Text {
-  List.filled_by(30, n => lines.replace("N", "{n}").replace("T", n.zero_pad(2)) + "\n").join("")
-}
+fn races(lines: Str) -> Text { copies(30, lines) }
 
 test "races on separate names get a verdict, though the final tree doesn't say who won"
     with scenarios {
@@ -710,7 +707,7 @@ fn files_in(folder: Str, inodes: [u64]) -> Text {
 const swaps = "1 2 exchange a b\n1 2 exchange b c"
 
 fn seen_in_b(count: Size) -> Text {
-  "begin 5\n5 a\n5 b\n5 c\n" + List.filled_by(count, n => "5 b/{n}\n").join("") + "end 6"
+  "begin 5\n5 a\n5 b\n5 c\n" + copies(count, "5 b/N") + "end 6"
 }
 
 // One order of the swaps leaves a's files in b, and the other in c. The final tree has them in c.

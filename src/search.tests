@@ -1,5 +1,6 @@
 import random
 import ./cases
+import ./inputs { Inputs, copies, usual }
 import ./model
 import ./survey
 import ./timeline { Period }
@@ -9,23 +10,17 @@ import ./tree { Obstacle }
 // a dot. With `shows_files`, one that's certainly a file is an F.
 fn drawn(
   first: Str,
-  log_text: Str,
+  log: Str,
   last: Str,
   names: [Text],
-  is_in_order: Bool = false,
+  settings: Settings = usual,
   origin: Int = 0,
-  effort: Int = 2_000_000,
-  small_tangle: Size = plan.default_small_tangle,
   shows_files: Bool = false,
 ) -> List<Text> {
-  var paths = Paths.new()
-  first_survey = survey.parse(edit paths, first)
-  log = changes.parse(edit paths, log_text)
-  last_survey = survey.parse(edit paths, last)
-  settings = Settings { is_in_order, effort: Effort(effort), small_tangle }
-  histories = explain(edit paths, first_survey, log, last_survey, settings)
+  var given = Inputs(first, log, last)
+  histories = given.explain(settings)
   names.map(name => {
-    path = paths.parse(name)
+    path = given.paths.parse(name)
     timeline = histories.timeline(path)
     List
       .filled_by(
@@ -39,6 +34,14 @@ fn drawn(
       )
       .join("")
   })
+}
+
+fn with_effort(units: Int) -> Settings { Settings { ..usual, effort: Effort(units) } }
+
+// A test's tangles are all small, so the search only takes them apart if it's told to.
+fn settings_for(is_in_order: Bool, is_taken_apart: Bool) -> Settings {
+  small_tangle: Size = if is_taken_apart { 0 } else { usual.small_tangle }
+  Settings { ..usual, is_in_order, small_tangle }
 }
 
 test "a rename carries descendants along" {
@@ -72,8 +75,10 @@ test "a change narrows a folder's times, or waits for its rename, from any depth
 test "a path that only another order would make is possible" {
   log = "1 2 rename a b\n1 2 rename b a\n1 2 create file a/x"
   expect drawn("folder 1 a", log, "folder 1 a\nfile 2 a/x", ["b/x"]) == [".??..."]
-  expect drawn("folder 1 a", log, "folder 1 a\nfile 2 a/x", ["b/x"], is_in_order: true)
-    == ["......"]
+  expect drawn("folder 1 a", log, "folder 1 a\nfile 2 a/x", ["b/x"], Settings {
+    ..usual,
+    is_in_order: true,
+  }) == ["......"]
 }
 
 test "the last survey can settle the order" {
@@ -101,10 +106,7 @@ test "orders that leave the same files in other places are told apart, in a larg
   ) == ["#??###"]
 }
 
-// Returns a line for each number from 0 to 199, with that number in place of N.
-fn many(line: Str) -> Text {
-  List.filled_by(200, n => line.replace("N", "{n}") + "\n").join("")
-}
+fn many(lines: Str) -> Text { copies(200, lines) }
 
 test "changes that aren't related may all overlap" {
   expect drawn("", many("1 3 create file N"), many("file - N"), ["7"]) == [".???##"]
@@ -285,24 +287,40 @@ test "an order that only splits a file is nearer than one that leaves a path wro
   ) fails Unexplained.splits_file(_, _)
 }
 
+// As `drawn` does with `shows_files`.
+fn drawn_by_model(tally: model.Tally, name: Str) -> Text {
+  List
+    .filled_by(model.instants, time => {
+      mark = tally.mark(name, time)
+      if mark == "#" and tally.has_file(name, time) { "F" } else { mark }
+    })
+    .join("")
+}
+
+// Expects the model's timelines and files, or no history if it has none. `others` is a START, a log
+// and a FINAL on other paths, which only the program is given.
+fn expect_model_agrees(case: model.Case, settings: Settings, others: [Str] = ["", "", ""]) {
+  first = model.survey_text(case.first) + others[0]
+  log = case.log_text() + others[1]
+  last = model.survey_text(case.last) + others[2]
+  tally = case.tally(settings.is_in_order)
+  if tally.pasts.is_empty() {
+    expect drawn(first, log, last, [], settings) fails :impossible(_, _)
+      | Unexplained.times_clash(_, _)
+      | Unexplained.differs(_)
+      | Unexplained.splits_file(_, _)
+  } else {
+    names = Set.of(cases.names + tally.possible.map((key, _) => key.0)).keys()
+    expect drawn(first, log, last, names, settings, case.origin, shows_files: true)
+      == names.map(name => drawn_by_model(tally, name))
+  }
+}
+
 test "every path's timeline is the model's" (seed: u64, is_in_order: Bool) {
   set_time_limit(120s)
   var rng = random.new(seed)
   for _ in 0..20 {
-    case = cases.random_case(edit rng)
-    tally = case.tally(is_in_order)
-    (first, last) = (model.survey_text(case.first), model.survey_text(case.last))
-    names = Set.of(cases.names + tally.possible.map((key, _) => key.0)).keys()
-    if tally.pasts.is_empty() {
-      expect drawn(first, case.log_text(), last, [], is_in_order) fails :impossible(_, _)
-        | Unexplained.times_clash(_, _)
-        | Unexplained.differs(_)
-        | Unexplained.splits_file(_, _)
-    } else {
-      expect drawn(first, case.log_text(), last, names, is_in_order, case.origin) == names.map(
-        name => List.filled_by(model.instants, time => tally.mark(name, time)).join("")
-      )
-    }
+    expect_model_agrees(cases.random_case(edit rng), Settings { ..usual, is_in_order })
   }
 }
 
@@ -314,23 +332,12 @@ test "a path is certainly a file only if it's one in every order that counts" {
   expect drawn(first, race + "\n5 5 delete z", "", ["z"], shows_files: true) == [".??##?"]
 }
 
-// As `drawn` does with `shows_files`.
-fn drawn_by_model(tally: model.Tally, name: Str) -> Text {
-  List
-    .filled_by(model.instants, time => {
-      mark = tally.mark(name, time)
-      if mark == "#" and tally.has_file(name, time) { "F" } else { mark }
-    })
-    .join("")
-}
-
 test "the paths that are certainly files are the model's" (
   seed: u64,
   is_in_order: Bool,
   is_taken_apart: Bool,
 ) {
   set_time_limit(120s)
-  small_tangle: Size = if is_taken_apart { 0 } else { plan.default_small_tangle }
   var rng = random.new(seed)
   for _ in 0..4 {
     for case in [
@@ -338,20 +345,7 @@ test "the paths that are certainly files are the model's" (
       cases.random_life(edit rng),
       cases.random_mixed_race(edit rng),
     ] {
-      tally = case.tally(is_in_order)
-      if tally.pasts.is_empty() { continue }
-      (first, last) = (model.survey_text(case.first), model.survey_text(case.last))
-      names = Set.of(tally.possible.map((key, _) => key.0)).keys()
-      expect drawn(
-        first,
-        case.log_text(),
-        last,
-        names,
-        is_in_order,
-        case.origin,
-        small_tangle: small_tangle,
-        shows_files: true,
-      ) == names.map(name => drawn_by_model(tally, name))
+      expect_model_agrees(case, settings_for(is_in_order, is_taken_apart))
     }
   }
 }
@@ -408,16 +402,12 @@ test "a log is impossible just if no order makes it, and any other reason is tru
   for round in 0..20 {
     var case = if round < 4 { cases.random_case(edit rng) } else { cases.random_sequel(edit rng) }
     cases.spoil_last(edit case, edit rng)
-    var paths = Paths.new()
-    first = survey.parse(edit paths, model.survey_text(case.first))
-    log = changes.parse(edit paths, case.log_text())
-    last = survey.parse(edit paths, model.survey_text(case.last))
-    small_tangle: Size = if rng.below(2) == 0 { 0 } else { plan.default_small_tangle }
-    settings = Settings { is_in_order, effort: Effort(2_000_000), small_tangle }
-    _ = explain(edit paths, first, log, last, settings) catch why {
+    var given = Inputs.of(case)
+    _ = given.explain(settings_for(is_in_order, is_taken_apart: rng.below(2) == 0)) catch why {
       endings = case.endings(is_in_order)
       expect (why is :impossible(_, _) | :times_clash(_, _)) == endings.is_empty()
-      expect endings.is_empty() or endings.any(each => is_true_of(each, case.last, paths, why))
+      expect endings.is_empty()
+        or endings.any(each => is_true_of(each, case.last, given.paths, why))
     }
   }
 }
@@ -460,7 +450,7 @@ fn drawn_copies(case: model.Case, count: Size, cleanup: Str?, around: Str) -> Li
   }
 
   names = cases.names.map(name => "w/0{name}") + ["w"]
-  drawn(first, log, last, names, effort: count * 500_000) catch why {
+  drawn(first, log, last, names, with_effort(count * 500_000)) catch why {
     if why is Unexplained.too_many_orders(_) { fail why }
     ["no verdict"]
   }
@@ -499,17 +489,11 @@ test "the timelines of a race to one name are the model's" (seed: u64) {
   set_time_limit(120s)
   var rng = random.new(seed)
   case = cases.random_crowd(edit rng, 2 + rng.below(3))
-  tally = case.tally(false)
-  (first, last) = (model.survey_text(case.first), model.survey_text(case.last))
-  names = Set.of(case.first.keys() + ["a"]).keys()
-  if tally.pasts.is_empty() {
-    expect drawn(first, case.log_text(), last, []) fails :impossible(_, _)
-      | Unexplained.differs(_)
-      | Unexplained.splits_file(_, _)
-  } else {
-    expect drawn(first, case.log_text(), last, names, shows_files: true)
-      == names.map(name => drawn_by_model(tally, name))
-  }
+  expect_model_agrees(case, usual)
+
+  // No rename in it has to come before another, so their times can't clash.
+  var given = Inputs.of(case)
+  _ = given.explain(usual) catch why { expect why is not :times_clash(_, _) }
 }
 
 test "a race of any number of files to one name costs no more than the square of that number" (
@@ -520,7 +504,8 @@ test "a race of any number of files to one name costs no more than the square of
   first = writers.map(n => "file {n} t{n}\n").join("")
   log = writers.map(n => "{rng.below(3)} {2 + rng.below(3)} rename t{n} z\n").join("")
   last = "file {if rng.below(2) == 0 { "-" } else { "{rng.below(writers.size)}" }} z"
-  expect drawn(first, log, last, ["z"], effort: 100 * writers.size * writers.size)[0].ends_with("#")
+  expect drawn(first, log, last, ["z"], with_effort(100 * writers.size * writers.size))[0]
+    .ends_with("#")
 }
 
 test "a race gets the whole effort, whatever other races have taken, until memory runs short" {
@@ -538,12 +523,10 @@ test "a race gets the whole effort, whatever other races have taken, until memor
   expect not has_verdict(first, log, last, 20, effort)
 }
 
-// Whether the search gets through some copies of a log, each with its own number in place of N.
-fn has_verdict(first: Str, log: Str, last: Str, copies: Size, effort: Int) -> Bool {
-  all = [first, log, last].map(
-    text => List.filled_by(copies, n => text.replace("N", "{n}")).join("")
-  )
-  _ = drawn(all[0], all[1], all[2], [], effort: effort) catch :too_many_orders(_) { return false }
+// Whether the search gets through this many copies of a log.
+fn has_verdict(first: Str, log: Str, last: Str, count: Size, effort: Int) -> Bool {
+  var given = Inputs(copies(count, first), copies(count, log), copies(count, last))
+  _ = given.explain(with_effort(effort)) catch :too_many_orders(_) { return false }
   true
 }
 
@@ -552,24 +535,14 @@ test "the timelines are the model's among other races, in folders that come and 
   is_taken_apart: Bool,
 ) {
   set_time_limit(120s)
-  small_tangle: Size = if is_taken_apart { 0 } else { plan.default_small_tangle }
   var rng = random.new(seed)
+  races = [
+    "file 1 p; file 2 q; file 3 r; file 4 s",
+    "-1 -1 rename p y; -1 -1 rename q y; 3 4 rename r z; 3 4 rename s z",
+    "file - y; file - z",
+  ]
+
   for _ in 0..10 {
-    case = cases.random_life(edit rng)
-    tally = case.tally(false)
-    first = model.survey_text(case.first) + "file 1 p\nfile 2 q\nfile 3 r\nfile 4 s"
-    log = case.log_text() + "-1 -1 rename p y\n-1 -1 rename q y\n3 4 rename r z\n3 4 rename s z"
-    last = model.survey_text(case.last) + "file - y\nfile - z"
-    names = Set.of(cases.names + tally.possible.map((key, _) => key.0)).keys()
-    if tally.pasts.is_empty() {
-      expect drawn(first, log, last, [], small_tangle: small_tangle) fails :impossible(_, _)
-        | Unexplained.times_clash(_, _)
-        | Unexplained.differs(_)
-        | Unexplained.splits_file(_, _)
-    } else {
-      expect drawn(first, log, last, names, small_tangle: small_tangle) == names.map(
-        name => List.filled_by(model.instants, time => tally.mark(name, time)).join("")
-      )
-    }
+    expect_model_agrees(cases.random_life(edit rng), settings_for(false, is_taken_apart), races)
   }
 }

@@ -2,20 +2,17 @@ import random
 import ./cases
 import ./effort { Effort }
 import ./evidence { Witness }
+import ./inputs { Inputs }
 import ./model
 import ./report
 import ./search { Settings }
-import ./survey
 import ./touches { Cache }
 import ./verdict
 import ./wording
 
-// Returns what's left of a first survey, if the last is the same. The inputs have semicolons
-// between lines.
+// Returns what's left of a first survey, if the last is the same.
 fn kept(listed: Str, log_text: Str) -> Text {
-  var paths = Paths.new()
-  log = changes.parse(edit paths, log_text)
-  first = survey.parse(edit paths, listed.replace(";", "\n"))
+  Inputs { paths, first, log, .. } = Inputs(listed, log_text, "")
   thinned =
     StandIns.new(paths, first, log.map(change => change.action), first).thinned(paths, first)
   thinned.keys().map(path => paths.text(path)).join(" ")
@@ -35,16 +32,15 @@ fn judged(
   files_only: Bool,
   effects_per_line: Size?,
 ) -> List<Text> {
-  var paths = Paths.new()
-  log = changes.parse(edit paths, case.log_text())
-  seen = report.parse(edit paths, reported)
-  first = survey.parse(edit paths, model.survey_text(case.first))
-  last = survey.parse(edit paths, model.survey_text(case.last))
+  var given = Inputs.of(case)
+  seen = report.parse(edit given.paths, reported)
   settings = Settings { is_in_order: true, effort: Effort(0), effects_per_line }
-  histories = search.explain(edit paths, first, log, last, settings) catch why {
-    return [wording.no_verdict(paths, log, why)]
+  histories = given.explain(settings) catch why {
+    return [wording.no_verdict(given.paths, given.log, why)]
   }
 
+  edit paths = given.paths
+  log = given.log
   verdict.number_owed_paths(edit paths, histories, seen)
   witness = Witness.new(log, histories, true)
   var cache = Cache.new()
