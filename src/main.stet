@@ -5,14 +5,13 @@ import system
 import ./changes { Change }
 import ./disk
 import ./effort { Effort }
-import ./evidence { Witness }
 import ./history { Histories }
 import ./lines { BadInput }
-import ./paths { PathId, Paths }
+import ./paths { Paths }
+import ./printout
 import ./report { Report }
 import ./search
 import ./survey { Survey }
-import ./touches
 import ./trial
 import ./trial_plan { Positive }
 import ./verdict
@@ -190,19 +189,8 @@ fn print_verdict(
 
   verdict.number_owed_paths(edit paths, histories, reported)
   findings = verdict.findings(paths, histories, reported, owed.files_only)
-  witness = Witness.new(log, histories, is_in_order)
-  var cache = touches.Cache.new()
   io.with_stdout(print => {
-    for finding in findings.sorted_by(each => paths.text(each.path)) {
-      print(wording.accusation(paths, reported, finding))
-      is_there = finding.fault != :phantom
-      for fact in witness.facts(edit paths, edit cache, finding.path, is_there, reported.walk) {
-        print(wording.fact_line(edit paths, log, fact))
-      }
-    }
-
-    for remark in verdict.remarks(paths, histories, reported) { print(wording.note(paths, remark)) }
-    print(wording.conclusion(findings))
+    printout.print_findings(edit paths, log, histories, is_in_order, reported, findings, print)
   })
 
   if findings.is_empty() { exit_ok } else { exit_not_legitimate }
@@ -214,15 +202,7 @@ fn print_timelines(start: Path, log_file: Path, final: Path, options: Options) -
 
   // This prints all that happens to each path, so stand-ins would save nothing.
   histories = explain(edit paths, start, log, final, options, none) else return exit_no_verdict
-  all = List.filled_by(paths.count(), index => PathId(index))
-  io.with_stdout(
-    print => for path in all.sorted_by(each => paths.text(each)) {
-      for span in histories.timeline(path).spans() {
-        if span.existence != :impossible { print(wording.span_line(paths, log, path, span)) }
-      }
-    }
-  )
-
+  io.with_stdout(print => printout.print_spans(paths, log, histories, print))
   exit_ok
 }
 

@@ -1,12 +1,11 @@
 import random
 import ./cases
 import ./effort { Effort }
-import ./evidence { Witness }
 import ./inputs { Inputs }
 import ./model
+import ./printout
 import ./report
 import ./search { Settings }
-import ./touches { Cache }
 import ./verdict
 import ./wording
 
@@ -25,34 +24,28 @@ test "one path is kept of those that are alike, with the folders above it" {
   expect kept("folder 1 s; folder 2 t; folder 3 u; file 4 t/x; file 5 u/x", "") == "s t t/x"
 }
 
-// Returns all that a check would print with --in-order, though not in the same order.
-fn judged(
-  case: model.Case,
-  reported: Str,
-  files_only: Bool,
-  effects_per_line: Size?,
-) -> List<Text> {
+// Returns all that a check would print with --in-order.
+fn judged(case: model.Case, reported: Str, files_only: Bool, effects_per_line: Size?) -> Text {
   var given = Inputs.of(case)
   seen = report.parse(edit given.paths, reported)
   settings = Settings { is_in_order: true, effort: Effort(0), effects_per_line }
   histories = given.explain(settings) catch why {
-    return [wording.no_verdict(given.paths, given.log, why)]
+    return wording.no_verdict(given.paths, given.log, why)
   }
 
-  edit paths = given.paths
-  log = given.log
-  verdict.number_owed_paths(edit paths, histories, seen)
-  witness = Witness.new(log, histories, true)
-  var cache = Cache.new()
-  var printed = verdict.remarks(paths, histories, seen).map(remark => wording.note(paths, remark))
-  for finding in verdict.findings(paths, histories, seen, files_only) {
-    facts =
-      witness.facts(edit paths, edit cache, finding.path, finding.fault != :phantom, seen.walk)
-    lines = facts.map(fact => wording.fact_line(edit paths, log, fact))
-    printed.push(wording.accusation(paths, seen, finding) + lines.join(""))
-  }
-
-  printed.sorted()
+  verdict.number_owed_paths(edit given.paths, histories, seen)
+  findings = verdict.findings(given.paths, histories, seen, files_only)
+  var printed = List<u8>()
+  printout.print_findings(
+    edit given.paths,
+    given.log,
+    histories,
+    true,
+    seen,
+    findings,
+    line => printed.extend(line),
+  )
+  printed.utf8_lossy()
 }
 
 test "stand-ins make no difference to what's printed" (seed: u64, files_only: Bool) {
