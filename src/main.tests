@@ -1,14 +1,11 @@
-// These tests run the real main on a simulated machine.
-import exec { Script, ScriptStep }
+// These tests run the real main on a simulated machine. Those of its trials are in trial.tests.
 import random
 import server/scenarios { CommandResult, main_host, remove_file, run_command, write_file }
 import ./cases
-import ./digest { Fingerprint }
 import ./inputs { copies }
 import ./model
-import ./tree { Tree }
 
-fn with_tree(scene: fn()) {
+pub fn with_tree(scene: fn()) {
   scenarios.run(main, autostart: false, files: [("tree/d/x", ""), ("tree/a b", "")], scene)
 }
 
@@ -34,7 +31,13 @@ test "a tree that can't be read in full gets no survey" with scenarios {
   })
 }
 
-fn checked(start: Str, log: Str, reported: Str, final: Str, options: Str = "") -> CommandResult {
+pub fn checked(
+  start: Str,
+  log: Str,
+  reported: Str,
+  final: Str,
+  options: Str = "",
+) -> CommandResult {
   for (name, text) in [("start", start), ("log", log), ("report", reported), ("final", final)] {
     write_file(name, text)
   }
@@ -43,11 +46,11 @@ fn checked(start: Str, log: Str, reported: Str, final: Str, options: Str = "") -
 }
 
 // The lines that aren't indented.
-fn headlines(result: CommandResult) -> List<Text> {
+pub fn headlines(result: CommandResult) -> List<Text> {
   result.stdout.lines().filter(line => not line.starts_with(" ")).map(line => Text(line))
 }
 
-const legitimate = CommandResult { stdout: "legitimate\n" }
+pub const legitimate = CommandResult { stdout: "legitimate\n" }
 
 test "an untouched path has to be reported exactly once" with scenarios {
   with_tree(() => {
@@ -695,225 +698,5 @@ test "so do those whose other names are kept" with scenarios {
 
           """,
       }
-  })
-}
-
-// Three folders, one of which has a file for each inode.
-fn files_in(folder: Str, inodes: [u64]) -> Text {
-  "folder - a\nfolder - b\nfolder - c\n"
-    + List.filled_by(inodes.size, n => "file {inodes[n]} {folder}/{n}\n").join("")
-}
-
-const swaps = "1 2 exchange a b\n1 2 exchange b c"
-
-fn seen_in_b(count: Size) -> Text {
-  "begin 5\n5 a\n5 b\n5 c\n" + copies(count, "5 b/N") + "end 6"
-}
-
-// One order of the swaps leaves a's files in b, and the other in c. The final tree has them in c.
-fn expect_wrong_folder_is_blamed(inodes: [u64]) {
-  with_tree(() => {
-    count = inodes.size
-    result = checked(files_in("a", inodes), swaps, seen_in_b(count), files_in("c", inodes))
-    expect headlines(result).last()
-      == some("not legitimate: {count} omissions, {count} phantoms, 0 repeats")
-  })
-}
-
-test "an order that the final tree rules out doesn't excuse a walker" with scenarios {
-  // These make the two orders' trees hash alike, under the seeds 1 and 2.
-  bits = "01010001101101100110100100001101101000000100110101111010100110000001"
-    + "01010000011011010000100011000011011000100110011011111011001000000000"
-  expect_wrong_folder_is_blamed(List.filled_by(bits.size, n => u64(2 * n) + u64(bits[n] - '0')))
-}
-
-fn xor(one: Fingerprint, other: Fingerprint) -> Fingerprint { (one.0 ^ other.0, one.1 ^ other.1) }
-
-// Returns which of the vectors add up to the target, by Gaussian elimination, if some do.
-fn solve(vectors: [Fingerprint], target: Fingerprint) -> List<Bool> {
-  var basis = List<(Fingerprint, List<Bool>)>()
-  for at, vector in vectors + [target] {
-    var rest = vector, used = List.filled_by(vectors.size, each => each == at)
-    for (known, its_parts) in basis {
-      if xor(rest, known) > rest { continue }
-      rest = xor(rest, known)
-      for index, edit part in used { part = part != its_parts[index] }
-    }
-
-    if at == vectors.size { return used }
-    if rest != (0, 0) { basis.push((rest, used)) }
-  }
-
-  panic("the target comes last")
-}
-
-// How the fingerprint changes if the nth file is in b and not in c.
-fn change_for(edit paths: Paths, n: Int, inode: u64) -> Fingerprint {
-  in_b = survey.parse(edit paths, "folder - b\nfolder - c\nfile {inode} b/{n}")
-  in_c = survey.parse(edit paths, "folder - b\nfolder - c\nfile {inode} c/{n}")
-  xor(Tree.new(paths, in_b).digest.fingerprint, Tree.new(paths, in_c).digest.fingerprint)
-}
-
-test "nobody who has the program can choose inodes that make it confuse two orders" (lowest: u32)
-    with scenarios {
-  set_time_limit(120s)
-  var inodes = List.filled_by(140, n => u64(lowest) + u64(2 * n))
-
-  // This numbers the paths as a check does.
-  var paths = Paths.new()
-  _ = changes.parse(edit paths, swaps)
-  _ = report.parse(edit paths, seen_in_b(inodes.size))
-  for folder in ["a", "c"] { _ = survey.parse(edit paths, files_in(folder, inodes)) }
-
-  var gap: Fingerprint = (0, 0), if_raised = List<Fingerprint>()
-  for n, inode in inodes {
-    change = change_for(edit paths, n, inode)
-    gap = xor(gap, change)
-    if_raised.push(xor(change, change_for(edit paths, n, inode + 1)))
-  }
-
-  for n, is_raised in solve(if_raised, gap) {
-    if is_raised { inodes[n] += 1 }
-  }
-
-  expect_wrong_folder_is_blamed(inodes)
-}
-
-// The walker is a script, so it prints the same whatever is in the tree.
-fn tried(plan: Str, options: Str = "") -> CommandResult {
-  write_file("plan", plan)
-  run_command("trial tree plan out {options} -- walk --null")
-}
-
-fn logged_changes() -> List<Text> {
-  log = scenarios.read_file("out/log") else panic("a trial saves its log")
-  log.lines().map(line => line.words().list()[2..].join(" "))
-}
-
-const whole_tree = ScriptStep.stdout(".\n./a b\n./d\n./d/x\n")
-
-test "a trial prints what a check of its records does, whatever the walker's exit code"
-    with scenarios {
-  with_tree(() => {
-    plan = "after d\nrename a%20b c\nafter never\ndelete d/x"
-    Exec.register("walk", Script {
-      steps: [:stdout("d\n"), :sleep(1s), :stdout("z"), :sleep(1s)],
-      code: 7,
-    })
-
-    result = tried(plan)
-    expect Exec.calls == [["walk", "--null"]]
-    expect logged_changes() == ["rename a%20b c", "delete d/x"]
-    expect headlines(result) == [
-      "omission d/x: it was there, untouched, for the whole walk, but it isn't in the report",
-      "phantom z: it didn't exist at any time in the walk, but it's on report line 3",
-      "not legitimate: 1 omission, 1 phantom, 0 repeats",
-    ]
-
-    expect result == CommandResult {
-      ..run_command("check out/start out/log out/report out/final --in-order"),
-      stderr: "the walker exited with code 7\n1 of 2 changes overlapped the walk\n",
-    }
-  })
-}
-
-test "a trial with --files-only saves all that it saw, and is judged with that option"
-    with scenarios {
-  with_tree(() => {
-    before = run_command("survey tree").stdout
-    Exec.register("walk", Script { steps: [:stdout("./a b\n")] })
-    result = tried("", "--files-only")
-    expect headlines(result) == [
-      "omission d/x: it was there, untouched, for the whole walk, but it isn't in the report",
-      "not legitimate: 1 omission, 0 phantoms, 0 repeats",
-    ]
-
-    expect result == CommandResult {
-      ..run_command("check out/start out/log out/report out/final --in-order --files-only"),
-      stderr: "0 of 0 changes overlapped the walk\n",
-    }
-
-    expect scenarios.read_file(each("out/start", "out/final")) == some(before)
-  })
-}
-
-test "rounds go on until there are enough, or the walker has ended" with scenarios {
-  with_tree(() => {
-    (wait, summary) = each(("", "6 of 6"), ("after never", "1 of 2"))
-    Exec.register("walk", Script { steps: [whole_tree, :sleep(10s)] })
-    result = tried("create file t\n{wait}\ndelete t", "--rounds 3")
-    expect result
-      == CommandResult { ..legitimate, stderr: "{summary} changes overlapped the walk\n" }
-  })
-}
-
-test "a plan with no changes isn't repeated" with scenarios {
-  with_tree(() => {
-    Exec.register("walk", Script { steps: [whole_tree, :sleep(10s)] })
-    expect tried(each("", "after d"), "--rounds {Int.max_value()}")
-      == CommandResult { ..legitimate, stderr: "0 of 0 changes overlapped the walk\n" }
-  })
-}
-
-test "a walker has a minute by default, and the round is finished without it" with scenarios {
-  with_tree(() => {
-    Exec.register("walk", Script { steps: [whole_tree, :sleep(61s)] })
-    expect tried("after never\ncreate file n") == CommandResult {
-      exit_code: 3,
-      stdout: "no verdict: the walker didn't finish\n",
-      stderr: "the walker ran out of time\n0 of 1 changes overlapped the walk\n",
-    }
-
-    expect logged_changes() == ["create file n"]
-    expect run_command("check out/start out/log out/report out/final").stderr
-      == "walkcheck: \"out/report\": the report has no `end TIME` line\n"
-  })
-}
-
-test "a walker that leaves processes running didn't finish, whatever it printed" with scenarios {
-  with_tree(() => {
-    (code, exit) = each((0, ""), (7, "the walker exited with code 7\n"))
-    Exec.register("walk", Script { steps: [each(whole_tree, :stdout("z\n")), :sleep(1s)], code })
-    Exec.killed_leftovers.answer_next(true)
-    expect tried("after never\ncreate file n") == CommandResult {
-      exit_code: 3,
-      stdout: "no verdict: the walker didn't finish\n",
-      stderr: "{exit}the walker left processes running, which were killed\n"
-        + "0 of 1 changes overlapped the walk\n",
-    }
-
-    expect logged_changes() == ["create file n"]
-    expect run_command("check out/start out/log out/report out/final").stderr
-      == "walkcheck: \"out/report\": the report has no `end TIME` line\n"
-  })
-}
-
-test "a walker may take nearly all of its time" with scenarios {
-  with_tree(() => {
-    (options, time) = each(("", 59s), ("--timeout {Int.max_value()}", 1h))
-    Exec.register("walk", Script { steps: [:sleep(time), whole_tree] })
-    expect tried("", options).stdout == "legitimate\n"
-  })
-}
-
-test "a refused trial runs nothing, and changes nothing" with scenarios {
-  with_tree(() => {
-    before = run_command("survey .")
-    (plan, options, message) = each(
-      ("create file n\ndelete d", "", "\"plan\", line 2: d isn't empty"),
-      ("create file n\ncreate link m", "", "\"plan\", line 2: a plan can only create"),
-      ("create file n", "--rounds 2", "can't be repeated"),
-      ("", "--rounds 0", "--rounds"),
-      ("", "--rounds 1.5", "--rounds"),
-      ("", "--timeout 0", "--timeout"),
-      ("", "--timeout -1", "--timeout"),
-      ("", "--timeout 1s", "--timeout"),
-    )
-
-    result = tried(plan, options)
-    expect result.exit_code == 2 and result.stdout == "" and result.stderr.contains(message)
-    expect Exec.calls.is_empty()
-    remove_file("plan")
-    expect run_command("survey .") == before
   })
 }
