@@ -18,7 +18,7 @@ test "each action reads back as it was written" {
   expect reprinted("# a note\n{line}\n") == ["2: {line}"]
 }
 
-test "a bad line is refused by its number" {
+test "a bad line of a log is refused by its number" {
   bad = each(
     "1 2",
     "2 1 delete a",

@@ -55,7 +55,7 @@ test "a change that only narrows another's time is cited too" {
   ]
 }
 
-test "so is one that keeps the next change out of the walk" {
+test "a change that keeps the next one out of the walk is cited" {
   log = "70 71 delete d/x; 0 99 delete d"
   expect shown("folder 1 d; file 2 d/x", log, "", "d") == [
     "the starting survey has d",
@@ -164,7 +164,7 @@ test "a long trail says where it was cut" {
   ]
 }
 
-test "so does a phantom's" {
+test "a phantom's long trail says where it was cut" {
   log = List.filled_by(12, n => "{n} {n} rename n{n} n{n + 1}").join(";")
   lines = shown("folder 1 n0", log, "folder 1 n12", "n12/x")
   expect lines.count(line => line.contains("doesn't bring")) == 10
@@ -263,7 +263,7 @@ test "a finding's evidence doesn't grow with the rest of the log" {
   expect middle_round_size(round, 48, pace, width) == middle_round_size(round, 24, pace, width)
 }
 
-test "with a known order, it's the same size however coarse the clock is" {
+test "with a known order, the evidence is the same size however coarse the clock is" {
   round = rounds[each(0..rounds.size)]
   width = each(0, 3)
   expect middle_round_size(round, 48, 0, width, true) == middle_round_size(round, 1, 2, 1, true)

@@ -642,8 +642,7 @@ test "races on separate names get a verdict, though the final tree doesn't say w
   })
 }
 
-test "so do races in one folder that's deleted last, and the findings have their evidence"
-    with scenarios {
+test "races in one folder that's deleted last get a verdict, with its evidence" with scenarios {
   with_tree(() => {
     first = "folder 1 w\n" + races("file 1T w/aN\nfile 2T w/bN")
     log = races("T0 T5 rename w/aN w/zN\nT0 T5 rename w/bN w/zN\n2T0 2T1 delete w/zN")
@@ -681,7 +680,8 @@ test "separate races with hard links get a verdict" with scenarios {
   })
 }
 
-test "so do those whose other names are kept" with scenarios {
+test "separate races with hard links get a verdict if the files' other names are kept"
+    with scenarios {
   with_tree(() => {
     log = races("{linking_jobs}20 21 rename aN kN")
     reported = "begin 30\n{races("30 zN\n30 kN").replace("30 k0\n", "")}end 40"

@@ -11,7 +11,7 @@ test "a path counts each time that it's reported, however it's spelled" {
     == [2, 1, 0, 0]
 }
 
-test "a bad line is refused by its number" {
+test "a bad line of a report is refused by its number" {
   expect parsed(each("1 a\nend 2", "end 2", "begin soon")) fails BadInput { line: 1, .. }
   expect parsed(
     "begin 5\n" + each("4 a", "end 4", "begin 6", "5 a b", "a", "5 /a")

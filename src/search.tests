@@ -132,7 +132,7 @@ test "many races, each of which the last survey settles, don't multiply" {
   expect drawn(first, log, many(each("file 1 zN", "file 2 zN")), ["z7"]) == [".??###"]
 }
 
-test "nor do many that it leaves open" {
+test "many races that the last survey leaves open don't multiply" {
   (first, log) = (many("file 1 aN\nfile - bN"), many("1 2 rename aN zN\n1 2 rename bN zN"))
   expect drawn(first, log, many(each("file - zN", "file 1 zN")), ["z7"]) == [".??###"]
 }
@@ -148,7 +148,7 @@ test "an order that leaves a file in a folder which is deleted later is dropped 
   })
 }
 
-test "but not if the file is moved out first" {
+test "an order isn't dropped if its file is moved out of the folder before that's deleted" {
   first = "folder - w\nfolder - w/s\n" + many("file - w/s/aN\nfile - w/s/bN")
   log = many("0 1 rename w/s/aN w/s/zN\n0 1 rename w/s/bN w/s/zN") + "3 3 delete w\n"
   (rescue, last) = each(
@@ -188,7 +188,7 @@ test "races that reach outside a folder narrow its delete just as far as all of 
   expect drawn(first, log, many("file - zN").replace("- z7\n", "1 z7\n"), ["w"]) == ["##????"]
 }
 
-test "and its create" {
+test "races that reach outside a folder narrow its create just as far as all of their orders do" {
   first = many("file 1 aN\nfile 2 bN")
   log = "0 5 create folder w\n" + many("1 5 rename aN w/zN\n1 3 rename bN aN")
   last = "folder - w\n" + many("file 2 w/zN")
@@ -208,7 +208,7 @@ test "races that share no path still have to agree on a linked file's inode" {
     | Unexplained.differs([_])
 }
 
-test "an order isn't merged with one that leaves a linked file needing another inode" {
+test "two orders aren't merged if only one of them fixes a linked file's inode" {
   // If t lands on y, then z can't have inode 8. So b does, and comes after a.
   log = "0 0 link t a\n" + each("0 5 rename a y\n1 1 rename b y", "1 1 rename b y\n0 5 rename a y")
   expect drawn("file - t\nfile - b", log + "\n9 9 rename t z", "file 7 y\nfile 8 z", ["y"])
@@ -217,7 +217,7 @@ test "an order isn't merged with one that leaves a linked file needing another i
     == ["??????"]
 }
 
-test "nor with one that leaves it needing a different inode" {
+test "two orders aren't merged if they leave a linked file needing different inodes" {
   first = "file - t\nfile - b\nfile - c"
   log = "0 0 link t a\n0 5 exchange a b\n1 1 exchange b c\n9 9 rename t z"
 
@@ -476,7 +476,7 @@ test "logs that share no path get the timelines that each gets alone, for the su
   expect drawn_copies(case, 20, cleanup, around) == drawn_copies(case, 1, cleanup, around)
 }
 
-test "so do logs whose races move hard links, whatever becomes of the other names" (seed: u64) {
+test "separate races that move hard links get the timelines that each gets alone" (seed: u64) {
   set_time_limit(120s)
   var rng = random.new(seed)
   for around in ["", "-3 -2 create folder w", "-5 -4 create folder v\n-3 -2 rename v w"] {

@@ -10,7 +10,7 @@ test "a survey may have comments, any order and unknown inodes" {
   expect reprinted("").is_empty()
 }
 
-test "a bad line is refused by its number" {
+test "a bad line of a survey is refused by its number" {
   bad = each("file 1", "file 1 a b", "door 1 b", "file -1 b", "file 1 .", "file 1 /b", "link 2 ./a")
   expect reprinted("file 1 a\n\n{bad}\n") fails BadInput { line: 3, .. }
 }

@@ -26,7 +26,7 @@ test "a plan may be empty, or wait for a path however it's spelled" {
     == [:wait_for(paths.parse("d/a%20b")), :wait_for(paths.parse("."))]
 }
 
-test "a bad line is refused by its number" {
+test "a bad line of a plan is refused by its number" {
   bad = each(
     "1 2 delete a",
     "after",
