@@ -700,3 +700,133 @@ test "separate races with hard links get a verdict if the files' other names are
       }
   })
 }
+
+// The folder d and its thirty files, which are enough to get stand-ins if it's renamed 22 times.
+fn large_folder() -> Text {
+  "folder 1 d\n" + List.filled_by(30, n => "file {n + 2} d/f{n}\n").join("")
+}
+
+// The folder is at e during the walk, and the report leaves out e/f17.
+fn checked_after_renames(final: Str) -> CommandResult {
+  moves = List.filled_by(21, n => "{n + 1} {n + 1} rename {["d e", "e d"][n % 2]}\n")
+  reported = "begin 30\n31 e\n{copies(30, "32 e/fN").replace("32 e/f17\n", "")}end 35"
+  checked(large_folder(), moves.join("") + "40 41 rename e d", reported, final, "--in-order")
+}
+
+test "a path that has a stand-in gets evidence in its own name" with scenarios {
+  with_tree(() => {
+    expect checked_after_renames(large_folder()) == CommandResult {
+      exit_code: 1,
+      stdout: """
+        omission e/f17: it was there, untouched, for the whole walk, but it isn't in the report
+          the timeline command shows the earlier changes to e/f17
+          12..12: log line 12 (12 12 rename e d) moves e/f17 to d/f17
+          13..13: log line 13 (13 13 rename d e) moves d/f17 to e/f17
+          14..14: log line 14 (14 14 rename e d) moves e/f17 to d/f17
+          15..15: log line 15 (15 15 rename d e) moves d/f17 to e/f17
+          16..16: log line 16 (16 16 rename e d) moves e/f17 to d/f17
+          17..17: log line 17 (17 17 rename d e) moves d/f17 to e/f17
+          18..18: log line 18 (18 18 rename e d) moves e/f17 to d/f17
+          19..19: log line 19 (19 19 rename d e) moves d/f17 to e/f17
+          20..20: log line 20 (20 20 rename e d) moves e/f17 to d/f17
+          21..21: log line 21 (21 21 rename d e) moves d/f17 to e/f17
+          30..35: the walk
+          40..41: log line 22 (40 41 rename e d) moves e/f17 to d/f17
+        not legitimate: 1 omission, 0 phantoms, 0 repeats
+
+        """,
+    }
+  })
+}
+
+test "each difference in a large renamed folder is listed" with scenarios {
+  with_tree(() => {
+    final =
+      large_folder().replace("19 d/f17", "99 d/f17").replace("file 25 d/f23\nfile 26 d/f24\n", "")
+    expect checked_after_renames(final) == CommandResult {
+      exit_code: 3,
+      stdout: """
+        no verdict: the log doesn't explain the final tree
+          d/f17: the log leaves a file with inode 19, but the final tree has a file with inode 99
+          d/f23: the log leaves a file with inode 25, but the final tree has nothing
+          d/f24: the log leaves a file with inode 26, but the final tree has nothing
+
+        """,
+    }
+  })
+}
+
+test "the evidence names a rename that didn't bring a path, and a change that limits a time"
+    with scenarios {
+  with_tree(() => {
+    expect checked(
+      "folder 1 d\nfile 2 d/a%20b",
+      "1 2 delete d/a%20b\n3 4 rename d e\n0 99 create folder n\n5 6 create file n/x",
+      "begin 50\n51 .\n52 ./e/\n53 ./e//a%20b\n54 n/x\nend 60",
+      "folder 1 e\nfolder 3 n\nfile 4 n/x",
+    )
+      == CommandResult {
+        exit_code: 1,
+        stdout: """
+          phantom e/a%20b: it didn't exist at any time in the walk, but it's on report line 4
+            the starting survey doesn't have e/a%20b
+            log line 2 (3 4 rename d e) doesn't bring e/a%20b, because d/a%20b isn't there then
+            1..2: log line 1 (1 2 delete d/a%20b) deletes d/a%20b
+            50..60: the walk
+            nothing touches e/a%20b after that
+          omission n: it was there, untouched, for the whole walk, but it isn't in the report
+            0..6: log line 3 (0 99 create folder n) creates n
+            0..6: log line 4 (5 6 create file n/x) limits that time
+            50..60: the walk
+            nothing touches n after that
+          not legitimate: 1 omission, 1 phantom, 0 repeats
+
+          """,
+      }
+  })
+}
+
+test "the evidence quotes the final survey if that settles a race" with scenarios {
+  with_tree(() => {
+    log = "1 3 rename new f\n2 4 delete f"
+    expect checked("file 1 new\nfile 2 f", log, "begin 10\nend 20", "file 1 f") == CommandResult {
+      exit_code: 1,
+      stdout: """
+        omission f: it was there, untouched, for the whole walk, but it isn't in the report
+          the starting survey has new
+          2..3: log line 1 (1 3 rename new f) moves new to f
+          2..3: log line 2 (2 4 delete f) deletes f
+          10..20: the walk
+          nothing touches f after that
+          the final survey has f
+        not legitimate: 1 omission, 0 phantoms, 0 repeats
+
+        """,
+    }
+  })
+}
+
+test "there's no timeline if the final tree splits a file" with scenarios {
+  with_tree(() => {
+    expect timelines("file - a", "10 11 link a b\n12 13 rename b c", "file 1 a\nfile 2 c") == [
+      "no verdict: the log doesn't explain the final tree",
+      "  a and c are one file in the log, but the final tree gives them inodes 1 and 2",
+    ]
+  })
+}
+
+test "a search that gives up says where, and what to try" with scenarios {
+  with_tree(() => {
+    race = "1 5 rename a z\n2 6 rename b z"
+    expect checked("file 1 a\nfile 2 b", race, "begin 10\n11 z\nend 20", "file 1 z", "--effort 0")
+      == CommandResult {
+        exit_code: 3,
+        stdout: """
+          no verdict: the log's changes overlap in too many ways to try them all
+            the search gave up near log line 1 (1 5 rename a z)
+            pass --in-order if its lines are in the true order, or else a larger --effort
+
+          """,
+      }
+  })
+}

@@ -127,6 +127,7 @@ test "a refused trial runs nothing, and changes nothing" with scenarios {
       ("create file n\ndelete d", "", "\"plan\", line 2: d isn't empty"),
       ("create file n\ncreate link m", "", "\"plan\", line 2: a plan can only create"),
       ("create file n", "--rounds 2", "can't be repeated"),
+      ("link d/x t\nrename t a%20b", "--rounds 2", "can't be repeated"),
       ("", "--rounds 0", "--rounds"),
       ("", "--rounds 1.5", "--rounds"),
       ("", "--timeout 0", "--timeout"),
