@@ -9,10 +9,10 @@ import ./survey { Entry, Name }
 pub type Fingerprint = (u64, u64)
 
 // The names of one file that aren't settled, and one that is, if the last survey gives its inode.
-data Names { count: Int, hash: Fingerprint, settled: Name? = none }
+data LinkedFile { count: Int, hash: Fingerprint, settled: Name? = none }
 
 // A point to go back to.
-pub data Mark { fingerprint: Fingerprint, replaced: Size }
+pub data Checkpoint { fingerprint: Fingerprint, replaced: Size }
 
 // Files whose inodes aren't known hash alike, since all that can tell them apart is which names
 // they share. That's hashed separately.
@@ -20,8 +20,8 @@ pub type Digest {
   pub readonly fingerprint: Fingerprint = (0, 0),
   // These are random, since anyone who knew them could solve for two trees with one fingerprint.
   seeds: (u64, u64),
-  linked: Map<Entry, Names> = Map(),    // each such file that has ever had a second name
-  replaced: List<(Entry, Names)> = [],  // what settling has replaced there, in order
+  linked: Map<Entry, LinkedFile> = Map(),    // each such file that has ever had a second name
+  replaced: List<(Entry, LinkedFile)> = [],  // what settling has replaced there, in order
 }
 
 pub fn Digest.new() -> Digest { Digest { seeds: (random_seed(), random_seed()) } }
@@ -32,22 +32,22 @@ fn random_seed() -> u64 { u64(Random.below(Int.max_value())) }
 pub fn Digest.note(edit self, path: PathId, entry: Entry, arrives: Bool) {
   hashed = @hash_of(path, entry)
   @fingerprint = xor(@fingerprint, hashed)
-  edit names = @linked.get(entry) else return
-  share = names.share()
-  names.count += if arrives { 1 } else { -1 }
-  names.hash = xor(names.hash, hashed)
-  @fingerprint = xor(@fingerprint, xor(share, names.share()))
+  edit file = @linked.get(entry) else return
+  share = file.share()
+  file.count += if arrives { 1 } else { -1 }
+  file.hash = xor(file.hash, hashed)
+  @fingerprint = xor(@fingerprint, xor(share, file.share()))
 }
 
 // Forgets how the entry differs from what the last survey found, or from another that will do as
 // well. No later change may use the path, and it's only settled once.
 pub fn Digest.settle(edit self, path: PathId, entry: Entry, found: Entry?) {
-  if edit @linked.get(entry) is some(names) {
-    @replaced.push((entry, names))
-    if names.settled is none and found?.inode.number() is some(inode) {
-      share = names.share()
-      names.settled = Name { path, inode }
-      @fingerprint = xor(@fingerprint, xor(share, names.share()))
+  if edit @linked.get(entry) is some(file) {
+    @replaced.push((entry, file))
+    if file.settled is none and found?.inode.number() is some(inode) {
+      share = file.share()
+      file.settled = Name { path, inode }
+      @fingerprint = xor(@fingerprint, xor(share, file.share()))
     }
   }
 
@@ -60,23 +60,26 @@ pub fn Digest.settled_name(self, entry: Entry) -> Name? { (try @linked.get(entry
 
 pub fn Digest.has_links(self) -> Bool { not @linked.is_empty() }
 
-pub fn Digest.mark(self) -> Mark { Mark { fingerprint: @fingerprint, replaced: @replaced.size } }
+pub fn Digest.checkpoint(self) -> Checkpoint {
+  Checkpoint { fingerprint: @fingerprint, replaced: @replaced.size }
+}
 
-// Takes back the settling since the mark. All else that has happened since has to be undone first.
-pub fn Digest.unsettle(edit self, mark: Mark) {
-  for (entry, names) in reverse @replaced[mark.replaced..] { @linked[entry] = names }
-  @replaced.truncate(mark.replaced)
-  @fingerprint = mark.fingerprint
+// Takes back the settling since the checkpoint. All else that has happened since has to be undone
+// first.
+pub fn Digest.unsettle(edit self, checkpoint: Checkpoint) {
+  for (entry, file) in reverse @replaced[checkpoint.replaced..] { @linked[entry] = file }
+  @replaced.truncate(checkpoint.replaced)
+  @fingerprint = checkpoint.fingerprint
 }
 
 // This has to come before each link to the entry that's at the path.
 pub fn Digest.expect_link(edit self, path: PathId, entry: Entry) {
   if entry.inode is :known(_) or @linked.has(entry) { return }
-  @linked[entry] = Names { count: 1, hash: @hash_of(path, entry) }
+  @linked[entry] = LinkedFile { count: 1, hash: @hash_of(path, entry) }
 }
 
 // What it adds to the fingerprint that these names are one file's, and have to end with some inode.
-fn Names.share(self) -> Fingerprint {
+fn LinkedFile.share(self) -> Fingerprint {
   if @count == 0 or (@count == 1 and @settled is none) { return (0, 0) }
   mixed = (splitmix.mix(@hash.0), splitmix.mix(@hash.1))
   name = @settled else return mixed

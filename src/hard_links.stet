@@ -9,7 +9,7 @@ import ./tangles { Tangle }
 // A linked file goes by the position in the log of the first link from it.
 pub type File = Size
 
-type Names {
+type Tracker {
   paths: Paths,  // a copy, as a name may be moved to a path that has no number yet
   file_at: Map<PathId, File> = Map(),
   below: Map<PathId, Set<PathId>> = Map(),  // those names, by each folder above them
@@ -26,10 +26,10 @@ pub fn handled(
   var found = Map<Size, List<File>>()
   if not log.any(change => change.action is :link(_, _)) { return found }
 
-  var names = Names { paths }
-  for change in made { _ = names.follow(change, log[change].action) }
+  var tracker = Tracker { paths }
+  for change in made { _ = tracker.follow(change, log[change].action) }
   for at, tangle in tangles {
-    files = tangle.flat_map(step => names.follow(step.change, log[step.change].action))
+    files = tangle.flat_map(step => tracker.follow(step.change, log[step.change].action))
     if not files.is_empty() { found[at] = files }
   }
 
@@ -37,7 +37,7 @@ pub fn handled(
 }
 
 // Returns the files that the change gives a name to, or takes one from.
-fn Names.follow(edit self, change: Size, action: Action) -> List<File> {
+fn Tracker.follow(edit self, change: Size, action: Action) -> List<File> {
   if action is :link(from, to) {
     file = @file_at.get(from) else change
     for name in [from, to] { @add(name, file) }
@@ -58,14 +58,14 @@ fn Names.follow(edit self, change: Size, action: Action) -> List<File> {
   removed.map(((_, file)) => file)
 }
 
-fn Names.add(edit self, name: PathId, file: File) {
+fn Tracker.add(edit self, name: PathId, file: File) {
   @file_at[name] = file
   for folder in @paths.lineage(@paths.parent(name)) {
     @below.get_or_insert(folder, Set()).add(name)
   }
 }
 
-fn Names.remove_within(edit self, path: PathId) -> List<(PathId, File)> {
+fn Tracker.remove_within(edit self, path: PathId) -> List<(PathId, File)> {
   var removed = List<(PathId, File)>()
   for name in (@below.get(path)?.keys() else []) + [path] {
     removed.push((name, @file_at.swap_remove(name) else continue))

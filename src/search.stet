@@ -9,7 +9,7 @@ part search_proofs, search_reasons
 import graph
 import ./changes { Change }
 import ./crowd
-import ./digest { Fingerprint, Mark }
+import ./digest { Fingerprint, Checkpoint }
 import ./effort { Effort, Exhausted }
 import ./forced
 import ./history { Explored, Histories, Taken }
@@ -19,7 +19,7 @@ import ./loose_ends { LooseEnds }
 import ./made { Made }
 import ./paths { PathId, Paths }
 import ./pending { Pending, used_by }
-import ./plan { Plan }
+import ./schedule { Schedule }
 import ./progress { Progress }
 import ./replay { Replay, Stage, goes_on, is_explained_by }
 import ./stand_ins { StandIns, explains_all, is_left_alone_too }
@@ -33,7 +33,7 @@ import ./window { Step }
 pub data Settings {
   is_in_order: Bool,
   effort: Effort,
-  small_tangle: Size = plan.default_small_tangle,
+  small_tangle: Size = schedule.default_small_tangle,
   // A log that's in order is followed with stand-ins if it has more effects than this, for each of
   // its lines and the first survey's.
   effects_per_line: Size? = none,
@@ -57,7 +57,7 @@ data Frame {
   first_effect: Size = 0,
   effects_end: Size = 0,
   made_before: Size = 0,
-  before_settling: Mark? = none,
+  before_settling: Checkpoint? = none,
   tangle_work: Size = 0,      // how many moves and effects the route has had in this tangle
   replay: ProofOnly<Replay>,  // all that the route has done up to here
 }
@@ -67,8 +67,8 @@ type Search {
   log: [Change],
   tangles: List<Tangle>,
   small_tangle: Size,
-  is_planned: Bool = false,
-  strands: List<Size> = [],                      // by tangle, once it's planned
+  is_arranged: Bool = false,
+  strands: List<Size> = [],                      // by tangle, once it's arranged
   leftovers: Map<Size, List<Leftover>> = Map(),  // likewise
   due: Map<Size, List<PathId>> = Map(),          // likewise
   loose_ends: LooseEnds = Map(),
@@ -404,7 +404,7 @@ fn Search.go_back(edit self, paths: Paths) {
 
   frame = @route.pop() else panic("there's a route")
   effects = @explored.effects[frame.first_effect..frame.effects_end]
-  if frame.before_settling is some(mark) { @tree.unsettle(mark) }
+  if frame.before_settling is some(checkpoint) { @tree.unsettle(checkpoint) }
   @tree.undo(paths, effects)
   for change in @made.changes[frame.made_before..] { @pending.count(@log[change].action, 1) }
   @made.keep(frame.made_before)
@@ -477,7 +477,7 @@ fn Search.move(edit self, edit paths: Paths, choice: Choice) -> Bool {
     )
   }
 
-  before_settling = @tree.digest.mark()
+  before_settling = @tree.digest.checkpoint()
   finished = @finished(paths, choice.steps, @explored.effects[first_effect..])
   if @aim is :any_order(needed) {
     @tree.forget(finished, needed)
@@ -514,7 +514,7 @@ fn Search.move(edit self, edit paths: Paths, choice: Choice) -> Bool {
 // Returns the entries that these steps, which have just had these effects, were the last to use.
 fn Search.finished(self, paths: Paths, steps: [Step], effects: [Effect]) -> List<PathId> {
   // Before the first race, all that settling can do is to fix a linked file's inode.
-  if not @is_planned and not @tree.digest.has_links() { return [] }
+  if not @is_arranged and not @tree.digest.has_links() { return [] }
 
   var found = steps.flat_map(step => used_by(@log[step.change].action))
   found.retain(path => @tree.entry(path) is not none and @pending.is_done_with(paths, path))
@@ -605,8 +605,8 @@ fn Search.choices(edit self, edit paths: Paths, at: Position) -> List<Choice> {
         return [Choice { steps, next: Position { tangle: at.tangle + 1 } }]
       }
 
-      if @is_planned { break }
-      @plan_from(paths, at.tangle)
+      if @is_arranged { break }
+      @arrange_from(paths, at.tangle)
     }
 
     if crowd.is_crowd(@tree, paths, @log, @tangles[at.tangle]) { return @winners(at.tangle) }
@@ -616,14 +616,15 @@ fn Search.choices(edit self, edit paths: Paths, at: Position) -> List<Choice> {
 }
 
 // This is done at the first tangle that may be a race. Until then there's only one route.
-fn Search.plan_from(edit self, paths: Paths, first: Size) {
-  plan = Plan.new(paths, @tree, @log, @made.changes, @tangles.split_off(first), @small_tangle)
-  for at, all in plan.leftovers { @leftovers[first + at] = all }
-  for at, all in plan.due(paths, @log, @last_survey) { @due[first + at] = all }
-  @tangles.append(take plan.tangles)
-  @strands = List<Size>.filled(first, 0) + plan.strands
-  @loose_ends = take plan.loose_ends
-  @is_planned = true
+fn Search.arrange_from(edit self, paths: Paths, first: Size) {
+  arranged =
+    Schedule.new(paths, @tree, @log, @made.changes, @tangles.split_off(first), @small_tangle)
+  for at, all in arranged.leftovers { @leftovers[first + at] = all }
+  for at, all in arranged.due(paths, @log, @last_survey) { @due[first + at] = all }
+  @tangles.append(take arranged.tangles)
+  @strands = List<Size>.filled(first, 0) + arranged.strands
+  @loose_ends = take arranged.loose_ends
+  @is_arranged = true
 }
 
 // Returns a choice for each step of a crowd, in which that step comes last.

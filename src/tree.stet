@@ -2,7 +2,7 @@
 part tree_proofs
 
 import ./changes { Action }
-import ./digest { Digest, Mark }
+import ./digest { Digest, Checkpoint }
 import ./linux
 import ./paths {
   PathId, Paths, are_nested, comes_after, moved_is_within, moves_one_to_one, stays_moved, top,
@@ -163,31 +163,31 @@ pub fn Tree.apply(edit self, edit paths: Paths, action: Action, edit effects: Li
 
   if action is :link(from, _) { @digest.expect_link(from, @present(from)) }
   first = effects.size
-  @plan(edit paths, action, edit effects)
+  @add_effects(edit paths, action, edit effects)
   @make_all(paths, effects[first..])
   proof {
-    plan_is_right(paths, old self, action, effects[first..], self)
+    effects_are_right(paths, old self, action, effects[first..], self)
     stays_whole(paths, old self, action, self)
   }
 }
 
 // Adds the effects that the action would have.
-fn Tree.plan(self, edit paths: Paths, action: Action, edit effects: List<Effect>) {
+fn Tree.add_effects(self, edit paths: Paths, action: Action, edit effects: List<Effect>) {
   proved require @is_linked(paths)
   claim paths.extends(old paths) and (old effects).is_prefix_of(effects)
   claim if linux.is_whole(old paths, self) {
-    is_plan(paths, self, action, effects[(old effects).size..])
+    are_effects_of(paths, self, action, effects[(old effects).size..])
   }
 
   spec first = effects.size
   match action {
     :create(entry, path) => effects.push(Effect { path, entry, arrives: true })
     :link(from, path) => effects.push(Effect { path, entry: @present(from), arrives: true })
-    :delete(path) => @plan_leaving(path, edit effects)
+    :delete(path) => @add_departures(path, edit effects)
     :rename(from, to) => if not @is_same_file(from, to) {
-      @plan_leaving(from, edit effects)
-      if @entry(to) is not none { @plan_leaving(to, edit effects) }
-      @plan_arriving(edit paths, from, to, edit effects)
+      @add_departures(from, edit effects)
+      if @entry(to) is not none { @add_departures(to, edit effects) }
+      @add_arrivals(edit paths, from, to, edit effects)
       proof if linux.is_whole(old paths, self) {
         prove every path: PathId {
           if @has(path) and paths.is_within(path, to) { @has(to) }
@@ -197,17 +197,17 @@ fn Tree.plan(self, edit paths: Paths, action: Action, edit effects: List<Effect>
       }
     }
     :exchange(one, other) => if not @is_same_file(one, other) {
-      @plan_leaving(one, edit effects)
+      @add_departures(one, edit effects)
       spec (one_leaves, second) = (effects[first..], effects.size)
-      @plan_leaving(other, edit effects)
+      @add_departures(other, edit effects)
       spec (other_leaves, third) = (effects[second..], effects.size)
-      @plan_arriving(edit paths, one, other, edit effects)
+      @add_arrivals(edit paths, one, other, edit effects)
       spec (there, fourth, halfway) = (effects[third..], effects.size, paths)
-      @plan_arriving(edit paths, other, one, edit effects)
+      @add_arrivals(edit paths, other, one, edit effects)
       proof still_linked(halfway, paths, self)
       proof if linux.is_whole(old paths, self) {
         still_brings(halfway, paths, self, one, other, there)
-        exchange_is_planned(
+        exchange_is_move(
           paths,
           self,
           one,
@@ -340,7 +340,7 @@ fn Tree.present(self, path: PathId) -> Entry {
 }
 
 // The path and all that's below it leave. The effects that have been added serve as the queue.
-fn Tree.plan_leaving(self, path: PathId, edit effects: List<Effect>) {
+fn Tree.add_departures(self, path: PathId, edit effects: List<Effect>) {
   claim (old effects).is_prefix_of(effects)
   claim every paths: Paths {
     if @is_linked(paths) and linux.is_whole(paths, self) {
@@ -377,7 +377,7 @@ fn Tree.plan_leaving(self, path: PathId, edit effects: List<Effect>) {
 }
 
 // What's at `from` and below it arrives at `to` and below it.
-fn Tree.plan_arriving(
+fn Tree.add_arrivals(
   self,
   edit paths: Paths,
   from: PathId,
@@ -506,10 +506,10 @@ pub fn Tree.forget(edit self, finished: [PathId], needed: Set<PathId>) {
   }
 }
 
-pub fn Tree.unsettle(edit self, mark: Mark) {
+pub fn Tree.unsettle(edit self, checkpoint: Checkpoint) {
   claim identical(self, Tree { ..old self, digest: @digest })
 
-  @digest.unsettle(mark)
+  @digest.unsettle(checkpoint)
 }
 
 spec fn Tree.is_wrong_at(self, survey: Survey, path: PathId) -> Bool {

@@ -1,4 +1,4 @@
-// Why the effects that a tree plans do just what Linux would.
+// Why the effects that a tree works out do just what Linux would.
 part of tree
 
 spec fn is_numbered(paths: Paths, action: Action) -> Bool {
@@ -263,7 +263,7 @@ spec fn is_move(
     and (not is_exchange or brings_all(paths, tree, to, from, effects))
 }
 
-spec fn is_plan(paths: Paths, tree: Tree, action: Action, effects: [Effect]) -> Bool {
+spec fn are_effects_of(paths: Paths, tree: Tree, action: Action, effects: [Effect]) -> Bool {
   has_arrivals_last(effects) and match action {
     :create(entry, path) => effects == [Effect { path, entry, arrives: true }]
     :link(from, path) =>
@@ -277,7 +277,7 @@ spec fn is_plan(paths: Paths, tree: Tree, action: Action, effects: [Effect]) -> 
   }
 }
 
-proof fn exchange_is_planned(
+proof fn exchange_is_move(
   paths: Paths,
   tree: Tree,
   one: PathId,
@@ -293,9 +293,15 @@ proof fn exchange_is_planned(
   claim is_move(paths, tree, one, other, true, first + second + there + back)
 }
 
-proof fn plan_is_right(paths: Paths, before: Tree, action: Action, effects: [Effect], after: Tree) {
+proof fn effects_are_right(
+  paths: Paths,
+  before: Tree,
+  action: Action,
+  effects: [Effect],
+  after: Tree,
+) {
   require linux.is_whole(paths, before), linux.allows(paths, before, action)
-  require is_plan(paths, before, action, effects), are_made(before, effects, after)
+  require are_effects_of(paths, before, action, effects), are_made(before, effects, after)
   claim linux.leaves(paths, before, action, after)
 
   if action is :delete(path) {

@@ -8,7 +8,7 @@ import ./survey { Survey }
 import ./tangles { Tangle }
 import ./tree { Tree }
 
-pub data Plan {
+pub data Schedule {
   tangles: List<Tangle>,
   strands: List<Size> = [],                      // by tangle
   leftovers: Map<Size, List<Leftover>> = Map(),  // likewise
@@ -20,14 +20,14 @@ pub const default_small_tangle = 8
 
 // The tree is as the changes that have been made leave it, before the first tangle. One that's
 // cheap to take whole is left so, unless other races have to come between its pieces.
-pub fn Plan.new(
+pub fn Schedule.new(
   paths: Paths,
   tree: Tree,
   log: [Change],
   made: [Size],
   take whole: List<Tangle>,
   small_tangle: Size,
-) -> Plan {
+) -> Schedule {
   var pieces = List<Tangle>(), origins = List<Size>(), past = Past.new(paths, tree)
   var loose_ends: LooseEnds = Map()
   for at, tangle in whole {
@@ -36,20 +36,20 @@ pub fn Plan.new(
   }
 
   arranged = strands.arrange(paths, log, made, pieces)
-  var plan = Plan { tangles: [], loose_ends }
+  var schedule = Schedule { tangles: [], loose_ends }
   for run in arranged.order.chunks_by(piece => origins[piece]) {
     edit tangle = whole[origins[run[0]]]
     is_together = run.sum(piece => pieces[piece].size) == tangle.size
     if is_together and (tangle.size <= small_tangle or is_one_way(log, tangle)) {
-      for step in tangle { _ = plan.loose_ends.swap_remove(step.change) }
-      plan.add(
+      for step in tangle { _ = schedule.loose_ends.swap_remove(step.change) }
+      schedule.add(
         replace(edit tangle, []),
         arranged.strand_of[run[0]],
         run.flat_map(piece => arranged.leftovers_of(piece)),
       )
     } else {
       for piece in run {
-        plan.add(
+        schedule.add(
           replace(edit pieces[piece], []),
           arranged.strand_of[piece],
           arranged.leftovers_of(piece),
@@ -58,7 +58,7 @@ pub fn Plan.new(
     }
   }
 
-  plan
+  schedule
 }
 
 // Whether it only fills folders, or only empties them. That takes one move and no search.
@@ -67,7 +67,7 @@ fn is_one_way(log: [Change], tangle: Tangle) -> Bool {
     or tangle.all(step => log[step.change].action is :delete(_))
 }
 
-fn Plan.add(edit self, take tangle: Tangle, strand: Size, leftovers: [Leftover]) {
+fn Schedule.add(edit self, take tangle: Tangle, strand: Size, leftovers: [Leftover]) {
   if not leftovers.is_empty() {
     own = Set.of(tangle.map(step => step.change))
     @leftovers[@tangles.size] = leftovers.filter(each => not own.has(each.delete))
@@ -79,7 +79,7 @@ fn Plan.add(edit self, take tangle: Tangle, strand: Size, leftovers: [Leftover])
 
 // Returns the last survey's paths, by the last tangle that moves a folder above each. If that fails
 // to bring one, it has no effect on the path that would show it.
-pub fn Plan.due(self, paths: Paths, log: [Change], last: Survey) -> Map<Size, List<PathId>> {
+pub fn Schedule.due(self, paths: Paths, log: [Change], last: Survey) -> Map<Size, List<PathId>> {
   var moved_by = SideTable<PathId, Int>.with_size(paths.count(), -1)
   for at, tangle in @tangles {
     for step in tangle {

@@ -1,18 +1,27 @@
 import ./survey
 
 // Returns the line numbers in each tangle, for a log that begins with just the folder w.
-fn planned(log_text: Str, small_tangle: Size = 0) -> Text {
+fn scheduled(log_text: Str, small_tangle: Size = 0) -> Text {
   var paths = Paths.new()
   first = survey.parse(edit paths, "folder - w")
   log = changes.parse(edit paths, log_text.replace(";", "\n"))
-  Plan.new(paths, Tree.new(paths, first), log, [], tangles.split(paths, log), small_tangle).tangles
+  Schedule.new(
+    paths,
+    Tree.new(paths, first),
+    log,
+    [],
+    tangles.split(paths, log),
+    small_tangle,
+  ).tangles
     .map(tangle => tangle.map(step => "{log[step.change].line}").join(""))
     .join(" ")
 }
 
 // The two races have lines 1 to 4.
 fn with_races(rest: Str) -> Text {
-  planned("0 1 rename w/a w/y; 0 1 rename w/b w/y; 2 3 rename w/c w/z; 2 3 rename w/d w/z; {rest}")
+  scheduled(
+    "0 1 rename w/a w/y; 0 1 rename w/b w/y; 2 3 rename w/c w/z; 2 3 rename w/d w/z; {rest}"
+  )
 }
 
 test with_races {
@@ -38,8 +47,8 @@ test "a linked file is finished with right after its race, wherever its other na
 test "a folder's create and delete don't hold its races together, unless it was there before" {
   races = "1 2 rename a d/y; 1 2 rename b d/y; 1 2 rename c d/z; 1 2 rename e d/z"
   log = "{races}; 1 2 create folder d; 1 2 delete d"
-  expect planned(log) == "5 12 34 6"
-  expect planned(log, small_tangle: 6) == "123456"
-  expect planned("{log}; 0 0 create folder d") == "7 123456"
-  expect planned("{log}; 0 0 rename w d") == "7 123456"
+  expect scheduled(log) == "5 12 34 6"
+  expect scheduled(log, small_tangle: 6) == "123456"
+  expect scheduled("{log}; 0 0 create folder d") == "7 123456"
+  expect scheduled("{log}; 0 0 rename w d") == "7 123456"
 }
