@@ -32,7 +32,8 @@ pub fn Agenda.wake_related(edit self, paths: Paths, made: Action) {
     for each in paths.lineage(path) { @wake(@naming.swap_remove(each) else Set()) }
   }
 
-  for each in paths.lineage(made.source()) { @wake(@naming.swap_remove(each) else Set()) }
+  from = made.link_from() else return
+  for each in paths.lineage(from) { @wake(@naming.swap_remove(each) else Set()) }
 }
 
 fn Agenda.wake(edit self, steps: Set<Size>) {

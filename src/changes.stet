@@ -1,6 +1,6 @@
 // The log of what was done to the tree.
 import ./lines { BadRecord }
-import ./paths { PathId, Paths, top }
+import ./paths { PathId, Paths }
 import ./survey { Entry, parse_entry_path, parse_kind }
 
 // Each is one system call that succeeded. An exchange is a rename with RENAME_EXCHANGE, and a
@@ -28,15 +28,21 @@ pub fn Action.ends(self) -> (PathId, PathId) {
   }
 }
 
-// What a link is made from, or else the top, which also has to be there and is left alone.
-pub fn Action.source(self) -> PathId {
-  if self is :link(from, _) { from } else { top }
+// What the action links from, if it's a link. That has to be there, and is left alone.
+pub fn Action.link_from(self) -> PathId? {
+  if self is :link(from, _) { from } else { none }
 }
 
-// The paths that have to be there, and that the action leaves alone: a link's source, and each
+// The paths at which the action may change something, and then any that it links from.
+pub fn Action.named(self) -> List<PathId> {
+  if self is :link(from, to) { [to, from] } else { @paths() }
+}
+
+// The paths that have to be there, and that the action leaves alone: a link's FROM, and each
 // folder above what it names. Two actions may rely on the same path without being related.
 pub fn Action.relies_on(self, paths: Paths) -> List<PathId> {
-  var found = paths.lineage(@source())
+  var found = List<PathId>()
+  if @link_from() is some(from) { paths.add_lineage(from, edit found) }
   for path in @paths() { paths.add_lineage(paths.parent(path), edit found) }
   found
 }
@@ -56,6 +62,15 @@ pub fn Action.destination_of(self, edit paths: Paths, path: PathId) -> PathId? {
     :create(_, _) | :delete(_) | :link(_, _) => none
     :rename(from, to) => paths.rebased(path, from, to)
     :exchange(one, other) => paths.rebased(path, one, other) else paths.rebased(path, other, one)
+  }
+}
+
+// If the action can move something to the path, returns where from.
+pub fn Action.source_of(self, edit paths: Paths, path: PathId) -> PathId? {
+  match self {
+    :create(_, _) | :delete(_) | :link(_, _) => none
+    :rename(from, to) => paths.rebased(path, to, from)
+    :exchange(_, _) => @destination_of(edit paths, path)
   }
 }
 

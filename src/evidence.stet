@@ -1,6 +1,6 @@
 // Finds the changes that prove a finding: how the path came to be as it was when the walk began,
 // and what touched it next.
-import ./changes { Action, Change }
+import ./changes { Change }
 import ./history { Histories }
 import ./in_order
 import ./paths { PathId, Paths }
@@ -191,7 +191,7 @@ fn Witness.sources(
   for change in changes {
     action = @log[change].action
     if not is_there and action.paths().has(path) { continue }
-    source = source_of(edit paths, action, path) else continue
+    source = action.source_of(edit paths, path) else continue
     movers.get_or_insert(source, []).push(change)
   }
 
@@ -233,7 +233,7 @@ fn Witness.near_misses(
       trail.hops += 1
       _ = trail.cited.add((change, path))
 
-      source = source_of(edit paths, @log[change].action, path)
+      source = @log[change].action.source_of(edit paths, path)
         else panic("the change moves a folder above the path")
       window = @windows[change]
       nearby = touching.between(window.earliest.time, window.latest.time)
@@ -287,13 +287,4 @@ fn limits(window: Window, own: [Size]) -> List<Fact> {
   }
 
   facts
-}
-
-// If the action can move something to the path, returns where from.
-pub fn source_of(edit paths: Paths, action: Action, path: PathId) -> PathId? {
-  match action {
-    :create(_, _) | :delete(_) | :link(_, _) => none
-    :rename(from, to) => paths.rebased(path, to, from)
-    :exchange(one, other) => paths.rebased(path, one, other) else paths.rebased(path, other, one)
-  }
 }

@@ -94,7 +94,7 @@ fn Waiting.may_bring(self, paths: Paths, path: PathId) -> Bool {
 // away a folder above it can't, unless another puts one back. Where a path is empty, nothing can
 // happen at or below it until something arrives. Where it isn't, it can't be created.
 fn Waiting.may_precede(self, tree: Tree, paths: Paths, action: Action) -> Bool {
-  // Nor can one that takes away a link's source. But a rename to another of its names doesn't.
+  // Nor can one that takes away a link's FROM. But a rename to another of its names doesn't.
   if action is :link(from, _)
       and (@may_bring(paths, from) or (@renames_from.get(from) else 0) > 0) {
     return true
@@ -125,14 +125,15 @@ fn carried(
   var at = Map<PathId, Bound>(), at_or_below = Map<PathId, Bound>(), bounds = List<Bound>()
   for step in order {
     action = log[step.change].action
-    named = action.paths()
-    var lineages = paths.lineage(action.source())
-    for path in named { paths.add_lineage(path, edit lineages) }
+    changed = action.paths()
+    var lineages = List<PathId>()
+    if action.link_from() is some(from) { paths.add_lineage(from, edit lineages) }
+    for path in changed { paths.add_lineage(path, edit lineages) }
     var bound = bound_of(step)
-    for path in named { bound = tighter(bound, at_or_below.get(path) else continue) }
+    for path in changed { bound = tighter(bound, at_or_below.get(path) else continue) }
     for path in lineages { bound = tighter(bound, at.get(path) else continue) }
 
-    for path in named { at[path] = bound }
+    for path in changed { at[path] = bound }
     for path in lineages {
       at_or_below[path] = tighter(bound, at_or_below.get(path) else bound)
     }

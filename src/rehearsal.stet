@@ -101,7 +101,7 @@ fn kind_of(entry: Entry?) -> Text {
 
 // Returns the survey's paths that the plan names, or that are below one which it names.
 fn paths_used(paths: Paths, first: Survey, actions: [Action]) -> List<PathId> {
-  named = Set.of(actions.flat_map(action => action.paths() + [action.source()]))
+  named = Set.of(actions.flat_map(action => action.named()))
   first.keys().filter(path => paths.lineage(path).any(each => named.has(each)))
 }
 

@@ -66,7 +66,7 @@ fn needed_by(paths: Paths, log: [Change]) -> Set<PathId> {
   var needed = Set<PathId>()
   for Change { action, .. } in log {
     if used_by(action).is_empty() { needed.extend(action.paths()) }
-    for path in action.paths() + [action.source()] { needed.add(paths.parent(path)) }
+    for path in action.named() { needed.add(paths.parent(path)) }
   }
 
   needed

@@ -147,7 +147,7 @@ fn Ties.look_back(edit self, paths: Paths, tangle: Size, action: Action) {
     if @uses[path].changed_by is some(earlier) { @arrows.push((tangle, earlier)) }
   }
 
-  for path in action.paths() + [action.source()] {
+  for path in action.named() {
     for earlier in @deciders(paths, path) { @tie(earlier, tangle) }
   }
 }

@@ -83,7 +83,7 @@ fn times(window: Window) -> Text { "{window.earliest.time}..{window.latest.time}
 
 fn effect_on(edit paths: Paths, action: Action, path: PathId) -> Text {
   name = paths.text(path)
-  source = evidence.source_of(edit paths, action, path)
+  source = action.source_of(edit paths, path)
   match (action, source) {
     (:create(_, _) | :link(_, _), _) => "creates {name}"
     (:delete(_), _) => "deletes {name}"
