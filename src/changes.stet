@@ -80,7 +80,7 @@ pub data Change { line: Int, earliest: Int, latest: Int, action: Action } where 
 // Returns the change as if it were on line 0, so that lines which say the same give equal results.
 pub fn Change.unnumbered(self) -> Change {
   :create(entry, path) = @action else return Change { ..self, line: 0 }
-  Change { ..self, line: 0, action: :create(Entry { ..entry, inode: :created(0) }, path) }
+  Change { ..self, line: 0, action: :create(Entry { ..entry, inode: :irrelevant }, path) }
 }
 
 pub fn parse_time(field: [u8]) -> Int {

@@ -4,11 +4,13 @@ import ./paths { PathId, Paths, top }
 
 pub type Kind = file | folder | link | pipe | socket | device
 
-// Which file an entry is. One whose number isn't known goes by the line that brought it in.
+// Which file an entry is. One whose number isn't known gets a tag, which means nothing but that it
+// isn't any other file.
 pub type Inode =
   | known(u64)
-  | listed(line: Int)   // in a survey, with `-`
-  | created(line: Int)  // by the log
+  | listed(tag: Int)   // in a survey, with `-`
+  | created(tag: Int)  // by a log or a plan
+  | irrelevant         // where it makes no difference which file it is
 
 pub fn Inode.number(self) -> u64? {
   if self is :known(number) { number } else { none }

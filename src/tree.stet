@@ -70,7 +70,7 @@ pub fn Tree.new(paths: Paths, survey: Survey) -> Tree {
   claim result.is_linked(paths) and linux.is_whole(paths, result) and result.holds(survey)
 
   var tree = Tree { slots: SideTable.new(), digest: Digest.new() }
-  tree.slots.push(Slot { entry: Entry { kind: :folder, inode: :listed(0) } })
+  tree.slots.push(Slot { entry: Entry { kind: :folder, inode: :irrelevant } })
   for path, entry in survey {
     invariant every each: PathId {
       each == top or tree.entry(each) == if _rest.has(each) { none } else { survey.get(each) }
@@ -501,7 +501,7 @@ pub fn Tree.forget(edit self, finished: [PathId], needed: Set<PathId>) {
     @digest.settle(
       path,
       held,
-      if needed.has(path) { Entry { ..held, inode: :listed(0) } } else { none },
+      if needed.has(path) { Entry { ..held, inode: :irrelevant } } else { none },
     )
   }
 }
