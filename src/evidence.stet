@@ -4,8 +4,9 @@ import ./changes { Change }
 import ./history { Histories }
 import ./in_order
 import ./paths { PathId, Paths }
-import ./timeline { Disturbance, Period }
-import ./touches { Cache, Touches, grouped }
+import ./steps_by_time { Group, StepsByTime, grouped }
+import ./timeline { Period }
+import ./touches { Cache }
 import ./window { Step, Window }
 
 // Changes are named by their position in the log.
@@ -23,16 +24,15 @@ pub type Fact =
 // A folder may be renamed thousands of times, and each file in it may have a finding.
 const most_hops = 10
 
-// A rename or an exchange to some path, and the latest time of it or of any that begins sooner.
-data Move { change: Size, reach: Int }
-
 // If the log is in order, the witness goes by each change's turn, and only quotes the real times.
 pub type Witness {
   log: [Change],
   histories: read Histories,
-  real_windows: List<Window>?,        // if it goes by turns
-  windows: List<Window>,              // when each change can have taken effect
-  moves_to: Map<PathId, List<Move>>,  // by earliest time
+  real_windows: List<Window>?,                      // if it goes by turns
+  windows: List<Window>,                            // when each change can have taken effect
+  movers: Map<PathId, List<Size>>,                  // the renames and exchanges to each path
+  moves: Map<PathId, Frozen<StepsByTime>> = Map(),  // their steps, once they've been asked for
+  touches: Cache = Cache.new(),
 }
 
 pub fn Witness.new(log: [Change], histories: Histories, is_in_order: Bool) -> Witness {
@@ -42,22 +42,16 @@ pub fn Witness.new(log: [Change], histories: Histories, is_in_order: Bool) -> Wi
     idle = histories.idle_changes()
   }
 
-  var moves_to = Map<PathId, List<Move>>()
+  var movers = Map<PathId, List<Size>>()
   for index, change in log {
     if change.action is :rename(from, to) | :exchange(from, to)
         and from != to
         and not idle.has(index) {
-      move = Move { change: index, reach: windows[index].latest.time }
-      for path in change.action.destinations() { moves_to.get_or_insert(path, []).push(move) }
+      for path in change.action.destinations() { movers.get_or_insert(path, []).push(index) }
     }
   }
 
-  for _, edit moves in moves_to {
-    moves.sort_by(move => windows[move.change].earliest.time)
-    for at in 1..moves.size { moves[at].reach = max(moves[at].reach, moves[at - 1].reach) }
-  }
-
-  Witness { log, histories, real_windows, windows, moves_to }
+  Witness { log, histories, real_windows, windows, movers }
 }
 
 fn Witness.is_in_order(self) -> Bool { @real_windows is not none }
@@ -67,12 +61,19 @@ fn Witness.quoted(self, change: Size, window: Window) -> Window {
   if @real_windows is some(real) { real[change] } else { window }
 }
 
-fn Witness.touching(self, paths: Paths, edit cache: Cache, path: PathId) -> Frozen<Touches> {
+fn Witness.touching(edit self, paths: Paths, path: PathId) -> Frozen<StepsByTime> {
   stand_in = @histories.stand_ins.of(paths, path)
-  cache.get(stand_in, () => {
+  @touches.get(stand_in, () => {
     steps = @histories.steps_touching(stand_in)
-    if not @is_in_order() { return steps }
+    if @real_windows is none { return steps }
     steps.map(step => Step { ..step, window: @windows[step.change] })
+  })
+}
+
+fn Witness.moves_to(edit self, path: PathId) -> Frozen<StepsByTime>? {
+  changes = try @movers.get(path)
+  @moves.get_or_insert_by(path, () => {
+    Frozen.of(StepsByTime(changes.map(change => Step { change, window: @windows[change] })))
   })
 }
 
@@ -92,17 +93,16 @@ data Trail {
 
 // The path has to be certain for the whole walk, or else impossible.
 pub fn Witness.facts(
-  self,
+  edit self,
   edit paths: Paths,
-  edit cache: Cache,
   path: PathId,
   is_there: Bool,
   walk: Period,
 ) -> List<Fact> {
   var trail = Trail { is_there }
   period = if @real_windows is some(real) { in_order.in_turns(walk, real) } else { walk }
-  past = Set.of(@account(edit paths, edit cache, Question { path, period }, edit trail)).keys()
-  if grouped(@touching(paths, edit cache, path).stretch_after(period.end)) is [next] {
+  past = Set.of(@account(edit paths, Question { path, period }, edit trail)).keys()
+  if grouped(@touching(paths, path).stretch_after(period.end)) is [next] {
     return past + [:walk(walk)] + @facts_of(path, next, next.changes)
   }
 
@@ -129,14 +129,13 @@ fn Witness.have_overlap(self, changes: [Size]) -> Bool {
 // Returns each change that may be the last to decide the question's path, in any history, after the
 // account of where it moves the path from.
 fn Witness.account(
-  self,
+  edit self,
   edit paths: Paths,
-  edit cache: Cache,
   question: Question,
   edit trail: Trail,
 ) -> List<Fact> {
   Question { path, period, movers } = question
-  touching = @touching(paths, edit cache, path)
+  touching = @touching(paths, path)
   var facts = List<Fact>(), sources = List<Question>()
 
   // In every history, some change decides the path after this time and before the period.
@@ -159,12 +158,10 @@ fn Witness.account(
     earlier.push(:at_start(path, trail.is_there))
   }
 
-  for source in sources {
-    earlier += @account(edit paths, edit cache, source, edit trail)
-  }
+  for source in sources { earlier += @account(edit paths, source, edit trail) }
 
   if trail.is_there { return earlier + facts }
-  earlier + facts + @near_misses(edit paths, edit cache, question, touching, decided, edit trail)
+  earlier + facts + @near_misses(edit paths, question, touching, decided, edit trail)
 }
 
 fn Trail.cut(self, path: PathId) -> Fact {
@@ -214,20 +211,29 @@ fn Witness.before_moves(self, path: PathId, moves: [Size]) -> Question {
 // A path that isn't there may look as if a rename of its folder should have brought it. This says
 // why each rename that may have been the last didn't.
 fn Witness.near_misses(
-  self,
+  edit self,
   edit paths: Paths,
-  edit cache: Cache,
   question: Question,
-  touching: Touches,
+  touching: StepsByTime,
   decided: Int?,
   edit trail: Trail,
 ) -> List<Fact> {
   path = question.path
   var facts = List<Fact>()
-  folders = paths.lineage(paths.parent(path))
-  for moves in @recent_moves(folders, question.period, decided) {
-    for move in reverse moves {
-      change = move.change
+  above = paths.lineage(paths.parent(path)).filter_map(folder => @moves_to(folder))
+
+  // Only a move from this time on may be the last to decide a path below them all.
+  var since = decided
+  for moves in above {
+    move = moves.last_over_before(question.period.begin) else continue
+    since = @decided_by(move.change, question.period, since)
+  }
+
+  for moves in above {
+    for Step { change, window } in reverse moves.around(
+      since else Int.min_value(),
+      question.period.end,
+    ) {
       if question.movers.has(change) or trail.cited.has((change, path)) { continue }
       if trail.hops == most_hops { return facts + [trail.cut(path)] }
       trail.hops += 1
@@ -235,21 +241,20 @@ fn Witness.near_misses(
 
       source = @log[change].action.source_of(edit paths, path)
         else panic("the change moves a folder above the path")
-      window = @windows[change]
       nearby = touching.between(window.earliest.time, window.latest.time)
       facts += match grouped(nearby.filter(step => step.change == change)).first() {
         // It does touch the path in a history where it comes at another time.
-        some(disturbance) => @facts_of(path, disturbance, [change])
+        some(group) => @facts_of(path, group, [change])
         none =>
           [Fact.leaves_behind(change, source, path)] + limits(@quoted(change, window), [change])
       }
 
-      facts += @account(edit paths, edit cache, @before_moves(source, [change]), edit trail)
+      facts += @account(edit paths, @before_moves(source, [change]), edit trail)
 
       // What touches the source next shows that it comes too late, which a known order shows
       // anyway.
       if @is_in_order() { continue }
-      for next in grouped(@touching(paths, edit cache, source).next_after(window.latest.time)) {
+      for next in grouped(@touching(paths, source).next_after(window.latest.time)) {
         facts += @facts_of(source, next, next.changes)
       }
     }
@@ -258,25 +263,9 @@ fn Witness.near_misses(
   facts
 }
 
-// Returns the moves to each folder that may be the last to decide a path below them all.
-fn Witness.recent_moves(self, folders: [PathId], period: Period, decided: Int?) -> List<[Move]> {
-  var above = List<[Move]>(), since = decided
-  for folder in folders {
-    moves = @moves_to.get(folder) else continue
-    over = moves.partition_point(move => move.reach < period.begin)
-    if over > 0 { since = @decided_by(moves[over - 1].change, period, since) }
-    above.push(
-      moves[..moves.partition_point(move => @windows[move.change].earliest.time <= period.end)]
-    )
-  }
-
-  time = since else return above
-  above.map(moves => moves[moves.partition_point(move => move.reach < time)..])
-}
-
-fn Witness.facts_of(self, path: PathId, disturbance: Disturbance, changes: [Size]) -> List<Fact> {
-  window = @quoted(changes[0], disturbance.window)
-  changes.map(change => Fact.touches(change, path, window)) + limits(window, disturbance.changes)
+fn Witness.facts_of(self, path: PathId, group: Group, changes: [Size]) -> List<Fact> {
+  window = @quoted(changes[0], group.window)
+  changes.map(change => Fact.touches(change, path, window)) + limits(window, group.changes)
 }
 
 // Returns the changes that set the ends of a window, if they aren't among its own.

@@ -6,26 +6,28 @@ import ./reader
 import ./search { Settings }
 import ./wording
 
-data Checked { given: Inputs, histories: Histories, is_in_order: Bool, cache: Cache }
-
-fn Checked.new(take given: Inputs, is_in_order: Bool = false) -> Checked {
-  histories = given.explain(Settings { ..usual, is_in_order })
-  Checked { given, histories, is_in_order, cache: Cache.new() }
-}
-
-fn Checked.shown(edit self, name: Str, walk: Period) -> List<Text> {
-  edit paths = @given.paths
+fn Witness.shown(edit self, edit paths: Paths, name: Str, walk: Period) -> List<Text> {
   path = paths.parse(name)
   is_there = @histories.timeline(@histories.stand_ins.of(paths, path)).during(walk) == :certain
-  facts = Witness.new(@given.log, @histories, @is_in_order)
-    .facts(edit paths, edit @cache, path, is_there, walk)
-  facts.map(fact => wording.fact_line(edit paths, @given.log, fact).trim())
+  facts = @facts(edit paths, path, is_there, walk)
+  facts.map(fact => wording.fact_line(edit paths, @log, fact).trim())
 }
 
-// The evidence about a path, for a walk from 50 to 60.
-fn shown(first: Str, log: Str, last: Str, name: Str) -> List<Text> {
-  var checked = Checked(Inputs(first, log, last))
-  checked.shown(name, Period { begin: 50, end: 60 })
+const usual_walk = Period { begin: 50, end: 60 }
+
+// The evidence about a path, from a witness that has been asked nothing else.
+fn shown(
+  first: Str,
+  log: Str,
+  last: Str,
+  name: Str,
+  walk: Period = usual_walk,
+  is_in_order: Bool = false,
+) -> List<Text> {
+  var given = Inputs(first, log, last)
+  histories = given.explain(Settings { ..usual, is_in_order })
+  var witness = Witness(given.log, histories, is_in_order)
+  witness.shown(edit given.paths, name, walk)
 }
 
 test "a path that nothing touches rests on the starting survey" {
@@ -198,8 +200,10 @@ test "the evidence satisfies a reader who tries it on every history" (
     tally = case.tally(is_in_order)
     pasts = tally.pasts.filter(reader.has_twins_in_order)
     if pasts.is_empty() { continue }
-    var checked = Checked(Inputs.of(case), is_in_order)
-    for change, window in checked.histories.windows(case.log.size) {
+    var given = Inputs.of(case)
+    histories = given.explain(Settings { ..usual, is_in_order })
+    var witness = Witness(given.log, histories, is_in_order)
+    for change, window in histories.windows(case.log.size) {
       made = pasts.flat_map(past => past.made).filter(((_, line)) => line.number == change + 1)
       times = made.map(((time, _)) => case.origin + time)
       expect (times.min(), times.max()) == (some(window.earliest.time), some(window.latest.time))
@@ -210,7 +214,8 @@ test "the evidence satisfies a reader who tries it on every history" (
       begin = max(end - rng.below(3), 0)
       marks = Set.of(List.filled_by(end - begin + 1, offset => tally.mark(name, begin + offset)))
       if marks.has("?") { continue }
-      lines = checked.shown(name, Period { begin: case.origin + begin, end: case.origin + end })
+      walk = Period { begin: case.origin + begin, end: case.origin + end }
+      lines = witness.shown(edit given.paths, name, walk)
       expect reader.doubt(case, pasts, name, (begin, end), lines, is_in_order) == none
     }
   }
@@ -242,17 +247,19 @@ fn middle_round_size(
     time += pace
   }
 
-  var checked = Checked(Inputs("", log, copies(count, leaves)), is_in_order)
-  checked.shown(name.replace("N", "{count / 2}"), Period { begin: time + 9, end: time + 9 }).size
+  walk = Period { begin: time + 9, end: time + 9 }
+  shown("", log, copies(count, leaves), name.replace("N", "{count / 2}"), walk, is_in_order).size
 }
 
 test "the evidence is the same however often it has been asked for" {
   log = "1 2 create file t\n3 4 rename t a\n5 6 create link t\n7 8 rename t b"
-  var checked = Checked(Inputs("", log, "file - a; link - b"))
+  var given = Inputs("", log, "file - a; link - b")
+  histories = given.explain(usual)
+  var witness = Witness(given.log, histories, false)
   for name in ["a", "b"] {
     expected = shown("", log, "file - a; link - b", name)
     for _ in 0..50 {
-      expect checked.shown(name, Period { begin: 50, end: 60 }) == expected
+      expect witness.shown(edit given.paths, name, usual_walk) == expected
     }
   }
 }

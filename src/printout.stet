@@ -5,7 +5,6 @@ import ./evidence { Witness }
 import ./history { Histories }
 import ./paths { PathId, Paths }
 import ./report { Report }
-import ./touches
 import ./verdict { Finding }
 import ./wording
 
@@ -19,12 +18,11 @@ pub fn print_findings(
   findings: [Finding],
   print: fn([u8]) fails io.Error,
 ) {
-  witness = Witness.new(log, histories, is_in_order)
-  var cache = touches.Cache.new()
+  var witness = Witness.new(log, histories, is_in_order)
   for finding in findings.sorted_by(each => paths.text(each.path)) {
     print(wording.accusation(paths, reported, finding))
     is_there = finding.fault != :phantom
-    for fact in witness.facts(edit paths, edit cache, finding.path, is_there, reported.walk) {
+    for fact in witness.facts(edit paths, finding.path, is_there, reported.walk) {
       print(wording.fact_line(edit paths, log, fact))
     }
   }

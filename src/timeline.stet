@@ -1,5 +1,5 @@
 // When one path certainly existed, and when it possibly did.
-import ./window { Step, Window, later }
+import ./window { Step, Window }
 
 // A stretch of time. Both ends are included.
 pub data Period { begin: Int, end: Int } where begin <= end
@@ -78,8 +78,7 @@ pub fn Timeline.new(is_there_at_start: Bool, histories: Int, touches: [Touch]) -
     Step { change, window } = touch.step
     having += touch.gain
     after = existence_of(having, histories)
-    if edit disturbances.last() is some(last) and window.earliest.time <= last.window.latest.time {
-      last.window.latest = later(last.window.latest, window.latest)
+    if edit disturbances.last() is some(last) and last.window.absorb(window) {
       last.changes.push(change)
       last.after = after
     } else {

@@ -19,6 +19,13 @@ pub fn sooner(one: Bound, other: Bound) -> Bound {
   if other.time < one.time { other } else { one }
 }
 
+// If the next window begins before this one is over, stretches this one to cover it.
+pub fn Window.absorb(edit self, next: Window) -> Bool {
+  if next.earliest.time > @latest.time { return false }
+  @latest = later(@latest, next.latest)
+  true
+}
+
 pub fn between(change: Size, earliest: Bound, latest: Bound) -> Step {
   if earliest.time > latest.time { fail Unexplained.times_clash(earliest.set_by, latest.set_by) }
   Step { change, window: Window { earliest, latest } }
