@@ -1,8 +1,8 @@
 // Finds the changes that prove a finding: how the path came to be as it was when the walk began,
 // and what touched it next.
 import ./changes { Change }
+import ./chronology { Chronology }
 import ./history { Histories }
-import ./in_order
 import ./paths { PathId, Paths }
 import ./steps_by_time { Group, StepsByTime, grouped }
 import ./timeline { Period }
@@ -24,56 +24,39 @@ pub type Fact =
 // A folder may be renamed thousands of times, and each file in it may have a finding.
 const most_hops = 10
 
-// If the log is in order, the witness goes by each change's turn, and only quotes the real times.
+// All of its periods and windows are on the chronology's clock, and those of its facts are real.
 pub type Witness {
   log: [Change],
   histories: read Histories,
-  real_windows: List<Window>?,                      // if it goes by turns
-  windows: List<Window>,                            // when each change can have taken effect
-  movers: Map<PathId, List<Size>>,                  // the renames and exchanges to each path
-  moves: Map<PathId, Frozen<StepsByTime>> = Map(),  // their steps, once they've been asked for
-  touches: Cache = Cache.new(),
+  chronology: Chronology,
+  renames_to: Map<PathId, List<Size>>,  // and exchanges
+  known_moves: Map<PathId, Frozen<StepsByTime>> = Map(),
+  known_touches: Cache = Cache.new(),
 }
 
 pub fn Witness.new(log: [Change], histories: Histories, is_in_order: Bool) -> Witness {
-  var windows = histories.windows(log.size), real_windows: List<Window>? = none, idle = Set<Size>()
-  if is_in_order {
-    real_windows = replace(edit windows, List.filled_by(log.size, change => in_order.turn(change)))
-    idle = histories.idle_changes()
+  chronology = Chronology(log, histories, is_in_order)
+  var renames_to = Map<PathId, List<Size>>()
+  for index, Change { action, .. } in log {
+    (:rename(from, to) | :exchange(from, to)) = action else continue
+    if from == to or chronology.knows_idle(index) { continue }
+    for path in action.destinations() { renames_to.get_or_insert(path, []).push(index) }
   }
 
-  var movers = Map<PathId, List<Size>>()
-  for index, change in log {
-    if change.action is :rename(from, to) | :exchange(from, to)
-        and from != to
-        and not idle.has(index) {
-      for path in change.action.destinations() { movers.get_or_insert(path, []).push(index) }
-    }
-  }
-
-  Witness { log, histories, real_windows, windows, movers }
+  Witness { log, histories, chronology, renames_to }
 }
 
-fn Witness.is_in_order(self) -> Bool { @real_windows is not none }
-
-// Returns the times to quote for a window that this change is in.
-fn Witness.quoted(self, change: Size, window: Window) -> Window {
-  if @real_windows is some(real) { real[change] } else { window }
-}
-
+// Returns the steps that may bring the path or take it away.
 fn Witness.touching(edit self, paths: Paths, path: PathId) -> Frozen<StepsByTime> {
   stand_in = @histories.stand_ins.of(paths, path)
-  @touches.get(stand_in, () => {
-    steps = @histories.steps_touching(stand_in)
-    if @real_windows is none { return steps }
-    steps.map(step => Step { ..step, window: @windows[step.change] })
-  })
+  @known_touches.get(stand_in, () => @chronology.retimed(@histories.steps_touching(stand_in)))
 }
 
+// Returns the steps that may move something to the very path, if there are any.
 fn Witness.moves_to(edit self, path: PathId) -> Frozen<StepsByTime>? {
-  changes = try @movers.get(path)
-  @moves.get_or_insert_by(path, () => {
-    Frozen.of(StepsByTime(changes.map(change => Step { change, window: @windows[change] })))
+  changes = try @renames_to.get(path)
+  @known_moves.get_or_insert_by(path, () => {
+    Frozen.of(StepsByTime(changes.map(change => @chronology.step(change))))
   })
 }
 
@@ -100,7 +83,7 @@ pub fn Witness.facts(
   walk: Period,
 ) -> List<Fact> {
   var trail = Trail { is_there }
-  period = if @real_windows is some(real) { in_order.in_turns(walk, real) } else { walk }
+  period = @chronology.period(walk)
   past = Set.of(@account(edit paths, Question { path, period }, edit trail)).keys()
   if grouped(@touching(paths, path).stretch_after(period.end)) is [next] {
     return past + [:walk(walk)] + @facts_of(path, next, next.changes)
@@ -109,21 +92,11 @@ pub fn Witness.facts(
   facts = past + [:walk(walk), :stays(path)]
 
   // It may be the final tree that says which of two changes came last.
-  if not @is_in_order() and @have_overlap(trail.cited.map(((change, _)) => change)) {
+  if @chronology.leaves_open(@log, trail.cited.map(((change, _)) => change)) {
     facts + [:at_end(path, trail.is_there)]
   } else {
     facts
   }
-}
-
-// Whether the logged times leave the order of some of these changes open.
-fn Witness.have_overlap(self, changes: [Size]) -> Bool {
-  by_time = Set.of(changes).keys().sorted_by(change => @log[change].earliest)
-  for at in 1..by_time.size {
-    if @log[by_time[at]].earliest <= @log[by_time[at - 1]].latest { return true }
-  }
-
-  false
 }
 
 // Returns each change that may be the last to decide the question's path, in any history, after the
@@ -170,7 +143,7 @@ fn Trail.cut(self, path: PathId) -> Fact {
 
 // Moves `decided` on to the change's earliest time, if the change is over before the period.
 fn Witness.decided_by(self, change: Size, period: Period, decided: Int?) -> Int? {
-  Window { earliest, latest } = @windows[change]
+  Window { earliest, latest } = @chronology.step(change).window
   if latest.time >= period.begin { return decided }
   max(earliest.time, decided else earliest.time)
 }
@@ -200,8 +173,8 @@ fn Witness.sources(
 fn Witness.before_moves(self, path: PathId, moves: [Size]) -> Question {
   var begin = Int.max_value(), end = Int.min_value()
   for move in moves {
-    begin = min(begin, @windows[move].earliest.time)
-    end = max(end, @windows[move].latest.time)
+    Window { earliest, latest } = @chronology.step(move).window
+    (begin, end) = (min(begin, earliest.time), max(end, latest.time))
   }
 
   movers = moves.filter(move => moves.size == 1 or @log[move].action is :rename(_, _))
@@ -218,23 +191,20 @@ fn Witness.near_misses(
   decided: Int?,
   edit trail: Trail,
 ) -> List<Fact> {
-  path = question.path
+  Question { path, period, movers } = question
   var facts = List<Fact>()
   above = paths.lineage(paths.parent(path)).filter_map(folder => @moves_to(folder))
 
   // Only a move from this time on may be the last to decide a path below them all.
   var since = decided
   for moves in above {
-    move = moves.last_over_before(question.period.begin) else continue
-    since = @decided_by(move.change, question.period, since)
+    move = moves.last_over_before(period.begin) else continue
+    since = @decided_by(move.change, period, since)
   }
 
   for moves in above {
-    for Step { change, window } in reverse moves.around(
-      since else Int.min_value(),
-      question.period.end,
-    ) {
-      if question.movers.has(change) or trail.cited.has((change, path)) { continue }
+    for Step { change, window } in reverse moves.around(since else Int.min_value(), period.end) {
+      if movers.has(change) or trail.cited.has((change, path)) { continue }
       if trail.hops == most_hops { return facts + [trail.cut(path)] }
       trail.hops += 1
       _ = trail.cited.add((change, path))
@@ -245,15 +215,15 @@ fn Witness.near_misses(
       facts += match grouped(nearby.filter(step => step.change == change)).first() {
         // It does touch the path in a history where it comes at another time.
         some(group) => @facts_of(path, group, [change])
-        none =>
-          [Fact.leaves_behind(change, source, path)] + limits(@quoted(change, window), [change])
+        none => [Fact.leaves_behind(change, source, path)]
+          + limits(@chronology.quoted(change, window), [change])
       }
 
       facts += @account(edit paths, @before_moves(source, [change]), edit trail)
 
       // What touches the source next shows that it comes too late, which a known order shows
       // anyway.
-      if @is_in_order() { continue }
+      if @chronology.knows_order() { continue }
       for next in grouped(@touching(paths, source).next_after(window.latest.time)) {
         facts += @facts_of(source, next, next.changes)
       }
@@ -264,7 +234,7 @@ fn Witness.near_misses(
 }
 
 fn Witness.facts_of(self, path: PathId, group: Group, changes: [Size]) -> List<Fact> {
-  window = @quoted(changes[0], group.window)
+  window = @chronology.quoted(changes[0], group.window)
   changes.map(change => Fact.touches(change, path, window)) + limits(window, group.changes)
 }
 

@@ -1,7 +1,6 @@
 // For a log whose lines are known to be in the order in which the changes took effect.
 import ./changes { Change }
-import ./timeline { Period }
-import ./window { Bound, Step, Window, later, sooner }
+import ./window { Step, later, sooner }
 
 // Whether the changes can have taken effect at these times.
 spec fn fits(log: [Change], times: [Int]) -> Bool {
@@ -35,20 +34,4 @@ pub fn steps(log: [Change]) -> List<Step> {
   }
 
   steps
-}
-
-// Returns the change's window on a clock that counts the log's lines, where no two overlap. It
-// leaves an instant free before and after each.
-pub fn turn(change: Size) -> Window {
-  bound = Bound { time: 2 * change + 1, set_by: change }
-  Window { earliest: bound, latest: bound }
-}
-
-// Returns the period on that clock: from the last change that's over before it, to the first that
-// begins after it. The windows are those of `steps`.
-pub fn in_turns(period: Period, windows: [Window]) -> Period {
-  Period {
-    begin: 2 * windows.partition_point(window => window.latest.time < period.begin),
-    end: 2 * windows.partition_point(window => window.earliest.time <= period.end),
-  }
 }
