@@ -26,11 +26,11 @@ pub fn End.is_tighter(self, time: Int, than: Int) -> Bool {
   if @is_create { time < than } else { time > than }
 }
 
-pub fn tie_up(edit explored: Explored, ends: LooseEnds, edit work: Effort) {
+pub fn tie_up(edit explored: Explored, ends: LooseEnds, edit effort: Effort) {
   claim explored.is_retimed(old explored)
 
   if ends.is_empty() { return }
-  found = narrowing(explored, ends, edit work)
+  found = narrowing(explored, ends, edit effort)
   for edit each in explored.taken {
     Step { change, window } = each.step
     each.step.window = Window {
@@ -43,7 +43,7 @@ pub fn tie_up(edit explored: Explored, ends: LooseEnds, edit work: Effort) {
   }
 }
 
-fn narrowing(explored: Explored, ends: LooseEnds, edit work: Effort) -> Narrowing {
+fn narrowing(explored: Explored, ends: LooseEnds, edit effort: Effort) -> Narrowing {
   var by_move = Map<Int, Narrowing>()
   for Taken { move, step, .. } in explored.taken {
     for (end, time) in ends.get(step.change) else continue {
@@ -76,7 +76,7 @@ fn narrowing(explored: Explored, ends: LooseEnds, edit work: Effort) -> Narrowin
     if ways_on[state].sum(move => weights[move]) == histories {
       for end, bound in shared { tighten(edit found, end, bound) }
     } else if not shared.is_empty() {
-      work.keep(effort.units_per_effect * shared.size)
+      effort.keep_bounds(shared.size)
       from_state[state] = shared
     }
   }

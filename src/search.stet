@@ -80,7 +80,6 @@ type Search {
   route: List<Frame> = [],
   effort: Effort,
   most_effects: Int?,
-  tangles_begun: Size = 0,
   last_searched: Size? = none,  // a change of the last tangle whose order had to be searched for
   explored: Explored = Explored {},
   states: Map<(Position, Fingerprint), Size> = Map(),
@@ -468,14 +467,8 @@ fn Search.move(edit self, edit paths: Paths, choice: Choice) -> Bool {
   }
 
   tangle = if choice.next.partway is none { choice.next.tangle - 1 } else { choice.next.tangle }
-  if not @current().is_free {
-    for_effects = effort.units_per_effect * (@explored.effects.size - first_effect)
-    @effort.spend(
-      @strands[tangle],
-      effort.units_per_move + for_effects,
-      effort.units_kept_per_move + for_effects,
-    )
-  }
+  effect_count = @explored.effects.size - first_effect
+  if not @current().is_free { @effort.spend(@strands[tangle], :move(effect_count)) }
 
   before_settling = @tree.digest.checkpoint()
   finished = @finished(paths, choice.steps, @explored.effects[first_effect..])
@@ -504,7 +497,7 @@ fn Search.move(edit self, edit paths: Paths, choice: Choice) -> Bool {
     effects_end: @explored.effects.size,
     made_before,
     before_settling,
-    tangle_work: work_before + 1 + (@explored.effects.size - first_effect),
+    tangle_work: work_before + 1 + effect_count,
     replay: proof_only(replay),
   })
 
@@ -538,11 +531,7 @@ fn Search.expand(edit self, edit paths: Paths, at: Position, in_guide: Int) {
     and @expands_first_visits()
     and paths.extends(old paths)
 
-  if at.tangle == @tangles_begun {
-    @tangles_begun += 1
-    @current().is_free = true
-  }
-
+  @current().is_free = @effort.come_to(at.tangle)
   effects_before = @tree.effects_made
   if @leftover(at) is some(left) {
     why = Unexplained.impossible(left.delete, Obstacle { path: left.folder, reason: :not_empty })
@@ -556,15 +545,14 @@ fn Search.expand(edit self, edit paths: Paths, at: Position, in_guide: Int) {
     @current().untried = @guided(in_guide, choices)
   }
 
-  // To begin a tangle, the search looks over what the last one did, and then tries this one out.
   if at.partway is none and not @current().is_free {
-    @effort.spend(
-      @strands[at.tangle - 1],
-      (@current().tangle_work + @due_after(at.tangle - 1).size) / effort.looks_per_unit
-        + (@tangles.get(at.tangle)?.size else paths.count())
-        + (@tree.effects_made - effects_before),
-      0,
+    work = effort.Work.beginning(
+      looks: @current().tangle_work + @due_after(at.tangle - 1).size,
+      changes: @tangles.get(at.tangle)?.size else paths.count(),
+      effects: @tree.effects_made - effects_before,
     )
+
+    @effort.spend(@strands[at.tangle - 1], work)
   }
 }
 
@@ -633,8 +621,7 @@ fn Search.winners(edit self, tangle: Size) -> List<Choice> {
   @last_searched = steps[0].change
 
   // Each move is a pass through the tangle, so they're paid for here even if they'd be free.
-  units = effort.units_per_rename * steps.size * steps.size
-  @effort.spend(@strands[tangle], units, units)
+  @effort.spend(@strands[tangle], :crowd(steps.size))
   List.filled_by(steps.size, winner => Choice {
     steps: crowd.won_by(steps, winner),
     next: Position { tangle: tangle + 1 },
@@ -652,8 +639,7 @@ fn Search.single_steps(edit self, paths: Paths, at: Position) -> List<Choice> {
 
   if steps.size > 1 {
     @last_searched = steps[allowed[0]].change
-    units = so_far.ready.size * (allowed.size + 1)
-    @effort.spend(@strands[at.tangle], units, units)
+    @effort.spend(@strands[at.tangle], :choice(so_far.ready.size, allowed.size))
   }
 
   allowed.reversed().map(chosen => {
