@@ -1,20 +1,11 @@
-import ./survey
+import ./inputs { Inputs }
 
 // Returns the line numbers in each tangle, for a log that begins with just the folder w.
 fn scheduled(log_text: Str, small_tangle: Size = 0) -> Text {
-  var paths = Paths.new()
-  first = survey.parse(edit paths, "folder - w")
-  log = changes.parse(edit paths, log_text.replace(";", "\n"))
-  Schedule.new(
-    paths,
-    Tree.new(paths, first),
-    log,
-    [],
-    tangles.split(paths, log),
-    small_tangle,
-  ).tangles
-    .map(tangle => tangle.map(step => "{log[step.change].line}").join(""))
-    .join(" ")
+  Inputs { paths, first, log, last } = Inputs("folder - w", log_text, "")
+  var schedule = Schedule(tangles.split(paths, log), small_tangle)
+  schedule.arrange_from(0, paths, Tree.new(paths, first), log, [], last)
+  schedule.tangles.map(tangle => tangle.map(step => "{log[step.change].line}").join("")).join(" ")
 }
 
 // The two races have lines 1 to 4.

@@ -15,7 +15,7 @@ import ./forced
 import ./history { Explored, Histories, Taken }
 import ./in_order
 import ./linux
-import ./loose_ends { LooseEnds }
+import ./loose_ends
 import ./made { Made }
 import ./paths { PathId, Paths }
 import ./pending { Pending, used_by }
@@ -65,13 +65,7 @@ data Frame {
 type Search {
   aim: Aim,
   log: [Change],
-  tangles: List<Tangle>,
-  small_tangle: Size,
-  is_arranged: Bool = false,
-  strands: List<Size> = [],                      // by tangle, once it's arranged
-  leftovers: Map<Size, List<Leftover>> = Map(),  // likewise
-  due: Map<Size, List<PathId>> = Map(),          // likewise
-  loose_ends: LooseEnds = Map(),
+  schedule: Schedule,
   first_survey: ProofOnly<Survey>,
   last_survey: read Survey,
   tree: Tree,
@@ -256,7 +250,11 @@ fn follow(
     var search = Search.run(edit paths, first, log, last, settings, :histories)
     if search.is_explained {
       spec untied = search.explored
-      loose_ends.tie_up(edit search.explored, search.loose_ends, edit search.effort) catch _ {
+      loose_ends.tie_up(
+        edit search.explored,
+        search.schedule.loose_ends,
+        edit search.effort,
+      ) catch _ {
         fail search.too_many_orders()
       }
 
@@ -302,8 +300,7 @@ fn Search.run(
   var search = Search {
     aim,
     log,
-    tangles: all,
-    small_tangle: settings.small_tangle,
+    schedule: Schedule(all, settings.small_tangle),
     first_survey: proof_only(first),
     last_survey: last,
     tree: Tree.new(paths, first),
@@ -468,7 +465,9 @@ fn Search.move(edit self, edit paths: Paths, choice: Choice) -> Bool {
 
   tangle = if choice.next.partway is none { choice.next.tangle - 1 } else { choice.next.tangle }
   effect_count = @explored.effects.size - first_effect
-  if not @current().is_free { @effort.spend(@strands[tangle], :move(effect_count)) }
+  if not @current().is_free {
+    @effort.spend(@schedule.strand_of(tangle), :move(effect_count))
+  }
 
   before_settling = @tree.digest.checkpoint()
   finished = @finished(paths, choice.steps, @explored.effects[first_effect..])
@@ -507,7 +506,7 @@ fn Search.move(edit self, edit paths: Paths, choice: Choice) -> Bool {
 // Returns the entries that these steps, which have just had these effects, were the last to use.
 fn Search.finished(self, paths: Paths, steps: [Step], effects: [Effect]) -> List<PathId> {
   // Before the first race, all that settling can do is to fix a linked file's inode.
-  if not @is_arranged and not @tree.digest.has_links() { return [] }
+  if not @schedule.is_arranged() and not @tree.digest.has_links() { return [] }
 
   var found = steps.flat_map(step => used_by(@log[step.change].action))
   found.retain(path => @tree.entry(path) is not none and @pending.is_done_with(paths, path))
@@ -547,19 +546,19 @@ fn Search.expand(edit self, edit paths: Paths, at: Position, in_guide: Int) {
 
   if at.partway is none and not @current().is_free {
     work = effort.Work.beginning(
-      looks: @current().tangle_work + @due_after(at.tangle - 1).size,
-      changes: @tangles.get(at.tangle)?.size else paths.count(),
+      looks: @current().tangle_work + @schedule.due_after(at.tangle - 1).size,
+      changes: @schedule.tangles.get(at.tangle)?.size else paths.count(),
       effects: @tree.effects_made - effects_before,
     )
 
-    @effort.spend(@strands[at.tangle - 1], work)
+    @effort.spend(@schedule.strand_of(at.tangle - 1), work)
   }
 }
 
 // Returns a path that the tangle before this position has just left, and mustn't have.
 fn Search.leftover(self, at: Position) -> Leftover? {
   if at.partway is not none or at.tangle == 0 { return none }
-  (try @leftovers.get(at.tangle - 1)).first_where(each => @tree.entry(each.path) is not none)
+  @schedule.leftovers_of(at.tangle - 1).first_where(each => @tree.entry(each.path) is not none)
 }
 
 // The last choice is tried first.
@@ -572,7 +571,7 @@ fn Search.choices(edit self, edit paths: Paths, at: Position) -> List<Choice> {
     and @expands_first_visits()
     and paths.extends(old paths)
 
-  if at.tangle == @tangles.size {
+  if at.tangle == @schedule.tangles.size {
     if @made.changes.size != @log.size { panic("the tangles have every change") }
     @dead_ends.at_end.push(@current().state)
     @require_none(@tree.differences(@last_survey))
@@ -588,40 +587,33 @@ fn Search.choices(edit self, edit paths: Paths, at: Position) -> List<Choice> {
       @require_no_lasting_fault(paths, at.tangle - 1)
     }
 
-    while @tangles[at.tangle].size > 1 {
-      if forced.only_order(edit @tree, edit paths, @log, @tangles[at.tangle]) is some(steps) {
+    while @schedule.tangles[at.tangle].size > 1 {
+      if forced.only_order(edit @tree, edit paths, @log, @schedule.tangles[at.tangle])
+          is some(steps) {
         return [Choice { steps, next: Position { tangle: at.tangle + 1 } }]
       }
 
-      if @is_arranged { break }
-      @arrange_from(paths, at.tangle)
+      if @schedule.is_arranged() { break }
+
+      // This is the first tangle that may be a race. Until now there was only one route.
+      @schedule.arrange_from(at.tangle, paths, @tree, @log, @made.changes, @last_survey)
     }
 
-    if crowd.is_crowd(@tree, paths, @log, @tangles[at.tangle]) { return @winners(at.tangle) }
+    if crowd.is_crowd(@tree, paths, @log, @schedule.tangles[at.tangle]) {
+      return @winners(at.tangle)
+    }
   }
 
   @single_steps(paths, at)
 }
 
-// This is done at the first tangle that may be a race. Until then there's only one route.
-fn Search.arrange_from(edit self, paths: Paths, first: Size) {
-  arranged =
-    Schedule.new(paths, @tree, @log, @made.changes, @tangles.split_off(first), @small_tangle)
-  for at, all in arranged.leftovers { @leftovers[first + at] = all }
-  for at, all in arranged.due(paths, @log, @last_survey) { @due[first + at] = all }
-  @tangles.append(take arranged.tangles)
-  @strands = List<Size>.filled(first, 0) + arranged.strands
-  @loose_ends = take arranged.loose_ends
-  @is_arranged = true
-}
-
 // Returns a choice for each step of a crowd, in which that step comes last.
 fn Search.winners(edit self, tangle: Size) -> List<Choice> {
-  steps = @tangles[tangle]
+  steps = @schedule.tangles[tangle]
   @last_searched = steps[0].change
 
   // Each move is a pass through the tangle, so they're paid for here even if they'd be free.
-  @effort.spend(@strands[tangle], :crowd(steps.size))
+  @effort.spend(@schedule.strand_of(tangle), :crowd(steps.size))
   List.filled_by(steps.size, winner => Choice {
     steps: crowd.won_by(steps, winner),
     next: Position { tangle: tangle + 1 },
@@ -630,7 +622,7 @@ fn Search.winners(edit self, tangle: Size) -> List<Choice> {
 
 // Returns a choice for each change that the clock and the tree allow to come next.
 fn Search.single_steps(edit self, paths: Paths, at: Position) -> List<Choice> {
-  steps = @tangles[at.tangle]
+  steps = @schedule.tangles[at.tangle]
   so_far = at.partway else Progress.new(steps)
   var allowed = @allowed(paths, steps, so_far.ready)
   if allowed.size > 1 and @safe_to_take_first(paths, steps, so_far, allowed) is some(chosen) {
@@ -639,7 +631,7 @@ fn Search.single_steps(edit self, paths: Paths, at: Position) -> List<Choice> {
 
   if steps.size > 1 {
     @last_searched = steps[allowed[0]].change
-    @effort.spend(@strands[at.tangle], :choice(so_far.ready.size, allowed.size))
+    @effort.spend(@schedule.strand_of(at.tangle), :choice(so_far.ready.size, allowed.size))
   }
 
   allowed.reversed().map(chosen => {
@@ -699,17 +691,13 @@ fn Search.require_no_lasting_fault(self, paths: Paths, tangle: Int) {
   }
 
   // A change may be the last to use a path, and yet have no effect on it.
-  for step in @tangles[tangle] {
+  for step in @schedule.tangles[tangle] {
     wrong.extend(used_by(@log[step.change].action).filter(path => @is_wrong_for_good(paths, path)))
   }
 
-  wrong.extend(@due_after(tangle).filter(path => @is_wrong_for_good(paths, path)))
+  wrong.extend(@schedule.due_after(tangle).filter(path => @is_wrong_for_good(paths, path)))
   @require_none(wrong.keys().filter(path => not @tree.agrees_at(@last_survey, path)))
   for path in wrong { require_unsplit(@tree.split_at(@last_survey, path)) }
-}
-
-fn Search.due_after(self, tangle: Int) -> [PathId] {
-  if Size.of(tangle) is some(at) and @due.get(at) is some(all) { all } else { [] }
 }
 
 fn Search.is_wrong_for_good(self, paths: Paths, path: PathId) -> Bool {
