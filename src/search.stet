@@ -6,7 +6,7 @@
 // change uses, if the last survey allows both.
 part search_proofs, search_reasons
 
-import graph
+import ./aim { Aim }
 import ./changes { Change }
 import ./crowd
 import ./digest { Fingerprint, Checkpoint }
@@ -46,7 +46,9 @@ pub const default_effects_per_line = 8
 data Position { tangle: Size, partway: Progress? = none }
 
 // A way to go on from a state.
-data Choice { steps: List<Step>, next: Position, in_guide: Int = history.start }
+data Choice { steps: List<Step>, next: Position }
+
+fn Choice.last_change(self) -> Size { @steps[@steps.size - 1].change }
 
 // A state on the route that's being explored, and the tangle and the effects of the move to it.
 data Frame {
@@ -378,13 +380,14 @@ fn Search.explore(edit self, edit paths: Paths) {
   spec beginning = Replay.new(paths, @tree)
   @explored.firsts = proof_only([beginning, beginning])
   @route.push(Frame { state: history.start, replay: proof_only(beginning) })
-  @expand(edit paths, Position { tangle: 0 }, history.start)
+  @expand(edit paths, Position { tangle: 0 })
   while @route.size > 0 {
     invariant @has_sound_graph(paths) and (@route.is_empty() or @is_on_route(paths))
     invariant @expands_first_visits() and paths.extends(old paths)
 
     if @current().untried.pop() is some(choice) {
-      if @move(edit paths, choice) { @expand(edit paths, choice.next, choice.in_guide) }
+      if not @aim.lets_go_on(@route.size, choice.last_change()) { continue }
+      if @move(edit paths, choice) { @expand(edit paths, choice.next) }
     } else {
       @go_back(paths)
     }
@@ -471,12 +474,7 @@ fn Search.move(edit self, edit paths: Paths, choice: Choice) -> Bool {
 
   before_settling = @tree.digest.checkpoint()
   finished = @finished(paths, choice.steps, @explored.effects[first_effect..])
-  if @aim is :any_order(needed) {
-    @tree.forget(finished, needed)
-  } else {
-    @tree.settle(@last_survey, finished)
-  }
-
+  @aim.finish_with(edit @tree, @last_survey, finished)
   spec replay = Replay { ..replay, tree: @tree }
 
   state = @states.get_or_insert((choice.next, @tree.digest.fingerprint), @explored.state_count)
@@ -521,7 +519,7 @@ fn Search.finished(self, paths: Paths, steps: [Step], effects: [Effect]) -> List
 }
 
 // Finds the ways on from the state at the end of the route.
-fn Search.expand(edit self, edit paths: Paths, at: Position, in_guide: Int) {
+fn Search.expand(edit self, edit paths: Paths, at: Position) {
   proved require @has_sound_graph(paths) and @is_on_route(paths) and @is_at_first_visit()
   proved require @expands_first_visits()
   claim @has_sound_graph(paths)
@@ -541,7 +539,7 @@ fn Search.expand(edit self, edit paths: Paths, at: Position, in_guide: Int) {
       []
     }
 
-    @current().untried = @guided(in_guide, choices)
+    @current().untried = choices
   }
 
   if at.partway is none and not @current().is_free {
@@ -583,7 +581,7 @@ fn Search.choices(edit self, edit paths: Paths, at: Position) -> List<Choice> {
   }
 
   if at.partway is none {
-    if @last_searched is not none and @aim is not :any_order(_) {
+    if @last_searched is not none and @aim.heeds_last_survey() {
       @require_no_lasting_fault(paths, at.tangle - 1)
     }
 

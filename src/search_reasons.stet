@@ -5,17 +5,6 @@
 // the last survey, to see which orders make every change, and a third compares just those with it.
 part of search
 
-// What a search is for.
-type Aim =
-  | histories
-  // It tells orders apart only by what later changes can notice, which may be these paths' kinds.
-  | any_order(needed: Set<PathId>)
-  | differences(Guide)
-
-// The moves of a search for any order that lead on to the end of the log. It maps a state and the
-// last change of a move to the next state.
-type Guide = Map<(Int, Size), Int>
-
 // Of the orders that were stopped in one kind of way, what stopped the one that got furthest.
 type Furthest { why: Unexplained? = none, depth: (Int, Int) = (0, 0) }
 
@@ -47,49 +36,15 @@ fn true_reason(
   if not found.at_end.is_empty() { return difference }
 
   {
-    guide = {
-      aim = Aim.any_order(needed_by(paths, log))
-      unchecked = Search.run(edit paths, first, log, last, settings, aim)
+    guided = {
+      unchecked = Search.run(edit paths, first, log, last, settings, Aim.any_order_of(paths, log))
       if unchecked.dead_ends.at_end.is_empty() { return unchecked.dead_ends.obstacle() }
-      unchecked.guide()
+      Aim.differences_of(unchecked.explored, unchecked.dead_ends.at_end)
     }
 
-    Search.run(edit paths, first, log, last, settings, :differences(guide)).dead_ends.ruled_out.why
+    Search.run(edit paths, first, log, last, settings, guided).dead_ends.ruled_out.why
       else panic("the last survey rules out each order that makes every change")
   } catch _ {
     difference
   }
-}
-
-// Returns the paths that a change needs to be there, though it has no use for their entries.
-fn needed_by(paths: Paths, log: [Change]) -> Set<PathId> {
-  var needed = Set<PathId>()
-  for Change { action, .. } in log {
-    if used_by(action).is_empty() { needed.extend(action.paths()) }
-    for path in action.named() { needed.add(paths.parent(path)) }
-  }
-
-  needed
-}
-
-fn Search.guide(self) -> Guide {
-  moves = graph.Graph.from_edges(@explored.state_count, @explored.moves)
-    else panic("moves are between known states")
-  leads_to_end = moves.reversed().reached(@dead_ends.at_end)
-  var last_changes = List<Size>.filled(@explored.moves.size, 0), guide: Guide = Map()
-  for Taken { move, step, .. } in @explored.taken { last_changes[move] = step.change }
-  for move, (from, to) in @explored.moves {
-    if leads_to_end[to] { guide[(from, last_changes[move])] = to }
-  }
-
-  guide
-}
-
-// If there's a guide, this keeps the choices that it has from that state of its own.
-fn Search.guided(self, from: Int, take choices: List<Choice>) -> List<Choice> {
-  :differences(guide) = @aim else return choices
-  choices.filter_map(choice => {
-    change = choice.steps[choice.steps.size - 1].change
-    Choice { ..choice, in_guide: try guide.get((from, change)) }
-  })
 }

@@ -478,10 +478,14 @@ pub fn Tree.split_at(self, survey: Survey, path: PathId) -> (Name, Name)? {
   if inode == settled.inode { none } else { (settled, Name { path, inode }) }
 }
 
+pub spec fn Tree.differs_only_in_digest(self, other: Tree) -> Bool {
+  identical(self, Tree { ..other, digest: @digest })
+}
+
 // No change that's left uses these paths, so it no longer matters which file each has, provided
 // that the survey allows it. Orders that differ only in that get the same fingerprint.
 pub fn Tree.settle(edit self, survey: Survey, finished: [PathId]) {
-  claim identical(self, Tree { ..old self, digest: @digest })
+  claim @differs_only_in_digest(old self)
 
   for path in finished {
     if not @agrees_at(survey, path) or @split_at(survey, path) is not none { continue }
@@ -494,7 +498,7 @@ pub fn Tree.settle(edit self, survey: Survey, finished: [PathId]) {
 // The same for when there's no survey to match. All that can still matter is the kinds of the
 // `needed` paths.
 pub fn Tree.forget(edit self, finished: [PathId], needed: Set<PathId>) {
-  claim identical(self, Tree { ..old self, digest: @digest })
+  claim @differs_only_in_digest(old self)
 
   for path in finished {
     held = @entry(path) else continue
@@ -507,7 +511,7 @@ pub fn Tree.forget(edit self, finished: [PathId], needed: Set<PathId>) {
 }
 
 pub fn Tree.unsettle(edit self, checkpoint: Checkpoint) {
-  claim identical(self, Tree { ..old self, digest: @digest })
+  claim @differs_only_in_digest(old self)
 
   @digest.unsettle(checkpoint)
 }
