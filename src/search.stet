@@ -8,10 +8,9 @@ part search_proofs, search_reasons
 
 import ./aim { Aim }
 import ./changes { Change }
-import ./crowd
+import ./choices { Choice, Chooser, Position }
 import ./digest { Fingerprint, Checkpoint }
 import ./effort { Effort, Exhausted }
-import ./forced
 import ./history { Explored, Histories, Taken }
 import ./in_order
 import ./linux
@@ -20,7 +19,6 @@ import ./made { Made }
 import ./paths { PathId, Paths }
 import ./pending { Pending, used_by }
 import ./schedule { Schedule }
-import ./progress { Progress }
 import ./replay { Replay, Stage, goes_on, is_explained_by }
 import ./stand_ins { StandIns, explains_all, is_left_alone_too }
 import ./strands { Leftover }
@@ -42,14 +40,6 @@ pub data Settings {
 // Finding the stand-ins costs about as much as this many effects.
 pub const default_effects_per_line = 8
 
-// Which changes have been made: all the tangles before this one, and perhaps part of it.
-data Position { tangle: Size, partway: Progress? = none }
-
-// A way to go on from a state.
-data Choice { steps: List<Step>, next: Position }
-
-fn Choice.last_change(self) -> Size { @steps[@steps.size - 1].change }
-
 // A state on the route that's being explored, and the tangle and the effects of the move to it.
 data Frame {
   state: Size,
@@ -67,7 +57,7 @@ data Frame {
 type Search {
   aim: Aim,
   log: [Change],
-  schedule: Schedule,
+  chooser: Chooser,
   first_survey: ProofOnly<Survey>,
   last_survey: read Survey,
   tree: Tree,
@@ -76,7 +66,6 @@ type Search {
   route: List<Frame> = [],
   effort: Effort,
   most_effects: Int?,
-  last_searched: Size? = none,  // a change of the last tangle whose order had to be searched for
   explored: Explored = Explored {},
   states: Map<(Position, Fingerprint), Size> = Map(),
   is_explained: Bool = false,
@@ -254,7 +243,7 @@ fn follow(
       spec untied = search.explored
       loose_ends.tie_up(
         edit search.explored,
-        search.schedule.loose_ends,
+        search.chooser.schedule.loose_ends,
         edit search.effort,
       ) catch _ {
         fail search.too_many_orders()
@@ -302,7 +291,7 @@ fn Search.run(
   var search = Search {
     aim,
     log,
-    schedule: Schedule(all, settings.small_tangle),
+    chooser: Chooser(log, last, Schedule(all, settings.small_tangle)),
     first_survey: proof_only(first),
     last_survey: last,
     tree: Tree.new(paths, first),
@@ -321,7 +310,7 @@ fn Search.run(
 }
 
 fn Search.too_many_orders(self) -> Unexplained {
-  :too_many_orders(@last_searched else panic("one pass is free"))
+  :too_many_orders(@chooser.last_searched else panic("one pass is free"))
 }
 
 // Each move goes on from the replay that first came to its state. It leaves a tree with the
@@ -462,14 +451,13 @@ fn Search.move(edit self, edit paths: Paths, choice: Choice) -> Bool {
   }
 
   if @most_effects is some(most) and @explored.effects.size > most {
-    @last_searched = choice.steps[0].change
-    fail Exhausted {}
+    fail Unexplained.too_many_orders(choice.steps[0].change)
   }
 
   tangle = if choice.next.partway is none { choice.next.tangle - 1 } else { choice.next.tangle }
   effect_count = @explored.effects.size - first_effect
   if not @current().is_free {
-    @effort.spend(@schedule.strand_of(tangle), :move(effect_count))
+    @effort.spend(@chooser.schedule.strand_of(tangle), :move(effect_count))
   }
 
   before_settling = @tree.digest.checkpoint()
@@ -504,7 +492,7 @@ fn Search.move(edit self, edit paths: Paths, choice: Choice) -> Bool {
 // Returns the entries that these steps, which have just had these effects, were the last to use.
 fn Search.finished(self, paths: Paths, steps: [Step], effects: [Effect]) -> List<PathId> {
   // Before the first race, all that settling can do is to fix a linked file's inode.
-  if not @schedule.is_arranged() and not @tree.digest.has_links() { return [] }
+  if not @chooser.schedule.is_arranged() and not @tree.digest.has_links() { return [] }
 
   var found = steps.flat_map(step => used_by(@log[step.change].action))
   found.retain(path => @tree.entry(path) is not none and @pending.is_done_with(paths, path))
@@ -544,19 +532,20 @@ fn Search.expand(edit self, edit paths: Paths, at: Position) {
 
   if at.partway is none and not @current().is_free {
     work = effort.Work.beginning(
-      looks: @current().tangle_work + @schedule.due_after(at.tangle - 1).size,
-      changes: @schedule.tangles.get(at.tangle)?.size else paths.count(),
+      looks: @current().tangle_work + @chooser.schedule.due_after(at.tangle - 1).size,
+      changes: @chooser.schedule.tangles.get(at.tangle)?.size else paths.count(),
       effects: @tree.effects_made - effects_before,
     )
 
-    @effort.spend(@schedule.strand_of(at.tangle - 1), work)
+    @effort.spend(@chooser.schedule.strand_of(at.tangle - 1), work)
   }
 }
 
 // Returns a path that the tangle before this position has just left, and mustn't have.
 fn Search.leftover(self, at: Position) -> Leftover? {
   if at.partway is not none or at.tangle == 0 { return none }
-  @schedule.leftovers_of(at.tangle - 1).first_where(each => @tree.entry(each.path) is not none)
+  @chooser.schedule.leftovers_of(at.tangle - 1)
+    .first_where(each => @tree.entry(each.path) is not none)
 }
 
 // The last choice is tried first.
@@ -569,7 +558,7 @@ fn Search.choices(edit self, edit paths: Paths, at: Position) -> List<Choice> {
     and @expands_first_visits()
     and paths.extends(old paths)
 
-  if at.tangle == @schedule.tangles.size {
+  if at.tangle == @chooser.schedule.tangles.size {
     if @made.changes.size != @log.size { panic("the tangles have every change") }
     @dead_ends.at_end.push(@current().state)
     @require_none(@tree.differences(@last_survey))
@@ -580,101 +569,11 @@ fn Search.choices(edit self, edit paths: Paths, at: Position) -> List<Choice> {
     return []
   }
 
-  if at.partway is none {
-    if @last_searched is not none and @aim.heeds_last_survey() {
-      @require_no_lasting_fault(paths, at.tangle - 1)
-    }
-
-    while @schedule.tangles[at.tangle].size > 1 {
-      if forced.only_order(edit @tree, edit paths, @log, @schedule.tangles[at.tangle])
-          is some(steps) {
-        return [Choice { steps, next: Position { tangle: at.tangle + 1 } }]
-      }
-
-      if @schedule.is_arranged() { break }
-
-      // This is the first tangle that may be a race. Until now there was only one route.
-      @schedule.arrange_from(at.tangle, paths, @tree, @log, @made.changes, @last_survey)
-    }
-
-    if crowd.is_crowd(@tree, paths, @log, @schedule.tangles[at.tangle]) {
-      return @winners(at.tangle)
-    }
+  if at.partway is none and @chooser.last_searched is not none and @aim.heeds_last_survey() {
+    @require_no_lasting_fault(paths, at.tangle - 1)
   }
 
-  @single_steps(paths, at)
-}
-
-// Returns a choice for each step of a crowd, in which that step comes last.
-fn Search.winners(edit self, tangle: Size) -> List<Choice> {
-  steps = @schedule.tangles[tangle]
-  @last_searched = steps[0].change
-
-  // Each move is a pass through the tangle, so they're paid for here even if they'd be free.
-  @effort.spend(@schedule.strand_of(tangle), :crowd(steps.size))
-  List.filled_by(steps.size, winner => Choice {
-    steps: crowd.won_by(steps, winner),
-    next: Position { tangle: tangle + 1 },
-  })
-}
-
-// Returns a choice for each change that the clock and the tree allow to come next.
-fn Search.single_steps(edit self, paths: Paths, at: Position) -> List<Choice> {
-  steps = @schedule.tangles[at.tangle]
-  so_far = at.partway else Progress.new(steps)
-  var allowed = @allowed(paths, steps, so_far.ready)
-  if allowed.size > 1 and @safe_to_take_first(paths, steps, so_far, allowed) is some(chosen) {
-    allowed = [chosen]
-  }
-
-  if steps.size > 1 {
-    @last_searched = steps[allowed[0]].change
-    @effort.spend(@schedule.strand_of(at.tangle), :choice(so_far.ready.size, allowed.size))
-  }
-
-  allowed.reversed().map(chosen => {
-    partway = so_far.after(steps, chosen)
-    next = if partway.is_finished() {
-      Position { tangle: at.tangle + 1 }
-    } else {
-      Position { tangle: at.tangle, partway }
-    }
-
-    Choice { steps: [so_far.as_next(steps, chosen)], next }
-  })
-}
-
-// Returns a step that can be moved to the front of every order, without a change to any timeline.
-// This keeps the plain changes in a tangle from multiplying the orders of those that race.
-fn Search.safe_to_take_first(
-  self,
-  paths: Paths,
-  steps: Tangle,
-  so_far: Progress,
-  allowed: [Size],
-) -> Size? {
-  urgent = so_far.most_urgent(steps, allowed)
-  if urgent.is_empty() { return none }
-  rivals = so_far.ready.map(each => @log[steps[each].change].action)
-  candidates = urgent.map(each => @log[steps[each].change].action)
-  urgent[try forced.find_unrivaled(@tree, paths, rivals, candidates)]
-}
-
-// Returns the ready steps that have no obstacle, and fails if there's none. Of several lines that
-// say the same, it makes no difference which comes first, so it returns only one.
-fn Search.allowed(self, paths: Paths, steps: Tangle, ready: [Size]) -> List<Size> {
-  var allowed = List<Size>(), seen = Set<Change>(), blocked: Unexplained? = none
-  for chosen in ready {
-    change = @log[steps[chosen].change]
-    if not seen.add(change.unnumbered()) { continue }
-    match @tree.obstacle(paths, change.action) {
-      none => allowed.push(chosen)
-      some(obstacle) => if blocked is none { blocked = :impossible(steps[chosen].change, obstacle) }
-    }
-  }
-
-  if allowed.is_empty() and blocked is some(why) { fail why }
-  allowed
+  @chooser.choices(edit @tree, edit paths, edit @effort, @made.changes, at)
 }
 
 // Fails if the tangle has just left a path wrong, and no later one can put it right. Without this,
@@ -689,11 +588,11 @@ fn Search.require_no_lasting_fault(self, paths: Paths, tangle: Int) {
   }
 
   // A change may be the last to use a path, and yet have no effect on it.
-  for step in @schedule.tangles[tangle] {
+  for step in @chooser.schedule.tangles[tangle] {
     wrong.extend(used_by(@log[step.change].action).filter(path => @is_wrong_for_good(paths, path)))
   }
 
-  wrong.extend(@schedule.due_after(tangle).filter(path => @is_wrong_for_good(paths, path)))
+  wrong.extend(@chooser.schedule.due_after(tangle).filter(path => @is_wrong_for_good(paths, path)))
   @require_none(wrong.keys().filter(path => not @tree.agrees_at(@last_survey, path)))
   for path in wrong { require_unsplit(@tree.split_at(@last_survey, path)) }
 }
