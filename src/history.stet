@@ -27,6 +27,8 @@ pub data Explored {
   stages: ProofOnly<List<Stage>> = proof_only([]),   // the trees around each step
 }
 
+pub fn Explored.reaches_goal(self) -> Bool { @moves.any(move => move.1 == goal) }
+
 // Whether the move is part of a route to the goal.
 pub spec fn Explored.counts(self, move: Int) -> Bool {
   @moves.get(move) is some((_, to)) and leads_to_goal(@moves, to, @state_count)

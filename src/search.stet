@@ -4,11 +4,12 @@
 // restores. Orders that have made the same changes and left the same tree meet in one state, which
 // is explored once. So do those whose trees differ only in which file is at a path that no later
 // change uses, if the last survey allows both.
-part search_proofs, search_reasons
+part search_endings, search_proofs, search_reasons
 
 import ./aim { Aim }
 import ./changes { Change }
 import ./choices { Choice, Chooser, Position }
+import ./dead_ends { DeadEnds }
 import ./digest { Fingerprint, Checkpoint }
 import ./effort { Effort, Exhausted }
 import ./history { Explored, Histories, Taken }
@@ -24,7 +25,7 @@ import ./stand_ins { StandIns, explains_all, is_left_alone_too }
 import ./strands { Leftover }
 import ./survey { Name, Survey }
 import ./tangles { Tangle }
-import ./tree { Effect, Obstacle, Tree, is_left_alone, turns, turns_on }
+import ./tree { Effect, Tree, is_left_alone, turns, turns_on }
 import ./unexplained { Difference, Unexplained }
 import ./window { Step }
 
@@ -68,8 +69,7 @@ type Search {
   most_effects: Int?,
   explored: Explored = Explored {},
   states: Map<(Position, Fingerprint), Size> = Map(),
-  is_explained: Bool = false,
-  dead_ends: DeadEnds = DeadEnds {},
+  dead_ends: DeadEnds = DeadEnds.new(),
 }
 
 // If there's no history, this fails with the reason.
@@ -239,7 +239,7 @@ fn follow(
 
   dead_ends = {
     var search = Search.run(edit paths, first, log, last, settings, :histories)
-    if search.is_explained {
+    if search.explored.reaches_goal() {
       spec untied = search.explored
       loose_ends.tie_up(
         edit search.explored,
@@ -362,7 +362,7 @@ fn Search.explore(edit self, edit paths: Paths) {
   proved require @explored.state_count == 2
     and @explored.moves.is_empty()
     and @explored.effects.is_empty()
-  proved require @states.is_empty() and not @is_explained and @explored.taken.is_empty()
+  proved require @states.is_empty() and @explored.taken.is_empty()
   proved require @explored.trips.is_empty() and @explored.stages.is_empty()
   claim if succeeds { @has_sound_graph(paths) and paths.extends(old paths) }
 
@@ -489,23 +489,6 @@ fn Search.move(edit self, edit paths: Paths, choice: Choice) -> Bool {
   is_new
 }
 
-// Returns the entries that these steps, which have just had these effects, were the last to use.
-fn Search.finished(self, paths: Paths, steps: [Step], effects: [Effect]) -> List<PathId> {
-  // Before the first race, all that settling can do is to fix a linked file's inode.
-  if not @chooser.schedule.is_arranged() and not @tree.digest.has_links() { return [] }
-
-  var found = steps.flat_map(step => used_by(@log[step.change].action))
-  found.retain(path => @tree.entry(path) is not none and @pending.is_done_with(paths, path))
-  if found.is_empty() { return found }
-  for effect in effects {
-    if effect.arrives and @pending.is_done_with(paths, effect.path) { found.push(effect.path) }
-  }
-
-  found.sort()
-  found.dedup()
-  found
-}
-
 // Finds the ways on from the state at the end of the route.
 fn Search.expand(edit self, edit paths: Paths, at: Position) {
   proved require @has_sound_graph(paths) and @is_on_route(paths) and @is_at_first_visit()
@@ -519,11 +502,10 @@ fn Search.expand(edit self, edit paths: Paths, at: Position) {
   @current().is_free = @effort.come_to(at.tangle)
   effects_before = @tree.effects_made
   if @leftover(at) is some(left) {
-    why = Unexplained.impossible(left.delete, Obstacle { path: left.folder, reason: :not_empty })
-    @dead_ends.note((at.tangle, Int.min_value()), why)
+    @dead_ends.note_leftover(at, left)
   } else {
     choices = @choices(edit paths, at) catch Unexplained(why) {
-      @dead_ends.note(depth_of(at, why), why)
+      @dead_ends.note(at, why)
       []
     }
 
@@ -541,13 +523,6 @@ fn Search.expand(edit self, edit paths: Paths, at: Position) {
   }
 }
 
-// Returns a path that the tangle before this position has just left, and mustn't have.
-fn Search.leftover(self, at: Position) -> Leftover? {
-  if at.partway is not none or at.tangle == 0 { return none }
-  @chooser.schedule.leftovers_of(at.tangle - 1)
-    .first_where(each => @tree.entry(each.path) is not none)
-}
-
 // The last choice is tried first.
 fn Search.choices(edit self, edit paths: Paths, at: Position) -> List<Choice> {
   proved require @has_sound_graph(paths) and @is_on_route(paths) and @is_at_first_visit()
@@ -560,12 +535,10 @@ fn Search.choices(edit self, edit paths: Paths, at: Position) -> List<Choice> {
 
   if at.tangle == @chooser.schedule.tangles.size {
     if @made.changes.size != @log.size { panic("the tangles have every change") }
-    @dead_ends.at_end.push(@current().state)
-    @require_none(@tree.differences(@last_survey))
-    require_unsplit(@tree.split_names(@last_survey))
+    @dead_ends.note_end(@current().state)
+    @require_match()
     @explored.moves.push((@current().state, history.goal))
     @explored.trips = proof_only(@explored.trips + [@route[@route.size - 1].replay])
-    @is_explained = true
     return []
   }
 
@@ -574,53 +547,4 @@ fn Search.choices(edit self, edit paths: Paths, at: Position) -> List<Choice> {
   }
 
   @chooser.choices(edit @tree, edit paths, edit @effort, @made.changes, at)
-}
-
-// Fails if the tangle has just left a path wrong, and no later one can put it right. Without this,
-// each wrong order would be followed to the end of the log, and they'd multiply.
-fn Search.require_no_lasting_fault(self, paths: Paths, tangle: Int) {
-  var wrong = Set<PathId>()
-  for frame in reverse @route {
-    if frame.tangle != tangle { break }
-    for effect in @explored.effects[frame.first_effect..frame.effects_end] {
-      if @is_wrong_for_good(paths, effect.path) { wrong.add(effect.path) }
-    }
-  }
-
-  // A change may be the last to use a path, and yet have no effect on it.
-  for step in @chooser.schedule.tangles[tangle] {
-    wrong.extend(used_by(@log[step.change].action).filter(path => @is_wrong_for_good(paths, path)))
-  }
-
-  wrong.extend(@chooser.schedule.due_after(tangle).filter(path => @is_wrong_for_good(paths, path)))
-  @require_none(wrong.keys().filter(path => not @tree.agrees_at(@last_survey, path)))
-  for path in wrong { require_unsplit(@tree.split_at(@last_survey, path)) }
-}
-
-fn Search.is_wrong_for_good(self, paths: Paths, path: PathId) -> Bool {
-  (not @tree.agrees_at(@last_survey, path) or @tree.split_at(@last_survey, path) is not none)
-    and @pending.is_done_with(paths, path)
-}
-
-fn require_unsplit(names: (Name, Name)?) {
-  if names is some((one, other)) { fail Unexplained.splits_file(one, other) }
-}
-
-fn Search.require_none(self, differing: [PathId]) {
-  if differing.is_empty() { return }
-  fail Unexplained.differs(differing.map(path => Difference {
-    path,
-    expected: @tree.entry(path),
-    found: @last_survey.get(path),
-  }))
-}
-
-// How far an order got. One that differs from the last survey stops short of the tangle, and more
-// so for each path that's wrong.
-fn depth_of(at: Position, why: Unexplained) -> (Int, Int) {
-  match why {
-    :differs(all) => (at.tangle, -1 - all.size)
-    :splits_file(_, _) => (at.tangle, -1)
-    else => (at.tangle, at.partway?.taken_count() else 0)
-  }
 }

@@ -57,7 +57,6 @@ spec fn Search.has_sound_graph(self, paths: Paths) -> Bool {
         and first.tree.digest.fingerprint == key.1
     })
     and (every first in @explored.firsts { paths.extends(first.paths) })
-    and (not @is_explained or any move in @explored.moves { move.1 == history.goal })
     and has_true_moves(@explored, @first_survey, @log, @last_survey)
     and has_steps_in_moves(@explored)
     and has_true_steps(@explored, paths, @log)

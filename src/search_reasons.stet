@@ -5,24 +5,6 @@
 // the last survey, to see which orders make every change, and a third compares just those with it.
 part of search
 
-// Of the orders that were stopped in one kind of way, what stopped the one that got furthest.
-type Furthest { why: Unexplained? = none, depth: (Int, Int) = (0, 0) }
-
-type DeadEnds {
-  blocked: Furthest = Furthest {},    // by the log itself
-  ruled_out: Furthest = Furthest {},  // by the last survey
-  at_end: List<Int> = [],             // the states in which every change has been made
-}
-
-fn DeadEnds.note(edit self, depth: (Int, Int), take why: Unexplained) {
-  edit furthest = if why is :differs(_) | :splits_file(_, _) { @ruled_out } else { @blocked }
-  if furthest.why is none or depth >= furthest.depth { furthest = Furthest { why, depth } }
-}
-
-fn DeadEnds.obstacle(self) -> Unexplained {
-  @blocked.why else panic("a route that misses the goal has a dead end")
-}
-
 // `found` is from a search for the histories.
 fn true_reason(
   edit paths: Paths,
@@ -32,7 +14,7 @@ fn true_reason(
   settings: Settings,
   found: DeadEnds,
 ) -> Unexplained {
-  difference = found.ruled_out.why else return found.obstacle()
+  difference = found.difference() else return found.obstacle()
   if not found.at_end.is_empty() { return difference }
 
   {
@@ -42,7 +24,7 @@ fn true_reason(
       Aim.differences_of(unchecked.explored, unchecked.dead_ends.at_end)
     }
 
-    Search.run(edit paths, first, log, last, settings, guided).dead_ends.ruled_out.why
+    Search.run(edit paths, first, log, last, settings, guided).dead_ends.difference()
       else panic("the last survey rules out each order that makes every change")
   } catch _ {
     difference
