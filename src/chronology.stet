@@ -1,6 +1,6 @@
 // The clock by which the evidence tells which changes came before which.
 import ./changes { Change }
-import ./history { Histories }
+import ./explanation { Explanation }
 import ./timeline { Period }
 import ./window { Bound, Step, Window }
 
@@ -11,9 +11,13 @@ pub type Chronology =
   // instant free before and after each. The idle changes are those that have no effect.
   | by_turns(List<Window>, idle: Set<Size>)
 
-pub fn Chronology.new(log: [Change], histories: Histories, is_in_order: Bool) -> Chronology {
-  real = histories.windows(log.size)
-  if is_in_order { :by_turns(real, histories.idle_changes()) } else { :by_times(real) }
+pub fn Chronology.new(log: [Change], explanation: Explanation) -> Chronology {
+  real = explanation.windows(log.size)
+  if explanation.is_in_order {
+    :by_turns(real, explanation.idle_changes())
+  } else {
+    :by_times(real)
+  }
 }
 
 // Returns the change with all of the time in which it can have taken effect, on this clock.

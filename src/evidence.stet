@@ -2,7 +2,7 @@
 // and what touched it next.
 import ./changes { Change }
 import ./chronology { Chronology }
-import ./history { Histories }
+import ./explanation { Explanation }
 import ./paths { PathId, Paths }
 import ./steps_by_time { Group, StepsByTime, grouped }
 import ./timeline { Period }
@@ -27,15 +27,15 @@ const most_hops = 10
 // All of its periods and windows are on the chronology's clock, and those of its facts are real.
 pub type Witness {
   log: [Change],
-  histories: read Histories,
+  explanation: read Explanation,
   chronology: Chronology,
   renames_to: Map<PathId, List<Size>>,  // and exchanges
   known_moves: Map<PathId, Frozen<StepsByTime>> = Map(),
   known_touches: Cache = Cache.new(),
 }
 
-pub fn Witness.new(log: [Change], histories: Histories, is_in_order: Bool) -> Witness {
-  chronology = Chronology(log, histories, is_in_order)
+pub fn Witness.new(log: [Change], explanation: Explanation) -> Witness {
+  chronology = Chronology(log, explanation)
   var renames_to = Map<PathId, List<Size>>()
   for index, Change { action, .. } in log {
     (:rename(from, to) | :exchange(from, to)) = action else continue
@@ -43,13 +43,13 @@ pub fn Witness.new(log: [Change], histories: Histories, is_in_order: Bool) -> Wi
     for path in action.destinations() { renames_to.get_or_insert(path, []).push(index) }
   }
 
-  Witness { log, histories, chronology, renames_to }
+  Witness { log, explanation, chronology, renames_to }
 }
 
 // Returns the steps that may bring the path or take it away.
 fn Witness.touching(edit self, paths: Paths, path: PathId) -> Frozen<StepsByTime> {
-  stand_in = @histories.stand_ins.of(paths, path)
-  @known_touches.get(stand_in, () => @chronology.retimed(@histories.steps_touching(stand_in)))
+  key = @explanation.cache_key(paths, path)
+  @known_touches.get(key, () => @chronology.retimed(@explanation.steps_touching(paths, path)))
 }
 
 // Returns the steps that may move something to the very path, if there are any.
@@ -126,8 +126,7 @@ fn Witness.account(
   }
 
   var earlier = List<Fact>()
-  if decided is none
-      and @histories.is_there_at_start(@histories.stand_ins.of(paths, path)) == trail.is_there {
+  if decided is none and @explanation.is_there_at_start(paths, path) == trail.is_there {
     earlier.push(:at_start(path, trail.is_there))
   }
 

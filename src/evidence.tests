@@ -8,7 +8,7 @@ import ./wording
 
 fn Witness.shown(edit self, edit paths: Paths, name: Str, walk: Period) -> List<Text> {
   path = paths.parse(name)
-  is_there = @histories.timeline(@histories.stand_ins.of(paths, path)).during(walk) == :certain
+  is_there = @explanation.timeline(paths, path).during(walk) == :certain
   facts = @facts(edit paths, path, is_there, walk)
   facts.map(fact => wording.fact_line(edit paths, @log, fact).trim())
 }
@@ -25,8 +25,8 @@ fn shown(
   is_in_order: Bool = false,
 ) -> List<Text> {
   var given = Inputs(first, log, last)
-  histories = given.explain(Settings { ..usual, is_in_order })
-  var witness = Witness(given.log, histories, is_in_order)
+  explanation = given.explain(Settings { ..usual, is_in_order })
+  var witness = Witness(given.log, explanation)
   witness.shown(edit given.paths, name, walk)
 }
 
@@ -201,9 +201,9 @@ test "the evidence satisfies a reader who tries it on every history" (
     pasts = tally.pasts.filter(reader.has_twins_in_order)
     if pasts.is_empty() { continue }
     var given = Inputs.of(case)
-    histories = given.explain(Settings { ..usual, is_in_order })
-    var witness = Witness(given.log, histories, is_in_order)
-    for change, window in histories.windows(case.log.size) {
+    explanation = given.explain(Settings { ..usual, is_in_order })
+    var witness = Witness(given.log, explanation)
+    for change, window in explanation.windows(case.log.size) {
       made = pasts.flat_map(past => past.made).filter(((_, line)) => line.number == change + 1)
       times = made.map(((time, _)) => case.origin + time)
       expect (times.min(), times.max()) == (some(window.earliest.time), some(window.latest.time))
@@ -254,8 +254,8 @@ fn middle_round_size(
 test "the evidence is the same however often it has been asked for" {
   log = "1 2 create file t\n3 4 rename t a\n5 6 create link t\n7 8 rename t b"
   var given = Inputs("", log, "file - a; link - b")
-  histories = given.explain(usual)
-  var witness = Witness(given.log, histories, false)
+  explanation = given.explain(usual)
+  var witness = Witness(given.log, explanation)
   for name in ["a", "b"] {
     expected = shown("", log, "file - a; link - b", name)
     for _ in 0..50 {

@@ -3,7 +3,6 @@
 import ./paths { PathId, Paths }
 import ./replay { Replay, Stage }
 import ./sample { leads_to_goal, sample }
-import ./stand_ins { StandIns }
 import ./survey { Kind, Survey }
 import ./timeline { Timeline, Touch, gained, is_standing }
 import ./tree { Effect }
@@ -76,10 +75,7 @@ spec fn arrivals(moves: [(Int, Int)], weights: [Int], count: Int) -> Int {
 
 type Mark { taken: u32, arrives: Bool, kind: Kind }
 
-// A path that another stands in for isn't in the first survey here, and nothing touches it. So ask
-// about `stand_ins.of` each path.
 pub type Histories {
-  pub readonly stand_ins: StandIns,
   pub readonly first_survey: Survey,
   taken: List<Taken>,
   weights: List<Int>,  // how many of the sampled histories make each move
@@ -99,12 +95,10 @@ pub type Histories {
 
 pub fn Histories.new(
   paths: Paths,
-  take stand_ins: StandIns,
   take first_survey: Survey,
   take explored: Explored,
 ) -> Histories {
   claim identical(result.first_survey, old first_survey)
-    and identical(result.stand_ins, old stand_ins)
     and identical(result.explored, old explored)
   claim (result.sample_size > 0) == any move in (old explored).moves { move.1 == goal }
 
@@ -147,7 +141,6 @@ pub fn Histories.new(
   }
 
   Histories {
-    stand_ins,
     first_survey,
     taken: take explored.taken,
     weights,

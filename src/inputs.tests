@@ -1,7 +1,7 @@
 // Reads and searches the inputs of a test, as a command would.
 import ./changes { Change }
 import ./effort { Effort }
-import ./history { Histories }
+import ./explanation { Explanation }
 import ./model { Case, survey_text }
 import ./paths { Paths }
 import ./search { Settings }
@@ -25,8 +25,12 @@ pub fn Inputs.of(case: Case) -> Inputs {
   Inputs(survey_text(case.first), case.log_text(), survey_text(case.last))
 }
 
-pub fn Inputs.explain(edit self, settings: Settings) -> Histories {
-  search.explain(edit @paths, @first, @log, @last, settings)
+pub fn Inputs.explain(
+  edit self,
+  settings: Settings,
+  effects_per_line: Size? = none,
+) -> Explanation {
+  explanation.explain(edit @paths, @first, @log, @last, settings, effects_per_line)
 }
 
 // Returns the lines for each number from 0 on, with that number in place of N. In place of T it has

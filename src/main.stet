@@ -5,7 +5,7 @@ import system
 import ./changes { Change }
 import ./disk
 import ./effort { Effort }
-import ./history { Histories }
+import ./explanation { Explanation, default_effects_per_line }
 import ./lines { BadInput }
 import ./paths { Paths }
 import ./printout
@@ -28,8 +28,8 @@ claim before trial.conduct(_, _, _, _, _, _) {
 
 // A report is only judged by the histories that the search found, which has no answer unless the
 // log explains the final tree.
-claim before verdict.findings(_, histories, _, _) {
-  any search.explain(_, _, _, _, _) returned found { identical(found, histories) }
+claim before verdict.findings(_, explained, _, _) {
+  any explanation.explain(_, _, _, _, _, _) returned found { identical(found, explained) }
 }
 
 // Decides whether a directory walker's report is a legitimate view of a tree that was changing.
@@ -106,9 +106,9 @@ fn explain(
   final: Path,
   options: Options,
   effects_per_line: Size?,
-) -> Histories? {
+) -> Explanation? {
   // The search is given this log, and the surveys from START and FINAL, each in its place.
-  claim before search.explain(_, first, given, last, settings) {
+  claim before explanation.explain(_, first, given, last, settings, _) {
     given == log
       and settings.is_in_order == options.in_order
       and (any read_file<Survey>(file, _) returned listed {
@@ -119,13 +119,9 @@ fn explain(
 
   first = read_file(start, input => survey.parse(edit paths, input))
   last = read_final(edit paths, final)
-  settings = search.Settings {
-    is_in_order: options.in_order,
-    effort: Effort(options.effort),
-    effects_per_line,
-  }
+  settings = search.Settings { is_in_order: options.in_order, effort: Effort(options.effort) }
 
-  search.explain(edit paths, first, log, last, settings) catch why {
+  explanation.explain(edit paths, first, log, last, settings, effects_per_line) catch why {
     io.with_stdout(print => print(wording.no_verdict(paths, log, why)))
     none
   }
@@ -172,25 +168,23 @@ fn check(
   var paths = Paths.new()
   log = read_file(log_file, input => changes.parse(edit paths, input))
   reported = read_file(report_file, input => report.parse(edit paths, input))
-  histories = explain(edit paths, start, log, final, options, search.default_effects_per_line)
+  explained = explain(edit paths, start, log, final, options, default_effects_per_line)
     else return exit_no_verdict
-  print_verdict(edit paths, log, histories, reported, options.in_order, owed)
+  print_verdict(edit paths, log, explained, reported, owed)
 }
 
 fn print_verdict(
   edit paths: Paths,
   log: [Change],
-  histories: Histories,
+  explained: Explanation,
   reported: Report,
-  is_in_order: Bool,
   owed: Owed,
 ) -> u8 {
   claim if succeeds { is_verdict(result) }
 
-  verdict.number_owed_paths(edit paths, histories, reported)
-  findings = verdict.findings(paths, histories, reported, owed.files_only)
+  findings = verdict.findings(edit paths, explained, reported, owed.files_only)
   io.with_stdout(print => {
-    printout.print_findings(edit paths, log, histories, is_in_order, reported, findings, print)
+    printout.print_findings(edit paths, log, explained, reported, findings, print)
   })
 
   if findings.is_empty() { exit_ok } else { exit_not_legitimate }
@@ -201,8 +195,8 @@ fn print_timelines(start: Path, log_file: Path, final: Path, options: Options) -
   log = read_file(log_file, input => changes.parse(edit paths, input))
 
   // This prints all that happens to each path, so stand-ins would save nothing.
-  histories = explain(edit paths, start, log, final, options, none) else return exit_no_verdict
-  io.with_stdout(print => printout.print_spans(paths, log, histories, print))
+  explained = explain(edit paths, start, log, final, options, none) else return exit_no_verdict
+  io.with_stdout(print => printout.print_spans(edit paths, log, explained, print))
   exit_ok
 }
 
@@ -262,7 +256,7 @@ fn run(command: Command) -> u8 {
 
   // A check ends with 3 just if the search fails, and otherwise the findings decide.
   claim if succeeds and command is :check(_, _, _, _, _, _) {
-    if search.explain failed _ {
+    if explanation.explain failed _ {
       result == 3 and verdict.findings never called
     } else {
       is_verdict(result)

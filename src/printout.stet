@@ -2,8 +2,8 @@
 import io
 import ./changes { Change }
 import ./evidence { Witness }
-import ./history { Histories }
-import ./paths { PathId, Paths }
+import ./explanation { Explanation }
+import ./paths { Paths }
 import ./report { Report }
 import ./verdict { Finding }
 import ./wording
@@ -12,13 +12,12 @@ import ./wording
 pub fn print_findings(
   edit paths: Paths,
   log: [Change],
-  histories: Histories,
-  is_in_order: Bool,
+  explanation: Explanation,
   reported: Report,
   findings: [Finding],
   print: fn([u8]) fails io.Error,
 ) {
-  var witness = Witness.new(log, histories, is_in_order)
+  var witness = Witness.new(log, explanation)
   for finding in findings.sorted_by(each => paths.text(each.path)) {
     print(wording.accusation(paths, reported, finding))
     is_there = finding.fault != :phantom
@@ -27,19 +26,19 @@ pub fn print_findings(
     }
   }
 
-  for remark in verdict.remarks(paths, histories, reported) { print(wording.note(paths, remark)) }
+  for remark in verdict.remarks(paths, explanation, reported) { print(wording.note(paths, remark)) }
   print(wording.conclusion(findings))
 }
 
 pub fn print_spans(
-  paths: Paths,
+  edit paths: Paths,
   log: [Change],
-  histories: Histories,
+  explanation: Explanation,
   print: fn([u8]) fails io.Error,
 ) {
-  all = List.filled_by(paths.count(), index => PathId(index))
+  all = explanation.all_paths(edit paths)
   for path in all.sorted_by(each => paths.text(each)) {
-    for span in histories.timeline(path).spans() {
+    for span in explanation.timeline(paths, path).spans() {
       if span.existence != :impossible { print(wording.span_line(paths, log, path, span)) }
     }
   }

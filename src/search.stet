@@ -20,8 +20,7 @@ import ./made { Made }
 import ./paths { PathId, Paths }
 import ./pending { Pending, used_by }
 import ./schedule { Schedule }
-import ./replay { Replay, Stage, goes_on, is_explained_by }
-import ./stand_ins { StandIns, explains_all, is_left_alone_too }
+import ./replay { Replay, Stage, goes_on }
 import ./strands { Leftover }
 import ./survey { Name, Survey }
 import ./tangles { Tangle }
@@ -33,13 +32,10 @@ pub data Settings {
   is_in_order: Bool,
   effort: Effort,
   small_tangle: Size = schedule.default_small_tangle,
-  // A log that's in order is followed with stand-ins if it has more effects than this, for each of
-  // its lines and the first survey's.
-  effects_per_line: Size? = none,
 }
 
-// Finding the stand-ins costs about as much as this many effects.
-pub const default_effects_per_line = 8
+// The search had more effects than its caller allowed.
+pub data TooManyEffects {}
 
 // A state on the route that's being explored, and the tangle and the effects of the move to it.
 data Frame {
@@ -66,113 +62,19 @@ type Search {
   pending: Pending,
   route: List<Frame> = [],
   effort: Effort,
-  most_effects: Int?,
   explored: Explored = Explored {},
   states: Map<(Position, Fingerprint), Size> = Map(),
   dead_ends: DeadEnds = DeadEnds.new(),
 }
 
 // If there's no history, this fails with the reason.
-pub fn explain(
+pub fn follow(
   edit paths: Paths,
   take first: Survey,
   log: [Change],
   last: Survey,
   settings: Settings,
-) -> Histories {
-  // Some order of the whole log leads from the first survey to the last.
-  claim if succeeds {
-    any replay: Replay {
-      (paths.extends(replay.paths) and replay.explains(old first, log, last))
-        or (settings.is_in_order and is_explained_by(replay.changes, paths, old first, log, last))
-    }
-  }
-
-  // A path that no line names, itself or by a folder above it, is always as the first survey has
-  // it. And it counts as a file just if it's one there, so `--files-only` can't hide its loss.
-  claim if succeeds {
-    every path: PathId {
-      if every change in log { not linux.concerns(paths, change.action, path) } {
-        stand_in = result.stand_ins.path_for(paths, path)
-        every time: Int {
-          result.timeline(stand_in).at(time)
-              == (if (old first).has(path) { :certain } else { :impossible })
-            and result.has_file(stand_in, time) == ((old first).get(path)?.kind == some(:file))
-        }
-      }
-    }
-  }
-
-  // All that `follow` claims holds too, of these surveys or of what suitable stand-ins leave of
-  // them.
-  claim if succeeds {
-    any follow(_, stand_ins, from, given, to, _) returned found {
-      identical(found, result)
-        and given == log
-        and ((identical(from, old first)
-            and identical(to, last)
-            and every path: PathId { stand_ins.path_for(paths, path) == path })
-          or (settings.is_in_order and any earlier: Paths {
-            paths.extends(earlier)
-              and stand_ins.suit(earlier, old first, log.map(change => change.action), last)
-              and stand_ins.thin_out(earlier, old first, from)
-              and stand_ins.thin_out(earlier, last, to)
-          }))
-    }
-  }
-
-  if not settings.is_in_order {
-    return follow(edit paths, StandIns.none(), first, log, last, settings)
-  }
-
-  // With one order, the search only gives up if there are too many effects.
-  follow(edit paths, StandIns.none(), first, log, last, settings) catch :too_many_orders(_) {
-    spec earlier = paths
-    stand_ins = StandIns.new(paths, first, log.map(change => change.action), last)
-    (thin_first, thin_last) = (stand_ins.thinned(paths, first), stand_ins.thinned(paths, last))
-    spec (chosen, followed) = (stand_ins, thin_first)
-    unlimited = Settings { ..settings, effects_per_line: none }
-    found = follow(
-      edit paths,
-      stand_ins,
-      thin_first,
-      log,
-      thin_last,
-      unlimited,
-    ) catch :differs(few) {
-      fail Unexplained.differs(few + stand_ins.more_differences(edit paths, first, last, few))
-    }
-
-    prove every replay: Replay {
-      if paths.extends(replay.paths) and replay.explains(followed, log, thin_last) {
-        is_explained_by(replay.changes, paths, first, log, last)
-      }
-    } by {
-      explains_all(chosen, earlier, first, log, last, followed, thin_last, replay, paths)
-    }
-
-    prove every path: PathId {
-      stand_in = chosen.path_for(paths, path)
-      followed.get(stand_in)?.kind == first.get(path)?.kind and every change in log {
-        linux.concerns(paths, change.action, path)
-          or not linux.concerns(paths, change.action, stand_in)
-      }
-    } by {
-      is_left_alone_too(chosen, earlier, first, log, last, followed, paths, path)
-    }
-
-    found
-  }
-}
-
-// The surveys have just the paths that stand for themselves.
-fn follow(
-  edit paths: Paths,
-  take stand_ins: StandIns,
-  take first: Survey,
-  log: [Change],
-  last: Survey,
-  settings: Settings,
+  most_effects: Int?,
 ) -> Histories {
   // Some order of the whole log leads from the first survey to the last.
   claim if succeeds {
@@ -191,7 +93,6 @@ fn follow(
   claim if succeeds {
     identical(result.first_survey, old first)
       and result.sample_size > 0
-      and identical(result.stand_ins, old stand_ins)
       and paths.extends(old paths)
   }
 
@@ -238,7 +139,7 @@ fn follow(
   }
 
   dead_ends = {
-    var search = Search.run(edit paths, first, log, last, settings, :histories)
+    var search = Search.run(edit paths, first, log, last, settings, :histories, most_effects)
     if search.explored.reaches_goal() {
       spec untied = search.explored
       loose_ends.tie_up(
@@ -256,7 +157,7 @@ fn follow(
       }
 
       proof touches_are_true(search.explored, paths, log)
-      return Histories.new(paths, stand_ins, first, take search.explored)
+      return Histories.new(paths, first, take search.explored)
     }
 
     take search.dead_ends
@@ -273,6 +174,7 @@ fn Search.run(
   last: Survey,
   settings: Settings,
   take aim: Aim,
+  most_effects: Int? = none,
 ) -> Search {
   claim if succeeds {
     result.has_sound_graph(paths)
@@ -298,14 +200,9 @@ fn Search.run(
     made: Made.new(log.size),
     pending: Pending.new(paths, log),
     effort: settings.effort,
-    most_effects: if settings.is_in_order {
-      settings.effects_per_line.map(each => each * (first.size + log.size))
-    } else {
-      none
-    },
   }
 
-  search.explore(edit paths) catch Exhausted {} { fail search.too_many_orders() }
+  search.explore(edit paths, most_effects) catch Exhausted {} { fail search.too_many_orders() }
   search
 }
 
@@ -354,7 +251,7 @@ pub spec fn has_true_steps(explored: Explored, paths: Paths, log: [Change]) -> B
 
 fn Search.current(self) -> edit Frame { @route[@route.size - 1] }
 
-fn Search.explore(edit self, edit paths: Paths) {
+fn Search.explore(edit self, edit paths: Paths, most_effects: Int?) {
   proved require @tree.is_linked(paths)
     and linux.is_whole(paths, @tree)
     and @tree.holds(@first_survey)
@@ -376,7 +273,9 @@ fn Search.explore(edit self, edit paths: Paths) {
 
     if @current().untried.pop() is some(choice) {
       if not @aim.lets_go_on(@route.size, choice.last_change()) { continue }
-      if @move(edit paths, choice) { @expand(edit paths, choice.next) }
+      is_new = @move(edit paths, choice)
+      if most_effects is some(most) and @explored.effects.size > most { fail TooManyEffects {} }
+      if is_new { @expand(edit paths, choice.next) }
     } else {
       @go_back(paths)
     }
@@ -448,10 +347,6 @@ fn Search.move(edit self, edit paths: Paths, choice: Choice) -> Bool {
     }
 
     spec replay = replay.then(step.change, stage)
-  }
-
-  if @most_effects is some(most) and @explored.effects.size > most {
-    fail Unexplained.too_many_orders(choice.steps[0].change)
   }
 
   tangle = if choice.next.partway is none { choice.next.tangle - 1 } else { choice.next.tangle }

@@ -18,17 +18,17 @@ fn drawn(
   shows_files: Bool = false,
 ) -> List<Text> {
   var given = Inputs(first, log, last)
-  histories = given.explain(settings)
+  explanation = given.explain(settings)
   names.map(name => {
     path = given.paths.parse(name)
-    timeline = histories.timeline(path)
+    timeline = explanation.timeline(given.paths, path)
     List
       .filled_by(
         model.instants,
         time => match timeline.during(Period { begin: origin + time, end: origin + time }) {
           :impossible => "."
           :possible => "?"
-          :certain if shows_files and histories.has_file(path, origin + time) => "F"
+          :certain if shows_files and explanation.has_file(given.paths, path, origin + time) => "F"
           :certain => "#"
         },
       )

@@ -24,28 +24,21 @@ test "one path is kept of those that are alike, with the folders above it" {
   expect kept("folder 1 s; folder 2 t; folder 3 u; file 4 t/x; file 5 u/x", "") == "s t t/x"
 }
 
-// Returns all that a check would print with --in-order.
+// Returns all that `check` and then `timeline` would print with --in-order.
 fn judged(case: model.Case, reported: Str, files_only: Bool, effects_per_line: Size?) -> Text {
   var given = Inputs.of(case)
   seen = report.parse(edit given.paths, reported)
-  settings = Settings { is_in_order: true, effort: Effort(0), effects_per_line }
-  histories = given.explain(settings) catch why {
+  settings = Settings { is_in_order: true, effort: Effort(0) }
+  explanation = given.explain(settings, effects_per_line) catch why {
     return wording.no_verdict(given.paths, given.log, why)
   }
 
-  verdict.number_owed_paths(edit given.paths, histories, seen)
-  findings = verdict.findings(given.paths, histories, seen, files_only)
-  var printed = List<u8>()
-  printout.print_findings(
-    edit given.paths,
-    given.log,
-    histories,
-    true,
-    seen,
-    findings,
-    line => printed.extend(line),
-  )
-  printed.utf8_lossy()
+  edit paths = given.paths
+  findings = verdict.findings(edit paths, explanation, seen, files_only)
+  var text = List<u8>()
+  printout.print_findings(edit paths, given.log, explanation, seen, findings, s => text.extend(s))
+  printout.print_spans(edit paths, given.log, explanation, s => text.extend(s))
+  text.utf8_lossy()
 }
 
 test "stand-ins make no difference to what's printed" (seed: u64, files_only: Bool) {
