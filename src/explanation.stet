@@ -8,7 +8,7 @@ import ./linux
 import ./paths { PathId, Paths }
 import ./replay { Replay, is_explained_by }
 import ./search { Settings, TooManyEffects }
-import ./stand_ins { StandIns, explains_all, is_left_alone_too }
+import ./stand_ins { StandIns, are_files_separate, explains_all, is_left_alone_too }
 import ./survey { Survey }
 import ./timeline { Existence, Period, Timeline }
 import ./unexplained { Unexplained }
@@ -93,6 +93,11 @@ fn explain_by_stand_ins(
   last: Survey,
   settings: Settings,
 ) -> Explanation {
+  claim if succeeds {
+    any replay: Replay { is_explained_by(replay.changes, paths, first, log, last) }
+  }
+
+  if not are_files_separate(first, log) { panic("each `-` and each create is read as a new file") }
   spec earlier = paths
   stand_ins = StandIns.new(paths, first, log.map(change => change.action), last)
   (thin_first, thin_last) = (stand_ins.thinned(paths, first), stand_ins.thinned(paths, last))

@@ -80,33 +80,14 @@ pub spec fn is_explained_by(
     if replay.is_right(first, log)
         and replay.paths.extends(paths)
         and replay.changes.is_prefix_of(order) {
-      replay.can_finish(order, first, log, last)
+      replay.can_finish(order, log, last)
     }
   }
 }
 
-pub spec fn Replay.can_finish(
-  self,
-  order: [Size],
-  first: Survey,
-  log: [Change],
-  last: Survey,
-) -> Bool {
-  next =
-    order.get(@changes.size) else return not has_separate_files(first, log) or @tree.matches(last)
+pub spec fn Replay.can_finish(self, order: [Size], log: [Change], last: Survey) -> Bool {
+  next = order.get(@changes.size) else return @tree.matches(last)
   log.get(next) is some(change) and linux.allows(@paths, @tree, change.action)
-}
-
-// Whether each `-` and each `create` is a file of its own, as it is in all that's read.
-pub spec fn has_separate_files(first: Survey, log: [Change]) -> Bool {
-  (every change in log {
-    if change.action is :create(entry, _) { entry.inode is :created(_) }
-  })
-    and every path, entry in first {
-      entry.inode is :known(_)
-        or (entry.inode is :listed(_)
-          and every other, also in first { also != entry or other == path })
-    }
 }
 
 pub proof fn goes_on(replay: Replay, first: Survey, log: [Change], change: Size, stage: Stage) {

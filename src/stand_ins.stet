@@ -15,7 +15,7 @@ import ./linux
 import ./paths {
   NameId, Names, PathId, Paths, keeps_names, names_lead_back, stays_within, top, within_by_names,
 }
-import ./replay { Replay, has_separate_files, is_explained_by }
+import ./replay { Replay, is_explained_by }
 import ./survey { Entry, Inode, Kind, Survey }
 import ./tree { Tree, has_all_above }
 import ./unexplained { Difference }
@@ -91,6 +91,29 @@ pub fn StandIns.new(paths: Paths, first: Survey, actions: [Action], last: Survey
   }
 
   found
+}
+
+// Stand-ins only speak for the whole tree if each `-` and each `create` is a file of its own.
+pub fn are_files_separate(first: Survey, log: [Change]) -> Bool {
+  claim if result { has_separate_files(first, log) }
+
+  var holders = Map<Entry, PathId>()
+  for path, entry in first {
+    invariant every each, held in first {
+      _rest.has(each)
+        or held.inode is :known(_)
+        or (held.inode is :listed(_) and holders.get(held) == some(each))
+    }
+
+    if entry.inode is :known(_) { continue }
+    if entry.inode is not :listed(_) or holders.get_or_insert(entry, path) != path { return false }
+  }
+
+  log.all(change => if change.action is :create(entry, _) {
+    entry.inode is :created(_)
+  } else {
+    true
+  })
 }
 
 // Adds each of the survey's entries to those of its tail.

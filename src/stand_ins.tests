@@ -24,6 +24,18 @@ test "one path is kept of those that are alike, with the folders above it" {
   expect kept("folder 1 s; folder 2 t; folder 3 u; file 4 t/x; file 5 u/x", "") == "s t t/x"
 }
 
+test "the files that are read are separate, and two entries with one tag aren't" {
+  Inputs { first, log, .. } =
+    Inputs("file - a; file - b; file 1 c; file 1 d", "0 0 create file e", "")
+  expect are_files_separate(first, log)
+
+  [a, b, ..] = first.keys() else panic("they're listed")
+  var spoiled = copy first
+  spoiled[b] = each(first[a], Entry { kind: :file, inode: :created(1) })
+  expect not are_files_separate(spoiled, log)
+  expect not are_files_separate(first, [Change { ..log[0], action: :create(first[a], b) }])
+}
+
 // Returns all that `check` and then `timeline` would print with --in-order.
 fn judged(case: model.Case, reported: Str, files_only: Bool, effects_per_line: Size?) -> Text {
   var given = Inputs.of(case)

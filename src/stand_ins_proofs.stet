@@ -524,6 +524,18 @@ proof fn mirror_at_first(
   }
 }
 
+// Whether each `-` and each `create` is a file of its own, as it is in all that's read.
+pub spec fn has_separate_files(first: Survey, log: [Change]) -> Bool {
+  (every change in log {
+    if change.action is :create(entry, _) { entry.inode is :created(_) }
+  })
+    and every path, entry in first {
+      entry.inode is :known(_)
+        or (entry.inode is :listed(_)
+          and every other, also in first { also != entry or other == path })
+    }
+}
+
 // Whether a file with no known inode that's at a path with a tail has no other name, and can't be
 // taken for one that's created.
 spec fn StandIns.is_alone(self, whole: View, one: [NameId], other: [NameId]) -> Bool {
@@ -769,6 +781,7 @@ pub proof fn explains_all(
   require thin.explains(thin_first, log, thin_last),
     paths.extends(thin.paths),
     paths.extends(earlier)
+  require has_separate_files(first, log)
   claim is_explained_by(thin.changes, paths, first, log, last)
 
   surveys = Surveys { paths: earlier, first, last }
@@ -777,7 +790,7 @@ pub proof fn explains_all(
     if whole.is_right(first, log)
         and whole.paths.extends(paths)
         and whole.changes.is_prefix_of(thin.changes) {
-      whole.can_finish(thin.changes, first, log, last)
+      whole.can_finish(thin.changes, log, last)
     }
   } by {
     count = whole.changes.size
@@ -786,7 +799,7 @@ pub proof fn explains_all(
     if count < thin.changes.size {
       takes_step(thin, thin_first, log, paths, count)
       is_allowed(stand_ins, surveys, thin_now, now, log[thin.changes[count]].action)
-    } else if has_separate_files(first, log) {
+    } else {
       matches_at_last(stand_ins, surveys, thin_last, thin_now, now)
     }
   }
