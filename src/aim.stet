@@ -36,6 +36,8 @@ pub fn Aim.any_order_of(paths: Paths, log: [Change]) -> Aim {
 pub fn Aim.differences_of(explored: Explored, ends: [Int]) -> Aim {
   moves = graph.Graph.from_edges(explored.state_count, explored.moves)
     else panic("moves are between known states")
+
+  // allow(slow-guard): `reached` goes through the ends anyway, and this runs once.
   leads_to_end = moves.reversed().reached(ends)
   var last_changes = List<Size>.filled(explored.moves.size, 0), next = Map<(Int, Size), Int>()
   for Taken { move, step, .. } in explored.taken { last_changes[move] = step.change }

@@ -333,6 +333,8 @@ fn Search.move(edit self, edit paths: Paths, choice: Choice) -> Bool {
     invariant turns(start.tree, @explored.effects[first_effect..], replay.tree)
 
     spec (before, sooner, recorded, known) = (@tree, @explored.effects, @explored, paths)
+
+    // allow(slow-guard): the proofs rely on this check, which only loops over one path's folders.
     @tree.apply(edit paths, @log[step.change].action, edit @explored.effects)
     @made.add(step.change)
     @pending.count(@log[step.change].action, -1)
