@@ -158,12 +158,6 @@ pub fn Explanation.timeline(self, paths: Paths, path: PathId) -> Timeline {
 }
 
 // Whether the path is a file in every history, at a time when nothing may be touching it.
-pub fn Explanation.has_file(self, paths: Paths, path: PathId, time: Int) -> Bool {
-  claim result == @all_have_file(paths, path, time)
-
-  @histories.has_file(@stand_ins.of(paths, path), time)
-}
-
 pub spec fn Explanation.all_have_file(self, paths: Paths, path: PathId, time: Int) -> Bool {
   @histories.having_file(@stand_ins.path_for(paths, path), time) == @histories.sample_size
 }

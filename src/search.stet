@@ -10,7 +10,7 @@ import ./aim { Aim }
 import ./changes { Change }
 import ./choices { Choice, Chooser, Position }
 import ./dead_ends { DeadEnds }
-import ./digest { Fingerprint, Checkpoint }
+import ./digest { Checkpoint, Fingerprint }
 import ./effort { Effort, Exhausted }
 import ./history { Explored, Histories, Taken }
 import ./in_order
@@ -19,8 +19,8 @@ import ./loose_ends
 import ./made { Made }
 import ./paths { PathId, Paths }
 import ./pending { Pending, used_by }
-import ./schedule { Schedule }
 import ./replay { Replay, Stage, goes_on }
+import ./schedule { Schedule }
 import ./strands { Leftover }
 import ./survey { Name, Survey }
 import ./tangles { Tangle }

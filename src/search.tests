@@ -19,19 +19,19 @@ fn drawn(
 ) -> List<Text> {
   var given = Inputs(first, log, last)
   explanation = given.explain(settings)
-  names.map(name => {
-    path = given.paths.parse(name)
-    timeline = explanation.timeline(given.paths, path)
-    List
-      .filled_by(
-        model.instants,
-        time => match timeline.during(Period { begin: origin + time, end: origin + time }) {
-          :impossible => "."
-          :possible => "?"
-          :certain if shows_files and explanation.has_file(given.paths, path, origin + time) => "F"
-          :certain => "#"
-        },
-      )
+  wanted = names.map(name => given.paths.parse(name))
+  instants = List.filled_by(model.instants, time => {
+    explanation.standings(edit given.paths, Period { begin: origin + time, end: origin + time })
+  })
+
+  wanted.map(path => {
+    instants
+      .map(standings => match standings[Int(path)].existence {
+        :impossible => "."
+        :possible => "?"
+        :certain if shows_files and standings[Int(path)].is_file => "F"
+        :certain => "#"
+      })
       .join("")
   })
 }

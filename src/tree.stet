@@ -2,7 +2,7 @@
 part tree_proofs
 
 import ./changes { Action }
-import ./digest { Digest, Checkpoint }
+import ./digest { Checkpoint, Digest }
 import ./linux
 import ./paths {
   PathId, Paths, are_nested, comes_after, moved_is_within, moves_one_to_one, stays_moved, top,
