@@ -3,14 +3,11 @@
 
 The proofs and the model both rest on someone's account of those rules. This asks the kernel.
 """
-import ctypes
 import itertools
 import os
 import shutil
-import subprocess
 
-AT_FDCWD, RENAME_EXCHANGE = -100, 2
-libc = ctypes.CDLL(None, use_errno=True)
+from helpers import create_file, exchange, link, output_of, survey_lines, write
 
 THERE = ["d", "d/s", "d/s/x", "empty", "file", "hard", "link", "pipe"]
 NOT_THERE = ["new", "d/s/new", "empty/new", "file/new", "gone/new"]
@@ -27,31 +24,9 @@ def make_tree():
     os.mkfifo("tree/pipe")
 
 
-def create_file(path):
-    os.close(os.open(path, os.O_CREAT | os.O_EXCL))
-
-
 def delete(path):
     is_folder = os.path.isdir(path) and not os.path.islink(path)
     (os.rmdir if is_folder else os.remove)(path)
-
-
-def exchange(one, other):
-    if libc.renameat2(AT_FDCWD, one.encode(), AT_FDCWD, other.encode(), RENAME_EXCHANGE) != 0:
-        raise OSError(ctypes.get_errno(), "renameat2")
-
-
-def link(source, path):
-    os.link(source, path, follow_symlinks=False)
-
-
-def run(*words):
-    return subprocess.run([os.environ["PROGRAM"], *words], capture_output=True, text=True)
-
-
-def save(name, text):
-    with open(name, "w") as file:
-        file.write(text)
 
 
 def inodes():
@@ -73,18 +48,16 @@ for (action, call, count), is_link_logged in itertools.product(CALLS, [False, Tr
     for names in itertools.product(THERE + NOT_THERE, repeat=count):
         line = f"5 5 {action} {' '.join(names)}"
         make_tree()
-        start = run("survey", "tree").stdout
+        start = survey_lines("tree")
         if is_link_logged:
-            rows = [row.split() for row in start.splitlines()]
-            start = "".join(f"{kind} - {path}\n" for kind, _, path in rows if path != "hard")
-        save("start", start)
-        save("log", line + "\n1 1 link file hard" * is_link_logged)
+            start = [f"{kind} - {path}" for kind, _, path in map(str.split, start) if path != "hard"]
+        write(start=start, log=[line] + ["1 1 link file hard"] * is_link_logged)
         before = inodes()
         try:
             call(*[f"tree/{name}" for name in names])
         except OSError:
-            result = run("timeline", "start", "log", "tree")
-            assert result.returncode == 3 and "can't have happened" in result.stdout, (line, result)
+            code, lines = output_of("timeline", "start", "log", "tree")
+            assert code == 3 and "can't have happened" in lines[0], (line, code, lines)
             continue
 
         # A path is touched just if it now names another inode, or none.
@@ -100,5 +73,5 @@ for (action, call, count), is_link_logged in itertools.product(CALLS, [False, Tr
             expected += [f"{path} certain {since}..4"] * (path in before)
             expected.append(f"{path} possible 5..5 (log line 1)")
             expected += [f"{path} certain 6.."] * (path in after)
-        result = run("timeline", "start", "log", "tree")
-        assert (result.returncode, result.stdout.splitlines()) == (0, expected), (line, result)
+        result = output_of("timeline", "start", "log", "tree")
+        assert result == (0, expected), (line, result)

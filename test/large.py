@@ -1,30 +1,25 @@
 #!/usr/bin/env python3
 """Runs the built program on logs that are long, deep or badly tangled."""
-import os
 import random
-import subprocess
+
+from helpers import check, paths_in
 
 COUNT = 200_000
 
 
-def check(start, log, reported, final, *options, timeout=60):
-    """Judges a walk that takes place after every change."""
-    walk = [f"begin {10**9}", *(f"{10**9} {path}" for path in reported), f"end {10**9}"]
-    for name, lines in [("start", start), ("log", log), ("report", walk), ("final", final)]:
-        with open(name, "w") as file:
-            file.writelines(f"{line}\n" for line in lines)
-    command = [os.environ["PROGRAM"], "check", *options, "start", "log", "report", "final"]
-    run = subprocess.run(command, capture_output=True, text=True, timeout=timeout)
-    return run.returncode, [line for line in run.stdout.splitlines() if line.startswith(("legit", "no"))]
+def conclusion(*inputs, **settings):
+    """Returns the exit code of a check, and the line that has its verdict."""
+    code, lines = check(*inputs, **settings)
+    return code, [line for line in lines if line.startswith(("legit", "no"))]
 
 
 # A whole folder is made and renamed in one tick of the clock, and the log is backward.
 files = [f"e/{n}" for n in range(COUNT)]
 log = ["0 1 rename d e", *(f"0 1 create file d/{n}" for n in range(COUNT)), "0 1 create folder d"]
 final = ["folder - e", *(f"file - {path}" for path in files)]
-assert check([], log, ["e", *files], final) == (0, ["legitimate"])
-assert check([], log, ["e", "d/0"], final) == (1, [f"not legitimate: {COUNT:,} omissions, 1 phantom, 0 repeats"])
-assert check([], log, files[1:], final, "--files-only") == (1, ["not legitimate: 1 omission, 0 phantoms, 0 repeats"])
+assert conclusion([], log, ["e", *files], final) == (0, ["legitimate"])
+assert conclusion([], log, ["e", "d/0"], final) == (1, [f"not legitimate: {COUNT:,} omissions, 1 phantom, 0 repeats"])
+assert conclusion([], log, files[1:], final, "--files-only") == (1, ["not legitimate: 1 omission, 0 phantoms, 0 repeats"])
 
 # Each change needs the one before it, all in one tick. However they're listed, it takes one pass.
 CHAINS = [
@@ -37,14 +32,14 @@ for entries, calls in CHAINS:
     log = [f"0 1 {call}".format(n=n, next=n + 1) for n in range(links) for call in calls]
     start, final = ([entry.format(n=n) for entry in entries] for n in (0, links))
     for listed in [log, log[::-1], log[::2] + log[1::2], random.Random(1).sample(log, len(log))]:
-        assert check(start, listed, [line.split()[2] for line in final], final, "--effort", "0") == (0, ["legitimate"])
+        assert conclusion(start, listed, paths_in(final), final, "--effort", "0") == (0, ["legitimate"])
 
 # Pairs of renames race, and only the inodes in the final tree say which won.
 pairs = range(COUNT // 2)
 start = [f"file {2 * n + side} {'ab'[side]}{n}" for n in pairs for side in (0, 1)]
 log = [f"{n} {n + 50} rename {side}{n} z{n}" for n in pairs for side in "ab"]
 final = [f"file {2 * n + n % 2} z{n}" for n in pairs]
-assert check(start, log, [f"z{n}" for n in pairs], final) == (0, ["legitimate"])
+assert conclusion(start, log, [f"z{n}" for n in pairs], final) == (0, ["legitimate"])
 
 
 def crowds(count, writers):
@@ -57,7 +52,7 @@ def crowds(count, writers):
 
 for count, writers in [(1000, 8), (30, 12), (100_000, 4)]:
     start, log, final = crowds(count, writers)
-    assert check(start, log, [f"z{n}" for n in range(count)], final, timeout=10) == (0, ["legitimate"]), writers
+    assert conclusion(start, log, [f"z{n}" for n in range(count)], final, timeout=10) == (0, ["legitimate"]), writers
 
 # Each round goes by way of names that every round uses, and each has a finding to trace through them.
 ROUNDS = [
@@ -74,32 +69,32 @@ for round in ROUNDS:
     expected = (1, [f"not legitimate: {omissions} omissions, {phantoms} phantoms, 0 repeats"])
     for width in (0, 1):
         log = [f"{time} {time + width} {call}" for time, call in enumerate(calls)]
-        assert check([], log, reported, final) == expected
+        assert conclusion([], log, reported, final) == expected
 
     # With a known order, it's no more work if they're all in one tick.
     log = [f"0 0 {call}" for call in calls]
-    assert check([], log, reported, final, "--in-order") == expected
+    assert conclusion([], log, reported, final, "--in-order") == expected
 
 # A rename is carried down 2,000 levels.
 start, final = ([f"folder - {top}{'/x' * depth}" for depth in range(2000)] for top in "de")
-assert check(start, ["1 2 rename d e"], [line.split()[2] for line in final], final) == (0, ["legitimate"])
+assert conclusion(start, ["1 2 rename d e"], paths_in(final), final) == (0, ["legitimate"])
 
 # Each file may have been made before or after the round trip, which is 2^40 ways.
 files = [f"d/{n}" for n in range(40)]
 log = ["0 1 rename d e", "0 1 rename e d", *(f"0 1 create file {path}" for path in files)]
 final = ["folder - d", *(f"file - {path}" for path in files)]
-assert check(["folder - d"], log, ["d", *files], final) == (
+assert conclusion(["folder - d"], log, ["d", *files], final) == (
     3,
     ["no verdict: the log's changes overlap in too many ways to try them all"],
 )
-assert check(["folder - d"], log, ["d", *files], final, "--in-order") == (0, ["legitimate"])
+assert conclusion(["folder - d"], log, ["d", *files], final, "--in-order") == (0, ["legitimate"])
 
 TOO_MANY = (3, ["no verdict: the log's changes overlap in too many ways to try them all"])
 
 # One race may be too large to keep in memory, and so may many that each get a verdict alone.
 for count, writers, expected in [(1, 300, (0, ["legitimate"])), (1, COUNT, TOO_MANY), (1000, 300, TOO_MANY)]:
     start, log, final = crowds(count, writers)
-    assert check(start, log, [f"z{n}" for n in range(count)], final, timeout=10) == expected, count
+    assert conclusion(start, log, [f"z{n}" for n in range(count)], final, timeout=10) == expected, count
 
 
 def races(time):
@@ -122,10 +117,10 @@ for job in [
     [f"{soon} exchange e d", f"{soon} exchange d e"],  # one that has to be searched
     [f"{soon} create file d/x{n}" for n in range(COUNT)],  # many plain changes
 ]:
-    assert check(start + tree, log + job, [], tree, "--effort", "40000000") == TOO_MANY, job[:2]
+    assert conclusion(start + tree, log + job, [], tree, "--effort", "40000000") == TOO_MANY, job[:2]
 
 # Here the races end a long tangle, which is compared with the final tree after each outcome.
 files = [f"d/{n}" for n in range(COUNT)]
 job = [f"0 {COUNT + 100} rename c d", *(f"{n} {n} create file {path}" for n, path in enumerate(files))]
 final = ["folder - d", *(f"file - {path}" for path in files)]
-assert check([*start, "folder - c"], log + job, [], final, "--effort", "40000000") == TOO_MANY
+assert conclusion([*start, "folder - c"], log + job, [], final, "--effort", "40000000") == TOO_MANY

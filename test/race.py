@@ -4,17 +4,15 @@
 The threads use few names, so their system calls race, and nothing records which came first.
 """
 import contextlib
-import ctypes
 import os
 import random
-import subprocess
 import threading
 import time
 
+from helpers import create_file, exchange, link, output_of, report, survey_lines, write
+
 WRITERS = 4
 CHANGES_EACH = 1500
-AT_FDCWD, RENAME_EXCHANGE = -100, 2
-libc = ctypes.CDLL(None, use_errno=True)
 now = time.monotonic_ns
 
 # A folder mustn't move while it's being listed, or the walker could report a new entry under the
@@ -26,23 +24,18 @@ def guard(path):
     return folders_hold_still if path.startswith("own") else contextlib.nullcontext()
 
 
-def exchange(one, other):
-    if libc.renameat2(AT_FDCWD, one.encode(), AT_FDCWD, other.encode(), RENAME_EXCHANGE) != 0:
-        raise OSError(ctypes.get_errno(), "renameat2")
-
-
 CALLS = {
-    "create file": lambda path: os.close(os.open(path, os.O_CREAT | os.O_EXCL)),
+    "create file": create_file,
     "create link": lambda path: os.symlink("nowhere", path),
     "create folder": os.mkdir,
     "delete": os.remove,
     "rename": os.rename,
     "exchange": exchange,
-    "link": lambda source, path: os.link(source, path, follow_symlinks=False),
+    "link": link,
 }
 
 
-def write(number, log, halfway):
+def make_changes(number, log, halfway):
     """Changes files in busy/, where the writers meet, and folders in a place of its own."""
     rng = random.Random(number)
     for count in range(CHANGES_EACH):
@@ -80,26 +73,21 @@ def walk(folder=""):
             yield from walk(f"{folder}{name}/")
 
 
-def check(log, sightings):
-    with open("log", "w") as file:
-        file.writelines(f"{line}\n" for line in log)
-    with open("report", "w") as file:
-        file.writelines([f"begin {begin}\n", *(f"{at} {path}\n" for at, path in sightings), f"end {end}\n"])
-    run = subprocess.run([os.environ["PROGRAM"], "check", "start", "log", "report", "tree"], capture_output=True, text=True)
-    heads = [line.split(":")[0] for line in run.stdout.splitlines() if not line.startswith((" ", "note "))]
-    return run.returncode, heads
+def judge(log, sightings):
+    write(log=log, report=report(begin, sightings, end))
+    code, lines = output_of("check", "start", "log", "report", "tree")
+    return code, [line.split(":")[0] for line in lines if not line.startswith((" ", "note "))]
 
 
 for name in ["busy", "still/deep"] + [f"own{number}/a" for number in range(WRITERS)]:
     os.makedirs(f"tree/{name}")
 for name in [f"still/deep/{n}" for n in range(200)] + [f"busy/{n}" for n in range(4)]:
     open(f"tree/{name}", "w").close()
-with open("start", "w") as file:
-    subprocess.run([os.environ["PROGRAM"], "survey", "tree"], stdout=file, check=True)
+write(start=survey_lines("tree"))
 
 logs = [[] for _ in range(WRITERS)]
 halfway = threading.Event()
-threads = [threading.Thread(target=write, args=(n, logs[n], halfway)) for n in range(WRITERS)]
+threads = [threading.Thread(target=make_changes, args=(n, logs[n], halfway)) for n in range(WRITERS)]
 for thread in threads:
     thread.start()
 halfway.wait()
@@ -110,15 +98,15 @@ for thread in threads:
     thread.join()
 log = [line for each in logs for line in each]
 
-outcome = check(log, sightings)
+outcome = judge(log, sightings)
 assert outcome == (0, ["legitimate"]), outcome
 
 spoiled = [each for each in sightings if each[1] != "still/deep/7"] + [(end, "still/deep/9"), (end, "busy/8")]
-outcome = check(log, spoiled)
+outcome = judge(log, spoiled)
 assert outcome == (1, ["phantom busy/8", "omission still/deep/7", "repeat still/deep/9", "not legitimate"]), outcome
 
 # A file that was replaced behind the log's back is only given away by its inode.
 open("other", "w").close()
 os.rename("other", "tree/still/deep/7")
-outcome = check(log, spoiled)
+outcome = judge(log, spoiled)
 assert outcome == (3, ["no verdict"]), outcome

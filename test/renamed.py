@@ -3,39 +3,28 @@
 import os
 import subprocess
 
+from helpers import check, output_of, paths_in, write
+
 RENAMES = 12_500
 INSIDE = [("folder", f"/{n}") for n in range(1000)] + [("file", f"/{n}/{m}") for n in range(1000) for m in range(50)]
-
-
-def run(*words):
-    done = subprocess.run([os.environ["PROGRAM"], *words], capture_output=True, text=True, timeout=10)
-    return done.returncode, done.stdout.splitlines()
 
 
 def folder(name, first_inode=2):
     return [f"{kind} {first_inode + at} {name}{rest}" for at, (kind, rest) in enumerate([("folder", ""), *INSIDE])]
 
 
-def names(survey):
-    return [line.split()[2] for line in survey]
-
-
-def check(start, calls, walk, reported, final, *options):
+def judge(start, calls, walk, reported, final, *options):
     """The nth call is made at time n."""
     log = [f"{time} {time} {call}" for time, call in enumerate(calls)]
-    report = [f"begin {walk[0]}", *(f"{walk[1]} {path}" for path in reported), f"end {walk[1]}"]
-    for name, lines in [("start", start), ("log", log), ("report", report), ("final", final)]:
-        with open(name, "w") as file:
-            file.writelines(f"{line}\n" for line in lines)
-    return run("check", "--in-order", *options, "start", "log", "report", "final")
+    return check(start, log, reported, final, "--in-order", *options, walk=walk, timeout=10)
 
 
 TREE = ["file 1 a", *folder("d")]
 THERE_AND_BACK = ["rename d e", "rename e d"] * (RENAMES // 2)
 THROUGHOUT = (-1, RENAMES)
 
-assert check(TREE, THERE_AND_BACK, THROUGHOUT, names(TREE + folder("e")), TREE) == (0, ["legitimate"])
-assert check(TREE, THERE_AND_BACK, THROUGHOUT, names(folder("d")), TREE) == (1, [
+assert judge(TREE, THERE_AND_BACK, THROUGHOUT, paths_in(TREE + folder("e")), TREE) == (0, ["legitimate"])
+assert judge(TREE, THERE_AND_BACK, THROUGHOUT, paths_in(folder("d")), TREE) == (1, [
     "omission a: it was there, untouched, for the whole walk, but it isn't in the report",
     "  the starting survey has a",
     f"  -1..{RENAMES}: the walk",
@@ -55,21 +44,21 @@ for start, calls, final in [
     (NESTED, ["rename d w/d", "rename w v", "rename v/d d", "rename v w"] * (RENAMES // 4), NESTED),
     ([f"{line.split()[0]} - {line.split()[2]}" for line in TREE], THERE_AND_BACK, TREE),
 ]:
-    assert check(start, calls, (-1, len(calls)), ["a"], final) == (0, ["legitimate"]), calls[:4]
-    code, lines = check(start, calls, (len(calls), len(calls)), names(final)[1:], final)
+    assert judge(start, calls, (-1, len(calls)), ["a"], final) == (0, ["legitimate"]), calls[:4]
+    code, lines = judge(start, calls, (len(calls), len(calls)), paths_in(final)[1:], final)
     assert (code, lines[-1]) == (1, "not legitimate: 1 omission, 0 phantoms, 0 repeats"), calls[:4]
 
 # Every path in it may have a finding, under a name that neither survey has, or a note.
 calls = ["rename d e", "rename e f", "create file n", "delete n", "rename f d"] * (RENAMES // 3)
 middle = len(calls) - 8
 for options, omissions in [((), "51,001"), (("--files-only",), "50,000")]:
-    code, lines = check(TREE, calls, (middle, middle + 1), names(TREE), TREE, *options)
+    code, lines = judge(TREE, calls, (middle, middle + 1), paths_in(TREE), TREE, *options)
     assert (code, lines[-1]) == (1, f"not legitimate: {omissions} omissions, 51,001 phantoms, 0 repeats")
-code, lines = check(TREE, calls, (middle, len(calls)), ["a", *names(folder("e")) * 2], TREE)
+code, lines = judge(TREE, calls, (middle, len(calls)), ["a", *paths_in(folder("e")) * 2], TREE)
 assert (code, len(lines)) == (0, 51_001 + 1)
 
 # Or the log may not explain it, and then each difference is listed.
-code, lines = check(TREE, THERE_AND_BACK, THROUGHOUT, ["a"], TREE[:-60])
+code, lines = judge(TREE, THERE_AND_BACK, THROUGHOUT, ["a"], TREE[:-60])
 lost = sorted(line.split()[::-1] for line in TREE[-60:])
 assert (code, lines) == (3, ["no verdict: the log doesn't explain the final tree"] + [
     f"  {path}: the log leaves a file with inode {inode}, but the final tree has nothing" for path, inode, _ in lost
@@ -78,14 +67,13 @@ assert (code, lines) == (3, ["no verdict: the log doesn't explain the final tree
 # A trial's walker waits until the plan has renamed the folder that often.
 for kind, rest in [("folder", ""), *INSIDE]:
     os.makedirs(f"tree/d{rest}") if kind == "folder" else open(f"tree/d{rest}", "w").close()
-with open("plan", "w") as file:
-    file.write("rename d e\nrename e d\n" * (RENAMES // 2) + "create file done\n")
+write(plan=[*THERE_AND_BACK, "create file done"])
 walker = "find . 2>/dev/null; until [ -e done ]; do sleep 0.01; done"
-code, lines = run("trial", "tree", "plan", "out", "--", "sh", "-c", walker)
+code, lines = output_of("trial", "tree", "plan", "out", "--", "sh", "-c", walker, timeout=10)
 assert (code, lines[-1]) == (0, "legitimate")
 
 # A smaller folder is renamed for as long as a slow walker lasts.
 subprocess.run("rm -r out tree/done; mkdir tree/s; mv tree/d/? tree/d/1? tree/s; rm -r tree/d; mv tree/s tree/d; touch tree/a", shell=True, check=True)
-with open("plan", "w") as file:
-    file.write("rename d e\nrename e d\n")
-assert run("trial", "tree", "plan", "out", "--rounds", "50000", "--", "sh", "-c", "echo a; sleep 1") == (0, ["legitimate"])
+write(plan=THERE_AND_BACK[:2])
+words = ["trial", "tree", "plan", "out", "--rounds", "50000", "--", "sh", "-c", "echo a; sleep 1"]
+assert output_of(*words, timeout=10) == (0, ["legitimate"])

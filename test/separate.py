@@ -3,8 +3,7 @@
 
 Each way has to get its timelines within ten seconds, and each race those that it gets alone.
 """
-import os
-import subprocess
+from helpers import output_of, write
 
 COUNT = 1000
 PAIR = "file 1N w/aN; file 2N w/bN"
@@ -68,16 +67,20 @@ WAYS = [
 ]
 
 
+def copies(lines, numbers):
+    return [
+        line.replace("N", f"{n:04}").replace("T", f"{n:04}")
+        for line in lines.split("; ")
+        for n in (numbers if "N" in line or "T" in line else [0])
+    ]
+
+
 def timelines(way, numbers, unlogged=""):
     """Returns the exit code, and the lines of the output without the log's line numbers."""
-    for name, lines in zip(["start", "log", "final"], way):
-        with open(name, "w") as file:
-            for line in lines.split("; "):
-                for n in numbers if "N" in line or "T" in line else [0]:
-                    print(line.replace("N", f"{n:04}").replace("T", f"{n:04}"), file=file)
-            print(unlogged * (name == "final"), file=file)
-    run = subprocess.run([os.environ["PROGRAM"], "timeline", "start", "log", "final"], capture_output=True, text=True, timeout=10)
-    return run.returncode, [line.split(" (log line")[0] for line in run.stdout.splitlines()]
+    start, log, final = (copies(lines, numbers) for lines in way)
+    write(start=start, log=log, final=[*final, unlogged])
+    code, lines = output_of("timeline", "start", "log", "final", timeout=10)
+    return code, [line.split(" (log line")[0] for line in lines]
 
 
 for way in WAYS:

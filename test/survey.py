@@ -6,10 +6,13 @@ import subprocess
 import threading
 from urllib.parse import unquote_to_bytes
 
+from helpers import survey_lines
+
 
 def survey(tree):
-    output = subprocess.run([os.environ["PROGRAM"], "survey", tree], capture_output=True, check=True)
-    rows = [line.split() for line in output.stdout.decode("ascii").splitlines()]
+    lines = survey_lines(tree)
+    assert all(line.isascii() for line in lines), lines
+    rows = map(str.split, lines)
     return {unquote_to_bytes(path): (kind, int(inode)) for kind, inode, path in rows}
 
 
@@ -65,7 +68,7 @@ def check_moving_file(tree, places, crowded):
         try:
             assert sum(b"x" in path for path in survey(tree)) == 1
         except subprocess.CalledProcessError as refusal:
-            assert (refusal.returncode, refusal.stdout) == (2, b"") and b"chang" in refusal.stderr, refusal.stderr
+            assert (refusal.returncode, refusal.stdout) == (2, "") and "chang" in refusal.stderr, refusal.stderr
             refusals += 1
     is_done.set()
     assert refusals > 0

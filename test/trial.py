@@ -4,23 +4,21 @@ import bisect
 import os
 import subprocess
 import sys
-import tempfile
 
-HOME = os.getcwd()
+import helpers
+
 UNFINISHED = "no verdict: the walker didn't finish\n"
 
 
 def stage(plan="", shell=""):
     """Starts afresh, with the files a and d/x in the tree and x outside it."""
-    os.chdir(tempfile.mkdtemp(dir=HOME))
+    helpers.enter_new_folder()
     subprocess.run(["sh", "-ec", f"mkdir -p tree/d outside; touch tree/a tree/d/x outside/x; {shell}"], check=True)
-    with open("plan", "w") as file:
-        file.write(plan)
+    helpers.write(plan=plan.splitlines())
 
 
 def trial(*walker, code=0, options=(), tree="tree", out="out", **settings):
-    command = [os.environ["PROGRAM"], "trial", *options, tree, "plan", out, "--", *walker]
-    run = subprocess.run(command, capture_output=True, text=True, errors="replace", timeout=50, **settings)
+    run = helpers.run("trial", *options, tree, "plan", out, "--", *walker, timeout=50, **settings)
     assert run.returncode == code, run
     return run
 
@@ -60,7 +58,7 @@ for out in "taken plain dangling dangling/ tree tree/out inner/out taken/../tree
 for walker in ["no-such-walker", "", "./gone", "./plain", "./taken", "./no-line", "./no-interpreter"]:
     assert trial(walker, code=2).stdout == ""
 for words in [["out", "touch", "ran"], ["--", "env", "touch", "ran"], ["out", "--"]]:
-    assert subprocess.run([os.environ["PROGRAM"], "trial", "tree", "plan", *words], capture_output=True).returncode == 2
+    assert helpers.run("trial", "tree", "plan", *words).returncode == 2
 assert listing(".") == before
 
 # Nothing outlives a walker, even in another session, however the walker ends.
@@ -89,7 +87,7 @@ assert trial(sys.executable, "-c", UNREAPED).stdout == "legitimate\n"
 for link, target, code in [("../l", "empty", 0), ("l", "a", 0), ("l", "../empty", 2)]:
     stage(shell=f"touch empty; cd tree; ln -s {target} {link}; $PROGRAM survey . > ../start")
     for words in [["trial", ".", link, "../out", "--", "find"], ["timeline", "../start", link, "."]]:
-        run = subprocess.run([os.environ["PROGRAM"], *words], cwd="tree", capture_output=True, text=True)
+        run = helpers.run(*words, cwd="tree")
         assert (run.returncode, "access is denied" in run.stderr) == (code, code == 2), run
     assert os.path.exists("out") == (code == 0)
 

@@ -1,12 +1,12 @@
 #!/usr/bin/env python3
 """Runs the worked examples of a trial, with real walkers."""
 import os
-import subprocess
-import tempfile
+
+from helpers import enter_new_folder, run
 
 
 def stage(files):
-    os.chdir(tempfile.mkdtemp(dir=HOME))
+    enter_new_folder()
     for name, text in files.items():
         os.makedirs(os.path.dirname(name) or ".", exist_ok=True)
         with open(name, "w") as file:
@@ -14,11 +14,10 @@ def stage(files):
 
 
 def expect(words, code, output, error=""):
-    run = subprocess.run([os.environ["PROGRAM"], *words], capture_output=True, text=True, timeout=25)
-    assert (run.returncode, run.stdout) == (code, output) and error in run.stderr, run
+    done = run(*words, timeout=25)
+    assert (done.returncode, done.stdout) == (code, output) and error in done.stderr, done
 
 
-HOME = os.getcwd()
 TRIAL = ["trial", "tree", "plan", "out"]
 
 plan = "# Save a file by rename.\ncreate file d/t\nrename d/t d/n%20m\n"
