@@ -49,6 +49,20 @@ def check(start, log, reported, final, *options, walk=(10**9, 10**9), timeout=60
     return output_of("check", *options, "start", "log", "report", "final", timeout=timeout)
 
 
+def conclusion(*inputs, **settings):
+    """Returns the exit code of a check, and the line that has its verdict."""
+    code, lines = check(*inputs, **settings)
+    return code, [line for line in lines if line.startswith(("legit", "no"))]
+
+
+def crowds(count, writers):
+    """Returns START, the log and FINAL for several files that race to each name, one name after another."""
+    racers = [(n, writer) for n in range(count) for writer in range(writers)]
+    start = [f"file {writers * n + writer} t{n}.{writer}" for n, writer in racers]
+    log = [f"{n}0 {n}5 rename t{n}.{writer} z{n}" for n, writer in racers]
+    return start, log, [f"file {writers * n} z{n}" for n in range(count)]
+
+
 def enter_new_folder():
     os.chdir(tempfile.mkdtemp(dir=HOME))
 
