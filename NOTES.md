@@ -32,12 +32,7 @@
 ### Judging
 - A path is touched by creating, deleting, replacing or renaming it, or a folder above it. A write,
   a change of mode, a new entry in a folder or a rename of a path to itself touches nothing.
-- A path that was changing and is reported twice only gets a note, and the walker passes. So does
-  one that's reported before it could have existed, if it might have existed later in the walk.
-- A change takes effect at one instant, on its paths as they're named at that instant. So a lab
-  mustn't rename a folder while another of its system calls is still looking up a path through it.
-  And a new entry that's reported under a renamed folder's old name is a phantom, even if the walker
-  held the folder open.
+- A change takes effect at one instant, on its paths as they're named at that instant.
 - A change at the very time that the walk begins or ends counts as during it.
 
 ### The files
@@ -68,7 +63,6 @@
   the final tree". The differences are then those of an order that was only followed that far.
 
 ### Trials
-- The `--` before WALKER is required.
 - A relative folder in PATH starts from the user's current folder, and not from TREE.
 - The folder above OUT has to exist. OUT is refused if it's inside TREE once links are resolved, or
   if it's named by way of a link that's in TREE.

@@ -1,37 +1,79 @@
 # walkcheck
 
-Decides whether a directory walker's report is a legitimate view of a tree that was changing while
-it ran. It holds the walker to this promise:
+A directory walker, such as `find` or a backup tool, often lists a tree that's changing under it.
+walkcheck decides whether what the walker reported is a legitimate view of that tree, and if it
+isn't, shows the changes that prove it. It runs on Linux.
 
-- A path that certainly existed, untouched, throughout the walk is reported exactly once. Otherwise
-  it's an **omission** or a **repeat**.
-- A reported path might have existed at some time in the walk. Otherwise it's a **phantom**.
+## Trying a walker
 
-If the log of changes doesn't explain the final tree, the walker gets no verdict.
+This builds the program, makes a small tree, and runs `find` in it while a plan saves the file `d/x`
+by way of a temporary name.
 
-## Running it
+```sh
+stet build -o walkcheck
+mkdir -p tree/d && touch tree/a tree/d/x
+printf 'create file d/t\nrename d/t d/x\n' > plan
+./walkcheck trial tree plan out -- find .
+```
+```
+2 of 2 changes overlapped the walk
+legitimate
+```
 
-`stet build -o walkcheck` builds it. It's for Linux.
+The count depends on how quick the walker is. The new folder `out` has the trial's records. To keep
+the plan going for as long as the walker runs, add `--rounds 100000` before the `--`.
+
+A walker that skips a file fails. The times are in nanoseconds, so yours will differ.
+
+```sh
+./walkcheck trial tree plan out2 -- find . ! -name a
+```
+```
+2 of 2 changes overlapped the walk
+omission a: it was there, untouched, for the whole walk, but it isn't in the report
+  the starting survey has a
+  2194813688323..2194815448948: the walk
+  nothing touches a after that
+not legitimate: 1 omission, 0 phantoms, 0 repeats
+```
+
+## What a walker is held to
+
+- A path that certainly existed, untouched, throughout the walk has to be reported exactly once.
+  Otherwise it's an **omission** or a **repeat**.
+- A path may only be reported if it might have existed at some time in the walk. Otherwise it's a
+  **phantom**.
+
+A path that was changing and is reported twice only gets a note, and the walker passes. So does one
+that's reported before it could have existed, if it might have existed later in the walk.
+
+If the log of changes doesn't explain the final tree, the walker gets no verdict. The exit code is 0
+for a legitimate walk, 1 for one that isn't, 2 for input that can't be read, and 3 for no verdict.
+
+Give `check` or `trial` the option `--files-only` for a walker such as `find . -type f`. It then
+owes only what was certainly of the kind `file` during the walk, so leaving out a folder, symbolic
+link, pipe, socket or device isn't an omission. Whatever it does list is judged as usual, so a
+folder can still be a phantom or a repeat. `timeline` refuses the option.
+
+## Judging your own records
+
+If something else changes the tree, survey it first, log the changes, and give `check` the walker's
+report.
 
     walkcheck survey TREE                   # lists a tree that isn't changing
     walkcheck check START LOG REPORT FINAL  # judges a report
     walkcheck timeline START LOG FINAL      # prints when each path certainly and possibly existed
-    walkcheck trial TREE PLAN OUT -- WALKER # runs a real walker in a changing tree, and judges it
 
-FINAL is the tree itself, or a survey of it. The exit code is 0 for a legitimate walk, 1 for one that
-isn't, 2 for input that can't be read, and 3 for no verdict.
-
-It's limited to reading what its arguments name, and the current folder, from which a trial finds
-its walker. So an input that's named by a symbolic link inside the tree, and lies outside it, may be
-refused with code 2. Name the file that the link leads to instead.
+START is the first survey, and FINAL is the tree itself, or a survey of it. Here a folder is renamed
+before the walk, but the walker reports its file under the old name.
 
 ```sh
-mkdir -p tree/d && touch tree/d/x
-./walkcheck survey tree > start
-mv tree/d tree/e
+mkdir -p site/d && touch site/d/x
+./walkcheck survey site > start
+mv site/d site/e
 echo '10 20 rename d e' > log
 printf 'begin 30\n31 e\n32 d/x\nend 40\n' > report
-./walkcheck check start log report tree
+./walkcheck check start log report site
 ```
 ```
 phantom d/x: it didn't exist at any time in the walk, but it's on report line 3
@@ -46,40 +88,46 @@ omission e/x: it was there, untouched, for the whole walk, but it isn't in the r
 not legitimate: 1 omission, 1 phantom, 0 repeats
 ```
 
-### A walker that lists only files
+## What's proved, and what's only tested
 
-Give `check` or `trial` the option `--files-only` for a walker such as `find . -type f`. It then
-owes only what was certainly of the kind `file` during the walk, so leaving out a folder, symbolic
-link, pipe, socket or device isn't an omission. Whatever it does list is judged as usual, so a
-folder can still be a phantom or a repeat. `timeline` refuses the option.
+The compiler proves these things for every run that finishes, once the files have been read:
 
-## The files
+- A report is only judged if some order of the logged changes leads from the first survey to the
+  final tree. A renamed folder takes everything below it along.
+- A path that the log leaves alone counts as there throughout if the first survey has it, and as
+  never there if it doesn't.
+- Once it's known when a path certainly and possibly existed, it gets a finding just if the report
+  breaks one of the two rules above for it. The exit code follows from the findings.
+- Only a trial changes a file or runs a program, and it doesn't judge a walker that wasn't seen to
+  finish.
 
-Each has a record on each line. Blank lines and those that begin with `#` are skipped. Paths are
-relative to the top of the tree and percent-encoded, as in `a%20b`. Only spaces, control characters
-and `%` have to be. Times are whole numbers from one clock, in any unit.
+For a path that changes, it's proved only in part that those times are right. That the program finds
+just the orders that fit the logged times is only tested, against a plain model that tries them all.
+It's also only tested that no path is overlooked, and so are the evidence and all else that's
+printed, reading the files, surveying, and most of running a trial. [The last
+section](#the-proofs-and-tests-in-full) gives the whole account.
 
-| File | Lines |
-|-|-|
-| Survey | `KIND INODE PATH`. KIND is `file`, `folder`, `link`, `pipe`, `socket` or `device`. INODE is `-` if it's unknown |
-| Log | `EARLIEST LATEST`, and then `create KIND PATH`, `delete PATH`, `rename FROM TO`, `exchange PATH PATH` or `link FROM TO` |
-| Report | `begin TIME`, then `TIME PATH` for each path, and then `end TIME` |
+## Limits that you may meet
 
-A line of the log is one system call that succeeded, with the clock read before and after it. Linux's
-rules apply: a rename may replace its target, and only an empty folder can be deleted. The final tree
-has to match in its paths, kinds and known inodes, which gives away a file that was replaced without
-being logged. Changes that weren't logged and that leave no such trace can't be noticed.
+- A walker that holds a folder open across its rename, as `find` does, gets phantoms for new entries
+  that it reports under the old name.
+- A lab mustn't rename a folder while another call is looking up a path through it.
+- Several writers need a fine clock, such as one in nanoseconds, and many that keep replacing one
+  file may still get no verdict. A faulty log may also get "too many ways", in place of its fault.
+- A file system may reuse an inode at once, and so hide a replacement that wasn't logged.
+- `after PATH` in a plan fires late if the walker buffers its output.
+- A walker whose helper outlives it, as with Python's `multiprocessing` and `spawn`, "didn't
+  finish".
+- A trial that's interrupted loses the end of its records. `--timeout` doesn't cover the rehearsal,
+  in which the plan is first played in memory.
+- Run a trial from outside TREE, and don't name OUT by way of TREE. A plan can't move the current
+  folder to another depth.
+- The `--` before the walker is required, though `--help` doesn't show it.
+- The program may only read what its arguments name, and the current folder, from which a trial
+  finds its walker. So an input that's named by a symbolic link inside the tree, and lies outside
+  it, may be refused with code 2. Name the file that the link leads to instead.
 
-`link FROM TO` makes a hard link, and `create link PATH` a symbolic one. A hard link touches TO
-alone, and doesn't follow a symbolic link at FROM. The two names are then one file wherever they
-move, even if its inode is unknown. A rename or an exchange between them touches nothing, and the
-final tree can't give them different inodes. Nothing else may move or replace FROM while the call is
-running, since Linux looks it up before it makes TO.
-
-Paths are only one file if a `link` line made them so, or if START gives them the same inode.
-`create` always means a new file, and two entries with `-` in START are separate files. If they're
-really one, a rename between them is taken as a move, and the walker may be blamed for a phantom
-that was there.
+The rest of this page gives the details.
 
 ## Trials
 
@@ -90,12 +138,6 @@ This surveys TREE, starts the walker in it, makes PLAN's changes while it runs, 
 again. It saves `start`, `log`, `report` and `final` in the new folder OUT, and then prints and
 exits as `check --in-order` does on those, with `--files-only` if that was given. Standard error
 says how many of the changes overlapped the walk.
-
-```sh
-mkdir -p tree/d && touch tree/d/x
-printf 'create file d/t\nrename d/t d/x\n' > plan
-./walkcheck trial tree plan out --rounds 100000 -- find .
-```
 
 The plan is a log without the times, whose changes are made one at a time, in order. `create` only
 makes an empty `file` or `folder`. The line `after PATH` waits until the walker has printed PATH, or
@@ -119,11 +161,40 @@ full minute of rounds needs some 3 GB. Rounds are first played in memory, until 
 names are one file. That's at once, unless the plan both renames onto a file and shuffles hard links
 in a very long cycle.
 
+## The files
+
+Each file has a record on each line. Blank lines and those that begin with `#` are skipped. Paths
+are relative to the top of the tree and percent-encoded, as in `a%20b`. Only spaces, control
+characters and `%` have to be. Times are whole numbers from one clock, in any unit.
+
+| File | Lines |
+|-|-|
+| Survey | `KIND INODE PATH`. KIND is `file`, `folder`, `link`, `pipe`, `socket` or `device`. INODE is `-` if it's unknown |
+| Log | `EARLIEST LATEST`, and then `create KIND PATH`, `delete PATH`, `rename FROM TO`, `exchange PATH PATH` or `link FROM TO` |
+| Report | `begin TIME`, then `TIME PATH` for each path, and then `end TIME` |
+
+A line of the log is one system call that succeeded, with the clock read before and after it.
+Linux's rules apply: a rename may replace its target, and only an empty folder can be deleted. The
+final tree has to match in its paths, kinds and known inodes, which gives away a file that was
+replaced without being logged. Changes that weren't logged and that leave no such trace can't be
+noticed.
+
+`link FROM TO` makes a hard link, and `create link PATH` a symbolic one. A hard link touches TO
+alone, and doesn't follow a symbolic link at FROM. The two names are then one file wherever they
+move, even if its inode is unknown. A rename or an exchange between them touches nothing, and the
+final tree can't give them different inodes. Nothing else may move or replace FROM while the call is
+running, since Linux looks it up before it makes TO.
+
+Paths are only one file if a `link` line made them so, or if START gives them the same inode.
+`create` always means a new file, and two entries with `-` in START are separate files. If they're
+really one, a rename between them is taken as a move, and the walker may be blamed for a phantom
+that was there.
+
 ## Changes that overlap
 
 The log's lines may be in any order, so several writers' logs can just be joined. Every order that
-fits the times, obeys Linux's rules and ends in the final tree counts, and a walker is only blamed for
-what holds in all of them.
+fits the times, obeys Linux's rules and ends in the final tree counts, and a walker is only blamed
+for what holds in all of them.
 
 Races that share no path are worked out one after another, so their costs only add up. A thousand
 small ones take well under a second, even if they move hard links, or are in one folder that's
@@ -167,17 +238,14 @@ then judged in under a second and 100 MB.
 Each rename still costs about 50 bytes for each path below it whose names the log all uses, such as
 the files that it created there. `timeline`, and `check` without `--in-order`, follow every path.
 
-## What's proved, and what isn't
+## The proofs and tests in full
 
-In short, it's proved that a verdict needs a log that explains the final tree, and that the findings
-follow from each path's *timeline*, which says when it certainly and possibly existed. That the
-timeline is right is proved for a path that the log leaves alone, but only in part for one that
-changes.
+A path's *timeline* says when it certainly existed, and when it possibly did.
 
 The proofs of a check begin once the files have been read, and end at the findings and the exit
 code. They're about runs that finish, so they don't rule out a crash or running out of memory.
 
-Proved, of the log:
+These are proved of the log:
 - A change is refused just when Linux would refuse it, and otherwise does just what Linux would. A
   renamed folder takes everything below it along, leaves nothing behind and disturbs nothing else.
   A link gives TO the very file that's at FROM, and a rename or an exchange between two names of one
@@ -185,10 +253,9 @@ Proved, of the log:
   mounts.
 - A report is only judged if some order of the whole log leads from START to FINAL's paths, kinds
   and known inodes, with one inode for all the names of a file. That holds of the paths that have
-  stand-ins too, given that each `create` and each `-` is a separate file. That the order also fits
-  the times is only tested.
+  stand-ins too. That the order also fits the times is only tested.
 
-Proved, of the timelines:
+These are proved of the timelines:
 - A path that the log leaves alone is certain at all times if START has it, and impossible at all
   times if it doesn't. That's a path that no line names, itself or by a folder above it, except as
   a link's FROM.
@@ -208,7 +275,7 @@ stand-in does. The search also takes two trees for the same if they have the sam
 which isn't proved to be safe. The hash is seeded at random in each run, so that no input can be
 made to collide.
 
-Proved, of the verdict:
+These are proved of the verdict:
 - Given each path's timeline and how often it was reported, the findings without `--files-only` are
   exactly the breaches of the promise. Nothing that was possible at some instant of the walk is
   called a phantom, and only what was certain at every instant is called an omission or a repeat.
@@ -220,7 +287,7 @@ Proved, of the verdict:
   explains FINAL or gives up. Otherwise it exits with 0 if there are no findings, and 1 if there are
   some.
 
-Proved, of a trial:
+These are proved of a trial:
 - No other command changes a file or runs a program.
 - It doesn't make OUT, start the walker or change the tree until the plan has passed a rehearsal in
   memory, and OUT was found to be outside TREE. That the rehearsal refuses the right plans is only
@@ -235,34 +302,36 @@ Proved, of a trial:
 
 That these rules get TREE, PLAN and OUT from the right arguments is only tested.
 
-Checked at run time, and relied on by those proofs. A failure of one of these is a bug, and stops
+These are checked at run time, and those proofs rely on them. A failure of one is a bug, and stops
 the program with code 101:
 - The search makes only changes that the tree allows, and an order that ends has made each of them
   once.
 - Nothing arrives at a path that's taken, or leaves one that doesn't hold it.
+- Before stand-ins are used, each `-` in START is a separate file, and no `create` makes a file
+  that START has.
 
 A survey is checked at run time too. It reads the tree twice, and is refused unless both passes
 agree on every entry and on when each folder last changed.
 
-Only tested:
+These are only tested:
 - That the search finds every order that fits the times, and no other, and the right times for each
   change. So it's only tested that a log which does explain the final tree gets a verdict. The
   timelines and findings are compared with a plain model's, which tries every order and every time
   on random logs of up to six changes.
 - Which paths are certainly files, against that model, also when things of several kinds race to one
   name.
-- That separate races are kept apart, and lose no order by it. Twenty copies of a random race have to
-  get the timelines that one does, and a script stages a thousand races in 30 ways.
-- That stand-ins make no difference to the notes, the evidence or the reason for no verdict, and that
-  they keep a renamed folder cheap.
+- That separate races are kept apart, and lose no order by it. Twenty copies of a random race have
+  to get the timelines that one does, and a script stages a thousand races in 30 ways.
+- That stand-ins make no difference to the notes, the evidence, the lines of `timeline` or the
+  reason for no verdict, and that they keep a renamed folder cheap.
 - That src/linux.stet is true of Linux. A script tries each action on a small real tree.
 - That the hash tells trees apart, by each bit of a path's number and of an inode, and by which
   names are one file, and that inodes which were chosen to collide don't.
 - The evidence. On those random logs, a reader takes the printed lines and follows the path back in
   each of the model's orders. Each line has to be true, and each change that decides the path has to
-  be cited, up to the limit of ten. With `--in-order`, no other may be, but for the next to touch the
-  path and those that bound a time. The reader doesn't ask why other orders are impossible.
-- Reading the files, including that each `create` and each `-` is a separate file.
+  be cited, up to the limit of ten. With `--in-order`, no other may be, but for the next to touch
+  the path and those that bound a time. The reader doesn't ask why other orders are impossible.
+- Reading the files, including that no two `create` lines make one file.
 - The reason for no verdict. On random logs, "can't have happened" has to mean that the model has no
   order for the whole log, and any other reason has to be true of a tree that one leaves.
 - All that's printed: the findings' lines, the notes, the reason's words, and the lines of
