@@ -250,7 +250,6 @@ proof fn stays_empty(
     names = whole.paths.names_of(path)
     at = stand_ins.base_size(names)
     names_lead_back(whole.paths, path)
-    prove names[..at] + names[at..] == names and at >= names.size - 1
     same_kind(stand_ins, surveys, thin, whole, names[..at], names[at..])
     if thin.paths.path_of(names[..at] + stand_ins.followed(names[at..])) is some(below) {
       within_by_names(thin.paths, below, folder)
